@@ -1,0 +1,38 @@
+// These tests break each rule on purpose. The mutations never do, so nothing else would notice if
+// one were weakened or removed.
+import server/saved_state
+import ./profiles { effort_of }
+import ./state { Profile }
+
+const captain = "cat"
+
+// Rae is a runner and Gus is a guide.
+fn sample_state() -> State {
+  var sample = State {}
+  sample.profiles.put("rae", Profile { side: :runner, effort: effort_of("6:00", 5) })
+  sample.profiles.put("gus", Profile { side: :guide, effort: effort_of("5:00", 10) })
+  sample
+}
+
+// Returns the name of the rule that this edit of the sample would break, or "" if it's allowed.
+fn broken_by(user_id: Str, make_edit: fn(edit State)) -> Text {
+  role = if user_id == captain { Role.captain } else { Role.member }
+  before = sample_state()
+  var after = copy before, tx = saved_state.fake_tx(user_id, Moment.epoch(), role.rank())
+  make_edit(edit after)
+  saved_state.run_rules(before, after, edit tx)
+  tx.broken_rule.map(rule => Text(rule.text())) else ""
+}
+
+test "only a captain can set someone else's name" {
+  expect broken_by(each("rae", captain), db => db.names.put("rae", "Rae")) == ""
+  expect broken_by("gus", db => db.names.put("rae", "Rae"))
+    == "only a captain can set someone else's name"
+}
+
+test "only you can change your profile" {
+  faster = Profile { side: :guide, effort: effort_of("4:00", 10) }
+  expect broken_by("gus", db => db.profiles.put("gus", faster)) == ""
+  expect broken_by(each("rae", captain), db => db.profiles.put("gus", faster))
+    == "only you can change your profile"
+}
