@@ -6,7 +6,7 @@
    yellow are the colors of a guide's vest. */
 :root {
   --font-size: 1.125rem;
-  --spacing: 4.5px;
+  --spacing: 5px;
   --muted-foreground: light-dark(#3d4352, #c9cedb);
   --navy: #14235c;
   --vest: #ffd60a;
@@ -21,11 +21,14 @@ main:focus-visible { outline: none }
 .reading-width { max-width: 40rem }
 .figures { display: grid; grid-template-columns: repeat(2, minmax(0, 9rem)); gap: 1rem }
 
+legend { font-weight: 600 }
+.two-lines { display: grid }
+
 /* Signing in */
 .welcome { display: grid; grid-template-columns: repeat(auto-fit, minmax(min(100%, 24rem), 1fr)); min-height: 100dvh }
 .welcome .sign-in { align-self: center; margin-block: 2rem }
 .pitch { display: grid; align-content: center; gap: 1.25rem; padding: clamp(1.5rem, 6vw, 5rem); background: var(--navy); color: white; font-size: 1.15em }
-.pitch h1 { font-size: clamp(2rem, 5vw, 3.5rem); line-height: 1.05; color: var(--vest) }
+.pitch h1 { margin: 0; font-size: clamp(2rem, 5vw, 3.5rem); line-height: 1.05; color: var(--vest) }
 .pitch svg { width: 3.5rem; height: 3.5rem; color: var(--vest) }
 .pitch ol { display: grid; gap: 0.5rem; margin: 0; font-size: 0.9em }
 .sign-in { width: min(100% - 2rem, 26rem); margin-inline: auto }

@@ -1,31 +1,37 @@
 // Joining, signing in, and a user's own account.
-import calls
+import calls { Edit }
 import server/backend { Password, Session, User }
 import ../share/joining { anyone_may_join }
 import ./access
 import ./account_mail
 import ./roles { Role }
-import ./state { database, Side, State }
+import ./state { database, Person, Side, State }
 
 pub type UserName = state.UserName
 
-pub fn name_of(db: State, user_id: Str) -> Text { db.names.get(user_id) else "" }
-
 // What the page needs to know about its user, to offer them the right screens.
-pub data Me { name: Text, side: Side?, is_captain: Bool, is_admin: Bool }
+pub data Me { name: UserName, is_let_in: Bool, side: Side?, is_captain: Bool, is_admin: Bool }
 
 export query me(user: User, db: State) -> Me {
   Me {
-    name: name_of(db, user.id),
+    name: access.own_person(db, user).name,
+    is_let_in: db.is_in_group(user.id),
     side: access.own_profile(db, user)?.side,
     is_captain: user.role >= Role.captain.rank(),
     is_admin: user.role >= Role.admin.rank(),
   }
 }
 
+export mutation rename(user: User, edit db: State, name: Edit<UserName>) -> UserName {
+  var person = access.own_person(db, user)
+  person.name = name.over(person.name)
+  db.people.put(user.id, person)
+  person.name
+}
+
 // The page calls this twice: the first call mails a code, and the second brings it. Without that, a
-// stranger could take someone's address, and be given their records by staff who go by it. The
-// function that's passed last runs in the transaction that adds the user. It can refuse them or
+// stranger could take someone's address, and be given their records by a captain who goes by it.
+// The function that's passed last runs in the transaction that adds the user. It can refuse them or
 // save rows.
 export mutation join(
   edit session: Session,
@@ -39,7 +45,7 @@ export mutation join(
   if not anyone_may_join { fail calls.forbidden("You need an invitation to join.") }
   account_mail.check_can_send()
   backend.sign_up_with_code(edit session, email, password, code, database, (draft, user) => {
-    draft.state.names.insert(user.id, name)
+    draft.state.people.insert(user.id, Person { name })
   })
 }
 

@@ -1,25 +1,26 @@
-import test_tabs { open_tab }
-import server/scenarios { TestClient, anonymous, checkpoint }
-import ./account { mailed_code, signed_in }
+import test_tabs { css, open_tab }
+import server/scenarios { TestClient, anonymous, becomes_true, checkpoint }
+import ./account { address_of, joined, mailed_code, signed_in }
 import ./main { play }
 import ./people
+import ./profiles { guide_with, set_profile }
 import ./reset
 import ./roles { Role }
 
 // Returns someone whom the admin has invited, and their account's id.
 pub fn invited(name: Str, role: Role = :member) -> (TestClient, Text) {
   (admin, since) = (signed_in("admin"), checkpoint())
-  admin.send(Server.people.invite(name, "{name}@example.com", role))
+  admin.send(Server.people.invite(name, address_of(name), role))
   anonymous().send(Server.reset.set_password(mailed_code(name, since), "a-password"))
   (signed_in(name), id_of(admin, name))
 }
 
-fn id_of(staff: TestClient, name: Str) -> Text {
+pub fn id_of(staff: TestClient, name: Str) -> Text {
   everyone = staff.send(Server.people.list())
-  copy (everyone.first_where(it => it.email == "{name}@example.com") else panic("not listed")).id
+  copy (everyone.first_where(it => it.email == address_of(name)) else panic("not listed")).id
 }
 
-test "an admin invites someone as staff, demotes them, and disables them"
+test "an admin invites someone as a captain, demotes them, and disables them"
     with scenarios, test_tabs {
   play(() => {
     (office, since) = (signed_in("admin").open_tab("/account"), checkpoint())
@@ -32,14 +33,16 @@ test "an admin invites someone as staff, demotes them, and disables them"
 
     ann = signed_in("ann")
     expect ann.send(Server.people.list()).size == 2
-    office.click("Make ann@example.com member")
+    office.click("Manage ann")
+    office.click("Make member")
     expect ann.send(Server.people.list()) fails e and e.kind is :forbidden
-    office.click("Disable ann@example.com")
+    office.click("Manage ann")
+    office.click("Disable account")
     expect ann.send(Server.people.list()) fails e and e.kind is :signed_out
   })
 }
 
-test "staff can't give a role, or change their equals or an admin" with scenarios {
+test "a captain can't give a role, or change their equals or an admin" with scenarios {
   play(() => {
     ((ann, _), _) = (invited("ann", :captain), invited("bo", :captain))
     inviting = Server.people.invite("cy", "cy@example.com", :captain)
@@ -56,5 +59,35 @@ test "an admin can disable another, even the first, but not themselves" with sce
     ann.send(Server.people.set_disabled(id_of(ann, "admin"), true))
     expect first.send(Server.people.list()) fails e and e.kind is :signed_out
     expect ann.send(Server.people.set_disabled(ann_id, true)) fails e and e.kind is :forbidden
+  })
+}
+
+test "a newcomer waits until a captain, who sees their profile, lets them in"
+    with scenarios, test_tabs {
+  play(() => {
+    (gus, office) = (joined("Gus"), invited("Cat", :captain).0.open_tab("/people"))
+    set_profile(gus, guide_with("5:00", 10))
+    tab = gus.open_tab("/")
+    expect tab.is_visible("A captain will let you in")
+    expect gus.send(Server.people.let_in(id_of(signed_in("admin"), "Gus"))) fails e
+      and e.kind is :forbidden
+
+    office.reload()
+    expect office.texts(css(".newcomers small"))
+      == ["gus@example.com", "Guides up to 10 km at 5 min per km"]
+    office.click("Let Gus in")
+    expect becomes_true(15s, () => not tab.is_visible("A captain will let you in"))
+  })
+}
+
+test "disabling a newcomer and enabling them again doesn't let them in" with scenarios {
+  play(() => {
+    (wes, admin) = (joined("wes"), signed_in("admin"))
+    for is_disabled in [true, false] {
+      admin.send(Server.people.set_disabled(id_of(admin, "wes"), is_disabled))
+    }
+
+    expect not signed_in("wes").send(Server.account.me()).is_let_in
+    expect wes.send(Server.account.me()) fails e and e.kind is :signed_out
   })
 }

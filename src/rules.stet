@@ -6,8 +6,14 @@ pub data Change { before: read State, after: read State, user_id: Text, role: In
 
 fn Change.is_by_captain(self) -> Bool { @role >= Role.captain.rank() }
 
-pub fn Change.keeps_names(self) -> Bool {
-  @is_by_captain() or @after.names.all_changes(@before.names, (id, _, _) => id == @user_id)
+// Anyone else can only join, which leaves them waiting, or change their own name.
+pub fn Change.keeps_membership(self) -> Bool {
+  @is_by_captain() or @after.people.all_changes(@before.people, (id, old_person, new_person) => {
+    person = new_person else return false
+    id == @user_id
+      and person.is_let_in == (old_person?.is_let_in else false)
+      and person.has_left == (old_person?.has_left else false)
+  })
 }
 
 pub fn Change.is_own_profile(self) -> Bool {

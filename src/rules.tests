@@ -2,13 +2,17 @@
 // one were weakened or removed.
 import server/saved_state
 import ./profiles { effort_of }
-import ./state { Profile }
+import ./state { Person, Profile }
 
 const captain = "cat"
 
 // Rae is a runner and Gus is a guide.
 fn sample_state() -> State {
   var sample = State {}
+  for id in ["rae", "gus"] {
+    sample.people.put(id, Person { name: "Someone", is_let_in: true })
+  }
+
   sample.profiles.put("rae", Profile { side: :runner, effort: effort_of("6:00", 5) })
   sample.profiles.put("gus", Profile { side: :guide, effort: effort_of("5:00", 10) })
   sample
@@ -24,10 +28,14 @@ fn broken_by(user_id: Str, make_edit: fn(edit State)) -> Text {
   tx.broken_rule.map(rule => Text(rule.text())) else ""
 }
 
-test "only a captain can set someone else's name" {
-  expect broken_by(each("rae", captain), db => db.names.put("rae", "Rae")) == ""
-  expect broken_by("gus", db => db.names.put("rae", "Rae"))
-    == "only a captain can set someone else's name"
+test "only a captain can let someone in" {
+  rule = "only a captain can let someone in"
+  (waiting, let_in) = (Person { name: "Wes" }, Person { name: "Wes", is_let_in: true })
+  expect broken_by("wes", db => db.people.put("wes", waiting)) == ""
+  expect broken_by(captain, db => db.people.put("wes", let_in)) == ""
+  expect broken_by(each("wes", "gus"), db => db.people.put("wes", let_in)) == rule
+  expect broken_by("gus", db => db.people.put("rae", let_in)) == rule
+  expect broken_by("gus", db => db.people.remove("rae")) == rule
 }
 
 test "only you can change your profile" {

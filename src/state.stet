@@ -10,17 +10,27 @@ import ./rules
 pub type UserName = Text
   where not it.is_blank() and it.char_count() <= 100, "Enter a name of up to 100 characters."
 
+// Anyone can join, but the runs show where blind runners will be, so a captain lets each person in.
+// `has_left` follows whether their account is disabled.
+pub data Person { name: UserName, is_let_in: Bool = false, has_left: Bool = false }
+
 pub type Side = runner | guide
 
 // A guide's effort is their limits: their fastest pace and their longest distance.
 pub data Profile { side: Side, effort: Effort }
 
 pub type State {
-  pub names: store.Table<Text, UserName> = store.Table(),    // by account id
+  pub people: store.Table<Text, Person> = store.Table(),     // by account id
   pub profiles: store.Table<Text, Profile> = store.Table(),  // by account id
 }
 
 pub State is store.Tables
+
+pub fn State.name_of(self, id: Str) -> Text { @people.get(id)?.name else "" }
+
+pub fn State.is_in_group(self, id: Str) -> Bool {
+  @people.get(id) is some(person) and person.is_let_in and not person.has_left
+}
 
 pub const database = saved_state.Database<State>.new()
 
@@ -42,10 +52,10 @@ pub State is saved_state.Stored {
   // nothing is saved. `stet prove` shows that no mutation can break one that's `proved`.
   fn rules(before: State, after: State, edit tx: saved_state.Tx) {
     // A new table won't compile until it's listed here, which is a reminder to give it a rule.
-    State { names: _, profiles: _ } = after
+    State { people: _, profiles: _ } = after
     change = rules.Change { before, after, user_id: copy tx.user_id, role: tx.role }
 
-    tx.guard_rule("only a captain can set someone else's name", change.keeps_names())
+    tx.guard_rule("only a captain can let someone in", change.keeps_membership())
 
     own_profile = tx.keeps_rule("only you can change your profile", change.is_own_profile())
     proved require own_profile

@@ -1,12 +1,15 @@
 // A user's own account.
+import editing { Draft }
 import ../../src/account
-import ./layout { Field, Shell }
+import ./layout { Field, Shell, announce }
 
 view AccountScreen() at "/account" in Shell {
+  live me = await Server.account.me()
   var is_changed = false
 
   <title>"Your account"</title>
   <h1>"Your account"</h1>
+  <NameForm name={@me.name}/>
   <form
     class="card reading-width"
     on.submit={
@@ -34,5 +37,22 @@ view AccountScreen() at "/account" in Shell {
     <p role="status">
       if @is_changed { "Your password has been changed." }
     </p>
+  </form>
+}
+
+view NameForm(name: account.UserName) {
+  var draft = Draft.of(name)
+
+  <form
+    class="card reading-width"
+    edits={edit @draft}
+    key="name"
+    on.submit={
+      await Server.account.rename(form)
+      announce("Your name has been saved.")
+    }
+  >
+    <Field label="Name" value={edit @draft} required autocomplete="name"/>
+    <button>"Save name"</button>
   </form>
 }

@@ -1,76 +1,95 @@
-// The staff's list of accounts. For anyone else the query is refused, and they get the error page.
+// A captain's list of accounts. For anyone else the query is refused, and they get the error page.
+import avatar { Avatar }
+import extra/data_table { DataTable }
 import ../../src/account
-import ../../src/people { Person }
-import ../../src/roles { Role }
-import ./layout { Field, Shell }
+import ../../src/people { Person, Standing }
+import ./layout { Shell, announce }
+import ./people_forms { InviteForm, ManageDialog }
 
 view PeopleScreen() at "/people" in Shell {
   live everyone = await Server.people.list()
   live me = await Server.account.me()
+  live newcomers = @everyone.filter(person => person.standing is :waiting)
 
   <title>"People"</title>
   <h1>"People"</h1>
-  <ul class="list">
-    for person in @everyone { <PersonRow person={person} is_admin={@me.is_admin}/> }
-  </ul>
-  <h2>"Invite someone"</h2>
-  <form
-    class="card"
-    on.submit={
-      await Server.people.invite(form)
-      form.reset()
-    }
-  >
-    <Field label="Their name" name="name" required autocomplete="off"/>
-    <Field label="Their email" name="email" type="email" required autocomplete="off"/>
-    <label>
-      "Their role"
-      <select name="role">
-        for role in Role.all.filter(it => @me.is_admin or it is :member) key role {
-          <option value={role}>{role.name}</option>
-        }
-      </select>
-    </label>
-    if @me.is_admin {
-      <p class="muted">"An admin can demote or disable any other admin, including you."</p>
-    }
-    <button class="primary">"Invite"</button>
-  </form>
+  if not @newcomers.is_empty() {
+    <h2>"Waiting to be let in"</h2>
+    <ul class="list newcomers">
+      for person in @newcomers { <Newcomer person={person}/> }
+    </ul>
+    <h2>"Everyone"</h2>
+  }
+  <PeopleTable everyone={@everyone} is_admin={@me.is_admin}/>
+  <InviteForm is_admin={@me.is_admin}/>
 }
 
-view PersonRow(person: Person, is_admin: Bool) {
-  <li tabindex="-1">
+view Newcomer(person: Person) {
+  <li>
+    <Avatar name={person.name} aria-hidden="true"/>
     <div>
-      "{person.name} ({person.email})"
-      <small>
-        {person.role.name}
-        if person.is_invited { ", invited" }
-      </small>
+      <strong>{person.name}</strong>
+      <small>{person.email}</small>
+      <small>{running_of(person)}</small>
     </div>
-    if person.may_change {
-      for role in Role.all.filter(it => is_admin and it != person.role) key role {
-        <button
-          aria-label="Make {person.email} {role.name}"
-          on.click={await Server.people.set_role(person.id, role)}
-        >
-          "Make {role.name}"
-        </button>
+    <button
+      class="primary"
+      on.click={
+        await Server.people.let_in(person.id)
+        announce("{person.name} is in the group.")
       }
-      verb = if person.is_disabled { "Enable" } else { "Disable" }
-      <button
-        aria-label="{verb} {person.email}"
-        on.click={await Server.people.set_disabled(person.id, not person.is_disabled)}
-      >
-        {verb}
-      </button>
-      if person.is_invited {
-        <button
-          aria-label="Delete {person.email}"
-          on.click={await Server.people.withdraw(person.id)}
-        >
-          "Delete"
-        </button>
+    >
+      "Let {person.name} in"
+    </button>
+  </li>
+}
+
+view PeopleTable(everyone: List<Person>, is_admin: Bool) {
+  var managed_id = ""
+  live columns = [
+    data_table.column("name", "Name", also_shows: ["email"]),
+    data_table.column("side", "Runs or guides", filter: true, cell_class: "wrap"),
+    data_table.column("role", "Role"),
+    data_table.column("standing", "Account"),
+    data_table.actions_column("Manage", width: 130),
+  ]
+  live table = data_table.table(everyone, person => person.id, @columns, default_sort: "name")
+
+  <DataTable table={@table} label="People">
+    view cell(person, field) {
+      match field {
+        "name" => <div class="two-lines">
+          <strong>{person.name}</strong><small>{person.email}</small>
+        </div>
+        "side" => "{running_of(person)}"
+        "standing" => <span class="badge {tone_of(person.standing)}">
+          {@table.cell_text(person, field)}
+        </span>
+        "actions" => if person.may_change {
+          <button aria-label="Manage {person.name}" on.click={@managed_id = person.id}>
+            "Manage"
+          </button>
+        }
+        else => "{@table.cell_text(person, field)}"
       }
     }
-  </li>
+  </DataTable>
+  if everyone.first_where(person => person.id == @managed_id) is some(person) {
+    <ManageDialog person={person} is_admin={is_admin} on.close={@managed_id = ""}/>
+  }
+}
+
+fn running_of(person: Person) -> Text {
+  effort = person.effort else return "No profile yet"
+  if person.side == :guide {
+    "Guides up to {effort.in_words()}"
+  } else {
+    "Runs {effort.in_words()}"
+  }
+}
+
+table tone_of(standing: Standing) -> Literal {
+  :active              => "success"
+  :waiting or :invited => "warning"
+  :disabled            => "danger"
 }

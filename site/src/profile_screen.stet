@@ -11,7 +11,7 @@ view ProfileScreen() at "/profile" in Shell {
   <title>"Your profile"</title>
   <header>
     <hgroup><h1>"Your profile"</h1><p>{@me.name}</p></hgroup>
-    <a class="button" href="/account">"Change your password"</a>
+    <a class="button" href="/account">"Name and password"</a>
   </header>
   <ProfileForm saved={@profile}/>
 }
