@@ -24,6 +24,19 @@ main:focus-visible { outline: none }
 legend { font-weight: 600 }
 .two-lines { display: grid }
 
+.tight { --gap: 0.5rem }
+.typed { white-space: pre-line }
+.with-icon { display: flex; gap: 0.5em; overflow-wrap: anywhere }
+.with-icon > svg { flex: none; margin-top: 0.2em }
+
+.refusal { max-width: 40rem; margin: 3rem auto; padding-inline: 1rem }
+
+/* Runs */
+.date-tile, .list > li > .date-tile { display: grid; flex: none; place-content: center; gap: 0; width: 4rem; height: 4rem; border-radius: var(--radius); background: var(--navy); color: white; text-align: center; line-height: 1.1 }
+.date-tile span { color: var(--vest); font-size: 0.85rem; font-weight: 700; letter-spacing: 0.08em; text-transform: uppercase }
+.date-tile strong { font-size: 1.75rem }
+.schedule a { font-weight: 600 }
+
 /* Signing in */
 .welcome { display: grid; grid-template-columns: repeat(auto-fit, minmax(min(100%, 24rem), 1fr)); min-height: 100dvh }
 .welcome .sign-in { align-self: center; margin-block: 2rem }

@@ -19,3 +19,7 @@ pub fn Change.keeps_membership(self) -> Bool {
 pub fn Change.is_own_profile(self) -> Bool {
   @after.profiles.all_changes(@before.profiles, (id, _, _) => id == @user_id)
 }
+
+pub fn Change.keeps_schedule(self) -> Bool {
+  @is_by_captain() or @after.runs.all_changes(@before.runs, (_, _, _) => false)
+}

@@ -2,7 +2,8 @@
 // one were weakened or removed.
 import server/saved_state
 import ./profiles { effort_of }
-import ./state { Person, Profile }
+import ./schedule { run_on }
+import ./state { Person, Profile, Run }
 
 const captain = "cat"
 
@@ -15,7 +16,13 @@ fn sample_state() -> State {
 
   sample.profiles.put("rae", Profile { side: :runner, effort: effort_of("6:00", 5) })
   sample.profiles.put("gus", Profile { side: :guide, effort: effort_of("5:00", 10) })
+  sample.runs.put("run", sample_run())
   sample
+}
+
+// The rules are tested at the epoch, so this is a day away.
+fn sample_run() -> Run {
+  Run { details: run_on("1970-01-02", "00:00"), zone_name: "UTC", starts: Moment.epoch() + 24h }
 }
 
 // Returns the name of the rule that this edit of the sample would break, or "" if it's allowed.
@@ -43,4 +50,11 @@ test "only you can change your profile" {
   expect broken_by("gus", db => db.profiles.put("gus", faster)) == ""
   expect broken_by(each("rae", captain), db => db.profiles.put("gus", faster))
     == "only you can change your profile"
+}
+
+test "only a captain can change a run" {
+  canceled = Run { ..sample_run(), status: :canceled }
+  expect broken_by(captain, db => db.runs.put("run", canceled)) == ""
+  expect broken_by("gus", db => db.runs.put(each("run", "another"), canceled))
+    == "only a captain can change a run"
 }

@@ -3,6 +3,7 @@ import server/members
 import server/saved_state
 import server/store
 import ../share/effort { Effort }
+import ../share/run_details { RunDetails }
 import ./roles { Role }
 import ./rules
 
@@ -19,9 +20,21 @@ pub type Side = runner | guide
 // A guide's effort is their limits: their fastest pace and their longest distance.
 pub data Profile { side: Side, effort: Effort }
 
+pub type RunStatus = planned | canceled | recorded
+
+// `starts` is the moment at which the details' day and time come in that time zone.
+pub data Run { details: RunDetails, zone_name: Text, starts: Moment, status: RunStatus = :planned }
+
+pub data RunIndexes { starts: store.Index<Moment> }
+
+pub RunIndexes is store.Indexes<Text, Run> {
+  fn add_keys(edit self, _id: Text, run: Run) { @starts.add(run.starts) }
+}
+
 pub type State {
   pub people: store.Table<Text, Person> = store.Table(),     // by account id
   pub profiles: store.Table<Text, Profile> = store.Table(),  // by account id
+  pub runs: store.Table<Text, Run, store.InMemory, RunIndexes> = store.Table(),
 }
 
 pub State is store.Tables
@@ -52,12 +65,15 @@ pub State is saved_state.Stored {
   // nothing is saved. `stet prove` shows that no mutation can break one that's `proved`.
   fn rules(before: State, after: State, edit tx: saved_state.Tx) {
     // A new table won't compile until it's listed here, which is a reminder to give it a rule.
-    State { people: _, profiles: _ } = after
+    State { people: _, profiles: _, runs: _ } = after
     change = rules.Change { before, after, user_id: copy tx.user_id, role: tx.role }
 
     tx.guard_rule("only a captain can let someone in", change.keeps_membership())
 
     own_profile = tx.keeps_rule("only you can change your profile", change.is_own_profile())
     proved require own_profile
+
+    schedule = tx.keeps_rule("only a captain can change a run", change.keeps_schedule())
+    proved require schedule
   }
 }

@@ -7,6 +7,9 @@ import ./home_screen
 import ./people_screen
 import ./profile_screen
 import ./reset_screens
+import ./roster_screen
+import ./run_form_screens
+import ./schedule_screen
 import ./sign_in { Welcome }
 
 const config = site.Config {}
@@ -18,9 +21,10 @@ view ErrorPage(error: CallError) at else in Layout {
   if error.kind is :signed_out and not Server.session_ended {
     <Welcome/>
   } else {
-    <main class="flow narrow">
+    // This may be inside the shell's <main>, so it isn't one itself.
+    <div class="refusal stack">
       <h1>{error.message}</h1>
       <p><a href="/">"Go to the first page"</a></p>
-    </main>
+    </div>
   }
 }

@@ -1,6 +1,7 @@
 // What the screens share.
 import icons { Icon }
 import router
+import widgets/dialog
 import widgets/toasts
 import ../../src/account
 import ./sign_in { SignInAgain }
@@ -14,6 +15,7 @@ pub view Layout(children: view()) {
   <div class.signed-out={Server.session_ended}>
     children()
     <toasts.ToastList/>
+    <dialog.ConfirmDialog/>
   </div>
 
   // The last title wins, and the screen's may be private.
@@ -33,22 +35,25 @@ pub view Shell(children: view()) in Layout {
   <div class="shell">
     <header>
       <a class="brand" href="/"><Icon name={icons.footprints}/>"More Than One Guide"</a>
-      <nav aria-label="Main">
-        if @me.is_captain {
-          <a href="/people" aria-current={mark_if_at("people")}>
-            <Icon name={icons.users}/>"People"
-          </a>
-        }
-        <a href="/profile" aria-current={mark_if_at("profile")}>
-          <Icon name={icons.user}/>"Profile"
-        </a>
-      </nav>
+      <Navigation me={@me}/>
       <div class="row">
         <button class="ghost" on.click={Server.sign_out("/")}>"Sign out"</button>
       </div>
     </header>
     <main id="content" class="flow" tabindex="-1">children()</main>
   </div>
+}
+
+view Navigation(me: account.Me) {
+  <nav aria-label="Main">
+    if me.is_captain {
+      <a href="/schedule" aria-current={mark_if_at("schedule")}>
+        <Icon name={icons.calendar_days}/>"Schedule"
+      </a>
+      <a href="/people" aria-current={mark_if_at("people")}><Icon name={icons.users}/>"People"</a>
+    }
+    <a href="/profile" aria-current={mark_if_at("profile")}><Icon name={icons.user}/>"Profile"</a>
+  </nav>
 }
 
 fn mark_if_at(section: Str) -> Literal? {

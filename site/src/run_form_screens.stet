@@ -1,0 +1,89 @@
+// A captain adds a run, or edits one.
+import editing { Draft }
+import locale
+import router
+import ../../share/run_details { RunDetails, day_in_words }
+import ../../src/account
+import ../../src/schedule
+import ./layout { Field, Shell, announce }
+
+view NewRun() at "/new-run" in Shell {
+  live me = await Server.account.me()
+
+  <title>"Add a run"</title>
+  if @me.is_captain {
+    <h1>"Add a run"</h1>
+    <NewRunForm/>
+  } else {
+    <h1>"Only a captain can add a run."</h1>
+  }
+}
+
+view NewRunForm() {
+  var draft = Draft<RunDetails>.blank()
+
+  <form
+    class="card reading-width"
+    edits={edit @draft}
+    key="new"
+    on.submit={
+      await Server.schedule.add(locale.zone_name() else "UTC", form)
+      announce("It's on the schedule.")
+      router.push("/schedule")
+    }
+  >
+    <Field label="Day" type="date" value={edit @draft.day} required/>
+    <RunFields run={edit @draft}/>
+    <label>
+      "Repeat"
+      <select name="weeks" value="1">
+        <option value="1">"Just this once"</option>
+        for weeks in [2, 4, 8, 12, 26] {
+          <option value="{weeks}">"Weekly, for {weeks} weeks"</option>
+        }
+      </select>
+    </label>
+    <footer>
+      <button type="button" on.click={router.push("/schedule")}>"Back"</button>
+      <button class="primary">"Add to the schedule"</button>
+    </footer>
+  </form>
+}
+
+view EditRun(id: Text) at "/schedule/{id}/edit" in Shell {
+  live run = await Server.schedule.to_edit(id)
+  var draft = Draft.of(@run.details)
+
+  <title>"Edit a run"</title>
+  <hgroup>
+    <h1>"Edit the run on {day_in_words(@run.details.day)}"</h1>
+    <p>"To move it to another day, cancel it and add a new one."</p>
+  </hgroup>
+  <form
+    class="card reading-width"
+    edits={edit @draft}
+    key={id}
+    on.submit={
+      await Server.schedule.change(id, form)
+      announce("The run has been changed.")
+      router.push("/schedule/{id}")
+    }
+  >
+    <RunFields run={edit @draft}/>
+    <footer>
+      <button type="button" on.click={router.push("/schedule/{id}")}>"Back"</button>
+      <button class="primary">"Save"</button>
+    </footer>
+  </form>
+}
+
+view RunFields(edit run: Draft<RunDetails>) {
+  <Field label="Start time" type="time" value={edit @run.time} required/>
+  <Field label="Name of the run" value={edit @run.title} required/>
+  <Field label="Meeting point" value={edit @run.place} required/>
+  <label>
+    "About the route (optional)"
+    <textarea value={edit @run.note}></textarea>
+    <small>"Mention the surface, and any steps, curbs or narrow parts."</small>
+  </label>
+}

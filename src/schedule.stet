@@ -1,0 +1,103 @@
+// A captain adds, edits and cancels the group's runs.
+import calls { Edit, Seen }
+import tzdata
+import zone
+import server/backend { Now, Staff, Tx }
+import ../share/run_details { RunDetails }
+import ./access
+import ./state { Run, State }
+
+pub type Weeks = Int where 1 <= it <= 26, "Choose 1 to 26 weeks."
+
+// A run as a captain saw it when they chose to cancel it.
+pub data ShownRun { key id: Text, details: RunDetails }
+
+fn ShownRun.new(id: Str, run: Run) -> ShownRun { ShownRun { id, details: run.details } }
+
+export query to_edit(staff: Staff, db: State, now: Now, id: Text) -> ShownRun {
+  ShownRun(id, editable_run(db, staff, id, now))
+}
+
+// Adds the run, and the same again on each following week. `zone_name` is the captain's time zone.
+export mutation add(
+  _: Staff,
+  edit db: State,
+  edit tx: Tx,
+  zone_name: Text,
+  details: RunDetails,
+  weeks: Weeks,
+) {
+  // A slip in the year would otherwise leave a run at the foot of everyone's list.
+  if details.day.start_of_day() > tx.now + 24h * 366 {
+    fail calls.invalid("Choose a day within the next year.", field: "day")
+  }
+
+  for week in 0..weeks {
+    day = details.day.plus_days(7 * week) else panic("it's within two years")
+    id = tx.new_id()
+    db.runs.insert(id, plan(db, id, RunDetails { ..details, day }, zone_name, tx.now))
+  }
+}
+
+export mutation change(
+  staff: Staff,
+  edit db: State,
+  edit tx: Tx,
+  id: Text,
+  edited: Edit<RunDetails>,
+) -> RunDetails {
+  run = editable_run(db, staff, id, tx.now)
+  details = edited.over(run.details)
+
+  // People tick a run for its day, and their ticks would say nothing about another.
+  if details.day != run.details.day {
+    fail calls.invalid("A run can't move to another day. Cancel it, and add a new one.")
+  }
+
+  db.runs.put(id, plan(db, id, details, run.zone_name, tx.now))
+  details
+}
+
+export mutation cancel(staff: Staff, edit db: State, seen: Seen<ShownRun>) {
+  id = seen.value.id
+  run = access.run_for_captain(db, staff, id)
+  if run.status is :canceled { return }
+  if run.status is :recorded {
+    fail calls.invalid("That run has been recorded, so it took place.")
+  }
+
+  seen.check_unchanged(ShownRun(id, run))
+  db.runs.put(id, Run { ..run, status: :canceled })
+}
+
+fn editable_run(db: State, staff: Staff, id: Str, now: Moment) -> Run {
+  run = access.run_for_captain(db, staff, id)
+  if run.status is :canceled { fail calls.invalid("That run has been canceled.") }
+  if run.starts <= now { fail calls.invalid("That run has already started.") }
+  run
+}
+
+// Works out when a run starts, and refuses a time that has passed or is another run's. A guide
+// could otherwise be confirmed for two people at once.
+fn plan(db: State, id: Str, details: RunDetails, zone_name: Str, now: Moment) -> Run {
+  starts = start_of(details, zone_name)
+  if starts <= now {
+    fail calls.invalid("That time has already passed.", field: "time")
+  }
+
+  for other in db.runs.all_with_key(it => it.starts, starts) {
+    if other.key() != id and other.value().status is not :canceled {
+      fail calls.invalid("There's already a run on {details.when()}.", field: "time")
+    }
+  }
+
+  Run { details, zone_name, starts }
+}
+
+fn start_of(details: RunDetails, zone_name: Str) -> Moment {
+  local_zone = tzdata.load(zone_name)
+    else fail calls.invalid("We don't know your device's time zone. Check its clock settings.")
+  match local_zone.to_moment(zone.LocalTime { date: details.day, time: details.time }) {
+    :unique(moment) | :ambiguous(moment, _) | :skipped(_, moment) => moment
+  }
+}

@@ -1,0 +1,117 @@
+// A scene starts on Monday 1 March 2027, just after 09:00 UTC.
+import test_tabs { BrowserTab, css }
+import time
+import server/scenarios { TestClient, wait }
+import ./account { joined, signed_in }
+import ./main { play }
+import ./rosters
+
+pub fn run_on(day: Str, at: Str = "09:00") -> RunDetails {
+  RunDetails {
+    title: "Park loop",
+    day: time.Date.parse(day) else panic("that isn't a day"),
+    time: time.TimeOfDay.parse(at) else panic("that isn't a time"),
+    place: "the north gate",
+    note: "",
+  }
+}
+
+// Returns the new run's id.
+pub fn add_run(captain: TestClient, day: Str, at: Str = "09:00") -> Text {
+  details = run_on(day, at)
+  captain.send(Server.schedule.add("UTC", details, 1))
+  coming = captain.send(Server.rosters.overview()).coming
+  copy (coming.last_where(it => it.run.details == details) else panic("it isn't listed")).run.id
+}
+
+pub fn cancel_run(captain: TestClient, id: Str) {
+  captain.send(Server.schedule.cancel(Seen.of(captain.send(Server.rosters.one(id)).run)))
+}
+
+fn fill_in(tab: BrowserTab, day: Str, at: Str) {
+  tab.type("Day", day)
+  tab.type("Start time", at)
+  tab.type("Name of the run", "Canal path")
+  tab.type("Meeting point", "the lock")
+}
+
+test "a captain adds a weekly run, edits one week and cancels another" with scenarios, test_tabs {
+  play(() => {
+    tab = signed_in("admin").open_tab("/schedule")
+    expect tab.has_text(css("main"), "There are no runs coming up.")
+    tab.click("Add a run")
+    fill_in(tab, "2027-03-06", "09:30")
+    tab.type("Repeat", "2")
+    tab.click("Add to the schedule")
+    expect tab.texts(css(".schedule a"))
+      == ["Saturday 6 March, 9:30 am", "Saturday 13 March, 9:30 am"]
+
+    tab.click("Saturday 6 March, 9:30 am")
+    tab.click("Edit")
+    tab.type("Start time", "14:00")
+    tab.click("Save")
+    expect tab.texts(css("h1")) == ["Saturday 6 March, 2:00 pm"]
+
+    tab.click("Schedule")
+    tab.click("Saturday 13 March, 9:30 am")
+    tab.click("Cancel this run")
+    tab.click("Cancel the run")
+    expect tab.is_visible("This run has been canceled.") and not tab.is_visible("Edit")
+  })
+}
+
+test "a time that has passed, is taken or is years away is explained" with scenarios, test_tabs {
+  play(() => {
+    captain = signed_in("admin")
+    _ = add_run(captain, "2027-03-13")
+    tab = captain.open_tab("/new-run")
+    (day, refusal) = each(
+      ("2027-03-01", "That time has already passed."),
+      ("2027-03-06", "There's already a run on Saturday 13 March, 9:00 am."),
+      ("9999-12-31", "Choose a day within the next year."),
+    )
+    fill_in(tab, day, "09:00")
+    tab.type("Repeat", "2")
+    tab.click("Add to the schedule")
+    expect tab.has_text(css("form"), refusal)
+    expect captain.send(Server.rosters.overview()).coming.size == 1
+  })
+}
+
+test "a weekly run keeps its local time when the clocks change" {
+  (winter, summer) = (run_on("2027-03-27"), run_on("2027-04-03"))
+  expect "{start_of(winter, "Europe/London")}" == "2027-03-27T09:00:00.000Z"
+  expect "{start_of(summer, "Europe/London")}" == "2027-04-03T08:00:00.000Z"
+  expect start_of(winter, "Nowhere/Special") fails _
+}
+
+test "a run can't move to another day, or be edited once it has started" with scenarios {
+  play(() => {
+    captain = signed_in("admin")
+    (id, saved) = (add_run(captain, "2027-03-01", "10:00"), run_on("2027-03-01", "10:00"))
+    expect captain.send(Server.schedule.change(id, Edit.of(saved, run_on("2027-03-02")))) fails e
+      and e.message.contains("another day")
+    wait(1h)
+    later = Edit.of(saved, run_on("2027-03-01", "18:00"))
+    expect captain.send(Server.schedule.change(id, later)) fails e
+      and e.message == "That run has already started."
+  })
+}
+
+test "a canceled run frees its time" with scenarios {
+  play(() => {
+    captain = signed_in("admin")
+    first = add_run(captain, "2027-03-06")
+    cancel_run(captain, first)
+    expect add_run(captain, "2027-03-06") != first
+  })
+}
+
+test "a member can't open the schedule, or add a run" with scenarios, test_tabs {
+  play(() => {
+    rae = joined("Rae")
+    expect rae.open_tab("/schedule").texts(css("h1")) == ["You don't have permission to do that."]
+    expect rae.send(Server.schedule.add("UTC", run_on("2027-03-06"), 1)) fails e
+      and e.kind is :forbidden
+  })
+}
