@@ -10,6 +10,18 @@ pub type Kilometers = Decimal(1) where 0.5 <= it <= 100, "Enter 0.5 to 100 km, s
 
 pub data Effort { pace: Pace, distance: Kilometers }
 
+pub fn Pace.in_seconds(self) -> Int { @minutes * 60 + @seconds }
+
+// Whether a guide with these limits can match a runner. A guide can always go slower, or less far.
+pub fn Effort.covers(self, runner: Effort) -> Bool {
+  // Every rule about pace rests on this function, so the claim compares paces in another way.
+  claim result
+    == ((@pace.minutes, @pace.seconds) <= (runner.pace.minutes, runner.pace.seconds)
+      and @distance >= runner.distance)
+
+  @pace.in_seconds() <= runner.pace.in_seconds() and @distance >= runner.distance
+}
+
 // A screen reader would say "6:30" as a time of day, so the units are written out.
 pub fn Pace.in_words(self) -> Text {
   if @seconds == 0 { "{@minutes} min per km" } else { "{@minutes} min {@seconds} sec per km" }

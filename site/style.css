@@ -31,6 +31,15 @@ legend { font-weight: 600 }
 
 .refusal { max-width: 40rem; margin: 3rem auto; padding-inline: 1rem }
 
+.tiles { display: grid; grid-template-columns: repeat(auto-fill, minmax(min(100%, 19rem), 1fr)); gap: 1rem; padding: 0; list-style: none }
+.tiles > li { margin: 0 }
+.tiles .tick { margin-top: auto }
+.chosen { border-color: var(--primary); box-shadow: 0 0 0 1px var(--primary); background: var(--selected) }
+.person { display: flex; align-items: center; gap: 0.75rem; overflow-wrap: anywhere }
+.person :is(h3, h4) { margin: 0; font-size: 1.15em }
+.tick { align-items: center; min-height: 2.75rem; font-weight: 600; cursor: pointer }
+.tick input { flex: none; width: 1.6rem; height: 1.6rem; margin: 0 }
+
 /* Runs */
 .date-tile, .list > li > .date-tile { display: grid; flex: none; place-content: center; gap: 0; width: 4rem; height: 4rem; border-radius: var(--radius); background: var(--navy); color: white; text-align: center; line-height: 1.1 }
 .date-tile span { color: var(--vest); font-size: 0.85rem; font-weight: 700; letter-spacing: 0.08em; text-transform: uppercase }

@@ -2,13 +2,44 @@
 // test the user themselves.
 import calls
 import server/backend { Staff, User }
-import ./state { Person, Profile, Run, State }
+import server/private_rows { Private }
+import ../share/effort { Effort }
+import ./state { Person, Profile, Run, Side, State }
+
+// ## Anyone who has joined
 
 pub fn own_person(db: State, user: User) -> Person {
   db.people.get(user.id) else panic("every account is saved with a person")
 }
 
 pub fn own_profile(db: State, user: User) -> Profile? { db.profiles.get(user.id) }
+
+// ## Members of the group
+
+fn own_effort(db: State, user: User, side: Side) -> Effort {
+  if not db.is_in_group(user.id) { fail calls.forbidden("A captain hasn't let you in yet.") }
+  db.effort_as(side, user.id)
+    else fail calls.forbidden("That's for {side.name}s, and your profile doesn't say you're one.")
+}
+
+// ## Runners
+
+// Only this module can make one, so a query can't skip the check, or ask as someone else.
+pub check Runner { pub readonly id: Text, pub readonly effort: Effort }
+
+pub fn runner(db: State, user: User) -> Runner {
+  claim if succeeds { result.id == user.id }
+
+  Runner { id: user.id, effort: own_effort(db, user, :runner) }
+}
+
+// The limits of each guide in the group, by id.
+pub fn guides(db: State, _: Runner) -> Map<Text, Effort> { db.everyone_as(:guide) }
+
+pub fn own_list(db: State, runner: Runner) -> List<Text> {
+  stored = db.guide_lists.get(runner.id) else return []
+  stored.read(private_rows.read_as(runner.id))?.guide_ids else []
+}
 
 // ## Captains
 // The server only gives a `Staff` to a captain or an admin.

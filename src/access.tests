@@ -2,9 +2,10 @@ import server/access_test { Customer }
 import server/scenarios { anonymous }
 import server/two_worlds
 import ./account { joined, signed_in }
+import ./guide_lists { list_guides }
 import ./main { play }
 import ./people { invited }
-import ./profiles { runner_with, set_profile }
+import ./profiles { new_guide, new_runner }
 import ./schedule { add_run }
 
 // This fails if a user can see or change what's another's, or use what's only for staff. It finds
@@ -15,6 +16,10 @@ test "each route keeps users apart" with scenarios {
   access_test.run(play, set_up_users, [
     :shared("/_calls/account/join"),
     :shared("/_calls/reset/*"),
+
+    // A runner may choose from all of the group's guides.
+    :shared_reply("/_calls/guide_lists/directory"),
+    :shared_input("/_calls/guide_lists/set_listed", "guide_id"),
   ])
 }
 
@@ -43,14 +48,15 @@ const only_for_admins = """
 // This is called for each of two users, on one server. If the test can't make an export work, it
 // prints a line to add here, and a release waits for that.
 fn set_up_users(name: Str) -> Customer {
-  (user, signed_out, admin) = (joined(name), joined("old-{name}"), signed_in("admin"))
-  set_profile(user, runner_with("6:00", 5))
+  (runner, signed_out, admin) = (new_runner(name), joined("old-{name}"), signed_in("admin"))
+  guide = new_guide("guide-{name}")
+  list_guides(runner, [copy guide])
   _ = add_run(admin, "2027-03-06", if name == access_test.names[0] { "09:00" } else { "11:00" })
   expect signed_out.post("/_calls/sign_out", "").status() == 204
   ((clerk, _), (leaver, leaver_id)) =
     (invited("clerk-{name}", :captain), invited("left-{name}", :captain))
   Customer {
-    people: [user],
+    people: [runner.client, guide.client],
     staff: [copy admin, copy clerk],  // They may see every user's data.
     staff_only: ["/_calls/people/*", "/_calls/rosters/*", "/_calls/schedule/*"],
     refused: [(signed_out, "/_calls/account/me"), (clerk, only_for_admins)],

@@ -3,6 +3,7 @@ import server/scenarios { TestClient }
 import ../share/effort { Effort, Kilometers, Pace }
 import ./account { joined }
 import ./main { play }
+import ./people { invited }
 
 // `pace` is written as in "6:30".
 pub fn effort_of(pace: Str, distance: Kilometers) -> Effort {
@@ -21,6 +22,24 @@ pub fn guide_with(pace: Str, distance: Kilometers) -> OwnProfile {
 
 pub fn set_profile(person: TestClient, profile: OwnProfile) {
   _ = person.send(Server.profiles.save(Edit.of(person.send(Server.profiles.mine()), profile)))
+}
+
+// Someone who has been let in.
+pub data Member { client: TestClient, id: Text }
+
+// Unless a test says otherwise, every guide can match every runner.
+pub fn new_runner(name: Str, pace: Str = "6:00", distance: Kilometers = 5) -> Member {
+  new_member(name, runner_with(pace, distance))
+}
+
+pub fn new_guide(name: Str, pace: Str = "5:00", distance: Kilometers = 10) -> Member {
+  new_member(name, guide_with(pace, distance))
+}
+
+fn new_member(name: Str, profile: OwnProfile) -> Member {
+  (client, id) = invited(name)
+  set_profile(client, profile)
+  Member { client, id }
 }
 
 fn fill_in(tab: BrowserTab, minutes: Str, seconds: Str, distance: Str) {

@@ -4,6 +4,7 @@ import server/http
 import ./account
 import ./account_mail
 import ./profiles
+import ./guide_lists
 import ./people
 import ./reset
 import ./rosters
@@ -21,6 +22,7 @@ pub fn config() -> http.Config {
 pub fn add(edit router: backend.Router) {
   account.add_routes(edit router)
   profiles.add_routes(edit router)
+  guide_lists.add_routes(edit router)
   people.add_routes(edit router)
   reset.add_routes(edit router)
   rosters.add_routes(edit router)

@@ -20,6 +20,13 @@ pub fn Change.is_own_profile(self) -> Bool {
   @after.profiles.all_changes(@before.profiles, (id, _, _) => id == @user_id)
 }
 
+// A list's owner is who may read it, so that has to be its runner too.
+pub fn Change.is_own_list(self) -> Bool {
+  @after.guide_lists.all_changes(@before.guide_lists, (runner_id, _, list) => {
+    runner_id == @user_id and (list is none or list?.owner == runner_id)
+  })
+}
+
 pub fn Change.keeps_schedule(self) -> Bool {
   @is_by_captain() or @after.runs.all_changes(@before.runs, (_, _, _) => false)
 }

@@ -1,9 +1,10 @@
 // These tests break each rule on purpose. The mutations never do, so nothing else would notice if
 // one were weakened or removed.
+import server/private_rows { Private }
 import server/saved_state
 import ./profiles { effort_of }
 import ./schedule { run_on }
-import ./state { Person, Profile, Run }
+import ./state { GuideList, Person, Profile, Run }
 
 const captain = "cat"
 
@@ -16,6 +17,7 @@ fn sample_state() -> State {
 
   sample.profiles.put("rae", Profile { side: :runner, effort: effort_of("6:00", 5) })
   sample.profiles.put("gus", Profile { side: :guide, effort: effort_of("5:00", 10) })
+  sample.guide_lists.put("rae", Private("rae", GuideList { guide_ids: ["gus"] }))
   sample.runs.put("run", sample_run())
   sample
 }
@@ -50,6 +52,15 @@ test "only you can change your profile" {
   expect broken_by("gus", db => db.profiles.put("gus", faster)) == ""
   expect broken_by(each("rae", captain), db => db.profiles.put("gus", faster))
     == "only you can change your profile"
+}
+
+test "only a runner can change their list" {
+  (rule, empty) = ("only a runner can change their list", GuideList { guide_ids: [] })
+  expect broken_by("rae", db => db.guide_lists.put("rae", Private("rae", empty))) == ""
+  expect broken_by("rae", db => db.guide_lists.put("rae", Private("gus", empty))) == rule
+  other = each("gus", captain)
+  expect broken_by(other, db => db.guide_lists.put("rae", Private("rae", empty))) == rule
+  expect broken_by(other, db => db.guide_lists.remove("rae")) == rule
 }
 
 test "only a captain can change a run" {

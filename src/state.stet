@@ -1,5 +1,6 @@
 // What the server saves. rules.stet has the rules that every change has to follow.
 import server/members
+import server/private_rows { Private }
 import server/saved_state
 import server/store
 import ../share/effort { Effort }
@@ -20,6 +21,8 @@ pub type Side = runner | guide
 // A guide's effort is their limits: their fastest pace and their longest distance.
 pub data Profile { side: Side, effort: Effort }
 
+pub data GuideList { guide_ids: List<Text> }
+
 pub type RunStatus = planned | canceled | recorded
 
 // `starts` is the moment at which the details' day and time come in that time zone.
@@ -32,8 +35,9 @@ pub RunIndexes is store.Indexes<Text, Run> {
 }
 
 pub type State {
-  pub people: store.Table<Text, Person> = store.Table(),     // by account id
-  pub profiles: store.Table<Text, Profile> = store.Table(),  // by account id
+  pub people: store.Table<Text, Person> = store.Table(),                   // by account id
+  pub profiles: store.Table<Text, Profile> = store.Table(),                // by account id
+  pub guide_lists: store.Table<Text, Private<GuideList>> = store.Table(),  // by runner
   pub runs: store.Table<Text, Run, store.InMemory, RunIndexes> = store.Table(),
 }
 
@@ -43,6 +47,21 @@ pub fn State.name_of(self, id: Str) -> Text { @people.get(id)?.name else "" }
 
 pub fn State.is_in_group(self, id: Str) -> Bool {
   @people.get(id) is some(person) and person.is_let_in and not person.has_left
+}
+
+// Returns none unless they're in the group, and on that side.
+pub fn State.effort_as(self, side: Side, id: Str) -> Effort? {
+  profile = try @profiles.get(id)
+  if profile.side == side and @is_in_group(id) { profile.effort } else { none }
+}
+
+pub fn State.everyone_as(self, side: Side) -> Map<Text, Effort> {
+  var efforts = Map<Text, Effort>()
+  for id in @profiles.all().keys() {
+    if @effort_as(side, id) is some(effort) { efforts[id] = effort }
+  }
+
+  efforts
 }
 
 pub const database = saved_state.Database<State>.new()
@@ -65,13 +84,16 @@ pub State is saved_state.Stored {
   // nothing is saved. `stet prove` shows that no mutation can break one that's `proved`.
   fn rules(before: State, after: State, edit tx: saved_state.Tx) {
     // A new table won't compile until it's listed here, which is a reminder to give it a rule.
-    State { people: _, profiles: _, runs: _ } = after
+    State { people: _, profiles: _, guide_lists: _, runs: _ } = after
     change = rules.Change { before, after, user_id: copy tx.user_id, role: tx.role }
 
     tx.guard_rule("only a captain can let someone in", change.keeps_membership())
 
     own_profile = tx.keeps_rule("only you can change your profile", change.is_own_profile())
     proved require own_profile
+
+    own_list = tx.keeps_rule("only a runner can change their list", change.is_own_list())
+    proved require own_list
 
     schedule = tx.keeps_rule("only a captain can change a run", change.keeps_schedule())
     proved require schedule

@@ -46,6 +46,11 @@ pub view Shell(children: view()) in Layout {
 
 view Navigation(me: account.Me) {
   <nav aria-label="Main">
+    if me.is_let_in and me.side == :runner {
+      <a href="/guides" aria-current={mark_if_at("guides")}>
+        <Icon name={icons.heart_handshake}/>"Guides"
+      </a>
+    }
     if me.is_captain {
       <a href="/schedule" aria-current={mark_if_at("schedule")}>
         <Icon name={icons.calendar_days}/>"Schedule"

@@ -1,0 +1,66 @@
+// A runner chooses the guides that they're happy to run with.
+import avatar { Avatar }
+import locale
+import ../../src/guide_lists { ListedGuide }
+import ./layout { Shell }
+
+view GuidesScreen() at "/guides" in Shell {
+  live directory = await Server.guide_lists.directory()
+
+  <title>"Your guides"</title>
+  <hgroup>
+    <h1>"Your guides"</h1>
+    <p>
+      "Tick everyone you're happy to run with. We only ever suggest them. Guides can't see your list, though captains can."
+    </p>
+  </hgroup>
+  if @directory.guides.is_empty() {
+    <p class="empty">"No guides have joined yet."</p>
+  }
+  <GuideGroup
+    heading="Can match your {@directory.effort.in_words()}"
+    guides={@directory.guides.filter(guide => guide.is_able)}
+  />
+  <GuideGroup
+    heading="Can't match you at present, so won't be suggested"
+    guides={@directory.guides.filter(guide => not guide.is_able)}
+  />
+}
+
+view GuideGroup(heading: Str, guides: List<ListedGuide>) {
+  if not guides.is_empty() {
+    <h2>{heading}</h2>
+    <ul class="tiles" aria-label={heading}>
+      for guide in by_name(guides) { <GuideTile guide={guide}/> }
+    </ul>
+  }
+}
+
+fn by_name(take guides: List<ListedGuide>) -> List<ListedGuide> {
+  var sorted = guides
+  locale.sort_by(edit sorted, guide => guide.name)
+  sorted
+}
+
+// A tile stays where it is when it's ticked, so a screen reader keeps its place.
+view GuideTile(guide: ListedGuide) {
+  live is_listed =
+    Server.guide_lists.set_listed.pending_for(guide.id)?.is_listed else guide.is_listed
+
+  <li class="card stack tight" class.chosen={@is_listed}>
+    <div class="person">
+      <Avatar name={guide.name} aria-hidden="true"/>
+      <h3>{guide.name}</h3>
+    </div>
+    <p class="muted">"Up to {guide.limits.in_words()}"</p>
+    <label class="tick">
+      <input
+        type="checkbox"
+        aria-label="On my list: {guide.name}"
+        checked={@is_listed}
+        on.change={Server.guide_lists.set_listed(guide.id, checked)}
+      />
+      "On my list"
+    </label>
+  </li>
+}

@@ -1,0 +1,41 @@
+// The guides that a runner is happy to run with.
+import calls
+import server/backend { User }
+import server/private_rows { Private }
+import ../share/effort { Effort }
+import ./access
+import ./state { GuideList, State }
+
+pub data ListedGuide { key id: Text, name: Text, limits: Effort, is_able: Bool, is_listed: Bool }
+
+pub data Directory { effort: Effort, guides: List<ListedGuide> }
+
+// Every guide in the group, whether or not they're on this runner's list.
+export query directory(user: User, db: State) -> Directory {
+  runner = access.runner(db, user)
+  listed = access.own_list(db, runner)
+  guides = access.guides(db, runner).map((id, limits) => ListedGuide {
+    id,
+    name: db.name_of(id),
+    limits,
+    is_able: limits.covers(runner.effort),
+    is_listed: listed.has(id),
+  })
+
+  Directory { effort: runner.effort, guides }
+}
+
+// This changes one guide, so that a screen that's out of date can't undo any other change.
+export mutation set_listed(user: User, edit db: State, guide_id: Text, is_listed: Bool) {
+  runner = access.runner(db, user)
+  var guide_ids = access.own_list(db, runner).filter(id => id != guide_id)
+  if is_listed {
+    if db.effort_as(:guide, guide_id) is none {
+      fail calls.not_found("They aren't one of the group's guides now.")
+    }
+
+    guide_ids.push(guide_id)
+  }
+
+  db.guide_lists.put(user.id, Private(user.id, GuideList { guide_ids }))
+}

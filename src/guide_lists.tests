@@ -1,0 +1,64 @@
+import test_tabs { css }
+import server/scenarios
+import ./account { joined, signed_in }
+import ./main { play }
+import ./profiles { Member, new_guide, new_runner, runner_with, set_profile }
+import ./people
+
+pub fn list_guides(runner: Member, guides: [Member]) {
+  for guide in guides {
+    runner.client.send(Server.guide_lists.set_listed(guide.id, true))
+  }
+}
+
+fn listed_names(runner: Member) -> List<Text> {
+  guides = runner.client.send(Server.guide_lists.directory()).guides
+  guides.filter(guide => guide.is_listed).map(guide => copy guide.name).sorted()
+}
+
+test "a runner sees which guides can match them, and ticks some" with scenarios, test_tabs {
+  play(() => {
+    rae = new_runner("Rae", "6:00", 10)
+    _ = (new_guide("Gus", "6:00", 10), new_guide("Fay", "4:30", 21.1))
+    _ = (new_guide("Slow", "6:01", 20), new_guide("Short", "4:00", 9.9), new_runner("Ron"))
+    tab = rae.client.open_tab("/guides")
+    expect tab.texts(css("main h2, main h3")) == [
+      "Can match your 10 km at 6 min per km",
+      "Fay",
+      "Gus",
+      "Can't match you at present, so won't be suggested",
+      "Short",
+      "Slow",
+    ]
+
+    for name in ["Gus", "Fay", "Slow", "Gus"] { tab.click("On my list: {name}") }
+    expect listed_names(rae) == ["Fay", "Slow"]
+    tab.reload()
+    expect tab.is_checked("On my list: Fay") and not tab.is_checked("On my list: Gus")
+  })
+}
+
+test "only a guide who is in the group can be listed" with scenarios {
+  play(() => {
+    (rae, ron, gus) = (new_runner("Rae"), new_runner("Ron"), new_guide("Gus"))
+    signed_in("admin").send(Server.people.set_disabled(gus.id, true))
+    for id in [copy ron.id, copy rae.id, copy gus.id, "nobody"] {
+      expect rae.client.send(Server.guide_lists.set_listed(id, true)) fails e
+        and e.message == "They aren't one of the group's guides now."
+    }
+
+    expect rae.client.send(Server.guide_lists.directory()).guides.is_empty()
+  })
+}
+
+test "a guide, or a runner who is still waiting, has no list and sees no guides" with scenarios {
+  play(() => {
+    (gus, waiting) = (new_guide("Gus"), joined("Wes"))
+    set_profile(waiting, runner_with("6:00", 5))
+    for caller in [copy gus.client, waiting] {
+      expect caller.send(Server.guide_lists.directory()) fails e and e.kind is :forbidden
+      expect caller.send(Server.guide_lists.set_listed(gus.id, true)) fails e
+        and e.kind is :forbidden
+    }
+  })
+}
