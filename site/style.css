@@ -44,6 +44,17 @@ legend { font-weight: 600 }
 .date-tile, .list > li > .date-tile { display: grid; flex: none; place-content: center; gap: 0; width: 4rem; height: 4rem; border-radius: var(--radius); background: var(--navy); color: white; text-align: center; line-height: 1.1 }
 .date-tile span { color: var(--vest); font-size: 0.85rem; font-weight: 700; letter-spacing: 0.08em; text-transform: uppercase }
 .date-tile strong { font-size: 1.75rem }
+.run { display: grid; grid-template-columns: repeat(auto-fit, minmax(min(100%, 22rem), 1fr)); align-items: start; gap: 1rem 2rem }
+.run h2 { margin: 0; font-size: 1.25em }
+.run.canceled h2 { text-decoration: line-through }
+
+/* Where a run or a runner stands. The words always say it too, so nothing rests on the color. */
+.verdict { display: grid; gap: 0.5rem; padding: 0.9rem 1.1rem; border-inline-start: 6px solid var(--primary); border-radius: var(--radius); background: var(--selected); overflow-wrap: anywhere }
+.verdict.good { border-color: var(--success-mark); background: var(--success-soft) }
+.verdict.wary { border-color: var(--warning-mark); background: var(--warning-soft) }
+.verdict.bad { border-color: var(--destructive); background: var(--destructive-soft) }
+.verdict h3 { margin: 0; font-size: 1.15em }
+
 .schedule a { font-weight: 600 }
 
 /* Signing in */

@@ -16,21 +16,49 @@ pub fn own_profile(db: State, user: User) -> Profile? { db.profiles.get(user.id)
 
 // ## Members of the group
 
-fn own_effort(db: State, user: User, side: Side) -> Effort {
+// Only this module can make a Member, a Runner or a Guide, so a query can't skip the check, or ask
+// as someone else.
+pub check Member { pub readonly id: Text }
+
+pub fn member(db: State, user: User) -> Member {
   if not db.is_in_group(user.id) { fail calls.forbidden("A captain hasn't let you in yet.") }
+  Member { id: user.id }
+}
+
+// By id, with the earliest first. A canceled run stays listed, so that nobody turns up for it.
+pub fn coming_runs(db: State, _: Member, now: Moment) -> List<(Text, Run)> {
+  runs = db.runs.all_by(it => it.starts).after(now - state.open_after_start).to_list()
+  runs.filter(((_, run)) => run.status is not :recorded)
+}
+
+pub fn open_run(db: State, _: Member, id: Str, now: Moment) -> Run {
+  run = db.runs.get(id) else fail calls.not_found("There's no such run.")
+  if run.status is :canceled { fail calls.invalid("That run has been canceled.") }
+  if not run.is_open(now) { fail calls.invalid("That run is over.") }
+  run
+}
+
+fn own_effort(db: State, user: User, side: Side) -> Effort {
   db.effort_as(side, user.id)
     else fail calls.forbidden("That's for {side.name}s, and your profile doesn't say you're one.")
 }
 
+// ## Guides
+
+pub check Guide { pub readonly id: Text, pub readonly member: Member, pub readonly limits: Effort }
+
+pub fn guide(db: State, user: User) -> Guide {
+  Guide { id: user.id, member: member(db, user), limits: own_effort(db, user, :guide) }
+}
+
 // ## Runners
 
-// Only this module can make one, so a query can't skip the check, or ask as someone else.
-pub check Runner { pub readonly id: Text, pub readonly effort: Effort }
+pub check Runner { pub readonly id: Text, pub readonly member: Member, pub readonly effort: Effort }
 
 pub fn runner(db: State, user: User) -> Runner {
   claim if succeeds { result.id == user.id }
 
-  Runner { id: user.id, effort: own_effort(db, user, :runner) }
+  Runner { id: user.id, member: member(db, user), effort: own_effort(db, user, :runner) }
 }
 
 // The limits of each guide in the group, by id.

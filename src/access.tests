@@ -7,6 +7,7 @@ import ./main { play }
 import ./people { invited }
 import ./profiles { new_guide, new_runner }
 import ./schedule { add_run }
+import ./ticks { tick }
 
 // This fails if a user can see or change what's another's, or use what's only for staff. It finds
 // each export by itself, so keep it when you replace the example. If the app is meant to share
@@ -20,6 +21,11 @@ test "each route keeps users apart" with scenarios {
     // A runner may choose from all of the group's guides.
     :shared_reply("/_calls/guide_lists/directory"),
     :shared_input("/_calls/guide_lists/set_listed", "guide_id"),
+
+    // The runs are the whole group's.
+    :shared_reply("/_calls/guide_runs/coming"),
+    :shared_reply("/_calls/runner_runs/coming"),
+    :shared_input("/_calls/ticks/set", "run_id"),
   ])
 }
 
@@ -51,7 +57,8 @@ fn set_up_users(name: Str) -> Customer {
   (runner, signed_out, admin) = (new_runner(name), joined("old-{name}"), signed_in("admin"))
   guide = new_guide("guide-{name}")
   list_guides(runner, [copy guide])
-  _ = add_run(admin, "2027-03-06", if name == access_test.names[0] { "09:00" } else { "11:00" })
+  run = add_run(admin, "2027-03-06", if name == access_test.names[0] { "09:00" } else { "11:00" })
+  tick(run, [copy runner, copy guide])
   expect signed_out.post("/_calls/sign_out", "").status() == 204
   ((clerk, _), (leaver, leaver_id)) =
     (invited("clerk-{name}", :captain), invited("left-{name}", :captain))

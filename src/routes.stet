@@ -5,11 +5,14 @@ import ./account
 import ./account_mail
 import ./profiles
 import ./guide_lists
+import ./guide_runs
 import ./people
 import ./reset
 import ./rosters
+import ./runner_runs
 import ./schedule
 import ./state { database }
+import ./ticks
 
 // To keep one user from filling the server, add `calls_per_tenant` (`stet doc OVERLOAD`).
 pub fn config() -> http.Config {
@@ -23,10 +26,13 @@ pub fn add(edit router: backend.Router) {
   account.add_routes(edit router)
   profiles.add_routes(edit router)
   guide_lists.add_routes(edit router)
+  guide_runs.add_routes(edit router)
   people.add_routes(edit router)
   reset.add_routes(edit router)
   rosters.add_routes(edit router)
+  runner_runs.add_routes(edit router)
   schedule.add_routes(edit router)
+  ticks.add_routes(edit router)
   backend.add_sign_out(edit router, database)
   router.background(() => account_mail.send_codes(database))
   router.background(() => account_mail.send_links(database))

@@ -30,3 +30,7 @@ pub fn Change.is_own_list(self) -> Bool {
 pub fn Change.keeps_schedule(self) -> Bool {
   @is_by_captain() or @after.runs.all_changes(@before.runs, (_, _, _) => false)
 }
+
+pub fn Change.is_own_ticks(self) -> Bool {
+  @after.ticks.all_changes(@before.ticks, (key, _, _) => key.1 == @user_id)
+}

@@ -4,7 +4,7 @@ import server/private_rows { Private }
 import server/saved_state
 import ./profiles { effort_of }
 import ./schedule { run_on }
-import ./state { GuideList, Person, Profile, Run }
+import ./state { GuideList, Person, Profile, Run, Tick }
 
 const captain = "cat"
 
@@ -19,6 +19,7 @@ fn sample_state() -> State {
   sample.profiles.put("gus", Profile { side: :guide, effort: effort_of("5:00", 10) })
   sample.guide_lists.put("rae", Private("rae", GuideList { guide_ids: ["gus"] }))
   sample.runs.put("run", sample_run())
+  for id in ["rae", "gus"] { sample.ticks.put(("run", id), Tick {}) }
   sample
 }
 
@@ -68,4 +69,10 @@ test "only a captain can change a run" {
   expect broken_by(captain, db => db.runs.put("run", canceled)) == ""
   expect broken_by("gus", db => db.runs.put(each("run", "another"), canceled))
     == "only a captain can change a run"
+}
+
+test "only you can change your ticks" {
+  expect broken_by("gus", db => db.ticks.remove(("run", "gus"))) == ""
+  expect broken_by(each("rae", captain), db => db.ticks.remove(("run", "gus")))
+    == "only you can change your ticks"
 }

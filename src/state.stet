@@ -28,17 +28,30 @@ pub type RunStatus = planned | canceled | recorded
 // `starts` is the moment at which the details' day and time come in that time zone.
 pub data Run { details: RunDetails, zone_name: Text, starts: Moment, status: RunStatus = :planned }
 
+// A run stays open for a while after its start, so that a runner whose guide hasn't turned up can
+// still confirm another at the meeting point.
+pub const open_after_start = 1h
+
+// Whether people can still tick the run, and confirm or release a guide.
+pub fn Run.is_open(self, now: Moment) -> Bool {
+  @status is :planned and now < @starts + open_after_start
+}
+
 pub data RunIndexes { starts: store.Index<Moment> }
 
 pub RunIndexes is store.Indexes<Text, Run> {
   fn add_keys(edit self, _id: Text, run: Run) { @starts.add(run.starts) }
 }
 
+// Says that someone is coming to a run.
+pub data Tick {}
+
 pub type State {
   pub people: store.Table<Text, Person> = store.Table(),                   // by account id
   pub profiles: store.Table<Text, Profile> = store.Table(),                // by account id
   pub guide_lists: store.Table<Text, Private<GuideList>> = store.Table(),  // by runner
   pub runs: store.Table<Text, Run, store.InMemory, RunIndexes> = store.Table(),
+  pub ticks: store.Table<(Text, Text), Tick> = store.Table(),  // by run and person
 }
 
 pub State is store.Tables
@@ -64,6 +77,10 @@ pub fn State.everyone_as(self, side: Side) -> Map<Text, Effort> {
   efforts
 }
 
+pub fn State.is_coming(self, run_id: Str, person_id: Str) -> Bool {
+  @ticks.has((run_id, person_id))
+}
+
 pub const database = saved_state.Database<State>.new()
 
 // Users sign in with an email address that they've shown is theirs. Their session is in a cookie.
@@ -84,7 +101,7 @@ pub State is saved_state.Stored {
   // nothing is saved. `stet prove` shows that no mutation can break one that's `proved`.
   fn rules(before: State, after: State, edit tx: saved_state.Tx) {
     // A new table won't compile until it's listed here, which is a reminder to give it a rule.
-    State { people: _, profiles: _, guide_lists: _, runs: _ } = after
+    State { people: _, profiles: _, guide_lists: _, runs: _, ticks: _ } = after
     change = rules.Change { before, after, user_id: copy tx.user_id, role: tx.role }
 
     tx.guard_rule("only a captain can let someone in", change.keeps_membership())
@@ -97,5 +114,8 @@ pub State is saved_state.Stored {
 
     schedule = tx.keeps_rule("only a captain can change a run", change.keeps_schedule())
     proved require schedule
+
+    own_ticks = tx.keeps_rule("only you can change your ticks", change.is_own_ticks())
+    proved require own_ticks
   }
 }

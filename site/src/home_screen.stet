@@ -1,20 +1,44 @@
-// The first screen.
-import ../../src/account
+// The first screen, which is the coming runs once someone is in the group and has a profile.
+import ../../src/account { Me }
+import ./guide_runs { GuideRuns }
 import ./layout { Shell }
 import ./profile_screen { ProfileForm }
+import ./runner_runs { RunnerRuns }
 
 view Home() at "/" in Shell {
   live me = await Server.account.me()
 
+  if @me.is_let_in and @me.side is some(side) {
+    <title>"Your runs"</title>
+    <h1>"Your runs"</h1>
+    match side {
+      :runner => <RunnerRuns/>
+      :guide => <GuideRuns/>
+    }
+  } else {
+    <GettingStarted me={@me}/>
+  }
+}
+
+view GettingStarted(me: Me) {
   <title>"Welcome"</title>
-  <h1>"Welcome, {@me.name}"</h1>
-  if not @me.is_let_in {
-    <section class="alert reading-width" role="status">
+  <h1>"Welcome, {me.name}"</h1>
+  if not me.is_let_in {
+    <div class="alert reading-width" role="status">
       <div>
-        <h2>"A captain will let you in"</h2>
+        <strong>"A captain will let you in"</strong>
         <p>"They check who each newcomer is. You'll see the group's runs here once they have."</p>
       </div>
-    </section>
+    </div>
   }
-  if @me.side is none { <ProfileForm saved={none}/> }
+  if me.is_captain {
+    <p class="reading-width">
+      "You can "
+      <a href="/schedule">"schedule runs"</a>
+      " and "
+      <a href="/people">"let people in"</a>
+      " straight away. If you run or guide as well, fill this in."
+    </p>
+  }
+  if me.side is none { <ProfileForm saved={none}/> }
 }

@@ -46,6 +46,7 @@ pub view Shell(children: view()) in Layout {
 
 view Navigation(me: account.Me) {
   <nav aria-label="Main">
+    <a href="/" aria-current={mark_if_at("")}><Icon name={icons.route}/>"Runs"</a>
     if me.is_let_in and me.side == :runner {
       <a href="/guides" aria-current={mark_if_at("guides")}>
         <Icon name={icons.heart_handshake}/>"Guides"

@@ -2,6 +2,46 @@
 import icons { Icon }
 import time
 import ../../share/run_details { RunDetails }
+import ../../src/ticks
+
+// Each run has a heading, so a screen reader can jump from one to the next. If the control that has
+// the focus goes, the card takes it.
+pub view RunCard(details: RunDetails, is_canceled: Bool, children: view()) {
+  <article class="card run" class.canceled={is_canceled} aria-label={details.when()} tabindex="-1">
+    <div class="stack tight">
+      <div class="person">
+        <DateTile day={details.day}/>
+        <hgroup><h2>{details.when()}</h2><p>{details.title}</p></hgroup>
+      </div>
+      if not is_canceled { <MeetingPoint details={details}/> }
+    </div>
+    <div class="stack tight">
+      if is_canceled {
+        <p class="verdict bad">"This run has been canceled."</p>
+      } else {
+        children()
+      }
+    </div>
+  </article>
+}
+
+pub view RunTick(label: Str, run_id: Text, details: RunDetails, is_coming: Bool) {
+  live is_ticked = Server.ticks.set.pending_for(run_id)?.is_coming else is_coming
+
+  <label class="tick">
+    <input
+      type="checkbox"
+      aria-label="{label} on {details.when()}"
+      checked={@is_ticked}
+      on.change={Server.ticks.set(run_id, checked)}
+    />
+    {label}
+  </label>
+}
+
+pub view NoRuns() {
+  <p class="empty">"There are no runs coming up. A captain adds them."</p>
+}
 
 // This repeats the heading beside it, so a screen reader skips it.
 pub view DateTile(day: time.Date) {
