@@ -4,6 +4,7 @@ import server/two_worlds
 import ./account { joined, signed_in }
 import ./guide_lists { list_guides }
 import ./main { play }
+import ./pairings { confirm_guide }
 import ./people { invited }
 import ./profiles { new_guide, new_runner }
 import ./schedule { add_run }
@@ -26,6 +27,7 @@ test "each route keeps users apart" with scenarios {
     :shared_reply("/_calls/guide_runs/coming"),
     :shared_reply("/_calls/runner_runs/coming"),
     :shared_input("/_calls/ticks/set", "run_id"),
+    :shared_input("/_calls/pairings/*", "run_id"),
   ])
 }
 
@@ -59,6 +61,7 @@ fn set_up_users(name: Str) -> Customer {
   list_guides(runner, [copy guide])
   run = add_run(admin, "2027-03-06", if name == access_test.names[0] { "09:00" } else { "11:00" })
   tick(run, [copy runner, copy guide])
+  confirm_guide(runner, run, guide)
   expect signed_out.post("/_calls/sign_out", "").status() == 204
   ((clerk, _), (leaver, leaver_id)) =
     (invited("clerk-{name}", :captain), invited("left-{name}", :captain))

@@ -6,6 +6,7 @@ import ./account_mail
 import ./profiles
 import ./guide_lists
 import ./guide_runs
+import ./pairings
 import ./people
 import ./reset
 import ./rosters
@@ -27,6 +28,7 @@ pub fn add(edit router: backend.Router) {
   profiles.add_routes(edit router)
   guide_lists.add_routes(edit router)
   guide_runs.add_routes(edit router)
+  pairings.add_routes(edit router)
   people.add_routes(edit router)
   reset.add_routes(edit router)
   rosters.add_routes(edit router)

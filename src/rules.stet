@@ -1,8 +1,9 @@
 // What a change to the saved data may do. `State.rules` tests each of these after every change.
+import server/private_rows
 import ./roles { Role }
 import ./state { State }
 
-pub data Change { before: read State, after: read State, user_id: Text, role: Int }
+pub data Change { before: read State, after: read State, user_id: Text, role: Int, now: Moment }
 
 fn Change.is_by_captain(self) -> Bool { @role >= Role.captain.rank() }
 
@@ -33,4 +34,47 @@ pub fn Change.keeps_schedule(self) -> Bool {
 
 pub fn Change.is_own_ticks(self) -> Bool {
   @after.ticks.all_changes(@before.ticks, (key, _, _) => key.1 == @user_id)
+}
+
+// ## Pairings
+
+pub fn Change.is_confirmed_by_runner(self) -> Bool {
+  @after.pairings.all_new_values(
+    @before.pairings,
+    pairing => pairing.runner_id,
+    id => id == @user_id,
+  )
+}
+
+pub fn Change.takes_no_guide(self) -> Bool {
+  @after.pairings.all_changes(@before.pairings, (_, old_pairing, new_pairing) => {
+    old_pairing is none or new_pairing is none or old_pairing?.runner_id == new_pairing?.runner_id
+  })
+}
+
+pub fn Change.confirms_suitable_guides(self) -> Bool {
+  @after.pairings.all_changes(@before.pairings, (key, old_pairing, new_pairing) => {
+    pairing = new_pairing else return true
+    old_pairing is not none or (@is_open(key.0) and @is_suitable(key.0, key.1, pairing.runner_id))
+  })
+}
+
+pub fn Change.is_ended_by_pair(self) -> Bool {
+  @after.pairings.all_changes(@before.pairings, (key, old_pairing, new_pairing) => {
+    pairing = old_pairing else return true
+    new_pairing is not none or @user_id == pairing.runner_id or @user_id == key.1
+  })
+}
+
+fn Change.is_open(self, run_id: Str) -> Bool {
+  @after.runs.get(run_id) is some(run) and run.is_open(@now)
+}
+
+fn Change.is_suitable(self, run_id: Str, guide_id: Str, runner_id: Str) -> Bool {
+  stored = @after.guide_lists.get(runner_id) else return false
+  list = stored.read(private_rows.read_as(runner_id)) else return false
+  list.guide_ids.has(guide_id)
+    and @after.can_guide(guide_id, runner_id)
+    and @after.is_coming(run_id, guide_id)
+    and @after.is_coming(run_id, runner_id)
 }

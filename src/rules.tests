@@ -4,23 +4,35 @@ import server/private_rows { Private }
 import server/saved_state
 import ./profiles { effort_of }
 import ./schedule { run_on }
-import ./state { GuideList, Person, Profile, Run, Tick }
+import ./state { GuideList, Pairing, Person, Profile, Run, Side, Tick }
 
 const captain = "cat"
 
-// Rae is a runner and Gus is a guide.
+// Rae and Ron are runners, with the same list. Gus and Fay can match them, Sol is too slow, and Una
+// isn't listed. All have ticked the run but Abe, and Rae has confirmed Gus.
 fn sample_state() -> State {
   var sample = State {}
-  for id in ["rae", "gus"] {
-    sample.people.put(id, Person { name: "Someone", is_let_in: true })
+  sample.runs.put("run", sample_run())
+  for id in ["rae", "ron"] {
+    add_person(edit sample, id, :runner, "6:00")
+    sample.guide_lists.put(id, Private(id, GuideList { guide_ids: ["gus", "fay", "sol", "abe"] }))
   }
 
-  sample.profiles.put("rae", Profile { side: :runner, effort: effort_of("6:00", 5) })
-  sample.profiles.put("gus", Profile { side: :guide, effort: effort_of("5:00", 10) })
-  sample.guide_lists.put("rae", Private("rae", GuideList { guide_ids: ["gus"] }))
-  sample.runs.put("run", sample_run())
-  for id in ["rae", "gus"] { sample.ticks.put(("run", id), Tick {}) }
+  for id in ["gus", "fay", "una", "abe"] { add_person(edit sample, id, :guide, "5:00") }
+  add_person(edit sample, "sol", :guide, "7:00")
+  sample.ticks.remove(("run", "abe"))
+  pair(edit sample, "rae", "gus")
   sample
+}
+
+fn add_person(edit db: State, id: Str, side: Side, pace: Str) {
+  db.people.put(id, Person { name: "Someone", is_let_in: true })
+  db.profiles.put(id, Profile { side, effort: effort_of(pace, 10) })
+  db.ticks.put(("run", id), Tick {})
+}
+
+fn pair(edit db: State, runner_id: Str, guide_id: Str) {
+  db.pairings.put(("run", guide_id), Pairing { runner_id })
 }
 
 // The rules are tested at the epoch, so this is a day away.
@@ -57,7 +69,7 @@ test "only you can change your profile" {
 
 test "only a runner can change their list" {
   (rule, empty) = ("only a runner can change their list", GuideList { guide_ids: [] })
-  expect broken_by("rae", db => db.guide_lists.put("rae", Private("rae", empty))) == ""
+  expect broken_by("ron", db => db.guide_lists.put("ron", Private("ron", empty))) == ""
   expect broken_by("rae", db => db.guide_lists.put("rae", Private("gus", empty))) == rule
   other = each("gus", captain)
   expect broken_by(other, db => db.guide_lists.put("rae", Private("rae", empty))) == rule
@@ -72,7 +84,30 @@ test "only a captain can change a run" {
 }
 
 test "only you can change your ticks" {
-  expect broken_by("gus", db => db.ticks.remove(("run", "gus"))) == ""
-  expect broken_by(each("rae", captain), db => db.ticks.remove(("run", "gus")))
+  expect broken_by("fay", db => db.ticks.remove(("run", "fay"))) == ""
+  expect broken_by(each("rae", captain), db => db.ticks.remove(("run", "fay")))
     == "only you can change your ticks"
+}
+
+test "only the runner can confirm a pairing" {
+  expect broken_by("ron", db => pair(edit db, "ron", "fay")) == ""
+  expect broken_by(each("fay", "rae", captain, ""), db => pair(edit db, "ron", "fay"))
+    == "only the runner can confirm a pairing"
+}
+
+test "nobody takes a guide who is confirmed" {
+  expect broken_by("ron", db => pair(edit db, "ron", "gus"))
+    == "nobody takes a guide who is confirmed"
+}
+
+test "only a suitable guide is confirmed" {
+  guide_id = each("sol", "una", "abe", "rae", "nobody")
+  expect broken_by("ron", db => pair(edit db, "ron", guide_id))
+    == "only a suitable guide is confirmed"
+}
+
+test "only one of a pair can end it" {
+  expect broken_by(each("rae", "gus"), db => db.pairings.remove(("run", "gus"))) == ""
+  expect broken_by(each("ron", captain), db => db.pairings.remove(("run", "gus")))
+    == "only one of a pair can end it"
 }

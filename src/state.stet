@@ -46,12 +46,26 @@ pub RunIndexes is store.Indexes<Text, Run> {
 // Says that someone is coming to a run.
 pub data Tick {}
 
+// A runner has confirmed a guide. The table's key is the run and the guide, so there's no way to
+// save one guide for two people on a run.
+pub data Pairing { runner_id: Text }
+
+pub data PairingIndexes { run_and_runner: store.Index<(Text, Text)> }
+
+pub PairingIndexes is store.Indexes<(Text, Text), Pairing> {
+  fn add_keys(edit self, key: (Text, Text), pairing: Pairing) {
+    // Being unique, this gives a runner one guide on a run at most.
+    @run_and_runner.add_unique((key.0, pairing.runner_id))
+  }
+}
+
 pub type State {
   pub people: store.Table<Text, Person> = store.Table(),                   // by account id
   pub profiles: store.Table<Text, Profile> = store.Table(),                // by account id
   pub guide_lists: store.Table<Text, Private<GuideList>> = store.Table(),  // by runner
   pub runs: store.Table<Text, Run, store.InMemory, RunIndexes> = store.Table(),
   pub ticks: store.Table<(Text, Text), Tick> = store.Table(),  // by run and person
+  pub pairings: store.Table<(Text, Text), Pairing, store.InMemory, PairingIndexes> = store.Table(),
 }
 
 pub State is store.Tables
@@ -81,6 +95,18 @@ pub fn State.is_coming(self, run_id: Str, person_id: Str) -> Bool {
   @ticks.has((run_id, person_id))
 }
 
+pub fn State.guide_of(self, run_id: Str, runner_id: Str) -> Text? {
+  (key, _) = try @pairings.find(it => it.run_and_runner, (run_id, runner_id))
+  key.1
+}
+
+// Whether they're a guide and a runner in the group, and the guide can match the runner.
+pub fn State.can_guide(self, guide_id: Str, runner_id: Str) -> Bool {
+  @effort_as(:guide, guide_id) is some(limits)
+    and @effort_as(:runner, runner_id) is some(effort)
+    and limits.covers(effort)
+}
+
 pub const database = saved_state.Database<State>.new()
 
 // Users sign in with an email address that they've shown is theirs. Their session is in a cookie.
@@ -101,8 +127,8 @@ pub State is saved_state.Stored {
   // nothing is saved. `stet prove` shows that no mutation can break one that's `proved`.
   fn rules(before: State, after: State, edit tx: saved_state.Tx) {
     // A new table won't compile until it's listed here, which is a reminder to give it a rule.
-    State { people: _, profiles: _, guide_lists: _, runs: _, ticks: _ } = after
-    change = rules.Change { before, after, user_id: copy tx.user_id, role: tx.role }
+    State { people: _, profiles: _, guide_lists: _, runs: _, ticks: _, pairings: _ } = after
+    change = rules.Change { before, after, user_id: copy tx.user_id, role: tx.role, now: tx.now }
 
     tx.guard_rule("only a captain can let someone in", change.keeps_membership())
 
@@ -117,5 +143,19 @@ pub State is saved_state.Stored {
 
     own_ticks = tx.keeps_rule("only you can change your ticks", change.is_own_ticks())
     proved require own_ticks
+
+    by_runner =
+      tx.keeps_rule("only the runner can confirm a pairing", change.is_confirmed_by_runner())
+    proved require by_runner
+
+    not_taken = tx.keeps_rule("nobody takes a guide who is confirmed", change.takes_no_guide())
+    proved require not_taken
+
+    suitable =
+      tx.keeps_rule("only a suitable guide is confirmed", change.confirms_suitable_guides())
+    proved require suitable
+
+    ended_by_pair = tx.keeps_rule("only one of a pair can end it", change.is_ended_by_pair())
+    proved require ended_by_pair
   }
 }

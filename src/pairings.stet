@@ -1,0 +1,45 @@
+// A runner confirms a guide for a run, or releases them.
+import calls
+import server/backend { Tx, User }
+import ./access { Runner }
+import ./state { Pairing, State, Tick }
+
+// The runner's screen may be old, so everything that made the guide a suggestion is tested again.
+export mutation confirm(user: User, edit db: State, edit tx: Tx, run_id: Text, guide_id: Text) {
+  runner = access.runner(db, user)
+  _ = access.open_run(db, runner.member, run_id, tx.now)
+  if db.guide_of(run_id, runner.id) is some(confirmed_id) {
+    if confirmed_id == guide_id { return }
+    fail calls.invalid("You've already confirmed {db.name_of(confirmed_id)} for this run.")
+  }
+
+  check_is_free(db, runner, run_id, guide_id)
+  db.ticks.put((run_id, runner.id), Tick {})
+  db.pairings.insert((run_id, guide_id), Pairing { runner_id: runner.id })
+}
+
+fn check_is_free(db: State, runner: Runner, run_id: Str, guide_id: Str) {
+  if not access.own_list(db, runner).has(guide_id) {
+    fail calls.invalid("That guide isn't on your list.")
+  }
+
+  name = db.name_of(guide_id)
+  limits =
+    db.effort_as(:guide, guide_id) else fail calls.invalid("{name} is no longer a guide here.")
+  if not limits.covers(runner.effort) {
+    fail calls.invalid("{name} can't match your pace and distance.")
+  }
+
+  if not db.is_coming(run_id, guide_id) { fail calls.invalid("{name} isn't coming to this run.") }
+  if db.pairings.has((run_id, guide_id)) {
+    fail calls.invalid("Another runner has just confirmed {name} for this run.")
+  }
+}
+
+// This names the guide, so that a call that arrives late can't release one who was confirmed since.
+export mutation release(user: User, edit db: State, edit tx: Tx, run_id: Text, guide_id: Text) {
+  runner = access.runner(db, user)
+  _ = access.open_run(db, runner.member, run_id, tx.now)
+  if db.pairings.get((run_id, guide_id))?.runner_id != runner.id { return }
+  db.pairings.remove((run_id, guide_id))
+}

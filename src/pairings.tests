@@ -1,0 +1,120 @@
+import tasks
+import server/scenarios { TestClient, kill, start, stored_rows, wait }
+import ./account { signed_in }
+import ./guide_lists { list_guides }
+import ./main { play }
+import ./profiles { Member, new_guide, new_runner }
+import ./schedule { add_run }
+import ./ticks { tick }
+
+// Rae has Gus and Fay on her list, and both have ticked the run on Saturday 6 March.
+pub data Club { captain: TestClient, rae: Member, gus: Member, fay: Member, run: Text }
+
+pub fn small_club() -> Club {
+  (captain, rae) = (signed_in("admin"), new_runner("Rae"))
+  guides = [new_guide("Gus"), new_guide("Fay")]
+  run = add_run(captain, "2027-03-06")
+  list_guides(rae, guides)
+  tick(run, guides)
+  Club { captain, rae, gus: guides[0], fay: guides[1], run }
+}
+
+pub fn confirm_guide(runner: Member, run_id: Str, guide: Member) {
+  runner.client.send(Server.pairings.confirm(run_id, guide.id))
+}
+
+pub fn pairing_count() -> Int { stored_rows("pairings").size }
+
+test "a runner has one guide on a run, and can release them for another" with scenarios {
+  play(() => {
+    Club { rae, gus, fay, run, .. } = small_club()
+    confirm_guide(rae, run, gus)
+    confirm_guide(rae, run, gus)
+    expect confirm_guide(rae, run, fay) fails e
+      and e.message == "You've already confirmed Gus for this run."
+    rae.client.send(Server.pairings.release(run, gus.id))
+    confirm_guide(rae, run, fay)
+
+    // This is a late copy of the first release.
+    rae.client.send(Server.pairings.release(run, gus.id))
+    expect pairing_count() == 1
+  })
+}
+
+test "a guide who is unlisted, slow, short or absent can't be confirmed" with scenarios {
+  play(() => {
+    Club { rae, run, .. } = small_club()
+    (unlisted, absent) = (new_guide("Una"), new_guide("Abe"))
+    (slow, short) = (new_guide("Sol", "6:01", 20), new_guide("Shay", "4:00", 4.9))
+    list_guides(rae, [copy slow, copy short, copy absent])
+    tick(run, [copy slow, copy short, copy unlisted])
+    for (guide, refusal) in [
+      (unlisted, "That guide isn't on your list."),
+      (slow, "Sol can't match your pace and distance."),
+      (short, "Shay can't match your pace and distance."),
+      (absent, "Abe isn't coming to this run."),
+    ] {
+      expect confirm_guide(rae, run, guide) fails e and e.message == refusal
+    }
+
+    expect pairing_count() == 0
+  })
+}
+
+test "no guide, captain or other runner can confirm or release for a runner" with scenarios {
+  play(() => {
+    Club { captain, rae, gus, fay, run } = small_club()
+    confirm_guide(rae, run, gus)
+    for other in [captain, copy gus.client] {
+      expect other.send(Server.pairings.confirm(run, fay.id)) fails e and e.kind is :forbidden
+      expect other.send(Server.pairings.release(run, gus.id)) fails e and e.kind is :forbidden
+    }
+
+    new_runner("Ron").client.send(Server.pairings.release(run, gus.id))
+    expect pairing_count() == 1
+  })
+}
+
+test "four runners confirm one guide at once, and exactly one gets them" with scenarios {
+  play(() => {
+    simulate(only: [], () => {
+      Club { gus, run, .. } = small_club()
+      runners = ["Ann", "Bo", "Cy", "Di"].map(name => new_runner(name))
+      for runner in runners { list_guides(runner, [copy gus]) }
+      replies = tasks.map_index(
+        runners.size,
+        i => runners[i].client.post_call(Server.pairings.confirm(run, gus.id)),
+      )
+      expect replies.count(reply => reply.status() == 200) == 1
+      expect replies.count(reply => reply.contains("Another runner has just confirmed Gus")) == 3
+      expect pairing_count() == 1
+    })
+  })
+}
+
+test "a guide is still taken after a restart, but only on that run" with scenarios {
+  play(() => {
+    Club { captain, rae, gus, run, .. } = small_club()
+    (ron, next_run) = (new_runner("Ron"), add_run(captain, "2027-03-13"))
+    list_guides(ron, [copy gus])
+    tick(next_run, [copy gus])
+    confirm_guide(rae, run, gus)
+    kill()
+    start([])
+    expect confirm_guide(ron, run, gus) fails e and e.message.contains("Another runner")
+    confirm_guide(ron, next_run, gus)
+  })
+}
+
+test "nothing is confirmed or released once the run is over" with scenarios {
+  play(() => {
+    Club { captain, rae, gus, fay, .. } = small_club()
+    today = add_run(captain, "2027-03-01", "09:30")
+    tick(today, [copy gus, copy fay])
+    confirm_guide(rae, today, gus)
+    wait(90m)
+    expect rae.client.send(Server.pairings.release(today, gus.id)) fails e
+      and e.message == "That run is over."
+    expect confirm_guide(rae, today, fay) fails e and e.message == "That run is over."
+  })
+}
