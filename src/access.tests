@@ -68,7 +68,9 @@ fn set_up_users(name: Str) -> Customer {
   Customer {
     people: [runner.client, guide.client],
     staff: [copy admin, copy clerk],  // They may see every user's data.
-    staff_only: ["/_calls/people/*", "/_calls/rosters/*", "/_calls/schedule/*"],
+    staff_only: [
+      "/_calls/people/*", "/_calls/records/*", "/_calls/rosters/*", "/_calls/schedule/*",
+    ],
     refused: [(signed_out, "/_calls/account/me"), (clerk, only_for_admins)],
     leavers: [(leaver, admin.new_call(Server.people.set_disabled(leaver_id, true)))],
   }

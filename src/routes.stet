@@ -8,6 +8,7 @@ import ./guide_lists
 import ./guide_runs
 import ./pairings
 import ./people
+import ./records
 import ./reset
 import ./rosters
 import ./runner_runs
@@ -30,6 +31,7 @@ pub fn add(edit router: backend.Router) {
   guide_runs.add_routes(edit router)
   pairings.add_routes(edit router)
   people.add_routes(edit router)
+  records.add_routes(edit router)
   reset.add_routes(edit router)
   rosters.add_routes(edit router)
   runner_runs.add_routes(edit router)

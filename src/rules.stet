@@ -66,6 +66,17 @@ pub fn Change.is_ended_by_pair(self) -> Bool {
   })
 }
 
+pub fn Change.keeps_outings(self) -> Bool {
+  @is_by_captain() or @after.outings.all_changes(@before.outings, (_, _, _) => false)
+}
+
+pub fn Change.records_confirmed_pairs(self) -> Bool {
+  @after.outings.all_changes(@before.outings, (key, _, new_outing) => {
+    outing = new_outing else return true
+    @after.pairings.get(key) is some(pairing) and pairing.runner_id == outing.runner_id
+  })
+}
+
 fn Change.is_open(self, run_id: Str) -> Bool {
   @after.runs.get(run_id) is some(run) and run.is_open(@now)
 }

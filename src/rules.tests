@@ -4,7 +4,7 @@ import server/private_rows { Private }
 import server/saved_state
 import ./profiles { effort_of }
 import ./schedule { run_on }
-import ./state { GuideList, Pairing, Person, Profile, Run, Side, Tick }
+import ./state { GuideList, Outing, Pairing, Person, Profile, Run, Side, Tick }
 
 const captain = "cat"
 
@@ -110,4 +110,13 @@ test "only one of a pair can end it" {
   expect broken_by(each("rae", "gus"), db => db.pairings.remove(("run", "gus"))) == ""
   expect broken_by(each("ron", captain), db => db.pairings.remove(("run", "gus")))
     == "only one of a pair can end it"
+}
+
+test "only a captain can record an outing, and only of a confirmed pair" {
+  outing = Outing { runner_id: "rae" }
+  expect broken_by(captain, db => db.outings.put(("run", "gus"), outing)) == ""
+  expect broken_by(each("rae", "gus"), db => db.outings.put(("run", "gus"), outing))
+    == "only a captain can record an outing"
+  expect broken_by(captain, db => db.outings.put(("run", "fay"), outing))
+    == "only a confirmed pair is recorded"
 }

@@ -59,13 +59,20 @@ pub PairingIndexes is store.Indexes<(Text, Text), Pairing> {
   }
 }
 
+// A captain has recorded that a pair ran. It has the same key as their pairing.
+pub data Outing { runner_id: Text }
+
+pub type Pairings = store.Table<(Text, Text), Pairing, store.InMemory, PairingIndexes>
+pub type Outings = store.Table<(Text, Text), Outing>
+
 pub type State {
   pub people: store.Table<Text, Person> = store.Table(),                   // by account id
   pub profiles: store.Table<Text, Profile> = store.Table(),                // by account id
   pub guide_lists: store.Table<Text, Private<GuideList>> = store.Table(),  // by runner
   pub runs: store.Table<Text, Run, store.InMemory, RunIndexes> = store.Table(),
   pub ticks: store.Table<(Text, Text), Tick> = store.Table(),  // by run and person
-  pub pairings: store.Table<(Text, Text), Pairing, store.InMemory, PairingIndexes> = store.Table(),
+  pub pairings: Pairings = store.Table(),
+  pub outings: Outings = store.Table(),
 }
 
 pub State is store.Tables
@@ -127,7 +134,8 @@ pub State is saved_state.Stored {
   // nothing is saved. `stet prove` shows that no mutation can break one that's `proved`.
   fn rules(before: State, after: State, edit tx: saved_state.Tx) {
     // A new table won't compile until it's listed here, which is a reminder to give it a rule.
-    State { people: _, profiles: _, guide_lists: _, runs: _, ticks: _, pairings: _ } = after
+    State { people: _, profiles: _, guide_lists: _, runs: _, ticks: _, pairings: _, outings: _ } =
+      after
     change = rules.Change { before, after, user_id: copy tx.user_id, role: tx.role, now: tx.now }
 
     tx.guard_rule("only a captain can let someone in", change.keeps_membership())
@@ -157,5 +165,11 @@ pub State is saved_state.Stored {
 
     ended_by_pair = tx.keeps_rule("only one of a pair can end it", change.is_ended_by_pair())
     proved require ended_by_pair
+
+    recorded = tx.keeps_rule("only a captain can record an outing", change.keeps_outings())
+    proved require recorded
+
+    confirmed = tx.keeps_rule("only a confirmed pair is recorded", change.records_confirmed_pairs())
+    proved require confirmed
   }
 }

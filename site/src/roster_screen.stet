@@ -3,6 +3,7 @@ import calls
 import widgets/dialog
 import ../../src/rosters { Roster }
 import ./layout { Shell, announce }
+import ./record_form { RecordForm }
 import ./run_parts { MeetingPoint }
 import ../../src/schedule
 
@@ -17,6 +18,9 @@ view RosterScreen(id: Text) at "/schedule/{id}" in Shell {
   </header>
   <div class="stack tight"><MeetingPoint details={@details}/></div>
   if @roster.phase is :canceled { <p class="alert">"This run has been canceled."</p> }
+  if @roster.phase is :to_record | :recorded {
+    <RecordForm sheet={@roster.sheet} is_recorded={@roster.phase is :recorded}/>
+  }
 }
 
 view RunButtons(roster: Roster) {

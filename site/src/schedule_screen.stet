@@ -31,6 +31,7 @@ view RunList(heading: Str, rosters: List<Roster>) {
 
 view RunRow(roster: Roster) {
   live details = roster.run.details
+  live ran_count = roster.sheet.pairs.count(pair => pair.did_run)
 
   <li>
     <DateTile day={@details.day}/>
@@ -38,6 +39,11 @@ view RunRow(roster: Roster) {
       <a href="/schedule/{roster.run.id}">{@details.when()}</a>
       <small>{@details.title}</small>
     </div>
-    if roster.phase is :canceled { <span class="badge">"Canceled"</span> }
+    match roster.phase {
+      :coming => {}
+      :to_record => <span class="badge warning">"Not recorded yet"</span>
+      :recorded => <span class="badge">"{@ran_count.with_noun("pair", "pairs")} ran"</span>
+      :canceled => <span class="badge">"Canceled"</span>
+    }
   </li>
 }

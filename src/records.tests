@@ -1,0 +1,91 @@
+import test_tabs { css }
+import server/scenarios { TestClient, wait }
+import ./guide_lists { list_guides }
+import ./main { play }
+import ./pairings { Club, confirm_guide, small_club }
+import ./profiles { new_runner }
+import ./schedule { add_run, cancel_run }
+import ./ticks { tick }
+import ./rosters
+
+fn sheet_of(captain: TestClient, run_id: Str) -> Sheet {
+  captain.send(Server.rosters.one(run_id)).sheet
+}
+
+pub fn record(captain: TestClient, run_id: Str, guides_who_ran: List<Text>) {
+  captain.send(Server.records.save(Seen.of(sheet_of(captain, run_id)), guides_who_ran))
+}
+
+// The club's run is half an hour from now, and Rae has confirmed Gus.
+fn about_to_run() -> Club {
+  var club = small_club()
+  club.run = add_run(club.captain, "2027-03-01", "09:30")
+  tick(club.run, [copy club.gus, copy club.fay])
+  confirm_guide(club.rae, club.run, club.gus)
+  club
+}
+
+test "a captain records who ran, and corrects it" with scenarios, test_tabs {
+  play(() => {
+    Club { captain, fay, run, .. } = about_to_run()
+    ron = new_runner("Ron")
+    list_guides(ron, [copy fay])
+    confirm_guide(ron, run, fay)
+    wait(2h)
+
+    tab = captain.open_tab("/schedule")
+    expect tab.texts(css("[aria-label='Waiting to be recorded'] a")) == ["Monday 1 March, 9:30 am"]
+    tab.click("Monday 1 March, 9:30 am")
+    tab.click("Ron with Fay")
+    tab.click("Record the run")
+    expect sheet_of(captain, run).pairs.map(pair => pair.did_run) == [true, false]
+    tab.click("Schedule")
+    expect tab.texts(css("[aria-label='Latest runs'] .badge")) == ["1 pair ran"]
+
+    tab.click("Monday 1 March, 9:30 am")
+    expect tab.is_checked("Rae with Gus") and not tab.is_checked("Ron with Fay")
+    tab.click("Ron with Fay")
+    tab.click("Rae with Gus")
+    tab.click("Correct the record")
+    expect sheet_of(captain, run).pairs.map(pair => pair.did_run) == [false, true]
+  })
+}
+
+test "a run that's still to come, or was canceled, can't be recorded" with scenarios {
+  play(() => {
+    Club { captain, run, .. } = about_to_run()
+    expect record(captain, run, []) fails e and e.message == "That run hasn't started yet."
+    wait(1h)
+    cancel_run(captain, run)
+    expect record(captain, run, []) fails e and e.message == "That run was canceled."
+  })
+}
+
+test "only a captain records a run, and only its confirmed pairs" with scenarios {
+  play(() => {
+    Club { captain, rae, gus, fay, run } = about_to_run()
+    wait(1h)
+    saving = Server.records.save(Seen.of(sheet_of(captain, run)), [copy gus.id])
+    expect gus.client.send(saving) fails e and e.kind is :forbidden
+    expect rae.client.send(saving) fails e and e.kind is :forbidden
+    expect record(captain, run, [fay.id]) fails e and e.message.contains("the runner confirmed")
+  })
+}
+
+test "a swap at the meeting point stops a record that was begun before it" with scenarios {
+  play(() => {
+    Club { captain, rae, gus, fay, run } = about_to_run()
+    wait(35m)
+    before_swap = Seen.of(sheet_of(captain, run))
+    rae.client.send(Server.pairings.release(run, gus.id))
+    confirm_guide(rae, run, fay)
+    expect captain.send(Server.records.save(before_swap, [])) fails e
+      and e.code == "changed_elsewhere"
+
+    // A record closes the run at once.
+    record(captain, run, [copy fay.id])
+    expect rae.client.send(Server.pairings.release(run, fay.id)) fails e
+      and e.message == "That run is over."
+    expect cancel_run(captain, run) fails e and e.message.contains("has been recorded")
+  })
+}
