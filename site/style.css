@@ -53,6 +53,7 @@ legend { font-weight: 600 }
 .verdict.good { border-color: var(--success-mark); background: var(--success-soft) }
 .verdict.wary { border-color: var(--warning-mark); background: var(--warning-soft) }
 .verdict.bad { border-color: var(--destructive); background: var(--destructive-soft) }
+.verdict button { justify-self: start; height: auto; min-height: 2.75rem; white-space: normal }
 .verdict h3 { margin: 0; font-size: 1.15em }
 
 .schedule a { font-weight: 600 }

@@ -1,4 +1,5 @@
 // What the server saves. rules.stet has the rules that every change has to follow.
+import time
 import server/members
 import server/private_rows { Private }
 import server/saved_state
@@ -37,6 +38,12 @@ pub fn Run.is_open(self, now: Moment) -> Bool {
   @status is :planned and now < @starts + open_after_start
 }
 
+// Counts days on the calendar where the run was, so last night's run was "yesterday".
+pub fn Run.days_ago(self, now: Moment) -> Size {
+  local_now = @details.day.at(@details.time) + (now - @starts)
+  max(0, time.days_between(@details.day, time.date(local_now)))
+}
+
 pub data RunIndexes { starts: store.Index<Moment> }
 
 pub RunIndexes is store.Indexes<Text, Run> {
@@ -50,10 +57,13 @@ pub data Tick {}
 // save one guide for two people on a run.
 pub data Pairing { runner_id: Text }
 
-pub data PairingIndexes { run_and_runner: store.Index<(Text, Text)> }
+pub data PairingIndexes { person: store.Index<Text>, run_and_runner: store.Index<(Text, Text)> }
 
 pub PairingIndexes is store.Indexes<(Text, Text), Pairing> {
   fn add_keys(edit self, key: (Text, Text), pairing: Pairing) {
+    @person.add(key.1)
+    @person.add(pairing.runner_id)
+
     // Being unique, this gives a runner one guide on a run at most.
     @run_and_runner.add_unique((key.0, pairing.runner_id))
   }

@@ -1,6 +1,13 @@
-// The coming runs, for a runner.
-import ../../src/runner_runs { RunnerRun }
+// The coming runs, for a runner. Each has a suggested guide, or the one that they've confirmed.
+import locale
+import widgets/dialog
+import ../../share/run_details { day_in_words }
+import ../../src/pairings
+import ../../src/runner_runs { ConfirmedGuide, RunnerRun }
+import ../../src/suggestions { Offer }
+import ./layout { announce }
 import ./run_parts { NoRuns, RunCard, RunTick }
+import ./wording { ago }
 
 pub view RunnerRuns() {
   live answer = Server.runner_runs.coming()
@@ -10,7 +17,104 @@ pub view RunnerRuns() {
   if runs.is_empty() { <NoRuns/> }
   for run in runs {
     <RunCard details={run.details} is_canceled={run.is_canceled}>
-      <RunTick label="I'm going" run_id={run.id} details={run.details} is_coming={run.is_coming}/>
+      if run.guide is some(guide) {
+        <Confirmed run={run} guide={guide}/>
+      } else {
+        <Unconfirmed run={run}/>
+      }
     </RunCard>
   }
+}
+
+view Unconfirmed(run: RunnerRun) {
+  // If the suggestion changes, its button is replaced, so a press can't land on a different guide.
+  if run.offers.first() is some(suggestion) {
+    <div class="verdict" key={suggestion.id}>
+      <h3>"Suggested guide: {suggestion.name}"</h3>
+      <p>{last_outing_of(suggestion)}</p>
+      <ConfirmButton run={run} offer={suggestion} class="primary"/>
+    </div>
+    if run.offers.size > 1 { <OtherOffers run={run}/> }
+  } else {
+    <div class="verdict wary">
+      <h3>"No guide yet"</h3>
+      <p>
+        "None of " <a href="/guides">"your guides"</a> " who can match you is free for this run. "
+        if run.is_coming {
+          "Guides and captains can see that a runner needs one."
+        } else {
+          "Say you're going, and guides will see that a runner needs one."
+        }
+      </p>
+    </div>
+  }
+  <RunTick label="I'm going" run_id={run.id} details={run.details} is_coming={run.is_coming}/>
+}
+
+view OtherOffers(run: RunnerRun) {
+  live others = run.offers[1..].list()
+
+  <details>
+    <summary>"{@others.size.with_noun("other guide is", "other guides are")} free"</summary>
+    <ul class="list">
+      for offer in @others {
+        <li>
+          <div><strong>{offer.name}</strong><small>{last_outing_of(offer)}</small></div>
+          <ConfirmButton run={run} offer={offer}/>
+        </li>
+      }
+    </ul>
+  </details>
+}
+
+view ConfirmButton(run: RunnerRun, offer: Offer, ...button) {
+  <button
+    aria-label="Confirm {offer.name} for {run.details.when()}"
+    on.click={
+      await Server.pairings.confirm(run.id, offer.id)
+      announce("{offer.name} is confirmed for {run.details.when()}.")
+    }
+    ...
+  >
+    "Confirm {offer.name}"
+  </button>
+}
+
+fn last_outing_of(offer: Offer) -> Text {
+  match offer.last_outing {
+    :none_yet => "You haven't run together yet."
+    :ran(days) => "You last ran together {ago(days)}."
+    :booked(day) => "You're also paired on {day_in_words(day)}."
+  }
+}
+
+view Confirmed(run: RunnerRun, guide: ConfirmedGuide) {
+  live when = run.details.when()
+  live stand_ins = run.offers.map(offer => copy offer.name)
+
+  fn release() {
+    is_sure = await dialog.confirm(
+      "Release {guide.name} on {@when}?",
+      detail: "You can then choose another guide, and another runner can confirm {guide.name}.",
+      accept: "Release",
+      decline: "Keep {guide.name}",
+    )
+    if not is_sure { return }
+    await Server.pairings.release(run.id, guide.id)
+    announce("{guide.name} has been released.")
+  }
+
+  <div class="verdict good">
+    <h3>"{guide.name} is guiding you"</h3>
+    <p>
+      if @stand_ins.is_empty() {
+        "None of your other guides is free to stand in."
+      } else {
+        "If they can't make it, {locale.list(@stand_ins, :disjunction)} could stand in."
+      }
+    </p>
+  </div>
+  <div class="row">
+    <button aria-label="Change guide on {@when}" on.click={await release()}>"Change guide"</button>
+  </div>
 }

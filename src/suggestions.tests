@@ -1,0 +1,135 @@
+import test_tabs { BrowserTab, css }
+import server/scenarios { becomes_true, wait }
+import ./guide_lists { list_guides }
+import ./main { play }
+import ./pairings { Club, confirm_guide, pairing_count, small_club }
+import ./profiles { Member, new_guide, new_runner }
+import ./records { record }
+import ./runner_runs
+import ./schedule { add_run, cancel_run }
+import ./ticks { tick }
+
+// Has the runner confirm the guide for a new run on that day, and returns the run's id.
+pub fn book(club: Club, day: Str, runner: Member, guide: Member, at: Str = "09:00") -> Text {
+  run = add_run(club.captain, day, at)
+  tick(run, [copy guide])
+  confirm_guide(runner, run, guide)
+  run
+}
+
+pub fn verdicts(tab: BrowserTab) -> List<Text> { tab.texts(css(".run .verdict h3")) }
+
+fn offered(runner: Member, run_id: Str) -> List<Text> {
+  runs = runner.client.send(Server.runner_runs.coming())
+  run = runs.first_where(it => it.id == run_id) else panic("it isn't listed")
+  run.offers.map(offer => copy offer.name)
+}
+
+test "a runner is offered the guide they ran with longest ago, and confirms them"
+    with scenarios, test_tabs {
+  play(() => {
+    club = small_club()
+    Club { captain, rae, gus, fay, .. } = club
+
+    // Gus has the oldest outing and the most, but also the latest.
+    for (day, guide) in [("01", copy gus), ("02", copy fay), ("04", copy gus)] {
+      run = book(club, "2027-03-{day}", rae, guide, at: "09:30")
+      wait(if day == "04" { 48h } else if day == "02" { 24h } else { 1h })
+      record(captain, run, [copy guide.id])
+    }
+
+    tab = rae.client.open_tab("/")
+    expect verdicts(tab) == ["Suggested guide: Fay"]
+    expect tab.is_visible("You last ran together 2 days ago.")
+    tab.click(css("summary", text: "1 other guide is free"))
+    expect tab.texts(css("details small")) == ["You last ran together today."]
+
+    tab.click("Confirm Fay for Saturday 6 March, 9:00 am")
+    expect verdicts(tab) == ["Fay is guiding you"]
+    expect tab.is_visible("If they can't make it, Gus could stand in.")
+    expect tab.is_focused(css(".run"))
+  })
+}
+
+test "a runner changes their mind, and picks a guide who wasn't the suggestion"
+    with scenarios, test_tabs {
+  play(() => {
+    tab = small_club().rae.client.open_tab("/")
+    tab.click("Confirm Gus for Saturday 6 March, 9:00 am")
+    tab.click("Change guide on Saturday 6 March, 9:00 am")
+    tab.click("Release")
+    expect tab.is_checked("I'm going on Saturday 6 March, 9:00 am")
+    tab.click(css("summary"))
+    tab.click("Confirm Fay for Saturday 6 March, 9:00 am")
+    expect verdicts(tab) == ["Fay is guiding you"] and pairing_count() == 1
+  })
+}
+
+test "confirming weeks ahead rotates the guides" with scenarios, test_tabs {
+  play(() => {
+    Club { captain, rae, gus, fay, .. } = small_club()
+    for day in ["13", "20"] {
+      tick(add_run(captain, "2027-03-{day}"), [copy gus, copy fay])
+    }
+
+    tab = rae.client.open_tab("/")
+    tab.click("Confirm Gus for Saturday 6 March, 9:00 am")
+    tab.click("Confirm Fay for Saturday 13 March, 9:00 am")
+    expect verdicts(tab) == ["Gus is guiding you", "Fay is guiding you", "Suggested guide: Gus"]
+    expect tab.is_visible("You're also paired on Saturday 6 March.")
+  })
+}
+
+test "a later pairing, a canceled one, a no-show and another runner's don't count as outings"
+    with scenarios {
+  play(() => {
+    club = small_club()
+    Club { captain, rae, gus, run, .. } = club
+    ron = new_runner("Ron")
+    list_guides(ron, [copy gus])
+    _ = book(club, "2027-03-13", rae, gus)
+    cancel_run(captain, book(club, "2027-03-03", rae, gus))
+    missed = book(club, "2027-03-01", rae, gus, at: "09:15")
+    rons = book(club, "2027-03-01", ron, gus, at: "09:45")
+    wait(1h)
+    record(captain, missed, [])
+    record(captain, rons, [copy gus.id])
+
+    // Gus was listed first, so he stays ahead only while he ties with Fay.
+    expect offered(rae, run) == ["Gus", "Fay"]
+  })
+}
+
+test "only guides who are listed, able, coming and free are offered" with scenarios, test_tabs {
+  play(() => {
+    Club { rae, gus, fay, run, .. } = small_club()
+    (slow, short) = (new_guide("Sol", "6:01", 20), new_guide("Shay", "4:00", 4.9))
+    ron = new_runner("Ron")
+    list_guides(rae, [copy slow, copy short, new_guide("Abe")])
+    tick(run, [slow, short, new_guide("Una")])
+    list_guides(ron, [copy gus])
+    confirm_guide(ron, run, gus)
+    expect offered(rae, run) == ["Fay"]
+
+    tab = rae.client.open_tab("/")
+    fay.client.send(Server.ticks.set(run, false))
+    expect becomes_true(15s, () => verdicts(tab) == ["No guide yet"])
+  })
+}
+
+test "the second of two runners to confirm a guide is told, and offered another"
+    with scenarios, test_tabs {
+  play(() => {
+    Club { rae, gus, .. } = small_club()
+    ron = new_runner("Ron")
+    list_guides(ron, [copy gus])
+    (slow_tab, quick_tab) = (rae.client.open_tab("/"), ron.client.open_tab("/"))
+    slow_tab.set_network(:late_request(2s))
+    slow_tab.click("Confirm Gus for Saturday 6 March, 9:00 am")
+    quick_tab.click("Confirm Gus for Saturday 6 March, 9:00 am")
+    wait(10s)
+    expect verdicts(quick_tab) == ["Gus is guiding you"]
+    expect verdicts(slow_tab) == ["Suggested guide: Fay"]
+    expect slow_tab.is_visible("Another runner has just confirmed Gus for this run.")
+  })
+}
