@@ -17,3 +17,9 @@ pub fn of_person(db: State, person_id: Str) -> List<Booking> {
 pub fn of_runner(db: State, runner_id: Str) -> List<Booking> {
   of_person(db, runner_id).filter(booking => booking.runner_id == runner_id)
 }
+
+// Those whose run hasn't started, with the earliest first.
+pub fn coming(db: State, person_id: Str, now: Moment) -> List<Booking> {
+  ahead = of_person(db, person_id).filter(it => it.run.status is :planned and now < it.run.starts)
+  ahead.sorted_by(booking => booking.run.starts)
+}

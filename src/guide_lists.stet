@@ -1,32 +1,50 @@
 // The guides that a runner is happy to run with.
 import calls
-import server/backend { User }
+import server/backend { Now, Tx, User }
 import server/private_rows { Private }
 import ../share/effort { Effort }
 import ./access
+import ./bookings
+import ./endings
 import ./state { GuideList, State }
 
-pub data ListedGuide { key id: Text, name: Text, limits: Effort, is_able: Bool, is_listed: Bool }
+// `is_booked` says that the runner has confirmed them for a run that's to come.
+pub data ListedGuide {
+  key id: Text,
+  name: Text,
+  limits: Effort,
+  is_able: Bool,
+  is_listed: Bool,
+  is_booked: Bool,
+}
 
 pub data Directory { effort: Effort, guides: List<ListedGuide> }
 
 // Every guide in the group, whether or not they're on this runner's list.
-export query directory(user: User, db: State) -> Directory {
+export query directory(user: User, db: State, now: Now) -> Directory {
   runner = access.runner(db, user)
   listed = access.own_list(db, runner)
+  booked = bookings.coming(db, runner.id, now)
   guides = access.guides(db, runner).map((id, limits) => ListedGuide {
     id,
     name: db.name_of(id),
     limits,
     is_able: limits.covers(runner.effort),
     is_listed: listed.has(id),
+    is_booked: booked.any(booking => booking.guide_id == id),
   })
 
   Directory { effort: runner.effort, guides }
 }
 
 // This changes one guide, so that a screen that's out of date can't undo any other change.
-export mutation set_listed(user: User, edit db: State, guide_id: Text, is_listed: Bool) {
+export mutation set_listed(
+  user: User,
+  edit db: State,
+  edit tx: Tx,
+  guide_id: Text,
+  is_listed: Bool,
+) {
   runner = access.runner(db, user)
   var guide_ids = access.own_list(db, runner).filter(id => id != guide_id)
   if is_listed {
@@ -35,6 +53,9 @@ export mutation set_listed(user: User, edit db: State, guide_id: Text, is_listed
     }
 
     guide_ids.push(guide_id)
+  } else {
+    booked = bookings.coming(db, runner.id, tx.now).filter(it => it.guide_id == guide_id)
+    endings.end_all(edit db, runner.id, booked)
   }
 
   db.guide_lists.put(user.id, Private(user.id, GuideList { guide_ids }))

@@ -2,6 +2,7 @@
 import calls
 import server/backend { Tx, User }
 import ./access { Runner }
+import ./endings
 import ./state { Pairing, State, Tick }
 
 // The runner's screen may be old, so everything that made the guide a suggestion is tested again.
@@ -40,6 +41,5 @@ fn check_is_free(db: State, runner: Runner, run_id: Str, guide_id: Str) {
 export mutation release(user: User, edit db: State, edit tx: Tx, run_id: Text, guide_id: Text) {
   runner = access.runner(db, user)
   _ = access.open_run(db, runner.member, run_id, tx.now)
-  if db.pairings.get((run_id, guide_id))?.runner_id != runner.id { return }
-  db.pairings.remove((run_id, guide_id))
+  if db.guide_of(run_id, runner.id) == guide_id { endings.end_on_run(edit db, runner.id, run_id) }
 }

@@ -12,6 +12,8 @@ import server/password_reset
 import ../share/effort { Effort }
 import ./account { UserName }
 import ./account_mail
+import ./bookings
+import ./endings
 import ./roles
 import ./roles { Role }
 import ./state { database, Side, State }
@@ -125,4 +127,7 @@ export mutation set_disabled(
   }
 
   _ = db.people.update(id, person => { person.has_left = is_disabled })
+  if is_disabled {
+    endings.end_all(edit db, id, bookings.coming(db, id, tx.now))
+  }
 }

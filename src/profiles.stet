@@ -1,8 +1,10 @@
 // Whether someone runs or guides, and how fast and how far.
 import calls { Edit }
-import server/backend { User }
+import server/backend { Tx, User }
 import ../share/effort { Effort }
 import ./access
+import ./bookings { Booking }
+import ./endings
 import ./state { Profile, Side, State }
 
 pub data OwnProfile { side: Side, effort: Effort }
@@ -14,9 +16,29 @@ fn own_profile(db: State, user: User) -> OwnProfile? {
 
 export query mine(user: User, db: State) -> OwnProfile? { own_profile(db, user) }
 
-export mutation save(user: User, edit db: State, change: Edit<OwnProfile?>) -> OwnProfile? {
+// A slip of the finger shouldn't cost anyone their guide, so a change that would end a pairing is
+// refused until the person has agreed to that.
+export mutation save(
+  user: User,
+  edit db: State,
+  edit tx: Tx,
+  change: Edit<OwnProfile?>,
+  may_end_pairings: Bool = false,
+) -> OwnProfile? {
   typed = change.over(own_profile(db, user))
     else fail calls.invalid("Say whether you run or guide, and how fast and how far.")
   db.profiles.put(user.id, Profile { side: typed.side, effort: typed.effort })
+
+  coming = bookings.coming(db, user.id, tx.now)
+  mismatched = coming.filter(booking => not db.can_guide(booking.guide_id, booking.runner_id))
+  if not mismatched.is_empty() and not may_end_pairings { fail would_end(mismatched) }
+  endings.end_all(edit db, user.id, mismatched)
   typed
+}
+
+fn would_end(mismatched: [Booking]) -> calls.CallError {
+  runs = mismatched.map(booking => booking.run.details.when()).join(" and on ")
+  calls.invalid(
+    "That would end your pairing on {runs}, since you'd no longer match. To go ahead, tick “End those pairings” and save again."
+  ).with_code("ends_pairings")
 }

@@ -1,5 +1,6 @@
 // What a change to the saved data may do. `State.rules` tests each of these after every change.
 import server/private_rows
+import ./bookings
 import ./roles { Role }
 import ./state { State }
 
@@ -62,8 +63,29 @@ pub fn Change.confirms_suitable_guides(self) -> Bool {
 pub fn Change.is_ended_by_pair(self) -> Bool {
   @after.pairings.all_changes(@before.pairings, (key, old_pairing, new_pairing) => {
     pairing = old_pairing else return true
-    new_pairing is not none or @user_id == pairing.runner_id or @user_id == key.1
+    new_pairing is not none or @speaks_for(pairing.runner_id) or @speaks_for(key.1)
   })
+}
+
+// Someone who has left can't end their own pairings, so that's done as their account is disabled.
+fn Change.speaks_for(self, person_id: Str) -> Bool {
+  @user_id == person_id or (@is_by_captain() and not @after.is_in_group(person_id))
+}
+
+// Whoever's profile, list, tick or account changes, each of their coming pairings still holds.
+pub fn Change.leaves_pairings_suitable(self) -> Bool {
+  @after.people.all_changes(@before.people, (id, _, _) => @has_suitable_pairings(id))
+    and @after.profiles.all_changes(@before.profiles, (id, _, _) => @has_suitable_pairings(id))
+    and @after.guide_lists.all_changes(
+      @before.guide_lists,
+      (id, _, _) => @has_suitable_pairings(id),
+    )
+    and @after.ticks.all_changes(@before.ticks, (key, _, _) => @has_suitable_pairings(key.1))
+}
+
+fn Change.has_suitable_pairings(self, person_id: Str) -> Bool {
+  bookings.coming(@after, person_id, @now)
+    .all(it => @is_suitable(it.run_id, it.guide_id, it.runner_id))
 }
 
 pub fn Change.keeps_outings(self) -> Bool {

@@ -120,3 +120,15 @@ test "only a captain can record an outing, and only of a confirmed pair" {
   expect broken_by(captain, db => db.outings.put(("run", "fay"), outing))
     == "only a confirmed pair is recorded"
 }
+
+test "a pairing that no longer holds is ended" {
+  rule = "a pairing that no longer holds is ended"
+  slower = Profile { side: :guide, effort: effort_of("6:01", 10) }
+  without_gus = Private("rae", GuideList { guide_ids: ["fay"] })
+  gone = Person { name: "Gus", is_let_in: true, has_left: true }
+  expect broken_by("gus", db => db.profiles.put("gus", slower)) == rule
+  expect broken_by("gus", db => db.ticks.remove(("run", "gus"))) == rule
+  expect broken_by("rae", db => db.ticks.remove(("run", "rae"))) == rule
+  expect broken_by("rae", db => db.guide_lists.put("rae", without_gus)) == rule
+  expect broken_by(captain, db => db.people.put("gus", gone)) == rule
+}

@@ -176,6 +176,8 @@ pub State is saved_state.Stored {
     ended_by_pair = tx.keeps_rule("only one of a pair can end it", change.is_ended_by_pair())
     proved require ended_by_pair
 
+    tx.guard_rule("a pairing that no longer holds is ended", change.leaves_pairings_suitable())
+
     recorded = tx.keeps_rule("only a captain can record an outing", change.keeps_outings())
     proved require recorded
 

@@ -2,12 +2,16 @@
 import calls
 import server/backend { Tx, User }
 import ./access
+import ./endings
 import ./state { State, Tick }
 
 export mutation set(user: User, edit db: State, edit tx: Tx, run_id: Text, is_coming: Bool) {
   member = access.member(db, user)
   _ = access.open_run(db, member, run_id, tx.now)
-  if not is_coming { return db.ticks.remove((run_id, user.id)) }
+  if not is_coming {
+    db.ticks.remove((run_id, user.id))
+    return endings.end_on_run(edit db, user.id, run_id)
+  }
 
   if access.own_profile(db, user) is none {
     fail calls.invalid("Fill in your profile first, so that we know whether you run or guide.")

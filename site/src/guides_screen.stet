@@ -1,6 +1,7 @@
 // A runner chooses the guides that they're happy to run with.
 import avatar { Avatar }
 import locale
+import widgets/dialog
 import ../../src/guide_lists { ListedGuide }
 import ./layout { Shell }
 
@@ -47,6 +48,13 @@ view GuideTile(guide: ListedGuide) {
   live is_listed =
     Server.guide_lists.set_listed.pending_for(guide.id)?.is_listed else guide.is_listed
 
+  action set_listed(is_wanted: Bool) {
+    overlap if running
+
+    if guide.is_booked and not is_wanted and not await is_sure_of_ending(guide.name) { return }
+    await Server.guide_lists.set_listed(guide.id, is_wanted)
+  }
+
   <li class="card stack tight" class.chosen={@is_listed}>
     <div class="person">
       <Avatar name={guide.name} aria-hidden="true"/>
@@ -58,9 +66,19 @@ view GuideTile(guide: ListedGuide) {
         type="checkbox"
         aria-label="On my list: {guide.name}"
         checked={@is_listed}
-        on.change={Server.guide_lists.set_listed(guide.id, checked)}
+        on.change={set_listed(checked)}
       />
       "On my list"
     </label>
   </li>
+}
+
+fn is_sure_of_ending(name: Str) -> Bool {
+  await dialog.confirm(
+    "Take {name} off your list?",
+    detail: "You've confirmed {name} for a coming run, so that pairing will end. They won't be told why.",
+    accept: "Take off my list",
+    decline: "Keep {name}",
+    is_destructive: true,
+  )
 }

@@ -18,6 +18,7 @@ view ProfileScreen() at "/profile" in Shell {
 
 pub view ProfileForm(saved: OwnProfile?) {
   var draft = Draft.of(saved)
+  var would_end_pairings = false
   live is_guide = @draft.side.value() is some(:guide)
 
   <form
@@ -26,7 +27,11 @@ pub view ProfileForm(saved: OwnProfile?) {
     key="profile"
     on.submit={
       typed = @draft.value()
-      await Server.profiles.save(form)
+      await Server.profiles.save(form) catch refusal {
+        if refusal.code == "ends_pairings" { @would_end_pairings = true }
+        fail refusal
+      }
+      @would_end_pairings = false
       if typed is some(profile) { announce("Saved. {summary(profile)}") }
     }
   >
@@ -71,6 +76,11 @@ pub view ProfileForm(saved: OwnProfile?) {
         <Field label="Kilometers" inputmode="decimal" value={edit @draft.effort.distance} required/>
       </div>
     </fieldset>
+    if @would_end_pairings {
+      <label class="tick">
+        <input type="checkbox" name="may_end_pairings"/>"End those pairings"
+      </label>
+    }
     <footer><button class="primary">"Save profile"</button></footer>
   </form>
 }

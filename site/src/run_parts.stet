@@ -1,8 +1,10 @@
 // The parts of a run that every kind of person is shown.
 import icons { Icon }
 import time
+import widgets/dialog
 import ../../share/run_details { RunDetails }
 import ../../src/ticks
+import ./layout { announce }
 
 // Each run has a heading, so a screen reader can jump from one to the next. If the control that has
 // the focus goes, the card takes it.
@@ -37,6 +39,26 @@ pub view RunTick(label: Str, run_id: Text, details: RunDetails, is_coming: Bool)
     />
     {label}
   </label>
+}
+
+// This takes the tick's place once there's a pairing, since someone else is then counting on it.
+pub view PullOutButton(run_id: Text, details: RunDetails, partner: Str) {
+  fn pull_out() {
+    is_sure = await dialog.confirm(
+      "Pull out of the run on {details.when()}?",
+      detail: "Your pairing with {partner} will end.",
+      accept: "Pull out",
+      decline: "Stay in",
+      is_destructive: true,
+    )
+    if not is_sure { return }
+    await Server.ticks.set(run_id, false)
+    announce("You've pulled out.")
+  }
+
+  <button aria-label="I can't make it on {details.when()}" on.click={await pull_out()}>
+    "I can't make it"
+  </button>
 }
 
 pub view NoRuns() {

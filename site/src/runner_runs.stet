@@ -6,7 +6,7 @@ import ../../src/pairings
 import ../../src/runner_runs { ConfirmedGuide, RunnerRun }
 import ../../src/suggestions { Offer }
 import ./layout { announce }
-import ./run_parts { NoRuns, RunCard, RunTick }
+import ./run_parts { NoRuns, PullOutButton, RunCard, RunTick }
 import ./wording { ago }
 
 pub view RunnerRuns() {
@@ -116,5 +116,6 @@ view Confirmed(run: RunnerRun, guide: ConfirmedGuide) {
   </div>
   <div class="row">
     <button aria-label="Change guide on {@when}" on.click={await release()}>"Change guide"</button>
+    <PullOutButton run_id={run.id} details={run.details} partner={guide.name}/>
   </div>
 }

@@ -1,0 +1,101 @@
+import calls { Edit }
+import test_tabs { css }
+import server/scenarios { wait }
+import ./main { play }
+import ./pairings { Club, confirm_guide, pairing_count, small_club }
+import ./profiles { Member, OwnProfile, guide_with, runner_with, set_profile }
+import ./suggestions { book, verdicts }
+import ./ticks
+import ./guide_lists
+import ./people
+import ./runner_runs
+
+pub fn paired_club() -> Club {
+  club = small_club()
+  confirm_guide(club.rae, club.run, club.gus)
+  club
+}
+
+pub fn force_profile(member: Member, profile: OwnProfile) {
+  change = Edit.of(member.client.send(Server.profiles.mine()), profile)
+  _ = member.client.send(Server.profiles.save(change, may_end_pairings: true))
+}
+
+test "a pairing ends whenever it stops holding, and no other does" with scenarios {
+  play(() => {
+    club = paired_club()
+    Club { captain, rae, gus, fay, run } = club
+    _ = book(club, "2027-03-13", rae, fay)
+    match each(0..7) {
+      0 => gus.client.send(Server.ticks.set(run, false))
+      1 => rae.client.send(Server.ticks.set(run, false))
+      2 => rae.client.send(Server.guide_lists.set_listed(gus.id, false))
+      3 => force_profile(gus, guide_with("6:01", 10))
+      4 => force_profile(gus, guide_with("5:00", 4.9))
+      5 => force_profile(gus, runner_with("5:00", 10))
+      else => captain.send(Server.people.set_disabled(gus.id, true))
+    }
+
+    expect rae.client.send(Server.runner_runs.coming()).map(it => it.guide?.name else "nobody")
+      == ["nobody", "Fay"]
+  })
+}
+
+test "a change that leaves the guide able keeps the pairing" with scenarios {
+  play(() => {
+    Club { rae, gus, fay, run, .. } = paired_club()
+    set_profile(gus.client, guide_with("6:00", 5))
+    set_profile(rae.client, runner_with("6:30", 4))
+    fay.client.send(Server.ticks.set(run, false))
+    rae.client.send(Server.guide_lists.set_listed(fay.id, false))
+    expect pairing_count() == 1
+  })
+}
+
+test "a run that has started keeps its pair, for the captain to record" with scenarios {
+  play(() => {
+    club = small_club()
+    _ = book(club, "2027-03-01", club.rae, club.gus, at: "09:30")
+    wait(1h)
+    club.rae.client.send(Server.guide_lists.set_listed(club.gus.id, false))
+    set_profile(club.gus.client, guide_with("9:00", 1))
+    club.captain.send(Server.people.set_disabled(club.gus.id, true))
+    expect pairing_count() == 1
+  })
+}
+
+test "a slip in a distance doesn't cost a runner their guide unless they agree"
+    with scenarios, test_tabs {
+  play(() => {
+    tab = paired_club().rae.client.open_tab("/profile")
+    tab.type("Kilometers", "50")
+    tab.click("Save profile")
+    expect tab.has_text(css("form"), "That would end your pairing on Saturday 6 March, 9:00 am")
+    expect pairing_count() == 1
+    tab.click("End those pairings")
+    tab.click("Save profile")
+    expect pairing_count() == 0 and not tab.is_visible("End those pairings")
+  })
+}
+
+test "a runner is asked before taking a confirmed guide off their list" with scenarios, test_tabs {
+  play(() => {
+    tab = paired_club().rae.client.open_tab("/guides")
+    tab.click("On my list: Gus")
+    tab.click("Keep Gus")
+    expect tab.is_checked("On my list: Gus") and pairing_count() == 1
+    tab.click("On my list: Gus")
+    tab.click("Take off my list")
+    expect not tab.is_checked("On my list: Gus") and pairing_count() == 0
+  })
+}
+
+test "a runner who can't go frees their guide" with scenarios, test_tabs {
+  play(() => {
+    tab = paired_club().rae.client.open_tab("/")
+    tab.click("I can't make it on Saturday 6 March, 9:00 am")
+    tab.click("Pull out")
+    expect verdicts(tab) == ["Suggested guide: Gus"]
+    expect not tab.is_checked("I'm going on Saturday 6 March, 9:00 am")
+  })
+}
