@@ -51,6 +51,11 @@ pub fn guide(db: State, user: User) -> Guide {
   Guide { id: user.id, member: member(db, user), limits: own_effort(db, user, :guide) }
 }
 
+// A guide learns of a runner only by being confirmed.
+pub fn runner_confirmed_with(db: State, guide: Guide, run_id: Str) -> Text? {
+  db.pairings.get((run_id, guide.id))?.runner_id
+}
+
 // ## Runners
 
 pub check Runner { pub readonly id: Text, pub readonly member: Member, pub readonly effort: Effort }

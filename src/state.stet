@@ -112,6 +112,11 @@ pub fn State.is_coming(self, run_id: Str, person_id: Str) -> Bool {
   @ticks.has((run_id, person_id))
 }
 
+// The runners and guides who have ticked the run, and are still in the group.
+pub fn State.who_is_coming(self, run_id: Str) -> List<Text> {
+  @ticks.all().under(run_id).keys().map(key => copy key.1).filter(id => @is_in_group(id))
+}
+
 pub fn State.guide_of(self, run_id: Str, runner_id: Str) -> Text? {
   (key, _) = try @pairings.find(it => it.run_and_runner, (run_id, runner_id))
   key.1
