@@ -40,6 +40,13 @@ legend { font-weight: 600 }
 .tick { align-items: center; min-height: 2.75rem; font-weight: 600; cursor: pointer }
 .tick input { flex: none; width: 1.6rem; height: 1.6rem; margin: 0 }
 
+.notices { display: grid; gap: 0.5rem }
+.notices:not(:has(.notice)) { position: absolute }
+.notice { display: flex; align-items: center; gap: 0.75rem; padding: 0.75rem 1rem; border-radius: var(--radius); background: var(--vest); color: #111; font-weight: 600 }
+.notice p { flex: 1; margin: 0; overflow-wrap: anywhere }
+.notice button { background: var(--navy); color: white }
+.notice :focus-visible { outline-color: var(--navy) }
+
 /* Runs */
 .date-tile, .list > li > .date-tile { display: grid; flex: none; place-content: center; gap: 0; width: 4rem; height: 4rem; border-radius: var(--radius); background: var(--navy); color: white; text-align: center; line-height: 1.1 }
 .date-tile span { color: var(--vest); font-size: 0.85rem; font-weight: 700; letter-spacing: 0.08em; text-transform: uppercase }

@@ -4,7 +4,7 @@ import calls
 import server/backend { Staff, User }
 import server/private_rows { Private }
 import ../share/effort { Effort }
-import ./state { Person, Profile, Run, Side, State }
+import ./state { Notice, Person, Profile, Run, Side, State }
 
 // ## Anyone who has joined
 
@@ -13,6 +13,11 @@ pub fn own_person(db: State, user: User) -> Person {
 }
 
 pub fn own_profile(db: State, user: User) -> Profile? { db.profiles.get(user.id) }
+
+// By id, with the oldest first.
+pub fn own_notices(db: State, user: User) -> List<(Text, Notice)> {
+  db.notices.all().under(user.id).map(row => (row.key().1, row.value()))
+}
 
 // ## Members of the group
 

@@ -55,7 +55,7 @@ export mutation set_listed(
     guide_ids.push(guide_id)
   } else {
     booked = bookings.coming(db, runner.id, tx.now).filter(it => it.guide_id == guide_id)
-    endings.end_all(edit db, runner.id, booked)
+    endings.end_all(edit db, edit tx, runner.id, booked)
   }
 
   db.guide_lists.put(user.id, Private(user.id, GuideList { guide_ids }))

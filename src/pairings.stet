@@ -3,12 +3,13 @@ import calls
 import server/backend { Tx, User }
 import ./access { Runner }
 import ./endings
+import ./notices
 import ./state { Pairing, State, Tick }
 
 // The runner's screen may be old, so everything that made the guide a suggestion is tested again.
 export mutation confirm(user: User, edit db: State, edit tx: Tx, run_id: Text, guide_id: Text) {
   runner = access.runner(db, user)
-  _ = access.open_run(db, runner.member, run_id, tx.now)
+  run = access.open_run(db, runner.member, run_id, tx.now)
   if db.guide_of(run_id, runner.id) is some(confirmed_id) {
     if confirmed_id == guide_id { return }
     fail calls.invalid("You've already confirmed {db.name_of(confirmed_id)} for this run.")
@@ -17,6 +18,10 @@ export mutation confirm(user: User, edit db: State, edit tx: Tx, run_id: Text, g
   check_is_free(db, runner, run_id, guide_id)
   db.ticks.put((run_id, runner.id), Tick {})
   db.pairings.insert((run_id, guide_id), Pairing { runner_id: runner.id })
+
+  news = "{db.name_of(runner.id)} has confirmed you as their guide on {run.details.when()}."
+  notices.withdraw(edit db, runner.id, :pairing(run_id), tx.now)
+  notices.tell(edit db, edit tx, guide_id, notices.of_pairing(run_id, run, news))
 }
 
 fn check_is_free(db: State, runner: Runner, run_id: Str, guide_id: Str) {
@@ -41,5 +46,7 @@ fn check_is_free(db: State, runner: Runner, run_id: Str, guide_id: Str) {
 export mutation release(user: User, edit db: State, edit tx: Tx, run_id: Text, guide_id: Text) {
   runner = access.runner(db, user)
   _ = access.open_run(db, runner.member, run_id, tx.now)
-  if db.guide_of(run_id, runner.id) == guide_id { endings.end_on_run(edit db, runner.id, run_id) }
+  if db.guide_of(run_id, runner.id) == guide_id {
+    endings.end_on_run(edit db, edit tx, runner.id, run_id)
+  }
 }

@@ -14,6 +14,7 @@ import ./account { UserName }
 import ./account_mail
 import ./bookings
 import ./endings
+import ./notices
 import ./roles
 import ./roles { Role }
 import ./state { database, Side, State }
@@ -98,17 +99,27 @@ export mutation withdraw(staff: Staff, edit db: State, edit tx: Tx, id: Text) {
   db.people.remove(id)
 }
 
-export mutation let_in(_: Staff, edit db: State, id: Text) { admit(edit db, id) }
+export mutation let_in(_: Staff, edit db: State, edit tx: Tx, id: Text) {
+  admit(edit db, edit tx, id)
+}
 
-fn admit(edit db: State, id: Str) {
-  is_found = db.people.update(id, person => { person.is_let_in = true })
-  if not is_found { fail calls.not_found("There's no such person.") }
+fn admit(edit db: State, edit tx: Tx, id: Str) {
+  person = db.people.get(id) else fail calls.not_found("There's no such person.")
+  if person.is_let_in { return }
+  db.people.put(id, state.Person { ..person, is_let_in: true })
+
+  text = "A captain has let you in. Welcome to the group!"
+  notices.tell(edit db, edit tx, id, state.Notice {
+    topic: :welcome,
+    text,
+    expires: tx.now + 24h * 14,
+  })
 }
 
 // Giving someone a role lets them in too, so that no captain is left waiting.
 export mutation set_role(staff: Staff, edit db: State, edit tx: Tx, id: Text, role: Role) {
   roles.check_at_least(staff.role, :admin)
-  admit(edit db, id)
+  admit(edit db, edit tx, id)
   members.set_role(edit tx, id, role.rank(), members.as_staff(staff), database)
 }
 
@@ -128,6 +139,6 @@ export mutation set_disabled(
 
   _ = db.people.update(id, person => { person.has_left = is_disabled })
   if is_disabled {
-    endings.end_all(edit db, id, bookings.coming(db, id, tx.now))
+    endings.end_all(edit db, edit tx, id, bookings.coming(db, id, tx.now))
   }
 }

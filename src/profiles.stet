@@ -32,7 +32,7 @@ export mutation save(
   coming = bookings.coming(db, user.id, tx.now)
   mismatched = coming.filter(booking => not db.can_guide(booking.guide_id, booking.runner_id))
   if not mismatched.is_empty() and not may_end_pairings { fail would_end(mismatched) }
-  endings.end_all(edit db, user.id, mismatched)
+  endings.end_all(edit db, edit tx, user.id, mismatched)
   typed
 }
 

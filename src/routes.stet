@@ -6,6 +6,7 @@ import ./account_mail
 import ./profiles
 import ./guide_lists
 import ./guide_runs
+import ./notices
 import ./pairings
 import ./people
 import ./records
@@ -29,6 +30,7 @@ pub fn add(edit router: backend.Router) {
   profiles.add_routes(edit router)
   guide_lists.add_routes(edit router)
   guide_runs.add_routes(edit router)
+  notices.add_routes(edit router)
   pairings.add_routes(edit router)
   people.add_routes(edit router)
   records.add_routes(edit router)

@@ -3,8 +3,9 @@ import calls { Edit, Seen }
 import tzdata
 import zone
 import server/backend { Now, Staff, Tx }
-import ../share/run_details { RunDetails }
+import ../share/run_details { RunDetails, day_in_words, time_in_words }
 import ./access
+import ./notices
 import ./state { Run, State }
 
 pub type Weeks = Int where 1 <= it <= 26, "Choose 1 to 26 weeks."
@@ -54,11 +55,18 @@ export mutation change(
     fail calls.invalid("A run can't move to another day. Cancel it, and add a new one.")
   }
 
-  db.runs.put(id, plan(db, id, details, run.zone_name, tx.now))
+  changed = plan(db, id, details, run.zone_name, tx.now)
+  db.runs.put(id, changed)
+  if details.time != run.details.time or details.place != run.details.place {
+    meeting = "{time_in_words(details.time)} at {details.place}"
+    news = "The run on {day_in_words(details.day)} now meets at {meeting}."
+    notices.tell_of_run(edit db, edit tx, id, changed, news)
+  }
+
   details
 }
 
-export mutation cancel(staff: Staff, edit db: State, seen: Seen<ShownRun>) {
+export mutation cancel(staff: Staff, edit db: State, edit tx: Tx, seen: Seen<ShownRun>) {
   id = seen.value.id
   run = access.run_for_captain(db, staff, id)
   if run.status is :canceled { return }
@@ -67,7 +75,15 @@ export mutation cancel(staff: Staff, edit db: State, seen: Seen<ShownRun>) {
   }
 
   seen.check_unchanged(ShownRun(id, run))
-  db.runs.put(id, Run { ..run, status: :canceled })
+  canceled = Run { ..run, status: :canceled }
+  db.runs.put(id, canceled)
+  notices.tell_of_run(
+    edit db,
+    edit tx,
+    id,
+    canceled,
+    "The run on {run.details.when()} has been canceled.",
+  )
 }
 
 fn editable_run(db: State, staff: Staff, id: Str, now: Moment) -> Run {

@@ -72,6 +72,11 @@ pub PairingIndexes is store.Indexes<(Text, Text), Pairing> {
 // A captain has recorded that a pair ran. It has the same key as their pairing.
 pub data Outing { runner_id: Text }
 
+// A run's topics have its id.
+pub type Topic = welcome | run(Text) | pairing(Text)
+
+pub data Notice { topic: Topic, text: Text, expires: Moment }
+
 pub type Pairings = store.Table<(Text, Text), Pairing, store.InMemory, PairingIndexes>
 pub type Outings = store.Table<(Text, Text), Outing>
 
@@ -83,6 +88,7 @@ pub type State {
   pub ticks: store.Table<(Text, Text), Tick> = store.Table(),  // by run and person
   pub pairings: Pairings = store.Table(),
   pub outings: Outings = store.Table(),
+  pub notices: store.Table<(Text, Text), Notice> = store.Table(),  // by person and id
 }
 
 pub State is store.Tables
@@ -149,8 +155,17 @@ pub State is saved_state.Stored {
   // nothing is saved. `stet prove` shows that no mutation can break one that's `proved`.
   fn rules(before: State, after: State, edit tx: saved_state.Tx) {
     // A new table won't compile until it's listed here, which is a reminder to give it a rule.
-    State { people: _, profiles: _, guide_lists: _, runs: _, ticks: _, pairings: _, outings: _ } =
-      after
+    State {
+      people: _,
+      profiles: _,
+      guide_lists: _,
+      runs: _,
+      ticks: _,
+      pairings: _,
+      outings: _,
+      notices: _,
+    } = after
+
     change = rules.Change { before, after, user_id: copy tx.user_id, role: tx.role, now: tx.now }
 
     tx.guard_rule("only a captain can let someone in", change.keeps_membership())

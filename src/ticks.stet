@@ -10,7 +10,7 @@ export mutation set(user: User, edit db: State, edit tx: Tx, run_id: Text, is_co
   _ = access.open_run(db, member, run_id, tx.now)
   if not is_coming {
     db.ticks.remove((run_id, user.id))
-    return endings.end_on_run(edit db, user.id, run_id)
+    return endings.end_on_run(edit db, edit tx, user.id, run_id)
   }
 
   if access.own_profile(db, user) is none {

@@ -2,6 +2,7 @@
 import ../../src/account { Me }
 import ./guide_runs { GuideRuns }
 import ./layout { Shell }
+import ./notice_list { NoticeList }
 import ./profile_screen { ProfileForm }
 import ./runner_runs { RunnerRuns }
 
@@ -11,6 +12,7 @@ view Home() at "/" in Shell {
   if @me.is_let_in and @me.side is some(side) {
     <title>"Your runs"</title>
     <h1>"Your runs"</h1>
+    <NoticeList/>
     match side {
       :runner => <RunnerRuns/>
       :guide => <GuideRuns/>

@@ -29,7 +29,7 @@ view RunButtons(roster: Roster) {
   fn cancel() {
     is_sure = await dialog.confirm(
       "Cancel the run on {roster.run.details.when()}?",
-      detail: "This can't be undone.",
+      detail: "Everyone who is coming will be told. This can't be undone.",
       accept: "Cancel the run",
       decline: "Keep it",
       is_destructive: true,

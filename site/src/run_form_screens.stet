@@ -57,7 +57,9 @@ view EditRun(id: Text) at "/schedule/{id}/edit" in Shell {
   <title>"Edit a run"</title>
   <hgroup>
     <h1>"Edit the run on {day_in_words(@run.details.day)}"</h1>
-    <p>"To move it to another day, cancel it and add a new one."</p>
+    <p>
+      "Everyone who is coming is told of a new time or place. To move it to another day, cancel it and add a new one."
+    </p>
   </hgroup>
   <form
     class="card reading-width"

@@ -46,7 +46,7 @@ pub view PullOutButton(run_id: Text, details: RunDetails, partner: Str) {
   fn pull_out() {
     is_sure = await dialog.confirm(
       "Pull out of the run on {details.when()}?",
-      detail: "Your pairing with {partner} will end.",
+      detail: "We'll tell {partner}, and your pairing will end.",
       accept: "Pull out",
       decline: "Stay in",
       is_destructive: true,

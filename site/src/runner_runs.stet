@@ -95,7 +95,7 @@ view Confirmed(run: RunnerRun, guide: ConfirmedGuide) {
   fn release() {
     is_sure = await dialog.confirm(
       "Release {guide.name} on {@when}?",
-      detail: "You can then choose another guide, and another runner can confirm {guide.name}.",
+      detail: "We'll tell {guide.name}, and you can then choose another guide.",
       accept: "Release",
       decline: "Keep {guide.name}",
     )

@@ -1,0 +1,41 @@
+// Tells people what others have done to their plans.
+import server/backend { Now, Tx, User }
+import ./access
+import ./state { Notice, Run, State, Topic }
+
+pub data ShownNotice { key id: Text, text: Text }
+
+// The newest is first.
+export query mine(user: User, db: State, now: Now) -> List<ShownNotice> {
+  current = access.own_notices(db, user).filter(((_, notice)) => now < notice.expires)
+  current.reversed().map(((id, notice)) => ShownNotice { id, text: notice.text })
+}
+
+export mutation dismiss(user: User, edit db: State, id: Text) { db.notices.remove((user.id, id)) }
+
+// This takes the place of any earlier notice on the topic, so nobody has to work out which of two
+// is still true. Nobody is told of what they've done themselves.
+pub fn tell(edit db: State, edit tx: Tx, person_id: Str, take notice: Notice) {
+  withdraw(edit db, person_id, notice.topic, tx.now)
+  if person_id != tx.user_id { db.notices.put((person_id, tx.new_id()), notice) }
+}
+
+// Removes the person's notice on a topic, along with any that have expired.
+pub fn withdraw(edit db: State, person_id: Str, topic: Topic, now: Moment) {
+  for (key, notice) in db.notices.all().under(person_id).to_list() {
+    if notice.topic == topic or notice.expires <= now { db.notices.remove(key) }
+  }
+}
+
+pub fn of_pairing(run_id: Str, run: Run, text: Str) -> Notice {
+  Notice { topic: :pairing(run_id), text, expires: run.starts + state.open_after_start }
+}
+
+// Tells everyone who has ticked the run.
+pub fn tell_of_run(edit db: State, edit tx: Tx, run_id: Str, run: Run, text: Str) {
+  notice = Notice { topic: :run(run_id), text, expires: run.starts + state.open_after_start }
+  for person_id in db.who_is_coming(run_id) {
+    if run.status is :canceled { withdraw(edit db, person_id, :pairing(run_id), tx.now) }
+    tell(edit db, edit tx, person_id, notice)
+  }
+}

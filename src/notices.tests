@@ -1,0 +1,109 @@
+import calls { Edit }
+import test_tabs { css }
+import server/scenarios { TestClient, becomes_true, wait }
+import ../share/run_details { RunDetails }
+import ./account { joined, signed_in }
+import ./endings { force_profile, paired_club }
+import ./main { play }
+import ./pairings { Club, confirm_guide, small_club }
+import ./people { id_of }
+import ./profiles { guide_with, new_guide, runner_with }
+import ./schedule { cancel_run, run_on }
+import ./suggestions { book }
+import ./ticks
+import ./guide_lists
+
+const saturday = "Saturday 6 March, 9:00 am"
+
+fn told(person: TestClient) -> List<Text> {
+  person.send(Server.notices.mine()).map(notice => copy notice.text)
+}
+
+test "a guide's open page says that they've been confirmed, until they dismiss it"
+    with scenarios, test_tabs {
+  play(() => {
+    Club { rae, gus, fay, run, .. } = small_club()
+    (tab, news) = (gus.client.open_tab("/"), "Rae has confirmed you as their guide on {saturday}.")
+    confirm_guide(rae, run, gus)
+    expect becomes_true(15s, () => tab.texts(css(".notice p")) == [copy news])
+    expect told(rae.client).is_empty() and told(fay.client).is_empty()
+
+    rae.client.send(Server.notices.dismiss(gus.client.send(Server.notices.mine())[0].id))
+    tab.click("Dismiss: {news}")
+    expect told(gus.client).is_empty()
+  })
+}
+
+test "a runner is told however they lose their guide, until they confirm another" with scenarios {
+  play(() => {
+    Club { captain, rae, gus, fay, run } = paired_club()
+    match each(0..3) {
+      0 => gus.client.send(Server.ticks.set(run, false))
+      1 => force_profile(gus, guide_with("7:00", 10))
+      else => captain.send(Server.people.set_disabled(gus.id, true))
+    }
+
+    expect told(rae.client)
+      == ["Gus can no longer guide you on {saturday}. Please choose another guide."]
+    confirm_guide(rae, run, fay)
+    expect told(rae.client).is_empty()
+  })
+}
+
+test "a guide is told the same, whatever the runner's reason" with scenarios {
+  play(() => {
+    Club { captain, rae, gus, run, .. } = paired_club()
+    match each(0..5) {
+      0 => rae.client.send(Server.pairings.release(run, gus.id))
+      1 => rae.client.send(Server.ticks.set(run, false))
+      2 => rae.client.send(Server.guide_lists.set_listed(gus.id, false))
+      3 => force_profile(rae, runner_with("4:00", 5))
+      else => captain.send(Server.people.set_disabled(rae.id, true))
+    }
+
+    expect told(gus.client) == ["Rae no longer needs you as their guide on {saturday}."]
+  })
+}
+
+test "everyone who is coming is told if a run moves, and if it's canceled" with scenarios {
+  play(() => {
+    Club { captain, rae, gus, fay, run } = paired_club()
+    (absent, saved) = (new_guide("Abe"), run_on("2027-03-06"))
+    renamed = RunDetails { ..saved, title: "Spring loop" }
+    _ = captain.send(Server.schedule.change(run, Edit.of(saved, renamed)))
+    expect told(fay.client).is_empty()
+
+    moved = each(
+      (run_on("2027-03-06", "10:15"), "10:15 am at the north gate"),
+      (RunDetails { ..saved, place: "the pier" }, "9:00 am at the pier"),
+    )
+    _ = captain.send(Server.schedule.change(run, Edit.of(renamed, moved.0)))
+    expect told(rae.client) == ["The run on Saturday 6 March now meets at {moved.1}."]
+
+    cancel_run(captain, run)
+    for member in [rae, gus, fay] {
+      expect told(member.client) == ["The run on {moved.0.when()} has been canceled."]
+    }
+
+    expect told(absent.client).is_empty()
+  })
+}
+
+test "a notice goes once its run is over" with scenarios {
+  play(() => {
+    club = small_club()
+    _ = book(club, "2027-03-01", club.rae, club.gus, at: "09:30")
+    wait(89m)
+    expect told(club.gus.client).size == 1
+    wait(1m)
+    expect told(club.gus.client).is_empty()
+  })
+}
+
+test "a newcomer is told that they've been let in" with scenarios {
+  play(() => {
+    (wes, captain) = (joined("Wes"), signed_in("admin"))
+    captain.send(Server.people.let_in(id_of(captain, "Wes")))
+    expect told(wes) == ["A captain has let you in. Welcome to the group!"]
+  })
+}
