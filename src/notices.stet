@@ -1,6 +1,7 @@
 // Tells people what others have done to their plans.
 import server/backend { Now, Tx, User }
 import ./access
+import ./notice_mail
 import ./state { Notice, Run, State, Topic }
 
 pub data ShownNotice { key id: Text, text: Text }
@@ -17,7 +18,10 @@ export mutation dismiss(user: User, edit db: State, id: Text) { db.notices.remov
 // is still true. Nobody is told of what they've done themselves.
 pub fn tell(edit db: State, edit tx: Tx, person_id: Str, take notice: Notice) {
   withdraw(edit db, person_id, notice.topic, tx.now)
-  if person_id != tx.user_id { db.notices.put((person_id, tx.new_id()), notice) }
+  if person_id == tx.user_id { return }
+  id = tx.new_id()
+  db.notices.put((person_id, id), notice)
+  notice_mail.queue(edit tx, person_id, id)
 }
 
 // Removes the person's notice on a topic, along with any that have expired.

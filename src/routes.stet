@@ -6,6 +6,7 @@ import ./account_mail
 import ./profiles
 import ./guide_lists
 import ./guide_runs
+import ./notice_mail
 import ./notices
 import ./pairings
 import ./people
@@ -42,6 +43,7 @@ pub fn add(edit router: backend.Router) {
   backend.add_sign_out(edit router, database)
   router.background(() => account_mail.send_codes(database))
   router.background(() => account_mail.send_links(database))
+  router.background(() => notice_mail.send_all())
 }
 
 // Says who sent each request.

@@ -44,6 +44,6 @@ view NotGuiding(run: GuideRun) {
     </p>
   }
   if run.is_coming {
-    <p class="muted">"We'll tell you if a runner confirms you."</p>
+    <p class="muted">"We'll email you if a runner confirms you."</p>
   }
 }

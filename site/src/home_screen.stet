@@ -29,7 +29,9 @@ view GettingStarted(me: Me) {
     <div class="alert reading-width" role="status">
       <div>
         <strong>"A captain will let you in"</strong>
-        <p>"They check who each newcomer is. You'll see the group's runs here once they have."</p>
+        <p>
+          "They check who each newcomer is. We'll email you once they have, and you'll see the runs here."
+        </p>
       </div>
     </div>
   }

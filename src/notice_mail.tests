@@ -1,0 +1,41 @@
+import server/scenarios { Checkpoint, checkpoint, kill, set_peer, start, wait }
+import ./account { address_of }
+import ./endings { paired_club }
+import ./main { play }
+import ./pairings { Club, confirm_guide, small_club }
+import ./ticks
+
+// The first line of each mail.
+fn mailed(name: Str, since: Checkpoint) -> List<Text> {
+  since.outgoing_calls("MAIL {address_of(name)}").map(mail => copy mail.body.lines()[0])
+}
+
+test "a runner is emailed when their guide pulls out" with scenarios {
+  play(() => {
+    Club { gus, run, .. } = paired_club()
+    wait(1m)
+    since = checkpoint()
+    gus.client.send(Server.ticks.set(run, false))
+    wait(1m)
+    expect mailed("Rae", since)
+      == ["Gus can no longer guide you on Saturday 6 March, 9:00 am. Please choose another guide."]
+    expect mailed("Gus", since).is_empty() and mailed("Fay", since).is_empty()
+  })
+}
+
+test "after a mail outage and a restart, only the news that's still true is sent" with scenarios {
+  play(() => {
+    Club { rae, gus, run, .. } = small_club()
+    set_peer("smtp", :down)
+    confirm_guide(rae, run, gus)
+    rae.client.send(Server.pairings.release(run, gus.id))
+    wait(1m)
+    kill()
+    set_peer("smtp", :ok)
+    since = checkpoint()
+    start([])
+    wait(15m)
+    expect mailed("Gus", since)
+      == ["Rae no longer needs you as their guide on Saturday 6 March, 9:00 am."]
+  })
+}
