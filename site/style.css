@@ -36,6 +36,7 @@ legend { font-weight: 600 }
 .tiles .tick { margin-top: auto }
 .chosen { border-color: var(--primary); box-shadow: 0 0 0 1px var(--primary); background: var(--selected) }
 .person { display: flex; align-items: center; gap: 0.75rem; overflow-wrap: anywhere }
+.person > .badge { margin-inline-start: auto }
 .person :is(h3, h4) { margin: 0; font-size: 1.15em }
 .tick { align-items: center; min-height: 2.75rem; font-weight: 600; cursor: pointer }
 .tick input { flex: none; width: 1.6rem; height: 1.6rem; margin: 0 }

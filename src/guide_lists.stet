@@ -7,16 +7,10 @@ import ./access
 import ./bookings
 import ./endings
 import ./state { GuideList, State }
+import ./ties { Tie }
 
 // `is_booked` says that the runner has confirmed them for a run that's to come.
-pub data ListedGuide {
-  key id: Text,
-  name: Text,
-  limits: Effort,
-  is_able: Bool,
-  is_listed: Bool,
-  is_booked: Bool,
-}
+pub data ListedGuide { tie: Tie, limits: Effort, is_listed: Bool, is_booked: Bool }
 
 pub data Directory { effort: Effort, guides: List<ListedGuide> }
 
@@ -25,13 +19,12 @@ export query directory(user: User, db: State, now: Now) -> Directory {
   runner = access.runner(db, user)
   listed = access.own_list(db, runner)
   booked = bookings.coming(db, runner.id, now)
-  guides = access.guides(db, runner).map((id, limits) => ListedGuide {
-    id,
-    name: db.name_of(id),
-    limits,
-    is_able: limits.covers(runner.effort),
-    is_listed: listed.has(id),
-    is_booked: booked.any(booking => booking.guide_id == id),
+  limits = access.guides(db, runner)
+  guides = ties.of_runner(db, runner.id, limits.keys(), now).map(tie => ListedGuide {
+    tie,
+    limits: limits.get(tie.guide_id) else panic("each tie is for one of these"),
+    is_listed: listed.has(tie.guide_id),
+    is_booked: booked.any(booking => booking.guide_id == tie.guide_id),
   })
 
   Directory { effort: runner.effort, guides }

@@ -4,6 +4,7 @@ import locale
 import widgets/dialog
 import ../../src/guide_lists { ListedGuide }
 import ./layout { Shell }
+import ./tie_parts { ClosenessBadge, OwnCover, history_of }
 
 view GuidesScreen() at "/guides" in Shell {
   live directory = await Server.guide_lists.directory()
@@ -15,16 +16,17 @@ view GuidesScreen() at "/guides" in Shell {
       "Tick everyone you're happy to run with. We only ever suggest them. Guides can't see your list, though captains can."
     </p>
   </hgroup>
+  <OwnCover ties={@directory.guides.filter(guide => guide.is_listed).map(guide => copy guide.tie)}/>
   if @directory.guides.is_empty() {
     <p class="empty">"No guides have joined yet."</p>
   }
   <GuideGroup
     heading="Can match your {@directory.effort.in_words()}"
-    guides={@directory.guides.filter(guide => guide.is_able)}
+    guides={@directory.guides.filter(guide => guide.tie.closeness is not :unable)}
   />
   <GuideGroup
     heading="Can't match you at present, so won't be suggested"
-    guides={@directory.guides.filter(guide => not guide.is_able)}
+    guides={@directory.guides.filter(guide => guide.tie.closeness is :unable)}
   />
 }
 
@@ -32,39 +34,41 @@ view GuideGroup(heading: Str, guides: List<ListedGuide>) {
   if not guides.is_empty() {
     <h2>{heading}</h2>
     <ul class="tiles" aria-label={heading}>
-      for guide in by_name(guides) { <GuideTile guide={guide}/> }
+      for guide in by_name(guides) key guide.tie.guide_id { <GuideTile guide={guide}/> }
     </ul>
   }
 }
 
 fn by_name(take guides: List<ListedGuide>) -> List<ListedGuide> {
   var sorted = guides
-  locale.sort_by(edit sorted, guide => guide.name)
+  locale.sort_by(edit sorted, guide => guide.tie.name)
   sorted
 }
 
 // A tile stays where it is when it's ticked, so a screen reader keeps its place.
 view GuideTile(guide: ListedGuide) {
   live is_listed =
-    Server.guide_lists.set_listed.pending_for(guide.id)?.is_listed else guide.is_listed
+    Server.guide_lists.set_listed.pending_for(guide.tie.guide_id)?.is_listed else guide.is_listed
 
   action set_listed(is_wanted: Bool) {
     overlap if running
 
-    if guide.is_booked and not is_wanted and not await is_sure_of_ending(guide.name) { return }
-    await Server.guide_lists.set_listed(guide.id, is_wanted)
+    if guide.is_booked and not is_wanted and not await is_sure_of_ending(guide.tie.name) { return }
+    await Server.guide_lists.set_listed(guide.tie.guide_id, is_wanted)
   }
 
   <li class="card stack tight" class.chosen={@is_listed}>
     <div class="person">
-      <Avatar name={guide.name} aria-hidden="true"/>
-      <h3>{guide.name}</h3>
+      <Avatar name={guide.tie.name} aria-hidden="true"/>
+      <h3>{guide.tie.name}</h3>
+      if @is_listed { <ClosenessBadge closeness={guide.tie.closeness}/> }
     </div>
     <p class="muted">"Up to {guide.limits.in_words()}"</p>
+    <p class="muted history">{history_of(guide.tie)}</p>
     <label class="tick">
       <input
         type="checkbox"
-        aria-label="On my list: {guide.name}"
+        aria-label="On my list: {guide.tie.name}"
         checked={@is_listed}
         on.change={set_listed(checked)}
       />

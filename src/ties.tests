@@ -1,0 +1,53 @@
+import test_tabs { css }
+import server/scenarios { move_clock }
+import ./account { signed_in }
+import ./main { play }
+import ./pairings { Club, small_club }
+import ./profiles { Member, guide_with, set_profile }
+import ./records { record }
+import ./suggestions { book }
+
+// Records an outing for each runner and guide, this morning.
+pub fn run_together(club: Club, pairs: [(Member, Member)]) {
+  var runs = List<Text>()
+  for i, (runner, guide) in pairs {
+    runs.push(book(club, "2027-03-01", runner, guide, at: "09:{30 + i}"))
+  }
+
+  move_clock(2h)
+  for i, run in runs { record(club.captain, run, [copy pairs[i].1.id]) }
+}
+
+test "a runner sees who is familiar, and that follows their list and a guide's limits"
+    with scenarios, test_tabs {
+  play(() => {
+    club = small_club()
+    Club { rae, gus, fay, .. } = club
+    tab = rae.client.open_tab("/guides")
+    expect tab.is_visible("You have no familiar guide yet.")
+    expect tab.texts(css(".tiles .history")) == ["No outings yet", "No outings yet"]
+
+    run_together(club, [(copy rae, copy gus), (copy rae, copy fay), (copy rae, copy gus)])
+    tab.reload()
+    expect tab.is_visible("You have 2 familiar guides: Fay and Gus.")
+    expect tab.texts(css(".tiles .history")) == ["1 outing, last today", "2 outings, last today"]
+
+    tab.click("On my list: Fay")
+    expect tab.is_visible("Gus is your only familiar guide.")
+    set_profile(gus.client, guide_with("7:00", 10))
+    tab.reload()
+    expect tab.is_visible("You have no familiar guide yet.")
+  })
+}
+
+test "a guide is familiar until the end of the 90th day" with scenarios, test_tabs {
+  play(() => {
+    club = small_club()
+    run_together(club, [(copy club.rae, copy club.gus)])
+    move_clock(24h * 90 + 12h)
+    expect signed_in("Rae").open_tab("/guides").texts(css(".tiles .badge")) == ["New", "Familiar"]
+    move_clock(2h)
+    expect signed_in("Rae").open_tab("/guides").texts(css(".tiles .badge"))
+      == ["New", "Out of practice"]
+  })
+}
