@@ -66,6 +66,10 @@ legend { font-weight: 600 }
 
 .schedule a { font-weight: 600 }
 
+/* Cover */
+.ties { display: grid; gap: 0.35rem; margin: 0; padding: 0.25rem 0; list-style: none }
+.ties li { display: flex; flex-wrap: wrap; align-items: center; gap: 0 0.6rem; margin: 0 }
+
 /* Signing in */
 .welcome { display: grid; grid-template-columns: repeat(auto-fit, minmax(min(100%, 24rem), 1fr)); min-height: 100dvh }
 .welcome .sign-in { align-self: center; margin-block: 2rem }

@@ -90,3 +90,9 @@ pub fn runs_for_captain(db: State, _: Staff) -> List<(Text, Run)> {
 pub fn run_for_captain(db: State, _: Staff, id: Str) -> Run {
   db.runs.get(id) else fail calls.not_found("There's no such run.")
 }
+
+// A captain may read any runner's list, but `State.rules` doesn't let them change it.
+pub fn list_for_captain(db: State, _: Staff, runner_id: Str) -> List<Text> {
+  stored = db.guide_lists.get(runner_id) else return []
+  stored.read(private_rows.read_as(runner_id))?.guide_ids else []
+}

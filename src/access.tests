@@ -69,7 +69,8 @@ fn set_up_users(name: Str) -> Customer {
     people: [runner.client, guide.client],
     staff: [copy admin, copy clerk],  // They may see every user's data.
     staff_only: [
-      "/_calls/people/*", "/_calls/records/*", "/_calls/rosters/*", "/_calls/schedule/*",
+      "/_calls/cover/*", "/_calls/people/*", "/_calls/records/*", "/_calls/rosters/*",
+      "/_calls/schedule/*",
     ],
     refused: [(signed_out, "/_calls/account/me"), (clerk, only_for_admins)],
     leavers: [(leaver, admin.new_call(Server.people.set_disabled(leaver_id, true)))],

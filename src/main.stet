@@ -18,7 +18,11 @@ import ./routes
 import ./state { database }
 
 // Only these can look inside a private row.
-claim never uses private_rows.read_as except [access.own_list, state.State.rules]
+claim never uses private_rows.read_as except [
+  access.own_list,
+  access.list_for_captain,
+  state.State.rules,
+]
 
 fn main() {
   system.private_file_modes()  // so that this machine's other users can't read what it saves

@@ -56,6 +56,9 @@ view Navigation(me: account.Me) {
       <a href="/schedule" aria-current={mark_if_at("schedule")}>
         <Icon name={icons.calendar_days}/>"Schedule"
       </a>
+      <a href="/cover" aria-current={mark_if_at("cover")}>
+        <Icon name={icons.shield_check}/>"Cover"
+      </a>
       <a href="/people" aria-current={mark_if_at("people")}><Icon name={icons.users}/>"People"</a>
     }
     <a href="/profile" aria-current={mark_if_at("profile")}><Icon name={icons.user}/>"Profile"</a>
