@@ -64,6 +64,7 @@ legend { font-weight: 600 }
 .verdict button { justify-self: start; height: auto; min-height: 2.75rem; white-space: normal }
 .verdict h3 { margin: 0; font-size: 1.15em }
 
+.badges { display: flex; flex-wrap: wrap; gap: 0.4rem }
 .schedule a { font-weight: 600 }
 
 /* Cover */

@@ -1,13 +1,25 @@
 // What a captain sees of the runs.
 import server/backend { Now, Staff }
+import ../share/effort { Effort }
 import ./access
 import ./records { Sheet }
 import ./schedule { ShownRun }
 import ./state { Run, State }
+import ./suggestions
 
 pub type Phase = coming | to_record | recorded | canceled
 
-pub data Roster { run: ShownRun, phase: Phase, sheet: Sheet }
+// The text is a guide's name.
+pub type Guidance = no_guide | suggested(Text) | confirmed(Text)
+
+pub data GoingRunner { key id: Text, name: Text, effort: Effort, guidance: Guidance }
+pub data FreeGuide { key id: Text, name: Text, limits: Effort }
+
+// Those who have ticked a run. Runners who need help come first.
+pub data Turnout { runners: List<GoingRunner>, free_guides: List<FreeGuide> }
+
+// There's a turnout for as long as the run is open.
+pub data Roster { run: ShownRun, phase: Phase, sheet: Sheet, turnout: Turnout? }
 
 // `past` has the latest run first, and the others have the earliest.
 pub data Overview { to_record: List<Roster>, coming: List<Roster>, past: List<Roster> }
@@ -15,29 +27,30 @@ pub data Overview { to_record: List<Roster>, coming: List<Roster>, past: List<Ro
 const past_runs_shown = 20
 
 export query overview(staff: Staff, db: State, now: Now) -> Overview {
-  var overview = Overview { to_record: [], coming: [], past: [] }
-  for (id, run) in access.runs_for_captain(db, staff).reversed() {
-    if run.starts > now {
-      overview.coming.insert(0, roster(db, id, run, now))
-    } else if run.status is :planned {
-      overview.to_record.insert(0, roster(db, id, run, now))
-    } else if overview.past.size < past_runs_shown {
-      overview.past.push(roster(db, id, run, now))
-    }
+  runs = access.runs_for_captain(db, staff)
+  started = runs.filter(((_, run)) => run.starts <= now)
+  past = started.filter(((_, run)) => run.status is not :planned).reversed()
+  Overview {
+    to_record: rosters(db, staff, started.filter(((_, run)) => run.status is :planned), now),
+    coming: rosters(db, staff, runs[started.size..], now),
+    past: rosters(db, staff, past[..min(past.size, past_runs_shown)], now),
   }
-
-  overview
 }
 
 export query one(staff: Staff, db: State, now: Now, id: Text) -> Roster {
-  roster(db, id, access.run_for_captain(db, staff, id), now)
+  roster(db, staff, id, access.run_for_captain(db, staff, id), now)
 }
 
-fn roster(db: State, id: Str, run: Run, now: Moment) -> Roster {
+fn rosters(db: State, staff: Staff, runs: [(Text, Run)], now: Moment) -> List<Roster> {
+  runs.map(((id, run)) => roster(db, staff, id, run, now))
+}
+
+fn roster(db: State, staff: Staff, id: Str, run: Run, now: Moment) -> Roster {
   Roster {
     run: ShownRun { id, details: run.details },
     phase: phase_of(run, now),
     sheet: records.sheet(db, id),
+    turnout: if run.is_open(now) { turnout(db, staff, id, run, now) } else { none },
   }
 }
 
@@ -47,4 +60,45 @@ fn phase_of(run: Run, now: Moment) -> Phase {
     :recorded => :recorded
     :canceled => :canceled
   }
+}
+
+fn turnout(db: State, staff: Staff, run_id: Str, run: Run, now: Moment) -> Turnout {
+  var runners = List<GoingRunner>(), free_guides = List<FreeGuide>()
+  for id in db.who_is_coming(run_id) {
+    name = db.name_of(id)
+    if db.effort_as(:runner, id) is some(effort) {
+      runners.push(GoingRunner {
+        id,
+        name,
+        effort,
+        guidance: guidance(db, staff, id, run_id, run, now),
+      })
+    } else if db.effort_as(:guide, id) is some(limits) and not db.pairings.has((run_id, id)) {
+      free_guides.push(FreeGuide { id, name, limits })
+    }
+  }
+
+  runners.sort_by(runner => (runner.guidance.urgency(), runner.name[..]))
+  free_guides.sort_by(guide => guide.name[..])
+  Turnout { runners, free_guides }
+}
+
+fn guidance(
+  db: State,
+  staff: Staff,
+  runner_id: Str,
+  run_id: Str,
+  run: Run,
+  now: Moment,
+) -> Guidance {
+  if db.guide_of(run_id, runner_id) is some(guide_id) { return :confirmed(db.name_of(guide_id)) }
+  listed = access.list_for_captain(db, staff, runner_id)
+  offers = suggestions.offers(db, runner_id, listed, run_id, run, now)
+  if offers.first() is some(offer) { :suggested(offer.name) } else { :no_guide }
+}
+
+table Guidance.urgency(self) -> Int {
+  :no_guide     => 0
+  :suggested(_) => 1
+  :confirmed(_) => 2
 }

@@ -5,6 +5,7 @@ import ../../src/rosters { Roster }
 import ./layout { Shell, announce }
 import ./record_form { RecordForm }
 import ./run_parts { MeetingPoint }
+import ./turnout { TurnoutLists }
 import ../../src/schedule
 
 view RosterScreen(id: Text) at "/schedule/{id}" in Shell {
@@ -21,6 +22,7 @@ view RosterScreen(id: Text) at "/schedule/{id}" in Shell {
   if @roster.phase is :to_record | :recorded {
     <RecordForm sheet={@roster.sheet} is_recorded={@roster.phase is :recorded}/>
   }
+  if @roster.turnout is some(turnout) { <TurnoutLists turnout={turnout}/> }
 }
 
 view RunButtons(roster: Roster) {

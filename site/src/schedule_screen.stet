@@ -3,6 +3,7 @@ import icons { Icon }
 import ../../src/rosters { Roster }
 import ./layout { Shell }
 import ./run_parts { DateTile }
+import ./turnout { TurnoutBadges }
 
 view ScheduleScreen() at "/schedule" in Shell {
   live overview = await Server.rosters.overview()
@@ -39,11 +40,13 @@ view RunRow(roster: Roster) {
       <a href="/schedule/{roster.run.id}">{@details.when()}</a>
       <small>{@details.title}</small>
     </div>
-    match roster.phase {
-      :coming => {}
-      :to_record => <span class="badge warning">"Not recorded yet"</span>
-      :recorded => <span class="badge">"{@ran_count.with_noun("pair", "pairs")} ran"</span>
-      :canceled => <span class="badge">"Canceled"</span>
-    }
+    <span class="badges">
+      match roster.phase {
+        :coming => if roster.turnout is some(turnout) { <TurnoutBadges turnout={turnout}/> }
+        :to_record => <span class="badge warning">"Not recorded yet"</span>
+        :recorded => <span class="badge">"{@ran_count.with_noun("pair", "pairs")} ran"</span>
+        :canceled => <span class="badge">"Canceled"</span>
+      }
+    </span>
   </li>
 }

@@ -1,0 +1,46 @@
+import test_tabs { css }
+import server/scenarios { move_clock }
+import ./account { signed_in }
+import ./endings { paired_club }
+import ./guide_lists { list_guides }
+import ./main { play }
+import ./pairings { Club }
+import ./people
+import ./profiles { new_guide, new_runner }
+import ./schedule { add_run, cancel_run }
+import ./ticks { tick }
+
+test "a captain sees who has a guide for a run, with those who don't first"
+    with scenarios, test_tabs {
+  play(() => {
+    Club { captain, gus, fay, run, .. } = paired_club()
+    (ann, zed, leaver) = (new_runner("Ann"), new_runner("Zed"), new_guide("Lee"))
+    list_guides(ann, [gus, fay])
+    list_guides(zed, [gus, leaver])
+    tick(run, [ann, zed, new_runner("Swift", "4:00"), new_guide("Sol", "8:00"), leaver])
+    _ = (new_runner("Homebody"), new_guide("Abe"))
+    captain.send(Server.people.set_disabled(leaver.id, true))
+
+    tab = captain.open_tab("/schedule")
+    expect tab.texts(css(".schedule .badge"))
+      == ["2 without a guide", "1 yet to confirm", "1 confirmed", "2 guides free"]
+    tab.click("Saturday 6 March, 9:00 am")
+    expect tab.texts(css(".going strong")) == ["Swift", "Zed", "Ann", "Rae"]
+    expect tab.texts(css(".going .badge"))
+      == ["No guide", "No guide", "Yet to confirm Fay", "Confirmed with Gus"]
+    expect tab.texts(css(".idea")) == ["Not on their list, but free and able: Fay"]
+    expect tab.texts(css(".free strong")) == ["Fay", "Sol"]
+  })
+}
+
+test "the latest 20 runs are listed, and every one that's still to be recorded" with scenarios {
+  play(() => {
+    captain = signed_in("admin")
+    runs = List.filled_by(23, i => add_run(captain, "2027-03-01", "10:{(i + 1).zero_pad(2)}"))
+    for run in runs[2..] { cancel_run(captain, run) }
+    move_clock(3h)
+    listed = captain.send(Server.rosters.overview())
+    expect listed.to_record.map(roster => copy roster.run.id) == runs[..2].list()
+    expect listed.past.map(roster => copy roster.run.id) == runs[3..].reversed()
+  })
+}
