@@ -18,13 +18,43 @@ main:focus-visible { outline: none }
 .skip { position: fixed; inset: 0.5rem auto auto 0.5rem; z-index: 100 }
 .skip:not(:focus) { translate: 0 -200% }
 
+/* The bar has the class `dark`, so its text is light in either mode. */
+.shell > header { background: var(--navy); color: white }
+.shell > header nav a { color: white }
+.shell > header nav a[aria-current] { background: var(--vest); color: #111; outline-color: white }
+.shell > header nav a > svg { color: inherit }
+.brand { white-space: nowrap }
+.brand > svg { background: var(--vest); color: var(--navy) }
+
+/* The bar wraps, since a captain's links don't fit on one line once the page is zoomed. */
+@media (48rem < width < 76rem) {
+  .shell > header { position: static; flex-wrap: wrap; row-gap: 0.25rem; height: auto; padding-block: 0.5rem }
+  .shell > header nav { order: 1; flex: 1 0 100%; flex-wrap: wrap }
+  .shell > header > .row { margin-inline-start: auto }
+}
+
+@media (max-width: 48rem) {
+  .brand { font-size: 1rem }
+  .shell > header nav { background: var(--navy) }
+  .shell > header nav a { font-size: 0.85rem }
+}
+
+/* A pale button is hard to find without an edge, and nothing is cut short with "…". */
+main :is(button, .button):not(.primary, .danger, .ghost, .icon, th *) { box-shadow: inset 0 0 0 1px var(--input) }
+.card { border-color: color-mix(in srgb, var(--input) 55%, transparent) }
+.list small, .list strong { white-space: normal }
+.list > li { flex-wrap: wrap; align-items: center }
+.list > li > div { flex: 1 1 13rem }
+.list .badge { height: auto; white-space: normal }
+
 .reading-width { max-width: 40rem }
 .figures { display: grid; grid-template-columns: repeat(2, minmax(0, 9rem)); gap: 1rem }
 
 legend { font-weight: 600 }
 .two-lines { display: grid }
 
-.tight { --gap: 0.5rem }
+.tight { --gap: 0.6rem }
+.tight > *, .run > *, .verdict > * { margin-block: 0 }
 .typed { white-space: pre-line }
 .with-icon { display: flex; gap: 0.5em; overflow-wrap: anywhere }
 .with-icon > svg { flex: none; margin-top: 0.2em }
@@ -32,19 +62,19 @@ legend { font-weight: 600 }
 .refusal { max-width: 40rem; margin: 3rem auto; padding-inline: 1rem }
 
 .tiles { display: grid; grid-template-columns: repeat(auto-fill, minmax(min(100%, 19rem), 1fr)); gap: 1rem; padding: 0; list-style: none }
-.tiles > li { margin: 0 }
+.tiles > li { margin: 0; padding: 1.1rem 1.25rem }
 .tiles .tick { margin-top: auto }
 .chosen { border-color: var(--primary); box-shadow: 0 0 0 1px var(--primary); background: var(--selected) }
 .person { display: flex; align-items: center; gap: 0.75rem; overflow-wrap: anywhere }
 .person > .badge { margin-inline-start: auto }
 .person :is(h3, h4) { margin: 0; font-size: 1.15em }
-.tick { align-items: center; min-height: 2.75rem; font-weight: 600; cursor: pointer }
+.tick { align-items: center; align-content: center; min-height: 2.75rem; font-weight: 600; cursor: pointer }
 .tick input { flex: none; width: 1.6rem; height: 1.6rem; margin: 0 }
 
 .notices { display: grid; gap: 0.5rem }
 .notices:not(:has(.notice)) { position: absolute }
-.notice { display: flex; align-items: center; gap: 0.75rem; padding: 0.75rem 1rem; border-radius: var(--radius); background: var(--vest); color: #111; font-weight: 600 }
-.notice p { flex: 1; margin: 0; overflow-wrap: anywhere }
+.notice { display: flex; flex-wrap: wrap; align-items: center; gap: 0.75rem; padding: 0.75rem 1rem; border-radius: var(--radius); background: var(--vest); color: #111; font-weight: 600 }
+.notice p { flex: 1 1 14rem; max-width: none; margin: 0; overflow-wrap: anywhere }
 .notice button { background: var(--navy); color: white }
 .notice :focus-visible { outline-color: var(--navy) }
 
@@ -53,7 +83,7 @@ legend { font-weight: 600 }
 .date-tile span { color: var(--vest); font-size: 0.85rem; font-weight: 700; letter-spacing: 0.08em; text-transform: uppercase }
 .date-tile strong { font-size: 1.75rem }
 .run { display: grid; grid-template-columns: repeat(auto-fit, minmax(min(100%, 22rem), 1fr)); align-items: start; gap: 1rem 2rem }
-.run h2 { margin: 0; font-size: 1.25em }
+.run h2 { margin: 0; font-size: 1.25em; text-wrap: pretty }
 .run.canceled h2 { text-decoration: line-through }
 
 /* Where a run or a runner stands. The words always say it too, so nothing rests on the color. */
@@ -61,14 +91,16 @@ legend { font-weight: 600 }
 .verdict.good { border-color: var(--success-mark); background: var(--success-soft) }
 .verdict.wary { border-color: var(--warning-mark); background: var(--warning-soft) }
 .verdict.bad { border-color: var(--destructive); background: var(--destructive-soft) }
-.verdict button { justify-self: start; height: auto; min-height: 2.75rem; white-space: normal }
+.verdict :is(button, .button) { justify-self: start; height: auto; min-height: 2.75rem; white-space: normal }
 .verdict h3 { margin: 0; font-size: 1.15em }
 
 .badges { display: flex; flex-wrap: wrap; gap: 0.4rem }
+.schedule > li > div:not(.date-tile) { flex-basis: 16rem }
 .schedule a { font-weight: 600 }
 
 /* Cover */
-.ties { display: grid; gap: 0.35rem; margin: 0; padding: 0.25rem 0; list-style: none }
+td:has(.ties) { grid-column: 1 / -1 }
+.ties { font-size: var(--font-size); display: grid; gap: 0.35rem; margin: 0; padding: 0.25rem 0; list-style: none }
 .ties li { display: flex; flex-wrap: wrap; align-items: center; gap: 0 0.6rem; margin: 0 }
 
 /* Signing in */

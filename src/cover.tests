@@ -27,8 +27,8 @@ test "a captain sees who depends on one guide, and what would help" with scenari
     expect tab.texts(css(".tiles .verdict strong")) == ["Depends on Gus", "Depends on Gus"]
     expect tab.texts(css(".next-step")) == [
       "One run with Fay, already on their list, would add a familiar guide.",
-      "You could introduce Fay, who can match them. Only Bo can add to their list.",
-      "No other guide can match them, so the group needs to find one.",
+      "You could introduce Fay, who can match them. Only the runner can add to their list.",
+      "The group needs to find a new guide who can match them.",
     ]
     expect tab.texts(css("tbody strong")) == ["Swift", "Ann", "Bo", "Rae"]
     expect tab.texts(css("tbody .badge")) == ["Familiar", "New", "Familiar", "Familiar", "Familiar"]

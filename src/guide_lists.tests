@@ -62,3 +62,13 @@ test "a guide, or a runner who is still waiting, has no list and sees no guides"
     }
   })
 }
+
+test "a runner whose list is empty is sent to fill it" with scenarios, test_tabs {
+  play(() => {
+    (_, tab) = (new_guide("Gus"), new_runner("Rae").client.open_tab("/"))
+    tab.click("Choose guides")
+    tab.click("On my list: Gus")
+    tab.click("Runs")
+    expect tab.texts(css("h1")) == ["Your runs"] and not tab.is_visible("Choose guides")
+  })
+}

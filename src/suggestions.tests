@@ -76,7 +76,7 @@ test "confirming weeks ahead rotates the guides" with scenarios, test_tabs {
     tab.click("Confirm Gus for Saturday 6 March, 9:00 am")
     tab.click("Confirm Fay for Saturday 13 March, 9:00 am")
     expect verdicts(tab) == ["Gus is guiding you", "Fay is guiding you", "Suggested guide: Gus"]
-    expect tab.is_visible("You're also paired on Saturday 6 March.")
+    expect tab.is_visible("You have an earlier pairing, on Saturday 6 March.")
   })
 }
 

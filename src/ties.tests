@@ -30,7 +30,7 @@ test "a runner sees who is familiar, and that follows their list and a guide's l
     run_together(club, [(copy rae, copy gus), (copy rae, copy fay), (copy rae, copy gus)])
     tab.reload()
     expect tab.is_visible("You have 2 familiar guides: Fay and Gus.")
-    expect tab.texts(css(".tiles .history")) == ["1 outing, last today", "2 outings, last today"]
+    expect tab.texts(css(".tiles .history")) == ["One outing, today", "2 outings, the latest today"]
 
     tab.click("On my list: Fay")
     expect tab.is_visible("Gus is your only familiar guide.")

@@ -24,8 +24,14 @@ view CoverScreen() at "/cover" in Shell {
     return
   }
   <dl class="stats">
-    <div><dt>"One familiar guide"</dt><dd>"{@with_one.size}"</dd></div>
-    <div><dt>"No familiar guide"</dt><dd>"{@with_none.size}"</dd></div>
+    <div>
+      <dt>"One familiar guide"</dt>
+      <dd class.warning={not @with_one.is_empty()}>"{@with_one.size}"</dd>
+    </div>
+    <div>
+      <dt>"No familiar guide"</dt>
+      <dd class.danger={not @with_none.is_empty()}>"{@with_none.size}"</dd>
+    </div>
     <div><dt>"Two or more"</dt><dd>"{@runners.count(it => it.familiar_count > 1)}"</dd></div>
   </dl>
   <RunnerTiles heading="One absence from missing a run" runners={@with_one}/>
@@ -68,13 +74,18 @@ fn next_step(runner: RunnerCover) -> Text {
   if not waiting.is_empty() {
     "One run with {either_of(waiting)}, already on their list, would add a familiar guide."
   } else if not runner.unlisted_able.is_empty() {
-    "You could introduce {either_of(runner.unlisted_able)}, who can match them. Only {runner.name} can add to their list."
+    "You could introduce {either_of(runner.unlisted_able)}, who can match them. Only the runner can add to their list."
   } else {
-    "No other guide can match them, so the group needs to find one."
+    "The group needs to find a new guide who can match them."
   }
 }
 
-fn either_of(names: [Text]) -> Text { locale.list(names, :disjunction) }
+fn either_of(names: [Text]) -> Text {
+  if names.size <= 3 { return locale.list(names, :disjunction) }
+  "{names[0]}, {names[1]} or one of {names.size - 2} others"
+}
+
+expect either_of(["Al", "Bo", "Cy", "Di"]) == "Al, Bo or one of 2 others"
 
 view CoverTable(runners: List<RunnerCover>) {
   live columns = [

@@ -33,7 +33,7 @@ pub view Shell(children: view()) in Layout {
 
   <button class="skip" on.click={Window.focus("content")}>"Skip to the content"</button>
   <div class="shell">
-    <header>
+    <header class="dark">
       <a class="brand" href="/"><Icon name={icons.footprints}/>"More Than One Guide"</a>
       <Navigation me={@me}/>
       <div class="row">
@@ -46,7 +46,9 @@ pub view Shell(children: view()) in Layout {
 
 view Navigation(me: account.Me) {
   <nav aria-label="Main">
-    <a href="/" aria-current={mark_if_at("")}><Icon name={icons.route}/>"Runs"</a>
+    <a href="/" aria-current={mark_if_at("")}>
+      <Icon name={icons.route}/>if me.side is none { "Home" } else { "Runs" }
+    </a>
     if me.is_let_in and me.side == :runner {
       <a href="/guides" aria-current={mark_if_at("guides")}>
         <Icon name={icons.heart_handshake}/>"Guides"

@@ -4,13 +4,18 @@ import ../../src/people { Person }
 import ../../src/roles { Role }
 import ./layout { Field, announce }
 
-pub view InviteForm(is_admin: Bool) {
+pub view InviteDialog(is_admin: Bool, on.close) {
+  <dialog.Dialog aria-label="Invite someone" on.close={on.close()}>
+    <InviteForm is_admin={is_admin} on.close={on.close()}/>
+  </dialog.Dialog>
+}
+
+view InviteForm(is_admin: Bool, on.close) {
   <form
-    class="card reading-width"
     on.submit={
       await Server.people.invite(form)
-      form.reset()
       announce("The invitation is on its way.")
+      on.close()
     }
   >
     <h2>"Invite someone"</h2>
@@ -28,7 +33,10 @@ pub view InviteForm(is_admin: Bool) {
     if is_admin {
       <p class="muted">"An admin can demote or disable any other admin, including you."</p>
     }
-    <footer><button>"Invite"</button></footer>
+    <footer>
+      <button type="button" on.click={on.close()}>"Cancel"</button>
+      <button class="primary">"Invite"</button>
+    </footer>
   </form>
 }
 

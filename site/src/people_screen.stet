@@ -4,15 +4,19 @@ import extra/data_table { DataTable }
 import ../../src/account
 import ../../src/people { Person, Standing }
 import ./layout { Shell, announce }
-import ./people_forms { InviteForm, ManageDialog }
+import ./people_forms { InviteDialog, ManageDialog }
 
 view PeopleScreen() at "/people" in Shell {
   live everyone = await Server.people.list()
   live me = await Server.account.me()
   live newcomers = @everyone.filter(person => person.standing is :waiting)
+  var is_inviting = false
 
   <title>"People"</title>
-  <h1>"People"</h1>
+  <header>
+    <h1>"People"</h1>
+    <button on.click={@is_inviting = true}>"Invite someone"</button>
+  </header>
   if not @newcomers.is_empty() {
     <h2>"Waiting to be let in"</h2>
     <ul class="list newcomers">
@@ -21,7 +25,9 @@ view PeopleScreen() at "/people" in Shell {
     <h2>"Everyone"</h2>
   }
   <PeopleTable everyone={@everyone} is_admin={@me.is_admin}/>
-  <InviteForm is_admin={@me.is_admin}/>
+  if @is_inviting {
+    <InviteDialog is_admin={@me.is_admin} on.close={@is_inviting = false}/>
+  }
 }
 
 view Newcomer(person: Person) {

@@ -2,6 +2,7 @@
 import locale
 import widgets/dialog
 import ../../share/run_details { day_in_words }
+import ../../src/guide_lists
 import ../../src/pairings
 import ../../src/runner_runs { ConfirmedGuide, RunnerRun }
 import ../../src/suggestions { Offer }
@@ -11,6 +12,15 @@ import ./wording { ago }
 
 pub view RunnerRuns() {
   live answer = Server.runner_runs.coming()
+  live directory = Server.guide_lists.directory()
+
+  if @directory is some(known) and not known.guides.any(guide => guide.is_listed) {
+    <div class="verdict">
+      <strong>"Start by choosing your guides"</strong>
+      <p>"We only suggest guides who are on your list, and it's empty."</p>
+      <a class="button primary" href="/guides">"Choose guides"</a>
+    </div>
+  }
 
   runs = @answer else return
 
@@ -84,7 +94,7 @@ fn last_outing_of(offer: Offer) -> Text {
   match offer.last_outing {
     :none_yet => "You haven't run together yet."
     :ran(days) => "You last ran together {ago(days)}."
-    :booked(day) => "You're also paired on {day_in_words(day)}."
+    :booked(day) => "You have an earlier pairing, on {day_in_words(day)}."
   }
 }
 

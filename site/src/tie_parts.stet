@@ -11,7 +11,8 @@ pub fn familiar_names(ties: [Tie]) -> List<Text> {
 
 pub fn history_of(tie: Tie) -> Text {
   days = tie.days_ago else return "No outings yet"
-  "{tie.outing_count.with_noun("outing", "outings")}, last {ago(days)}"
+  if tie.outing_count == 1 { return "One outing, {ago(days)}" }
+  "{tie.outing_count} outings, the latest {ago(days)}"
 }
 
 pub view ClosenessBadge(closeness: Closeness) {

@@ -20,7 +20,7 @@ pub view TurnoutBadges(turnout: Turnout) {
 
 pub view TurnoutLists(turnout: Turnout) {
   <div class="columns">
-    <section class="wide">
+    <section>
       <h2>"Runners going"</h2>
       if turnout.runners.is_empty() { <p class="empty">"No runner has ticked this run yet."</p> }
       <ul class="list going">
