@@ -48,6 +48,8 @@ main :is(button, .button):not(.primary, .danger, .ghost, .icon, th *) { box-shad
 .list .badge { height: auto; white-space: normal }
 
 .reading-width { max-width: 40rem }
+.forms { display: grid; grid-template-columns: repeat(auto-fit, minmax(min(100%, 26rem), 1fr)); align-items: start; gap: 1.5rem }
+.forms > * { margin: 0 }
 .figures { display: grid; grid-template-columns: repeat(2, minmax(0, 9rem)); gap: 1rem }
 
 legend { font-weight: 600 }

@@ -4,7 +4,7 @@ import calls
 import server/backend { Staff, User }
 import server/private_rows { Private }
 import ../share/effort { Effort }
-import ./state { Notice, Person, Profile, Run, Side, State }
+import ./state { Card, Notice, Person, Profile, Run, Side, State }
 
 // ## Anyone who has joined
 
@@ -13,6 +13,10 @@ pub fn own_person(db: State, user: User) -> Person {
 }
 
 pub fn own_profile(db: State, user: User) -> Profile? { db.profiles.get(user.id) }
+
+pub fn own_card(db: State, user: User) -> Card? {
+  (try db.cards.get(user.id)).read(private_rows.read_as(user.id))
+}
 
 // By id, with the oldest first.
 pub fn own_notices(db: State, user: User) -> List<(Text, Notice)> {
@@ -41,6 +45,21 @@ pub fn open_run(db: State, _: Member, id: Str, now: Moment) -> Run {
   if run.status is :canceled { fail calls.invalid("That run has been canceled.") }
   if not run.is_open(now) { fail calls.invalid("That run is over.") }
   run
+}
+
+// Returns none unless the two are a pair on that run, and it's still open.
+pub fn partner_card(db: State, reader: Member, partner_id: Str, run_id: Str, now: Moment) -> Card? {
+  claim if result is not none {
+    db.runs.row(run_id) is some(run)
+      and run.is_open(now)
+      and (db.pairings.row((run_id, reader.id))?.runner_id == partner_id
+        or db.pairings.row((run_id, partner_id))?.runner_id == reader.id)
+  }
+
+  is_pair =
+    db.is_paired(run_id, reader.id, partner_id) or db.is_paired(run_id, partner_id, reader.id)
+  if not is_pair or not (try db.runs.get(run_id)).is_open(now) { return none }
+  (try db.cards.get(partner_id)).read(private_rows.read_as(partner_id))
 }
 
 fn own_effort(db: State, user: User, side: Side) -> Effort {

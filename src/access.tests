@@ -2,6 +2,7 @@ import server/access_test { Customer }
 import server/scenarios { anonymous }
 import server/two_worlds
 import ./account { joined, signed_in }
+import ./cards { write_card }
 import ./guide_lists { list_guides }
 import ./main { play }
 import ./pairings { confirm_guide }
@@ -61,6 +62,7 @@ fn set_up_users(name: Str) -> Customer {
   list_guides(runner, [copy guide])
   run = add_run(admin, "2027-03-06", if name == access_test.names[0] { "09:00" } else { "11:00" })
   tick(run, [copy runner, copy guide])
+  for member in [runner, guide] { _ = write_card(member, "", "About {name}") }
   confirm_guide(runner, run, guide)
   expect signed_out.post("/_calls/sign_out", "").status() == 204
   ((clerk, _), (leaver, leaver_id)) =

@@ -5,9 +5,10 @@ import ../share/effort { Effort }
 import ../share/run_details { RunDetails }
 import ./access { Guide }
 import ./bookings
+import ./cards { ShownCard }
 import ./state { Run, State }
 
-pub data GuidedRunner { name: Text, effort: Effort, outing_count: Int }
+pub data GuidedRunner { name: Text, effort: Effort, outing_count: Int, card: ShownCard }
 
 pub data GuideRun {
   key id: Text,
@@ -20,28 +21,29 @@ pub data GuideRun {
 
 export query coming(user: User, db: State, now: Now) -> List<GuideRun> {
   guide = access.guide(db, user)
-  access.coming_runs(db, guide.member, now).map(((id, run)) => describe(db, guide, id, run))
+  access.coming_runs(db, guide.member, now).map(((id, run)) => describe(db, guide, id, run, now))
 }
 
-fn describe(db: State, guide: Guide, id: Str, run: Run) -> GuideRun {
+fn describe(db: State, guide: Guide, id: Str, run: Run, now: Moment) -> GuideRun {
   GuideRun {
     id,
     details: run.details,
     is_canceled: run.status is :canceled,
     is_coming: db.is_coming(id, guide.id),
-    runner: guided_runner(db, guide, id),
+    runner: guided_runner(db, guide, id, now),
     unguided_count: db.who_is_coming(id).count(person_id => {
       db.can_guide(guide.id, person_id) and db.guide_of(id, person_id) is none
     }),
   }
 }
 
-fn guided_runner(db: State, guide: Guide, run_id: Str) -> GuidedRunner? {
+fn guided_runner(db: State, guide: Guide, run_id: Str, now: Moment) -> GuidedRunner? {
   runner_id = try access.runner_confirmed_with(db, guide, run_id)
   history = bookings.of_runner(db, runner_id)
   GuidedRunner {
     name: db.name_of(runner_id),
     effort: (try db.profiles.get(runner_id)).effort,
     outing_count: history.count(booking => booking.did_run and booking.guide_id == guide.id),
+    card: cards.shown(access.partner_card(db, guide.member, runner_id, run_id, now)),
   }
 }

@@ -19,6 +19,8 @@ import ./state { database }
 
 // Only these can look inside a private row.
 claim never uses private_rows.read_as except [
+  access.own_card,
+  access.partner_card,
   access.own_list,
   access.list_for_captain,
   state.State.rules,

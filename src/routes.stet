@@ -4,6 +4,7 @@ import server/http
 import ./account
 import ./account_mail
 import ./profiles
+import ./cards
 import ./cover
 import ./guide_lists
 import ./guide_runs
@@ -30,6 +31,7 @@ pub fn config() -> http.Config {
 pub fn add(edit router: backend.Router) {
   account.add_routes(edit router)
   profiles.add_routes(edit router)
+  cards.add_routes(edit router)
   cover.add_routes(edit router)
   guide_lists.add_routes(edit router)
   guide_runs.add_routes(edit router)

@@ -22,7 +22,13 @@ pub fn Change.is_own_profile(self) -> Bool {
   @after.profiles.all_changes(@before.profiles, (id, _, _) => id == @user_id)
 }
 
-// A list's owner is who may read it, so that has to be its runner too.
+// A private row's owner is who may read it, so this rule and the next test that as well as its key.
+pub fn Change.is_own_card(self) -> Bool {
+  @after.cards.all_changes(@before.cards, (id, _, card) => {
+    id == @user_id and (card is none or card?.owner == id)
+  })
+}
+
 pub fn Change.is_own_list(self) -> Bool {
   @after.guide_lists.all_changes(@before.guide_lists, (runner_id, _, list) => {
     runner_id == @user_id and (list is none or list?.owner == runner_id)

@@ -4,7 +4,7 @@ import server/private_rows { Private }
 import server/saved_state
 import ./profiles { effort_of }
 import ./schedule { run_on }
-import ./state { GuideList, Outing, Pairing, Person, Profile, Run, Side, Tick }
+import ./state { Card, GuideList, Outing, Pairing, Person, Profile, Run, Side, Tick }
 
 const captain = "cat"
 
@@ -65,6 +65,13 @@ test "only you can change your profile" {
   expect broken_by("gus", db => db.profiles.put("gus", faster)) == ""
   expect broken_by(each("rae", captain), db => db.profiles.put("gus", faster))
     == "only you can change your profile"
+}
+
+test "only you can change your card" {
+  (rule, card) = ("only you can change your card", Card { phone: "1", notes: "" })
+  expect broken_by("rae", db => db.cards.put("rae", Private("rae", card))) == ""
+  expect broken_by("rae", db => db.cards.put("rae", Private("gus", card))) == rule
+  expect broken_by(each("gus", captain), db => db.cards.put("rae", Private("rae", card))) == rule
 }
 
 test "only a runner can change their list" {

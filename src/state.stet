@@ -5,7 +5,7 @@ import server/private_rows { Private }
 import server/saved_state
 import server/store
 import ../share/effort { Effort }
-import ../share/run_details { RunDetails }
+import ../share/run_details { Note, RunDetails }
 import ./roles { Role }
 import ./rules
 
@@ -21,6 +21,13 @@ pub type Side = runner | guide
 
 // A guide's effort is their limits: their fastest pace and their longest distance.
 pub data Profile { side: Side, effort: Effort }
+
+pub type Phone = Text
+  where it.size <= 30 and it.bytes.all(c => c is '0'..='9' | ' ' | '+' | '-' | '(' | ')' | '.'),
+    "Enter a phone number, or leave this blank."
+
+// The notes may be about someone's sight or health.
+pub data Card { phone: Phone, notes: Note }
 
 pub data GuideList { guide_ids: List<Text> }
 
@@ -83,6 +90,7 @@ pub type Outings = store.Table<(Text, Text), Outing>
 pub type State {
   pub people: store.Table<Text, Person> = store.Table(),                   // by account id
   pub profiles: store.Table<Text, Profile> = store.Table(),                // by account id
+  pub cards: store.Table<Text, Private<Card>> = store.Table(),             // by account id
   pub guide_lists: store.Table<Text, Private<GuideList>> = store.Table(),  // by runner
   pub runs: store.Table<Text, Run, store.InMemory, RunIndexes> = store.Table(),
   pub ticks: store.Table<(Text, Text), Tick> = store.Table(),  // by run and person
@@ -123,6 +131,10 @@ pub fn State.who_is_coming(self, run_id: Str) -> List<Text> {
   @ticks.all().under(run_id).keys().map(key => copy key.1).filter(id => @is_in_group(id))
 }
 
+pub fn State.is_paired(self, run_id: Str, guide_id: Str, runner_id: Str) -> Bool {
+  @pairings.get((run_id, guide_id))?.runner_id == runner_id
+}
+
 pub fn State.guide_of(self, run_id: Str, runner_id: Str) -> Text? {
   (key, _) = try @pairings.find(it => it.run_and_runner, (run_id, runner_id))
   key.1
@@ -158,6 +170,7 @@ pub State is saved_state.Stored {
     State {
       people: _,
       profiles: _,
+      cards: _,
       guide_lists: _,
       runs: _,
       ticks: _,
@@ -172,6 +185,9 @@ pub State is saved_state.Stored {
 
     own_profile = tx.keeps_rule("only you can change your profile", change.is_own_profile())
     proved require own_profile
+
+    own_card = tx.keeps_rule("only you can change your card", change.is_own_card())
+    proved require own_card
 
     own_list = tx.keeps_rule("only a runner can change their list", change.is_own_list())
     proved require own_list

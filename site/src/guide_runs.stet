@@ -1,5 +1,6 @@
 // The coming runs, for a guide. They tick those that they can make, and see who has confirmed them.
 import ../../src/guide_runs { GuidedRunner, GuideRun }
+import ./card_parts { PartnerCard }
 import ./run_parts { NoRuns, PullOutButton, RunCard, RunTick }
 
 pub view GuideRuns() {
@@ -30,6 +31,7 @@ view Guiding(run: GuideRun, runner: GuidedRunner) {
         else => "You've run together {runner.outing_count} times."
       }
     </p>
+    <PartnerCard name={runner.name} card={runner.card}/>
   </div>
   <div class="row">
     <PullOutButton run_id={run.id} details={run.details} partner={runner.name}/>

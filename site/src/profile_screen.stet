@@ -2,18 +2,24 @@
 import editing { Draft }
 import ../../src/account
 import ../../src/profiles { OwnProfile }
+import ../../src/cards
+import ./card_parts { CardForm }
 import ./layout { Field, Shell, announce }
 
 view ProfileScreen() at "/profile" in Shell {
   live me = await Server.account.me()
   live profile = await Server.profiles.mine()
+  live card = await Server.cards.mine()
 
   <title>"Your profile"</title>
   <header>
     <hgroup><h1>"Your profile"</h1><p>{@me.name}</p></hgroup>
     <a class="button" href="/account">"Name and password"</a>
   </header>
-  <ProfileForm saved={@profile}/>
+  <div class="forms">
+    <ProfileForm saved={@profile}/>
+    <CardForm saved={@card} is_guide={@me.side == :guide}/>
+  </div>
 }
 
 pub view ProfileForm(saved: OwnProfile?) {

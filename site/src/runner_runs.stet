@@ -6,6 +6,7 @@ import ../../src/guide_lists
 import ../../src/pairings
 import ../../src/runner_runs { ConfirmedGuide, RunnerRun }
 import ../../src/suggestions { Offer }
+import ./card_parts { PartnerCard }
 import ./layout { announce }
 import ./run_parts { NoRuns, PullOutButton, RunCard, RunTick }
 import ./wording { ago }
@@ -116,6 +117,7 @@ view Confirmed(run: RunnerRun, guide: ConfirmedGuide) {
 
   <div class="verdict good">
     <h3>"{guide.name} is guiding you"</h3>
+    <PartnerCard name={guide.name} card={guide.card}/>
     <p>
       if @stand_ins.is_empty() {
         "None of your other guides is free to stand in."

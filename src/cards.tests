@@ -1,0 +1,62 @@
+import test_tabs { css }
+import server/scenarios { Reply, anonymous }
+import server/two_worlds
+import ./endings { paired_club }
+import ./guide_lists { list_guides }
+import ./main { play }
+import ./pairings { Club, confirm_guide }
+import ./profiles { Member, new_runner }
+import ./schedule { cancel_run }
+import ./guide_runs
+import ./runner_runs
+
+pub fn write_card(member: Member, phone: Phone, notes: Note) -> Reply {
+  change = Edit.of(member.client.send(Server.cards.mine()), ShownCard { phone, notes })
+  member.client.post_call(Server.cards.save(change))
+}
+
+test "a pair read each other's cards, until the pairing or the run is off"
+    with scenarios, test_tabs {
+  play(() => {
+    Club { captain, rae, gus, run, .. } = paired_club()
+    _ = write_card(gus, "+44 7700 900123", "")
+    tab = rae.client.open_tab("/profile")
+    tab.type("Phone (optional)", "ask me")
+    tab.type(css("textarea"), "Short tether, on my left.")
+    tab.click("Save card")
+    expect tab.has_text(css("main"), "Enter a phone number")
+    tab.type("Phone (optional)", "")
+    tab.click("Save card")
+
+    tab.click("Runs")
+    expect tab.texts(css(".partner")) == ["Call Gus on +44 7700 900123"]
+    expect tab.attribute(css(".partner a"), "href") == "tel:+447700900123"
+    expect gus.client.open_tab("/").texts(css(".partner"))
+      == ["Rae says: Short tether, on my left."]
+
+    if each(true, false) {
+      cancel_run(captain, run)
+    } else {
+      rae.client.send(Server.pairings.release(run, gus.id))
+    }
+
+    expect not gus.client.post_call(Server.guide_runs.coming()).contains("tether")
+    expect not rae.client.post_call(Server.runner_runs.coming()).contains("7700")
+  })
+}
+
+test "nobody but a runner's partner can tell what's on their card" with scenarios {
+  set_time_limit(5m)
+  two_worlds.run(play, worlds => {
+    Club { captain, rae, fay, run, .. } = paired_club()
+    ron = new_runner("Ron")
+    list_guides(ron, [fay])
+    confirm_guide(ron, run, fay)
+    _ = worlds.secretly_either(
+      owner: rae.client,
+      outsiders: [fay.client, ron.client, captain, anonymous()],
+      () => write_card(rae, "0123", "I have epilepsy."),
+      () => write_card(rae, "4567", "I have diabetes."),
+    )
+  })
+}
