@@ -93,9 +93,16 @@ pub fn runner(db: State, user: User) -> Runner {
 // The limits of each guide in the group, by id.
 pub fn guides(db: State, _: Runner) -> Map<Text, Effort> { db.everyone_as(:guide) }
 
-pub fn own_list(db: State, runner: Runner) -> List<Text> {
-  stored = db.guide_lists.get(runner.id) else return []
-  stored.read(private_rows.read_as(runner.id))?.guide_ids else []
+pub fn own_list(db: State, runner: Runner) -> List<Text> { read_list(db, runner.id) }
+
+// Whether another runner who is going would be left with nobody if this one confirmed the guide.
+// It's all that a runner learns of anyone else's list, and it doesn't say whose.
+pub fn is_needed_elsewhere(db: State, runner: Runner, run_id: Str, guide_id: Str) -> Bool {
+  db.who_is_coming(run_id).any(other_id => {
+    if other_id == runner.id or db.guide_of(run_id, other_id) is not none { return false }
+    free = read_list(db, other_id).filter(id => db.is_free_for(run_id, id, other_id))
+    free.size == 1 and free[0] == guide_id
+  })
 }
 
 // ## Captains
@@ -112,6 +119,11 @@ pub fn run_for_captain(db: State, _: Staff, id: Str) -> Run {
 
 // A captain may read any runner's list, but `State.rules` doesn't let them change it.
 pub fn list_for_captain(db: State, _: Staff, runner_id: Str) -> List<Text> {
+  read_list(db, runner_id)
+}
+
+// This reads anyone's list. A claim in main.stet says which functions may call it.
+fn read_list(db: State, runner_id: Str) -> List<Text> {
   stored = db.guide_lists.get(runner_id) else return []
   stored.read(private_rows.read_as(runner_id))?.guide_ids else []
 }

@@ -22,6 +22,7 @@ claim never uses private_rows.read_as except [
   access.own_card,
   access.partner_card,
   access.own_list,
+  access.is_needed_elsewhere,
   access.list_for_captain,
   state.State.rules,
 ]

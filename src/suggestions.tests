@@ -133,3 +133,21 @@ test "the second of two runners to confirm a guide is told, and offered another"
     expect slow_tab.is_visible("Another runner has just confirmed Gus for this run.")
   })
 }
+
+test "a runner with a choice hears when a guide is another runner's only one"
+    with scenarios, test_tabs {
+  play(() => {
+    Club { rae, gus, fay, run, .. } = small_club()
+    (ron, hint) = (new_runner("Ron"), "Another runner has nobody but Gus")
+    list_guides(ron, [gus])
+    expect not rae.client.open_tab("/").has_text(css("main"), hint)
+
+    tick(run, [rae, ron])
+    tab = rae.client.open_tab("/")
+    expect verdicts(tab) == ["Suggested guide: Gus"] and tab.has_text(css(".run .verdict"), hint)
+    expect not ron.client.open_tab("/").has_text(css("main"), "Another runner")
+
+    list_guides(ron, [fay])
+    expect not rae.client.open_tab("/").has_text(css("main"), "Another runner")
+  })
+}

@@ -42,7 +42,7 @@ view Unconfirmed(run: RunnerRun) {
   if run.offers.first() is some(suggestion) {
     <div class="verdict" key={suggestion.id}>
       <h3>"Suggested guide: {suggestion.name}"</h3>
-      <p>{last_outing_of(suggestion)}</p>
+      <p>{about(suggestion, run)}</p>
       <ConfirmButton run={run} offer={suggestion} class="primary"/>
     </div>
     if run.offers.size > 1 { <OtherOffers run={run}/> }
@@ -70,7 +70,7 @@ view OtherOffers(run: RunnerRun) {
     <ul class="list">
       for offer in @others {
         <li>
-          <div><strong>{offer.name}</strong><small>{last_outing_of(offer)}</small></div>
+          <div><strong>{offer.name}</strong><small>{about(offer, run)}</small></div>
           <ConfirmButton run={run} offer={offer}/>
         </li>
       }
@@ -89,6 +89,12 @@ view ConfirmButton(run: RunnerRun, offer: Offer, ...button) {
   >
     "Confirm {offer.name}"
   </button>
+}
+
+// The suggestion stands either way, and the runner decides.
+fn about(offer: Offer, run: RunnerRun) -> Text {
+  if not run.needed_elsewhere.has(offer.id) { return last_outing_of(offer) }
+  "{last_outing_of(offer)} Another runner has nobody but {offer.name} for this run, so it would help if you chose someone else."
 }
 
 fn last_outing_of(offer: Offer) -> Text {
