@@ -5,15 +5,14 @@ import ./account { joined, signed_in }
 import ./cards { write_card }
 import ./guide_lists { list_guides }
 import ./main { play }
-import ./pairings { confirm_guide }
+import ./pairings { Club, confirm_guide, small_club }
 import ./people { invited }
-import ./profiles { new_guide, new_runner }
+import ./profiles { new_guide, new_runner, runner_with, set_profile }
 import ./schedule { add_run }
 import ./ticks { tick }
 
-// This fails if a user can see or change what's another's, or use what's only for staff. It finds
-// each export by itself, so keep it when you replace the example. If the app is meant to share
-// something, list that here.
+// This fails if a user can see or change what's another's, or use what's only for captains. It
+// finds each export by itself. What the app is meant to share is listed here.
 test "each route keeps users apart" with scenarios {
   set_time_limit(5m)
   access_test.run(play, set_up_users, [
@@ -33,9 +32,9 @@ test "each route keeps users apart" with scenarios {
 }
 
 // The test above lets a `:shared` route send anything. This one plays a scene twice, changing only
-// a secret, and fails if any route then sends an outsider something different. Copy it for each
-// thing that your app hides, such as a private title or a bid.
-test "only staff can tell what a member's email address is" with scenarios {
+// a secret, and fails if any route then sends an outsider something different. There's another
+// like it below, and one in cards.tests.
+test "only a captain can tell what a member's email address is" with scenarios {
   set_time_limit(5m)
   two_worlds.run(play, worlds => {
     (admin, (bo, _)) = (signed_in("admin"), invited("bo"))
@@ -48,10 +47,29 @@ test "only staff can tell what a member's email address is" with scenarios {
   })
 }
 
+test "a guide can't tell whose list they're on" with scenarios {
+  set_time_limit(5m)
+  two_worlds.run(play, worlds => {
+    Club { rae, gus, fay, run, .. } = small_club()
+    tick(run, [rae])
+    _ = worlds.secretly_either(
+      owner: rae.client,
+      outsiders: [gus.client, fay.client, anonymous()],
+      () => rae.client.post_call(Server.guide_lists.set_listed(gus.id, false)),
+      () => rae.client.post_call(Server.guide_lists.set_listed(fay.id, false)),
+    )
+  })
+}
+
 // List what a lower role may use after `except`, so that a route that's added later is refused too.
 const only_for_admins = """
   /_calls/people/* except /_calls/people/list /_calls/people/invite /_calls/people/withdraw
   /_calls/people/set_disabled /_calls/people/let_in
+  """
+
+const only_once_let_in = """
+  /_calls/* except /_calls/account/* /_calls/cards/* /_calls/notices/* /_calls/profiles/*
+  /_calls/reset/* /_calls/live /_calls/session /_calls/sign_out
   """
 
 // This is called for each of two users, on one server. If the test can't make an export work, it
@@ -64,6 +82,8 @@ fn set_up_users(name: Str) -> Customer {
   tick(run, [copy runner, copy guide])
   for member in [runner, guide] { _ = write_card(member, "", "About {name}") }
   confirm_guide(runner, run, guide)
+  waiting = joined("new-{name}")
+  set_profile(waiting, runner_with("6:00", 5))
   expect signed_out.post("/_calls/sign_out", "").status() == 204
   ((clerk, _), (leaver, leaver_id)) =
     (invited("clerk-{name}", :captain), invited("left-{name}", :captain))
@@ -74,7 +94,11 @@ fn set_up_users(name: Str) -> Customer {
       "/_calls/cover/*", "/_calls/people/*", "/_calls/records/*", "/_calls/rosters/*",
       "/_calls/schedule/*",
     ],
-    refused: [(signed_out, "/_calls/account/me"), (clerk, only_for_admins)],
+    refused: [
+      (signed_out, "/_calls/account/me"),
+      (waiting, only_once_let_in),
+      (clerk, only_for_admins),
+    ],
     leavers: [(leaver, admin.new_call(Server.people.set_disabled(leaver_id, true)))],
   }
 }

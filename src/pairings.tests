@@ -1,5 +1,6 @@
 import tasks
-import server/scenarios { TestClient, kill, start, stored_rows, wait }
+import test_tabs
+import server/scenarios { TestClient, checkpoint, kill, start, stored_rows, wait }
 import ./account { signed_in }
 import ./guide_lists { list_guides }
 import ./main { play }
@@ -116,5 +117,45 @@ test "nothing is confirmed or released once the run is over" with scenarios {
     expect rae.client.send(Server.pairings.release(today, gus.id)) fails e
       and e.message == "That run is over."
     expect confirm_guide(rae, today, fay) fails e and e.message == "That run is over."
+  })
+}
+
+test "a guide pulls out just as a runner confirms them, and no pairing is left" with scenarios {
+  play(() => {
+    simulate(only: [], () => {
+      Club { rae, gus, run, .. } = small_club()
+      (confirming, leaving) = tasks.all(
+        () => rae.client.post_call(Server.pairings.confirm(run, gus.id)),
+        () => gus.client.post_call(Server.ticks.set(run, false)),
+      )
+      expect leaving.status() == 200 and pairing_count() == 0
+
+      // Rae is either refused, or told afterward.
+      was_told = not rae.client.send(Server.notices.mine()).is_empty()
+      expect was_told == (confirming.status() == 200)
+    })
+  })
+}
+
+test "a pairing and its notice are saved together, even if the server crashes or its disk fails"
+    with scenarios {
+  set_time_limit(5m)
+  play(() => {
+    Club { rae, gus, run, .. } = small_club()
+    _ = simulate(() => rae.client.post_call(Server.pairings.confirm(run, gus.id)))
+    expect stored_rows("notices").size == pairing_count()
+    confirm_guide(rae, run, gus)
+    expect pairing_count() == 1 and gus.client.send(Server.notices.mine()).size == 1
+  })
+}
+
+test "a guide is confirmed and told once, whatever the network does" with scenarios, test_tabs {
+  play(() => {
+    (tab, since) = (small_club().rae.client.open_tab("/"), checkpoint())
+    tab.set_network(each(:lost_request(1), :lost_reply(1), :repeat(5s)))
+    tab.click("Confirm Gus for Saturday 6 March, 9:00 am")
+    wait(45s)
+    expect tab.is_visible("Gus is guiding you") and pairing_count() == 1
+    expect since.outgoing_calls("MAIL gus@example.com").size == 1
   })
 }

@@ -1,4 +1,4 @@
-import test_tabs { BrowserTab }
+import test_tabs { BrowserTab, css }
 import server/scenarios { TestClient }
 import ../share/effort { Effort, Kilometers, Pace }
 import ./account { joined }
@@ -82,5 +82,25 @@ test "a profile that was saved on another device isn't overwritten unseen" with 
     set_profile(rae, runner_with("6:00", 5))
     expect rae.send(Server.profiles.save(Edit.of(none, runner_with("7:00", 3)))) fails _
     expect rae.send(Server.profiles.mine()) == runner_with("6:00", 5)
+  })
+}
+
+test "a profile isn't saved until the person says whether they run or guide"
+    with scenarios, test_tabs {
+  play(() => {
+    rae = joined("Rae")
+    tab = rae.open_tab("/")
+    fill_in(tab, "6", "30", "5")
+    expect tab.count(css(".field-error")) == 1 and rae.send(Server.profiles.mine()) is none
+  })
+}
+
+test "the server refuses an impossible pace or distance from any caller" with scenarios {
+  play(() => {
+    rae = joined("Rae")
+    (minutes, distance, status) = each((6, "5.0", 200), (0, "5.0", 400), (6, "-1.0", 400))
+    effort = "\{\"pace\":\{\"minutes\":{minutes}\},\"distance\":{distance}\}"
+    body = `{"change":{"was":null,"now":{"side":"runner","effort":` + effort + `}}}`
+    expect rae.post("/_calls/profiles/save", body).status() == status
   })
 }
