@@ -4,6 +4,7 @@ import calls
 import server/backend { Staff, User }
 import server/private_rows { Private }
 import ../share/effort { Effort }
+import ./roles { Role }
 import ./state { Card, Notice, Person, Profile, Run, Side, State }
 
 // ## Anyone who has joined
@@ -21,6 +22,13 @@ pub fn own_card(db: State, user: User) -> Card? {
 // By id, with the oldest first.
 pub fn own_notices(db: State, user: User) -> List<(Text, Notice)> {
   db.notices.all().under(user.id).map(row => (row.key().1, row.value()))
+}
+
+// How many newcomers are waiting for this user to let them in, which is none unless they're a
+// captain.
+pub fn waiting_count(db: State, user: User) -> Int {
+  if user.role < Role.captain.rank() { return 0 }
+  db.people.all().values().count(person => not person.is_let_in and not person.has_left)
 }
 
 // ## Members of the group

@@ -10,7 +10,14 @@ import ./state { database, Person, Side, State }
 pub type UserName = state.UserName
 
 // What the page needs to know about its user, to offer them the right screens.
-pub data Me { name: UserName, is_let_in: Bool, side: Side?, is_captain: Bool, is_admin: Bool }
+pub data Me {
+  name: UserName,
+  is_let_in: Bool,
+  side: Side?,
+  is_captain: Bool,
+  is_admin: Bool,
+  waiting_count: Int,
+}
 
 export query me(user: User, db: State) -> Me {
   Me {
@@ -19,6 +26,7 @@ export query me(user: User, db: State) -> Me {
     side: access.own_profile(db, user)?.side,
     is_captain: user.role >= Role.captain.rank(),
     is_admin: user.role >= Role.admin.rank(),
+    waiting_count: access.waiting_count(db, user),
   }
 }
 

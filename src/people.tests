@@ -66,14 +66,15 @@ test "an admin can disable another, even the first, but not themselves" with sce
 test "a newcomer waits until a captain, who sees their profile, lets them in"
     with scenarios, test_tabs {
   play(() => {
-    (gus, office) = (joined("Gus"), invited("Cat", :captain).0.open_tab("/people"))
+    (gus, office) = (joined("Gus"), invited("Cat", :captain).0.open_tab("/schedule"))
     set_profile(gus, guide_with("5:00", 10))
     tab = gus.open_tab("/")
     expect tab.is_visible("A captain will let you in")
     expect gus.send(Server.people.let_in(id_of(signed_in("admin"), "Gus"))) fails e
       and e.kind is :forbidden
 
-    office.reload()
+    expect not tab.has_text(css("main"), "waiting to be let in")
+    office.click("1 person is waiting to be let in")
     expect office.texts(css(".newcomers small"))
       == ["gus@example.com", "Guides up to 10 km at 5 min per km"]
     office.click("Let Gus in")
@@ -88,6 +89,7 @@ test "disabling a newcomer and enabling them again doesn't let them in" with sce
       admin.send(Server.people.set_disabled(id_of(admin, "wes"), is_disabled))
     }
 
+    expect admin.send(Server.account.me()).waiting_count == 1
     expect not signed_in("wes").send(Server.account.me()).is_let_in
     expect wes.send(Server.account.me()) fails e and e.kind is :signed_out
   })

@@ -40,7 +40,16 @@ pub view Shell(children: view()) in Layout {
         <button class="ghost" on.click={Server.sign_out("/")}>"Sign out"</button>
       </div>
     </header>
-    <main id="content" class="flow" tabindex="-1">children()</main>
+    <main id="content" class="flow" tabindex="-1">
+      if @me.waiting_count > 0 and not is_at("people") {
+        <p class="alert waiting">
+          <a href="/people">
+            "{@me.waiting_count.with_noun("person is", "people are")} waiting to be let in"
+          </a>
+        </p>
+      }
+      children()
+    </main>
   </div>
 }
 
@@ -67,8 +76,10 @@ view Navigation(me: account.Me) {
   </nav>
 }
 
+fn is_at(section: Str) -> Bool { (router.segments().first() else "") == section }
+
 fn mark_if_at(section: Str) -> Literal? {
-  if (router.segments().first() else "") == section { "page" } else { none }
+  if is_at(section) { "page" } else { none }
 }
 
 // An input and its label. If what's typed is refused, Stet puts the reason after the label, inside
