@@ -8,6 +8,7 @@
   --font-size: 1.125rem;
   --spacing: 5px;
   --muted-foreground: light-dark(#3d4352, #c9cedb);
+  --primary-text: light-dark(#1e3a9f, #b4c6ff);
   --navy: #14235c;
   --vest: #ffd60a;
 }
@@ -77,6 +78,9 @@ legend { font-weight: 600 }
 .notices:not(:has(.notice)) { position: absolute }
 .notice { display: flex; flex-wrap: wrap; align-items: center; gap: 0.75rem; padding: 0.75rem 1rem; border-radius: var(--radius); background: var(--vest); color: #111; font-weight: 600 }
 .notice p { flex: 1 1 14rem; max-width: none; margin: 0; overflow-wrap: anywhere }
+.notice a { color: inherit; text-decoration-color: currentColor }
+.waiting { max-width: none; margin-bottom: 1.5rem }
+.waiting + * { margin-top: 0 }
 .notice button { background: var(--navy); color: white }
 .notice :focus-visible { outline-color: var(--navy) }
 

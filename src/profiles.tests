@@ -92,6 +92,9 @@ test "a profile isn't saved until the person says whether they run or guide"
     tab = rae.open_tab("/")
     fill_in(tab, "6", "30", "5")
     expect tab.count(css(".field-error")) == 1 and rae.send(Server.profiles.mine()) is none
+    tab.click("A sighted guide")
+    tab.click("Save profile")
+    expect tab.is_visible("Saved. You can guide up to 5 km at 6 min 30 sec per km.")
   })
 }
 

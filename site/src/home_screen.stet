@@ -26,13 +26,11 @@ view GettingStarted(me: Me) {
   <title>"Welcome"</title>
   <h1>"Welcome, {me.name}"</h1>
   if not me.is_let_in {
-    <div class="alert reading-width" role="status">
-      <div>
-        <strong>"A captain will let you in"</strong>
-        <p>
-          "They check who each newcomer is. We'll email you once they have, and you'll see the runs here."
-        </p>
-      </div>
+    <div class="verdict reading-width" role="status">
+      <strong>"A captain will let you in"</strong>
+      <p>
+        "They check who each newcomer is. We'll email you once they have, and you'll see the runs here."
+      </p>
     </div>
   }
   if me.is_captain {

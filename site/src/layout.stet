@@ -42,7 +42,8 @@ pub view Shell(children: view()) in Layout {
     </header>
     <main id="content" class="flow" tabindex="-1">
       if @me.waiting_count > 0 and not is_at("people") {
-        <p class="alert waiting">
+        <p class="notice waiting">
+          <Icon name={icons.user_plus}/>
           <a href="/people">
             "{@me.waiting_count.with_noun("person is", "people are")} waiting to be let in"
           </a>
