@@ -77,10 +77,12 @@ fn own_effort(db: State, user: User, side: Side) -> Effort {
 
 // ## Guides
 
-pub check Guide { pub readonly id: Text, pub readonly member: Member, pub readonly limits: Effort }
+pub check Guide { pub readonly id: Text, pub readonly member: Member }
 
 pub fn guide(db: State, user: User) -> Guide {
-  Guide { id: user.id, member: member(db, user), limits: own_effort(db, user, :guide) }
+  guide_member = member(db, user)
+  _ = own_effort(db, user, :guide)
+  Guide { id: user.id, member: guide_member }
 }
 
 // A guide learns of a runner only by being confirmed.

@@ -142,6 +142,14 @@ pub fn State.guide_of(self, run_id: Str, runner_id: Str) -> Text? {
 
 // Whether they're a guide and a runner in the group, and the guide can match the runner.
 pub fn State.can_guide(self, guide_id: Str, runner_id: Str) -> Bool {
+  // The rules and the suggestions' claims rest on this, so it's tied to the saved profiles.
+  claim if result {
+    @profiles.row(guide_id) is some(guide)
+      and @profiles.row(runner_id) is some(runner)
+      and (guide.side, runner.side) == (:guide, :runner)
+      and guide.effort.covers(runner.effort)
+  }
+
   @effort_as(:guide, guide_id) is some(limits)
     and @effort_as(:runner, runner_id) is some(effort)
     and limits.covers(effort)
@@ -187,7 +195,8 @@ pub State is saved_state.Stored {
 
     change = rules.Change { before, after, user_id: copy tx.user_id, role: tx.role, now: tx.now }
 
-    tx.guard_rule("only a captain can let someone in", change.keeps_membership())
+    membership = tx.keeps_rule("only a captain can let someone in", change.keeps_membership())
+    proved require membership
 
     own_profile = tx.keeps_rule("only you can change your profile", change.is_own_profile())
     proved require own_profile

@@ -21,12 +21,15 @@ pub fn offers(
   run: Run,
   now: Moment,
 ) -> List<Offer> {
-  // What the page is sent is true of the saved rows.
+  // Going by the saved rows, the offers are just the listed guides who are able, coming and free.
   claim every offer in result {
-    listed.has(offer.id)
-      and db.can_guide(offer.id, runner_id)
-      and db.is_coming(run_id, offer.id)
-      and not db.pairings.has((run_id, offer.id))
+    listed.has(offer.id) and db.is_free_for(run_id, offer.id, runner_id)
+  }
+
+  claim every id in listed {
+    if db.is_free_for(run_id, id, runner_id) {
+      any offer in result { offer.id == id }
+    }
   }
 
   effort = db.effort_as(:runner, runner_id) else return []
