@@ -1,8 +1,8 @@
 // A scene starts on Monday 1 March 2027, just after 09:00 UTC.
-import test_tabs { BrowserTab, css }
+import test_tabs { BrowserTab, css, open_blank_tab }
 import time
 import server/scenarios { TestClient, wait }
-import ./account { joined, signed_in }
+import ./account { joined, sign_in_by_form, signed_in }
 import ./main { play }
 import ./rosters
 
@@ -114,4 +114,23 @@ test "a member can't open the schedule, or add a run" with scenarios, test_tabs 
     expect rae.send(Server.schedule.add("UTC", run_on("2027-03-06"), 1)) fails e
       and e.kind is :forbidden
   })
+}
+
+test "a run is in the time zone of the captain's device, and so are its days"
+    with scenarios, test_tabs {
+  play(() => {
+    tab = open_blank_tab()
+    tab.set_time_zone("America/Los_Angeles")
+    tab.visit("/new-run")
+    sign_in_by_form(tab, "admin", "a-password")
+
+    // That has passed in UTC, but it's just after one in the morning there.
+    fill_in(tab, "2027-03-01", "07:00")
+    tab.click("Add to the schedule")
+    expect tab.texts(css("[aria-label='Coming up'] a")) == ["Monday 1 March, 7:00 am"]
+  })
+
+  details = run_on("2027-03-01", "07:00")
+  run = Run { details, zone_name: "", starts: start_of(details, "America/Los_Angeles") }
+  expect run.days_ago(run.starts + 16h) == 0 and run.days_ago(run.starts + 17h) == 1
 }

@@ -149,5 +149,12 @@ test "a runner with a choice hears when a guide is another runner's only one"
 
     list_guides(ron, [fay])
     expect not rae.client.open_tab("/").has_text(css("main"), "Another runner")
+
+    // Once Ron has a guide, it doesn't matter that only Gus could stand in.
+    una = new_guide("Una")
+    list_guides(rae, [una])
+    tick(run, [una])
+    confirm_guide(ron, run, fay)
+    expect not rae.client.open_tab("/").has_text(css("main"), "Another runner")
   })
 }

@@ -51,3 +51,26 @@ test "a guide is familiar until the end of the 90th day" with scenarios, test_ta
       == ["New", "Out of practice"]
   })
 }
+
+test "a guide is judged by their latest outing, and one who has faded isn't counted"
+    with scenarios, test_tabs {
+  play(() => {
+    club = small_club()
+    Club { rae, gus, fay, .. } = club
+    run_together(club, [(rae, gus), (rae, fay)])
+    later = book(club, "2027-06-01", rae, gus)
+    move_clock(24h * 100)
+    captain = signed_in("admin")
+    record(captain, later, [gus.id])
+
+    tab = signed_in("Rae").open_tab("/guides")
+    expect tab.is_visible("Gus is your only familiar guide.")
+    expect tab.texts(css(".history"))
+      == ["One outing, 14 weeks ago", "2 outings, the latest 8 days ago"]
+
+    office = captain.open_tab("/cover")
+    expect office.texts(css(".stats dd")) == ["1", "0", "0"]
+    expect office.texts(css(".next-step"))
+      == ["One run with Fay, already on their list, would add a familiar guide."]
+  })
+}
