@@ -6,6 +6,8 @@ The brief is silent on these. Each has the answer that the app gives today.
 - **What makes a guide familiar?** They're on the runner's list, can match the runner today, and have a recorded outing with them in the last 90 days.
 - **Does a pairing that's still to come count as an outing?** For a later run's suggestion, yes. Otherwise a runner who confirms three weeks at once would be offered the same guide three times. It doesn't make a guide familiar.
 - **Where does a guide who has never run with the runner come?** First, since that's how a runner gains another familiar guide.
+- **What if two runners are offered the same guide?** The first to confirm gets them. A runner who has a choice is told when that guide is another runner's only one, but still decides.
+- **May a captain see a runner's list?** Yes, since they can't help otherwise. So a captain who guides can see whose lists they're on, and the page tells runners that captains can read theirs.
 - **May a captain record a pair that the runner didn't confirm?** No. So that a swap at the meeting point can still be recorded, the runner can confirm until an hour after the start.
 
 ## Rules that always hold
@@ -16,18 +18,35 @@ The brief is silent on these. Each has the answer that the app gives today.
 5. Only I can change my list of guides.
 6. No guide is confirmed for two people on the same run, and nobody can take a guide that I've confirmed.
 7. I have one guide on a run at most.
-8. I'm never left counting on a guide who has pulled out, has left, or can no longer match me. The pairing ends, and I'm told.
+8. I never go to a run counting on a guide who has pulled out, has left, or can no longer match me. The pairing ends, and I'm told.
 9. Only I can change my pace, my distance, my ticks and my card.
 10. Only a captain can let someone in, schedule a run or record one.
-11. A guide isn't told whose list they're on, or that they've been taken off one.
+11. A guide isn't told whose list they're on, or that they've been taken off one, unless they're a captain.
+12. My card, with my phone number and notes, is only shown to my partner on a coming run.
 
 | Who | May see | May do |
 |-|-|-|
 | A visitor | The sign-in form | Join |
 | Someone waiting to be let in | Their own profile | Fill it in |
 | A runner | The runs, each guide's name and limits, their own list and outings, and the card of a guide they've confirmed | Tick runs, change their list, and confirm or release a guide |
-| A guide | The runs, how many runners still need a guide, their own outings, and the pace, distance and card of a runner who has confirmed them | Tick runs, and pull out of one |
-| A captain | Also every profile, list, pairing and email address, but no one else's card | Also let people in, invite and disable them, and schedule, cancel and record runs |
+| A guide | The runs, how many runners within their limits still need a guide, and the pace, distance, card and shared outings of a runner who has confirmed them | Tick runs, and pull out of one |
+| A captain | Also every profile, list, pairing and email address, but no card beyond a partner's | Also let people in, invite and disable them, and schedule, cancel and record runs |
 | An admin | What a captain sees | Also give roles |
 
 A captain or an admin can be a runner or a guide as well.
+
+## Other rules
+- A guide's limits are their fastest pace and their longest distance. They can match anyone at or within both.
+- A pace is from 2:00 to 20:59 per km, and a distance from 0.5 to 100 km. A group run has no distance of its own.
+- A person is a runner or a guide, and can switch. Their ticks stay if they do.
+- Guides who tie are offered in the order that the runner listed them.
+- Confirming a guide also ticks the run for the runner. To change guide, a runner releases one and then confirms another.
+- A change of profile that would end a pairing is refused until the person agrees to that.
+- Once a run has started, a change of profile, list or account leaves its pairs alone, so that they can be recorded. Releasing a guide or pulling out still ends one.
+- A run closes an hour after its start, or when it's recorded or canceled. A record can be corrected, but a cancellation can't be undone.
+- A run is in the time zone of the captain who added it. Its first day is within a year, and it can repeat weekly for up to 26 weeks.
+- Two runs can't start at the same moment. Runs have no length, so nothing stops a guide from ticking two that overlap.
+- A run's time, place and words can change until it starts, but not its day. Ticks and pairings stay.
+- People are told, on their first screen and by email, when they're let in, when someone else makes or ends their pairing, and when a run they've ticked moves or is canceled.
+- A newer notice about the same thing replaces the older, and a run's notices go an hour after its start. One that has gone or been dismissed is no longer emailed.
+- Disabling an account ends its coming pairings. Enabling it brings back its ticks and its place on lists, but not those pairings.
