@@ -78,10 +78,10 @@ test "no guide, captain or other runner can confirm or release for a runner" wit
 
 test "four runners confirm one guide at once, and exactly one gets them" with scenarios {
   play(() => {
+    Club { gus, run, .. } = small_club()
+    runners = ["Ann", "Bo", "Cy", "Di"].map(name => new_runner(name))
+    for runner in runners { list_guides(runner, [copy gus]) }
     simulate(only: [], () => {
-      Club { gus, run, .. } = small_club()
-      runners = ["Ann", "Bo", "Cy", "Di"].map(name => new_runner(name))
-      for runner in runners { list_guides(runner, [copy gus]) }
       replies = tasks.map_index(
         runners.size,
         i => runners[i].client.post_call(Server.pairings.confirm(run, gus.id)),
@@ -122,8 +122,8 @@ test "nothing is confirmed or released once the run is over" with scenarios {
 
 test "a guide pulls out just as a runner confirms them, and no pairing is left" with scenarios {
   play(() => {
+    Club { rae, gus, run, .. } = small_club()
     simulate(only: [], () => {
-      Club { rae, gus, run, .. } = small_club()
       (confirming, leaving) = tasks.all(
         () => rae.client.post_call(Server.pairings.confirm(run, gus.id)),
         () => gus.client.post_call(Server.ticks.set(run, false)),
