@@ -12,12 +12,12 @@ The brief is silent on these. Each has the answer that the app gives today.
 
 ## Rules that always hold
 1. A suggested guide can match both my pace and my distance.
-2. I'm only offered a guide who is on my list, has ticked that run, and isn't guiding anyone else on it.
+2. I'm only offered a guide who is on my list, has ticked that run, and isn't already in a pair on it.
 3. Of those, I'm offered first the one I ran with longest ago.
 4. Only I can confirm my guide. Not even a captain can do it for me.
 5. Only I can change my list of guides.
 6. No guide is confirmed for two people on the same run, and nobody can take a guide that I've confirmed.
-7. I have one guide on a run at most.
+7. I'm in one pair on a run at most, even if I switch sides.
 8. I never go to a run counting on a guide who has pulled out, has left, or can no longer match me. The pairing ends, and I'm told.
 9. Only I can change my pace, my distance, my ticks and my card.
 10. Only a captain can let someone in, schedule a run or record one.

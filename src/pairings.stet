@@ -15,6 +15,13 @@ export mutation confirm(user: User, edit db: State, edit tx: Tx, run_id: Text, g
     fail calls.invalid("You've already confirmed {db.name_of(confirmed_id)} for this run.")
   }
 
+  // A guide who becomes a runner after the start keeps the runner who confirmed them.
+  if db.pairings.get((run_id, runner.id)) is some(guiding) {
+    fail calls.invalid(
+      "You're guiding {db.name_of(guiding.runner_id)} on this run. To end that, untick the run first."
+    )
+  }
+
   check_is_free(db, runner, run_id, guide_id)
   db.ticks.put((run_id, runner.id), Tick {})
   db.pairings.insert((run_id, guide_id), Pairing { runner_id: runner.id })
@@ -39,6 +46,10 @@ fn check_is_free(db: State, runner: Runner, run_id: Str, guide_id: Str) {
   if not db.is_coming(run_id, guide_id) { fail calls.invalid("{name} isn't coming to this run.") }
   if db.pairings.has((run_id, guide_id)) {
     fail calls.invalid("Another runner has just confirmed {name} for this run.")
+  }
+
+  if db.is_in_pair(run_id, guide_id) {
+    fail calls.invalid("{name} is already in a pair on this run.")
   }
 }
 

@@ -4,7 +4,9 @@ import server/scenarios { TestClient, checkpoint, kill, start, stored_rows, wait
 import ./account { signed_in }
 import ./guide_lists { list_guides }
 import ./main { play }
-import ./profiles { Member, new_guide, new_runner }
+import ./profiles { Member, guide_with, new_guide, new_runner, runner_with, set_profile }
+import ./rosters
+import ./runner_runs
 import ./schedule { add_run }
 import ./ticks { tick }
 
@@ -117,6 +119,47 @@ test "nothing is confirmed or released once the run is over" with scenarios {
     expect rae.client.send(Server.pairings.release(today, gus.id)) fails e
       and e.message == "That run is over."
     expect confirm_guide(rae, today, fay) fails e and e.message == "That run is over."
+  })
+}
+
+// The club's run started five minutes ago, so it's still open, and Rae has confirmed Gus.
+fn just_started() -> Club {
+  var club = small_club()
+  club.run = add_run(club.captain, "2027-03-01", "09:30")
+  tick(club.run, [copy club.gus, copy club.fay])
+  confirm_guide(club.rae, club.run, club.gus)
+  wait(35m)
+  club
+}
+
+test "a guide who becomes a runner after the start has to leave their pair to join another"
+    with scenarios {
+  play(() => {
+    Club { rae, gus, fay, run, .. } = just_started()
+    set_profile(gus.client, runner_with("6:00", 5))
+    list_guides(gus, [copy fay])
+    expect confirm_guide(gus, run, fay) fails e
+      and e.message == "You're guiding Rae on this run. To end that, untick the run first."
+
+    gus.client.send(Server.ticks.set(run, false))
+    confirm_guide(gus, run, fay)
+    expect pairing_count() == 1 and rae.client.send(Server.notices.mine()).size == 1
+  })
+}
+
+test "a runner who becomes a guide after the start isn't free while they have a guide"
+    with scenarios {
+  play(() => {
+    Club { captain, rae, run, .. } = just_started()
+    set_profile(rae.client, guide_with("5:00", 10))
+    ron = new_runner("Ron")
+    list_guides(ron, [copy rae])
+    expect ron.client.send(Server.runner_runs.coming())[0].offers.is_empty()
+    expect confirm_guide(ron, run, rae) fails e
+      and e.message == "Rae is already in a pair on this run."
+
+    turnout = captain.send(Server.rosters.one(run)).turnout else panic("the run is open")
+    expect turnout.free_guides.map(guide => copy guide.name) == ["Fay"]
   })
 }
 

@@ -73,7 +73,7 @@ fn turnout(db: State, staff: Staff, run_id: Str, run: Run, now: Moment) -> Turno
         effort,
         guidance: guidance(db, staff, id, run_id, run, now),
       })
-    } else if db.effort_as(:guide, id) is some(limits) and not db.pairings.has((run_id, id)) {
+    } else if db.effort_as(:guide, id) is some(limits) and not db.is_in_pair(run_id, id) {
       free_guides.push(FreeGuide { id, name, limits })
     }
   }

@@ -59,6 +59,20 @@ pub fn Change.takes_no_guide(self) -> Bool {
   })
 }
 
+// The table's key keeps a guide to one runner. This covers the other ways to be in two pairs.
+pub fn Change.pairs_people_once(self) -> Bool {
+  @after.pairings.all_changes(@before.pairings, (key, _, new_pairing) => {
+    pairing = new_pairing else return true
+    @guide_count(key.0, pairing.runner_id) == 1
+      and @guide_count(key.0, key.1) == 0
+      and not @after.pairings.has((key.0, pairing.runner_id))
+  })
+}
+
+fn Change.guide_count(self, run_id: Str, runner_id: Str) -> Int {
+  @after.pairings.count_by(it => it.run_and_runner, (run_id, runner_id))
+}
+
 pub fn Change.confirms_suitable_guides(self) -> Bool {
   @after.pairings.all_changes(@before.pairings, (key, old_pairing, new_pairing) => {
     pairing = new_pairing else return true

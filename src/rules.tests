@@ -42,9 +42,12 @@ fn sample_run() -> Run {
 
 // Returns the name of the rule that this edit of the sample would break, or "" if it's allowed.
 fn broken_by(user_id: Str, make_edit: fn(edit State)) -> Text {
+  broken_from(sample_state(), Moment.epoch(), user_id, make_edit)
+}
+
+fn broken_from(before: State, now: Moment, user_id: Str, make_edit: fn(edit State)) -> Text {
   role = if user_id == captain { Role.captain } else { Role.member }
-  before = sample_state()
-  var after = copy before, tx = saved_state.fake_tx(user_id, Moment.epoch(), role.rank())
+  var after = copy before, tx = saved_state.fake_tx(user_id, now, role.rank())
   make_edit(edit after)
   saved_state.run_rules(before, after, edit tx)
   tx.broken_rule.map(rule => Text(rule.text())) else ""
@@ -105,6 +108,24 @@ test "only the runner can confirm a pairing" {
 test "nobody takes a guide who is confirmed" {
   expect broken_by("ron", db => pair(edit db, "ron", "gus"))
     == "nobody takes a guide who is confirmed"
+}
+
+test "nobody is in two pairs on a run" {
+  rule = "nobody is in two pairs on a run"
+  expect broken_by("rae", db => pair(edit db, "rae", "fay")) == rule
+
+  // In the hour after a start, either of a pair can switch sides and keep that pair.
+  started = Moment.epoch() + 24h + 5m
+  var switched = sample_state()
+  add_person(edit switched, "gus", :runner, "6:00")
+  add_person(edit switched, "rae", :guide, "5:00")
+  for id in ["gus", "ron"] {
+    switched.guide_lists.put(id, Private(id, GuideList { guide_ids: ["fay", "rae"] }))
+  }
+
+  expect broken_from(switched, started, "ron", db => pair(edit db, "ron", "fay")) == ""
+  expect broken_from(switched, started, "gus", db => pair(edit db, "gus", "fay")) == rule
+  expect broken_from(switched, started, "ron", db => pair(edit db, "ron", "rae")) == rule
 }
 
 test "only a suitable guide is confirmed" {

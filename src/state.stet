@@ -140,6 +140,11 @@ pub fn State.guide_of(self, run_id: Str, runner_id: Str) -> Text? {
   key.1
 }
 
+// This asks about both sides, since someone who switches after a run has started keeps their pair.
+pub fn State.is_in_pair(self, run_id: Str, person_id: Str) -> Bool {
+  @pairings.has((run_id, person_id)) or @guide_of(run_id, person_id) is not none
+}
+
 // Whether they're a guide and a runner in the group, and the guide can match the runner.
 pub fn State.can_guide(self, guide_id: Str, runner_id: Str) -> Bool {
   // The rules and the suggestions' claims rest on this, so it's tied to the saved profiles.
@@ -158,7 +163,7 @@ pub fn State.can_guide(self, guide_id: Str, runner_id: Str) -> Bool {
 pub fn State.is_free_for(self, run_id: Str, guide_id: Str, runner_id: Str) -> Bool {
   @can_guide(guide_id, runner_id)
     and @is_coming(run_id, guide_id)
-    and not @pairings.has((run_id, guide_id))
+    and not @is_in_pair(run_id, guide_id)
 }
 
 pub const database = saved_state.Database<State>.new()
@@ -223,6 +228,9 @@ pub State is saved_state.Stored {
     suitable =
       tx.keeps_rule("only a suitable guide is confirmed", change.confirms_suitable_guides())
     proved require suitable
+
+    one_pair = tx.keeps_rule("nobody is in two pairs on a run", change.pairs_people_once())
+    proved require one_pair
 
     ended_by_pair = tx.keeps_rule("only one of a pair can end it", change.is_ended_by_pair())
     proved require ended_by_pair

@@ -54,7 +54,7 @@ fn candidate(db: State, guide_id: Str, run_id: Str, history: [Booking]) -> Candi
     id: guide_id,
     limits: try db.effort_as(:guide, guide_id),
     is_coming: db.is_coming(run_id, guide_id),
-    is_taken: db.pairings.has((run_id, guide_id)),
+    is_taken: db.is_in_pair(run_id, guide_id),
     last_outing: latest_with(guide_id, history)?.run.starts,
   }
 }
