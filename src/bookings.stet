@@ -3,8 +3,29 @@ import ./state { Run, State }
 
 pub data Booking { run_id: Text, run: Run, runner_id: Text, guide_id: Text, did_run: Bool }
 
+// Whether this is the key of the booking's pairing.
+pub spec fn Booking.is_at(self, key: (Text, Text)) -> Bool { key == (@run_id, @guide_id) }
+
+// Whether it says just what the saved rows do.
+pub spec fn Booking.is_saved_in(self, db: State) -> Bool {
+  db.pairings.row((@run_id, @guide_id))?.runner_id == @runner_id
+    and db.runs.row(@run_id) == @run
+    and @did_run == (db.outings.row((@run_id, @guide_id)) is not none)
+}
+
 // They may be the runner or the guide.
 pub fn of_person(db: State, person_id: Str) -> List<Booking> {
+  claim every booking in result {
+    booking.is_saved_in(db) and (booking.runner_id == person_id or booking.guide_id == person_id)
+  }
+
+  claim every key: (Text, Text) {
+    if db.pairings.row(key) is some(pairing)
+        and (pairing.runner_id == person_id or key.1 == person_id) {
+      any booking in result { booking.is_at(key) }
+    }
+  }
+
   db.pairings.all_with_key(it => it.person, person_id).to_list().map(((key, pairing)) => Booking {
     run_id: key.0,
     run: db.runs.get(key.0) else panic("a run is never removed"),
@@ -20,6 +41,13 @@ pub fn of_runner(db: State, runner_id: Str) -> List<Booking> {
 
 // Those whose run hasn't started, with the earliest first.
 pub fn coming(db: State, person_id: Str, now: Moment) -> List<Booking> {
+  claim every booking in result {
+    booking.is_saved_in(db)
+      and (booking.runner_id == person_id or booking.guide_id == person_id)
+      and booking.run.status is :planned
+      and now < booking.run.starts
+  }
+
   ahead = of_person(db, person_id).filter(it => it.run.status is :planned and now < it.run.starts)
   ahead.sorted_by(booking => booking.run.starts)
 }

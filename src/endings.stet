@@ -2,15 +2,34 @@
 import server/backend { Tx }
 import ./bookings { Booking }
 import ./notices
-import ./state { Pairings, State }
+import ./state { State }
 
-// Ends the pairing that this person is in on that run, if there is one, and tells the other.
+// Ends any pairing that this person is in on that run, whichever side of it they're on.
 pub fn end_on_run(edit db: State, edit tx: Tx, person_id: Str, run_id: Str) {
-  claim only_loses_own(old db.pairings, db.pairings, person_id)
+  if db.guide_of(run_id, person_id) is some(guide_id) {
+    end(edit db, edit tx, person_id, run_id, guide_id)
+  }
 
-  guide_id = db.guide_of(run_id, person_id) else Text(person_id)
+  end(edit db, edit tx, person_id, run_id, person_id)
+}
+
+pub fn end_all(edit db: State, edit tx: Tx, person_id: Str, ending: [Booking]) {
+  for done, booking in ending {
+    invariant every key: (Text, Text) {
+      db.pairings.row(key)
+        == if ending[..done].any(it => it.is_at(key)) { none } else { (old db.pairings).row(key) }
+    }
+
+    end(edit db, edit tx, person_id, booking.run_id, booking.guide_id)
+  }
+}
+
+// Ends the guide's pairing on that run, if they have one, and tells this person's partner in it.
+fn end(edit db: State, edit tx: Tx, person_id: Str, run_id: Str, guide_id: Str) {
+  claim db.pairings.row((run_id, guide_id)) is none
+  claim db.pairings.differs_only_at(old db.pairings, (run_id, guide_id))
+
   pairing = db.pairings.get((run_id, guide_id)) else return
-  if person_id != guide_id and person_id != pairing.runner_id { panic("the index found another's") }
   db.pairings.remove((run_id, guide_id))
 
   // The words give no reason, so a guide isn't told that they've been taken off a list.
@@ -19,26 +38,9 @@ pub fn end_on_run(edit db: State, edit tx: Tx, person_id: Str, run_id: Str) {
   (partner_id, news) = if person_id == guide_id {
     (pairing.runner_id, "{name} can no longer guide you on {when}. Please choose another guide.")
   } else {
-    (guide_id, "{name} no longer needs you as their guide on {when}.")
+    (Text(guide_id), "{name} no longer needs you as their guide on {when}.")
   }
 
   notices.withdraw(edit db, person_id, :pairing(run_id), tx.now)
   notices.tell(edit db, edit tx, partner_id, notices.of_pairing(run_id, run, news))
-}
-
-pub fn end_all(edit db: State, edit tx: Tx, person_id: Str, ending: [Booking]) {
-  for booking in ending {
-    invariant only_loses_own(old db.pairings, db.pairings, person_id)
-
-    end_on_run(edit db, edit tx, person_id, booking.run_id)
-  }
-}
-
-// Each pairing is as it was, or else was this person's and has gone.
-spec fn only_loses_own(before: Pairings, after: Pairings, person_id: Str) -> Bool {
-  every key: (Text, Text) {
-    after.row(key) == before.row(key)
-      or (after.row(key) is none
-        and (key.1 == person_id or before.row(key)?.runner_id == person_id))
-  }
 }

@@ -1,10 +1,11 @@
+import calls { Edit }
 import test_tabs { css }
-import server/scenarios { TestClient, wait }
+import server/scenarios { TestClient, move_clock, wait }
 import ./guide_lists { list_guides }
 import ./main { play }
 import ./pairings { Club, confirm_guide, small_club }
 import ./profiles { new_runner }
-import ./schedule { add_run, cancel_run }
+import ./schedule { add_run, cancel_run, run_on }
 import ./ticks { tick }
 import ./rosters
 
@@ -87,5 +88,17 @@ test "a swap at the meeting point stops a record that was begun before it" with 
     expect rae.client.send(Server.pairings.release(run, fay.id)) fails e
       and e.message == "That run is over."
     expect cancel_run(captain, run) fails e and e.message.contains("has been recorded")
+  })
+}
+
+test "an edit can't reopen a recorded run, even if the server's clock is set back" with scenarios {
+  play(() => {
+    Club { captain, gus, run, .. } = about_to_run()
+    wait(35m)
+    record(captain, run, [gus.id])
+    move_clock(-20m)
+    change = Edit.of(run_on("2027-03-01", "09:30"), run_on("2027-03-01", "10:00"))
+    expect captain.send(Server.schedule.change(run, change)) fails e
+      and e.message == "That run has already started."
   })
 }

@@ -39,6 +39,24 @@ pub fn Change.keeps_schedule(self) -> Bool {
   @is_by_captain() or @after.runs.all_changes(@before.runs, (_, _, _) => false)
 }
 
+// A run that could be removed, reopened or moved back into the future would bring back pairings
+// that nothing has been keeping up to date.
+pub fn Change.keeps_runs_closed(self) -> Bool {
+  @after.runs.all_changes(@before.runs, (_, old_run, new_run) => {
+    was = old_run else return true
+    run = new_run else return false
+    if was.status is :planned and @now < was.starts { return run.status is not :recorded }
+    run.starts == was.starts and (was.status is :planned or run.status == was.status)
+  })
+}
+
+// People tick a run for its day.
+pub fn Change.keeps_run_days(self) -> Bool {
+  @after.runs.all_changes(@before.runs, (_, old_run, new_run) => {
+    old_run is none or new_run?.details.day == old_run?.details.day
+  })
+}
+
 pub fn Change.is_own_ticks(self) -> Bool {
   @after.ticks.all_changes(@before.ticks, (key, _, _) => key.1 == @user_id)
 }
@@ -80,6 +98,10 @@ pub fn Change.confirms_suitable_guides(self) -> Bool {
   })
 }
 
+pub fn Change.keeps_pairs_of_closed_runs(self) -> Bool {
+  @after.pairings.all_changes(@before.pairings, (key, _, _) => @is_open(key.0))
+}
+
 pub fn Change.is_ended_by_pair(self) -> Bool {
   @after.pairings.all_changes(@before.pairings, (key, old_pairing, new_pairing) => {
     pairing = old_pairing else return true
@@ -115,9 +137,23 @@ pub fn Change.keeps_outings(self) -> Bool {
 pub fn Change.records_confirmed_pairs(self) -> Bool {
   @after.outings.all_changes(@before.outings, (key, _, new_outing) => {
     outing = new_outing else return true
-    @after.pairings.get(key) is some(pairing) and pairing.runner_id == outing.runner_id
+    @after.pairings.get(key)?.runner_id == outing.runner_id
+      and @after.runs.get(key.0)?.status == :recorded
   })
 }
+
+// Outings are found by way of their pairings, so one that lost its pairing would count for nothing.
+// This follows from the rule above, and those that keep a recorded run and its pairs as they are.
+pub spec fn outings_have_pairings(db: State) -> Bool {
+  every key: (Text, Text) {
+    if db.outings.row(key) is some(outing) {
+      db.pairings.row(key)?.runner_id == outing.runner_id
+        and db.runs.row(key.0)?.status == :recorded
+    }
+  }
+}
+
+pub proof fn new_state_has_no_stray_outing() { claim outings_have_pairings(State {}) }
 
 fn Change.is_open(self, run_id: Str) -> Bool {
   @after.runs.get(run_id) is some(run) and run.is_open(@now)

@@ -4,7 +4,7 @@ import server/private_rows { Private }
 import server/saved_state
 import ./profiles { effort_of }
 import ./schedule { run_on }
-import ./state { Card, GuideList, Outing, Pairing, Person, Profile, Run, Side, Tick }
+import ./state { Card, GuideList, Outing, Pairing, Person, Profile, Run, RunStatus, Side, Tick }
 
 const captain = "cat"
 
@@ -38,6 +38,14 @@ fn pair(edit db: State, runner_id: Str, guide_id: Str) {
 // The rules are tested at the epoch, so this is a day away.
 fn sample_run() -> Run {
   Run { details: run_on("1970-01-02", "00:00"), zone_name: "UTC", starts: Moment.epoch() + 24h }
+}
+
+const started = Moment.epoch() + 24h + 5m
+
+fn sample_with(run: Run) -> State {
+  var sample = sample_state()
+  sample.runs.put("run", run)
+  sample
 }
 
 // Returns the name of the rule that this edit of the sample would break, or "" if it's allowed.
@@ -93,6 +101,33 @@ test "only a captain can change a run" {
     == "only a captain can change a run"
 }
 
+test "a run that's over stays over" {
+  (rule, planned) = ("a run that's over stays over", sample_run())
+  (recorded, canceled) =
+    (Run { ..planned, status: :recorded }, Run { ..planned, status: :canceled })
+  later = Run { ..planned, starts: planned.starts + 3h }
+  for (was, now, run, broken) in [
+    (planned, Moment.epoch(), later, ""),
+    (planned, started, recorded, ""),
+    (planned, started, canceled, ""),
+    (planned, Moment.epoch(), recorded, rule),
+    (planned, started, later, rule),
+    (canceled, Moment.epoch(), planned, rule),
+    (canceled, started, recorded, rule),
+    (recorded, Moment.epoch(), planned, rule),
+    (recorded, started, canceled, rule),
+  ] {
+    expect broken_from(sample_with(was), now, captain, db => db.runs.put("run", run)) == broken
+  }
+
+  expect broken_by(captain, db => db.runs.remove("run")) == rule
+}
+
+test "a run stays on its day" {
+  moved = Run { ..sample_run(), details: run_on("1970-01-03", "00:00") }
+  expect broken_by(captain, db => db.runs.put("run", moved)) == "a run stays on its day"
+}
+
 test "only you can change your ticks" {
   expect broken_by("fay", db => db.ticks.remove(("run", "fay"))) == ""
   expect broken_by(each("rae", captain), db => db.ticks.remove(("run", "fay")))
@@ -115,7 +150,6 @@ test "nobody is in two pairs on a run" {
   expect broken_by("rae", db => pair(edit db, "rae", "fay")) == rule
 
   // In the hour after a start, either of a pair can switch sides and keep that pair.
-  started = Moment.epoch() + 24h + 5m
   var switched = sample_state()
   add_person(edit switched, "gus", :runner, "6:00")
   add_person(edit switched, "rae", :guide, "5:00")
@@ -140,13 +174,31 @@ test "only one of a pair can end it" {
     == "only one of a pair can end it"
 }
 
-test "only a captain can record an outing, and only of a confirmed pair" {
-  outing = Outing { runner_id: "rae" }
-  expect broken_by(captain, db => db.outings.put(("run", "gus"), outing)) == ""
-  expect broken_by(each("rae", "gus"), db => db.outings.put(("run", "gus"), outing))
-    == "only a captain can record an outing"
-  expect broken_by(captain, db => db.outings.put(("run", "fay"), outing))
-    == "only a confirmed pair is recorded"
+test "a closed run's pairs don't change" {
+  (status, now) = each(
+    (RunStatus.recorded, started),
+    (RunStatus.canceled, started),
+    (RunStatus.planned, started + 55m),
+  )
+  closed = sample_with(Run { ..sample_run(), status })
+  expect broken_from(closed, now, "rae", db => db.pairings.remove(("run", "gus")))
+    == "a closed run's pairs don't change"
+}
+
+test "only a captain can record an outing, and only of a confirmed pair on a recorded run" {
+  (rule, outing) = ("only a confirmed pair is recorded", Outing { runner_id: "rae" })
+  over = sample_with(Run { ..sample_run(), status: :recorded })
+  expect broken_from(over, started, captain, db => db.outings.put(("run", "gus"), outing)) == ""
+  expect broken_from(
+    over,
+    started,
+    each("rae", "gus"),
+    db => db.outings.put(("run", "gus"), outing),
+  ) == "only a captain can record an outing"
+  expect broken_from(over, started, captain, db => db.outings.put(("run", "fay"), outing)) == rule
+  rons = Outing { runner_id: "ron" }
+  expect broken_from(over, started, captain, db => db.outings.put(("run", "gus"), rons)) == rule
+  expect broken_by(captain, db => db.outings.put(("run", "gus"), outing)) == rule
 }
 
 test "a pairing that no longer holds is ended" {

@@ -89,7 +89,12 @@ export mutation cancel(staff: Staff, edit db: State, edit tx: Tx, seen: Seen<Sho
 fn editable_run(db: State, staff: Staff, id: Str, now: Moment) -> Run {
   run = access.run_for_captain(db, staff, id)
   if run.status is :canceled { fail calls.invalid("That run has been canceled.") }
-  if run.starts <= now { fail calls.invalid("That run has already started.") }
+
+  // A recorded run can seem to be in the future, if the server's clock has been set back.
+  if run.status is :recorded or run.starts <= now {
+    fail calls.invalid("That run has already started.")
+  }
+
   run
 }
 

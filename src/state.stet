@@ -215,6 +215,12 @@ pub State is saved_state.Stored {
     schedule = tx.keeps_rule("only a captain can change a run", change.keeps_schedule())
     proved require schedule
 
+    closed = tx.keeps_rule("a run that's over stays over", change.keeps_runs_closed())
+    proved require closed
+
+    same_day = tx.keeps_rule("a run stays on its day", change.keeps_run_days())
+    proved require same_day
+
     own_ticks = tx.keeps_rule("only you can change your ticks", change.is_own_ticks())
     proved require own_ticks
 
@@ -235,6 +241,9 @@ pub State is saved_state.Stored {
     ended_by_pair = tx.keeps_rule("only one of a pair can end it", change.is_ended_by_pair())
     proved require ended_by_pair
 
+    frozen = tx.keeps_rule("a closed run's pairs don't change", change.keeps_pairs_of_closed_runs())
+    proved require frozen
+
     tx.guard_rule("a pairing that no longer holds is ended", change.leaves_pairings_suitable())
 
     recorded = tx.keeps_rule("only a captain can record an outing", change.keeps_outings())
@@ -242,5 +251,9 @@ pub State is saved_state.Stored {
 
     confirmed = tx.keeps_rule("only a confirmed pair is recorded", change.records_confirmed_pairs())
     proved require confirmed
+
+    if not tx.skips_proof {
+      proved require if rules.outings_have_pairings(before) { rules.outings_have_pairings(after) }
+    }
   }
 }
