@@ -2,10 +2,12 @@
 import server/backend { Tx }
 import ./bookings { Booking }
 import ./notices
-import ./state { State }
+import ./state { Notice, Pairing, Run, State }
 
 // Ends any pairing that this person is in on that run, whichever side of it they're on.
 pub fn end_on_run(edit db: State, edit tx: Tx, person_id: Str, run_id: Str) {
+  proved require db.runs.row(run_id) is some(run) and run.is_open(tx.now)
+
   if db.guide_of(run_id, person_id) is some(guide_id) {
     end(edit db, edit tx, person_id, run_id, guide_id)
   }
@@ -14,10 +16,20 @@ pub fn end_on_run(edit db: State, edit tx: Tx, person_id: Str, run_id: Str) {
 }
 
 pub fn end_all(edit db: State, edit tx: Tx, person_id: Str, ending: [Booking]) {
+  proved require every booking in ending {
+    db.runs.row(booking.run_id) is some(run) and run.is_open(tx.now)
+  }
+
   for done, booking in ending {
     invariant every key: (Text, Text) {
       db.pairings.row(key)
         == if ending[..done].any(it => it.is_at(key)) { none } else { (old db.pairings).row(key) }
+    }
+
+    invariant every key: (Text, Text) {
+      if (old db.pairings).row(key) is some(pairing) and db.pairings.row(key) is none {
+        has_told_partner(db, person_id, key, pairing, tx.now)
+      }
     }
 
     end(edit db, edit tx, person_id, booking.run_id, booking.guide_id)
@@ -26,21 +38,77 @@ pub fn end_all(edit db: State, edit tx: Tx, person_id: Str, ending: [Booking]) {
 
 // Ends the guide's pairing on that run, if they have one, and tells this person's partner in it.
 fn end(edit db: State, edit tx: Tx, person_id: Str, run_id: Str, guide_id: Str) {
+  proved require db.runs.row(run_id) is some(run) and run.is_open(tx.now)
   claim db.pairings.row((run_id, guide_id)) is none
   claim db.pairings.differs_only_at(old db.pairings, (run_id, guide_id))
-
-  pairing = db.pairings.get((run_id, guide_id)) else return
-  db.pairings.remove((run_id, guide_id))
-
-  // The words give no reason, so a guide isn't told that they've been taken off a list.
-  run = db.runs.get(run_id) else panic("a run is never removed")
-  (name, when) = (db.name_of(person_id), run.details.when())
-  (partner_id, news) = if person_id == guide_id {
-    (pairing.runner_id, "{name} can no longer guide you on {when}. Please choose another guide.")
-  } else {
-    (Text(guide_id), "{name} no longer needs you as their guide on {when}.")
+  claim if (old db.pairings).row((run_id, guide_id)) is some(pairing) {
+    has_told_partner(db, person_id, (run_id, guide_id), pairing, tx.now)
   }
 
+  // What anyone else has been told of this person's other pairings still stands.
+  claim every other_id: Text, other_run_id: Text {
+    if other_id != person_id and has_heard(old db, other_id, person_id, other_run_id, tx.now) {
+      has_heard(db, other_id, person_id, other_run_id, tx.now)
+    }
+  }
+
+  pairing = db.pairings.get((run_id, guide_id)) else return
+  run = db.runs.get(run_id) else panic("a run is never removed")
+  if pairing.runner_id == guide_id { panic("nobody guides themselves") }
+  db.pairings.remove((run_id, guide_id))
+
+  is_guide = person_id == guide_id
+  partner_id = if is_guide { pairing.runner_id } else { Text(guide_id) }
+  news = words_for(db.name_of(person_id), is_guide, run)
   notices.withdraw(edit db, person_id, :pairing(run_id), tx.now)
   notices.tell(edit db, edit tx, partner_id, notices.of_pairing(run_id, run, news))
+}
+
+// The words give no reason, so a guide isn't told that they've been taken off a list.
+fn words_for(name: Str, is_guide: Bool, run: Run) -> Text {
+  when = run.details.when()
+  if is_guide {
+    "{name} can no longer guide you on {when}. Please choose another guide."
+  } else {
+    "{name} no longer needs you as their guide on {when}."
+  }
+}
+
+// Whether the hearer has a current notice that this person has left their pair on that run.
+pub fn was_told(db: State, hearer_id: Str, person_id: Str, run_id: Str, now: Moment) -> Bool {
+  claim result == has_heard(db, hearer_id, person_id, run_id, now)
+
+  (name, run) = (db.name_of(person_id), db.runs.get(run_id) else return false)
+  for (key, notice) in db.notices.all().under(hearer_id).to_list() {
+    prove key.0 == hearer_id and db.notices.row(key) == notice
+    if is_news_of(notice, name, run_id, run, now) { return true }
+  }
+
+  false
+}
+
+fn is_news_of(notice: Notice, name: Str, run_id: Str, run: Run, now: Moment) -> Bool {
+  notice.topic == :pairing(run_id)
+    and now < notice.expires
+    and (notice.text == words_for(name, true, run) or notice.text == words_for(name, false, run))
+}
+
+spec fn has_heard(db: State, hearer_id: Str, person_id: Str, run_id: Str, now: Moment) -> Bool {
+  run = db.runs.row(run_id) else return false
+  any key: (Text, Text) {
+    key.0 == hearer_id
+      and db.notices.row(key) is some(notice)
+      and is_news_of(notice, db.name_of(person_id), run_id, run, now)
+  }
+}
+
+spec fn has_told_partner(
+  db: State,
+  person_id: Str,
+  key: (Text, Text),
+  pairing: Pairing,
+  now: Moment,
+) -> Bool {
+  partner_id = if person_id == key.1 { pairing.runner_id } else { key.1 }
+  partner_id != person_id and has_heard(db, partner_id, person_id, key.0, now)
 }

@@ -15,17 +15,24 @@ export query mine(user: User, db: State, now: Now) -> List<ShownNotice> {
 export mutation dismiss(user: User, edit db: State, id: Text) { db.notices.remove((user.id, id)) }
 
 // This takes the place of any earlier notice on the topic, so nobody has to work out which of two
-// is still true. Nobody is told of what they've done themselves.
+// is still true.
 pub fn tell(edit db: State, edit tx: Tx, person_id: Str, take notice: Notice) {
   withdraw(edit db, person_id, notice.topic, tx.now)
-  if person_id == tx.user_id { return }
   id = tx.new_id()
-  db.notices.put((person_id, id), notice)
+  db.notices.insert((person_id, id), notice)
   notice_mail.queue(edit tx, person_id, id)
 }
 
 // Removes the person's notice on a topic, along with any that have expired.
 pub fn withdraw(edit db: State, person_id: Str, topic: Topic, now: Moment) {
+  claim every key: (Text, Text) {
+    if (old db.notices).row(key) is some(notice)
+        and now < notice.expires
+        and (key.0 != person_id or notice.topic != topic) {
+      db.notices.row(key) == notice
+    }
+  }
+
   for (key, notice) in db.notices.all().under(person_id).to_list() {
     if notice.topic == topic or notice.expires <= now { db.notices.remove(key) }
   }
@@ -35,11 +42,15 @@ pub fn of_pairing(run_id: Str, run: Run, text: Str) -> Notice {
   Notice { topic: :pairing(run_id), text, expires: run.starts + state.open_after_start }
 }
 
-// Tells everyone who has ticked the run.
+// Tells everyone who has ticked the run, apart from the captain who changed it.
 pub fn tell_of_run(edit db: State, edit tx: Tx, run_id: Str, run: Run, text: Str) {
   notice = Notice { topic: :run(run_id), text, expires: run.starts + state.open_after_start }
   for person_id in db.who_is_coming(run_id) {
     if run.status is :canceled { withdraw(edit db, person_id, :pairing(run_id), tx.now) }
-    tell(edit db, edit tx, person_id, notice)
+    if person_id == tx.user_id {
+      withdraw(edit db, person_id, notice.topic, tx.now)
+    } else {
+      tell(edit db, edit tx, person_id, notice)
+    }
   }
 }

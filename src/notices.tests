@@ -50,6 +50,25 @@ test "a runner is told however they lose their guide, until they confirm another
   })
 }
 
+test "a captain who disables her own guide is told which run needs another" with scenarios {
+  play(() => {
+    Club { captain, rae, gus, .. } = paired_club()
+    captain.send(Server.people.set_role(rae.id, :captain))
+    rae.client.send(Server.people.set_disabled(gus.id, true))
+    expect told(rae.client)
+      == ["Gus can no longer guide you on {saturday}. Please choose another guide."]
+  })
+}
+
+test "a captain who has ticked a run isn't told of her own change to it" with scenarios {
+  play(() => {
+    Club { captain, rae, gus, run, .. } = paired_club()
+    captain.send(Server.people.set_role(rae.id, :captain))
+    cancel_run(rae.client, run)
+    expect told(rae.client).is_empty() and told(gus.client).size == 1
+  })
+}
+
 test "a guide is told the same, whatever the runner's reason" with scenarios {
   play(() => {
     Club { captain, rae, gus, run, .. } = paired_club()

@@ -1,6 +1,7 @@
 // What a change to the saved data may do. `State.rules` tests each of these after every change.
 import server/private_rows
 import ./bookings
+import ./endings
 import ./roles { Role }
 import ./state { State }
 
@@ -107,6 +108,19 @@ pub fn Change.is_ended_by_pair(self) -> Bool {
     pairing = old_pairing else return true
     new_pairing is not none or @speaks_for(pairing.runner_id) or @speaks_for(key.1)
   })
+}
+
+pub fn Change.tells_partners(self) -> Bool {
+  @after.pairings.all_changes(@before.pairings, (key, old_pairing, new_pairing) => {
+    pairing = old_pairing else return true
+    new_pairing is not none
+      or @tells(pairing.runner_id, key.1, key.0)
+      or @tells(key.1, pairing.runner_id, key.0)
+  })
+}
+
+fn Change.tells(self, partner_id: Str, person_id: Str, run_id: Str) -> Bool {
+  @speaks_for(person_id) and endings.was_told(@after, partner_id, person_id, run_id, @now)
 }
 
 // Someone who has left can't end their own pairings, so that's done as their account is disabled.

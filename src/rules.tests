@@ -4,7 +4,9 @@ import server/private_rows { Private }
 import server/saved_state
 import ./profiles { effort_of }
 import ./schedule { run_on }
-import ./state { Card, GuideList, Outing, Pairing, Person, Profile, Run, RunStatus, Side, Tick }
+import ./state {
+  Card, GuideList, Notice, Outing, Pairing, Person, Profile, Run, RunStatus, Side, Tick,
+}
 
 const captain = "cat"
 
@@ -26,7 +28,7 @@ fn sample_state() -> State {
 }
 
 fn add_person(edit db: State, id: Str, side: Side, pace: Str) {
-  db.people.put(id, Person { name: "Someone", is_let_in: true })
+  db.people.put(id, Person { name: id[..1].upper_ascii() + id[1..], is_let_in: true })
   db.profiles.put(id, Profile { side, effort: effort_of(pace, 10) })
   db.ticks.put(("run", id), Tick {})
 }
@@ -169,9 +171,39 @@ test "only a suitable guide is confirmed" {
 }
 
 test "only one of a pair can end it" {
-  expect broken_by(each("rae", "gus"), db => db.pairings.remove(("run", "gus"))) == ""
-  expect broken_by(each("ron", captain), db => db.pairings.remove(("run", "gus")))
+  expect broken_by("rae", db => end_with_notice(edit db, "gus", raes_news)) == ""
+  expect broken_by("gus", db => end_with_notice(edit db, "rae", guss_news)) == ""
+  expect broken_by(each("ron", captain), db => end_with_notice(edit db, "rae", guss_news))
     == "only one of a pair can end it"
+}
+
+const raes_news =
+  pairing_notice("Rae no longer needs you as their guide on Friday 2 January, 12:00 am.")
+
+const guss_news = pairing_notice(
+  "Gus can no longer guide you on Friday 2 January, 12:00 am. Please choose another guide."
+)
+
+fn pairing_notice(text: Str) -> Notice { Notice { topic: :pairing("run"), text, expires: started } }
+
+fn end_with_notice(edit db: State, hearer_id: Str, notice: Notice) {
+  db.pairings.remove(("run", "gus"))
+  db.notices.put((hearer_id, "id"), notice)
+}
+
+test "the partner is told when a pairing ends" {
+  rule = "the partner is told when a pairing ends"
+  expect broken_by(each("rae", "gus"), db => db.pairings.remove(("run", "gus"))) == rule
+  for (hearer_id, notice) in [
+    ("gus", guss_news),
+    ("gus", raes_news),
+    ("ron", guss_news),
+    ("rae", Notice { ..guss_news, topic: :pairing("another") }),
+    ("rae", Notice { ..guss_news, expires: Moment.epoch() }),
+    ("rae", pairing_notice("Gus is looking forward to it.")),
+  ] {
+    expect broken_by("gus", db => end_with_notice(edit db, hearer_id, notice)) == rule
+  }
 }
 
 test "a closed run's pairs don't change" {

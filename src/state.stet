@@ -244,6 +244,9 @@ pub State is saved_state.Stored {
     frozen = tx.keeps_rule("a closed run's pairs don't change", change.keeps_pairs_of_closed_runs())
     proved require frozen
 
+    told = tx.keeps_rule("the partner is told when a pairing ends", change.tells_partners())
+    proved require told
+
     tx.guard_rule("a pairing that no longer holds is ended", change.leaves_pairings_suitable())
 
     recorded = tx.keeps_rule("only a captain can record an outing", change.keeps_outings())
