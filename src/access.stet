@@ -6,6 +6,7 @@ import server/private_rows { Private }
 import ../share/effort { Effort }
 import ./roles { Role }
 import ./state { Card, Notice, Person, Profile, Run, Side, State }
+import ./terms
 
 // ## Anyone who has joined
 
@@ -134,6 +135,8 @@ pub fn list_for_captain(db: State, _: Staff, runner_id: Str) -> List<Text> {
 
 // This reads anyone's list. A claim in main.stet says which functions may call it.
 fn read_list(db: State, runner_id: Str) -> List<Text> {
+  claim result == terms.list_of(db, runner_id)
+
   stored = db.guide_lists.get(runner_id) else return []
   stored.read(private_rows.read_as(runner_id))?.guide_ids else []
 }

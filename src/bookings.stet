@@ -1,5 +1,6 @@
 // A person's pairings, past and future, each with its run.
 import ./state { Run, State }
+import ./terms
 
 pub data Booking { run_id: Text, run: Run, runner_id: Text, guide_id: Text, did_run: Bool }
 
@@ -13,6 +14,10 @@ pub spec fn Booking.is_saved_in(self, db: State) -> Bool {
     and @did_run == (db.outings.row((@run_id, @guide_id)) is not none)
 }
 
+spec fn is_in(db: State, key: (Text, Text), person_id: Str) -> Bool {
+  db.pairings.row(key) is some(pairing) and (pairing.runner_id == person_id or key.1 == person_id)
+}
+
 // They may be the runner or the guide.
 pub fn of_person(db: State, person_id: Str) -> List<Booking> {
   claim every booking in result {
@@ -20,8 +25,7 @@ pub fn of_person(db: State, person_id: Str) -> List<Booking> {
   }
 
   claim every key: (Text, Text) {
-    if db.pairings.row(key) is some(pairing)
-        and (pairing.runner_id == person_id or key.1 == person_id) {
+    if is_in(db, key, person_id) {
       any booking in result { booking.is_at(key) }
     }
   }
@@ -46,6 +50,12 @@ pub fn coming(db: State, person_id: Str, now: Moment) -> List<Booking> {
       and (booking.runner_id == person_id or booking.guide_id == person_id)
       and booking.run.status is :planned
       and now < booking.run.starts
+  }
+
+  claim every key: (Text, Text) {
+    if is_in(db, key, person_id) and terms.is_to_come(db, key.0, now) {
+      any booking in result { booking.is_at(key) }
+    }
   }
 
   ahead = of_person(db, person_id).filter(it => it.run.status is :planned and now < it.run.starts)

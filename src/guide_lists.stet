@@ -7,6 +7,7 @@ import ./access
 import ./bookings
 import ./endings
 import ./state { GuideList, State }
+import ./terms
 import ./ties { Tie }
 
 // `is_booked` says that the runner has confirmed them for a run that's to come.
@@ -38,6 +39,13 @@ export mutation set_listed(
   guide_id: Text,
   is_listed: Bool,
 ) {
+  claim if succeeds {
+    every id: Text {
+      terms.list_of(db, user.id).has(id)
+        == if id == guide_id { is_listed } else { terms.list_of(old db, user.id).has(id) }
+    }
+  }
+
   runner = access.runner(db, user)
   var guide_ids = access.own_list(db, runner).filter(id => id != guide_id)
   if is_listed {

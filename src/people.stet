@@ -96,6 +96,12 @@ Invitation is backend.Change {
 // Removes someone who hasn't accepted, which ends their link and frees their address.
 export mutation withdraw(staff: Staff, edit db: State, edit tx: Tx, id: Text) {
   members.withdraw_invitation(edit tx, id, members.as_staff(staff), database)
+
+  // Nobody without a profile can be in a pair, so this leaves no runner without their guide.
+  if db.profiles.has(id) {
+    fail calls.invalid("They've already joined, so disable them instead.")
+  }
+
   db.people.remove(id)
 }
 

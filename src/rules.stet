@@ -4,6 +4,7 @@ import ./bookings
 import ./endings
 import ./roles { Role }
 import ./state { State }
+import ./terms
 
 pub data Change { before: read State, after: read State, user_id: Text, role: Int, now: Moment }
 
@@ -128,7 +129,7 @@ fn Change.speaks_for(self, person_id: Str) -> Bool {
   @user_id == person_id or (@is_by_captain() and not @after.is_in_group(person_id))
 }
 
-// Whoever's profile, list, tick or account changes, each of their coming pairings still holds.
+// Whichever profile, list, tick, account or run changes, each of its coming pairings still holds.
 pub fn Change.leaves_pairings_suitable(self) -> Bool {
   @after.people.all_changes(@before.people, (id, _, _) => @has_suitable_pairings(id))
     and @after.profiles.all_changes(@before.profiles, (id, _, _) => @has_suitable_pairings(id))
@@ -137,9 +138,21 @@ pub fn Change.leaves_pairings_suitable(self) -> Bool {
       (id, _, _) => @has_suitable_pairings(id),
     )
     and @after.ticks.all_changes(@before.ticks, (key, _, _) => @has_suitable_pairings(key.1))
+    and @after.runs.all_changes(@before.runs, (id, _, _) => @has_suitable_pairs(id))
+}
+
+fn Change.has_suitable_pairs(self, run_id: Str) -> Bool {
+  claim if terms.coming_pairings_hold(@after, @now) { result }
+
+  run = @after.runs.get(run_id) else return true
+  if run.status is not :planned or run.starts <= @now { return true }
+  pairs = @after.pairings.all().under(run_id).to_list()
+  pairs.all(((key, pairing)) => @is_suitable(run_id, key.1, pairing.runner_id))
 }
 
 fn Change.has_suitable_pairings(self, person_id: Str) -> Bool {
+  claim if terms.coming_pairings_hold(@after, @now) { result }
+
   bookings.coming(@after, person_id, @now)
     .all(it => @is_suitable(it.run_id, it.guide_id, it.runner_id))
 }
@@ -156,24 +169,13 @@ pub fn Change.records_confirmed_pairs(self) -> Bool {
   })
 }
 
-// Outings are found by way of their pairings, so one that lost its pairing would count for nothing.
-// This follows from the rule above, and those that keep a recorded run and its pairs as they are.
-pub spec fn outings_have_pairings(db: State) -> Bool {
-  every key: (Text, Text) {
-    if db.outings.row(key) is some(outing) {
-      db.pairings.row(key)?.runner_id == outing.runner_id
-        and db.runs.row(key.0)?.status == :recorded
-    }
-  }
-}
-
-pub proof fn new_state_has_no_stray_outing() { claim outings_have_pairings(State {}) }
-
 fn Change.is_open(self, run_id: Str) -> Bool {
   @after.runs.get(run_id) is some(run) and run.is_open(@now)
 }
 
 fn Change.is_suitable(self, run_id: Str, guide_id: Str, runner_id: Str) -> Bool {
+  claim result == terms.is_suitable(@after, run_id, guide_id, runner_id)
+
   stored = @after.guide_lists.get(runner_id) else return false
   list = stored.read(private_rows.read_as(runner_id)) else return false
   list.guide_ids.has(guide_id)

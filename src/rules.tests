@@ -243,4 +243,10 @@ test "a pairing that no longer holds is ended" {
   expect broken_by("rae", db => db.ticks.remove(("run", "rae"))) == rule
   expect broken_by("rae", db => db.guide_lists.put("rae", without_gus)) == rule
   expect broken_by(captain, db => db.people.put("gus", gone)) == rule
+
+  // Nor can a change to a run carry such a pairing along.
+  var stale = sample_state()
+  stale.profiles.put("gus", slower)
+  later = Run { ..sample_run(), starts: started }
+  expect broken_from(stale, Moment.epoch(), captain, db => db.runs.put("run", later)) == rule
 }

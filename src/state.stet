@@ -8,6 +8,7 @@ import ../share/effort { Effort }
 import ../share/run_details { Note, RunDetails }
 import ./roles { Role }
 import ./rules
+import ./terms
 
 // A form shows the message that follows each `where`.
 pub type UserName = Text
@@ -147,13 +148,7 @@ pub fn State.is_in_pair(self, run_id: Str, person_id: Str) -> Bool {
 
 // Whether they're a guide and a runner in the group, and the guide can match the runner.
 pub fn State.can_guide(self, guide_id: Str, runner_id: Str) -> Bool {
-  // The rules and the suggestions' claims rest on this, so it's tied to the saved profiles.
-  claim if result {
-    @profiles.row(guide_id) is some(guide)
-      and @profiles.row(runner_id) is some(runner)
-      and (guide.side, runner.side) == (:guide, :runner)
-      and guide.effort.covers(runner.effort)
-  }
+  claim result == terms.can_match(self, guide_id, runner_id)
 
   @effort_as(:guide, guide_id) is some(limits)
     and @effort_as(:runner, runner_id) is some(effort)
@@ -247,7 +242,8 @@ pub State is saved_state.Stored {
     told = tx.keeps_rule("the partner is told when a pairing ends", change.tells_partners())
     proved require told
 
-    tx.guard_rule("a pairing that no longer holds is ended", change.leaves_pairings_suitable())
+    still_hold = change.leaves_pairings_suitable()
+    tx.guard_rule("a pairing that no longer holds is ended", still_hold)
 
     recorded = tx.keeps_rule("only a captain can record an outing", change.keeps_outings())
     proved require recorded
@@ -255,8 +251,12 @@ pub State is saved_state.Stored {
     confirmed = tx.keeps_rule("only a confirmed pair is recorded", change.records_confirmed_pairs())
     proved require confirmed
 
+    // These are about all of the rows, so each says that what was true before a change still is.
     if not tx.skips_proof {
-      proved require if rules.outings_have_pairings(before) { rules.outings_have_pairings(after) }
+      proved require if terms.outings_have_pairings(before) { terms.outings_have_pairings(after) }
+      proved require if terms.coming_pairings_hold(before, tx.now) {
+        terms.coming_pairings_hold(after, tx.now) and still_hold
+      }
     }
   }
 }
