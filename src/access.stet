@@ -1,7 +1,7 @@
 // Who may see and do what. Queries and mutations get their rows from these functions, and don't
 // test the user themselves.
 import calls
-import server/backend { Staff, User }
+import server/backend { Now, Staff, User }
 import server/private_rows { Private }
 import ../share/effort { Effort }
 import ./roles { Role }
@@ -44,7 +44,14 @@ pub fn member(db: State, user: User) -> Member {
 }
 
 // By id, with the earliest first. A canceled run stays listed, so that nobody turns up for it.
-pub fn coming_runs(db: State, _: Member, now: Moment) -> List<(Text, Run)> {
+pub fn coming_runs(db: State, _: Member, now: Now) -> List<(Text, Run)> {
+  claim every (id, run) in result { db.runs.row(id) == run }
+  claim every id: Text {
+    if terms.is_open(db, id, now) {
+      any entry in result { entry.0 == id }
+    }
+  }
+
   runs = db.runs.all_by(it => it.starts).after(now - state.open_after_start).to_list()
   runs.filter(((_, run)) => run.status is not :recorded)
 }
@@ -96,7 +103,12 @@ pub fn runner_confirmed_with(db: State, guide: Guide, run_id: Str) -> Text? {
 pub check Runner { pub readonly id: Text, pub readonly member: Member, pub readonly effort: Effort }
 
 pub fn runner(db: State, user: User) -> Runner {
-  claim if succeeds { result.id == user.id }
+  claim succeeds == terms.is_in_group_as(db, :runner, user.id)
+  claim if succeeds {
+    result.id == user.id
+      and result.member.id == user.id
+      and db.profiles.row(user.id)?.effort == result.effort
+  }
 
   Runner { id: user.id, member: member(db, user), effort: own_effort(db, user, :runner) }
 }

@@ -44,7 +44,7 @@ fn is_free_for(runner: Effort, guide: Candidate) -> Bool {
 }
 
 // Never having run together counts as the longest wait of all.
-spec fn has_waited_longer(guide: Candidate, other: Candidate) -> Bool {
+pub spec fn has_waited_longer(guide: Candidate, other: Candidate) -> Bool {
   match (guide.last_outing, other.last_outing) {
     (_, none) => false
     (none, some(_)) => true

@@ -5,9 +5,19 @@ import ./access { Runner }
 import ./endings
 import ./notices
 import ./state { Pairing, State, Tick }
+import ./terms
 
 // The runner's screen may be old, so everything that made the guide a suggestion is tested again.
 export mutation confirm(user: User, edit db: State, edit tx: Tx, run_id: Text, guide_id: Text) {
+  // The rules on the saved data would all hold if this refused everyone, or saved another guide.
+  claim if terms.is_open(old db, run_id, tx.now)
+      and terms.is_on_offer(old db, run_id, guide_id, user.id)
+      and not terms.is_in_pair(old db, run_id, user.id) {
+    succeeds
+  }
+
+  claim if succeeds { db.pairings.row((run_id, guide_id))?.runner_id == user.id }
+
   runner = access.runner(db, user)
   run = access.open_run(db, runner.member, run_id, tx.now)
   if db.guide_of(run_id, runner.id) is some(confirmed_id) {

@@ -170,6 +170,8 @@ pub fn Change.records_confirmed_pairs(self) -> Bool {
 }
 
 fn Change.is_open(self, run_id: Str) -> Bool {
+  claim result == terms.is_open(@after, run_id, @now)
+
   @after.runs.get(run_id) is some(run) and run.is_open(@now)
 }
 

@@ -5,6 +5,7 @@ import ./access { Runner }
 import ./cards { ShownCard }
 import ./state { Run, State }
 import ./suggestions { Offer }
+import ./terms
 
 pub data ConfirmedGuide { id: Text, name: Text, card: ShownCard }
 
@@ -20,11 +21,41 @@ pub data RunnerRun {
 }
 
 export query coming(user: User, db: State, now: Now) -> List<RunnerRun> {
+  claim fails == not terms.is_in_group_as(db, :runner, user.id)
+  claim if succeeds {
+    every shown in result { is_right(db, shown, user.id, now) }
+  }
+
+  claim if succeeds {
+    every id: Text {
+      if terms.is_open(db, id, now) {
+        any shown in result { shown.id == id }
+      }
+    }
+  }
+
   runner = access.runner(db, user)
   access.coming_runs(db, runner.member, now).map(((id, run)) => describe(db, runner, id, run, now))
 }
 
+// The guide is the one that's saved for this runner, and the offers are from their own list.
+spec fn is_right(db: State, shown: RunnerRun, runner_id: Str, now: Moment) -> Bool {
+  run = db.runs.row(shown.id) else return false
+  shows_guide = if shown.guide is some(guide) {
+    db.pairings.row((shown.id, guide.id))?.runner_id == runner_id
+  } else {
+    not terms.has_guide(db, shown.id, runner_id)
+  }
+
+  shows_guide
+    and shown.is_canceled == (run.status is :canceled)
+    and suggestions.are_right(db, shown.offers, runner_id, shown.id, run, now)
+}
+
 fn describe(db: State, runner: Runner, id: Str, run: Run, now: Moment) -> RunnerRun {
+  proved require db.runs.row(id) == run
+  claim result.id == id and is_right(db, result, runner.id, now)
+
   guide = confirmed_guide(db, runner, id, now)
   offers = suggestions.offers(db, runner.id, access.own_list(db, runner), id, run, now)
 

@@ -110,6 +110,9 @@ pub fn State.is_in_group(self, id: Str) -> Bool {
 
 // Returns none unless they're in the group, and on that side.
 pub fn State.effort_as(self, side: Side, id: Str) -> Effort? {
+  claim result
+    == if terms.is_in_group_as(self, side, id) { @profiles.row(id)?.effort } else { none }
+
   profile = try @profiles.get(id)
   if profile.side == side and @is_in_group(id) { profile.effort } else { none }
 }
@@ -137,12 +140,17 @@ pub fn State.is_paired(self, run_id: Str, guide_id: Str, runner_id: Str) -> Bool
 }
 
 pub fn State.guide_of(self, run_id: Str, runner_id: Str) -> Text? {
+  claim (result is not none) == terms.has_guide(self, run_id, runner_id)
+  claim if result is some(id) { @pairings.row((run_id, id))?.runner_id == runner_id }
+
   (key, _) = try @pairings.find(it => it.run_and_runner, (run_id, runner_id))
   key.1
 }
 
 // This asks about both sides, since someone who switches after a run has started keeps their pair.
 pub fn State.is_in_pair(self, run_id: Str, person_id: Str) -> Bool {
+  claim result == terms.is_in_pair(self, run_id, person_id)
+
   @pairings.has((run_id, person_id)) or @guide_of(run_id, person_id) is not none
 }
 

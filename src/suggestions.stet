@@ -4,6 +4,7 @@ import ../share/effort { Effort }
 import ./bookings { Booking }
 import ./matching { Candidate }
 import ./state { Run, State }
+import ./terms
 
 // `booked` is a pairing on an earlier run that hasn't been recorded yet.
 pub type LastOuting = none_yet | ran(days_ago: Size) | booked(day: time.Date)
@@ -21,32 +22,49 @@ pub fn offers(
   run: Run,
   now: Moment,
 ) -> List<Offer> {
-  // Going by the saved rows, the offers are just the listed guides who are able, coming and free.
-  claim every offer in result {
-    listed.has(offer.id) and db.is_free_for(run_id, offer.id, runner_id)
-  }
+  proved require listed == terms.list_of(db, runner_id)
+  claim are_right(db, result, runner_id, run_id, run, now)
 
-  claim every id in listed {
-    if db.is_free_for(run_id, id, runner_id) {
-      any offer in result { offer.id == id }
+  effort = db.effort_as(:runner, runner_id) else return []
+  history = history_before(db, runner_id, run)
+  candidates = listed.filter_map(guide_id => candidate(db, guide_id, run_id, history))
+  ranked = matching.rank(effort, candidates)
+  prove every guide in ranked { terms.is_on_offer(db, run_id, guide.id, runner_id) }
+  prove every id in listed {
+    if terms.is_on_offer(db, run_id, id, runner_id) {
+      any guide in ranked { guide.id == id }
     }
   }
 
-  effort = db.effort_as(:runner, runner_id) else return []
-  history = bookings.of_runner(db, runner_id).filter(booking => counts_before(booking, run))
-  candidates = listed.filter_map(guide_id => candidate(db, guide_id, run_id, history))
-  matching.rank(effort, candidates).map(guide => Offer {
-    id: guide.id,
-    name: db.name_of(guide.id),
-    limits: guide.limits,
-    last_outing: describe(latest_with(guide.id, history), now),
-  })
+  prove every guide in ranked {
+    guide.last_outing == latest_with(guide.id, history)?.run.starts
+  }
+
+  prove every i in 0..ranked.size {
+    every j in i + 1..ranked.size {
+      terms.has_waited_as_long(db, run, ranked[i].id, ranked[j].id, runner_id)
+    }
+  } by {
+    order_follows_rows(db, history, runner_id, run, ranked[i], ranked[j])
+  }
+
+  shown = ranked.map(guide => as_offer(db, guide, history, now))
+  prove every i in 0..shown.size { shown[i].id == ranked[i].id }
+  prove every it in shown { tells_last_outing(db, it, runner_id, run, now) } by {
+    words_follow_rows(db, history, runner_id, run, it, now)
+  }
+
+  shown
 }
 
 // A pairing on an earlier run is expected to go ahead. If it didn't count, a runner who confirmed
 // three weeks at once would be offered the same guide three times.
-fn counts_before(booking: Booking, run: Run) -> Bool {
-  booking.did_run or (booking.run.status is :planned and booking.run.starts < run.starts)
+fn history_before(db: State, runner_id: Str, next: Run) -> List<Booking> {
+  claim is_history(db, result, runner_id, next)
+
+  bookings.of_runner(db, runner_id).filter(booking => {
+    booking.did_run or (booking.run.status is :planned and booking.run.starts < next.starts)
+  })
 }
 
 fn candidate(db: State, guide_id: Str, run_id: Str, history: [Booking]) -> Candidate? {
@@ -59,11 +77,129 @@ fn candidate(db: State, guide_id: Str, run_id: Str, history: [Booking]) -> Candi
   }
 }
 
+fn as_offer(db: State, guide: Candidate, history: [Booking], now: Moment) -> Offer {
+  Offer {
+    id: guide.id,
+    name: db.name_of(guide.id),
+    limits: guide.limits,
+    last_outing: describe(latest_with(guide.id, history), now),
+  }
+}
+
 fn latest_with(guide_id: Str, history: [Booking]) -> Booking? {
+  claim if result is some(latest) { history.has(latest) and latest.guide_id == guide_id }
+  claim every it in history {
+    if it.guide_id == guide_id {
+      result is some(latest) and it.run.starts <= latest.run.starts
+    }
+  }
+
   history.filter(booking => booking.guide_id == guide_id).max_by(booking => booking.run.starts)
 }
 
 fn describe(latest: Booking?, now: Moment) -> LastOuting {
   booking = latest else return :none_yet
   if booking.did_run { :ran(booking.run.days_ago(now)) } else { :booked(booking.run.details.day) }
+}
+
+// ## What's claimed
+
+// Rules 1 to 3 of NOTES.md, going by the saved rows.
+pub spec fn are_right(
+  db: State,
+  offers: [Offer],
+  runner_id: Str,
+  run_id: Str,
+  run: Run,
+  now: Moment,
+) -> Bool {
+  are_all_on_offer = every offer in offers { terms.is_on_offer(db, run_id, offer.id, runner_id) }
+  leave_nobody_out = every id in terms.list_of(db, runner_id) {
+    if terms.is_on_offer(db, run_id, id, runner_id) {
+      any offer in offers { offer.id == id }
+    }
+  }
+
+  are_in_order = every i in 0..offers.size {
+    every j in i + 1..offers.size {
+      terms.has_waited_as_long(db, run, offers[i].id, offers[j].id, runner_id)
+    }
+  }
+
+  tell_last_outings = every offer in offers { tells_last_outing(db, offer, runner_id, run, now) }
+  are_all_on_offer and leave_nobody_out and are_in_order and tell_last_outings
+}
+
+spec fn tells_last_outing(db: State, offer: Offer, runner_id: Str, next: Run, now: Moment) -> Bool {
+  opaque
+  if offer.last_outing is :none_yet {
+    return terms.is_last_outing(db, next, none, offer.id, runner_id)
+  }
+
+  any id: Text {
+    terms.is_last_outing(db, next, id, offer.id, runner_id)
+      and db.runs.row(id) is some(run)
+      and if db.outings.row((id, offer.id)) is none {
+        offer.last_outing == :booked(run.details.day)
+      } else {
+        offer.last_outing == :ran(run.days_ago(now))
+      }
+  }
+}
+
+// ## The proof
+
+spec fn is_history(db: State, history: [Booking], runner_id: Str, next: Run) -> Bool {
+  are_outings = every it in history {
+    it.is_saved_in(db)
+      and terms.outing_before(db, next, it.run_id, it.guide_id, runner_id) == it.run
+  }
+
+  are_outings and every key: (Text, Text) {
+    if terms.outing_before(db, next, key.0, key.1, runner_id) is not none {
+      any it in history { it.is_at(key) }
+    }
+  }
+}
+
+proof fn latest_follows_rows(
+  db: State,
+  history: [Booking],
+  runner_id: Str,
+  next: Run,
+  guide_id: Text,
+) {
+  require is_history(db, history, runner_id, next)
+  claim terms.is_last_outing(db, next, latest_with(guide_id, history)?.run_id, guide_id, runner_id)
+}
+
+proof fn order_follows_rows(
+  db: State,
+  history: [Booking],
+  runner_id: Str,
+  next: Run,
+  first: Candidate,
+  second: Candidate,
+) {
+  require is_history(db, history, runner_id, next) and not matching.has_waited_longer(second, first)
+  require first.last_outing == latest_with(first.id, history)?.run.starts
+  require second.last_outing == latest_with(second.id, history)?.run.starts
+  claim terms.has_waited_as_long(db, next, first.id, second.id, runner_id)
+
+  latest_follows_rows(db, history, runner_id, next, first.id)
+}
+
+proof fn words_follow_rows(
+  db: State,
+  history: [Booking],
+  runner_id: Str,
+  next: Run,
+  offer: Offer,
+  now: Moment,
+) {
+  require is_history(db, history, runner_id, next)
+  require offer.last_outing == describe(latest_with(offer.id, history), now)
+  claim tells_last_outing(db, offer, runner_id, next, now)
+
+  latest_follows_rows(db, history, runner_id, next, offer.id)
 }

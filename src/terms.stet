@@ -1,7 +1,7 @@
 // What the words in NOTES.md mean, going by the saved rows alone. Claims are written in these
 // terms. They call none of the code that they judge, so that one slip can't change both.
 import server/private_rows
-import ./state { Side, State }
+import ./state { Run, Side, State }
 
 pub spec fn is_in_group_as(db: State, side: Side, id: Str) -> Bool {
   db.people.row(id) is some(person)
@@ -27,6 +27,78 @@ pub spec fn list_of(db: State, runner_id: Str) -> [Text] {
 
 pub spec fn has_ticked(db: State, run_id: Str, id: Str) -> Bool {
   db.ticks.row((run_id, id)) is not none
+}
+
+pub spec fn is_open(db: State, run_id: Str, now: Moment) -> Bool {
+  db.runs.row(run_id) is some(run) and run.status is :planned and now < run.starts + 1h
+}
+
+// ## Offers
+
+pub spec fn has_guide(db: State, run_id: Str, runner_id: Str) -> Bool {
+  any key: (Text, Text) {
+    key.0 == run_id and db.pairings.row(key)?.runner_id == runner_id
+  }
+}
+
+pub spec fn is_in_pair(db: State, run_id: Str, id: Str) -> Bool {
+  db.pairings.row((run_id, id)) is not none or has_guide(db, run_id, id)
+}
+
+pub spec fn is_on_offer(db: State, run_id: Str, guide_id: Str, runner_id: Str) -> Bool {
+  list_of(db, runner_id).has(guide_id)
+    and can_match(db, guide_id, runner_id)
+    and has_ticked(db, run_id, guide_id)
+    and not is_in_pair(db, run_id, guide_id)
+}
+
+// The run that the two had under `id`, if that counts as an outing for a suggestion on `next`.
+pub spec fn outing_before(db: State, next: Run, id: Str, guide_id: Str, runner_id: Str) -> Run? {
+  run = try db.runs.row(id)
+  did_run = db.outings.row((id, guide_id)) is not none
+  is_booked = run.status is :planned and run.starts < next.starts
+  if db.pairings.row((id, guide_id))?.runner_id == runner_id and (did_run or is_booked) {
+    run
+  } else {
+    none
+  }
+}
+
+// Whether that run is their last outing. If `last` is none, it's whether they've never had one.
+pub spec fn is_last_outing(
+  db: State,
+  next: Run,
+  last: Text?,
+  guide_id: Str,
+  runner_id: Str,
+) -> Bool {
+  if last is some(last_id) {
+    outing_before(db, next, last_id, guide_id, runner_id) is some(latest) and every id: Text {
+      if outing_before(db, next, id, guide_id, runner_id) is some(run) {
+        run.starts <= latest.starts
+      }
+    }
+  } else {
+    every id: Text { outing_before(db, next, id, guide_id, runner_id) is none }
+  }
+}
+
+// Whether each outing with the first guide was followed, or matched, by one with the second.
+pub spec fn has_waited_as_long(
+  db: State,
+  next: Run,
+  first_id: Str,
+  second_id: Str,
+  runner_id: Str,
+) -> Bool {
+  every id: Text {
+    if outing_before(db, next, id, first_id, runner_id) is some(earlier) {
+      any later_id: Text {
+        outing_before(db, next, later_id, second_id, runner_id) is some(later)
+          and earlier.starts <= later.starts
+      }
+    }
+  }
 }
 
 // ## Pairings
