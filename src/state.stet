@@ -48,6 +48,13 @@ pub fn Run.is_open(self, now: Moment) -> Bool {
 
 // Counts days on the calendar where the run was, so last night's run was "yesterday".
 pub fn Run.days_ago(self, now: Moment) -> Size {
+  // It's how many midnights have passed since the start.
+  claim if 2000 <= @details.day.year <= 3000 and (now - @starts).ms().abs() < 1 << 42 {
+    of_day = @details.time
+    start_ms = ((of_day.hour * 60 + of_day.minute) * 60 + of_day.second) * 1000 + of_day.ms
+    result == max(0, (start_ms * 1000 + now.micros() - @starts.micros()) / 86_400_000_000)
+  }
+
   local_now = @details.day.at(@details.time) + (now - @starts)
   max(0, time.days_between(@details.day, time.date(local_now)))
 }
@@ -118,6 +125,8 @@ pub fn State.effort_as(self, side: Side, id: Str) -> Effort? {
 }
 
 pub fn State.everyone_as(self, side: Side) -> Map<Text, Effort> {
+  claim every id: Text { result.has(id) == terms.is_in_group_as(self, side, id) }
+
   var efforts = Map<Text, Effort>()
   for id in @profiles.all().keys() {
     if @effort_as(side, id) is some(effort) { efforts[id] = effort }
@@ -261,6 +270,7 @@ pub State is saved_state.Stored {
 
     // These are about all of the rows, so each says that what was true before a change still is.
     if not tx.skips_proof {
+      proved require if terms.lists_have_no_repeats(before) { terms.lists_have_no_repeats(after) }
       proved require if terms.outings_have_pairings(before) { terms.outings_have_pairings(after) }
       proved require if terms.coming_pairings_hold(before, tx.now) {
         terms.coming_pairings_hold(after, tx.now) and still_hold

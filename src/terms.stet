@@ -101,6 +101,27 @@ pub spec fn has_waited_as_long(
   }
 }
 
+// ## Familiar guides
+
+// The guide also has to be on the runner's list, which the claims that use this say.
+pub spec fn is_familiar(db: State, guide_id: Str, runner_id: Str, now: Moment) -> Bool {
+  can_match(db, guide_id, runner_id) and any key: (Text, Text) {
+    key.1 == guide_id and is_recent_outing(db, key, runner_id, now)
+  }
+}
+
+pub spec fn is_recent_outing(db: State, key: (Text, Text), runner_id: Str, now: Moment) -> Bool {
+  db.outings.row(key) is not none
+    and db.pairings.row(key)?.runner_id == runner_id
+    and db.runs.row(key.0) is some(run)
+    and run.days_ago(now) <= 90
+}
+
+// A guide who was listed twice would be counted as two.
+pub spec fn lists_have_no_repeats(db: State) -> Bool {
+  every id: Text { list_of(db, id).all_distinct(guide_id => guide_id) }
+}
+
 // ## Pairings
 
 // Nobody is counting on a guide who has pulled out, has left, is unlisted or can't match them.
@@ -134,9 +155,10 @@ pub spec fn outings_have_pairings(db: State) -> Bool {
   }
 }
 
-// `State.rules` proves that each change keeps these two. A new server starts out with them, and the
-// time between changes can't break them, unless the clock is set back.
+// `State.rules` proves that each change keeps these three. A new server starts out with them, and
+// the time between changes can't break them, unless the clock is set back.
 pub proof fn hold_between_changes(db: State, now: Moment, later: Moment) {
   claim coming_pairings_hold(State {}, now) and outings_have_pairings(State {})
+  claim lists_have_no_repeats(State {})
   claim if now <= later and coming_pairings_hold(db, now) { coming_pairings_hold(db, later) }
 }
