@@ -7,6 +7,7 @@ The brief is silent on these. Each has the answer that the app gives today.
 - **Does a pairing that's still to come count as an outing?** For a later run's suggestion, yes. Otherwise a runner who confirms three weeks at once would be offered the same guide three times. It doesn't make a guide familiar.
 - **Where does a guide who has never run with the runner come?** First, since that's how a runner gains another familiar guide.
 - **What if two runners are offered the same guide?** The first to confirm gets them. A runner who has a choice is told when that guide is another runner's only one, but still decides.
+- **How much may that hint give away?** It says that a guide is somebody's only one for a run, and not whose, or how many people's. Any member can see it by becoming a runner and listing every guide, and one who knows who is going may guess whose it is. It never shows whose lists its reader is on, but a runner could pass on what it says of a guide.
 - **May a captain see a runner's list?** Yes, since they can't help otherwise. So a captain who guides can see whose lists they're on, and the page tells runners that captains can read theirs.
 - **May a captain record a pair that the runner didn't confirm?** No. So that a swap at the meeting point can still be recorded, the runner can confirm until an hour after the start.
 

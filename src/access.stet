@@ -17,6 +17,8 @@ pub fn own_person(db: State, user: User) -> Person {
 pub fn own_profile(db: State, user: User) -> Profile? { db.profiles.get(user.id) }
 
 pub fn own_card(db: State, user: User) -> Card? {
+  claim result == terms.card_of(db, user.id)
+
   (try db.cards.get(user.id)).read(private_rows.read_as(user.id))
 }
 
@@ -39,6 +41,8 @@ pub fn waiting_count(db: State, user: User) -> Int {
 pub check Member { pub readonly id: Text }
 
 pub fn member(db: State, user: User) -> Member {
+  claim if succeeds { result.id == user.id and db.is_in_group(user.id) }
+
   if not db.is_in_group(user.id) { fail calls.forbidden("A captain hasn't let you in yet.") }
   Member { id: user.id }
 }
@@ -65,12 +69,12 @@ pub fn open_run(db: State, _: Member, id: Str, now: Moment) -> Run {
 
 // Returns none unless the two are a pair on that run, and it's still open.
 pub fn partner_card(db: State, reader: Member, partner_id: Str, run_id: Str, now: Moment) -> Card? {
-  claim if result is not none {
-    db.runs.row(run_id) is some(run)
-      and run.is_open(now)
-      and (db.pairings.row((run_id, reader.id))?.runner_id == partner_id
-        or db.pairings.row((run_id, partner_id))?.runner_id == reader.id)
-  }
+  claim result
+    == if terms.are_partners(db, run_id, reader.id, partner_id, now) {
+      terms.card_of(db, partner_id)
+    } else {
+      none
+    }
 
   is_pair =
     db.is_paired(run_id, reader.id, partner_id) or db.is_paired(run_id, partner_id, reader.id)
@@ -116,16 +120,29 @@ pub fn runner(db: State, user: User) -> Runner {
 // The limits of each guide in the group, by id.
 pub fn guides(db: State, _: Runner) -> Map<Text, Effort> { db.everyone_as(:guide) }
 
-pub fn own_list(db: State, runner: Runner) -> List<Text> { read_list(db, runner.id) }
+pub fn own_list(db: State, runner: Runner) -> List<Text> {
+  claim result == terms.list_of(db, runner.id)
+
+  read_list(db, runner.id)
+}
 
 // Whether another runner who is going would be left with nobody if this one confirmed the guide.
 // It's all that a runner learns of anyone else's list, and it doesn't say whose.
 pub fn is_needed_elsewhere(db: State, runner: Runner, run_id: Str, guide_id: Str) -> Bool {
-  db.who_is_coming(run_id).any(other_id => {
-    if other_id == runner.id or db.guide_of(run_id, other_id) is not none { return false }
-    free = read_list(db, other_id).filter(id => db.is_free_for(run_id, id, other_id))
-    free.size == 1 and free[0] == guide_id
-  })
+  claim result == terms.is_needed_elsewhere(db, run_id, guide_id, runner.id)
+
+  db.who_is_coming(run_id).any(id => id != runner.id and depends_on(db, run_id, guide_id, id))
+}
+
+fn depends_on(db: State, run_id: Str, guide_id: Str, runner_id: Str) -> Bool {
+  claim result == terms.depends_on(db, run_id, guide_id, runner_id)
+
+  if not db.is_coming(run_id, runner_id) or db.guide_of(run_id, runner_id) is not none {
+    return false
+  }
+
+  free = read_list(db, runner_id).filter(id => db.is_free_for(run_id, id, runner_id))
+  not free.is_empty() and free.all(id => id == guide_id)
 }
 
 // ## Captains

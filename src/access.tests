@@ -3,11 +3,13 @@ import server/scenarios { anonymous }
 import server/two_worlds
 import ./account { joined, signed_in }
 import ./cards { write_card }
+import ./endings { paired_club }
 import ./guide_lists { list_guides }
 import ./main { play }
 import ./pairings { Club, confirm_guide, small_club }
 import ./people { invited }
-import ./profiles { new_guide, new_runner, runner_with, set_profile }
+import ./profiles { guide_with, new_guide, new_runner, runner_with, set_profile }
+import ./runner_runs
 import ./schedule { add_run }
 import ./ticks { tick }
 
@@ -57,6 +59,59 @@ test "a guide can't tell whose list they're on" with scenarios {
       outsiders: [gus.client, fay.client, anonymous()],
       () => rae.client.post_call(Server.guide_lists.set_listed(gus.id, false)),
       () => rae.client.post_call(Server.guide_lists.set_listed(fay.id, false)),
+    )
+  })
+}
+
+// In one world only Ann depends on Gus. In the other Bo does too, and Ann has listed an absent
+// guide.
+test "the hint doesn't say whose only guide it is, or who else is on their list" with scenarios {
+  set_time_limit(5m)
+  two_worlds.run(play, worlds => {
+    Club { captain, rae, gus, fay, run } = small_club()
+    (ann, bo, abe) = (new_runner("Ann"), new_runner("Bo"), new_guide("Abe"))
+    tick(run, [copy ann, copy bo])
+    _ = worlds.secretly_either(
+      owner: captain,
+      outsiders: [copy rae.client, copy gus.client, copy fay.client, copy abe.client],
+      () => ann.client.post_call(Server.guide_lists.set_listed(gus.id, true)),
+      () => {
+        list_guides(ann, [copy gus, copy abe])
+        bo.client.post_call(Server.guide_lists.set_listed(gus.id, true))
+      },
+    )
+    expect rae.client.send(Server.runner_runs.coming())[0].needed_elsewhere == [copy gus.id]
+  })
+}
+
+test "a guide who becomes a runner to see the hint still can't tell whose list they're on"
+    with scenarios {
+  set_time_limit(5m)
+  two_worlds.run(play, worlds => {
+    Club { rae, gus, fay, run, .. } = small_club()
+    una = new_guide("Una")
+    tick(run, [copy rae, copy una])
+    _ = worlds.secretly(
+      owner: rae.client,
+      outsiders: [copy gus.client],
+      () => rae.client.post_call(Server.guide_lists.set_listed(gus.id, false)),
+    )
+    set_profile(gus.client, runner_with("6:00", 5))
+    list_guides(gus, [copy fay, una])
+    expect gus.client.send(Server.runner_runs.coming())[0].needed_elsewhere == [copy fay.id]
+    set_profile(gus.client, guide_with("5:00", 10))
+  })
+}
+
+test "a confirmed guide can't tell being taken off a list from being released" with scenarios {
+  set_time_limit(5m)
+  two_worlds.run(play, worlds => {
+    Club { rae, gus, run, .. } = paired_club()
+    _ = worlds.secretly_either(
+      owner: rae.client,
+      outsiders: [copy gus.client],
+      () => rae.client.post_call(Server.guide_lists.set_listed(gus.id, false)),
+      () => rae.client.post_call(Server.pairings.release(run, gus.id)),
     )
   })
 }

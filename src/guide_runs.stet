@@ -20,8 +20,21 @@ pub data GuideRun {
 }
 
 export query coming(user: User, db: State, now: Now) -> List<GuideRun> {
+  claim if succeeds {
+    every shown in result { shows_own_runner(db, shown, user.id, now) }
+  }
+
   guide = access.guide(db, user)
   access.coming_runs(db, guide.member, now).map(((id, run)) => describe(db, guide, id, run, now))
+}
+
+// A runner is only shown to the guide they've confirmed.
+spec fn shows_own_runner(db: State, shown: GuideRun, guide_id: Str, now: Moment) -> Bool {
+  runner = shown.runner else return true
+  db.pairings.row((shown.id, guide_id)) is some(pairing)
+    and runner.name == db.name_of(pairing.runner_id)
+    and runner.effort == db.profiles.row(pairing.runner_id)?.effort
+    and cards.is_shown_rightly(db, runner.card, pairing.runner_id, guide_id, shown.id, now)
 }
 
 fn describe(db: State, guide: Guide, id: Str, run: Run, now: Moment) -> GuideRun {

@@ -13,8 +13,11 @@ import server/http
 import server/private_rows
 import server/saved_state
 import ./access
+import ./guide_runs
 import ./people
+import ./privacy
 import ./routes
+import ./runner_runs
 import ./state { database }
 
 // Only these can look inside a private row.
@@ -26,6 +29,10 @@ claim never uses private_rows.read_as except [
   access.list_for_captain,
   state.State.rules,
 ]
+
+// A member only learns of another's list or card in these places, which have claims about that.
+claim never uses access.is_needed_elsewhere except [runner_runs.describe]
+claim never uses access.partner_card except [runner_runs.confirmed_guide, guide_runs.guided_runner]
 
 fn main() {
   system.private_file_modes()  // so that this machine's other users can't read what it saves

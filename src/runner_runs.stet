@@ -40,27 +40,39 @@ export query coming(user: User, db: State, now: Now) -> List<RunnerRun> {
 
 // The guide is the one that's saved for this runner, and the offers are from their own list.
 spec fn is_right(db: State, shown: RunnerRun, runner_id: Str, now: Moment) -> Bool {
+  opaque
   run = db.runs.row(shown.id) else return false
   shows_guide = if shown.guide is some(guide) {
     db.pairings.row((shown.id, guide.id))?.runner_id == runner_id
+      and cards.is_shown_rightly(db, guide.card, guide.id, runner_id, shown.id, now)
   } else {
     not terms.has_guide(db, shown.id, runner_id)
   }
 
+  // All that it says of anyone else's list is whether each guide on offer is their only one.
+  has_choice = shown.guide is none and shown.offers.size > 1 and run.status is :planned
+  hints_rightly = every id: Text {
+    shown.needed_elsewhere.has(id)
+      == (has_choice
+        and shown.offers.any(offer => offer.id == id)
+        and terms.is_needed_elsewhere(db, shown.id, id, runner_id))
+  }
+
   shows_guide
+    and hints_rightly
     and shown.is_canceled == (run.status is :canceled)
     and suggestions.are_right(db, shown.offers, runner_id, shown.id, run, now)
 }
 
 fn describe(db: State, runner: Runner, id: Str, run: Run, now: Moment) -> RunnerRun {
-  proved require db.runs.row(id) == run
+  proved require db.runs.row(id) == run and runner.member.id == runner.id
   claim result.id == id and is_right(db, result, runner.id, now)
 
   guide = confirmed_guide(db, runner, id, now)
   offers = suggestions.offers(db, runner.id, access.own_list(db, runner), id, run, now)
 
   // Someone who has no choice to make needn't hear of another's need.
-  choices: List<Text> = if guide is none and offers.size > 1 {
+  choices: List<Text> = if run.status is :planned and guide is none and offers.size > 1 {
     offers.map(it => copy it.id)
   } else {
     []

@@ -141,6 +141,10 @@ pub fn State.is_coming(self, run_id: Str, person_id: Str) -> Bool {
 
 // The runners and guides who have ticked the run, and are still in the group.
 pub fn State.who_is_coming(self, run_id: Str) -> List<Text> {
+  claim every id: Text {
+    result.has(id) == (terms.has_ticked(self, run_id, id) and @is_in_group(id))
+  }
+
   @ticks.all().under(run_id).keys().map(key => copy key.1).filter(id => @is_in_group(id))
 }
 

@@ -158,3 +158,15 @@ test "a runner with a choice hears when a guide is another runner's only one"
     expect not rae.client.open_tab("/").has_text(css("main"), "Another runner")
   })
 }
+
+test "a canceled run gives no hint about anyone's list" with scenarios {
+  play(() => {
+    Club { captain, rae, gus, run, .. } = small_club()
+    ron = new_runner("Ron")
+    list_guides(ron, [copy gus])
+    tick(run, [ron])
+    expect rae.client.send(Server.runner_runs.coming())[0].needed_elsewhere == [gus.id]
+    cancel_run(captain, run)
+    expect rae.client.send(Server.runner_runs.coming())[0].needed_elsewhere.is_empty()
+  })
+}

@@ -1,7 +1,7 @@
 // What the words in NOTES.md mean, going by the saved rows alone. Claims are written in these
 // terms. They call none of the code that they judge, so that one slip can't change both.
 import server/private_rows
-import ./state { Run, Side, State }
+import ./state { Card, Run, Side, State }
 
 pub spec fn is_in_group_as(db: State, side: Side, id: Str) -> Bool {
   db.people.row(id) is some(person)
@@ -23,6 +23,10 @@ pub spec fn list_of(db: State, runner_id: Str) -> [Text] {
   stored = db.guide_lists.row(runner_id) else return []
   list = stored.read(private_rows.read_as(runner_id)) else return []
   list.guide_ids
+}
+
+pub spec fn card_of(db: State, id: Str) -> Card? {
+  (try db.cards.row(id)).read(private_rows.read_as(id))
 }
 
 pub spec fn has_ticked(db: State, run_id: Str, id: Str) -> Bool {
@@ -50,6 +54,22 @@ pub spec fn is_on_offer(db: State, run_id: Str, guide_id: Str, runner_id: Str) -
     and can_match(db, guide_id, runner_id)
     and has_ticked(db, run_id, guide_id)
     and not is_in_pair(db, run_id, guide_id)
+}
+
+// Whether some other runner, who is going and has no guide, is offered this guide and nobody else.
+pub spec fn is_needed_elsewhere(db: State, run_id: Str, guide_id: Str, runner_id: Str) -> Bool {
+  any other_id: Text {
+    other_id != runner_id and depends_on(db, run_id, guide_id, other_id)
+  }
+}
+
+pub spec fn depends_on(db: State, run_id: Str, guide_id: Str, runner_id: Str) -> Bool {
+  has_ticked(db, run_id, runner_id)
+    and not has_guide(db, run_id, runner_id)
+    and is_on_offer(db, run_id, guide_id, runner_id)
+    and every id in list_of(db, runner_id) {
+      id == guide_id or not is_on_offer(db, run_id, id, runner_id)
+    }
 }
 
 // The run that the two had under `id`, if that counts as an outing for a suggestion on `next`.
@@ -123,6 +143,12 @@ pub spec fn lists_have_no_repeats(db: State) -> Bool {
 }
 
 // ## Pairings
+
+pub spec fn are_partners(db: State, run_id: Str, one_id: Str, other_id: Str, now: Moment) -> Bool {
+  is_open(db, run_id, now)
+    and (db.pairings.row((run_id, one_id))?.runner_id == other_id
+      or db.pairings.row((run_id, other_id))?.runner_id == one_id)
+}
 
 // Nobody is counting on a guide who has pulled out, has left, is unlisted or can't match them.
 pub spec fn coming_pairings_hold(db: State, now: Moment) -> Bool {
