@@ -1,5 +1,6 @@
+import calls { Edit, Seen }
 import server/access_test { Customer }
-import server/scenarios { anonymous }
+import server/scenarios { TestClient, anonymous }
 import server/two_worlds
 import ./account { joined, signed_in }
 import ./cards { write_card }
@@ -9,15 +10,17 @@ import ./main { play }
 import ./pairings { Club, confirm_guide, small_club }
 import ./people { invited }
 import ./profiles { guide_with, new_guide, new_runner, runner_with, set_profile }
+import ./records { Sheet }
+import ./rosters
 import ./runner_runs
-import ./schedule { add_run }
+import ./schedule { ShownRun, add_run, run_on }
 import ./ticks { tick }
 
 // This fails if a user can see or change what's another's, or use what's only for captains. It
 // finds each export by itself. What the app is meant to share is listed here.
 test "each route keeps users apart" with scenarios {
   set_time_limit(5m)
-  access_test.run(play, set_up_users, [
+  access_test.run(play_with_runs, set_up_users, [
     :shared("/_calls/account/join"),
     :shared("/_calls/reset/*"),
 
@@ -33,6 +36,18 @@ test "each route keeps users apart" with scenarios {
   ])
 }
 
+// two_worlds can't make up these writes by itself, so a scene has its outsiders send them.
+fn send_awkward_writes(outsider: TestClient, run_id: Str, guide_id: Str) {
+  (saved, moved) = (run_on("2027-03-06"), run_on("2027-03-06", "10:00"))
+  _ = outsider.post_call(Server.profiles.save(Edit.of(none, runner_with("6:00", 5))))
+  _ = outsider.post_call(Server.guide_lists.set_listed(guide_id, true))
+  _ = outsider.post_call(Server.pairings.confirm(run_id, guide_id))
+  _ = outsider.post_call(Server.schedule.add("UTC", run_on("2027-03-20"), 1))
+  _ = outsider.post_call(Server.schedule.change(run_id, Edit.of(saved, moved)))
+  _ = outsider.post_call(Server.schedule.cancel(Seen.of(ShownRun { id: run_id, details: moved })))
+  _ = outsider.post_call(Server.records.save(Seen.of(Sheet { run_id, pairs: [] }), [guide_id]))
+}
+
 // The test above lets a `:shared` route send anything. This one plays a scene twice, changing only
 // a secret, and fails if any route then sends an outsider something different. There's another
 // like it below, and one in cards.tests.
@@ -40,12 +55,15 @@ test "only a captain can tell what a member's email address is" with scenarios {
   set_time_limit(5m)
   two_worlds.run(play, worlds => {
     (admin, (bo, _)) = (signed_in("admin"), invited("bo"))
+    (run, gus) = (add_run(admin, "2027-03-06"), new_guide("Gus"))
+    tick(run, [copy gus])
     _ = worlds.secretly_either(
       owner: admin,
       outsiders: [bo, anonymous()],
       () => admin.post_call(Server.people.invite("Ann", "ann@example.com", :member)),
       () => admin.post_call(Server.people.invite("Ann", "amy@example.com", :member)),
     )
+    for outsider in [bo, anonymous()] { send_awkward_writes(outsider, run, gus.id) }
   })
 }
 
@@ -127,21 +145,46 @@ const only_once_let_in = """
   /_calls/reset/* /_calls/live /_calls/session /_calls/sign_out
   """
 
+// There are spare runs, since the test has staff cancel some before the second user is set up.
+fn play_with_runs(scene: fn()) {
+  play(() => {
+    signed_in("admin").send(Server.schedule.add("UTC", run_on("2027-03-06"), 6))
+    scene()
+  })
+}
+
 // This is called for each of two users, on one server. If the test can't make an export work, it
 // prints a line to add here, and a release waits for that.
 fn set_up_users(name: Str) -> Customer {
   (runner, signed_out, admin) = (new_runner(name), joined("old-{name}"), signed_in("admin"))
-  guide = new_guide("guide-{name}")
-  list_guides(runner, [copy guide])
-  run = add_run(admin, "2027-03-06", if name == access_test.names[0] { "09:00" } else { "11:00" })
-  tick(run, [copy runner, copy guide])
-  for member in [runner, guide] { _ = write_card(member, "", "About {name}") }
-  confirm_guide(runner, run, guide)
-  waiting = joined("new-{name}")
+  (guide, waiting) = (new_guide("guide-{name}"), joined("new-{name}"))
   set_profile(waiting, runner_with("6:00", 5))
   expect signed_out.post("/_calls/sign_out", "").status() == 204
   ((clerk, _), (leaver, leaver_id)) =
     (invited("clerk-{name}", :captain), invited("left-{name}", :captain))
+  for member in [runner, guide] { _ = write_card(member, "", "About {name}") }
+  list_guides(runner, [copy guide])
+
+  // The guide pulls out of the second run, so that the runner has a notice too.
+  still_on = admin.send(Server.rosters.overview()).coming.filter(it => it.phase is :coming)
+  (run, dropped) = (still_on[0].run.id, still_on[1].run.id)
+  for id in [run, dropped] {
+    tick(id, [copy runner, copy guide])
+    confirm_guide(runner, id, guide)
+  }
+
+  guide.client.send(Server.ticks.set(dropped, false))
+  runner.client.send(Server.pairings.release(run, guide.id))
+  confirm_guide(runner, run, guide)
+
+  // This comes last, since it only works once, and the test has everyone else try it first.
+  admin.send(
+    Server.schedule.add(
+      "UTC",
+      run_on("2027-03-21", if name == access_test.names[0] { "09:00" } else { "11:00" }),
+      1,
+    )
+  )
   Customer {
     people: [runner.client, guide.client],
     staff: [copy admin, copy clerk],  // They may see every user's data.

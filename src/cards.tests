@@ -1,12 +1,14 @@
 import test_tabs { css }
-import server/scenarios { Reply, anonymous }
+import server/scenarios { Reply, anonymous, wait }
 import server/two_worlds
 import ./endings { paired_club }
 import ./guide_lists { list_guides }
 import ./main { play }
 import ./pairings { Club, confirm_guide }
 import ./profiles { Member, new_runner }
+import ./records { record }
 import ./schedule { cancel_run }
+import ./suggestions { book }
 import ./guide_runs
 import ./runner_runs
 
@@ -48,7 +50,8 @@ test "a pair read each other's cards, until the pairing or the run is off"
 test "nobody but a runner's partner can tell what's on their card" with scenarios {
   set_time_limit(5m)
   two_worlds.run(play, worlds => {
-    Club { captain, rae, fay, run, .. } = paired_club()
+    club = paired_club()
+    Club { captain, rae, fay, run, .. } = club
     ron = new_runner("Ron")
     list_guides(ron, [fay])
     confirm_guide(ron, run, fay)
@@ -58,5 +61,10 @@ test "nobody but a runner's partner can tell what's on their card" with scenario
       () => write_card(rae, "0123", "I have epilepsy."),
       () => write_card(rae, "4567", "I have diabetes."),
     )
+
+    // two_worlds can't make up a record by itself.
+    past = book(club, "2027-03-01", ron, fay, at: "09:30")
+    wait(35m)
+    record(captain, past, [fay.id])
   })
 }

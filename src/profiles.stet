@@ -14,7 +14,12 @@ fn own_profile(db: State, user: User) -> OwnProfile? {
   OwnProfile { side, effort }
 }
 
-export query mine(user: User, db: State) -> OwnProfile? { own_profile(db, user) }
+export query mine(user: User, db: State) -> OwnProfile? {
+  // The access test knows a leak by a name, and a profile has none in it.
+  claim succeeds and (result?.side, result?.effort) == (db.profiles.row(user.id)?.side, db.profiles.row(user.id)?.effort)
+
+  own_profile(db, user)
+}
 
 // A slip of the finger shouldn't cost anyone their guide, so a change that would end a pairing is
 // refused until the person has agreed to that.
