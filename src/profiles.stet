@@ -16,7 +16,9 @@ fn own_profile(db: State, user: User) -> OwnProfile? {
 
 export query mine(user: User, db: State) -> OwnProfile? {
   // The access test knows a leak by a name, and a profile has none in it.
-  claim succeeds and (result?.side, result?.effort) == (db.profiles.row(user.id)?.side, db.profiles.row(user.id)?.effort)
+  claim succeeds
+    and (result?.side, result?.effort)
+      == (db.profiles.row(user.id)?.side, db.profiles.row(user.id)?.effort)
 
   own_profile(db, user)
 }

@@ -1,105 +1,238 @@
-// Takes random steps on the real server and on a plain model of NOTES.md, and compares what each
-// runner is shown after every step. The model shares no code with the server.
+// Takes random steps on the real server and on a plain model of NOTES.md. After every step it
+// compares whether that was accepted, and what each person is shown. The model shares no code with
+// the server.
 import random
+import time
 import server/scenarios { TestClient, move_clock }
+import ../share/effort { Kilometers }
 import ./account { signed_in }
 import ./cover
 import ./endings { force_profile }
 import ./guide_lists
+import ./guide_runs
 import ./main { play }
+import ./notices
 import ./pairings
-import ./profiles { Member, guide_with, new_guide, new_runner, runner_with }
+import ./people
+import ./profiles { Member, guide_with, new_guide, runner_with }
 import ./records { record }
-import ./schedule { add_run }
+import ./rosters
+import ./schedule { add_run, cancel_run }
 import ./ticks
 
-// People are numbered, with the runners first. There's a run on each of the next few days.
-const runner_count = 2
-const people_count = 5
-const run_count = 8
+// People and runs are numbered. Time is in minutes from the midnight that began 1 March 2027.
+const people_count = 6
+const day = 24 * 60
 
+// The later runs fall on either side of the 90th day after the first three.
+const run_days = [1, 2, 3, 30, 60, 91, 92, 93, 94, 150]
+
+fn start_of(run: Int) -> Int { run_days[run] * day + 9 * 60 }
+
+data Someone { is_guide: Bool, minutes: Int, is_long: Bool }
 data Pair { run: Int, runner: Int, guide: Int }
 
 type Step =
   | list(runner: Int, guide: Int, is_listed: Bool)
   | tick(run: Int, person: Int, is_coming: Bool)
-  | set_effort(person: Int, minutes: Int, is_long: Bool)
+  | set_profile(person: Int, Someone)
+  | set_disabled(person: Int, is_disabled: Bool)
   | confirm(Pair)
   | release(Pair)
-  | finish_run(absent_runner: Int)
+  | cancel(run: Int)
+  | record(run: Int, absent_runner: Int)
+  | wait_until(Int)
 
 // ## The model
 
+// `words` are a notice's first words, up to the run's date.
+data News { person: Int, run: Int, is_of_pairing: Bool, words: Text }
+
+const strong_guide = Someone { is_guide: true, minutes: 5, is_long: true }
+const easy_runner = Someone { is_guide: false, minutes: 6, is_long: false }
+
 type Model {
-  minutes: List<Int> = [6, 6, 5, 5, 5],
-  is_long: List<Bool> = [false, false, true, true, true],
+  now: Int = 9 * 60,
+  people: List<Someone> = List.filled(people_count, strong_guide),
+  disabled: List<Int> = [],
   listed: List<(Int, Int)> = [],  // runner and guide, in the order that they were listed
   ticked: List<(Int, Int)> = [],  // run and person
-  pairs: List<Pair> = [],         // on the runs that are still to come
+  canceled: List<Int> = [],
+  recorded: List<Int> = [],
+  pairs: List<Pair> = [],
   outings: List<Pair> = [],
-  next_run: Int = 0,
+  news: List<News> = [],
+}
+
+fn Model.is_guide(self, person: Int) -> Bool {
+  @people[person].is_guide and not @disabled.has(person)
+}
+
+fn Model.is_runner(self, person: Int) -> Bool {
+  not @people[person].is_guide and not @disabled.has(person)
+}
+
+fn Model.is_planned(self, run: Int) -> Bool { not @canceled.has(run) and not @recorded.has(run) }
+fn Model.is_open(self, run: Int) -> Bool { @is_planned(run) and @now < start_of(run) + 60 }
+
+fn Model.can_match(self, guide: Int, runner: Int) -> Bool {
+  @is_guide(guide)
+    and @is_runner(runner)
+    and @people[guide].minutes <= @people[runner].minutes
+    and (@people[guide].is_long or not @people[runner].is_long)
 }
 
 fn Model.is_acceptable(self, runner: Int, guide: Int) -> Bool {
-  @listed.has((runner, guide))
-    and @minutes[guide] <= @minutes[runner]
-    and (@is_long[guide] or not @is_long[runner])
+  @listed.has((runner, guide)) and @can_match(guide, runner)
+}
+
+fn Model.pair_of(self, run: Int, person: Int) -> Pair? {
+  @pairs.first_where(pair => pair.run == run and (pair.runner == person or pair.guide == person))
 }
 
 fn Model.guide_of(self, run: Int, runner: Int) -> Int? {
   @pairs.first_where(pair => pair.run == run and pair.runner == runner)?.guide
 }
 
+fn Model.runner_of(self, run: Int, guide: Int) -> Int? {
+  @pairs.first_where(pair => pair.run == run and pair.guide == guide)?.runner
+}
+
+// The runners who are going, and have no guide.
+fn Model.unguided(self, run: Int) -> List<Int> {
+  everyone.filter(it => @is_runner(it) and @ticked.has((run, it)) and @guide_of(run, it) is none)
+}
+
+const everyone = List.filled_by(people_count, i => i)
+
+fn Model.last_outing(self, run: Int, runner: Int, guide: Int) -> Int? {
+  booked = @pairs.filter(pair => @is_planned(pair.run) and pair.run < run)
+  together = (@outings + booked).filter(pair => pair.runner == runner and pair.guide == guide)
+  together.map(pair => pair.run).max()
+}
+
 fn Model.offers(self, run: Int, runner: Int) -> List<Int> {
-  earlier = (@outings + @pairs).filter(pair => pair.runner == runner and pair.run < run)
   @listed
     .filter(entry => entry.0 == runner)
     .map(entry => entry.1)
-    .filter(guide => @is_acceptable(runner, guide) and @ticked.has((run, guide)))
-    .filter(guide => not @pairs.any(pair => pair.run == run and pair.guide == guide))
-    .sorted_by(guide => earlier.filter(it => it.guide == guide).map(it => it.run).max() else -1)
+    .filter(guide => @can_match(guide, runner) and @ticked.has((run, guide)))
+    .filter(guide => @pair_of(run, guide) is none)
+    .sorted_by(guide => @last_outing(run, runner, guide) else -1)
 }
 
-fn Model.familiar_count(self, runner: Int) -> Int {
-  met = Set.of(@outings.filter(pair => pair.runner == runner).map(pair => pair.guide))
-  var count = 0
-  for guide in met {
-    if @is_acceptable(runner, guide) { count += 1 }
-  }
+fn Model.hints(self, run: Int, runner: Int) -> List<Int> {
+  offers = @offers(run, runner)
+  if not @is_open(run) or @guide_of(run, runner) is not none or offers.size < 2 { return [] }
+  offers.filter(guide => @unguided(run).any(other => @offers(run, other) == [guide]))
+}
 
-  count
+fn Model.days_since(self, run: Int) -> Int { @now / day - run_days[run] }
+
+fn Model.familiar_count(self, runner: Int) -> Int {
+  recent = @outings.filter(pair => pair.runner == runner and @days_since(pair.run) <= 90)
+  everyone.count(guide => @is_acceptable(runner, guide) and recent.any(pair => pair.guide == guide))
+}
+
+fn Model.shown_runs(self) -> List<Int> {
+  List
+    .filled_by(run_days.size, i => i)
+    .filter(run => @now < start_of(run) + 60 and not @recorded.has(run))
+}
+
+fn Model.accepts(self, step: Step) -> Bool {
+  match step {
+    :list(runner, guide, is_listed) => @is_runner(runner) and (@is_guide(guide) or not is_listed)
+    :tick(run, person, _) => not @disabled.has(person) and @is_open(run)
+    :set_profile(person, _) => not @disabled.has(person)
+    :confirm(pair) => {
+      is_possible =
+        @pair_of(pair.run, pair.runner) is none and @offers(pair.run, pair.runner).has(pair.guide)
+      @is_runner(pair.runner) and @is_open(pair.run) and (is_possible or @pairs.has(pair))
+    }
+    :release(pair) => @is_runner(pair.runner) and @is_open(pair.run)
+    :cancel(run) => not @recorded.has(run)
+    :record(run, _) => not @canceled.has(run) and start_of(run) <= @now
+    :set_disabled(_, _) | :wait_until(_) => true
+  }
 }
 
 fn Model.apply(edit self, step: Step) {
   match step {
-    :list(runner, guide, is_listed) => set_entry(edit @listed, (runner, guide), is_listed)
-    :tick(run, person, is_coming) => set_entry(edit @ticked, (run, person), is_coming)
-    :set_effort(person, minutes, is_long) =>
-      (@minutes[person], @is_long[person]) = (minutes, is_long)
-    :confirm(pair) => @confirm(pair)
-    :release(pair) => @pairs.retain(other => other != pair)
-    :finish_run(absent_runner) => {
-      @outings.append(@pairs.filter(it => it.run == @next_run and it.runner != absent_runner))
-      @next_run += 1
+    :list(runner, guide, is_listed) => {
+      set_entry(edit @listed, (runner, guide), is_listed)
+      @end_unsuitable(runner)
     }
+    :tick(run, person, is_coming) => {
+      set_entry(edit @ticked, (run, person), is_coming)
+      if not is_coming and @pair_of(run, person) is some(pair) { @end(pair, person) }
+    }
+    :set_profile(person, someone) => {
+      @people[person] = someone
+      @end_unsuitable(person)
+    }
+    :set_disabled(person, is_disabled) => {
+      set_entry(edit @disabled, person, is_disabled)
+      @end_unsuitable(person)
+    }
+    :confirm(pair) => if not @pairs.has(pair) {
+      @pairs.push(pair)
+      set_entry(edit @ticked, (pair.run, pair.runner), true)
+      @tell(pair, pair.runner, "has confirmed you as their guide")
+    }
+    :release(pair) => if @pairs.has(pair) { @end(pair, pair.runner) }
+    :cancel(run) => if not @canceled.has(run) { @cancel(run) }
+    :record(run, absent_runner) => {
+      set_entry(edit @recorded, run, true)
+      @outings.retain(pair => pair.run != run)
+      @outings.append(@pairs.filter(pair => pair.run == run and pair.runner != absent_runner))
+    }
+    :wait_until(minute) => @now = minute
   }
+}
 
-  @pairs = @pairs.filter(pair => {
-    pair.run >= @next_run
-      and @is_acceptable(pair.runner, pair.guide)
-      and @ticked.has((pair.run, pair.runner))
-      and @ticked.has((pair.run, pair.guide))
+fn Model.end_unsuitable(edit self, person: Int) {
+  for pair in @pairs.filter(it => @is_planned(it.run) and @now < start_of(it.run)) {
+    if not @is_acceptable(pair.runner, pair.guide) { @end(pair, person) }
+  }
+}
+
+fn Model.end(edit self, pair: Pair, person: Int) {
+  @pairs.retain(other => other != pair)
+  @tell(
+    pair,
+    person,
+    if person == pair.guide {
+      "can no longer guide you"
+    } else {
+      "no longer needs you as their guide"
+    },
+  )
+}
+
+// Tells this person's partner what they've done, in place of what either had heard of that run's
+// pair.
+fn Model.tell(edit self, pair: Pair, person: Int, deed: Str) {
+  partner = if person == pair.guide { pair.runner } else { pair.guide }
+  @news.retain(
+    it => not (it.is_of_pairing and it.run == pair.run and [person, partner].has(it.person))
+  )
+  @news.push(News {
+    person: partner,
+    run: pair.run,
+    is_of_pairing: true,
+    words: "p{person} {deed}",
   })
 }
 
-fn Model.confirm(edit self, pair: Pair) {
-  if @guide_of(pair.run, pair.runner) is none and @offers(pair.run, pair.runner).has(pair.guide) {
-    @pairs.push(pair)
-    set_entry(edit @ticked, (pair.run, pair.runner), true)
+fn Model.cancel(edit self, run: Int) {
+  @canceled.push(run)
+  for person in everyone.filter(it => @ticked.has((run, it)) and not @disabled.has(it)) {
+    @news.retain(it => it.run != run or it.person != person)
+    @news.push(News { person, run, is_of_pairing: false, words: "The run" })
   }
 }
 
-fn set_entry(edit entries: List<(Int, Int)>, entry: (Int, Int), is_there: Bool) {
+fn set_entry<T: Equal + Copy>(edit entries: List<T>, take entry: T, is_there: Bool) {
   entries.retain(other => other != entry)
   if is_there { entries.push(entry) }
 }
@@ -110,123 +243,201 @@ type Group { captain: TestClient, people: List<Member>, runs: List<Text> }
 
 fn Group.new() -> Group {
   captain = signed_in("admin")
-  people = List.filled_by(people_count, i => if i < runner_count {
-    new_runner("r{i}")
-  } else {
-    new_guide("g{i}")
-  })
-
   Group {
     captain,
-    people,
-    runs: List.filled_by(run_count, i => add_run(captain, "2027-03-0{i + 2}")),
+    people: everyone.map(i => new_guide("p{i}")),
+    runs: run_days.map(days => add_run(captain, "{date_after(days)}")),
   }
 }
 
+fn date_after(days: Int) -> time.Date {
+  time.Date { year: 2027, month: 3, day: 1 }.plus_days(days) else panic("it's this year")
+}
+
 // `model` is as it was before the step.
-fn Group.apply(self, step: Step, model: Model) {
+fn Group.apply(edit self, step: Step, model: Model) {
   match step {
     :list(runner, guide, is_listed) =>
       @people[runner].client.send(Server.guide_lists.set_listed(@people[guide].id, is_listed))
     :tick(run, person, is_coming) =>
       @people[person].client.send(Server.ticks.set(@runs[run], is_coming))
-    :set_effort(person, minutes, is_long) => @set_effort(person, "{minutes}:00", is_long)
-    :confirm(pair) => {
-      call = Server.pairings.confirm(@runs[pair.run], @people[pair.guide].id)
-      @people[pair.runner].client.send(call) catch refusal { expect refusal.kind is :invalid }
+    :set_profile(person, Someone { is_guide, minutes, is_long }) => {
+      (pace, distance) = ("{minutes}:00", if is_long { Kilometers(10) } else { Kilometers(5) })
+      force_profile(
+        @people[person],
+        if is_guide { guide_with(pace, distance) } else { runner_with(pace, distance) },
+      )
     }
+    :set_disabled(person, is_disabled) => {
+      @captain.send(Server.people.set_disabled(@people[person].id, is_disabled))
+      if not is_disabled and model.disabled.has(person) {
+        @people[person].client = signed_in("p{person}")
+      }
+    }
+    :confirm(pair) => @people[pair.runner].client.send(
+      Server.pairings.confirm(@runs[pair.run], @people[pair.guide].id)
+    )
     :release(pair) => @people[pair.runner].client.send(
       Server.pairings.release(@runs[pair.run], @people[pair.guide].id)
     )
-    :finish_run(absent_runner) => {
-      move_clock(24h)
-      ran = model.pairs.filter(it => it.run == model.next_run and it.runner != absent_runner)
-      record(@captain, @runs[model.next_run], ran.map(pair => copy @people[pair.guide].id))
+    :cancel(run) => cancel_run(@captain, @runs[run])
+    :record(run, absent_runner) => {
+      ran = model.pairs.filter(it => it.run == run and it.runner != absent_runner)
+      record(@captain, @runs[run], ran.map(pair => copy @people[pair.guide].id))
+    }
+    :wait_until(minute) => {
+      move_clock(1m * (minute - model.now))
+      if minute - model.now > 7 * day { @sign_in_again(model) }
     }
   }
 }
 
-fn Group.set_effort(self, person: Int, pace: Str, is_long: Bool) {
-  profile = if person < runner_count {
-    runner_with(pace, if is_long { 10 } else { 5 })
-  } else {
-    guide_with(pace, if is_long { 10 } else { 5 })
+fn Group.sign_in_again(edit self, model: Model) {
+  @captain = signed_in("admin")
+  for person in everyone.filter(it => not model.disabled.has(it)) {
+    @people[person].client = signed_in("p{person}")
   }
-
-  force_profile(@people[person], profile)
 }
 
-fn Group.check_against(self, model: Model) {
+// Takes the step on both sides.
+fn Group.take_step(edit self, edit model: Model, step: Step) {
+  @apply(step, model) catch refusal {
+    expect refusal.kind is :invalid | :forbidden | :not_found | :signed_out
+    expect not model.accepts(step)
+    return
+  }
+
+  expect model.accepts(step)
+  model.apply(step)
+}
+
+fn name_of(person: Int) -> Text { "p{person}" }
+
+fn Group.check_against(self, model: Model, run: Int) {
+  for person in everyone.filter(it => not model.disabled.has(it)) {
+    if model.is_runner(person) { @check_runner(model, person) } else { @check_guide(model, person) }
+    heard = @people[person].client.send(Server.notices.mine())
+    current = model.news.filter(it => it.person == person and model.now < start_of(it.run) + 60)
+    expect heard.map(notice => Text(notice.text.cut_text(" on ").0))
+      == current.reversed().map(it => copy it.words)
+  }
+
   covers = @captain.send(Server.cover.runners())
-  for runner in 0..runner_count {
-    shown = @people[runner].client.send(Server.runner_runs.coming())
-    expect shown.size == run_count - model.next_run
-    for i, run in shown {
-      number = model.next_run + i
-      expect run.guide?.name == model.guide_of(number, runner).map(guide => "g{guide}")
-      expect run.offers.map(offer => copy offer.name)
-        == model.offers(number, runner).map(guide => "g{guide}")
-    }
+  expect covers.map(it => (copy it.name, it.familiar_count)).sorted()
+    == everyone.filter(it => model.is_runner(it)).map(it => (name_of(it), model.familiar_count(it)))
 
-    expect covers.first_where(it => it.name == "r{runner}")?.familiar_count
-      == model.familiar_count(runner)
+  sheet = @captain.send(Server.rosters.one(@runs[run])).sheet
+  pairs = model.pairs.filter(pair => pair.run == run).sorted_by(pair => pair.runner)
+  expect sheet.pairs.map(it => (copy it.runner, copy it.guide, it.did_run))
+    == pairs.map(it => (name_of(it.runner), name_of(it.guide), model.outings.has(it)))
+}
+
+fn Group.check_runner(self, model: Model, runner: Int) {
+  shown = @people[runner].client.send(Server.runner_runs.coming())
+  expect shown.map(it => copy it.id) == model.shown_runs().map(run => copy @runs[run])
+  for i, run in model.shown_runs() {
+    offers = model.offers(run, runner)
+    expect shown[i].is_canceled == model.canceled.has(run)
+    expect shown[i].is_coming == model.ticked.has((run, runner))
+    expect shown[i].guide?.name == model.guide_of(run, runner).map(name_of)
+    expect shown[i].offers.map(offer => copy offer.name) == offers.map(name_of)
+    expect shown[i].needed_elsewhere == model.hints(run, runner).map(it => copy @people[it].id)
+    for j, guide in offers {
+      expect shown[i].offers[j].last_outing == match model.last_outing(run, runner, guide) {
+        none => :none_yet
+        some(last) if model.recorded.has(last) => :ran(model.days_since(last))
+        some(last) => :booked(date_after(run_days[last]))
+      }
+    }
+  }
+}
+
+fn Group.check_guide(self, model: Model, guide: Int) {
+  shown = @people[guide].client.send(Server.guide_runs.coming())
+  expect shown.map(it => copy it.id) == model.shown_runs().map(run => copy @runs[run])
+  for i, run in model.shown_runs() {
+    expect shown[i].runner?.name == model.runner_of(run, guide).map(name_of)
+    expect shown[i].unguided_count == model.unguided(run).count(it => model.can_match(guide, it))
   }
 }
 
 // ## The test
 
-// Every guide starts out on every list, and has ticked every run.
+// Everyone starts out having listed everyone else and ticked every run, and half of them run.
 fn opening_steps() -> List<Step> {
   var steps = List<Step>()
-  for guide in runner_count..people_count {
-    for runner in 0..runner_count { steps.push(:list(runner, guide, true)) }
-    for run in 0..run_count { steps.push(:tick(run, guide, true)) }
+  for person in everyone {
+    steps.push(:set_profile(person, easy_runner))
+    for other in everyone { steps.push(:list(person, other, true)) }
+    steps.push(:set_profile(person, strong_guide))
+    for run in 0..run_days.size { steps.push(:tick(run, person, true)) }
   }
 
+  for person in 0..people_count / 2 { steps.push(:set_profile(person, easy_runner)) }
   steps
 }
 
-// Most steps add something, so that there are pairings for the others to disturb.
-fn draw_step(edit rng: random.Rng, next_run: Int) -> Step {
-  run = next_run + rng.below(2)
-  (runner, guide) = (rng.below(runner_count), runner_count + rng.below(people_count - runner_count))
-  match rng.below(20) {
-    0..=3 => :list(runner, guide, rng.below(6) > 0)
-    4..=9 => :tick(run, rng.below(people_count), rng.below(6) > 0)
-    10..=11 => {
+// Most steps add something, so that there are pairings for the others to disturb. `run` is the one
+// that's nearest in time.
+fn draw_step(edit rng: random.Rng, model: Model, run: Int) -> Step {
+  (person, other) = (rng.below(people_count), rng.below(people_count))
+  soon = min(run + rng.below(3) / 2, run_days.size - 1)
+  runner = draw_from(edit rng, everyone.filter(it => model.is_runner(it)))
+  guide = draw_from(edit rng, everyone.filter(it => model.is_guide(it)))
+  is_starting = model.is_open(run) and start_of(run) <= model.now
+  if is_starting and rng.below(4) == 0 { return switch_sides(model, person) }
+  match rng.below(40) {
+    0..=4 => :list(runner, guide, rng.below(3) > 0)
+    5..=10 => :tick(soon, person, rng.below(3) > 0)
+    11..=13 => {
       // A runner usually gets an easy effort, and a guide usually gets wide limits.
-      person = rng.below(people_count)
-      is_guide = person >= runner_count
+      is_guide = model.people[person].is_guide
       (is_fast, is_long) = (is_guide == (rng.below(4) > 0), is_guide == (rng.below(4) > 0))
-      :set_effort(person, if is_fast { 5 } else { 6 }, is_long)
+      :set_profile(person, Someone { is_guide, minutes: if is_fast { 5 } else { 6 }, is_long })
     }
-    12 => :release(Pair { run, runner, guide })
-    else => :confirm(Pair { run, runner, guide })
+    14 => switch_sides(model, person)
+    15 => :set_disabled(person, true)
+    16..=19 => :set_disabled(draw_from(edit rng, model.disabled), false)
+    20..=21 => :release(model.pair_of(soon, runner) else Pair { run: soon, runner, guide })
+    22 => :release(Pair { run: soon, runner: person, guide: other })
+    23..=24 => :record(rng.below(run + 1), rng.below(2 * people_count))
+    25 if rng.below(3) == 0 => :cancel(rng.below(soon + 1))
+    26..=28 => :confirm(Pair { run: soon, runner: person, guide: other })
+    else => :confirm(Pair { run: soon, runner, guide })
   }
 }
 
-test "suggestions, pairings and cover agree with a plain model" with scenarios {
+// Draws anyone if there's nobody to choose from.
+fn draw_from(edit rng: random.Rng, people: [Int]) -> Int {
+  if people.is_empty() { rng.below(people_count) } else { people[rng.below(people.size)] }
+}
+
+fn switch_sides(model: Model, person: Int) -> Step {
+  :set_profile(person, if model.people[person].is_guide { easy_runner } else { strong_guide })
+}
+
+test "what's accepted, and what each person is shown, agree with a plain model" with scenarios {
   set_time_limit(5m)
   play(() => {
-    var rng = random.new(each(1..=8)), model = Model {}
-    group = Group()
-    for step in opening_steps() {
-      group.apply(step, model)
-      model.apply(step)
-    }
-
-    for number in 1..140 {
-      step: Step = if number % 20 == 0 {
-        :finish_run(rng.below(8))
-      } else {
-        draw_step(edit rng, model.next_run)
+    var rng = random.new(each(1..=8)), model = Model {}, group = Group()
+    for step in opening_steps() { group.take_step(edit model, step) }
+    for run in 0..run_days.size {
+      // Some steps come before the run, some in the hour after its start, and some once it has
+      // closed.
+      for (minutes, step_count) in [(-30, 14), (20, 12), (90, 3)] {
+        group.take_step(edit model, :wait_until(start_of(run) + minutes))
+        for _ in 0..step_count {
+          group.take_step(edit model, draw_step(edit rng, model, run))
+          group.check_against(model, run)
+        }
       }
 
-      group.apply(step, model)
-      model.apply(step)
-      group.check_against(model)
+      // A run that's left now may be recorded late.
+      if rng.below(6) > 0 {
+        group.take_step(edit model, :record(run, rng.below(2 * people_count)))
+      }
     }
 
-    expect not model.outings.is_empty()
+    expect model.outings.any(pair => model.days_since(pair.run) > 90)
   })
 }
