@@ -17,28 +17,46 @@ pub fn end_on_run(edit db: State, edit tx: Tx, person_id: Str, run_id: Str) {
 
 pub fn end_all(edit db: State, edit tx: Tx, person_id: Str, ending: [Booking]) {
   proved require every booking in ending {
-    db.runs.row(booking.run_id) is some(run) and run.is_open(tx.now)
+    booking.is_saved_in(db)
+      and booking.run.is_open(tx.now)
+      and (booking.runner_id == person_id or booking.guide_id == person_id)
   }
 
-  for done, booking in ending {
-    invariant every key: (Text, Text) {
-      db.pairings.row(key)
-        == if ending[..done].any(it => it.is_at(key)) { none } else { (old db.pairings).row(key) }
-    }
+  claim has_ended(old db, db, person_id, ending, tx.now)
 
-    invariant every key: (Text, Text) {
-      if (old db.pairings).row(key) is some(pairing) and db.pairings.row(key) is none {
-        has_told_partner(db, person_id, key, pairing, tx.now)
-      }
-    }
+  for done, booking in ending {
+    invariant has_ended(old db, db, person_id, ending[..done], tx.now)
 
     end(edit db, edit tx, person_id, booking.run_id, booking.guide_id)
+  }
+}
+
+// Just those pairings have gone, and this person's partner in each has been told.
+spec fn has_ended(
+  before: State,
+  after: State,
+  person_id: Str,
+  ended: [Booking],
+  now: Moment,
+) -> Bool {
+  every key: (Text, Text) {
+    if ended.any(it => it.is_at(key)) {
+      after.pairings.row(key) is none
+        and before.pairings.row(key) is some(pairing)
+        and has_told_partner(after, person_id, key, pairing, now)
+    } else {
+      after.pairings.row(key) == before.pairings.row(key)
+    }
   }
 }
 
 // Ends the guide's pairing on that run, if they have one, and tells this person's partner in it.
 fn end(edit db: State, edit tx: Tx, person_id: Str, run_id: Str, guide_id: Str) {
   proved require db.runs.row(run_id) is some(run) and run.is_open(tx.now)
+  proved require if db.pairings.row((run_id, guide_id)) is some(pairing) {
+    person_id == guide_id or person_id == pairing.runner_id
+  }
+
   claim db.pairings.row((run_id, guide_id)) is none
   claim db.pairings.differs_only_at(old db.pairings, (run_id, guide_id))
   claim if (old db.pairings).row((run_id, guide_id)) is some(pairing) {
@@ -109,6 +127,8 @@ spec fn has_told_partner(
   pairing: Pairing,
   now: Moment,
 ) -> Bool {
-  partner_id = if person_id == key.1 { pairing.runner_id } else { key.1 }
-  partner_id != person_id and has_heard(db, partner_id, person_id, key.0, now)
+  (runner_id, guide_id) = (pairing.runner_id, key.1)
+  runner_id != guide_id
+    and ((person_id == guide_id and has_heard(db, runner_id, guide_id, key.0, now))
+      or (person_id == runner_id and has_heard(db, guide_id, runner_id, key.0, now)))
 }

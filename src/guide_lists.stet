@@ -47,17 +47,26 @@ export mutation set_listed(
   }
 
   runner = access.runner(db, user)
-  var guide_ids = access.own_list(db, runner).filter(id => id != guide_id)
-  if is_listed {
-    if db.effort_as(:guide, guide_id) is none {
-      fail calls.not_found("They aren't one of the group's guides now.")
-    }
+  if is_listed and db.effort_as(:guide, guide_id) is none {
+    fail calls.not_found("They aren't one of the group's guides now.")
+  }
 
-    guide_ids.push(guide_id)
-  } else {
+  guide_ids = edited(access.own_list(db, runner), guide_id, is_listed)
+  db.guide_lists.put(user.id, Private(user.id, GuideList { guide_ids }))
+  if not is_listed {
     booked = bookings.coming(db, runner.id, tx.now).filter(it => it.guide_id == guide_id)
     endings.end_all(edit db, edit tx, runner.id, booked)
   }
+}
 
-  db.guide_lists.put(user.id, Private(user.id, GuideList { guide_ids }))
+fn edited(guide_ids: [Text], guide_id: Str, is_listed: Bool) -> List<Text> {
+  claim every id: Text {
+    result.has(id) == if id == guide_id { is_listed } else { guide_ids.has(id) }
+  }
+
+  claim if guide_ids.all_distinct(id => id) { result.all_distinct(id => id) }
+
+  var others = guide_ids.filter(id => id != guide_id)
+  if is_listed { others.push(guide_id) }
+  others
 }

@@ -1,5 +1,6 @@
 // What the words in NOTES.md mean, going by the saved rows alone. Claims are written in these
-// terms. They call none of the code that they judge, so that one slip can't change both.
+// terms. They call none of the code that they judge, so that one slip can't change both. The one
+// exception is `Run.days_ago`, which has a claim of its own.
 import server/private_rows
 import ./state { Card, Run, Side, State }
 
