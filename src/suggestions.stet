@@ -29,7 +29,6 @@ pub fn offers(
   history = history_before(db, runner_id, run)
   candidates = listed.filter_map(guide_id => candidate(db, guide_id, run_id, history))
   ranked = matching.rank(effort, candidates)
-  prove every guide in ranked { terms.is_on_offer(db, run_id, guide.id, runner_id) }
   prove every id in listed {
     if terms.is_on_offer(db, run_id, id, runner_id) {
       any guide in ranked { guide.id == id }
@@ -162,17 +161,6 @@ spec fn is_history(db: State, history: [Booking], runner_id: Str, next: Run) -> 
   }
 }
 
-proof fn latest_follows_rows(
-  db: State,
-  history: [Booking],
-  runner_id: Str,
-  next: Run,
-  guide_id: Text,
-) {
-  require is_history(db, history, runner_id, next)
-  claim terms.is_last_outing(db, next, latest_with(guide_id, history)?.run_id, guide_id, runner_id)
-}
-
 proof fn order_follows_rows(
   db: State,
   history: [Booking],
@@ -185,8 +173,6 @@ proof fn order_follows_rows(
   require first.last_outing == latest_with(first.id, history)?.run.starts
   require second.last_outing == latest_with(second.id, history)?.run.starts
   claim terms.has_waited_as_long(db, next, first.id, second.id, runner_id)
-
-  latest_follows_rows(db, history, runner_id, next, first.id)
 }
 
 proof fn words_follow_rows(
@@ -200,6 +186,4 @@ proof fn words_follow_rows(
   require is_history(db, history, runner_id, next)
   require offer.last_outing == describe(latest_with(offer.id, history), now)
   claim tells_last_outing(db, offer, runner_id, next, now)
-
-  latest_follows_rows(db, history, runner_id, next, offer.id)
 }

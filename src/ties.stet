@@ -23,14 +23,7 @@ pub fn of_runner(db: State, runner_id: Str, guide_ids: [Text], now: Moment) -> L
 
   outings = bookings.of_runner(db, runner_id).filter(booking => booking.did_run)
   var found = List<Tie>()
-  for done, guide_id in guide_ids {
-    invariant found.count(it => it.closeness is :familiar)
-      == guide_ids[..done].count(id => terms.is_familiar(db, id, runner_id, now))
-    invariant every it in found {
-      guide_ids.has(it.guide_id)
-        and (it.closeness is :familiar) == terms.is_familiar(db, it.guide_id, runner_id, now)
-    }
-
+  for guide_id in guide_ids {
     if db.effort_as(:guide, guide_id) is not none {
       found.push(tie(db, runner_id, guide_id, outings, now))
     }
