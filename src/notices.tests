@@ -8,7 +8,7 @@ import ./main { play }
 import ./pairings { Club, confirm_guide, small_club }
 import ./people { id_of }
 import ./profiles { guide_with, new_guide, runner_with }
-import ./schedule { cancel_run, run_on }
+import ./schedule { cancel_run, move_run, run_on }
 import ./suggestions { book }
 import ./ticks
 import ./guide_lists
@@ -105,6 +105,36 @@ test "everyone who is coming is told if a run moves, and if it's canceled" with 
     }
 
     expect told(absent.client).is_empty()
+  })
+}
+
+test "no notice still gives a run's old time or place once it has moved" with scenarios {
+  play(() => {
+    Club { captain, gus, fay, run, .. } = paired_club()
+    move_run(captain, run, "09:00", "the pier")
+
+    // Fay isn't coming when it moves again, but changes her mind.
+    fay.client.send(Server.ticks.set(run, false))
+    move_run(captain, run, "08:00", "the lock")
+    fay.client.send(Server.ticks.set(run, true))
+
+    expect told(gus.client) == [
+      "The run on Saturday 6 March now meets at 8:00 am at the lock.",
+      "Rae has confirmed you as their guide on Saturday 6 March, 8:00 am.",
+    ]
+    expect told(fay.client).is_empty()
+  })
+}
+
+test "news of a lost guide lasts until the run is over, even if it's moved later" with scenarios {
+  play(() => {
+    club = small_club()
+    run = book(club, "2027-03-01", club.rae, club.gus, at: "09:30")
+    club.gus.client.send(Server.ticks.set(run, false))
+    move_run(club.captain, run, "18:00", "the pier")
+    wait(3h)
+    expect told(club.rae.client).last()
+      == "Gus can no longer guide you on Monday 1 March, 6:00 pm. Please choose another guide."
   })
 }
 

@@ -2,6 +2,7 @@
 import test_tabs { BrowserTab, css, open_blank_tab }
 import time
 import server/scenarios { TestClient, wait }
+import ../share/run_details { Place }
 import ./account { joined, sign_in_by_form, signed_in }
 import ./main { play }
 import ./rosters
@@ -26,6 +27,12 @@ pub fn add_run(captain: TestClient, day: Str, at: Str = "09:00") -> Text {
 
 pub fn cancel_run(captain: TestClient, id: Str) {
   captain.send(Server.schedule.cancel(Seen.of(captain.send(Server.rosters.one(id)).run)))
+}
+
+pub fn move_run(captain: TestClient, id: Str, at: Str, place: Place) {
+  saved = captain.send(Server.rosters.one(id)).run.details
+  moved = RunDetails { ..saved, time: run_on("{saved.day}", at).time, place }
+  _ = captain.send(Server.schedule.change(id, Edit.of(saved, moved)))
 }
 
 fn fill_in(tab: BrowserTab, day: Str, at: Str) {
