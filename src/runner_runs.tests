@@ -17,7 +17,7 @@ import ./people
 import ./profiles { Member, guide_with, new_guide, runner_with }
 import ./records { record }
 import ./rosters
-import ./schedule { add_run, cancel_run }
+import ./schedule { add_run, cancel_run, move_run }
 import ./ticks
 
 // People and runs are numbered. Time is in minutes from the midnight that began 1 March 2027.
@@ -27,7 +27,8 @@ const day = 24 * 60
 // The later runs fall on either side of the 90th day after the first three.
 const run_days = [1, 2, 3, 30, 60, 91, 92, 93, 94, 150]
 
-fn start_of(run: Int) -> Int { run_days[run] * day + 9 * 60 }
+// `minute` is counted from the run's midnight.
+data Meeting { minute: Int = 9 * 60, place: Text = "the north gate" }
 
 data Someone { is_guide: Bool, minutes: Int, is_long: Bool }
 data Pair { run: Int, runner: Int, guide: Int }
@@ -39,14 +40,19 @@ type Step =
   | set_disabled(person: Int, is_disabled: Bool)
   | confirm(Pair)
   | release(Pair)
+  | move(run: Int, Meeting)
   | cancel(run: Int)
   | record(run: Int, absent_runner: Int)
   | wait_until(Int)
 
 // ## The model
 
-// `words` are a notice's first words, up to the run's date.
-data News { person: Int, run: Int, is_of_pairing: Bool, words: Text }
+type Event = confirmed(by: Int) | released(by: Int) | pulled_out(by: Int) | moved | canceled
+
+// This has no time or place of its own, since a notice has to say how the run stands now.
+data News { person: Int, run: Int, event: Event }
+
+fn News.is_of_pairing(self) -> Bool { @event is not :moved | :canceled }
 
 const strong_guide = Someone { is_guide: true, minutes: 5, is_long: true }
 const easy_runner = Someone { is_guide: false, minutes: 6, is_long: false }
@@ -57,6 +63,7 @@ type Model {
   disabled: List<Int> = [],
   listed: List<(Int, Int)> = [],  // runner and guide, in the order that they were listed
   ticked: List<(Int, Int)> = [],  // run and person
+  meetings: List<Meeting> = List.filled(run_days.size, Meeting {}),
   canceled: List<Int> = [],
   recorded: List<Int> = [],
   pairs: List<Pair> = [],
@@ -72,8 +79,9 @@ fn Model.is_runner(self, person: Int) -> Bool {
   not @people[person].is_guide and not @disabled.has(person)
 }
 
+fn Model.start_of(self, run: Int) -> Int { run_days[run] * day + @meetings[run].minute }
 fn Model.is_planned(self, run: Int) -> Bool { not @canceled.has(run) and not @recorded.has(run) }
-fn Model.is_open(self, run: Int) -> Bool { @is_planned(run) and @now < start_of(run) + 60 }
+fn Model.is_open(self, run: Int) -> Bool { @is_planned(run) and @now < @start_of(run) + 60 }
 
 fn Model.can_match(self, guide: Int, runner: Int) -> Bool {
   @is_guide(guide)
@@ -136,7 +144,7 @@ fn Model.familiar_count(self, runner: Int) -> Int {
 fn Model.shown_runs(self) -> List<Int> {
   List
     .filled_by(run_days.size, i => i)
-    .filter(run => @now < start_of(run) + 60 and not @recorded.has(run))
+    .filter(run => @now < @start_of(run) + 60 and not @recorded.has(run))
 }
 
 fn Model.accepts(self, step: Step) -> Bool {
@@ -150,8 +158,10 @@ fn Model.accepts(self, step: Step) -> Bool {
       @is_runner(pair.runner) and @is_open(pair.run) and (is_possible or @pairs.has(pair))
     }
     :release(pair) => @is_runner(pair.runner) and @is_open(pair.run)
+    :move(run, meeting) =>
+      @is_planned(run) and @now < min(@start_of(run), run_days[run] * day + meeting.minute)
     :cancel(run) => not @recorded.has(run)
-    :record(run, _) => not @canceled.has(run) and start_of(run) <= @now
+    :record(run, _) => not @canceled.has(run) and @start_of(run) <= @now
     :set_disabled(_, _) | :wait_until(_) => true
   }
 }
@@ -177,10 +187,19 @@ fn Model.apply(edit self, step: Step) {
     :confirm(pair) => if not @pairs.has(pair) {
       @pairs.push(pair)
       set_entry(edit @ticked, (pair.run, pair.runner), true)
-      @tell(pair, pair.runner, "has confirmed you as their guide")
+      @tell(pair, pair.runner, :confirmed(pair.runner))
     }
     :release(pair) => if @pairs.has(pair) { @end(pair, pair.runner) }
-    :cancel(run) => if not @canceled.has(run) { @cancel(run) }
+    :move(run, meeting) => if meeting != @meetings[run] {
+      @meetings[run] = meeting
+      @news.retain(it => it.run != run or it.is_of_pairing())
+      @tell_of_run(run, :moved)
+    }
+    :cancel(run) => if not @canceled.has(run) {
+      @canceled.push(run)
+      @news.retain(it => it.run != run)
+      @tell_of_run(run, :canceled)
+    }
     :record(run, absent_runner) => {
       set_entry(edit @recorded, run, true)
       @outings.retain(pair => pair.run != run)
@@ -191,44 +210,47 @@ fn Model.apply(edit self, step: Step) {
 }
 
 fn Model.end_unsuitable(edit self, person: Int) {
-  for pair in @pairs.filter(it => @is_planned(it.run) and @now < start_of(it.run)) {
+  for pair in @pairs.filter(it => @is_planned(it.run) and @now < @start_of(it.run)) {
     if not @is_acceptable(pair.runner, pair.guide) { @end(pair, person) }
   }
 }
 
 fn Model.end(edit self, pair: Pair, person: Int) {
   @pairs.retain(other => other != pair)
-  @tell(
-    pair,
-    person,
-    if person == pair.guide {
-      "can no longer guide you"
-    } else {
-      "no longer needs you as their guide"
-    },
-  )
+  @tell(pair, person, if person == pair.guide { :pulled_out(person) } else { :released(person) })
 }
 
 // Tells this person's partner what they've done, in place of what either had heard of that run's
 // pair.
-fn Model.tell(edit self, pair: Pair, person: Int, deed: Str) {
+fn Model.tell(edit self, pair: Pair, person: Int, event: Event) {
   partner = if person == pair.guide { pair.runner } else { pair.guide }
   @news.retain(
-    it => not (it.is_of_pairing and it.run == pair.run and [person, partner].has(it.person))
+    it => not (it.is_of_pairing() and it.run == pair.run and [person, partner].has(it.person))
   )
-  @news.push(News {
-    person: partner,
-    run: pair.run,
-    is_of_pairing: true,
-    words: "p{person} {deed}",
-  })
+  @news.push(News { person: partner, run: pair.run, event })
 }
 
-fn Model.cancel(edit self, run: Int) {
-  @canceled.push(run)
+fn Model.tell_of_run(edit self, run: Int, event: Event) {
   for person in everyone.filter(it => @ticked.has((run, it)) and not @disabled.has(it)) {
-    @news.retain(it => it.run != run or it.person != person)
-    @news.push(News { person, run, is_of_pairing: false, words: "The run" })
+    @news.push(News { person, run, event })
+  }
+}
+
+const day_names: [Str; 7] = [
+  "Monday", "Tuesday", "Wednesday", "Thursday", "Friday", "Saturday", "Sunday",
+]
+
+// Every run is in the morning.
+fn Model.words_of(self, news: News) -> Text {
+  (meeting, date) = (@meetings[news.run], date_after(run_days[news.run]))
+  on = "on {day_names[run_days[news.run] % 7]} {date.day} {time.month_names[date.month - 1]}"
+  at = "{meeting.minute / 60}:{(meeting.minute % 60).zero_pad(2)} am"
+  match news.event {
+    :confirmed(by) => "p{by} has confirmed you as their guide {on}, {at}."
+    :released(by) => "p{by} no longer needs you as their guide {on}, {at}."
+    :pulled_out(by) => "p{by} can no longer guide you {on}, {at}. Please choose another guide."
+    :moved => "The run {on} now meets at {at} at {meeting.place}."
+    :canceled => "The run {on}, {at} has been canceled."
   }
 }
 
@@ -280,6 +302,12 @@ fn Group.apply(edit self, step: Step, model: Model) {
     :release(pair) => @people[pair.runner].client.send(
       Server.pairings.release(@runs[pair.run], @people[pair.guide].id)
     )
+    :move(run, Meeting { minute, place }) => move_run(
+      @captain,
+      @runs[run],
+      "{(minute / 60).zero_pad(2)}:{(minute % 60).zero_pad(2)}",
+      place,
+    )
     :cancel(run) => cancel_run(@captain, @runs[run])
     :record(run, absent_runner) => {
       ran = model.pairs.filter(it => it.run == run and it.runner != absent_runner)
@@ -317,9 +345,9 @@ fn Group.check_against(self, model: Model, run: Int) {
   for person in everyone.filter(it => not model.disabled.has(it)) {
     if model.is_runner(person) { @check_runner(model, person) } else { @check_guide(model, person) }
     heard = @people[person].client.send(Server.notices.mine())
-    current = model.news.filter(it => it.person == person and model.now < start_of(it.run) + 60)
-    expect heard.map(notice => Text(notice.text.cut_text(" on ").0))
-      == current.reversed().map(it => copy it.words)
+    current =
+      model.news.filter(it => it.person == person and model.now < model.start_of(it.run) + 60)
+    expect heard.map(notice => copy notice.text) == current.reversed().map(it => model.words_of(it))
   }
 
   covers = @captain.send(Server.cover.runners())
@@ -384,9 +412,9 @@ fn draw_step(edit rng: random.Rng, model: Model, run: Int) -> Step {
   soon = min(run + rng.below(3) / 2, run_days.size - 1)
   runner = draw_from(edit rng, everyone.filter(it => model.is_runner(it)))
   guide = draw_from(edit rng, everyone.filter(it => model.is_guide(it)))
-  is_starting = model.is_open(run) and start_of(run) <= model.now
+  is_starting = model.is_open(run) and model.start_of(run) <= model.now
   if is_starting and rng.below(4) == 0 { return switch_sides(model, person) }
-  match rng.below(40) {
+  match rng.below(44) {
     0..=4 => :list(runner, guide, rng.below(3) > 0)
     5..=10 => :tick(soon, person, rng.below(3) > 0)
     11..=13 => {
@@ -403,6 +431,10 @@ fn draw_step(edit rng: random.Rng, model: Model, run: Int) -> Step {
     23..=24 => :record(rng.below(run + 1), rng.below(2 * people_count))
     25 if rng.below(3) == 0 => :cancel(rng.below(soon + 1))
     26..=28 => :confirm(Pair { run: soon, runner: person, guide: other })
+    29..=32 => :move(soon, Meeting {
+      minute: [8 * 60, 8 * 60 + 45, 9 * 60, 11 * 60][rng.below(4)],
+      place: "gate {rng.below(2)}",
+    })
     else => :confirm(Pair { run: soon, runner, guide })
   }
 }
@@ -425,7 +457,7 @@ test "what's accepted, and what each person is shown, agree with a plain model" 
       // Some steps come before the run, some in the hour after its start, and some once it has
       // closed.
       for (minutes, step_count) in [(-30, 14), (20, 12), (90, 3)] {
-        group.take_step(edit model, :wait_until(start_of(run) + minutes))
+        group.take_step(edit model, :wait_until(model.start_of(run) + minutes))
         for _ in 0..step_count {
           group.take_step(edit model, draw_step(edit rng, model, run))
           group.check_against(model, run)
