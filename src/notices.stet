@@ -43,14 +43,23 @@ pub fn of_pairing(run_id: Str, run: Run, text: Str) -> Notice {
 }
 
 // Tells everyone who has ticked the run, apart from the captain who changed it.
-pub fn tell_of_run(edit db: State, edit tx: Tx, run_id: Str, run: Run, text: Str) {
+pub fn tell_of_run(edit db: State, edit tx: Tx, run_id: Str, was: Run, run: Run, text: Str) {
+  bring_up_to_date(edit db, run_id, was, run)
   notice = Notice { topic: :run(run_id), text, expires: run.starts + state.open_after_start }
   for person_id in db.who_is_coming(run_id) {
-    if run.status is :canceled { withdraw(edit db, person_id, :pairing(run_id), tx.now) }
-    if person_id == tx.user_id {
-      withdraw(edit db, person_id, notice.topic, tx.now)
-    } else {
-      tell(edit db, edit tx, person_id, notice)
+    if person_id != tx.user_id { tell(edit db, edit tx, person_id, notice) }
+  }
+}
+
+// This goes through everyone's notices, since someone who has unticked the run may still have one.
+fn bring_up_to_date(edit db: State, run_id: Str, was: Run, run: Run) {
+  for (key, notice) in db.notices.all().to_list() {
+    is_of_pairing = notice.topic == :pairing(run_id)
+    if is_of_pairing and run.status is :planned {
+      text = notice.text.replace(was.details.when(), run.details.when())
+      db.notices.put(key, of_pairing(run_id, run, text))
+    } else if is_of_pairing or notice.topic == :run(run_id) {
+      db.notices.remove(key)
     }
   }
 }

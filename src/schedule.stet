@@ -60,7 +60,7 @@ export mutation change(
   if details.time != run.details.time or details.place != run.details.place {
     meeting = "{time_in_words(details.time)} at {details.place}"
     news = "The run on {day_in_words(details.day)} now meets at {meeting}."
-    notices.tell_of_run(edit db, edit tx, id, changed, news)
+    notices.tell_of_run(edit db, edit tx, id, run, changed, news)
   }
 
   details
@@ -77,13 +77,8 @@ export mutation cancel(staff: Staff, edit db: State, edit tx: Tx, seen: Seen<Sho
   seen.check_unchanged(ShownRun(id, run))
   canceled = Run { ..run, status: :canceled }
   db.runs.put(id, canceled)
-  notices.tell_of_run(
-    edit db,
-    edit tx,
-    id,
-    canceled,
-    "The run on {run.details.when()} has been canceled.",
-  )
+  news = "The run on {run.details.when()} has been canceled."
+  notices.tell_of_run(edit db, edit tx, id, run, canceled, news)
 }
 
 fn editable_run(db: State, staff: Staff, id: Str, now: Moment) -> Run {
