@@ -3,6 +3,8 @@ import ./account { address_of }
 import ./endings { paired_club }
 import ./main { play }
 import ./pairings { Club, confirm_guide, small_club }
+import ./people
+import ./schedule { move_run }
 import ./ticks
 
 // The first line of each mail.
@@ -37,5 +39,25 @@ test "after a mail outage and a restart, only the news that's still true is sent
     wait(15m)
     expect mailed("Gus", since)
       == ["Rae no longer needs you as their guide on Saturday 6 March, 9:00 am."]
+  })
+}
+
+test "someone who is disabled by mistake is emailed what they missed, once they're enabled"
+    with scenarios {
+  play(() => {
+    Club { captain, rae, run, .. } = paired_club()
+    wait(1m)
+    since = checkpoint()
+    captain.send(Server.people.set_disabled(rae.id, true))
+    move_run(captain, run, "07:00", "the pier")
+    wait(each(0s, 1m))
+    expect mailed("Rae", since).is_empty()
+
+    for _ in 0..2 { captain.send(Server.people.set_disabled(rae.id, false)) }
+    wait(1m)
+    expect mailed("Rae", since).sorted() == [
+      "The run on Saturday 6 March now meets at 7:00 am at the pier.",
+      "Your pairing on Saturday 6 March, 7:00 am ended when your account was disabled.",
+    ]
   })
 }
