@@ -92,6 +92,10 @@ fn words_for(name: Str, is_guide: Bool, run: Run) -> Text {
   }
 }
 
+fn words_for_leaver(run: Run) -> Text {
+  "Your pairing on {run.details.when()} ended when your account was disabled."
+}
+
 // Whether the hearer has a current notice that this person has left their pair on that run.
 pub fn was_told(db: State, hearer_id: Str, person_id: Str, run_id: Str, now: Moment) -> Bool {
   claim result == has_heard(db, hearer_id, person_id, run_id, now)
@@ -103,6 +107,22 @@ pub fn was_told(db: State, hearer_id: Str, person_id: Str, run_id: Str, now: Mom
   }
 
   false
+}
+
+pub fn was_told_of_disabling(db: State, person_id: Str, run_id: Str, now: Moment) -> Bool {
+  claim result == has_heard_of_disabling(db, person_id, run_id, now)
+
+  run = db.runs.get(run_id) else return false
+  for (key, notice) in db.notices.all().under(person_id).to_list() {
+    prove key.0 == person_id and db.notices.row(key) == notice
+    if is_news_of_disabling(notice, run_id, run, now) { return true }
+  }
+
+  false
+}
+
+fn is_news_of_disabling(notice: Notice, run_id: Str, run: Run, now: Moment) -> Bool {
+  notice.topic == :pairing(run_id) and now < notice.expires and notice.text == words_for_leaver(run)
 }
 
 fn is_news_of(notice: Notice, name: Str, run_id: Str, run: Run, now: Moment) -> Bool {
@@ -117,6 +137,15 @@ spec fn has_heard(db: State, hearer_id: Str, person_id: Str, run_id: Str, now: M
     key.0 == hearer_id
       and db.notices.row(key) is some(notice)
       and is_news_of(notice, db.name_of(person_id), run_id, run, now)
+  }
+}
+
+spec fn has_heard_of_disabling(db: State, person_id: Str, run_id: Str, now: Moment) -> Bool {
+  run = db.runs.row(run_id) else return false
+  any key: (Text, Text) {
+    key.0 == person_id
+      and db.notices.row(key) is some(notice)
+      and is_news_of_disabling(notice, run_id, run, now)
   }
 }
 

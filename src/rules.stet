@@ -124,6 +124,23 @@ fn Change.tells(self, partner_id: Str, person_id: Str, run_id: Str) -> Bool {
   @speaks_for(person_id) and endings.was_told(@after, partner_id, person_id, run_id, @now)
 }
 
+// `tells_partners` takes it that the other of the pair knows, which they don't if it was done for
+// them.
+pub fn Change.tells_leavers(self) -> Bool {
+  @after.pairings.all_changes(@before.pairings, (key, old_pairing, new_pairing) => {
+    pairing = old_pairing else return true
+    new_pairing is not none
+      or (@knows_of_ending(pairing.runner_id, key.1, key.0)
+        and @knows_of_ending(key.1, pairing.runner_id, key.0))
+  })
+}
+
+fn Change.knows_of_ending(self, person_id: Str, partner_id: Str, run_id: Str) -> Bool {
+  @user_id == person_id
+    or endings.was_told(@after, person_id, partner_id, run_id, @now)
+    or endings.was_told_of_disabling(@after, person_id, run_id, @now)
+}
+
 // Someone who has left can't end their own pairings, so that's done as their account is disabled.
 fn Change.speaks_for(self, person_id: Str) -> Bool {
   @user_id == person_id or (@is_by_captain() and not @after.is_in_group(person_id))

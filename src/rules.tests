@@ -206,6 +206,22 @@ test "the partner is told when a pairing ends" {
   }
 }
 
+test "nobody's pairing ends without their knowing" {
+  gone = Person { name: "Gus", is_let_in: true, has_left: true }
+  (text, broken) = each(
+    ("Your pairing on Friday 2 January, 12:00 am ended when your account was disabled.", ""),
+    (
+      "Rae has confirmed you as their guide on Friday 2 January, 12:00 am.",
+      "nobody's pairing ends without their knowing",
+    ),
+  )
+  expect broken_by(captain, db => {
+    db.people.put("gus", gone)
+    end_with_notice(edit db, "rae", guss_news)
+    db.notices.put(("gus", "id"), pairing_notice(text))
+  }) == broken
+}
+
 test "a closed run's pairs don't change" {
   (status, now) = each(
     (RunStatus.recorded, started),

@@ -47,7 +47,7 @@ type Step =
 
 // ## The model
 
-type Event = confirmed(by: Int) | released(by: Int) | pulled_out(by: Int) | moved | canceled
+type Event = confirmed(by: Int) | released(by: Int) | pulled_out(by: Int) | dropped | moved | canceled
 
 // This has no time or place of its own, since a notice has to say how the run stands now.
 data News { person: Int, run: Int, event: Event }
@@ -218,6 +218,7 @@ fn Model.end_unsuitable(edit self, person: Int) {
 fn Model.end(edit self, pair: Pair, person: Int) {
   @pairs.retain(other => other != pair)
   @tell(pair, person, if person == pair.guide { :pulled_out(person) } else { :released(person) })
+  if @disabled.has(person) { @news.push(News { person, run: pair.run, event: :dropped }) }
 }
 
 // Tells this person's partner what they've done, in place of what either had heard of that run's
@@ -230,8 +231,9 @@ fn Model.tell(edit self, pair: Pair, person: Int, event: Event) {
   @news.push(News { person: partner, run: pair.run, event })
 }
 
+// Someone who is disabled keeps their ticks, so they'll need to know if they come back.
 fn Model.tell_of_run(edit self, run: Int, event: Event) {
-  for person in everyone.filter(it => @ticked.has((run, it)) and not @disabled.has(it)) {
+  for person in everyone.filter(it => @ticked.has((run, it))) {
     @news.push(News { person, run, event })
   }
 }
@@ -249,6 +251,7 @@ fn Model.words_of(self, news: News) -> Text {
     :confirmed(by) => "p{by} has confirmed you as their guide {on}, {at}."
     :released(by) => "p{by} no longer needs you as their guide {on}, {at}."
     :pulled_out(by) => "p{by} can no longer guide you {on}, {at}. Please choose another guide."
+    :dropped => "Your pairing {on}, {at} ended when your account was disabled."
     :moved => "The run {on} now meets at {at} at {meeting.place}."
     :canceled => "The run {on}, {at} has been canceled."
   }

@@ -263,6 +263,9 @@ pub State is saved_state.Stored {
     told = tx.keeps_rule("the partner is told when a pairing ends", change.tells_partners())
     proved require told
 
+    known = tx.keeps_rule("nobody's pairing ends without their knowing", change.tells_leavers())
+    proved require known
+
     still_hold = change.leaves_pairings_suitable()
     tx.guard_rule("a pairing that no longer holds is ended", still_hold)
 
