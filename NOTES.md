@@ -53,4 +53,4 @@ A captain or an admin can be a runner or a guide as well.
 - A run's time, place and words can change until it starts, but not its day. Ticks and pairings stay.
 - People are told, on their first screen and by email, when they're let in, when their partner makes or ends their pairing or is disabled, and when a run they've ticked moves or is canceled.
 - A newer notice about the same thing replaces the older. A run's notices follow it if it moves, and go an hour after its start. One that has gone or been dismissed is no longer emailed.
-- Disabling an account ends its coming pairings. Enabling it brings back its ticks and its place on lists, but not those pairings.
+- Disabling an account ends its coming pairings. Enabling it brings back its ticks and its place on lists, but not those pairings. The person is then told of each pairing that ended, and of any change to a run they've ticked.

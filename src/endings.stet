@@ -22,21 +22,23 @@ pub fn end_all(edit db: State, edit tx: Tx, person_id: Str, ending: [Booking]) {
       and (booking.runner_id == person_id or booking.guide_id == person_id)
   }
 
-  claim has_ended(old db, db, person_id, ending, tx.now)
+  claim has_ended(old db, db, person_id, ending, tx.user_id, tx.now)
 
   for done, booking in ending {
-    invariant has_ended(old db, db, person_id, ending[..done], tx.now)
+    invariant has_ended(old db, db, person_id, ending[..done], tx.user_id, tx.now)
 
     end(edit db, edit tx, person_id, booking.run_id, booking.guide_id)
   }
 }
 
-// Just those pairings have gone, and this person's partner in each has been told.
+// Just those pairings have gone, and this person's partner in each has been told. So has this
+// person, unless they ended it themselves.
 spec fn has_ended(
   before: State,
   after: State,
   person_id: Str,
   ended: [Booking],
+  user_id: Str,
   now: Moment,
 ) -> Bool {
   every key: (Text, Text) {
@@ -44,6 +46,7 @@ spec fn has_ended(
       after.pairings.row(key) is none
         and before.pairings.row(key) is some(pairing)
         and has_told_partner(after, person_id, key, pairing, now)
+        and (person_id == user_id or has_heard_of_disabling(after, person_id, key.0, now))
     } else {
       after.pairings.row(key) == before.pairings.row(key)
     }
@@ -61,12 +64,19 @@ fn end(edit db: State, edit tx: Tx, person_id: Str, run_id: Str, guide_id: Str) 
   claim db.pairings.differs_only_at(old db.pairings, (run_id, guide_id))
   claim if (old db.pairings).row((run_id, guide_id)) is some(pairing) {
     has_told_partner(db, person_id, (run_id, guide_id), pairing, tx.now)
+      and (person_id == tx.user_id or has_heard_of_disabling(db, person_id, run_id, tx.now))
   }
 
   // What anyone else has been told of this person's other pairings still stands.
   claim every other_id: Text, other_run_id: Text {
     if other_id != person_id and has_heard(old db, other_id, person_id, other_run_id, tx.now) {
       has_heard(db, other_id, person_id, other_run_id, tx.now)
+    }
+  }
+
+  claim every other_run_id: Text {
+    if person_id != tx.user_id and has_heard_of_disabling(old db, person_id, other_run_id, tx.now) {
+      has_heard_of_disabling(db, person_id, other_run_id, tx.now)
     }
   }
 
@@ -78,7 +88,12 @@ fn end(edit db: State, edit tx: Tx, person_id: Str, run_id: Str, guide_id: Str) 
   is_guide = person_id == guide_id
   partner_id = if is_guide { pairing.runner_id } else { Text(guide_id) }
   news = words_for(db.name_of(person_id), is_guide, run)
-  notices.withdraw(edit db, person_id, :pairing(run_id), tx.now)
+  if person_id == tx.user_id {
+    notices.withdraw(edit db, person_id, :pairing(run_id), tx.now)
+  } else {
+    notices.tell(edit db, edit tx, person_id, notices.of_pairing(run_id, run, words_for_leaver(run)))
+  }
+
   notices.tell(edit db, edit tx, partner_id, notices.of_pairing(run_id, run, news))
 }
 
@@ -92,6 +107,7 @@ fn words_for(name: Str, is_guide: Bool, run: Run) -> Text {
   }
 }
 
+// That's the only time that a pairing is ended on someone's behalf.
 fn words_for_leaver(run: Run) -> Text {
   "Your pairing on {run.details.when()} ended when your account was disabled."
 }

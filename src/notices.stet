@@ -20,7 +20,14 @@ pub fn tell(edit db: State, edit tx: Tx, person_id: Str, take notice: Notice) {
   withdraw(edit db, person_id, notice.topic, tx.now)
   id = tx.new_id()
   db.notices.insert((person_id, id), notice)
-  notice_mail.queue(edit tx, person_id, id)
+  if db.is_in_group(person_id) { notice_mail.queue(edit tx, person_id, id) }
+}
+
+// Nothing is mailed to someone who is disabled, so this is for when they come back.
+pub fn mail_all(db: State, edit tx: Tx, person_id: Str) {
+  for key in db.notices.all().under(person_id).keys() {
+    notice_mail.queue(edit tx, person_id, key.1)
+  }
 }
 
 // Removes the person's notice on a topic, along with any that have expired.
@@ -42,11 +49,12 @@ pub fn of_pairing(run_id: Str, run: Run, text: Str) -> Notice {
   Notice { topic: :pairing(run_id), text, expires: run.starts + state.open_after_start }
 }
 
-// Tells everyone who has ticked the run, apart from the captain who changed it.
+// Tells everyone who has ticked the run, apart from the captain who changed it. That includes
+// anyone who is disabled, since their tick comes back with them.
 pub fn tell_of_run(edit db: State, edit tx: Tx, run_id: Str, was: Run, run: Run, text: Str) {
   bring_up_to_date(edit db, run_id, was, run)
   notice = Notice { topic: :run(run_id), text, expires: run.starts + state.open_after_start }
-  for person_id in db.who_is_coming(run_id) {
+  for (_, person_id) in db.ticks.all().under(run_id).keys() {
     if person_id != tx.user_id { tell(edit db, edit tx, person_id, notice) }
   }
 }

@@ -143,8 +143,11 @@ export mutation set_disabled(
     members.enable(edit tx, id, members.as_staff(staff), database)
   }
 
+  had_left = db.people.get(id)?.has_left == true
   _ = db.people.update(id, person => { person.has_left = is_disabled })
   if is_disabled {
     endings.end_all(edit db, edit tx, id, bookings.coming(db, id, tx.now))
+  } else if had_left {
+    notices.mail_all(db, edit tx, id)
   }
 }

@@ -47,7 +47,13 @@ type Step =
 
 // ## The model
 
-type Event = confirmed(by: Int) | released(by: Int) | pulled_out(by: Int) | dropped | moved | canceled
+type Event =
+  | confirmed(by: Int)
+  | released(by: Int)
+  | pulled_out(by: Int)
+  | dropped
+  | moved
+  | canceled
 
 // This has no time or place of its own, since a notice has to say how the run stands now.
 data News { person: Int, run: Int, event: Event }
