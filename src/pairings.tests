@@ -2,6 +2,7 @@ import tasks
 import test_tabs
 import server/scenarios { TestClient, checkpoint, kill, start, stored_rows, wait }
 import ./account { signed_in }
+import ./endings { force_profile }
 import ./guide_lists { list_guides }
 import ./main { play }
 import ./profiles { Member, guide_with, new_guide, new_runner, runner_with, set_profile }
@@ -130,6 +131,20 @@ fn just_started() -> Club {
   confirm_guide(club.rae, club.run, club.gus)
   wait(35m)
   club
+}
+
+test "neither of a pair can switch sides while their run is under way" with scenarios {
+  play(() => {
+    Club { rae, gus, .. } = just_started()
+    (member, profile) = each((rae, guide_with("4:00", 21)), (gus, runner_with("6:00", 5)))
+    expect force_profile(member, profile) fails e
+      and e.message
+        == "You're in a pair on Monday 1 March, 9:30 am, which has started. Switch sides once that run is over, or pull out of it first."
+
+    wait(55m)
+    set_profile(member.client, profile)
+    expect pairing_count() == 1
+  })
 }
 
 test "a guide who becomes a runner after the start has to leave their pair to join another"
