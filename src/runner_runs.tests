@@ -104,6 +104,13 @@ fn Model.pair_of(self, run: Int, person: Int) -> Pair? {
   @pairs.first_where(pair => pair.run == run and (pair.runner == person or pair.guide == person))
 }
 
+// Whether they're in a pair on a run that's under way.
+fn Model.is_out(self, person: Int) -> Bool {
+  @pairs.any(
+    it => @is_open(it.run) and @start_of(it.run) <= @now and [it.runner, it.guide].has(person)
+  )
+}
+
 fn Model.guide_of(self, run: Int, runner: Int) -> Int? {
   @pairs.first_where(pair => pair.run == run and pair.runner == runner)?.guide
 }
@@ -157,7 +164,8 @@ fn Model.accepts(self, step: Step) -> Bool {
   match step {
     :list(runner, guide, is_listed) => @is_runner(runner) and (@is_guide(guide) or not is_listed)
     :tick(run, person, _) => not @disabled.has(person) and @is_open(run)
-    :set_profile(person, _) => not @disabled.has(person)
+    :set_profile(person, someone) =>
+      not @disabled.has(person) and (someone.is_guide == @is_guide(person) or not @is_out(person))
     :confirm(pair) => {
       is_possible =
         @pair_of(pair.run, pair.runner) is none and @offers(pair.run, pair.runner).has(pair.guide)

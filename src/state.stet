@@ -279,6 +279,10 @@ pub State is saved_state.Stored {
     if not tx.skips_proof {
       proved require if terms.lists_have_no_repeats(before) { terms.lists_have_no_repeats(after) }
       proved require if terms.outings_have_pairings(before) { terms.outings_have_pairings(after) }
+      proved require if terms.open_pairs_keep_sides(before, tx.now) {
+        terms.open_pairs_keep_sides(after, tx.now)
+      }
+
       proved require if terms.coming_pairings_hold(before, tx.now) {
         terms.coming_pairings_hold(after, tx.now) and still_hold
       }

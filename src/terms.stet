@@ -172,6 +172,18 @@ pub spec fn is_suitable(db: State, run_id: Str, guide_id: Str, runner_id: Str) -
     and has_ticked(db, run_id, runner_id)
 }
 
+// Each page shows the pairs of its own side, so otherwise one of a pair would no longer see it.
+pub spec fn open_pairs_keep_sides(db: State, now: Moment) -> Bool {
+  every key: (Text, Text) {
+    if db.pairings.row(key) is some(pairing) {
+      db.runs.row(key.0) is not none and if is_open(db, key.0, now) {
+        db.profiles.row(key.1)?.side == :guide
+          and db.profiles.row(pairing.runner_id)?.side == :runner
+      }
+    }
+  }
+}
+
 // Outings are found by way of their pairings, so one that lost its pairing would count for nothing.
 pub spec fn outings_have_pairings(db: State) -> Bool {
   every key: (Text, Text) {
@@ -182,10 +194,11 @@ pub spec fn outings_have_pairings(db: State) -> Bool {
   }
 }
 
-// `State.rules` proves that each change keeps these three. A new server starts out with them, and
+// `State.rules` proves that each change keeps these four. A new server starts out with them, and
 // the time between changes can't break them, unless the clock is set back.
 pub proof fn hold_between_changes(db: State, now: Moment, later: Moment) {
   claim coming_pairings_hold(State {}, now) and outings_have_pairings(State {})
-  claim lists_have_no_repeats(State {})
+  claim lists_have_no_repeats(State {}) and open_pairs_keep_sides(State {}, now)
   claim if now <= later and coming_pairings_hold(db, now) { coming_pairings_hold(db, later) }
+  claim if now <= later and open_pairs_keep_sides(db, now) { open_pairs_keep_sides(db, later) }
 }
