@@ -9,7 +9,7 @@ The brief is silent on these. Each has the answer that the app gives today.
 - **What if two runners are offered the same guide?** The first to confirm gets them. A runner who has a choice is told when that guide is another runner's only one, but still decides.
 - **How much may that hint give away?** It says that a guide is somebody's only one for a run, and not whose, or how many people's. Any member can see it by becoming a runner and listing every guide, and one who knows who is going may guess whose it is. It never shows whose lists its reader is on, but a runner could pass on what it says of a guide.
 - **May a captain see a runner's list?** Yes, since they can't help otherwise. So a captain who guides can see whose lists they're on, and the page tells runners that captains can read theirs.
-- **May someone who is in a pair switch sides in the hour after its start?** Yes, and the pair stands, so that it can be recorded. Their partner isn't told.
+- **May someone who is in a pair switch sides in the hour after its start?** No, since one of the two would stop seeing the pair. They can wait, or pull out first.
 - **May a captain record a pair that the runner didn't confirm?** No. So that a swap at the meeting point can still be recorded, the runner can confirm until an hour after the start.
 
 ## Rules that always hold
@@ -45,8 +45,7 @@ A captain or an admin can be a runner or a guide as well.
 - Guides who tie are offered in the order that the runner listed them.
 - Confirming a guide also ticks the run for the runner. To change guide, a runner releases one and then confirms another.
 - A change of profile that would end a pairing is refused until the person agrees to that.
-- Once a run has started, a change of profile, list or account leaves its pairs alone, so that they can be recorded. Releasing a guide or pulling out still ends one.
-- Someone who switches sides after a start no longer sees that pair on their page, but can't join another on that run until they end it by unticking the run.
+- Once a run has started, a change of pace, distance, list or account leaves its pairs alone, so that they can be recorded. Releasing a guide or pulling out still ends one.
 - A run closes an hour after its start, or when it's recorded or canceled. A record can be corrected, but a cancellation can't be undone.
 - A run is in the time zone of the captain who added it. Its first day is within a year, and it can repeat weekly for up to 26 weeks.
 - Two runs can't start at the same moment. Runs have no length, so nothing stops a guide from ticking two that overlap.

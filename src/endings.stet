@@ -91,7 +91,12 @@ fn end(edit db: State, edit tx: Tx, person_id: Str, run_id: Str, guide_id: Str) 
   if person_id == tx.user_id {
     notices.withdraw(edit db, person_id, :pairing(run_id), tx.now)
   } else {
-    notices.tell(edit db, edit tx, person_id, notices.of_pairing(run_id, run, words_for_leaver(run)))
+    notices.tell(
+      edit db,
+      edit tx,
+      person_id,
+      notices.of_pairing(run_id, run, words_for_leaver(run)),
+    )
   }
 
   notices.tell(edit db, edit tx, partner_id, notices.of_pairing(run_id, run, news))

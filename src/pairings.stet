@@ -25,7 +25,7 @@ export mutation confirm(user: User, edit db: State, edit tx: Tx, run_id: Text, g
     fail calls.invalid("You've already confirmed {db.name_of(confirmed_id)} for this run.")
   }
 
-  // A guide who becomes a runner after the start keeps the runner who confirmed them.
+  // A guide can become a runner once the run is over, and then the server's clock can be set back.
   if db.pairings.get((run_id, runner.id)) is some(guiding) {
     fail calls.invalid(
       "You're guiding {db.name_of(guiding.runner_id)} on this run. To end that, untick the run first."

@@ -1,11 +1,13 @@
 import tasks
 import test_tabs
-import server/scenarios { TestClient, checkpoint, kill, start, stored_rows, wait }
+import server/scenarios { TestClient, checkpoint, kill, move_clock, start, stored_rows, wait }
 import ./account { signed_in }
 import ./endings { force_profile }
 import ./guide_lists { list_guides }
 import ./main { play }
-import ./profiles { Member, guide_with, new_guide, new_runner, runner_with, set_profile }
+import ./profiles {
+  Member, OwnProfile, guide_with, new_guide, new_runner, runner_with, set_profile,
+}
 import ./rosters
 import ./runner_runs
 import ./schedule { add_run }
@@ -147,11 +149,18 @@ test "neither of a pair can switch sides while their run is under way" with scen
   })
 }
 
+// They switch once the run is over, and then the server's clock is set back, which reopens it.
+fn switch_in_pair(member: Member, profile: OwnProfile) {
+  wait(1h)
+  set_profile(member.client, profile)
+  move_clock(-30m)
+}
+
 test "a guide who becomes a runner after the start has to leave their pair to join another"
     with scenarios {
   play(() => {
     Club { rae, gus, fay, run, .. } = just_started()
-    set_profile(gus.client, runner_with("6:00", 5))
+    switch_in_pair(gus, runner_with("6:00", 5))
     list_guides(gus, [copy fay])
     expect confirm_guide(gus, run, fay) fails e
       and e.message == "You're guiding Rae on this run. To end that, untick the run first."
@@ -166,7 +175,7 @@ test "a runner who becomes a guide after the start isn't free while they have a 
     with scenarios {
   play(() => {
     Club { captain, rae, run, .. } = just_started()
-    set_profile(rae.client, guide_with("5:00", 10))
+    switch_in_pair(rae, guide_with("5:00", 10))
     ron = new_runner("Ron")
     list_guides(ron, [copy rae])
     expect ron.client.send(Server.runner_runs.coming())[0].offers.is_empty()

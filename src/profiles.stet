@@ -6,6 +6,7 @@ import ./access
 import ./bookings { Booking }
 import ./endings
 import ./state { Profile, Side, State }
+import ./terms
 
 pub data OwnProfile { side: Side, effort: Effort }
 
@@ -34,6 +35,7 @@ export mutation save(
 ) -> OwnProfile? {
   typed = change.over(own_profile(db, user))
     else fail calls.invalid("Say whether you run or guide, and how fast and how far.")
+  check_keeps_side(db, user.id, typed.side, tx.now)
   db.profiles.put(user.id, Profile { side: typed.side, effort: typed.effort })
 
   coming = bookings.coming(db, user.id, tx.now)
@@ -41,6 +43,30 @@ export mutation save(
   if not mismatched.is_empty() and not may_end_pairings { fail would_end(mismatched) }
   endings.end_all(edit db, edit tx, user.id, mismatched)
   typed
+}
+
+// A pair outlasts the start of its run, so that it can be recorded, and both have to go on seeing
+// it.
+fn check_keeps_side(db: State, person_id: Str, side: Side, now: Moment) {
+  claim if succeeds {
+    every key: (Text, Text) {
+      if db.pairings.row(key) is some(pairing)
+          and terms.is_open(db, key.0, now)
+          and not terms.is_to_come(db, key.0, now) {
+        (key.1 != person_id or side is :guide)
+          and (pairing.runner_id != person_id or side is :runner)
+      }
+    }
+  }
+
+  for booking in bookings.of_person(db, person_id) {
+    other_side_id = if side is :guide { booking.runner_id[..] } else { booking.guide_id[..] }
+    if other_side_id == person_id and booking.run.starts <= now and booking.run.is_open(now) {
+      fail calls.invalid(
+        "You're in a pair on {booking.run.details.when()}, which has started. Switch sides once that run is over, or pull out of it first."
+      )
+    }
+  }
 }
 
 fn would_end(mismatched: [Booking]) -> calls.CallError {

@@ -151,7 +151,7 @@ test "nobody is in two pairs on a run" {
   rule = "nobody is in two pairs on a run"
   expect broken_by("rae", db => pair(edit db, "rae", "fay")) == rule
 
-  // In the hour after a start, either of a pair can switch sides and keep that pair.
+  // If the server's clock is set back, either of a pair on an open run may have switched sides.
   var switched = sample_state()
   add_person(edit switched, "gus", :runner, "6:00")
   add_person(edit switched, "rae", :guide, "5:00")

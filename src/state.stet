@@ -160,7 +160,7 @@ pub fn State.guide_of(self, run_id: Str, runner_id: Str) -> Text? {
   key.1
 }
 
-// This asks about both sides, since someone who switches after a run has started keeps their pair.
+// This asks about both sides, since someone who switches once a run is over keeps their pair.
 pub fn State.is_in_pair(self, run_id: Str, person_id: Str) -> Bool {
   claim result == terms.is_in_pair(self, run_id, person_id)
 

@@ -176,10 +176,11 @@ pub spec fn is_suitable(db: State, run_id: Str, guide_id: Str, runner_id: Str) -
 pub spec fn open_pairs_keep_sides(db: State, now: Moment) -> Bool {
   every key: (Text, Text) {
     if db.pairings.row(key) is some(pairing) {
-      db.runs.row(key.0) is not none and if is_open(db, key.0, now) {
-        db.profiles.row(key.1)?.side == :guide
-          and db.profiles.row(pairing.runner_id)?.side == :runner
-      }
+      db.runs.row(key.0) is not none
+        and if is_open(db, key.0, now) {
+          db.profiles.row(key.1)?.side == :guide
+            and db.profiles.row(pairing.runner_id)?.side == :runner
+        }
     }
   }
 }
