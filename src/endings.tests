@@ -3,10 +3,10 @@ import test_tabs { css }
 import server/scenarios { wait }
 import ./main { play }
 import ./pairings { Club, confirm_guide, pairing_count, small_club }
-import ./profiles { Member, OwnProfile, guide_with, runner_with, set_profile }
+import ./profiles { Member, OwnProfile, guide_with, new_runner, runner_with, set_profile }
 import ./suggestions { book, verdicts }
 import ./ticks
-import ./guide_lists
+import ./guide_lists { list_guides }
 import ./people
 import ./runner_runs
 
@@ -75,6 +75,28 @@ test "a slip in a distance doesn't cost a runner their guide unless they agree"
     tab.click("End those pairings")
     tab.click("Save profile")
     expect pairing_count() == 0 and not tab.is_visible("End those pairings")
+  })
+}
+
+test "agreeing to end one pairing doesn't end another that has been made since"
+    with scenarios, test_tabs {
+  play(() => {
+    club = paired_club()
+    (tab, ron) = (club.gus.client.open_tab("/profile"), new_runner("Ron"))
+    list_guides(ron, [copy club.gus])
+    tab.type("Kilometers", "3")
+    tab.click("Save profile")
+    _ = book(club, "2027-03-13", ron, club.gus)
+
+    tab.click("End those pairings")
+    tab.click("Save profile")
+    expect pairing_count() == 2
+    expect tab.has_text(css("form"), "Saturday 6 March, 9:00 am and on Saturday 13 March, 9:00 am")
+    expect not tab.is_checked("End those pairings")
+
+    tab.click("End those pairings")
+    tab.click("Save profile")
+    expect pairing_count() == 0
   })
 }
 
