@@ -1,6 +1,6 @@
 import calls { Edit }
 import test_tabs { css }
-import server/scenarios { wait }
+import server/scenarios { TestClient, wait }
 import ./main { play }
 import ./pairings { Club, confirm_guide, pairing_count, small_club }
 import ./profiles { Member, OwnProfile, guide_with, new_runner, runner_with, set_profile }
@@ -8,6 +8,7 @@ import ./suggestions { book, verdicts }
 import ./ticks
 import ./guide_lists { list_guides }
 import ./people
+import ./rosters
 import ./runner_runs
 
 pub fn paired_club() -> Club {
@@ -98,6 +99,46 @@ test "agreeing to end one pairing doesn't end another that has been made since"
     tab.click("Save profile")
     expect pairing_count() == 0
   })
+}
+
+test "a change of profile ends only pairings that its warning named" with scenarios, test_tabs {
+  play(() => {
+    club = paired_club()
+    Club { captain, rae, gus, run, .. } = club
+    ron = new_runner("Ron", "6:00", 2)
+    list_guides(ron, [copy gus])
+    _ = book(club, "2027-03-13", ron, gus)
+    tab = gus.client.open_tab("/profile")
+    tab.type("Kilometers", "3")
+    tab.click("Save profile")
+    warning = tab.texts(css("form"))[0]
+    tab.click("End those pairings")
+
+    // Something happens before he saves again.
+    match each(0..7) {
+      0 => {}
+      1 => tab.type("Kilometers", "1")
+      2 => tab.type("Minutes", "7")
+      3 => tab.click("A blind or partially sighted runner")
+      4 => set_profile(ron.client, runner_with("6:00", 4))
+      5 => { _ = book(club, "2027-03-20", rae, gus) }
+      else => {
+        rae.client.send(Server.pairings.release(run, gus.id))
+        _ = book(club, "2027-03-20", rae, gus)
+      }
+    }
+
+    before = paired_runs(captain)
+    tab.click("Save profile")
+    after = paired_runs(captain)
+    expect before.all(when => after.has(when) or warning.contains(when))
+    expect after != before or tab.has_text(css("form"), "That would end your pairing on")
+  })
+}
+
+fn paired_runs(captain: TestClient) -> List<Text> {
+  coming = captain.send(Server.rosters.overview()).coming
+  coming.filter(it => not it.sheet.pairs.is_empty()).map(it => it.run.details.when())
 }
 
 test "a runner is asked before taking a confirmed guide off their list" with scenarios, test_tabs {
