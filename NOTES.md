@@ -44,7 +44,7 @@ A captain or an admin can be a runner or a guide as well.
 - A person is a runner or a guide, and can switch. Their ticks stay if they do.
 - Guides who tie are offered in the order that the runner listed them.
 - Confirming a guide also ticks the run for the runner. To change guide, a runner releases one and then confirms another.
-- A change of profile that would end a pairing is refused until the person agrees to that.
+- A change of profile that would end a pairing is refused until the person agrees to that. They're asked again if the runs at stake have changed since they were warned.
 - Once a run has started, a change of pace, distance, list or account leaves its pairs alone, so that they can be recorded. Releasing a guide or pulling out still ends one.
 - A run closes an hour after its start, or when it's recorded or canceled. A record can be corrected, but a cancellation can't be undone.
 - A run is in the time zone of the captain who added it. Its first day is within a year, and it can repeat weekly for up to 26 weeks.

@@ -10,6 +10,7 @@ import ./guide_lists { list_guides }
 import ./people
 import ./rosters
 import ./runner_runs
+import ./schedule { run_on }
 
 pub fn paired_club() -> Club {
   club = small_club()
@@ -19,7 +20,10 @@ pub fn paired_club() -> Club {
 
 pub fn force_profile(member: Member, profile: OwnProfile) {
   change = Edit.of(member.client.send(Server.profiles.mine()), profile)
-  _ = member.client.send(Server.profiles.save(change, may_end_pairings: true))
+  _ = member.client.send(Server.profiles.save(change)) catch refusal {
+    if refusal.code != "ends_pairings" { fail refusal }
+    member.client.send(Server.profiles.save(change, agreed_to: refusal.message))
+  }
 }
 
 test "a pairing ends whenever it stops holding, and no other does" with scenarios {
@@ -133,6 +137,28 @@ test "a change of profile ends only pairings that its warning named" with scenar
     after = paired_runs(captain)
     expect before.all(when => after.has(when) or warning.contains(when))
     expect after != before or tab.has_text(css("form"), "That would end your pairing on")
+  })
+}
+
+test "a guide can agree to end a year of pairings at once" with scenarios, test_tabs {
+  play(() => {
+    Club { captain, rae, gus, .. } = small_club()
+    for day in ["03", "04"] {
+      captain.send(Server.schedule.add("UTC", run_on("2027-03-{day}"), 26))
+    }
+
+    for run in rae.client.send(Server.runner_runs.coming()) {
+      gus.client.send(Server.ticks.set(run.id, true))
+      confirm_guide(rae, run.id, gus)
+    }
+
+    tab = gus.client.open_tab("/profile")
+    tab.type("Kilometers", "3")
+    tab.click("Save profile")
+    expect pairing_count() == 53
+    tab.click("End those pairings")
+    tab.click("Save profile")
+    expect pairing_count() == 0
   })
 }
 

@@ -25,13 +25,14 @@ export query mine(user: User, db: State) -> OwnProfile? {
 }
 
 // A slip of the finger shouldn't cost anyone their guide, so a change that would end a pairing is
-// refused until the person has agreed to that.
+// refused with a warning. To agree, the person sends that warning back, so they're asked again if
+// other runs are at stake by then.
 export mutation save(
   user: User,
   edit db: State,
   edit tx: Tx,
   change: Edit<OwnProfile?>,
-  may_end_pairings: Bool = false,
+  agreed_to: Text? = none,
 ) -> OwnProfile? {
   typed = change.over(own_profile(db, user))
     else fail calls.invalid("Say whether you run or guide, and how fast and how far.")
@@ -40,7 +41,11 @@ export mutation save(
 
   coming = bookings.coming(db, user.id, tx.now)
   mismatched = coming.filter(booking => not db.can_guide(booking.guide_id, booking.runner_id))
-  if not mismatched.is_empty() and not may_end_pairings { fail would_end(mismatched) }
+  if not mismatched.is_empty() {
+    warning = warning_of(mismatched)
+    if agreed_to != warning { fail calls.invalid(warning).with_code("ends_pairings") }
+  }
+
   endings.end_all(edit db, edit tx, user.id, mismatched)
   typed
 }
@@ -69,9 +74,7 @@ fn check_keeps_side(db: State, person_id: Str, side: Side, now: Moment) {
   }
 }
 
-fn would_end(mismatched: [Booking]) -> calls.CallError {
+fn warning_of(mismatched: [Booking]) -> Text {
   runs = mismatched.map(booking => booking.run.details.when()).join(" and on ")
-  calls.invalid(
-    "That would end your pairing on {runs}, since you'd no longer match. To go ahead, tick “End those pairings” and save again."
-  ).with_code("ends_pairings")
+  "That would end your pairing on {runs}, since you'd no longer match. To go ahead, tick “End those pairings” and save again."
 }

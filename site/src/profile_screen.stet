@@ -24,7 +24,7 @@ view ProfileScreen() at "/profile" in Shell {
 
 pub view ProfileForm(saved: OwnProfile?) {
   var draft = Draft.of(saved)
-  var would_end_pairings = false
+  var warning: Text? = none
   live is_guide = @draft.side.value() is some(:guide)
 
   <form
@@ -34,10 +34,10 @@ pub view ProfileForm(saved: OwnProfile?) {
     on.submit={
       typed = @draft.value()
       await Server.profiles.save(form) catch refusal {
-        if refusal.code == "ends_pairings" { @would_end_pairings = true }
+        if refusal.code == "ends_pairings" { @warning = refusal.message }
         fail refusal
       }
-      @would_end_pairings = false
+      @warning = none
       if typed is some(profile) { announce("Saved. {summary(profile)}") }
     }
   >
@@ -82,9 +82,9 @@ pub view ProfileForm(saved: OwnProfile?) {
         <Field label="Kilometers" inputmode="decimal" value={edit @draft.effort.distance} required/>
       </div>
     </fieldset>
-    if @would_end_pairings {
-      <label class="tick">
-        <input type="checkbox" name="may_end_pairings"/>"End those pairings"
+    if @warning is some(warning) {
+      <label class="tick" key={warning}>
+        <input type="checkbox" name="agreed_to" value={warning}/>"End those pairings"
       </label>
     }
     <footer><button class="primary">"Save profile"</button></footer>
