@@ -91,6 +91,17 @@ test "a swap at the meeting point stops a record that was begun before it" with 
   })
 }
 
+test "a record that nobody ran isn't overwritten by a captain who hasn't seen it" with scenarios {
+  play(() => {
+    Club { captain, gus, run, .. } = about_to_run()
+    wait(2h)
+    unrecorded = Seen.of(sheet_of(captain, run))
+    record(captain, run, [])
+    expect captain.send(Server.records.save(unrecorded, [gus.id])) fails e
+      and e.code == "changed_elsewhere"
+  })
+}
+
 test "an edit can't reopen a recorded run, even if the server's clock is set back" with scenarios {
   play(() => {
     Club { captain, gus, run, .. } = about_to_run()
