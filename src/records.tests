@@ -102,6 +102,26 @@ test "a record that nobody ran isn't overwritten by a captain who hasn't seen it
   })
 }
 
+test "a record is saved just if no different one was made since its sheet was shown"
+    with scenarios {
+  play(() => {
+    Club { captain, gus, fay, run, .. } = about_to_run()
+    ron = new_runner("Ron")
+    list_guides(ron, [copy fay])
+    confirm_guide(ron, run, fay)
+    wait(2h)
+
+    records: List<List<Text>> = [[], [copy gus.id], [copy fay.id], [copy gus.id, copy fay.id]]
+    (earlier, since) = (records.get(each(0..=4)), records[each(0..4)])
+    if earlier is some(guides) { record(captain, run, guides) }
+    seen = Seen.of(sheet_of(captain, run))
+    record(captain, run, since)
+
+    is_saved = captain.post_call(Server.records.save(seen, [gus.id])).status() == 200
+    expect is_saved == (earlier == since)
+  })
+}
+
 test "an edit can't reopen a recorded run, even if the server's clock is set back" with scenarios {
   play(() => {
     Club { captain, gus, run, .. } = about_to_run()
