@@ -45,7 +45,8 @@ fn send_awkward_writes(outsider: TestClient, run_id: Str, guide_id: Str) {
   _ = outsider.post_call(Server.schedule.add("UTC", run_on("2027-03-20"), 1))
   _ = outsider.post_call(Server.schedule.change(run_id, Edit.of(saved, moved)))
   _ = outsider.post_call(Server.schedule.cancel(Seen.of(ShownRun { id: run_id, details: moved })))
-  _ = outsider.post_call(Server.records.save(Seen.of(Sheet { run_id, pairs: [] }), [guide_id]))
+  sheet = Sheet { run_id, is_recorded: false, pairs: [] }
+  _ = outsider.post_call(Server.records.save(Seen.of(sheet), [guide_id]))
 }
 
 // The test above lets a `:shared` route send anything. This one plays a scene twice, changing only

@@ -8,7 +8,7 @@ import ./state { Outing, Outings, Pairings, Run, State }
 pub data Pair { key guide_id: Text, runner_id: Text, guide: Text, runner: Text, did_run: Bool }
 
 // What a captain was looking at when they recorded a run.
-pub data Sheet { run_id: Text, pairs: List<Pair> }
+pub data Sheet { run_id: Text, is_recorded: Bool, pairs: List<Pair> }
 
 pub fn sheet(db: State, run_id: Str) -> Sheet {
   pairs = db.pairings.all().under(run_id).to_list().map((((_, guide_id), pairing)) => Pair {
@@ -19,7 +19,8 @@ pub fn sheet(db: State, run_id: Str) -> Sheet {
     did_run: db.outings.has((run_id, guide_id)),
   })
 
-  Sheet { run_id, pairs: pairs.sorted_by(pair => pair.runner[..]) }
+  is_recorded = db.runs.get(run_id)?.status == :recorded
+  Sheet { run_id, is_recorded, pairs: pairs.sorted_by(pair => pair.runner[..]) }
 }
 
 // `guides_who_ran` picks from the sheet's pairs. Recording a run again corrects it.

@@ -4,7 +4,7 @@ import ../../src/records { Sheet }
 import ./layout { announce }
 
 // Most pairs do run, so each starts out ticked until the run has been recorded.
-pub view RecordForm(sheet: Sheet, is_recorded: Bool) {
+pub view RecordForm(sheet: Sheet) {
   live decision = calls.deciding_on(sheet)
 
   <form
@@ -15,7 +15,7 @@ pub view RecordForm(sheet: Sheet, is_recorded: Bool) {
     }
   >
     <h2>
-      if is_recorded { "The record" } else { "Record this run" }
+      if sheet.is_recorded { "The record" } else { "Record this run" }
     </h2>
     if sheet.pairs.is_empty() {
       <p>"No pairs were confirmed for this run."</p>
@@ -28,7 +28,7 @@ pub view RecordForm(sheet: Sheet, is_recorded: Bool) {
             type="checkbox"
             name="guides_who_ran"
             value={pair.guide_id}
-            checked={pair.did_run or not is_recorded}
+            checked={pair.did_run or not sheet.is_recorded}
           />
           "{pair.runner} with {pair.guide}"
         </label>
@@ -36,8 +36,8 @@ pub view RecordForm(sheet: Sheet, is_recorded: Bool) {
       <small>"Each ticked pair counts as an outing. Clear any that didn't run."</small>
     </fieldset>
     <footer>
-      <button class.primary={not is_recorded}>
-        if is_recorded { "Correct the record" } else { "Record the run" }
+      <button class.primary={not sheet.is_recorded}>
+        if sheet.is_recorded { "Correct the record" } else { "Record the run" }
       </button>
     </footer>
   </form>

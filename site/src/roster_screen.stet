@@ -20,7 +20,7 @@ view RosterScreen(id: Text) at "/schedule/{id}" in Shell {
   <div class="stack tight"><MeetingPoint details={@details}/></div>
   if @roster.phase is :canceled { <p class="alert">"This run has been canceled."</p> }
   if @roster.phase is :to_record | :recorded {
-    <RecordForm sheet={@roster.sheet} is_recorded={@roster.phase is :recorded}/>
+    <RecordForm sheet={@roster.sheet}/>
   }
   if @roster.turnout is some(turnout) { <TurnoutLists turnout={turnout}/> }
 }
