@@ -105,6 +105,15 @@ test "a run can't move to another day, or be edited once it has started" with sc
   })
 }
 
+test "a captain who is abroad can't add Saturday's run a second time" with scenarios {
+  play(() => {
+    captain = signed_in("admin")
+    captain.send(Server.schedule.add("Europe/London", run_on("2027-03-06"), 1))
+    expect captain.send(Server.schedule.add("Europe/Paris", run_on("2027-03-06"), 1)) fails e
+      and e.message == "There's already a run on Saturday 6 March, 9:00 am."
+  })
+}
+
 test "a canceled run frees its time" with scenarios {
   play(() => {
     captain = signed_in("admin")
