@@ -114,6 +114,34 @@ test "a captain who is abroad can't add Saturday's run a second time" with scena
   })
 }
 
+test "a run is refused just if another starts at that moment, or would be shown as doing so"
+    with scenarios {
+  play(() => {
+    captain = signed_in("admin")
+    zones: [Text] = ["UTC", "Europe/Paris", "Pacific/Kiritimati", "Pacific/Pago_Pago"]
+    (first_zone, first) = (zones[each(0, 2, 3)], run_on("2027-03-06"))
+    (zone_name, wanted) =
+      (zones[each(0..4)], run_on("2027-03-06", each("09:00", "09:00:30", "10:00")))
+    captain.send(Server.schedule.add(first_zone, first, 1))
+
+    // The second is added at that time, or is moved to it.
+    reply = if each(true, false) {
+      captain.post_call(Server.schedule.add(zone_name, wanted, 1))
+    } else {
+      early = run_on("2027-03-06", "06:15")
+      captain.send(Server.schedule.add(zone_name, early, 1))
+      listed = captain.send(Server.rosters.overview()).coming.map(it => copy it.run)
+      id = (listed.first_where(it => it.details == early) else panic("it was just added")).id
+      captain.post_call(Server.schedule.change(id, Edit.of(early, wanted)))
+    }
+
+    is_clash =
+      wanted.when() == first.when() or start_of(wanted, zone_name) == start_of(first, first_zone)
+    expect reply.contains("There's already a run") == is_clash
+    expect (reply.status() == 200) == not is_clash
+  })
+}
+
 test "a canceled run frees its time" with scenarios {
   play(() => {
     captain = signed_in("admin")
