@@ -48,7 +48,7 @@ A captain or an admin can be a runner or a guide as well.
 - Once a run has started, a change of pace, distance, list or account leaves its pairs alone, so that they can be recorded. Releasing a guide or pulling out still ends one.
 - A run closes an hour after its start, or when it's recorded or canceled. A record can be corrected, but a cancellation can't be undone.
 - A run is in the time zone of the captain who added it. Its first day is within a year, and it can repeat weekly for up to 26 weeks.
-- Two runs can't start at the same moment. Runs have no length, so nothing stops a guide from ticking two that overlap.
+- Two runs can't start at the same moment, or show the same day and time. Runs have no length, so nothing stops a guide from ticking two that overlap.
 - A run's time, place and words can change until it starts, but not its day. Ticks and pairings stay.
 - People are told, on their first screen and by email, when they're let in, when their partner makes or ends their pairing or is disabled, and when a run they've ticked moves or is canceled.
 - A newer notice about the same thing replaces the older. A run's notices follow it if it moves, and go an hour after its start. One that has gone or been dismissed is no longer emailed.

@@ -101,8 +101,11 @@ fn plan(db: State, id: Str, details: RunDetails, zone_name: Str, now: Moment) ->
     fail calls.invalid("That time has already passed.", field: "time")
   }
 
-  for other in db.runs.all_with_key(it => it.starts, starts) {
-    if other.key() != id and other.value().status is not :canceled {
+  // A run that was added from another time zone can read the same, and start a day or so apart.
+  nearby = db.runs.all_by(it => it.starts).after(starts - 48h).before(starts + 48h).to_list()
+  for (other_id, other) in nearby {
+    is_same_time = other.starts == starts or other.details.when() == details.when()
+    if is_same_time and other_id != id and other.status is not :canceled {
       fail calls.invalid("There's already a run on {details.when()}.", field: "time")
     }
   }
