@@ -54,8 +54,12 @@ pub view PartnerCard(name: Str, card: ShownCard) {
   }
 }
 
-// A plus sign in a hole would be escaped, which not every phone can dial.
+// A plus sign or a bracket in a hole would be escaped, which not every phone can dial.
 fn link_to(phone: Str) -> Href {
-  number = phone.replace(" ", "")
-  if number.strip_prefix("+") is some(digits) { "tel:+{digits}" } else { "tel:{number}" }
+  has_plus = phone.bytes.first_where(c => c is '+' | '0'..='9') == '+'
+
+  // The 0 in "+44 (0)20" is only dialed without the country's code.
+  number = if has_plus { phone.replace("(0)", "") } else { Text(phone) }
+  digits = number.bytes.filter(c => c.is_digit()).utf8_lossy()
+  if has_plus { "tel:+{digits}" } else { "tel:{digits}" }
 }
