@@ -156,3 +156,15 @@ test "a newcomer is told that they've been let in" with scenarios {
     expect told(wes) == ["A captain has let you in. Welcome to the group!"]
   })
 }
+
+test "a newcomer who has no profile yet reads on their first screen that they're in"
+    with scenarios, test_tabs {
+  play(() => {
+    (tab, captain) = (joined("Wes").open_tab("/"), signed_in("admin"))
+    captain.send(Server.people.let_in(id_of(captain, "Wes")))
+    expect becomes_true(
+      15s,
+      () => tab.is_visible("A captain has let you in. Welcome to the group!"),
+    )
+  })
+}
