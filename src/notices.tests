@@ -7,7 +7,7 @@ import ./endings { force_profile, paired_club }
 import ./main { play }
 import ./pairings { Club, confirm_guide, small_club }
 import ./people { id_of }
-import ./profiles { guide_with, new_guide, runner_with }
+import ./profiles { guide_with, new_guide, runner_with, set_profile }
 import ./schedule { cancel_run, move_run, run_on }
 import ./suggestions { book }
 import ./ticks
@@ -166,5 +166,16 @@ test "a newcomer who has no profile yet reads on their first screen that they're
       15s,
       () => tab.is_visible("A captain has let you in. Welcome to the group!"),
     )
+  })
+}
+
+test "the first screen shows the notices of every kind of person" with scenarios, test_tabs {
+  play(() => {
+    (wes, admin) = (joined("Wes"), signed_in("admin"))
+    profile = each(none, some(runner_with("6:00", 5)), some(guide_with("5:00", 10)))
+    if profile is some(chosen) { set_profile(wes, chosen) }
+    admin.send(Server.people.set_role(id_of(admin, "Wes"), each(:member, :captain, :admin)))
+    expect told(wes).size == 1
+    expect wes.open_tab("/").texts(css("[aria-live] .notice p")) == told(wes)
   })
 }
