@@ -8,23 +8,24 @@ import ./runner_runs { RunnerRuns }
 
 view Home() at "/" in Shell {
   live me = await Server.account.me()
+  live side = if @me.is_let_in { @me.side } else { none }
 
-  if @me.is_let_in and @me.side is some(side) {
+  if @side is none {
+    <title>"Welcome"</title>
+    <h1>"Welcome, {@me.name}"</h1>
+  } else {
     <title>"Your runs"</title>
     <h1>"Your runs"</h1>
-    <NoticeList/>
-    match side {
-      :runner => <RunnerRuns/>
-      :guide => <GuideRuns/>
-    }
-  } else {
-    <GettingStarted me={@me}/>
+  }
+  <NoticeList/>
+  match @side {
+    some(:runner) => <RunnerRuns/>
+    some(:guide) => <GuideRuns/>
+    none => <GettingStarted me={@me}/>
   }
 }
 
 view GettingStarted(me: Me) {
-  <title>"Welcome"</title>
-  <h1>"Welcome, {me.name}"</h1>
   if not me.is_let_in {
     <div class="verdict reading-width" role="status">
       <strong>"A captain will let you in"</strong>
