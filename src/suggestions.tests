@@ -1,12 +1,16 @@
+import tasks
 import test_tabs { BrowserTab, css }
+import server/backend
+import server/private_rows { Private }
 import server/scenarios { becomes_true, wait }
 import ./guide_lists { list_guides }
 import ./main { play }
 import ./pairings { Club, confirm_guide, pairing_count, small_club }
-import ./profiles { Member, new_guide, new_runner }
+import ./profiles { Member, effort_of, new_guide, new_runner }
 import ./records { record }
 import ./runner_runs
-import ./schedule { add_run, cancel_run }
+import ./schedule { add_run, cancel_run, run_on }
+import ./state { GuideList, Person, Profile, Side, Tick }
 import ./ticks { tick }
 
 // Has the runner confirm the guide for a new run on that day, and returns the run's id.
@@ -169,4 +173,43 @@ test "a canceled run gives no hint about anyone's list" with scenarios {
     cancel_run(captain, run)
     expect rae.client.send(Server.runner_runs.coming())[0].needed_elsewhere.is_empty()
   })
+}
+
+// Everyone has ticked every run, and every runner has listed every guide.
+fn large_group(runner_count: Int, guide_count: Int, run_count: Int) -> State {
+  var db = State {}
+  (runner_ids, guide_ids) = (
+    List.filled_by(runner_count, i => Text("r{i}")),
+    List.filled_by(guide_count, i => Text("g{i}")),
+  )
+  for id in runner_ids + guide_ids {
+    side = if runner_ids.has(id) { Side.runner } else { Side.guide }
+    db.people.put(id, Person { name: id, is_let_in: true })
+    db.profiles.put(id, Profile { side, effort: effort_of("6:00", 5) })
+    if side is :runner { db.guide_lists.put(id, Private(id, GuideList { guide_ids })) }
+    for run in 0..run_count { db.ticks.put(("{run}", id), Tick {}) }
+  }
+
+  for run in 0..run_count {
+    starts = Moment.epoch() + 24h * (run + 1)
+    db.runs.put("{run}", Run {
+      details: run_on("{time.date(starts)}", "00:00"),
+      zone_name: "UTC",
+      starts,
+    })
+  }
+
+  db
+}
+
+// A test's CPU time is counted in calls and loop passes, so it's the same on every machine.
+const quickly = tasks.Limits { cpu: :total(50ms) }
+
+test "a runner in a large group gets a month of runs quickly" {
+  db = large_group(40, 80, 4)
+  run_count = tasks.isolated(limits: quickly, () => {
+    runner_runs.coming(backend.fake_user("r0"), db, Moment.epoch()).size
+  })
+
+  expect run_count == 4
 }
