@@ -4,6 +4,7 @@ import server/backend
 import server/private_rows { Private }
 import server/scenarios { becomes_true, wait }
 import ./guide_lists { list_guides }
+import ./guide_runs
 import ./main { play }
 import ./pairings { Club, confirm_guide, pairing_count, small_club }
 import ./profiles { Member, effort_of, new_guide, new_runner }
@@ -212,4 +213,26 @@ test "a runner in a large group gets a month of runs quickly" {
   })
 
   expect run_count == 4
+}
+
+// Each group has as many entries on its lists. So this fails if the work grows with the square of
+// the runners or of the guides, and not if it's in proportion to the rows.
+test "a member's screens take work in proportion to the lists, whatever the group's shape" {
+  (runner_count, guide_count) = each((10, 320), (40, 80), (320, 10))
+  var db = large_group(runner_count, guide_count, 4)
+  free_count = each(0, 2, guide_count)
+  for run_id in db.runs.all().keys() {
+    for guide in 0..guide_count - free_count { db.ticks.remove((run_id, "g{guide}")) }
+  }
+
+  (runner, guide, now) = (backend.fake_user("r0"), backend.fake_user("g0"), Moment.epoch())
+  sizes = tasks.isolated(
+    limits: quickly,
+    () => (
+      runner_runs.coming(runner, db, now)[0].offers.size,
+      guide_lists.directory(runner, db, now).guides.size,
+      guide_runs.coming(guide, db, now)[0].unguided_count,
+    ),
+  )
+  expect sizes == (free_count, guide_count, runner_count)
 }
