@@ -126,23 +126,29 @@ pub fn own_list(db: State, runner: Runner) -> List<Text> {
   read_list(db, runner.id)
 }
 
-// Whether another runner who is going would be left with nobody if this one confirmed the guide.
-// It's all that a runner learns of anyone else's list, and it doesn't say whose.
-pub fn is_needed_elsewhere(db: State, runner: Runner, run_id: Str, guide_id: Str) -> Bool {
-  claim result == terms.is_needed_elsewhere(db, run_id, guide_id, runner.id)
-
-  db.who_is_coming(run_id).any(id => id != runner.id and depends_on(db, run_id, guide_id, id))
-}
-
-fn depends_on(db: State, run_id: Str, guide_id: Str, runner_id: Str) -> Bool {
-  claim result == terms.depends_on(db, run_id, guide_id, runner_id)
-
-  if not db.is_coming(run_id, runner_id) or db.guide_of(run_id, runner_id) is not none {
-    return false
+// Those of the guides without whom another runner who is going would be left with nobody. It's all
+// that a runner learns of anyone else's list, and it doesn't say whose.
+pub fn needed_elsewhere(db: State, runner: Runner, run_id: Str, guide_ids: [Text]) -> List<Text> {
+  claim every id: Text {
+    result.has(id) == (guide_ids.has(id) and terms.is_needed_elsewhere(db, run_id, id, runner.id))
   }
 
-  free = read_list(db, runner_id).filter(id => db.is_free_for(run_id, id, runner_id))
-  not free.is_empty() and free.all(id => id == guide_id)
+  others = db.who_is_coming(run_id).filter(id => id != runner.id)
+  needed = others.filter_map(id => only_guide(db, run_id, id))
+  guide_ids.filter(id => needed.has(id))
+}
+
+fn only_guide(db: State, run_id: Str, runner_id: Str) -> Text? {
+  claim every id: Text { (result == id) == terms.depends_on(db, run_id, id, runner_id) }
+
+  if not db.is_coming(run_id, runner_id) or db.guide_of(run_id, runner_id) is not none {
+    return none
+  }
+
+  listed = read_list(db, runner_id)
+  first = try listed.first_where(id => db.is_free_for(run_id, id, runner_id))
+  has_another = listed.any(id => id != first and db.is_free_for(run_id, id, runner_id))
+  if has_another { none } else { first }
 }
 
 // ## Captains

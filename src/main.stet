@@ -25,13 +25,13 @@ claim never uses private_rows.read_as except [
   access.own_card,
   access.partner_card,
   access.own_list,
-  access.is_needed_elsewhere,
+  access.needed_elsewhere,
   access.list_for_captain,
   state.State.rules,
 ]
 
 // A member only learns of another's list or card in these places, which have claims about that.
-claim never uses access.is_needed_elsewhere except [runner_runs.describe]
+claim never uses access.needed_elsewhere except [runner_runs.describe]
 claim never uses access.partner_card except [runner_runs.confirmed_guide, guide_runs.guided_runner]
 
 fn main() {

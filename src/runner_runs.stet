@@ -72,8 +72,8 @@ fn describe(db: State, runner: Runner, id: Str, run: Run, now: Moment) -> Runner
   offers = suggestions.offers(db, runner.id, access.own_list(db, runner), id, run, now)
 
   // Someone who has no choice to make needn't hear of another's need.
-  choices: List<Text> = if run.status is :planned and guide is none and offers.size > 1 {
-    offers.map(it => copy it.id)
+  needed_elsewhere: List<Text> = if run.status is :planned and guide is none and offers.size > 1 {
+    access.needed_elsewhere(db, runner, id, offers.map(it => copy it.id))
   } else {
     []
   }
@@ -85,9 +85,7 @@ fn describe(db: State, runner: Runner, id: Str, run: Run, now: Moment) -> Runner
     is_coming: db.is_coming(id, runner.id),
     guide,
     offers,
-    needed_elsewhere: choices.filter(
-      guide_id => access.is_needed_elsewhere(db, runner, id, guide_id)
-    ),
+    needed_elsewhere,
   }
 }
 

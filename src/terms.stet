@@ -59,6 +59,7 @@ pub spec fn is_on_offer(db: State, run_id: Str, guide_id: Str, runner_id: Str) -
 
 // Whether some other runner, who is going and has no guide, is offered this guide and nobody else.
 pub spec fn is_needed_elsewhere(db: State, run_id: Str, guide_id: Str, runner_id: Str) -> Bool {
+  opaque
   any other_id: Text {
     other_id != runner_id and depends_on(db, run_id, guide_id, other_id)
   }
