@@ -139,7 +139,9 @@ pub fn needed_elsewhere(db: State, runner: Runner, run_id: Str, guide_ids: [Text
 }
 
 fn only_guide(db: State, run_id: Str, runner_id: Str) -> Text? {
-  claim every id: Text { (result == id) == terms.depends_on(db, run_id, id, runner_id) }
+  claim every id: Text {
+    (result == id) == terms.depends_on(db, run_id, id, runner_id)
+  }
 
   if not db.is_coming(run_id, runner_id) or db.guide_of(run_id, runner_id) is not none {
     return none

@@ -7,6 +7,7 @@ import ./access { Guide }
 import ./bookings
 import ./cards { ShownCard }
 import ./state { Run, State }
+import ./terms
 
 pub data GuidedRunner { name: Text, effort: Effort, outing_count: Int, card: ShownCard }
 
@@ -21,23 +22,43 @@ pub data GuideRun {
 
 export query coming(user: User, db: State, now: Now) -> List<GuideRun> {
   claim if succeeds {
-    every shown in result { shows_own_runner(db, shown, user.id, now) }
+    every shown in result { is_right(db, shown, user.id, now) }
+  }
+
+  claim fails == not terms.is_in_group_as(db, :guide, user.id)
+  claim if succeeds {
+    every id: Text {
+      if terms.is_open(db, id, now) {
+        any shown in result { shown.id == id }
+      }
+    }
   }
 
   guide = access.guide(db, user)
   access.coming_runs(db, guide.member, now).map(((id, run)) => describe(db, guide, id, run, now))
 }
 
-// A runner is only shown to the guide they've confirmed.
+spec fn is_right(db: State, shown: GuideRun, guide_id: Str, now: Moment) -> Bool {
+  opaque
+  run = db.runs.row(shown.id) else return false
+  shown.details == run.details
+    and shown.is_canceled == (run.status is :canceled)
+    and shows_own_runner(db, shown, guide_id, now)
+}
+
+// A runner is shown to the guide they've confirmed, and to no other.
 spec fn shows_own_runner(db: State, shown: GuideRun, guide_id: Str, now: Moment) -> Bool {
-  runner = shown.runner else return true
-  db.pairings.row((shown.id, guide_id)) is some(pairing)
-    and runner.name == db.name_of(pairing.runner_id)
+  pairing = db.pairings.row((shown.id, guide_id)) else return shown.runner is none
+  runner = shown.runner else return db.profiles.row(pairing.runner_id) is none
+  runner.name == db.name_of(pairing.runner_id)
     and runner.effort == db.profiles.row(pairing.runner_id)?.effort
     and cards.is_shown_rightly(db, runner.card, pairing.runner_id, guide_id, shown.id, now)
 }
 
 fn describe(db: State, guide: Guide, id: Str, run: Run, now: Moment) -> GuideRun {
+  proved require db.runs.row(id) == run and guide.member.id == guide.id
+  claim result.id == id and is_right(db, result, guide.id, now)
+
   GuideRun {
     id,
     details: run.details,

@@ -3,7 +3,7 @@
 import calls { Seen }
 import server/backend { Staff, Tx }
 import ./access
-import ./state { Outing, Outings, Pairings, Run, State }
+import ./state { Outing, Outings, Pairing, Pairings, Run, State }
 
 pub data Pair { key guide_id: Text, runner_id: Text, guide: Text, runner: Text, did_run: Bool }
 
@@ -31,6 +31,18 @@ export mutation save(
   seen: Seen<Sheet>,
   guides_who_ran: List<Text>,
 ) {
+  // The rules on the saved data would all hold if this saved the wrong pairs, or lost another
+  // run's.
+  claim if succeeds {
+    every key: (Text, Text) {
+      if key.0 != seen.value.run_id {
+        db.outings.row(key) == (old db.outings).row(key)
+      } else if db.pairings.row(key) is not none {
+        (db.outings.row(key) is not none) == guides_who_ran.has(key.1)
+      }
+    }
+  }
+
   run_id = seen.value.run_id
   run = access.run_for_captain(db, staff, run_id)
   if run.status is :canceled { fail calls.invalid("That run was canceled.") }
@@ -45,12 +57,24 @@ export mutation save(
 }
 
 fn set_outings(edit outings: Outings, pairings: Pairings, run_id: Str, guides_who_ran: [Text]) {
-  for key in pairings.all().under(run_id).keys() {
-    // The proof of "only a confirmed pair is recorded" needs this.
-    invariant every other: (Text, Text) {
-      if outings.row(other) is some(outing) and (old outings).row(other) != some(outing) {
-        pairings.row(other)?.runner_id == outing.runner_id
+  claim every key: (Text, Text) {
+    outings.row(key)
+      == if key.0 == run_id and pairings.row(key) is some(pairing) {
+        outing_of(pairing, key.1, guides_who_ran)
+      } else {
+        (old outings).row(key)
       }
+  }
+
+  keys = pairings.all().under(run_id).keys()
+  for done, key in keys {
+    invariant every other: (Text, Text) {
+      outings.row(other)
+        == if keys[..done].has(other) and pairings.row(other) is some(pairing) {
+          outing_of(pairing, other.1, guides_who_ran)
+        } else {
+          (old outings).row(other)
+        }
     }
 
     pairing = pairings.get(key) else panic("its key was just listed")
@@ -60,4 +84,8 @@ fn set_outings(edit outings: Outings, pairings: Pairings, run_id: Str, guides_wh
       outings.remove(key)
     }
   }
+}
+
+spec fn outing_of(pairing: Pairing, guide_id: Str, guides_who_ran: [Text]) -> Outing? {
+  if guides_who_ran.has(guide_id) { Outing { runner_id: pairing.runner_id } } else { none }
 }

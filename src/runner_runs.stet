@@ -44,6 +44,7 @@ spec fn is_right(db: State, shown: RunnerRun, runner_id: Str, now: Moment) -> Bo
   run = db.runs.row(shown.id) else return false
   shows_guide = if shown.guide is some(guide) {
     db.pairings.row((shown.id, guide.id))?.runner_id == runner_id
+      and guide.name == (terms.name_of(db, guide.id) else "")
       and cards.is_shown_rightly(db, guide.card, guide.id, runner_id, shown.id, now)
   } else {
     not terms.has_guide(db, shown.id, runner_id)
@@ -60,6 +61,7 @@ spec fn is_right(db: State, shown: RunnerRun, runner_id: Str, now: Moment) -> Bo
 
   shows_guide
     and hints_rightly
+    and shown.details == run.details
     and shown.is_canceled == (run.status is :canceled)
     and suggestions.are_right(db, shown.offers, runner_id, shown.id, run, now)
 }

@@ -126,7 +126,10 @@ pub spec fn are_right(
   }
 
   tell_last_outings = every offer in offers { tells_last_outing(db, offer, runner_id, run, now) }
-  are_all_on_offer and leave_nobody_out and are_in_order and tell_last_outings
+
+  // A runner chooses by the name, and never sees the id.
+  are_named = every offer in offers { terms.name_of(db, offer.id) == offer.name }
+  are_all_on_offer and leave_nobody_out and are_in_order and tell_last_outings and are_named
 }
 
 spec fn tells_last_outing(db: State, offer: Offer, runner_id: Str, next: Run, now: Moment) -> Bool {

@@ -30,6 +30,8 @@ pub spec fn card_of(db: State, id: Str) -> Card? {
   (try db.cards.row(id)).read(private_rows.read_as(id))
 }
 
+pub spec fn name_of(db: State, id: Str) -> Str? { db.people.row(id)?.name }
+
 pub spec fn has_ticked(db: State, run_id: Str, id: Str) -> Bool {
   db.ticks.row((run_id, id)) is not none
 }

@@ -4,8 +4,18 @@ import server/backend { Tx, User }
 import ./access
 import ./endings
 import ./state { State, Tick }
+import ./terms
 
 export mutation set(user: User, edit db: State, edit tx: Tx, run_id: Text, is_coming: Bool) {
+  // Someone who can't come is always able to say so, and then isn't anyone's guide on that run.
+  claim if not is_coming
+      and (old db).is_in_group(user.id)
+      and terms.is_open(old db, run_id, tx.now) {
+    succeeds
+      and not terms.has_ticked(db, run_id, user.id)
+      and db.pairings.row((run_id, user.id)) is none
+  }
+
   member = access.member(db, user)
   _ = access.open_run(db, member, run_id, tx.now)
   if not is_coming {
