@@ -3,6 +3,13 @@
 ## Open questions
 The brief is silent on these. Each has the answer that the app gives today.
 
+- **Should a runner hear if their guide is disabled, or can no longer match them, in the hour after a start?** They don't. Their page still says that the guide is guiding them, and the pair stands so that it can be recorded. Ending it would warn a runner who is late, and lose the outing of one who has run.
+- **Should someone be emailed when their account is disabled?** Not until it's enabled again. So a runner who stays disabled isn't told that her pairings have ended, and may still turn up.
+- **May two people have the same name?** Yes, and anyone can change theirs at any time. Runners choose by name, so a guide could pass as another. The app could refuse a name that's taken, or have a captain approve a change.
+- **May a guide be confirmed on two runs that overlap?** Yes, even five minutes apart, since runs have no length. That matters if captains add one run for each pace group.
+- **Does a guide have a say in who confirms them?** Only by pulling out. Any member can become a runner, confirm a guide to read their card, and release them. The guide is emailed each time, with no limit.
+- **Should the group have one time zone?** Each run takes that of the captain's device. One that's added from abroad shows the right time, but starts and closes hours early or late.
+- **Should a runner see a listed guide who is disabled, or has become a runner?** They don't, so they can't take that guide off until the guide is back, and is being suggested again.
 - **What makes a guide familiar?** They're on the runner's list, can match the runner today, and have a recorded outing with them in the last 90 days.
 - **Does a pairing that's still to come count as an outing?** For a later run's suggestion, yes. Otherwise a runner who confirms three weeks at once would be offered the same guide three times. It doesn't make a guide familiar.
 - **Where does a guide who has never run with the runner come?** First, since that's how a runner gains another familiar guide.
@@ -20,12 +27,14 @@ The brief is silent on these. Each has the answer that the app gives today.
 5. Only I can change my list of guides.
 6. No guide is confirmed for two people on the same run, and nobody can take a guide that I've confirmed.
 7. I'm in one pair on a run at most, even if I switch sides.
-8. I never go to a run counting on a guide who has pulled out, has left, or can no longer match me. The pairing ends, and I'm told.
+8. I never go to a run counting on a guide who has pulled out, or who before its start has left or can no longer match me. The pairing ends, and I'm told.
 9. Only I can change my pace, my distance, my ticks and my card.
 10. Only a captain can let someone in, schedule a run or record one.
 11. A guide isn't told whose list they're on, or that they've been taken off one, unless they're a captain.
 12. My card, with my phone number and notes, is only shown to my partner on a coming run.
 13. A canceled or recorded run stays closed, and its pairs stay as they were.
+14. My pairing never ends without my knowing, unless I'm disabled, and then I'm told when I'm back.
+15. While a run is open, my partner and I are a runner and a guide, and each is shown the other.
 
 | Who | May see | May do |
 |-|-|-|
@@ -48,7 +57,7 @@ A captain or an admin can be a runner or a guide as well.
 - Once a run has started, a change of pace, distance, list or account leaves its pairs alone, so that they can be recorded. Releasing a guide or pulling out still ends one.
 - A run closes an hour after its start, or when it's recorded or canceled. A record can be corrected, but a cancellation can't be undone.
 - A run is in the time zone of the captain who added it. Its first day is within a year, and it can repeat weekly for up to 26 weeks.
-- Two runs can't start at the same moment, or show the same day and time. Runs have no length, so nothing stops a guide from ticking two that overlap.
+- Two runs can't start at the same moment, or show the same day and time.
 - A run's time, place and words can change until it starts, but not its day. Ticks and pairings stay.
 - People are told, on their first screen and by email, when they're let in, when their partner makes or ends their pairing or is disabled, and when a run they've ticked moves or is canceled.
 - A newer notice about the same thing replaces the older. A run's notices follow it if it moves, and go an hour after its start. One that has gone or been dismissed is no longer emailed.
