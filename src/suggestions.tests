@@ -24,7 +24,7 @@ pub fn book(club: Club, day: Str, runner: Member, guide: Member, at: Str = "09:0
 
 pub fn verdicts(tab: BrowserTab) -> List<Text> { tab.texts(css(".run .verdict h3")) }
 
-fn offered(runner: Member, run_id: Str) -> List<Text> {
+pub fn offered(runner: Member, run_id: Str) -> List<Text> {
   runs = runner.client.send(Server.runner_runs.coming())
   run = runs.first_where(it => it.id == run_id) else panic("it isn't listed")
   run.offers.map(offer => copy offer.name)
