@@ -24,11 +24,12 @@ import ./ticks
 const people_count = 6
 const day = 24 * 60
 
-// The later runs fall on either side of the 90th day after the first three.
-const run_days = [1, 2, 3, 30, 60, 91, 92, 93, 94, 150]
+// The later runs fall on either side of the 90th day after the first few. Some days have two.
+const run_days = [1, 1, 2, 3, 30, 30, 60, 60, 91, 92, 93, 94, 150]
+const run_minutes = [540, 570, 540, 540, 540, 600, 540, 600, 540, 540, 540, 540, 540]
 
 // `minute` is counted from the run's midnight.
-data Meeting { minute: Int = 9 * 60, place: Text = "the north gate" }
+data Meeting { minute: Int, place: Text = "the north gate" }
 
 data Someone { is_guide: Bool, minutes: Int, is_long: Bool }
 data Pair { run: Int, runner: Int, guide: Int }
@@ -69,7 +70,7 @@ type Model {
   disabled: List<Int> = [],
   listed: List<(Int, Int)> = [],  // runner and guide, in the order that they were listed
   ticked: List<(Int, Int)> = [],  // run and person
-  meetings: List<Meeting> = List.filled(run_days.size, Meeting {}),
+  meetings: List<Meeting> = run_minutes.map(minute => Meeting { minute }),
   canceled: List<Int> = [],
   recorded: List<Int> = [],
   pairs: List<Pair> = [],
@@ -104,6 +105,22 @@ fn Model.pair_of(self, run: Int, person: Int) -> Pair? {
   @pairs.first_where(pair => pair.run == run and (pair.runner == person or pair.guide == person))
 }
 
+// Whether they're in a pair on another open run that starts less than an hour from this one.
+fn Model.is_elsewhere(self, run: Int, person: Int) -> Bool {
+  others = every_run.filter(it => it != run and (@start_of(it) - @start_of(run)).abs() < 60)
+  @is_open(run) and others.any(it => @is_open(it) and @pair_of(it, person) is not none)
+}
+
+fn Model.may_move(self, run: Int, meeting: Meeting) -> Bool {
+  var moved = copy self
+  moved.meetings[run] = meeting
+  is_taken = every_run.any(
+    it => it != run and not @canceled.has(it) and @start_of(it) == moved.start_of(run)
+  )
+  not is_taken
+    and not everyone.any(it => @pair_of(run, it) is not none and moved.is_elsewhere(run, it))
+}
+
 // Whether they're in a pair on a run that's under way.
 fn Model.is_out(self, person: Int) -> Bool {
   @pairs.any(
@@ -125,20 +142,27 @@ fn Model.unguided(self, run: Int) -> List<Int> {
 }
 
 const everyone = List.filled_by(people_count, i => i)
+const every_run = List.filled_by(run_days.size, i => i)
 
 fn Model.last_outing(self, run: Int, runner: Int, guide: Int) -> Int? {
-  booked = @pairs.filter(pair => @is_planned(pair.run) and pair.run < run)
+  booked = @pairs.filter(pair => @is_planned(pair.run) and @start_of(pair.run) < @start_of(run))
   together = (@outings + booked).filter(pair => pair.runner == runner and pair.guide == guide)
-  together.map(pair => pair.run).max()
+  together.map(pair => pair.run).max_by(it => @start_of(it))
+}
+
+fn Model.is_free(self, run: Int, guide: Int) -> Bool {
+  @is_guide(guide)
+    and @ticked.has((run, guide))
+    and @pair_of(run, guide) is none
+    and not @is_elsewhere(run, guide)
 }
 
 fn Model.offers(self, run: Int, runner: Int) -> List<Int> {
   @listed
     .filter(entry => entry.0 == runner)
     .map(entry => entry.1)
-    .filter(guide => @can_match(guide, runner) and @ticked.has((run, guide)))
-    .filter(guide => @pair_of(run, guide) is none)
-    .sorted_by(guide => @last_outing(run, runner, guide) else -1)
+    .filter(guide => @can_match(guide, runner) and @is_free(run, guide))
+    .sorted_by(guide => @last_outing(run, runner, guide).map(it => @start_of(it)) else -1)
 }
 
 fn Model.hints(self, run: Int, runner: Int) -> List<Int> {
@@ -155,9 +179,9 @@ fn Model.familiar_count(self, runner: Int) -> Int {
 }
 
 fn Model.shown_runs(self) -> List<Int> {
-  List
-    .filled_by(run_days.size, i => i)
+  every_run
     .filter(run => @now < @start_of(run) + 60 and not @recorded.has(run))
+    .sorted_by(run => @start_of(run))
 }
 
 fn Model.accepts(self, step: Step) -> Bool {
@@ -167,13 +191,15 @@ fn Model.accepts(self, step: Step) -> Bool {
     :set_profile(person, someone) =>
       not @disabled.has(person) and (someone.is_guide == @is_guide(person) or not @is_out(person))
     :confirm(pair) => {
-      is_possible =
-        @pair_of(pair.run, pair.runner) is none and @offers(pair.run, pair.runner).has(pair.guide)
+      is_possible = @pair_of(pair.run, pair.runner) is none
+        and not @is_elsewhere(pair.run, pair.runner)
+        and @offers(pair.run, pair.runner).has(pair.guide)
       @is_runner(pair.runner) and @is_open(pair.run) and (is_possible or @pairs.has(pair))
     }
     :release(pair) => @is_runner(pair.runner) and @is_open(pair.run)
-    :move(run, meeting) =>
-      @is_planned(run) and @now < min(@start_of(run), run_days[run] * day + meeting.minute)
+    :move(run, meeting) => @is_planned(run)
+      and @now < min(@start_of(run), run_days[run] * day + meeting.minute)
+      and @may_move(run, meeting)
     :cancel(run) => not @recorded.has(run)
     :record(run, _) => not @canceled.has(run) and @start_of(run) <= @now
     :set_disabled(_, _) | :wait_until(_) => true
@@ -285,13 +311,17 @@ fn Group.new() -> Group {
   Group {
     captain,
     people: everyone.map(i => new_guide("p{i}")),
-    runs: run_days.map(days => add_run(captain, "{date_after(days)}")),
+    runs: every_run.map(
+      run => add_run(captain, "{date_after(run_days[run])}", clock_at(run_minutes[run]))
+    ),
   }
 }
 
 fn date_after(days: Int) -> time.Date {
   time.Date { year: 2027, month: 3, day: 1 }.plus_days(days) else panic("it's this year")
 }
+
+fn clock_at(minute: Int) -> Text { "{(minute / 60).zero_pad(2)}:{(minute % 60).zero_pad(2)}" }
 
 // `model` is as it was before the step.
 fn Group.apply(edit self, step: Step, model: Model) {
@@ -319,12 +349,7 @@ fn Group.apply(edit self, step: Step, model: Model) {
     :release(pair) => @people[pair.runner].client.send(
       Server.pairings.release(@runs[pair.run], @people[pair.guide].id)
     )
-    :move(run, Meeting { minute, place }) => move_run(
-      @captain,
-      @runs[run],
-      "{(minute / 60).zero_pad(2)}:{(minute % 60).zero_pad(2)}",
-      place,
-    )
+    :move(run, Meeting { minute, place }) => move_run(@captain, @runs[run], clock_at(minute), place)
     :cancel(run) => cancel_run(@captain, @runs[run])
     :record(run, absent_runner) => {
       ran = model.pairs.filter(it => it.run == run and it.runner != absent_runner)
@@ -371,9 +396,14 @@ fn Group.check_against(self, model: Model, run: Int) {
   expect covers.map(it => (copy it.name, it.familiar_count)).sorted()
     == everyone.filter(it => model.is_runner(it)).map(it => (name_of(it), model.familiar_count(it)))
 
-  sheet = @captain.send(Server.rosters.one(@runs[run])).sheet
+  roster = @captain.send(Server.rosters.one(@runs[run]))
+  if roster.turnout is some(turnout) {
+    expect turnout.free_guides.map(it => copy it.name)
+      == everyone.filter(it => model.is_free(run, it)).map(name_of)
+  }
+
   pairs = model.pairs.filter(pair => pair.run == run).sorted_by(pair => pair.runner)
-  expect sheet.pairs.map(it => (copy it.runner, copy it.guide, it.did_run))
+  expect roster.sheet.pairs.map(it => (copy it.runner, copy it.guide, it.did_run))
     == pairs.map(it => (name_of(it.runner), name_of(it.guide), model.outings.has(it)))
 }
 
@@ -449,7 +479,7 @@ fn draw_step(edit rng: random.Rng, model: Model, run: Int) -> Step {
     25 if rng.below(3) == 0 => :cancel(rng.below(soon + 1))
     26..=28 => :confirm(Pair { run: soon, runner: person, guide: other })
     29..=32 => :move(soon, Meeting {
-      minute: [8 * 60, 8 * 60 + 45, 9 * 60, 11 * 60][rng.below(4)],
+      minute: [8 * 60, 8 * 60 + 45, 9 * 60, 9 * 60 + 45, 11 * 60][rng.below(5)],
       place: "gate {rng.below(2)}",
     })
     else => :confirm(Pair { run: soon, runner, guide })
@@ -474,7 +504,7 @@ test "what's accepted, and what each person is shown, agree with a plain model" 
       // Some steps come before the run, some in the hour after its start, and some once it has
       // closed.
       for (minutes, step_count) in [(-30, 14), (20, 12), (90, 3)] {
-        group.take_step(edit model, :wait_until(model.start_of(run) + minutes))
+        group.take_step(edit model, :wait_until(max(model.now, model.start_of(run) + minutes)))
         for _ in 0..step_count {
           group.take_step(edit model, draw_step(edit rng, model, run))
           group.check_against(model, run)

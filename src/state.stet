@@ -275,8 +275,13 @@ pub State is saved_state.Stored {
     confirmed = tx.keeps_rule("only a confirmed pair is recorded", change.records_confirmed_pairs())
     proved require confirmed
 
-    // These are about all of the rows, so each says that what was true before a change still is.
     if not tx.skips_proof {
+      // Nobody becomes paired on two open runs that start less than an hour apart.
+      proved require if terms.pairings_have_runs(before) {
+        terms.pairings_have_runs(after) and terms.pairs_nobody_twice(before, after, tx.now)
+      }
+
+      // These are about all of the rows, so each says that what was true before a change still is.
       proved require if terms.lists_have_no_repeats(before) { terms.lists_have_no_repeats(after) }
       proved require if terms.outings_have_pairings(before) { terms.outings_have_pairings(after) }
       proved require if terms.open_pairs_keep_sides(before, tx.now) {

@@ -125,6 +125,37 @@ pub spec fn has_waited_as_long(
   }
 }
 
+// ## Runs that overlap
+
+pub spec fn overlap(db: State, run_id: Str, other_id: Str, now: Moment) -> Bool {
+  run = db.runs.row(run_id) else return false
+  other = db.runs.row(other_id) else return false
+  run_id != other_id
+    and is_open(db, run_id, now)
+    and is_open(db, other_id, now)
+    and run.starts < other.starts + 1h
+    and other.starts < run.starts + 1h
+}
+
+pub spec fn is_paired_twice(db: State, id: Str, run_id: Str, other_id: Str, now: Moment) -> Bool {
+  overlap(db, run_id, other_id, now) and is_in_pair(db, run_id, id) and is_in_pair(db, other_id, id)
+}
+
+// An earlier release may have saved such pairs, and those stay.
+pub spec fn pairs_nobody_twice(before: State, after: State, now: Moment) -> Bool {
+  every id: Text, run_id: Text, other_id: Text {
+    if is_paired_twice(after, id, run_id, other_id, now) {
+      is_paired_twice(before, id, run_id, other_id, now)
+    }
+  }
+}
+
+pub spec fn pairings_have_runs(db: State) -> Bool {
+  every key: (Text, Text) {
+    if db.pairings.row(key) is not none { db.runs.row(key.0) is not none }
+  }
+}
+
 // ## Familiar guides
 
 // The guide also has to be on the runner's list, which the claims that use this say.
@@ -198,11 +229,12 @@ pub spec fn outings_have_pairings(db: State) -> Bool {
   }
 }
 
-// `State.rules` proves that each change keeps these four. A new server starts out with them, and
+// `State.rules` proves that each change keeps these five. A new server starts out with them, and
 // the time between changes can't break them, unless the clock is set back.
 pub proof fn hold_between_changes(db: State, now: Moment, later: Moment) {
   claim coming_pairings_hold(State {}, now) and outings_have_pairings(State {})
   claim lists_have_no_repeats(State {}) and open_pairs_keep_sides(State {}, now)
+  claim pairings_have_runs(State {})
   claim if now <= later and coming_pairings_hold(db, now) { coming_pairings_hold(db, later) }
   claim if now <= later and open_pairs_keep_sides(db, now) { open_pairs_keep_sides(db, later) }
 }
