@@ -6,7 +6,6 @@ The brief is silent on these. Each has the answer that the app gives today.
 - **Should a runner hear if their guide is disabled, or can no longer match them, in the hour after a start?** They don't. Their page still says that the guide is guiding them, and the pair stands so that it can be recorded. Ending it would warn a runner who is late, and lose the outing of one who has run.
 - **Should someone be emailed when their account is disabled?** Not until it's enabled again. So a runner who stays disabled isn't told that her pairings have ended, and may still turn up.
 - **May two people have the same name?** Yes, and anyone can change theirs at any time. Runners choose by name, so a guide could pass as another. The app could refuse a name that's taken, or have a captain approve a change.
-- **May a guide be confirmed on two runs that overlap?** Yes, even five minutes apart, since runs have no length. That matters if captains add one run for each pace group.
 - **Does a guide have a say in who confirms them?** Only by pulling out. Any member can become a runner, confirm a guide to read their card, and release them. The guide is emailed each time, with no limit.
 - **Should the group have one time zone?** Each run takes that of the captain's device. One that's added from abroad shows the right time, but starts and closes hours early or late.
 - **Should a runner see a listed guide who is disabled, or has become a runner?** They don't, so they can't take that guide off until the guide is back, and is being suggested again.
@@ -21,7 +20,7 @@ The brief is silent on these. Each has the answer that the app gives today.
 
 ## Rules that always hold
 1. A suggested guide can match both my pace and my distance.
-2. I'm only offered a guide who is on my list, has ticked that run, and isn't already in a pair on it.
+2. I'm only offered a guide who is on my list, has ticked that run, and isn't already in a pair on it, or on an open run that starts less than an hour from it.
 3. Of those, I'm offered first the one I ran with longest ago.
 4. Only I can confirm my guide. Not even a captain can do it for me.
 5. Only I can change my list of guides.
@@ -35,6 +34,7 @@ The brief is silent on these. Each has the answer that the app gives today.
 13. A canceled or recorded run stays closed, and its pairs stay as they were.
 14. My pairing never ends without my knowing, unless I'm disabled, and then I'm told when I'm back.
 15. While a run is open, my partner and I are a runner and a guide, and each is shown the other.
+16. Nobody becomes paired on two open runs that start less than an hour apart.
 
 | Who | May see | May do |
 |-|-|-|
@@ -58,6 +58,7 @@ A captain or an admin can be a runner or a guide as well.
 - A run closes an hour after its start, or when it's recorded or canceled. A record can be corrected, but a cancellation can't be undone.
 - A run is in the time zone of the captain who added it. Its first day is within a year, and it can repeat weekly for up to 26 weeks.
 - Two runs can't start at the same moment, or show the same day and time.
+- Anyone may tick two runs that start less than an hour apart. A guide who is paired on one isn't offered, counted or shown as free on the other. A confirmation that would break rule 16 is refused with the other run's time, and a move with the people's names. Pairs that already overlap stay, and only block a move that adds an overlap.
 - A run's time, place and words can change until it starts, but not its day. Ticks and pairings stay.
 - People are told, on their first screen and by email, when they're let in, when their partner makes or ends their pairing or is disabled, and when a run they've ticked moves or is canceled.
 - A newer notice about the same thing replaces the older. A run's notices follow it if it moves, and go an hour after its start. One that has gone or been dismissed is no longer emailed.

@@ -4,6 +4,7 @@ import calls
 import server/backend { Now, Staff, User }
 import server/private_rows { Private }
 import ../share/effort { Effort }
+import ./overlaps { Slot }
 import ./roles { Role }
 import ./state { Card, Notice, Person, Profile, Run, Side, State }
 import ./terms
@@ -128,29 +129,59 @@ pub fn own_list(db: State, runner: Runner) -> List<Text> {
 
 // Those of the guides without whom another runner who is going would be left with nobody. It's all
 // that a runner learns of anyone else's list, and it doesn't say whose.
-pub fn needed_elsewhere(db: State, runner: Runner, run_id: Str, guide_ids: [Text]) -> List<Text> {
+pub fn needed_elsewhere(
+  db: State,
+  runner: Runner,
+  run_id: Str,
+  guide_ids: [Text],
+  now: Moment,
+) -> List<Text> {
   claim every id: Text {
-    result.has(id) == (guide_ids.has(id) and terms.is_needed_elsewhere(db, run_id, id, runner.id))
+    result.has(id)
+      == (guide_ids.has(id) and terms.is_needed_elsewhere(db, run_id, id, runner.id, now))
   }
 
   others = db.who_is_coming(run_id).filter(id => id != runner.id)
-  needed = others.filter_map(id => only_guide(db, run_id, id))
+  slot = overlaps.slot_of(db, run_id, now)
+  needed = others.filter_map(id => only_guide(db, slot, id))
+  prove every id: Text {
+    needed.has(id) == any other_id in others { terms.depends_on(db, run_id, id, other_id, now) }
+  }
+
+  prove every id: Text, other_id: Text {
+    if other_id != runner.id and terms.depends_on(db, run_id, id, other_id, now) {
+      others.has(other_id)
+    }
+  }
+
+  prove every id: Text {
+    needed.has(id) == terms.is_needed_elsewhere(db, run_id, id, runner.id, now)
+  }
+
   guide_ids.filter(id => needed.has(id))
 }
 
-fn only_guide(db: State, run_id: Str, runner_id: Str) -> Text? {
-  claim every id: Text {
-    (result == id) == terms.depends_on(db, run_id, id, runner_id)
+fn only_guide(db: State, slot: Slot, runner_id: Str) -> Text? {
+  claim every id: Text, now: Moment {
+    if slot.is_right(db, now) {
+      (result == id) == terms.depends_on(db, slot.run_id, id, runner_id, now)
+    }
   }
 
-  if not db.is_coming(run_id, runner_id) or db.guide_of(run_id, runner_id) is not none {
+  if not db.is_coming(slot.run_id, runner_id) or db.guide_of(slot.run_id, runner_id) is not none {
     return none
   }
 
   listed = read_list(db, runner_id)
-  first = try listed.first_where(id => db.is_free_for(run_id, id, runner_id))
-  has_another = listed.any(id => id != first and db.is_free_for(run_id, id, runner_id))
+  first = try listed.first_where(id => is_free_for(db, slot, id, runner_id))
+  has_another = listed.any(id => id != first and is_free_for(db, slot, id, runner_id))
   if has_another { none } else { first }
+}
+
+fn is_free_for(db: State, slot: Slot, guide_id: Str, runner_id: Str) -> Bool {
+  db.can_guide(guide_id, runner_id)
+    and db.is_coming(slot.run_id, guide_id)
+    and not slot.is_taken(db, guide_id)
 }
 
 // ## Captains

@@ -13,10 +13,10 @@ test "a guide sees who has confirmed them, and how often they've run together"
   play(() => {
     club = paired_club()
     Club { captain, rae, gus, fay, .. } = club
-    runs = [("09:10", copy gus), ("09:20", copy fay), ("09:30", copy gus)].map(
+    runs = [("09:10", copy gus), ("10:10", copy fay), ("11:10", copy gus)].map(
       ((at, guide)) => book(club, "2027-03-01", rae, guide, at: at)
     )
-    wait(2h)
+    wait(4h)
     record(captain, runs[0], [copy gus.id])
     record(captain, runs[1], [copy fay.id])
     record(captain, runs[2], [])

@@ -6,7 +6,7 @@ pub data Candidate {
   id: Text,
   limits: Effort,
   is_coming: Bool,
-  is_taken: Bool,        // They're already in a pair on this run.
+  is_taken: Bool,        // They're already in a pair on this run, or on one that overlaps it.
   last_outing: Moment?,  // It's none if they've never run with this runner.
 }
 

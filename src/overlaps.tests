@@ -1,12 +1,14 @@
+import calls { Edit }
+import tasks
 import test_tabs { css }
-import server/scenarios { checkpoint, wait }
+import server/scenarios { checkpoint, move_clock, wait }
 import ./guide_lists { list_guides }
 import ./endings { paired_club }
 import ./main { play }
-import ./pairings { Club, confirm_guide, pairing_count }
+import ./pairings { Club, confirm_guide, pairing_count, small_club }
 import ./profiles { Member, new_runner }
-import ./schedule { add_run, cancel_run, move_run }
-import ./suggestions { offered }
+import ./schedule { add_run, cancel_run, move_run, run_on }
+import ./suggestions { book, offered }
 import ./ticks { tick }
 
 // Rae has confirmed Gus at 9:00. Both guides have ticked another run that day, and Ron lists both.
@@ -53,5 +55,44 @@ test "a run can't move to within an hour of another that one of its pairs is on"
 
     cancel_run(captain, run)
     move_run(captain, second, "09:30", "the north gate")
+  })
+}
+
+test "a run moves just as a runner confirms its guide, and only one of those is accepted"
+    with scenarios {
+  play(() => {
+    (Club { captain, gus, .. }, ron, second) = with_second_run("10:00")
+    earlier = Edit.of(run_on("2027-03-06", "10:00"), run_on("2027-03-06", "09:30"))
+    simulate(only: [], () => {
+      (moving, confirming) = tasks.all(
+        () => captain.post_call(Server.schedule.change(second, earlier)),
+        () => ron.client.post_call(Server.pairings.confirm(second, gus.id)),
+      )
+      expect (moving.status() == 200) != (confirming.status() == 200)
+    })
+  })
+}
+
+test "pairs that were saved on overlapping runs stay, and only block a new overlap" with scenarios {
+  play(() => {
+    club = small_club()
+    Club { captain, rae, gus, .. } = club
+    first = book(club, "2027-03-01", rae, gus, at: "10:00")
+    _ = book(club, "2027-03-01", rae, gus, at: "12:00")
+
+    // Confirming once the first has closed, and setting the clock back, saves what a release once
+    // did.
+    second = add_run(captain, "2027-03-01", "10:30")
+    tick(second, [gus])
+    move_clock(2h)
+    confirm_guide(rae, second, gus)
+    move_clock(-2h)
+
+    confirm_guide(rae, first, gus)
+    move_run(captain, second, "10:30", "the pier")
+    move_run(captain, second, "10:45", "the pier")
+    expect move_run(captain, second, "11:15", "the pier") fails e
+      and e.message == "Rae and Gus would be paired on two runs that start less than an hour apart."
+    expect pairing_count() == 3
   })
 }

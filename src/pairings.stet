@@ -4,15 +4,16 @@ import server/backend { Tx, User }
 import ./access { Runner }
 import ./endings
 import ./notices
-import ./state { Pairing, State, Tick }
+import ./overlaps
+import ./state { Pairing, Run, State, Tick }
 import ./terms
 
 // The runner's screen may be old, so everything that made the guide a suggestion is tested again.
 export mutation confirm(user: User, edit db: State, edit tx: Tx, run_id: Text, guide_id: Text) {
   // The rules on the saved data would all hold if this refused everyone, or saved another guide.
   claim if terms.is_open(old db, run_id, tx.now)
-      and terms.is_on_offer(old db, run_id, guide_id, user.id)
-      and not terms.is_in_pair(old db, run_id, user.id) {
+      and terms.is_on_offer(old db, run_id, guide_id, user.id, tx.now)
+      and not terms.is_taken(old db, run_id, user.id, tx.now) {
     succeeds
   }
 
@@ -33,6 +34,12 @@ export mutation confirm(user: User, edit db: State, edit tx: Tx, run_id: Text, g
   }
 
   check_is_free(db, runner, run_id, guide_id)
+  slot = overlaps.slot_of(db, run_id, tx.now)
+  if slot.other_run_of(db, runner.id) is some(other) { fail overlap_refusal("You're", other) }
+  if slot.other_run_of(db, guide_id) is some(other) {
+    fail overlap_refusal("{db.name_of(guide_id)} is", other)
+  }
+
   db.ticks.put((run_id, runner.id), Tick {})
   db.pairings.insert((run_id, guide_id), Pairing { runner_id: runner.id })
 
@@ -61,6 +68,12 @@ fn check_is_free(db: State, runner: Runner, run_id: Str, guide_id: Str) {
   if db.is_in_pair(run_id, guide_id) {
     fail calls.invalid("{name} is already in a pair on this run.")
   }
+}
+
+fn overlap_refusal(who_is: Str, other: Run) -> calls.CallError {
+  calls.invalid(
+    "{who_is} already paired on {other.details.when()}, less than an hour from this run."
+  )
 }
 
 // This names the guide, so that a call that arrives late can't release one who was confirmed since.

@@ -91,6 +91,7 @@ pub proof fn hint_ignores_its_reader(
   reader_id: Text,
   run_id: Text,
   guide_id: Text,
+  now: Moment,
 ) {
   require terms.is_in_group_as(db, :runner, reader_id)
   require identical(other, State { ..db, guide_lists: other.guide_lists })
@@ -98,6 +99,6 @@ pub proof fn hint_ignores_its_reader(
     id == reader_id or terms.list_of(db, owner_id).has(id) == terms.list_of(other, owner_id).has(id)
   }
 
-  claim terms.is_needed_elsewhere(db, run_id, guide_id, reader_id)
-    == terms.is_needed_elsewhere(other, run_id, guide_id, reader_id)
+  claim terms.is_needed_elsewhere(db, run_id, guide_id, reader_id, now)
+    == terms.is_needed_elsewhere(other, run_id, guide_id, reader_id, now)
 }

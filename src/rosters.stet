@@ -2,6 +2,7 @@
 import server/backend { Now, Staff }
 import ../share/effort { Effort }
 import ./access
+import ./overlaps
 import ./records { Sheet }
 import ./schedule { ShownRun }
 import ./state { Run, State }
@@ -64,6 +65,7 @@ fn phase_of(run: Run, now: Moment) -> Phase {
 
 fn turnout(db: State, staff: Staff, run_id: Str, run: Run, now: Moment) -> Turnout {
   var runners = List<GoingRunner>(), free_guides = List<FreeGuide>()
+  slot = overlaps.slot_of(db, run_id, now)
   for id in db.who_is_coming(run_id) {
     name = db.name_of(id)
     if db.effort_as(:runner, id) is some(effort) {
@@ -73,7 +75,7 @@ fn turnout(db: State, staff: Staff, run_id: Str, run: Run, now: Moment) -> Turno
         effort,
         guidance: guidance(db, staff, id, run_id, run, now),
       })
-    } else if db.effort_as(:guide, id) is some(limits) and not db.is_in_pair(run_id, id) {
+    } else if db.effort_as(:guide, id) is some(limits) and not slot.is_taken(db, id) {
       free_guides.push(FreeGuide { id, name, limits })
     }
   }

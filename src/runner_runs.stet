@@ -56,7 +56,7 @@ spec fn is_right(db: State, shown: RunnerRun, runner_id: Str, now: Moment) -> Bo
     shown.needed_elsewhere.has(id)
       == (has_choice
         and shown.offers.any(offer => offer.id == id)
-        and terms.is_needed_elsewhere(db, shown.id, id, runner_id))
+        and terms.is_needed_elsewhere(db, shown.id, id, runner_id, now))
   }
 
   shows_guide
@@ -75,7 +75,7 @@ fn describe(db: State, runner: Runner, id: Str, run: Run, now: Moment) -> Runner
 
   // Someone who has no choice to make needn't hear of another's need.
   needed_elsewhere: List<Text> = if run.status is :planned and guide is none and offers.size > 1 {
-    access.needed_elsewhere(db, runner, id, offers.map(it => copy it.id))
+    access.needed_elsewhere(db, runner, id, offers.map(it => copy it.id), now)
   } else {
     []
   }

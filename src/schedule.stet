@@ -6,7 +6,9 @@ import server/backend { Now, Staff, Tx }
 import ../share/run_details { RunDetails, day_in_words, time_in_words }
 import ./access
 import ./notices
+import ./overlaps
 import ./state { Run, State }
+import ./terms
 
 pub type Weeks = Int where 1 <= it <= 26, "Choose 1 to 26 weeks."
 
@@ -56,7 +58,12 @@ export mutation change(
   }
 
   changed = plan(db, id, details, run.zone_name, tx.now)
+  overlapped = overlaps.slot_of(db, id, tx.now).other_ids
   db.runs.put(id, changed)
+
+  // Pairs that an earlier release saved on overlapping runs don't stand in the way.
+  overlapping = overlaps.slot_of(db, id, tx.now).other_ids
+  check_shares_nobody(db, id, overlapping.filter(other_id => not overlapped.has(other_id)))
   if details.time != run.details.time or details.place != run.details.place {
     meeting = "{time_in_words(details.time)} at {details.place}"
     news = "The run on {day_in_words(details.day)} now meets at {meeting}."
@@ -64,6 +71,27 @@ export mutation change(
   }
 
   details
+}
+
+fn check_shares_nobody(db: State, run_id: Str, other_ids: [Text]) {
+  claim if succeeds {
+    every other_id: Text, id: Text {
+      not (other_ids.has(other_id)
+        and terms.is_in_pair(db, run_id, id)
+        and terms.is_in_pair(db, other_id, id))
+    }
+  }
+
+  pairs = db.pairings.all().under(run_id).to_list()
+  paired = pairs.map(((_, pairing)) => copy pairing.runner_id) + pairs.map(((key, _)) => copy key.1)
+  shared = paired.filter(id => other_ids.any(other_id => db.is_in_pair(other_id, id)))
+  if not shared.is_empty() {
+    names = shared.map(id => db.name_of(id)).join(" and ")
+    fail calls.invalid(
+      "{names} would be paired on two runs that start less than an hour apart.",
+      field: "time",
+    )
+  }
 }
 
 export mutation cancel(staff: Staff, edit db: State, edit tx: Tx, seen: Seen<ShownRun>) {
@@ -93,8 +121,7 @@ fn editable_run(db: State, staff: Staff, id: Str, now: Moment) -> Run {
   run
 }
 
-// Works out when a run starts, and refuses a time that has passed or is another run's. A guide
-// could otherwise be confirmed for two people at once.
+// Works out when a run starts, and refuses a time that has passed or is another run's.
 fn plan(db: State, id: Str, details: RunDetails, zone_name: Str, now: Moment) -> Run {
   starts = start_of(details, zone_name)
   if starts <= now {

@@ -176,12 +176,6 @@ pub fn State.can_guide(self, guide_id: Str, runner_id: Str) -> Bool {
     and limits.covers(effort)
 }
 
-pub fn State.is_free_for(self, run_id: Str, guide_id: Str, runner_id: Str) -> Bool {
-  @can_guide(guide_id, runner_id)
-    and @is_coming(run_id, guide_id)
-    and not @is_in_pair(run_id, guide_id)
-}
-
 pub const database = saved_state.Database<State>.new()
 
 // Users sign in with an email address that they've shown is theirs. Their session is in a cookie.

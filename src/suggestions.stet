@@ -3,6 +3,7 @@ import time
 import ../share/effort { Effort }
 import ./bookings { Booking }
 import ./matching { Candidate }
+import ./overlaps { Slot }
 import ./state { Run, State }
 import ./terms
 
@@ -27,10 +28,11 @@ pub fn offers(
 
   effort = db.effort_as(:runner, runner_id) else return []
   history = history_before(db, runner_id, run)
-  candidates = listed.filter_map(guide_id => candidate(db, guide_id, run_id, history))
+  slot = overlaps.slot_of(db, run_id, now)
+  candidates = listed.filter_map(guide_id => candidate(db, guide_id, slot, history))
   ranked = matching.rank(effort, candidates)
   prove every id in listed {
-    if terms.is_on_offer(db, run_id, id, runner_id) {
+    if terms.is_on_offer(db, run_id, id, runner_id, now) {
       any guide in ranked { guide.id == id }
     }
   }
@@ -66,12 +68,12 @@ fn history_before(db: State, runner_id: Str, next: Run) -> List<Booking> {
   })
 }
 
-fn candidate(db: State, guide_id: Str, run_id: Str, history: [Booking]) -> Candidate? {
+fn candidate(db: State, guide_id: Str, slot: Slot, history: [Booking]) -> Candidate? {
   Candidate {
     id: guide_id,
     limits: try db.effort_as(:guide, guide_id),
-    is_coming: db.is_coming(run_id, guide_id),
-    is_taken: db.is_in_pair(run_id, guide_id),
+    is_coming: db.is_coming(slot.run_id, guide_id),
+    is_taken: slot.is_taken(db, guide_id),
     last_outing: latest_with(guide_id, history)?.run.starts,
   }
 }
@@ -112,9 +114,12 @@ pub spec fn are_right(
   run: Run,
   now: Moment,
 ) -> Bool {
-  are_all_on_offer = every offer in offers { terms.is_on_offer(db, run_id, offer.id, runner_id) }
+  are_all_on_offer = every offer in offers {
+    terms.is_on_offer(db, run_id, offer.id, runner_id, now)
+  }
+
   leave_nobody_out = every id in terms.list_of(db, runner_id) {
-    if terms.is_on_offer(db, run_id, id, runner_id) {
+    if terms.is_on_offer(db, run_id, id, runner_id, now) {
       any offer in offers { offer.id == id }
     }
   }

@@ -95,8 +95,8 @@ test "a later pairing, a canceled one, a no-show and another runner's don't coun
     _ = book(club, "2027-03-13", rae, gus)
     cancel_run(captain, book(club, "2027-03-03", rae, gus))
     missed = book(club, "2027-03-01", rae, gus, at: "09:15")
-    rons = book(club, "2027-03-01", ron, gus, at: "09:45")
-    wait(1h)
+    rons = book(club, "2027-03-01", ron, gus, at: "10:15")
+    wait(90m)
     record(captain, missed, [])
     record(captain, rons, [copy gus.id])
 

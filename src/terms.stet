@@ -52,27 +52,48 @@ pub spec fn is_in_pair(db: State, run_id: Str, id: Str) -> Bool {
   db.pairings.row((run_id, id)) is not none or has_guide(db, run_id, id)
 }
 
-pub spec fn is_on_offer(db: State, run_id: Str, guide_id: Str, runner_id: Str) -> Bool {
-  list_of(db, runner_id).has(guide_id)
-    and can_match(db, guide_id, runner_id)
-    and has_ticked(db, run_id, guide_id)
-    and not is_in_pair(db, run_id, guide_id)
-}
-
-// Whether some other runner, who is going and has no guide, is offered this guide and nobody else.
-pub spec fn is_needed_elsewhere(db: State, run_id: Str, guide_id: Str, runner_id: Str) -> Bool {
+// Whether they're in a pair on that run, or on one that overlaps it.
+pub spec fn is_taken(db: State, run_id: Str, id: Str, now: Moment) -> Bool {
   opaque
-  any other_id: Text {
-    other_id != runner_id and depends_on(db, run_id, guide_id, other_id)
+  is_in_pair(db, run_id, id) or any other_id: Text {
+    overlap(db, run_id, other_id, now) and is_in_pair(db, other_id, id)
   }
 }
 
-pub spec fn depends_on(db: State, run_id: Str, guide_id: Str, runner_id: Str) -> Bool {
+pub spec fn is_on_offer(
+  db: State,
+  run_id: Str,
+  guide_id: Str,
+  runner_id: Str,
+  now: Moment,
+) -> Bool {
+  list_of(db, runner_id).has(guide_id)
+    and can_match(db, guide_id, runner_id)
+    and has_ticked(db, run_id, guide_id)
+    and not is_taken(db, run_id, guide_id, now)
+}
+
+// Whether some other runner, who is going and has no guide, is offered this guide and nobody else.
+pub spec fn is_needed_elsewhere(
+  db: State,
+  run_id: Str,
+  guide_id: Str,
+  runner_id: Str,
+  now: Moment,
+) -> Bool {
+  opaque
+  any other_id: Text {
+    other_id != runner_id and depends_on(db, run_id, guide_id, other_id, now)
+  }
+}
+
+pub spec fn depends_on(db: State, run_id: Str, guide_id: Str, runner_id: Str, now: Moment) -> Bool {
+  opaque
   has_ticked(db, run_id, runner_id)
     and not has_guide(db, run_id, runner_id)
-    and is_on_offer(db, run_id, guide_id, runner_id)
+    and is_on_offer(db, run_id, guide_id, runner_id, now)
     and every id in list_of(db, runner_id) {
-      id == guide_id or not is_on_offer(db, run_id, id, runner_id)
+      id == guide_id or not is_on_offer(db, run_id, id, runner_id, now)
     }
 }
 

@@ -7,14 +7,14 @@ import ./profiles { Member, guide_with, set_profile }
 import ./records { record }
 import ./suggestions { book }
 
-// Records an outing for each runner and guide, this morning.
+// Records an outing for each runner and guide, today.
 pub fn run_together(club: Club, pairs: [(Member, Member)]) {
   var runs = List<Text>()
   for i, (runner, guide) in pairs {
-    runs.push(book(club, "2027-03-01", runner, guide, at: "09:{30 + i}"))
+    runs.push(book(club, "2027-03-01", runner, guide, at: "{10 + i}:00"))
   }
 
-  move_clock(2h)
+  move_clock(6h)
   for i, run in runs { record(club.captain, run, [copy pairs[i].1.id]) }
 }
 
@@ -44,7 +44,7 @@ test "a guide is familiar until the end of the 90th day" with scenarios, test_ta
   play(() => {
     club = small_club()
     run_together(club, [(copy club.rae, copy club.gus)])
-    move_clock(24h * 90 + 12h)
+    move_clock(24h * 90 + 8h)
     expect signed_in("Rae").open_tab("/guides").texts(css(".tiles .badge")) == ["New", "Familiar"]
     move_clock(2h)
     expect signed_in("Rae").open_tab("/guides").texts(css(".tiles .badge"))
