@@ -8,7 +8,7 @@ import ./schedule { move_run }
 import ./ticks
 
 // The first line of each mail.
-fn mailed(name: Str, since: Checkpoint) -> List<Text> {
+pub fn mailed(name: Str, since: Checkpoint) -> List<Text> {
   since.outgoing_calls("MAIL {address_of(name)}").map(mail => copy mail.body.lines()[0])
 }
 

@@ -15,7 +15,7 @@ import ./guide_lists
 
 const saturday = "Saturday 6 March, 9:00 am"
 
-fn told(person: TestClient) -> List<Text> {
+pub fn told(person: TestClient) -> List<Text> {
   person.send(Server.notices.mine()).map(notice => copy notice.text)
 }
 
