@@ -53,6 +53,8 @@ type Event =
   | released(by: Int)
   | pulled_out(by: Int)
   | dropped
+  | guide_unable(guide: Int)
+  | runner_disabled(runner: Int)
   | moved
   | canceled
 
@@ -91,8 +93,11 @@ fn Model.is_planned(self, run: Int) -> Bool { not @canceled.has(run) and not @re
 fn Model.is_open(self, run: Int) -> Bool { @is_planned(run) and @now < @start_of(run) + 60 }
 
 fn Model.can_match(self, guide: Int, runner: Int) -> Bool {
+  @is_runner(runner) and @is_able(guide, runner)
+}
+
+fn Model.is_able(self, guide: Int, runner: Int) -> Bool {
   @is_guide(guide)
-    and @is_runner(runner)
     and @people[guide].minutes <= @people[runner].minutes
     and (@people[guide].is_long or not @people[runner].is_long)
 }
@@ -206,7 +211,39 @@ fn Model.accepts(self, step: Step) -> Bool {
   }
 }
 
+// What each of a pair should have been warned of, in the hour after their run's start.
+fn Model.warnings(self) -> List<News> {
+  var due = List<News>()
+  for Pair { run, runner, guide } in @pairs {
+    if @canceled.has(run) or not (@start_of(run) <= @now < @start_of(run) + 60) { continue }
+    if not @is_able(guide, runner) {
+      due.push(News { person: runner, run, event: :guide_unable(guide) })
+    }
+
+    if @disabled.has(runner) {
+      due.push(News { person: guide, run, event: :runner_disabled(runner) })
+    }
+  }
+
+  due
+}
+
 fn Model.apply(edit self, step: Step) {
+  were_due = @warnings()
+  @change(step)
+  if step is :wait_until(_) { return }
+
+  due = @warnings()
+  @news.retain(it => due.has(it) or not were_due.has(it))
+  for warning in due.filter(it => not were_due.has(it) and @is_open(it.run)) {
+    @news.retain(
+      it => not (it.is_of_pairing() and (it.run, it.person) == (warning.run, warning.person))
+    )
+    @news.push(warning)
+  }
+}
+
+fn Model.change(edit self, step: Step) {
   match step {
     :list(runner, guide, is_listed) => {
       set_entry(edit @listed, (runner, guide), is_listed)
@@ -292,6 +329,9 @@ fn Model.words_of(self, news: News) -> Text {
     :released(by) => "p{by} no longer needs you as their guide {on}, {at}."
     :pulled_out(by) => "p{by} can no longer guide you {on}, {at}. Please choose another guide."
     :dropped => "Your pairing {on}, {at} ended when your account was disabled."
+    :guide_unable(guide) => "p{guide} can't guide you at present, so don't count on them {on}, {at}. You can change guide."
+    :runner_disabled(runner) =>
+      "p{runner} can't run with you at present, so don't count on them {on}, {at}."
     :moved => "The run {on} now meets at {at} at {meeting.place}."
     :canceled => "The run {on}, {at} has been canceled."
   }
@@ -461,6 +501,7 @@ fn draw_step(edit rng: random.Rng, model: Model, run: Int) -> Step {
   guide = draw_from(edit rng, everyone.filter(it => model.is_guide(it)))
   is_starting = model.is_open(run) and model.start_of(run) <= model.now
   if is_starting and rng.below(4) == 0 { return switch_sides(model, person) }
+  if is_starting and rng.below(4) == 0 { return draw_lapse(edit rng, model, person) }
   match rng.below(44) {
     0..=4 => :list(runner, guide, rng.below(3) > 0)
     5..=10 => :tick(soon, person, rng.below(3) > 0)
@@ -484,6 +525,17 @@ fn draw_step(edit rng: random.Rng, model: Model, run: Int) -> Step {
     })
     else => :confirm(Pair { run: soon, runner, guide })
   }
+}
+
+// The person becomes unable to run with their partner, or able again.
+fn draw_lapse(edit rng: random.Rng, model: Model, person: Int) -> Step {
+  if not model.disabled.is_empty() and rng.below(2) == 0 {
+    return :set_disabled(draw_from(edit rng, model.disabled), false)
+  }
+
+  someone = model.people[person]
+  if rng.below(2) == 0 { return :set_disabled(person, true) }
+  :set_profile(person, Someone { ..someone, minutes: 4 + rng.below(4) })
 }
 
 // Draws anyone if there's nobody to choose from.

@@ -9,6 +9,7 @@ import ../share/run_details { Note, RunDetails }
 import ./roles { Role }
 import ./rules
 import ./terms
+import ./warnings
 
 // A form shows the message that follows each `where`.
 pub type UserName = Text
@@ -274,6 +275,9 @@ pub State is saved_state.Stored {
       proved require if terms.pairings_have_runs(before) {
         terms.pairings_have_runs(after) and terms.pairs_nobody_twice(before, after, tx.now)
       }
+
+      // Until a run closes, a pair who can't run together are either parted or warned.
+      proved require warnings.are_given(before, after, tx.now)
 
       // These are about all of the rows, so each says that what was true before a change still is.
       proved require if terms.lists_have_no_repeats(before) { terms.lists_have_no_repeats(after) }

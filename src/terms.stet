@@ -12,10 +12,14 @@ pub spec fn is_in_group_as(db: State, side: Side, id: Str) -> Bool {
 }
 
 pub spec fn can_match(db: State, guide_id: Str, runner_id: Str) -> Bool {
+  is_able(db, guide_id, runner_id) and is_in_group_as(db, :runner, runner_id)
+}
+
+// This is the guide's half of that, so it's no less true while the runner is disabled.
+pub spec fn is_able(db: State, guide_id: Str, runner_id: Str) -> Bool {
   limits = db.profiles.row(guide_id)?.effort else return false
   effort = db.profiles.row(runner_id)?.effort else return false
   is_in_group_as(db, :guide, guide_id)
-    and is_in_group_as(db, :runner, runner_id)
     and (limits.pace.minutes, limits.pace.seconds) <= (effort.pace.minutes, effort.pace.seconds)
     and limits.distance >= effort.distance
 }
@@ -204,6 +208,14 @@ pub spec fn are_partners(db: State, run_id: Str, one_id: Str, other_id: Str, now
   is_open(db, run_id, now)
     and (db.pairings.row((run_id, one_id))?.runner_id == other_id
       or db.pairings.row((run_id, other_id))?.runner_id == one_id)
+}
+
+// For the one of a pair who is on that side.
+pub spec fn can_count_on_partner(db: State, side: Side, guide_id: Str, runner_id: Str) -> Bool {
+  match side {
+    :runner => is_able(db, guide_id, runner_id)
+    :guide => is_in_group_as(db, :runner, runner_id)
+  }
 }
 
 // Nobody is counting on a guide who has pulled out, has left, is unlisted or can't match them.
