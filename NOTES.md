@@ -3,7 +3,6 @@
 ## Open questions
 The brief is silent on these. Each has the answer that the app gives today.
 
-- **Should a runner hear if their guide is disabled, or can no longer match them, in the hour after a start?** They don't. Their page still says that the guide is guiding them, and the pair stands so that it can be recorded. Ending it would warn a runner who is late, and lose the outing of one who has run.
 - **Should someone be emailed when their account is disabled?** Not until it's enabled again. So a runner who stays disabled isn't told that her pairings have ended, and may still turn up.
 - **May two people have the same name?** Yes, and anyone can change theirs at any time. Runners choose by name, so a guide could pass as another. The app could refuse a name that's taken, or have a captain approve a change.
 - **Does a guide have a say in who confirms them?** Only by pulling out. Any member can become a runner, confirm a guide to read their card, and release them. The guide is emailed each time, with no limit.
@@ -26,7 +25,7 @@ The brief is silent on these. Each has the answer that the app gives today.
 5. Only I can change my list of guides.
 6. No guide is confirmed for two people on the same run, and nobody can take a guide that I've confirmed.
 7. I'm in one pair on a run at most, even if I switch sides.
-8. I never go to a run counting on a guide who has pulled out, or who before its start has left or can no longer match me. The pairing ends, and I'm told.
+8. Until my run closes, I'm told if my guide pulls out, leaves or stops being able to match me.
 9. Only I can change my pace, my distance, my ticks and my card.
 10. Only a captain can let someone in, schedule a run or record one.
 11. A guide isn't told whose list they're on, or that they've been taken off one, unless they're a captain.
@@ -54,7 +53,8 @@ A captain or an admin can be a runner or a guide as well.
 - Guides who tie are offered in the order that the runner listed them.
 - Confirming a guide also ticks the run for the runner. To change guide, a runner releases one and then confirms another.
 - A change of profile that would end a pairing is refused until the person agrees to that. They're asked again if the runs at stake have changed since they were warned.
-- Once a run has started, a change of pace, distance, list or account leaves its pairs alone, so that they can be recorded. Releasing a guide or pulling out still ends one.
+- Before a run's start, a pairing ends if its guide leaves or can no longer match the runner. Once it has started, a change of pace, distance, list or account leaves its pairs alone, so that they can be recorded. Releasing a guide or pulling out still ends one.
+- On a run that's under way, a runner is warned while their guide is disabled or can't match them, whichever of the two changed. A guide is warned while their runner is disabled. The warning replaces "is guiding you" or "You're guiding", comes with one notice and one email, and gives no reason. It and the notice go when it stops being true.
 - A run closes an hour after its start, or when it's recorded or canceled. A record can be corrected, but a cancellation can't be undone.
 - A run is in the time zone of the captain who added it. Its first day is within a year, and it can repeat weekly for up to 26 weeks.
 - Two runs can't start at the same moment, or show the same day and time.

@@ -9,7 +9,14 @@ import ./cards { ShownCard }
 import ./state { Run, State }
 import ./terms
 
-pub data GuidedRunner { name: Text, effort: Effort, outing_count: Int, card: ShownCard }
+// A runner who is disabled once the run has started stays in their pair.
+pub data GuidedRunner {
+  name: Text,
+  is_in_group: Bool,
+  effort: Effort,
+  outing_count: Int,
+  card: ShownCard,
+}
 
 pub data GuideRun {
   key id: Text,
@@ -51,6 +58,7 @@ spec fn shows_own_runner(db: State, shown: GuideRun, guide_id: Str, now: Moment)
   pairing = db.pairings.row((shown.id, guide_id)) else return shown.runner is none
   runner = shown.runner else return db.profiles.row(pairing.runner_id) is none
   runner.name == db.name_of(pairing.runner_id)
+    and runner.is_in_group == terms.is_in_group_as(db, :runner, pairing.runner_id)
     and runner.effort == db.profiles.row(pairing.runner_id)?.effort
     and cards.is_shown_rightly(db, runner.card, pairing.runner_id, guide_id, shown.id, now)
 }
@@ -76,6 +84,7 @@ fn guided_runner(db: State, guide: Guide, run_id: Str, now: Moment) -> GuidedRun
   history = bookings.of_runner(db, runner_id)
   GuidedRunner {
     name: db.name_of(runner_id),
+    is_in_group: db.effort_as(:runner, runner_id) is not none,
     effort: (try db.profiles.get(runner_id)).effort,
     outing_count: history.count(booking => booking.did_run and booking.guide_id == guide.id),
     card: cards.shown(access.partner_card(db, guide.member, runner_id, run_id, now)),

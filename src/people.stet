@@ -18,6 +18,7 @@ import ./notices
 import ./roles
 import ./roles { Role }
 import ./state { database, Side, State }
+import ./warnings
 
 // If the role went to whoever joined first, a stranger could take over a new server. If no admin
 // can sign in, a new ADMIN_EMAIL adds another, who can then disable the old ones.
@@ -143,11 +144,14 @@ export mutation set_disabled(
     members.enable(edit tx, id, members.as_staff(staff), database)
   }
 
-  had_left = db.people.get(id)?.has_left == true
+  before = copy db
   _ = db.people.update(id, person => { person.has_left = is_disabled })
   if is_disabled {
     endings.end_all(edit db, edit tx, id, bookings.coming(db, id, tx.now))
-  } else if had_left {
+  }
+
+  warnings.follow_change(before, edit db, edit tx, id)
+  if not is_disabled and before.people.get(id)?.has_left == true {
     notices.mail_all(db, edit tx, id)
   }
 }

@@ -7,6 +7,7 @@ import ./bookings { Booking }
 import ./endings
 import ./state { Profile, Side, State }
 import ./terms
+import ./warnings
 
 pub data OwnProfile { side: Side, effort: Effort }
 
@@ -37,6 +38,7 @@ export mutation save(
   typed = change.over(own_profile(db, user))
     else fail calls.invalid("Say whether you run or guide, and how fast and how far.")
   check_keeps_side(db, user.id, typed.side, tx.now)
+  before = copy db
   db.profiles.put(user.id, Profile { side: typed.side, effort: typed.effort })
 
   coming = bookings.coming(db, user.id, tx.now)
@@ -47,6 +49,7 @@ export mutation save(
   }
 
   endings.end_all(edit db, edit tx, user.id, mismatched)
+  warnings.follow_change(before, edit db, edit tx, user.id)
   typed
 }
 

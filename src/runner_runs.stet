@@ -7,7 +7,8 @@ import ./state { Run, State }
 import ./suggestions { Offer }
 import ./terms
 
-pub data ConfirmedGuide { id: Text, name: Text, card: ShownCard }
+// A guide stays confirmed once the run has started, even if they stop being able to guide it.
+pub data ConfirmedGuide { id: Text, name: Text, is_able: Bool, card: ShownCard }
 
 // If no guide is confirmed, the first offer is the suggestion. Otherwise they're all stand-ins.
 pub data RunnerRun {
@@ -45,6 +46,7 @@ spec fn is_right(db: State, shown: RunnerRun, runner_id: Str, now: Moment) -> Bo
   shows_guide = if shown.guide is some(guide) {
     db.pairings.row((shown.id, guide.id))?.runner_id == runner_id
       and guide.name == (terms.name_of(db, guide.id) else "")
+      and guide.is_able == terms.can_match(db, guide.id, runner_id)
       and cards.is_shown_rightly(db, guide.card, guide.id, runner_id, shown.id, now)
   } else {
     not terms.has_guide(db, shown.id, runner_id)
@@ -94,5 +96,10 @@ fn describe(db: State, runner: Runner, id: Str, run: Run, now: Moment) -> Runner
 fn confirmed_guide(db: State, runner: Runner, run_id: Str, now: Moment) -> ConfirmedGuide? {
   id = try db.guide_of(run_id, runner.id)
   card = access.partner_card(db, runner.member, id, run_id, now)
-  ConfirmedGuide { id, name: db.name_of(id), card: cards.shown(card) }
+  ConfirmedGuide {
+    id,
+    name: db.name_of(id),
+    is_able: db.can_guide(id, runner.id),
+    card: cards.shown(card),
+  }
 }

@@ -455,6 +455,8 @@ fn Group.check_runner(self, model: Model, runner: Int) {
     expect shown[i].is_canceled == model.canceled.has(run)
     expect shown[i].is_coming == model.ticked.has((run, runner))
     expect shown[i].guide?.name == model.guide_of(run, runner).map(name_of)
+    expect shown[i].guide?.is_able
+      == model.guide_of(run, runner).map(it => model.is_able(it, runner))
     expect shown[i].offers.map(offer => copy offer.name) == offers.map(name_of)
     expect shown[i].needed_elsewhere == model.hints(run, runner).map(it => copy @people[it].id)
     for j, guide in offers {
@@ -472,6 +474,8 @@ fn Group.check_guide(self, model: Model, guide: Int) {
   expect shown.map(it => copy it.id) == model.shown_runs().map(run => copy @runs[run])
   for i, run in model.shown_runs() {
     expect shown[i].runner?.name == model.runner_of(run, guide).map(name_of)
+    expect shown[i].runner?.is_in_group
+      == model.runner_of(run, guide).map(it => model.is_runner(it))
     expect shown[i].unguided_count == model.unguided(run).count(it => model.can_match(guide, it))
   }
 }

@@ -9,7 +9,6 @@ import ../share/run_details { Note, RunDetails }
 import ./roles { Role }
 import ./rules
 import ./terms
-import ./warnings
 
 // A form shows the message that follows each `where`.
 pub type UserName = Text
@@ -277,7 +276,7 @@ pub State is saved_state.Stored {
       }
 
       // Until a run closes, a pair who can't run together are either parted or warned.
-      proved require warnings.are_given(before, after, tx.now)
+      proved require terms.warns_partners(before, after, tx.now)
 
       // These are about all of the rows, so each says that what was true before a change still is.
       proved require if terms.lists_have_no_repeats(before) { terms.lists_have_no_repeats(after) }

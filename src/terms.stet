@@ -210,14 +210,6 @@ pub spec fn are_partners(db: State, run_id: Str, one_id: Str, other_id: Str, now
       or db.pairings.row((run_id, other_id))?.runner_id == one_id)
 }
 
-// For the one of a pair who is on that side.
-pub spec fn can_count_on_partner(db: State, side: Side, guide_id: Str, runner_id: Str) -> Bool {
-  match side {
-    :runner => is_able(db, guide_id, runner_id)
-    :guide => is_in_group_as(db, :runner, runner_id)
-  }
-}
-
 // Nobody is counting on a guide who has pulled out, has left, is unlisted or can't match them.
 pub spec fn coming_pairings_hold(db: State, now: Moment) -> Bool {
   every key: (Text, Text) {
@@ -249,6 +241,42 @@ pub spec fn open_pairs_keep_sides(db: State, now: Moment) -> Bool {
             and db.profiles.row(pairing.runner_id)?.side == :runner
         }
     }
+  }
+}
+
+// Whoever could count on their partner on an open run before a change, and can't now, has a
+// warning.
+pub spec fn warns_partners(before: State, after: State, now: Moment) -> Bool {
+  every key: (Text, Text) {
+    if after.pairings.row(key) is some(pairing) and is_open(after, key.0, now) {
+      warns_pair(before, after, key.0, key.1, pairing.runner_id, now)
+    }
+  }
+}
+
+pub spec fn warns_pair(
+  before: State,
+  after: State,
+  run_id: Str,
+  guide_id: Str,
+  runner_id: Str,
+  now: Moment,
+) -> Bool {
+  has_lost_guide = is_able(before, guide_id, runner_id) and not is_able(after, guide_id, runner_id)
+  has_lost_runner =
+    is_in_group_as(before, :runner, runner_id) and not is_in_group_as(after, :runner, runner_id)
+  (not has_lost_guide or has_warning(after, runner_id, run_id, now))
+    and (not has_lost_runner or has_warning(after, guide_id, run_id, now))
+}
+
+pub spec fn has_warning(db: State, id: Str, run_id: Str, now: Moment) -> Bool {
+  opaque
+  any key: (Text, Text) {
+    key.0 == id
+      and db.notices.row(key) is some(notice)
+      and notice.topic == :pairing(run_id)
+      and now < notice.expires
+      and notice.text.contains("don't count on them")
   }
 }
 

@@ -21,8 +21,12 @@ pub view GuideRuns() {
 }
 
 view Guiding(run: GuideRun, runner: GuidedRunner) {
-  <div class="verdict good">
-    <h3>"You're guiding {runner.name}"</h3>
+  <div class="verdict" class.good={runner.is_in_group} class.bad={not runner.is_in_group}>
+    if runner.is_in_group {
+      <h3>"You're guiding {runner.name}"</h3>
+    } else {
+      <h3>"{runner.name} can't run with you at present"</h3>
+    }
     <p>
       "{runner.effort.in_words()}. "
       match runner.outing_count {

@@ -121,8 +121,12 @@ view Confirmed(run: RunnerRun, guide: ConfirmedGuide) {
     announce("{guide.name} has been released.")
   }
 
-  <div class="verdict good">
-    <h3>"{guide.name} is guiding you"</h3>
+  <div class="verdict" class.good={guide.is_able} class.bad={not guide.is_able}>
+    if guide.is_able {
+      <h3>"{guide.name} is guiding you"</h3>
+    } else {
+      <h3>"{guide.name} can't guide you at present"</h3>
+    }
     <PartnerCard name={guide.name} card={guide.card}/>
     <p>
       if @stand_ins.is_empty() {
