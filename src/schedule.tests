@@ -1,11 +1,13 @@
 // A scene starts on Monday 1 March 2027, just after 09:00 UTC.
 import test_tabs { BrowserTab, css, open_blank_tab }
 import time
-import server/scenarios { TestClient, wait }
+import server/scenarios { TestClient, move_clock, wait }
 import ../share/run_details { Place }
 import ./account { joined, sign_in_by_form, signed_in }
 import ./main { play }
+import ./profiles { new_guide }
 import ./rosters
+import ./ticks
 
 pub fn run_on(day: Str, at: Str = "09:00") -> RunDetails {
   RunDetails {
@@ -177,4 +179,29 @@ test "a run is in the time zone of the captain's device, and so are its days"
   details = run_on("2027-03-01", "07:00")
   run = Run { details, zone_name: "", starts: start_of(details, "America/Los_Angeles") }
   expect run.days_ago(run.starts + 16h) == 0 and run.days_ago(run.starts + 17h) == 1
+}
+
+fn form_in(device_zone: Str) -> BrowserTab {
+  tab = open_blank_tab()
+  tab.set_time_zone(device_zone)
+  tab.visit("/new-run")
+  sign_in_by_form(tab, "admin", "a-password")
+  tab
+}
+
+test "a captain in Sydney adds London's run in London's time" with scenarios, test_tabs {
+  play(() => {
+    (captain, _) = (signed_in("admin"), new_guide("Fay"))
+    captain.send(Server.schedule.add("Europe/London", run_on("2027-03-06"), 1))
+    tab = form_in("Australia/Sydney")
+    fill_in(tab, "2027-03-13", "09:00")
+    tab.click("Add to the schedule")
+    run = copy captain.send(Server.rosters.overview()).coming[1].run.id
+
+    move_clock(24h * 12 + 59m)
+    fay = signed_in("Fay")
+    for is_coming in [true, false, true] { fay.send(Server.ticks.set(run, is_coming)) }
+    move_clock(2m)
+    expect fay.send(Server.ticks.set(run, false)) fails e and e.message == "That run is over."
+  })
 }
