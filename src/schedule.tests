@@ -1,7 +1,7 @@
 // A scene starts on Monday 1 March 2027, just after 09:00 UTC.
 import test_tabs { BrowserTab, css, open_blank_tab }
 import time
-import server/scenarios { TestClient, move_clock, wait }
+import server/scenarios { TestClient, move_clock, stored_rows, wait }
 import ../share/run_details { Place }
 import ./account { joined, sign_in_by_form, signed_in }
 import ./main { play }
@@ -203,5 +203,45 @@ test "a captain in Sydney adds London's run in London's time" with scenarios, te
     for is_coming in [true, false, true] { fay.send(Server.ticks.set(run, is_coming)) }
     move_clock(2m)
     expect fay.send(Server.ticks.set(run, false)) fails e and e.message == "That run is over."
+  })
+}
+
+test "a new run is in the zone that its form shows, which starts as the latest run's"
+    with scenarios, test_tabs {
+  play(() => {
+    captain = signed_in("admin")
+    (device, london, tokyo) =
+      (each("Australia/Sydney", "America/Los_Angeles"), "Europe/London", "Asia/Tokyo")
+    schedules: List<(List<(Text, Text)>, Text)> = [
+      ([], device),
+      ([("06", london)], london),
+      ([("06", london), ("07", tokyo)], tokyo),
+      ([("07", london), ("06", tokyo)], london),
+
+      // A run on the 9th is canceled, and one on the 2nd is over.
+      ([("06", london), ("09", tokyo)], london),
+      ([("09", tokyo)], device),
+      ([("02", tokyo)], tokyo),
+    ]
+    (runs, expected) = schedules[each(0..7)]
+    for (day, zone_name) in runs {
+      captain.send(Server.schedule.add(zone_name, run_on("2027-03-{day}"), 1))
+    }
+
+    for it in captain.send(Server.rosters.overview()).coming {
+      if it.run.details.day.day == 9 { cancel_run(captain, it.run.id) }
+    }
+
+    move_clock(48h)
+    tab = form_in(device)
+    expect tab.value("Time zone") == expected
+
+    chosen = each(expected[..], "America/New_York")
+    if chosen != expected { tab.type("Time zone", chosen) }
+    fill_in(tab, "2027-03-13", "09:00")
+    tab.type("Repeat", "2")
+    tab.click("Add to the schedule")
+    added = stored_rows("runs").filter(row => row.value.contains("Canal path"))
+    expect added.size == 2 and added.all(row => row.value.contains(chosen))
   })
 }
