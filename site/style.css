@@ -54,6 +54,7 @@ main :is(button, .button):not(.primary, .danger, .ghost, .icon, th *) { box-shad
 .figures { display: grid; grid-template-columns: repeat(2, minmax(0, 9rem)); gap: 1rem }
 
 legend { font-weight: 600 }
+#zone { width: 100% }
 .two-lines { display: grid }
 
 .tight { --gap: 0.6rem }

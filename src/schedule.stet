@@ -21,7 +21,15 @@ export query to_edit(staff: Staff, db: State, now: Now, id: Text) -> ShownRun {
   ShownRun(id, editable_run(db, staff, id, now))
 }
 
-// Adds the run, and the same again on each following week. `zone_name` is the captain's time zone.
+// `usual` is that of the latest-starting run that isn't canceled.
+pub data Zones { names: List<Text>, usual: Text? }
+
+export query zones(staff: Staff, db: State) -> Zones {
+  latest = access.runs_for_captain(db, staff).last_where(((_, run)) => run.status is not :canceled)
+  Zones { names: tzdata.names(), usual: latest.map(((_, run)) => copy run.zone_name) }
+}
+
+// Adds the run, and the same again on each following week.
 export mutation add(
   _: Staff,
   edit db: State,
@@ -142,7 +150,7 @@ fn plan(db: State, id: Str, details: RunDetails, zone_name: Str, now: Moment) ->
 
 fn start_of(details: RunDetails, zone_name: Str) -> Moment {
   local_zone = tzdata.load(zone_name)
-    else fail calls.invalid("We don't know your device's time zone. Check its clock settings.")
+    else fail calls.invalid("We don't know that time zone. Choose another.", field: "zone_name")
   match local_zone.to_moment(zone.LocalTime { date: details.day, time: details.time }) {
     :unique(moment) | :ambiguous(moment, _) | :skipped(_, moment) => moment
   }

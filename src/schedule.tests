@@ -162,7 +162,7 @@ test "a member can't open the schedule, or add a run" with scenarios, test_tabs 
   })
 }
 
-test "a run is in the time zone of the captain's device, and so are its days"
+test "the first run is in the time zone of the captain's device, and so are its days"
     with scenarios, test_tabs {
   play(() => {
     tab = open_blank_tab()
@@ -237,11 +237,17 @@ test "a new run is in the zone that its form shows, which starts as the latest r
     expect tab.value("Time zone") == expected
 
     chosen = each(expected[..], "America/New_York")
-    if chosen != expected { tab.type("Time zone", chosen) }
+    if chosen != expected {
+      tab.type("Time zone", "new york")
+      tab.click(css("[role=option]", text: chosen))
+    }
+
     fill_in(tab, "2027-03-13", "09:00")
     tab.type("Repeat", "2")
     tab.click("Add to the schedule")
     added = stored_rows("runs").filter(row => row.value.contains("Canal path"))
     expect added.size == 2 and added.all(row => row.value.contains(chosen))
+    tab.click("Add a run")
+    expect tab.value("Time zone") == chosen
   })
 }

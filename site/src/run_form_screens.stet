@@ -2,9 +2,11 @@
 import editing { Draft }
 import locale
 import router
+import text_search
+import widgets/combobox { Option, SearchableSelect }
 import ../../share/run_details { RunDetails, day_in_words }
 import ../../src/account
-import ../../src/schedule
+import ../../src/schedule { Zones }
 import ./layout { Field, Shell, announce }
 
 view NewRun() at "/new-run" in Shell {
@@ -21,18 +23,22 @@ view NewRun() at "/new-run" in Shell {
 
 view NewRunForm() {
   var draft = Draft<RunDetails>.blank()
+  live answer = Server.schedule.zones()
+
+  zones = @answer else return
 
   <form
     class="card reading-width"
     edits={edit @draft}
     key="new"
     on.submit={
-      await Server.schedule.add(locale.zone_name() else "UTC", form)
+      await Server.schedule.add(form)
       announce("It's on the schedule.")
       router.push("/schedule")
     }
   >
     <Field label="Day" type="date" value={edit @draft.day} required/>
+    <ZoneField name="zone_name" zones={zones}/>
     <RunFields run={edit @draft}/>
     <label>
       "Repeat"
@@ -48,6 +54,28 @@ view NewRunForm() {
       <button class="primary">"Add to the schedule"</button>
     </footer>
   </form>
+}
+
+view ZoneField(name: HtmlName, zones: Zones) {
+  // This is a var, so that another captain's new run can't change it while the form is open.
+  var first = zones.usual else locale.zone_name() else "UTC"
+  var search = ""
+  live matches = zones.names.filter(it => text_search.contains(it, @search.replace(" ", "_")))
+
+  <div class="stack tight">
+    <label for="zone">"Time zone"</label>
+    <SearchableSelect
+      id="zone"
+      aria-describedby="zone-help"
+      name={name}
+      options={@matches.map(it => Option { value: it, label: it })}
+      initial={Option { value: @first, label: @first }}
+      no_options="No zone has that name. Try the nearest large city."
+      on.search={@search = value}
+      required
+    />
+    <small id="zone-help">"The one at the meeting point. To change it, type a city."</small>
+  </div>
 }
 
 view EditRun(id: Text) at "/schedule/{id}/edit" in Shell {
