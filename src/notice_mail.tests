@@ -4,7 +4,9 @@ import ./endings { paired_club }
 import ./main { play }
 import ./pairings { Club, confirm_guide, small_club }
 import ./people
+import ./profiles { new_runner }
 import ./schedule { move_run }
+import ./suggestions { book }
 import ./ticks
 
 // The first line of each mail.
@@ -59,5 +61,25 @@ test "someone who is disabled by mistake is emailed what they missed, once they'
       "The run on Saturday 6 March now meets at 7:00 am at the pier.",
       "Your pairing on Saturday 6 March, 7:00 am ended when your account was disabled.",
     ]
+  })
+}
+
+test "a runner who is disabled gets one email about all of the pairings she has lost"
+    with scenarios {
+  play(() => {
+    (club, ron) = (paired_club(), new_runner("Ron"))
+    _ = book(club, "2027-03-13", club.rae, club.fay)
+    wait(1m)
+    since = checkpoint()
+    for id in [club.rae.id, club.rae.id, ron.id] {
+      club.captain.send(Server.people.set_disabled(id, true))
+      wait(1m)
+    }
+
+    // That's the whole of the mail, so it has no partner or place.
+    expect since.outgoing_calls("MAIL rae@example.com").map(mail => Text(mail.body.trim())) == [
+      "Your account is disabled, and you're no longer paired on Saturday 6 March, 9:00 am or on Saturday 13 March, 9:00 am.",
+    ]
+    expect mailed("Ron", since).is_empty()
   })
 }
