@@ -1,8 +1,8 @@
-import server/scenarios { Checkpoint, checkpoint, kill, set_peer, start, wait }
+import server/scenarios { Checkpoint, checkpoint, kill, move_clock, set_peer, start, wait }
 import ./account { address_of }
 import ./endings { paired_club }
 import ./main { play }
-import ./pairings { Club, confirm_guide, small_club }
+import ./pairings { Club, confirm_guide, pairing_count, small_club }
 import ./people
 import ./profiles { new_runner }
 import ./schedule { move_run }
@@ -81,5 +81,56 @@ test "a runner who is disabled gets one email about all of the pairings she has 
       "Your account is disabled, and you're no longer paired on Saturday 6 March, 9:00 am or on Saturday 13 March, 9:00 am.",
     ]
     expect mailed("Ron", since).is_empty()
+  })
+}
+
+test "however a pairing ends, one of the pair who is disabled is emailed once, with just its time"
+    with scenarios {
+  play(() => {
+    Club { captain, rae, gus, run, .. } = paired_club()
+    wait(1m)
+    (name, leaver, partner) = each(("Rae", rae, gus), ("Gus", gus, rae))
+    (has_started, is_mail_down) = (each(false, true), each(false, true))
+    if has_started { move_clock(24h * 5) }
+    if is_mail_down { set_peer("smtp", :down) }
+
+    // The partner's own ending comes after the disabling, or before it while mail is held up.
+    is_disabled_first = not is_mail_down or each(true, false)
+    var since = checkpoint()
+    if is_disabled_first { captain.send(Server.people.set_disabled(leaver.id, true)) }
+    if partner.id == rae.id and each(true, false) {
+      partner.client.send(Server.pairings.release(run, gus.id))
+    } else {
+      partner.client.send(Server.ticks.set(run, false))
+    }
+
+    captain.send(Server.people.set_disabled(leaver.id, true))
+    if is_mail_down {
+      wait(1m)
+      kill()
+      set_peer("smtp", :ok)
+      since = checkpoint()
+      start([])
+    }
+
+    wait(15m)
+    expect pairing_count() == 0
+    expect mailed(name, since)
+      == ["Your account is disabled, and you're no longer paired on Saturday 6 March, 9:00 am."]
+  })
+}
+
+test "someone who is disabled isn't emailed while their pair stands" with scenarios {
+  play(() => {
+    Club { captain, rae, gus, run, .. } = small_club()
+    move_clock(24h * 5 + 5m)
+    set_peer("smtp", :down)
+    confirm_guide(rae, run, gus)
+    captain.send(Server.people.set_disabled(gus.id, true))
+    wait(1m)
+    set_peer("smtp", :ok)
+    since = checkpoint()
+    wait(15m)
+    expect pairing_count() == 1 and mailed("Gus", since).is_empty()
   })
 }
