@@ -3,7 +3,6 @@
 ## Open questions
 The brief is silent on these. Each has the answer that the app gives today.
 
-- **Should someone be emailed when their account is disabled?** Not until it's enabled again. So a runner who stays disabled isn't told that her pairings have ended, and may still turn up.
 - **May two people have the same name?** Yes, and anyone can change theirs at any time. Runners choose by name, so a guide could pass as another. The app could refuse a name that's taken, or have a captain approve a change.
 - **Does a guide have a say in who confirms them?** Only by pulling out. Any member can become a runner, confirm a guide to read their card, and release them. The guide is emailed each time, with no limit.
 - **Should a runner see a listed guide who is disabled, or has become a runner?** They don't, so they can't take that guide off until the guide is back, and is being suggested again.
@@ -30,7 +29,7 @@ The brief is silent on these. Each has the answer that the app gives today.
 11. A guide isn't told whose list they're on, or that they've been taken off one, unless they're a captain.
 12. My card, with my phone number and notes, is only shown to my partner on a coming run.
 13. A canceled or recorded run stays closed, and its pairs stay as they were.
-14. My pairing never ends without my knowing, unless I'm disabled, and then I'm told when I'm back.
+14. My pairing never ends without my knowing, even if I'm disabled.
 15. While a run is open, my partner and I are a runner and a guide, and each is shown the other.
 16. Nobody becomes paired on two open runs that start less than an hour apart.
 
@@ -62,4 +61,5 @@ A captain or an admin can be a runner or a guide as well.
 - A run's time, place and words can change until it starts, but not its day. Ticks and pairings stay.
 - People are told, on their first screen and by email, when they're let in, when their partner makes or ends their pairing or is disabled, and when a run they've ticked moves or is canceled.
 - A newer notice about the same thing replaces the older. A run's notices follow it if it moves, and go an hour after its start. One that has gone or been dismissed is no longer emailed.
-- Disabling an account ends its coming pairings. Enabling it brings back its ticks and its place on lists, but not those pairings. The person is then told of each pairing that ended, and of any change to a run they've ticked.
+- Disabling an account ends its coming pairings. If it had any, the person gets one email with those runs' days and times, and no partner or place. They get the same kind of email if, while they're disabled, their partner ends a pair that stood after the start, or news of an earlier ending is still to be mailed.
+- Enabling an account brings back its ticks and its place on lists, but not those pairings. The person is then told of each pairing that ended, and of any change to a run they've ticked.

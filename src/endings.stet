@@ -1,6 +1,7 @@
 // Ends a pairing, at someone's wish or because it no longer holds.
 import server/backend { Tx }
 import ./bookings { Booking }
+import ./notice_mail
 import ./notices
 import ./state { Notice, Pairing, Run, State }
 
@@ -29,6 +30,8 @@ pub fn end_all(edit db: State, edit tx: Tx, person_id: Str, ending: [Booking]) {
 
     end(edit db, edit tx, person_id, booking.run_id, booking.guide_id)
   }
+
+  mail_if_disabled(db, edit tx, person_id, ending.map(booking => copy booking.run_id))
 }
 
 // Just those pairings have gone, and this person's partner in each has been told. So has this
@@ -100,6 +103,14 @@ fn end(edit db: State, edit tx: Tx, person_id: Str, run_id: Str, guide_id: Str) 
   }
 
   notices.tell(edit db, edit tx, partner_id, notices.of_pairing(run_id, run, news))
+  mail_if_disabled(db, edit tx, partner_id, [run_id])
+}
+
+// Their notices wait until they're enabled, and by then they may have turned up.
+fn mail_if_disabled(db: State, edit tx: Tx, person_id: Str, run_ids: List<Text>) {
+  if not db.is_in_group(person_id) and not run_ids.is_empty() {
+    notice_mail.queue_loss(edit tx, person_id, run_ids)
+  }
 }
 
 // The words give no reason, so a guide isn't told that they've been taken off a list.

@@ -3,6 +3,7 @@
 import error
 import json { Json }
 import smtp
+import tasks
 import server/backend { Tx }
 import server/jobs
 import server/mail
@@ -20,33 +21,83 @@ Outbox is jobs.Queue {
   Value = NoticeKey
 }
 
+// Someone who is disabled can't read their notices, but might still turn up for these runs.
+data Loss { person_id: Text, run_ids: List<Text> }
+
+Loss is Json { is_saved = true }
+
+data Losses {}
+
+Losses is jobs.Queue {
+  name = "losses"
+  Value = Loss
+}
+
 // The job is saved in the same change as the notice, so a crash can't lose one without the other.
 pub fn queue(edit tx: Tx, person_id: Str, id: Str) {
   Outbox {}.add(edit tx, person_id, NoticeKey { person_id, id })
 }
 
+// Sends one mail about all of the runs.
+pub fn queue_loss(edit tx: Tx, person_id: Str, run_ids: List<Text>) {
+  Losses {}.add(edit tx, person_id, Loss { person_id, run_ids })
+}
+
 // Sends mail until the server stops. account_mail.stet logs what's wrong with the settings.
 pub fn send_all() {
   (mailer, site_url) = (mail_settings.mailer(), mail_settings.site_url()) catch _ { return }
-  Outbox {}.run_calls(database, :one_peer, job => send(mailer, site_url, job))
+  _ = tasks.all(
+    () => Outbox {}.run_calls(database, :one_peer, job => send_notice(mailer, site_url, job)),
+    () => Losses {}.run_calls(
+      database,
+      :one_peer,
+      job => send_loss(mailer, job.idempotency_key, job.value),
+    ),
+  )
 }
 
 // The notice is read afresh at each try, so a mail that was held up never brings old news.
-fn send(mailer: Mailer, site_url: Href, job: jobs.Job<NoticeKey>) {
-  notice = database.state().notices.get((job.value.person_id, job.value.id)) else return
-  member = database.members().get(job.value.person_id) else return
-  if member.disabled or notice.expires <= Clock.now() { return }
+fn send_notice(mailer: Mailer, site_url: Href, job: jobs.Job<NoticeKey>) {
+  NoticeKey { person_id, id } = job.value
+  notice = database.state().notices.get((person_id, id)) else return
+  member = database.members().get(person_id) else return
+  if notice.expires <= Clock.now() { return }
+  if not member.disabled {
+    text = "{notice.text}\n\nYour runs: {site_url}\n"
+    send(mailer, job.idempotency_key, member.name, subject_of(notice.topic), text)
+  } else if notice.topic is :pairing(run_id) {
+    // They've been disabled since this was queued, and it may be news of an ending.
+    send_loss(mailer, job.idempotency_key, Loss { person_id, run_ids: [run_id] })
+  }
+}
 
-  address = smtp.Address.parse_international(member.name)
+// This gives no partner or place, since they're no longer in the group. If they've been enabled
+// since, they're mailed their notices instead.
+fn send_loss(mailer: Mailer, key: Str, loss: Loss) {
+  (db, now) = (database.state(), Clock.now())
+  member = database.members().get(loss.person_id) else return
+  unpaired = loss.run_ids.filter(id => not db.is_in_pair(id, loss.person_id))
+  runs = unpaired
+    .filter_map(id => db.runs.get(id))
+    .filter(run => now < run.starts + state.open_after_start)
+  if not member.disabled or runs.is_empty() { return }
+
+  times = runs.map(run => run.details.when()).join(" or on ")
+  text = "Your account is disabled, and you're no longer paired on {times}.\n"
+  send(mailer, key, member.name, "You're no longer paired", text)
+}
+
+fn send(mailer: Mailer, key: Str, to: Str, subject: Str, text: Str) {
+  address = smtp.Address.parse_international(to)
     else fail jobs.give_up(error.other("a member's address can't be mailed"))
   message = smtp.Mail {
     sender: smtp.Mailbox { name: "More Than One Guide", address: mailer.sender },
     to: [smtp.Mailbox { name: "", address }],
-    subject: subject_of(notice.topic),
-    text: "{notice.text}\n\nYour runs: {site_url}\n",
+    subject,
+    text,
   }
 
-  jobs.require_sent(mail.try_send_smtp(mailer.relay, job.idempotency_key, message))
+  jobs.require_sent(mail.try_send_smtp(mailer.relay, key, message))
 }
 
 fn subject_of(topic: state.Topic) -> Text {

@@ -49,8 +49,9 @@ test "someone who is disabled by mistake is emailed what they missed, once they'
   play(() => {
     Club { captain, rae, run, .. } = paired_club()
     wait(1m)
-    since = checkpoint()
     captain.send(Server.people.set_disabled(rae.id, true))
+    wait(1m)
+    since = checkpoint()
     move_run(captain, run, "07:00", "the pier")
     wait(each(0s, 1m))
     expect mailed("Rae", since).is_empty()
@@ -132,5 +133,23 @@ test "someone who is disabled isn't emailed while their pair stands" with scenar
     since = checkpoint()
     wait(15m)
     expect pairing_count() == 1 and mailed("Gus", since).is_empty()
+  })
+}
+
+test "someone who is enabled again while mail is down is only sent their notices" with scenarios {
+  play(() => {
+    Club { captain, rae, .. } = paired_club()
+    wait(1m)
+    set_peer("smtp", :down)
+    for is_disabled in [true, false] {
+      captain.send(Server.people.set_disabled(rae.id, is_disabled))
+    }
+
+    wait(1m)
+    set_peer("smtp", :ok)
+    since = checkpoint()
+    wait(15m)
+    expect mailed("Rae", since)
+      == ["Your pairing on Saturday 6 March, 9:00 am ended when your account was disabled."]
   })
 }

@@ -23,7 +23,7 @@ pub fn tell(edit db: State, edit tx: Tx, person_id: Str, take notice: Notice) {
   if db.is_in_group(person_id) { notice_mail.queue(edit tx, person_id, id) }
 }
 
-// Nothing is mailed to someone who is disabled, so this is for when they come back.
+// No notice is mailed to someone who is disabled, so this is for when they come back.
 pub fn mail_all(db: State, edit tx: Tx, person_id: Str) {
   for key in db.notices.all().under(person_id).keys() {
     notice_mail.queue(edit tx, person_id, key.1)
