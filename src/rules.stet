@@ -2,6 +2,7 @@
 import server/private_rows
 import ./bookings
 import ./endings
+import ./names
 import ./roles { Role }
 import ./state { State }
 import ./terms
@@ -17,6 +18,15 @@ pub fn Change.keeps_membership(self) -> Bool {
     id == @user_id
       and person.is_let_in == (old_person?.is_let_in else false)
       and person.has_left == (old_person?.has_left else false)
+  })
+}
+
+// An earlier release may have saved two people with one name, and they can keep it.
+pub fn Change.keeps_names_apart(self) -> Bool {
+  @after.people.all_changes(@before.people, (id, old_person, new_person) => {
+    person = new_person else return true
+    had_it = old_person is some(was) and was.is_let_in and was.name == person.name
+    not person.is_let_in or had_it or not names.is_taken(@after, id, person.name)
   })
 }
 

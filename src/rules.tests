@@ -73,6 +73,20 @@ test "only a captain can let someone in" {
   expect broken_by("gus", db => db.people.remove("rae")) == rule
 }
 
+test "nobody in the group takes another's name" {
+  rule = "nobody in the group takes another's name"
+  (waiting, let_in) = (Person { name: "g us" }, Person { name: "g us", is_let_in: true })
+  expect broken_by("wes", db => db.people.put("wes", waiting)) == ""
+  expect broken_by("gus", db => db.people.put("gus", let_in)) == ""
+  expect broken_by("fay", db => db.people.put("fay", let_in)) == rule
+  expect broken_by(captain, db => db.people.put("wes", let_in)) == rule
+
+  var twins = sample_state()
+  twins.people.put("wes", let_in)
+  gone = Person { ..let_in, has_left: true }
+  expect broken_from(twins, Moment.epoch(), captain, db => db.people.put("wes", gone)) == ""
+}
+
 test "only you can change your profile" {
   faster = Profile { side: :guide, effort: effort_of("4:00", 10) }
   expect broken_by("gus", db => db.profiles.put("gus", faster)) == ""

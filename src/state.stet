@@ -213,6 +213,9 @@ pub State is saved_state.Stored {
     membership = tx.keeps_rule("only a captain can let someone in", change.keeps_membership())
     proved require membership
 
+    own_name = tx.keeps_rule("nobody in the group takes another's name", change.keeps_names_apart())
+    proved require own_name
+
     own_profile = tx.keeps_rule("only you can change your profile", change.is_own_profile())
     proved require own_profile
 
