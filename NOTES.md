@@ -3,7 +3,6 @@
 ## Open questions
 The brief is silent on these. Each has the answer that the app gives today.
 
-- **May two people have the same name?** Yes, and anyone can change theirs at any time. Runners choose by name, so a guide could pass as another. The app could refuse a name that's taken, or have a captain approve a change.
 - **Does a guide have a say in who confirms them?** Only by pulling out. Any member can become a runner, confirm a guide to read their card, and release them. The guide is emailed each time, with no limit.
 - **Should a runner see a listed guide who is disabled, or has become a runner?** They don't, so they can't take that guide off until the guide is back, and is being suggested again.
 - **What makes a guide familiar?** They're on the runner's list, can match the runner today, and have a recorded outing with them in the last 90 days.
@@ -32,6 +31,7 @@ The brief is silent on these. Each has the answer that the app gives today.
 14. My pairing never ends without my knowing, even if I'm disabled.
 15. While a run is open, my partner and I are a runner and a guide, and each is shown the other.
 16. Nobody becomes paired on two open runs that start less than an hour apart.
+17. No member is renamed, and nobody is invited or let in, under the name of someone else who has been let in or invited, even if they're disabled.
 
 | Who | May see | May do |
 |-|-|-|
@@ -47,6 +47,7 @@ A captain or an admin can be a runner or a guide as well.
 ## Other rules
 - A guide's limits are their fastest pace and their longest distance. They can match anyone at or within both.
 - A pace is from 2:00 to 20:59 per km, and a distance from 0.5 to 100 km. A group run has no distance of its own.
+- Names are compared without their capitals and spaces, and a refusal suggests adding a surname. A visitor or someone who is waiting may use any name, and never learns which are taken. People who already share a name keep it. An admin that ADMIN_EMAIL adds is "Admin", or if that's taken, "Admin 2" and so on.
 - A person is a runner or a guide, and can switch. Their ticks stay if they do.
 - Guides who tie are offered in the order that the runner listed them.
 - Confirming a guide also ticks the run for the runner. To change guide, a runner releases one and then confirms another.

@@ -4,6 +4,7 @@ import server/backend { Password, Session, User }
 import ../share/joining { anyone_may_join }
 import ./access
 import ./account_mail
+import ./names
 import ./roles { Role }
 import ./state { database, Person, Side, State }
 
@@ -33,6 +34,9 @@ export query me(user: User, db: State) -> Me {
 export mutation rename(user: User, edit db: State, name: Edit<UserName>) -> UserName {
   var person = access.own_person(db, user)
   person.name = name.over(person.name)
+
+  // Anyone can join, so someone who is still waiting mustn't learn who is in the group.
+  if person.is_let_in { names.check_is_free(db, user.id, person.name) }
   db.people.put(user.id, person)
   person.name
 }

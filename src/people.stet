@@ -14,6 +14,7 @@ import ./account { UserName }
 import ./account_mail
 import ./bookings
 import ./endings
+import ./names
 import ./notices
 import ./roles
 import ./roles { Role }
@@ -29,9 +30,23 @@ pub fn add_first_admin() {
     database,
     Role.admin.rank(),
     (draft, admin) => {
-      draft.state.people.insert(admin.id, state.Person { name: "Admin", is_let_in: true })
+      name = free_admin_name(draft.state, admin.id)
+      draft.state.people.insert(admin.id, state.Person { name, is_let_in: true })
     },
   )
+}
+
+// Refusing a name that's taken would leave no way back in.
+fn free_admin_name(db: State, id: Str) -> UserName {
+  claim not names.is_taken(db, id, result)
+
+  var name: UserName = "Admin", number = 1
+  while names.is_taken(db, id, name) {
+    number += 1
+    name = "Admin {number}"
+  }
+
+  name
 }
 
 pub type Standing = waiting | invited | active | disabled
@@ -90,6 +105,7 @@ Invitation is backend.Change {
     if @role is not :member { roles.check_at_least(staff.role, :admin) }
     member = password_reset.invite(edit tx, @email, members.as_staff(staff), database)
     members.set_role(edit tx, member.id, @role.rank(), members.as_staff(staff), database)
+    names.check_is_free(db, member.id, @name)
     db.people.put(member.id, state.Person { name: @name, is_let_in: true })
   }
 }
@@ -113,6 +129,12 @@ export mutation let_in(_: Staff, edit db: State, edit tx: Tx, id: Text) {
 fn admit(edit db: State, edit tx: Tx, id: Str) {
   person = db.people.get(id) else fail calls.not_found("There's no such person.")
   if person.is_let_in { return }
+  if names.is_taken(db, id, person.name) {
+    fail calls.invalid(
+      "Someone else in the group is called {person.name}. Ask this newcomer to add a surname first."
+    )
+  }
+
   db.people.put(id, state.Person { ..person, is_let_in: true })
 
   text = "A captain has let you in. Welcome to the group!"
