@@ -1,9 +1,12 @@
 import test_tabs { css }
 import server/scenarios
 import ./account { joined, signed_in }
+import ./endings { force_profile, paired_club }
 import ./main { play }
-import ./profiles { Member, new_guide, new_runner, runner_with, set_profile }
+import ./pairings { Club }
+import ./profiles { Member, guide_with, new_guide, new_runner, runner_with, set_profile }
 import ./people
+import ./suggestions { offered }
 
 pub fn list_guides(runner: Member, guides: [Member]) {
   for guide in guides {
@@ -70,5 +73,36 @@ test "a runner whose list is empty is sent to fill it" with scenarios, test_tabs
     tab.click("On my list: Gus")
     tab.click("Runs")
     expect tab.texts(css("h1")) == ["Your runs"] and not tab.is_visible("Choose guides")
+  })
+}
+
+test "a runner can take off a guide who isn't guiding at present" with scenarios, test_tabs {
+  play(() => {
+    (Club { captain, rae, gus, fay, run }, ron) = (paired_club(), new_runner("Ron"))
+    list_guides(ron, [gus, fay])
+    is_disabled = each(true, false)
+    if is_disabled {
+      captain.send(Server.people.set_disabled(gus.id, true))
+    } else {
+      force_profile(gus, runner_with("6:00", 5))
+    }
+
+    tab = rae.client.open_tab("/guides")
+    expect tab.texts(css("main h2, main h3"))
+      == ["Can match your 5 km at 6 min per km", "Fay", "Not guiding at present", "Gus"]
+    expect tab.count(css("[aria-label='Not guiding at present'] p")) == 0
+    tab.click("Take Gus off my list")
+    tab.click("Take off my list")
+    expect not tab.has_text(css("main"), "Gus")
+    expect list_guides(rae, [gus]) fails e and e.kind is :not_found
+
+    if is_disabled {
+      captain.send(Server.people.set_disabled(gus.id, false))
+    } else {
+      set_profile(gus.client, guide_with("5:00", 10))
+    }
+
+    expect offered(rae, run) == ["Fay"] and offered(ron, run) == ["Gus", "Fay"]
+    list_guides(rae, [gus])
   })
 }
