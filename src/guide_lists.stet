@@ -15,8 +15,19 @@ pub data ListedGuide { tie: Tie, limits: Effort, is_listed: Bool, is_booked: Boo
 
 pub data Directory { effort: Effort, guides: List<ListedGuide> }
 
+spec fn Directory.shows_as_listed(self, id: Str) -> Bool {
+  any guide in @guides { guide.tie.guide_id == id and guide.is_listed }
+}
+
 // Every guide in the group, whether or not they're on this runner's list.
 export query directory(user: User, db: State, now: Now) -> Directory {
+  // Nobody can be on a runner's list without her seeing it.
+  claim if succeeds {
+    every id: Text {
+      result.shows_as_listed(id) == terms.list_of(db, user.id).has(id)
+    }
+  }
+
   runner = access.runner(db, user)
   listed = access.own_list(db, runner)
   booked = bookings.coming(db, runner.id, now)
