@@ -4,7 +4,6 @@
 The brief is silent on these. Each has the answer that the app gives today.
 
 - **Does a guide have a say in who confirms them?** Only by pulling out. Any member can become a runner, confirm a guide to read their card, and release them. The guide is emailed each time, with no limit.
-- **Should a runner see a listed guide who is disabled, or has become a runner?** They don't, so they can't take that guide off until the guide is back, and is being suggested again.
 - **What makes a guide familiar?** They're on the runner's list, can match the runner today, and have a recorded outing with them in the last 90 days.
 - **Does a pairing that's still to come count as an outing?** For a later run's suggestion, yes. Otherwise a runner who confirms three weeks at once would be offered the same guide three times. It doesn't make a guide familiar.
 - **Where does a guide who has never run with the runner come?** First, since that's how a runner gains another familiar guide.
@@ -49,6 +48,7 @@ A captain or an admin can be a runner or a guide as well.
 - A pace is from 2:00 to 20:59 per km, and a distance from 0.5 to 100 km. A group run has no distance of its own.
 - Names are compared without their capitals and spaces, and a refusal suggests adding a surname. A visitor or someone who is waiting may use any name, and never learns which are taken. People who already share a name keep it. An admin that ADMIN_EMAIL adds is "Admin", or if that's taken, "Admin 2" and so on.
 - A person is a runner or a guide, and can switch. Their ticks stay if they do.
+- A listed guide who is disabled or has become a runner is shown to the runner as "Not guiding at present", with no reason or pace. They can be taken off, but not put back until they guide again.
 - Guides who tie are offered in the order that the runner listed them.
 - Confirming a guide also ticks the run for the runner. To change guide, a runner releases one and then confirms another.
 - A change of profile that would end a pairing is refused until the person agrees to that. They're asked again if the runs at stake have changed since they were warned.

@@ -119,7 +119,11 @@ pub fn runner(db: State, user: User) -> Runner {
 }
 
 // The limits of each guide in the group, by id.
-pub fn guides(db: State, _: Runner) -> Map<Text, Effort> { db.everyone_as(:guide) }
+pub fn guides(db: State, _: Runner) -> Map<Text, Effort> {
+  claim every id: Text { result.has(id) == terms.is_in_group_as(db, :guide, id) }
+
+  db.everyone_as(:guide)
+}
 
 pub fn own_list(db: State, runner: Runner) -> List<Text> {
   claim result == terms.list_of(db, runner.id)

@@ -13,13 +13,18 @@ import ./ties { Tie }
 // `is_booked` says that the runner has confirmed them for a run that's to come.
 pub data ListedGuide { tie: Tie, limits: Effort, is_listed: Bool, is_booked: Bool }
 
-pub data Directory { effort: Effort, guides: List<ListedGuide> }
+// Someone on the list who is disabled, or has become a runner. This doesn't say which.
+pub data AbsentGuide { key id: Text, name: Text }
+
+pub data Directory { effort: Effort, guides: List<ListedGuide>, absent: List<AbsentGuide> }
 
 spec fn Directory.shows_as_listed(self, id: Str) -> Bool {
-  any guide in @guides { guide.tie.guide_id == id and guide.is_listed }
+  @absent.any(it => it.id == id)
+    or any guide in @guides { guide.tie.guide_id == id and guide.is_listed }
 }
 
-// Every guide in the group, whether or not they're on this runner's list.
+// Every guide in the group, whether or not they're on this runner's list, and anyone else who is on
+// it.
 export query directory(user: User, db: State, now: Now) -> Directory {
   // Nobody can be on a runner's list without her seeing it.
   claim if succeeds {
@@ -39,7 +44,9 @@ export query directory(user: User, db: State, now: Now) -> Directory {
     is_booked: booked.any(booking => booking.guide_id == tie.guide_id),
   })
 
-  Directory { effort: runner.effort, guides }
+  absent =
+    listed.filter(id => not limits.has(id)).map(id => AbsentGuide { id, name: db.name_of(id) })
+  Directory { effort: runner.effort, guides, absent }
 }
 
 // This changes one guide, so that a screen that's out of date can't undo any other change.

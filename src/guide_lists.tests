@@ -106,3 +106,16 @@ test "a runner can take off a guide who isn't guiding at present" with scenarios
     list_guides(rae, [gus])
   })
 }
+
+test "a runner whose only guide is away isn't told that her list is empty"
+    with scenarios, test_tabs {
+  play(() => {
+    (rae, gus) = (new_runner("Rae"), new_guide("Gus"))
+    list_guides(rae, [gus])
+    signed_in("admin").send(Server.people.set_disabled(gus.id, true))
+    tab = rae.client.open_tab("/")
+    expect not tab.is_visible("Choose guides")
+    tab.click("Guides")
+    expect tab.is_visible("Gus") and not tab.is_visible("No guides have joined yet.")
+  })
+}

@@ -21,6 +21,12 @@ pub fn of_runner(db: State, runner_id: Str, guide_ids: [Text], now: Moment) -> L
       and (it.closeness is :familiar) == terms.is_familiar(db, it.guide_id, runner_id, now)
   }
 
+  claim every id in guide_ids {
+    if terms.is_in_group_as(db, :guide, id) {
+      any it in result { it.guide_id == id }
+    }
+  }
+
   outings = bookings.of_runner(db, runner_id).filter(booking => booking.did_run)
   var found = List<Tie>()
   for guide_id in guide_ids {

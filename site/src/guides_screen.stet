@@ -2,8 +2,8 @@
 import avatar { Avatar }
 import locale
 import widgets/dialog
-import ../../src/guide_lists { ListedGuide }
-import ./layout { Shell }
+import ../../src/guide_lists { AbsentGuide, ListedGuide }
+import ./layout { Shell, announce }
 import ./tie_parts { ClosenessBadge, OwnCover, history_of }
 
 view GuidesScreen() at "/guides" in Shell {
@@ -17,7 +17,7 @@ view GuidesScreen() at "/guides" in Shell {
     </p>
   </hgroup>
   <OwnCover ties={@directory.guides.filter(guide => guide.is_listed).map(guide => copy guide.tie)}/>
-  if @directory.guides.is_empty() {
+  if @directory.guides.is_empty() and @directory.absent.is_empty() {
     <p class="empty">"No guides have joined yet."</p>
   }
   <GuideGroup
@@ -28,6 +28,12 @@ view GuidesScreen() at "/guides" in Shell {
     heading="Can't match you at present, so won't be suggested"
     guides={@directory.guides.filter(guide => guide.tie.closeness is :unable)}
   />
+  if not @directory.absent.is_empty() {
+    <h2>"Not guiding at present"</h2>
+    <ul class="tiles" aria-label="Not guiding at present">
+      for guide in @directory.absent { <AbsentTile guide={guide}/> }
+    </ul>
+  }
 }
 
 view GuideGroup(heading: Str, guides: List<ListedGuide>) {
@@ -74,6 +80,29 @@ view GuideTile(guide: ListedGuide) {
       />
       "On my list"
     </label>
+  </li>
+}
+
+// This has a button in place of a tick, since it can't be undone.
+view AbsentTile(guide: AbsentGuide) {
+  fn take_off() {
+    is_sure = await dialog.confirm(
+      "Take {guide.name} off your list?",
+      detail: "You can't put them back until they're guiding again.",
+      accept: "Take off my list",
+      decline: "Keep {guide.name}",
+      is_destructive: true,
+    )
+    if not is_sure { return }
+    await Server.guide_lists.set_listed(guide.id, false)
+    announce("{guide.name} is off your list.")
+  }
+
+  <li class="card stack tight chosen">
+    <div class="person"><Avatar name={guide.name} aria-hidden="true"/><h3>{guide.name}</h3></div>
+    <div class="row">
+      <button on.click={await take_off()}>"Take {guide.name} off my list"</button>
+    </div>
   </li>
 }
 

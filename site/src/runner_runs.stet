@@ -15,7 +15,9 @@ pub view RunnerRuns() {
   live answer = Server.runner_runs.coming()
   live directory = Server.guide_lists.directory()
 
-  if @directory is some(known) and not known.guides.any(guide => guide.is_listed) {
+  if @directory is some(known)
+      and known.absent.is_empty()
+      and not known.guides.any(guide => guide.is_listed) {
     <div class="verdict">
       <strong>"Start by choosing your guides"</strong>
       <p>"We only suggest guides who are on your list, and it's empty."</p>
