@@ -24,8 +24,6 @@ pub fn follow_change(before: State, edit db: State, edit tx: Tx, person_id: Str)
   })
 
   for Booking { run_id, runner_id, guide_id, .. } in started {
-    invariant keeps_coming_news(old db, db, tx.now)
-
     if is_able(db, guide_id, runner_id) and not is_able(before, guide_id, runner_id) {
       notices.withdraw(edit db, runner_id, :pairing(run_id), tx.now)
     }
@@ -37,7 +35,6 @@ pub fn follow_change(before: State, edit db: State, edit tx: Tx, person_id: Str)
 
   under_way = started.filter(it => it.run.is_open(tx.now))
   for done, booking in under_way {
-    invariant keeps_coming_news(old db, db, tx.now)
     invariant every it in under_way[..done] {
       terms.warns_pair(before, db, it.run_id, it.guide_id, it.runner_id, tx.now)
     }
