@@ -31,6 +31,7 @@ test "a runner is warned when her guide is disabled after the start" with scenar
     tab = rae.client.open_tab("/")
     expect verdicts(tab) == ["Gus can't guide you at present"]
     expect not tab.has_text(css("main"), "is guiding you")
+    expect tab.is_visible("Fay could stand in.")
 
     if each(true, false) {
       tab.click("Change guide on Saturday 6 March, 9:00 am")

@@ -133,8 +133,10 @@ view Confirmed(run: RunnerRun, guide: ConfirmedGuide) {
     <p>
       if @stand_ins.is_empty() {
         "None of your other guides is free to stand in."
-      } else {
+      } else if guide.is_able {
         "If they can't make it, {locale.list(@stand_ins, :disjunction)} could stand in."
+      } else {
+        "{locale.list(@stand_ins, :disjunction)} could stand in."
       }
     </p>
   </div>
