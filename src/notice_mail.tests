@@ -5,7 +5,8 @@ import ./main { play }
 import ./pairings { Club, confirm_guide, pairing_count, small_club }
 import ./people
 import ./profiles { new_runner }
-import ./schedule { move_run }
+import ./runner_runs
+import ./schedule { move_run, run_on }
 import ./suggestions { book }
 import ./ticks
 
@@ -151,5 +152,24 @@ test "someone who is enabled again while mail is down is only sent their notices
     wait(15m)
     expect mailed("Rae", since)
       == ["Your pairing on Saturday 6 March, 9:00 am ended when your account was disabled."]
+  })
+}
+
+test "half a year of lost pairings fit in the one email" with scenarios {
+  play(() => {
+    Club { captain, rae, gus, .. } = small_club()
+    captain.send(Server.schedule.add("UTC", run_on("2027-03-03"), 26))
+    captain.send(Server.schedule.add("UTC", run_on("2027-03-04"), 26))
+    runs = rae.client.send(Server.runner_runs.coming())
+    for run in runs {
+      gus.client.send(Server.ticks.set(run.id, true))
+      confirm_guide(rae, run.id, gus)
+    }
+
+    since = checkpoint()
+    captain.send(Server.people.set_disabled(rae.id, true))
+    wait(5m)
+    mails = mailed("Rae", since)
+    expect mails.size == 1 and runs.all(run => mails[0].contains(run.details.when()))
   })
 }
