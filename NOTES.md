@@ -1,17 +1,11 @@
 # Notes
 
 ## Open questions
-The brief is silent on these. Each has the answer that the app gives today.
+Each has the answer that the app gives today.
 
-- **Does a guide have a say in who confirms them?** Only by pulling out. Any member can become a runner, confirm a guide to read their card, and release them. The guide is emailed each time, with no limit.
-- **What makes a guide familiar?** They're on the runner's list, can match the runner today, and have a recorded outing with them in the last 90 days.
-- **Does a pairing that's still to come count as an outing?** For a later run's suggestion, yes. Otherwise a runner who confirms three weeks at once would be offered the same guide three times. It doesn't make a guide familiar.
-- **Where does a guide who has never run with the runner come?** First, since that's how a runner gains another familiar guide.
-- **What if two runners are offered the same guide?** The first to confirm gets them. A runner who has a choice is told when that guide is another runner's only one, but still decides.
-- **How much may that hint give away?** It says that a guide is somebody's only one for a run, and not whose, or how many people's. Any member can see it by becoming a runner and listing every guide, and one who knows who is going may guess whose it is. It never shows whose lists its reader is on, but a runner could pass on what it says of a guide.
-- **May a captain see a runner's list?** Yes, since they can't help otherwise. So a captain who guides can see whose lists they're on, and the page tells runners that captains can read theirs.
-- **May someone who is in a pair switch sides in the hour after its start?** No, since one of the two would stop seeing the pair. They can wait, or pull out first.
-- **May a captain record a pair that the runner didn't confirm?** No. So that a swap at the meeting point can still be recorded, the runner can confirm until an hour after the start.
+- **Does a runner who is paired on one run still need a guide on another that overlaps it?** If they've ticked it, yes. They're offered guides there, and are counted for guides, captains and the hint, though confirming is refused until they release the first guide.
+- **Should a guide be warned if their runner outgrows their limits after the start?** They aren't, though their page shows the new pace and distance. Only the runner is warned.
+- **Should a captain see that a pair has been warned?** They don't. The run's screen still says "Confirmed with Gus".
 
 ## Rules that always hold
 1. A suggested guide can match both my pace and my distance.
@@ -36,7 +30,7 @@ The brief is silent on these. Each has the answer that the app gives today.
 |-|-|-|
 | A visitor | The sign-in form | Join |
 | Someone waiting to be let in | Their own profile | Fill it in |
-| A runner | The runs, each guide's name and limits, their own list and outings, and the card of a guide they've confirmed | Tick runs, change their list, and confirm or release a guide |
+| A runner | The runs, each guide's name and limits, their own list, with the name of anyone on it who isn't guiding, their outings, and the card of a guide they've confirmed | Tick runs, change their list, and confirm or release a guide |
 | A guide | The runs, how many runners within their limits still need a guide, and the pace, distance, card and shared outings of a runner who has confirmed them | Tick runs, and pull out of one |
 | A captain | Also every profile, list, pairing and email address, but no card beyond a partner's | Also let people in, invite and disable them, and schedule, cancel and record runs |
 | An admin | What a captain sees | Also give roles |
@@ -47,14 +41,20 @@ A captain or an admin can be a runner or a guide as well.
 - A guide's limits are their fastest pace and their longest distance. They can match anyone at or within both.
 - A pace is from 2:00 to 20:59 per km, and a distance from 0.5 to 100 km. A group run has no distance of its own.
 - Names are compared without their capitals and spaces, and a refusal suggests adding a surname. A visitor or someone who is waiting may use any name, and never learns which are taken. People who already share a name keep it. An admin that ADMIN_EMAIL adds is "Admin", or if that's taken, "Admin 2" and so on.
-- A person is a runner or a guide, and can switch. Their ticks stay if they do.
+- A person is a runner or a guide, and can switch. Their ticks stay if they do. Someone in a pair on a run that's under way has to wait, or pull out first.
 - A listed guide who is disabled or has become a runner is shown to the runner as "Not guiding at present", with no reason or pace. They can be taken off, but not put back until they guide again.
-- Guides who tie are offered in the order that the runner listed them.
+- A guide is familiar if they're on the runner's list, can match the runner today, and have a recorded outing with them in the last 90 days.
+- For a later run's suggestion, a pairing that's still to come counts as an outing. It doesn't make a guide familiar.
+- A guide who has never run with the runner is offered first. Guides who tie are offered in the order that the runner listed them.
+- If two runners are offered the same guide, the first to confirm gets them. A runner who has a choice gets a hint when that guide is another runner's only one, but still decides.
+- The hint doesn't say whose only guide it is, or how many people's, and never shows whose lists its reader is on. Any member can see it by becoming a runner, and may guess whose it is.
+- A captain who guides can see whose lists they're on, and the page tells runners that captains can read theirs.
+- A guide has no say in who confirms them, except by pulling out. Any member can become a runner, confirm a guide to read their card, and release them. The guide is emailed each time, with no limit.
 - Confirming a guide also ticks the run for the runner. To change guide, a runner releases one and then confirms another.
 - A change of profile that would end a pairing is refused until the person agrees to that. They're asked again if the runs at stake have changed since they were warned.
 - Before a run's start, a pairing ends if its guide leaves or can no longer match the runner. Once it has started, a change of pace, distance, list or account leaves its pairs alone, so that they can be recorded. Releasing a guide or pulling out still ends one.
 - On a run that's under way, a runner is warned while their guide is disabled or can't match them, whichever of the two changed. A guide is warned while their runner is disabled. The warning replaces "is guiding you" or "You're guiding", comes with one notice and one email, and gives no reason. It and the notice go when it stops being true.
-- A run closes an hour after its start, or when it's recorded or canceled. A record can be corrected, but a cancellation can't be undone.
+- A run closes an hour after its start, or when it's recorded or canceled. Until then a runner can confirm, so that a swap at the meeting point can be recorded. Only a confirmed pair can be. A record can be corrected, but a cancellation can't be undone.
 - A run is in the time zone that its form showed, which the captain can change before adding it. That starts as the zone of the latest-starting run that isn't canceled, or else the device's.
 - A run's first day is within a year, and it can repeat weekly for up to 26 weeks.
 - Two runs can't start at the same moment, or show the same day and time.
