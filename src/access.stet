@@ -154,12 +154,14 @@ pub fn needed_elsewhere(
 
   prove every id: Text, other_id: Text {
     if other_id != runner.id and terms.depends_on(db, run_id, id, other_id, now) {
-      others.has(other_id)
+      others.has(other_id) and needed.has(id)
     }
   }
 
   prove every id: Text {
     needed.has(id) == terms.is_needed_elsewhere(db, run_id, id, runner.id, now)
+  } by {
+    unfold terms.is_needed_elsewhere(db, run_id, id, runner.id, now)
   }
 
   guide_ids.filter(id => needed.has(id))
