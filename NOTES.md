@@ -3,13 +3,13 @@
 ## Open questions
 Each has the answer that the app gives today.
 
-- **Does a runner who is paired on one run still need a guide on another that overlaps it?** If they've ticked it, yes. They're offered guides there, and are counted for guides, captains and the hint, though confirming is refused until they release the first guide.
-- **Should a guide be warned if their runner outgrows their limits after the start?** They aren't, though their page shows the new pace and distance. Only the runner is warned.
-- **Should a captain see that a pair has been warned?** They don't. The run's screen still says "Confirmed with Gus".
+- **Should a guide's or a captain's notice of a request go when the request ends?** It doesn't. A guide is only asked once per run, so his notice stays for whoever asks next, and he may tick a run on which nobody needs him any more.
+- **Should a runner be able to ask afresh as often as she likes?** She can, by unticking the run and ticking it again. Captains are emailed each time, though guides aren't.
+- **Should Cover leave out guides whom a runner has turned down?** It still names them among those who could match her. Only a run's screen says whom she has turned down.
 
 ## Rules that always hold
 1. A suggested guide can match both my pace and my distance.
-2. I'm only offered a guide who is on my list, has ticked that run, and isn't already in a pair on it, or on an open run that starts less than an hour from it.
+2. I'm only offered a guide who is on my list, has ticked that run, and isn't already in a pair on it, or on an open run that starts less than an hour from it. I'm offered nobody while I'm paired on such a run myself.
 3. Of those, I'm offered first the one I ran with longest ago.
 4. Only I can confirm my guide. Not even a captain can do it for me.
 5. Only I can change my list of guides.
@@ -25,14 +25,17 @@ Each has the answer that the app gives today.
 15. While a run is open, my partner and I are a runner and a guide, and each is shown the other.
 16. Nobody becomes paired on two open runs that start less than an hour apart.
 17. No member is renamed, and nobody is invited or let in, under the name of someone else who has been let in or invited, even if they're disabled.
+18. I'm never introduced to a guide whom I've turned down, or who can't match me.
+19. An introduction changes neither my list nor my guide until I accept it myself.
+20. Unless he's a captain, a guide is never told who asked, or that he was introduced or turned down.
 
 | Who | May see | May do |
 |-|-|-|
 | A visitor | The sign-in form | Join |
 | Someone waiting to be let in | Their own profile | Fill it in |
-| A runner | The runs, each guide's name and limits, their own list, with the name of anyone on it who isn't guiding, their outings, and the card of a guide they've confirmed | Tick runs, change their list, and confirm or release a guide |
+| A runner | The runs, each guide's name and limits, their own list, with the name of anyone on it who isn't guiding, their outings, requests and introductions, and the card of a guide they've confirmed | Tick runs, change their list, confirm or release a guide, ask for one, and answer an introduction |
 | A guide | The runs, how many runners within their limits still need a guide, and the pace, distance, card and shared outings of a runner who has confirmed them | Tick runs, and pull out of one |
-| A captain | Also every profile, list, pairing and email address, but no card beyond a partner's | Also let people in, invite and disable them, and schedule, cancel and record runs |
+| A captain | Also every profile, list, pairing, request, introduction and email address, and whom each runner has turned down, but no card beyond a partner's | Also let people in, invite and disable them, introduce guides, and schedule, cancel and record runs |
 | An admin | What a captain sees | Also give roles |
 
 A captain or an admin can be a runner or a guide as well.
@@ -53,14 +56,27 @@ A captain or an admin can be a runner or a guide as well.
 - Confirming a guide also ticks the run for the runner. To change guide, a runner releases one and then confirms another.
 - A change of profile that would end a pairing is refused until the person agrees to that. They're asked again if the runs at stake have changed since they were warned.
 - Before a run's start, a pairing ends if its guide leaves or can no longer match the runner. Once it has started, a change of pace, distance, list or account leaves its pairs alone, so that they can be recorded. Releasing a guide or pulling out still ends one.
-- On a run that's under way, a runner is warned while their guide is disabled or can't match them, whichever of the two changed. A guide is warned while their runner is disabled. The warning replaces "is guiding you" or "You're guiding", comes with one notice and one email, and gives no reason. It and the notice go when it stops being true.
+- On a run that's under way, a runner is warned while their guide is disabled or can't match them, whichever of the two changed. A guide is warned while their runner is disabled, but not if she outgrows his limits. The captain's screen marks the pair "Warned", and lists it even if the runner is disabled. The warning replaces "is guiding you" or "You're guiding", comes with one notice and one email, and gives no reason. It and the notice go when it stops being true.
 - A run closes an hour after its start, or when it's recorded or canceled. Until then a runner can confirm, so that a swap at the meeting point can be recorded. Only a confirmed pair can be. A record can be corrected, but a cancellation can't be undone.
 - A run is in the time zone that its form showed, which the captain can change before adding it. That starts as the zone of the latest-starting run that isn't canceled, or else the device's.
 - A run's first day is within a year, and it can repeat weekly for up to 26 weeks.
 - Two runs can't start at the same moment, or show the same day and time.
-- Anyone may tick two runs that start less than an hour apart. A guide who is paired on one isn't offered, counted or shown as free on the other. A confirmation that would break rule 16 is refused with the other run's time, and a move with the people's names. Pairs that already overlap stay, and only block a move that adds an overlap.
+- Anyone may tick two runs that start less than an hour apart. A guide who is paired on one isn't offered, counted or shown as free on the other. A runner who is paired on one isn't counted on the other for guides, captains or the hint, and her page and the captain's give the first run's time. A confirmation that would break rule 16 is refused with the other run's time, and a move with the people's names. Pairs that already overlap stay, and only block a move that adds an overlap.
 - A run's time, place and words can change until it starts, but not its day. Ticks and pairings stay.
 - People are told, on their first screen and by email, when they're let in, when their partner makes or ends their pairing or is disabled, and when a run they've ticked moves or is canceled.
 - A newer notice about the same thing replaces the older. A run's notices follow it if it moves, and go an hour after its start. One that has gone or been dismissed is no longer emailed.
 - Disabling an account ends its coming pairings. If it had any, the person gets one email with those runs' days and times, and no partner or place. They get the same kind of email if, while they're disabled, their partner ends a pair that stood after the start, or news of an earlier ending is still to be mailed.
 - Enabling an account brings back its ticks and its place on lists, but not those pairings. The person is then told of each pairing that ended, and of any change to a run they've ticked.
+
+### Finding a guide
+- A runner *needs a guide* on an open run if she has ticked it, isn't disabled, and isn't paired on it or on an open run less than an hour away.
+- From exactly 168 hours before a run until its start, a runner who needs a guide and is offered nobody can ask for one. Her request stands, on her page and the captain's, until she stops needing a guide or the run starts, even if the run moves to over 168 hours away. Asking again meanwhile does nothing.
+- As she asks, each guide who can match her, has never ticked that run and isn't paired less than an hour away is told, without her name. Her list and whom she has turned down play no part. He's asked once per run, and his notice goes when he ticks. A guide who only qualifies later isn't asked until there's a new request.
+- The other captains and admins are told with her name, unless they're disabled or haven't accepted their invitation. Someone who stops being a captain loses those notices.
+- While her request stands, she's told whenever someone else's change takes her from no offers to some. That notice goes once she has no offers or needs no guide, even after the start.
+- A captain can introduce a guide to any runner who needs one. He must have ticked the run, be free, match her, and be neither on her list nor turned down by her. She's told with both names, and is shown his limits after any offers, with no card.
+- Accepting puts him last on her list and confirms him, both or neither. Saying "No thanks", or taking a guide off her list, turns him down on every run until she lists him herself.
+- A runner has one introduction per run, and a new one replaces it. A captain who repeats their own changes nothing. A guide is introduced to one runner per run, and the refusal names her. He isn't reserved, so offers and hints are unchanged.
+- An introduction ends for good once she stops needing a guide or he stops qualifying. Its notice goes with no email, and a late answer is refused.
+- These notices follow a moved run, go with a canceled one, and never replace news of a pairing or a move. Like any other, one that's still there is emailed again if its reader is disabled and then enabled.
+- Unticking or unlisting isn't remembered from before the release that added requests.
