@@ -178,6 +178,7 @@ fn only_guide(db: State, slot: Slot, runner_id: Str) -> Text? {
     return none
   }
 
+  if slot.is_paired_nearby(db, runner_id) { return none }
   listed = read_list(db, runner_id)
   first = try listed.first_where(id => is_free_for(db, slot, id, runner_id))
   has_another = listed.any(id => id != first and is_free_for(db, slot, id, runner_id))

@@ -6,6 +6,7 @@ import ../share/run_details { RunDetails }
 import ./access { Guide }
 import ./bookings
 import ./cards { ShownCard }
+import ./overlaps
 import ./state { Run, State }
 import ./terms
 
@@ -24,7 +25,7 @@ pub data GuideRun {
   is_canceled: Bool,
   is_coming: Bool,
   runner: GuidedRunner?,
-  unguided_count: Int,  // How many runners, whom this guide could match, are going with no guide.
+  unguided_count: Int,  // How many runners, whom this guide could match, need a guide.
 }
 
 export query coming(user: User, db: State, now: Now) -> List<GuideRun> {
@@ -67,6 +68,7 @@ fn describe(db: State, guide: Guide, id: Str, run: Run, now: Moment) -> GuideRun
   proved require db.runs.row(id) == run and guide.member.id == guide.id
   claim result.id == id and is_right(db, result, guide.id, now)
 
+  slot = overlaps.slot_of(db, id, now)
   GuideRun {
     id,
     details: run.details,
@@ -74,7 +76,7 @@ fn describe(db: State, guide: Guide, id: Str, run: Run, now: Moment) -> GuideRun
     is_coming: db.is_coming(id, guide.id),
     runner: guided_runner(db, guide, id, now),
     unguided_count: db.who_is_coming(id).count(person_id => {
-      db.can_guide(guide.id, person_id) and db.guide_of(id, person_id) is none
+      db.can_guide(guide.id, person_id) and not slot.is_taken(db, person_id)
     }),
   }
 }

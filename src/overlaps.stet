@@ -38,7 +38,17 @@ pub fn Slot.is_taken(self, db: State, person_id: Str) -> Bool {
     if @is_right(db, now) { result == terms.is_taken(db, @run_id, person_id, now) }
   }
 
-  db.is_in_pair(@run_id, person_id) or @other_ids.any(id => db.is_in_pair(id, person_id))
+  db.is_in_pair(@run_id, person_id) or @is_paired_nearby(db, person_id)
+}
+
+pub fn Slot.is_paired_nearby(self, db: State, person_id: Str) -> Bool {
+  claim every now: Moment {
+    if @is_right(db, now) {
+      result == terms.is_paired_nearby(db, @run_id, person_id, now)
+    }
+  }
+
+  @other_ids.any(id => db.is_in_pair(id, person_id))
 }
 
 // One of the other runs that they're in a pair on.

@@ -6,9 +6,9 @@ import ./guide_lists { list_guides }
 import ./endings { paired_club }
 import ./main { play }
 import ./pairings { Club, confirm_guide, pairing_count, small_club }
-import ./profiles { Member, new_runner }
+import ./profiles { Member, new_guide, new_runner }
 import ./schedule { add_run, cancel_run, move_run, run_on }
-import ./suggestions { book, offered }
+import ./suggestions { book, offered, verdicts }
 import ./ticks { tick }
 
 // Rae has confirmed Gus at 9:00. Both guides have ticked another run that day, and Ron lists both.
@@ -39,6 +39,31 @@ test "a pair at 9:00 aren't free at 9:59, until it ends" with scenarios, test_ta
     rae.client.send(Server.pairings.release(run, gus.id))
     confirm_guide(ron, second, gus)
     expect pairing_count() == 1
+  })
+}
+
+test "a runner who is paired at 9:00 is offered nobody at 9:59, and isn't counted there"
+    with scenarios, test_tabs {
+  play(() => {
+    (Club { captain, rae, gus, fay, run }, ron, second) = with_second_run("09:59")
+    una = new_guide("Una")
+    list_guides(ron, [una])
+    tick(second, [rae, una])
+    expect verdicts(rae.client.open_tab("/"))
+      == ["Gus is guiding you", "You're paired on Saturday 6 March, 9:00 am"]
+    expect offered(rae, second).is_empty() and fay.client.open_tab("/").count(css(".verdict")) == 0
+
+    // Fay would be Rae's only offer.
+    expect offered(ron, second) == ["Fay", "Una"]
+    expect not ron.client.open_tab("/").has_text(css("main"), "Another runner")
+
+    office = captain.open_tab("/schedule")
+    expect office.texts(css(".schedule .badge")) == ["1 confirmed", "1 guide free", "2 guides free"]
+    office.click("Saturday 6 March, 9:59 am")
+    expect office.texts(css(".going .badge")) == ["Paired on Saturday 6 March, 9:00 am"]
+
+    rae.client.send(Server.pairings.release(run, gus.id))
+    expect offered(rae, second) == ["Gus", "Fay"]
   })
 }
 

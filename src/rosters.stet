@@ -2,7 +2,7 @@
 import server/backend { Now, Staff }
 import ../share/effort { Effort }
 import ./access
-import ./overlaps
+import ./overlaps { Slot }
 import ./records { Sheet }
 import ./schedule { ShownRun }
 import ./state { Run, State }
@@ -10,8 +10,8 @@ import ./suggestions
 
 pub type Phase = coming | to_record | recorded | canceled
 
-// The text is a guide's name.
-pub type Guidance = no_guide | suggested(Text) | confirmed(Text)
+// The text is a guide's name, apart from `when`, which is an overlapping run's day and time.
+pub type Guidance = no_guide | suggested(Text) | confirmed(Text) | paired_nearby(when: Text)
 
 pub data GoingRunner { key id: Text, name: Text, effort: Effort, guidance: Guidance }
 pub data FreeGuide { key id: Text, name: Text, limits: Effort }
@@ -73,7 +73,7 @@ fn turnout(db: State, staff: Staff, run_id: Str, run: Run, now: Moment) -> Turno
         id,
         name,
         effort,
-        guidance: guidance(db, staff, id, run_id, run, now),
+        guidance: guidance(db, staff, id, slot, run, now),
       })
     } else if db.effort_as(:guide, id) is some(limits) and not slot.is_taken(db, id) {
       free_guides.push(FreeGuide { id, name, limits })
@@ -89,13 +89,14 @@ fn guidance(
   db: State,
   staff: Staff,
   runner_id: Str,
-  run_id: Str,
+  slot: Slot,
   run: Run,
   now: Moment,
 ) -> Guidance {
-  if db.guide_of(run_id, runner_id) is some(guide_id) { return :confirmed(db.name_of(guide_id)) }
+  if db.guide_of(slot.run_id, runner_id) is some(id) { return :confirmed(db.name_of(id)) }
+  if slot.other_run_of(db, runner_id) is some(other) { return :paired_nearby(other.details.when()) }
   listed = access.list_for_captain(db, staff, runner_id)
-  offers = suggestions.offers(db, runner_id, listed, run_id, run, now)
+  offers = suggestions.offers(db, runner_id, listed, slot.run_id, run, now)
   if offers.first() is some(offer) { :suggested(offer.name) } else { :no_guide }
 }
 
@@ -103,4 +104,5 @@ table Guidance.urgency(self) -> Int {
   :no_guide     => 0
   :suggested(_) => 1
   :confirmed(_) => 2
+  :paired_nearby(_) => 3
 }

@@ -3,6 +3,7 @@ import server/backend { Now, User }
 import ../share/run_details { RunDetails }
 import ./access { Runner }
 import ./cards { ShownCard }
+import ./overlaps
 import ./state { Run, State }
 import ./suggestions { Offer }
 import ./terms
@@ -17,6 +18,7 @@ pub data RunnerRun {
   is_canceled: Bool,
   is_coming: Bool,
   guide: ConfirmedGuide?,
+  paired_nearby: Text?,  // The day and time of an overlapping run that they're paired on.
   offers: List<Offer>,
   needed_elsewhere: List<Text>,  // The ids of the offers that are another runner's only one.
 }
@@ -88,6 +90,7 @@ fn describe(db: State, runner: Runner, id: Str, run: Run, now: Moment) -> Runner
     is_canceled: run.status is :canceled,
     is_coming: db.is_coming(id, runner.id),
     guide,
+    paired_nearby: overlaps.slot_of(db, id, now).other_run_of(db, runner.id)?.details.when(),
     offers,
     needed_elsewhere,
   }

@@ -141,9 +141,14 @@ fn Model.runner_of(self, run: Int, guide: Int) -> Int? {
   @pairs.first_where(pair => pair.run == run and pair.guide == guide)?.runner
 }
 
-// The runners who are going, and have no guide.
+// The runners who are going, and aren't paired on it or less than an hour away.
 fn Model.unguided(self, run: Int) -> List<Int> {
-  everyone.filter(it => @is_runner(it) and @ticked.has((run, it)) and @guide_of(run, it) is none)
+  everyone.filter(
+    it => @is_runner(it)
+      and @ticked.has((run, it))
+      and @guide_of(run, it) is none
+      and not @is_elsewhere(run, it)
+  )
 }
 
 const everyone = List.filled_by(people_count, i => i)
@@ -163,6 +168,7 @@ fn Model.is_free(self, run: Int, guide: Int) -> Bool {
 }
 
 fn Model.offers(self, run: Int, runner: Int) -> List<Int> {
+  if @is_elsewhere(run, runner) { return [] }
   @listed
     .filter(entry => entry.0 == runner)
     .map(entry => entry.1)
@@ -457,6 +463,7 @@ fn Group.check_runner(self, model: Model, runner: Int) {
     expect shown[i].guide?.name == model.guide_of(run, runner).map(name_of)
     expect shown[i].guide?.is_able
       == model.guide_of(run, runner).map(it => model.is_able(it, runner))
+    expect (shown[i].paired_nearby is not none) == model.is_elsewhere(run, runner)
     expect shown[i].offers.map(offer => copy offer.name) == offers.map(name_of)
     expect shown[i].needed_elsewhere == model.hints(run, runner).map(it => copy @people[it].id)
     for j, guide in offers {

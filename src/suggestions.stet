@@ -27,8 +27,9 @@ pub fn offers(
   claim are_right(db, result, runner_id, run_id, run, now)
 
   effort = db.effort_as(:runner, runner_id) else return []
-  history = history_before(db, runner_id, run)
   slot = overlaps.slot_of(db, run_id, now)
+  if slot.is_paired_nearby(db, runner_id) { return [] }
+  history = history_before(db, runner_id, run)
   candidates = listed.filter_map(guide_id => candidate(db, guide_id, slot, history))
   ranked = matching.rank(effort, candidates)
   prove every id in listed {

@@ -59,9 +59,12 @@ pub spec fn is_in_pair(db: State, run_id: Str, id: Str) -> Bool {
 // Whether they're in a pair on that run, or on one that overlaps it.
 pub spec fn is_taken(db: State, run_id: Str, id: Str, now: Moment) -> Bool {
   opaque
-  is_in_pair(db, run_id, id) or any other_id: Text {
-    overlap(db, run_id, other_id, now) and is_in_pair(db, other_id, id)
-  }
+  is_in_pair(db, run_id, id) or is_paired_nearby(db, run_id, id, now)
+}
+
+pub spec fn is_paired_nearby(db: State, run_id: Str, id: Str, now: Moment) -> Bool {
+  opaque
+  any other_id: Text { overlap(db, run_id, other_id, now) and is_in_pair(db, other_id, id) }
 }
 
 pub spec fn is_on_offer(
@@ -75,6 +78,7 @@ pub spec fn is_on_offer(
     and can_match(db, guide_id, runner_id)
     and has_ticked(db, run_id, guide_id)
     and not is_taken(db, run_id, guide_id, now)
+    and not is_paired_nearby(db, run_id, runner_id, now)
 }
 
 // Whether some other runner, who is going and has no guide, is offered this guide and nobody else.

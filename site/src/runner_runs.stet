@@ -48,6 +48,11 @@ view Unconfirmed(run: RunnerRun) {
       <ConfirmButton run={run} offer={suggestion} class="primary"/>
     </div>
     if run.offers.size > 1 { <OtherOffers run={run}/> }
+  } else if run.paired_nearby is some(when) {
+    <div class="verdict">
+      <h3>"You're paired on {when}"</h3>
+      <p>"That's less than an hour from this run, so you can't have a guide on both."</p>
+    </div>
   } else {
     <div class="verdict wary">
       <h3>"No guide yet"</h3>

@@ -60,6 +60,7 @@ view RunnerRow(runner: GoingRunner, free_guides: List<FreeGuide>) {
     match runner.guidance {
       :confirmed(name) => <span class="badge success">"Confirmed with {name}"</span>
       :suggested(name) => <span class="badge warning">"Yet to confirm {name}"</span>
+      :paired_nearby(when) => <span class="badge">"Paired on {when}"</span>
       :no_guide => <span class="badge danger">"No guide"</span>
     }
   </li>
