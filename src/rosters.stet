@@ -5,7 +5,7 @@ import ./access
 import ./overlaps { Slot }
 import ./records { Sheet }
 import ./schedule { ShownRun }
-import ./state { Run, State }
+import ./state { Pairing, Run, State }
 import ./suggestions
 
 pub type Phase = coming | to_record | recorded | canceled
@@ -13,7 +13,14 @@ pub type Phase = coming | to_record | recorded | canceled
 // The text is a guide's name, apart from `when`, which is an overlapping run's day and time.
 pub type Guidance = no_guide | suggested(Text) | confirmed(Text) | paired_nearby(when: Text)
 
-pub data GoingRunner { key id: Text, name: Text, effort: Effort, guidance: Guidance }
+pub data GoingRunner {
+  key id: Text,
+  name: Text,
+  effort: Effort,
+  guidance: Guidance,
+  is_warned: Bool,  // They have a guide, but one of the two can't count on the other.
+}
+
 pub data FreeGuide { key id: Text, name: Text, limits: Effort }
 
 // Those who have ticked a run. Runners who need help come first.
@@ -67,22 +74,41 @@ fn turnout(db: State, staff: Staff, run_id: Str, run: Run, now: Moment) -> Turno
   var runners = List<GoingRunner>(), free_guides = List<FreeGuide>()
   slot = overlaps.slot_of(db, run_id, now)
   for id in db.who_is_coming(run_id) {
-    name = db.name_of(id)
     if db.effort_as(:runner, id) is some(effort) {
-      runners.push(GoingRunner {
-        id,
-        name,
-        effort,
-        guidance: guidance(db, staff, id, slot, run, now),
-      })
+      runners.push(going_runner(db, staff, id, effort, slot, run, now))
     } else if db.effort_as(:guide, id) is some(limits) and not slot.is_taken(db, id) {
-      free_guides.push(FreeGuide { id, name, limits })
+      free_guides.push(FreeGuide { id, name: db.name_of(id), limits })
+    }
+  }
+
+  // A runner who is disabled after the start stays in their pair.
+  for Pairing { runner_id } in db.pairings.all().under(run_id).values() {
+    if not db.is_in_group(runner_id) and db.profiles.get(runner_id) is some(profile) {
+      runners.push(going_runner(db, staff, runner_id, profile.effort, slot, run, now))
     }
   }
 
   runners.sort_by(runner => (runner.guidance.urgency(), runner.name[..]))
   free_guides.sort_by(guide => guide.name[..])
   Turnout { runners, free_guides }
+}
+
+fn going_runner(
+  db: State,
+  staff: Staff,
+  id: Str,
+  effort: Effort,
+  slot: Slot,
+  run: Run,
+  now: Moment,
+) -> GoingRunner {
+  GoingRunner {
+    id,
+    name: db.name_of(id),
+    effort,
+    guidance: guidance(db, staff, id, slot, run, now),
+    is_warned: db.guide_of(slot.run_id, id) is some(guide_id) and not db.can_guide(guide_id, id),
+  }
 }
 
 fn guidance(
@@ -101,8 +127,8 @@ fn guidance(
 }
 
 table Guidance.urgency(self) -> Int {
-  :no_guide     => 0
-  :suggested(_) => 1
-  :confirmed(_) => 2
+  :no_guide         => 0
+  :suggested(_)     => 1
+  :confirmed(_)     => 2
   :paired_nearby(_) => 3
 }

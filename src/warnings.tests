@@ -7,7 +7,7 @@ import ./notice_mail { mailed }
 import ./notices { told }
 import ./pairings { Club, confirm_guide, pairing_count }
 import ./people
-import ./profiles { guide_with, set_profile }
+import ./profiles { guide_with, runner_with, set_profile }
 import ./records { record }
 import ./rosters
 import ./suggestions { verdicts }
@@ -77,5 +77,28 @@ test "a guide is warned for as long as his runner is disabled" with scenarios, t
     wait(1m)
     expect verdicts(tab) == ["You're guiding Rae"] and tab.count(css(".notice")) == 0
     expect told(signed_in("Rae")).is_empty() and mailed("Rae", since).is_empty()
+  })
+}
+
+test "a captain sees that a pair is warned, whichever of the two has changed"
+    with scenarios, test_tabs {
+  play(() => {
+    Club { captain, rae, gus, run, .. } = club_under_way()
+    office = captain.open_tab("/schedule/{run}")
+    expect office.texts(css(".going .badge")) == ["Confirmed with Gus"]
+    match each(0..4) {
+      0 => captain.send(Server.people.set_disabled(gus.id, true))
+      1 => captain.send(Server.people.set_disabled(rae.id, true))
+      2 => set_profile(gus.client, guide_with("5:00", 4))
+      else => {
+        heard = told(gus.client)
+        set_profile(rae.client, runner_with("6:00", 11))
+        expect told(gus.client) == heard
+      }
+    }
+
+    wait(1m)
+    expect office.texts(css(".going strong")) == ["Rae"]
+    expect office.texts(css(".going .badge")) == ["Confirmed with Gus", "Warned"]
   })
 }

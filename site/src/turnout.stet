@@ -63,5 +63,6 @@ view RunnerRow(runner: GoingRunner, free_guides: List<FreeGuide>) {
       :paired_nearby(when) => <span class="badge">"Paired on {when}"</span>
       :no_guide => <span class="badge danger">"No guide"</span>
     }
+    if runner.is_warned { <span class="badge danger">"Warned"</span> }
   </li>
 }
