@@ -11,6 +11,7 @@ import ./pairings { Club, confirm_guide, small_club }
 import ./people { invited }
 import ./profiles { guide_with, new_guide, new_runner, runner_with, set_profile }
 import ./records { Sheet }
+import ./requests
 import ./rosters
 import ./runner_runs
 import ./schedule { ShownRun, add_run, run_on }
@@ -33,6 +34,7 @@ test "each route keeps users apart" with scenarios {
     :shared_reply("/_calls/runner_runs/coming"),
     :shared_input("/_calls/ticks/set", "run_id"),
     :shared_input("/_calls/pairings/*", "run_id"),
+    :shared_input("/_calls/requests/ask", "run_id"),
   ])
 }
 
@@ -40,6 +42,8 @@ test "each route keeps users apart" with scenarios {
 fn send_awkward_writes(outsider: TestClient, run_id: Str, guide_id: Str) {
   (saved, moved) = (run_on("2027-03-06"), run_on("2027-03-06", "10:00"))
   _ = outsider.post_call(Server.profiles.save(Edit.of(none, runner_with("6:00", 5))))
+  _ = outsider.post_call(Server.ticks.set(run_id, true))
+  _ = outsider.post_call(Server.requests.ask(run_id))
   _ = outsider.post_call(Server.guide_lists.set_listed(guide_id, true))
   _ = outsider.post_call(Server.pairings.confirm(run_id, guide_id))
   _ = outsider.post_call(Server.schedule.add("UTC", run_on("2027-03-20"), 1))
@@ -149,7 +153,11 @@ const only_once_let_in = """
 // There are spare runs, since the test has staff cancel some before the second user is set up.
 fn play_with_runs(scene: fn()) {
   play(() => {
-    signed_in("admin").send(Server.schedule.add("UTC", run_on("2027-03-06"), 6))
+    admin = signed_in("admin")
+    for day in 2..=7 {
+      admin.send(Server.schedule.add("UTC", run_on("2027-03-0{day}"), 1))
+    }
+
     scene()
   })
 }
@@ -161,8 +169,11 @@ fn set_up_users(name: Str) -> Customer {
   (guide, waiting) = (new_guide("guide-{name}"), joined("new-{name}"))
   set_profile(waiting, runner_with("6:00", 5))
   expect signed_out.post("/_calls/sign_out", "").status() == 204
+
+  // Every captain is emailed the name of a runner who asks, so none is named after one user.
+  number = if name == access_test.names[0] { 1 } else { 2 }
   ((clerk, _), (leaver, leaver_id)) =
-    (invited("clerk-{name}", :captain), invited("left-{name}", :captain))
+    (invited("clerk-{number}", :captain), invited("left-{number}", :captain))
   for member in [runner, guide] { _ = write_card(member, "", "About {name}") }
   list_guides(runner, [copy guide])
 
@@ -175,6 +186,7 @@ fn set_up_users(name: Str) -> Customer {
   }
 
   guide.client.send(Server.ticks.set(dropped, false))
+  runner.client.send(Server.requests.ask(dropped))
   runner.client.send(Server.pairings.release(run, guide.id))
   confirm_guide(runner, run, guide)
 

@@ -7,8 +7,10 @@ import ./main { play }
 import ./pairings { Club, confirm_guide }
 import ./profiles { Member, new_runner }
 import ./records { record }
-import ./schedule { cancel_run }
+import ./requests
+import ./schedule { add_run, cancel_run }
 import ./suggestions { book }
+import ./ticks { tick }
 import ./guide_runs
 import ./runner_runs
 
@@ -62,7 +64,10 @@ test "nobody but a runner's partner can tell what's on their card" with scenario
       () => write_card(rae, "4567", "I have diabetes."),
     )
 
-    // two_worlds can't make up a record by itself.
+    // two_worlds can't make up a request or a record by itself.
+    sunday = add_run(captain, "2027-03-07")
+    tick(sunday, [ron])
+    ron.client.send(Server.requests.ask(sunday))
     past = book(club, "2027-03-01", ron, fay, at: "09:30")
     wait(35m)
     record(captain, past, [fay.id])

@@ -105,5 +105,7 @@ fn subject_of(topic: state.Topic) -> Text {
     :welcome => "You're in the running group"
     :run(_) => "A run that you're going to has changed"
     :pairing(_) => "News about your running partner"
+    :guide_wanted(_) => "A runner needs a guide"
+    :request(_, _) => "A runner has asked for a guide"
   }
 }

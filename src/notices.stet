@@ -45,15 +45,17 @@ pub fn withdraw(edit db: State, person_id: Str, topic: Topic, now: Moment) {
   }
 }
 
-pub fn of_pairing(run_id: Str, run: Run, text: Str) -> Notice {
-  Notice { topic: :pairing(run_id), text, expires: run.starts + state.open_after_start }
+pub fn about(take topic: Topic, run: Run, text: Str) -> Notice {
+  Notice { topic, text, expires: run.starts + state.open_after_start }
 }
+
+pub fn of_pairing(run_id: Str, run: Run, text: Str) -> Notice { about(:pairing(run_id), run, text) }
 
 // Tells everyone who has ticked the run, apart from the captain who changed it. That includes
 // anyone who is disabled, since their tick comes back with them.
 pub fn tell_of_run(edit db: State, edit tx: Tx, run_id: Str, was: Run, run: Run, text: Str) {
   bring_up_to_date(edit db, run_id, was, run)
-  notice = Notice { topic: :run(run_id), text, expires: run.starts + state.open_after_start }
+  notice = about(:run(run_id), run, text)
   for (_, person_id) in db.ticks.all().under(run_id).keys() {
     if person_id != tx.user_id { tell(edit db, edit tx, person_id, notice) }
   }
@@ -62,11 +64,11 @@ pub fn tell_of_run(edit db: State, edit tx: Tx, run_id: Str, was: Run, run: Run,
 // This goes through everyone's notices, since someone who has unticked the run may still have one.
 fn bring_up_to_date(edit db: State, run_id: Str, was: Run, run: Run) {
   for (key, notice) in db.notices.all().to_list() {
-    is_of_pairing = notice.topic == :pairing(run_id)
-    if is_of_pairing and run.status is :planned {
+    if not notice.topic.is_about(run_id) { continue }
+    if run.status is :planned and notice.topic is not :run(_) {
       text = notice.text.replace(was.details.when(), run.details.when())
-      db.notices.put(key, of_pairing(run_id, run, text))
-    } else if is_of_pairing or notice.topic == :run(run_id) {
+      db.notices.put(key, about(notice.topic, run, text))
+    } else {
       db.notices.remove(key)
     }
   }

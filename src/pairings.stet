@@ -5,8 +5,9 @@ import ./access { Runner }
 import ./endings
 import ./notices
 import ./overlaps
-import ./state { Pairing, Run, State, Tick }
+import ./state { Pairing, Run, State }
 import ./terms
+import ./ticks
 
 // The runner's screen may be old, so everything that made the guide a suggestion is tested again.
 export mutation confirm(user: User, edit db: State, edit tx: Tx, run_id: Text, guide_id: Text) {
@@ -40,7 +41,7 @@ export mutation confirm(user: User, edit db: State, edit tx: Tx, run_id: Text, g
     fail overlap_refusal("{db.name_of(guide_id)} is", other)
   }
 
-  db.ticks.put((run_id, runner.id), Tick {})
+  ticks.add(edit db, run_id, runner.id, tx.now)
   db.pairings.insert((run_id, guide_id), Pairing { runner_id: runner.id })
 
   news = "{db.name_of(runner.id)} has confirmed you as their guide on {run.details.when()}."

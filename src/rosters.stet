@@ -4,6 +4,7 @@ import ../share/effort { Effort }
 import ./access
 import ./overlaps { Slot }
 import ./records { Sheet }
+import ./requests
 import ./schedule { ShownRun }
 import ./state { Pairing, Run, State }
 import ./suggestions
@@ -19,6 +20,7 @@ pub data GoingRunner {
   effort: Effort,
   guidance: Guidance,
   is_warned: Bool,  // They have a guide, but one of the two can't count on the other.
+  has_asked: Bool,
 }
 
 pub data FreeGuide { key id: Text, name: Text, limits: Effort }
@@ -108,6 +110,7 @@ fn going_runner(
     effort,
     guidance: guidance(db, staff, id, slot, run, now),
     is_warned: db.guide_of(slot.run_id, id) is some(guide_id) and not db.can_guide(guide_id, id),
+    has_asked: requests.is_standing(db, slot.run_id, run, id, now),
   }
 }
 

@@ -13,6 +13,7 @@ import ./notices
 import ./pairings
 import ./people
 import ./records
+import ./requests
 import ./reset
 import ./rosters
 import ./runner_runs
@@ -39,6 +40,7 @@ pub fn add(edit router: backend.Router) {
   pairings.add_routes(edit router)
   people.add_routes(edit router)
   records.add_routes(edit router)
+  requests.add_routes(edit router)
   reset.add_routes(edit router)
   rosters.add_routes(edit router)
   runner_runs.add_routes(edit router)

@@ -71,6 +71,15 @@ pub fn Change.keeps_run_days(self) -> Bool {
 
 pub fn Change.is_own_ticks(self) -> Bool {
   @after.ticks.all_changes(@before.ticks, (key, _, _) => key.1 == @user_id)
+    and @after.unticks.all_changes(@before.unticks, (key, _, _) => key.1 == @user_id)
+}
+
+// Someone else's change can end a request, but can't make one.
+pub fn Change.is_own_request(self) -> Bool {
+  @after.requests.all_changes(
+    @before.requests,
+    (key, _, request) => request is none or key.1 == @user_id,
+  )
 }
 
 // ## Pairings

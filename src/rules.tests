@@ -5,7 +5,7 @@ import server/saved_state
 import ./profiles { effort_of }
 import ./schedule { run_on }
 import ./state {
-  Card, GuideList, Notice, Outing, Pairing, Person, Profile, Run, RunStatus, Side, Tick,
+  Card, GuideList, Mark, Notice, Outing, Pairing, Person, Profile, Run, RunStatus, Side, Tick,
 }
 
 const captain = "cat"
@@ -148,6 +148,14 @@ test "only you can change your ticks" {
   expect broken_by("fay", db => db.ticks.remove(("run", "fay"))) == ""
   expect broken_by(each("rae", captain), db => db.ticks.remove(("run", "fay")))
     == "only you can change your ticks"
+  expect broken_by("rae", db => db.unticks.put(("run", "abe"), Mark {}))
+    == "only you can change your ticks"
+}
+
+test "only you can ask for your guide" {
+  expect broken_by("ron", db => db.requests.put(("run", "ron"), Mark {})) == ""
+  expect broken_by(each("rae", captain), db => db.requests.put(("run", "ron"), Mark {}))
+    == "only you can ask for your guide"
 }
 
 test "only the runner can confirm a pairing" {

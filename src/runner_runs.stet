@@ -4,6 +4,7 @@ import ../share/run_details { RunDetails }
 import ./access { Runner }
 import ./cards { ShownCard }
 import ./overlaps
+import ./requests { Asking }
 import ./state { Run, State }
 import ./suggestions { Offer }
 import ./terms
@@ -21,6 +22,7 @@ pub data RunnerRun {
   paired_nearby: Text?,  // The day and time of an overlapping run that they're paired on.
   offers: List<Offer>,
   needed_elsewhere: List<Text>,  // The ids of the offers that are another runner's only one.
+  asking: Asking,
 }
 
 export query coming(user: User, db: State, now: Now) -> List<RunnerRun> {
@@ -91,6 +93,7 @@ fn describe(db: State, runner: Runner, id: Str, run: Run, now: Moment) -> Runner
     is_coming: db.is_coming(id, runner.id),
     guide,
     paired_nearby: overlaps.slot_of(db, id, now).other_run_of(db, runner.id)?.details.when(),
+    asking: requests.asking(db, id, run, runner.id, not offers.is_empty(), now),
     offers,
     needed_elsewhere,
   }

@@ -6,6 +6,7 @@ import server/saved_state
 import server/store
 import ../share/effort { Effort }
 import ../share/run_details { Note, RunDetails }
+import ./requests
 import ./roles { Role }
 import ./rules
 import ./terms
@@ -87,8 +88,23 @@ pub PairingIndexes is store.Indexes<(Text, Text), Pairing> {
 // A captain has recorded that a pair ran. It has the same key as their pairing.
 pub data Outing { runner_id: Text }
 
+// A row whose key says all that there is to say.
+pub data Mark {}
+
 // A run's topics have its id.
-pub type Topic = welcome | run(Text) | pairing(Text)
+pub type Topic =
+  | welcome
+  | run(Text)
+  | pairing(Text)
+  | guide_wanted(Text)
+  | request(run_id: Text, runner_id: Text)
+
+pub fn Topic.is_about(self, run_id: Str) -> Bool {
+  match self {
+    :welcome => false
+    :run(id) | :pairing(id) | :guide_wanted(id) | :request(id, _) => id == run_id
+  }
+}
 
 pub data Notice { topic: Topic, text: Text, expires: Moment }
 
@@ -105,6 +121,12 @@ pub type State {
   pub pairings: Pairings = store.Table(),
   pub outings: Outings = store.Table(),
   pub notices: store.Table<(Text, Text), Notice> = store.Table(),  // by person and id
+
+  // These are by run and person. A request's row stays while its runner needs a guide, though the
+  // request only stands until the run starts.
+  pub unticks: store.Table<(Text, Text), Mark> = store.Table(),
+  pub asked_guides: store.Table<(Text, Text), Mark> = store.Table(),
+  pub requests: store.Table<(Text, Text), Mark> = store.Table(),
 }
 
 pub State is store.Tables
@@ -192,6 +214,12 @@ pub State is saved_state.Stored {
   keeps_jobs = true
   staff_role = Role.captain.rank()  // The lowest rank for an export that takes `Staff`.
 
+  // Almost any change can affect a runner who is looking for a guide, so no mutation is left to
+  // remember that. This runs just before the rules.
+  fn add_to_change(_before: State, edit after: State, edit tx: saved_state.Tx) {
+    requests.follow_change(edit after, edit tx)
+  }
+
   // This runs after every change, whichever mutation, job or sign-up made it. If a rule is broken,
   // nothing is saved. `stet prove` shows that no mutation can break one that's `proved`.
   fn rules(before: State, after: State, edit tx: saved_state.Tx) {
@@ -206,6 +234,9 @@ pub State is saved_state.Stored {
       pairings: _,
       outings: _,
       notices: _,
+      unticks: _,
+      asked_guides: _,
+      requests: _,
     } = after
 
     change = rules.Change { before, after, user_id: copy tx.user_id, role: tx.role, now: tx.now }
@@ -236,6 +267,9 @@ pub State is saved_state.Stored {
 
     own_ticks = tx.keeps_rule("only you can change your ticks", change.is_own_ticks())
     proved require own_ticks
+
+    own_request = tx.keeps_rule("only you can ask for your guide", change.is_own_request())
+    proved require own_request
 
     by_runner =
       tx.keeps_rule("only the runner can confirm a pairing", change.is_confirmed_by_runner())

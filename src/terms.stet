@@ -64,7 +64,9 @@ pub spec fn is_taken(db: State, run_id: Str, id: Str, now: Moment) -> Bool {
 
 pub spec fn is_paired_nearby(db: State, run_id: Str, id: Str, now: Moment) -> Bool {
   opaque
-  any other_id: Text { overlap(db, run_id, other_id, now) and is_in_pair(db, other_id, id) }
+  any other_id: Text {
+    overlap(db, run_id, other_id, now) and is_in_pair(db, other_id, id)
+  }
 }
 
 pub spec fn is_on_offer(

@@ -3,7 +3,8 @@ import calls
 import server/backend { Tx, User }
 import ./access
 import ./endings
-import ./state { State, Tick }
+import ./notices
+import ./state { Mark, State, Tick }
 import ./terms
 
 export mutation set(user: User, edit db: State, edit tx: Tx, run_id: Text, is_coming: Bool) {
@@ -19,6 +20,7 @@ export mutation set(user: User, edit db: State, edit tx: Tx, run_id: Text, is_co
   member = access.member(db, user)
   _ = access.open_run(db, member, run_id, tx.now)
   if not is_coming {
+    if db.is_coming(run_id, user.id) { db.unticks.put((run_id, user.id), Mark {}) }
     db.ticks.remove((run_id, user.id))
     return endings.end_on_run(edit db, edit tx, user.id, run_id)
   }
@@ -27,5 +29,10 @@ export mutation set(user: User, edit db: State, edit tx: Tx, run_id: Text, is_co
     fail calls.invalid("Fill in your profile first, so that we know whether you run or guide.")
   }
 
-  db.ticks.put((run_id, user.id), Tick {})
+  add(edit db, run_id, user.id, tx.now)
+}
+
+pub fn add(edit db: State, run_id: Str, person_id: Str, now: Moment) {
+  db.ticks.put((run_id, person_id), Tick {})
+  notices.withdraw(edit db, person_id, :guide_wanted(run_id), now)
 }

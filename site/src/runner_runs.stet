@@ -4,6 +4,7 @@ import widgets/dialog
 import ../../share/run_details { day_in_words }
 import ../../src/guide_lists
 import ../../src/pairings
+import ../../src/requests
 import ../../src/runner_runs { ConfirmedGuide, RunnerRun }
 import ../../src/suggestions { Offer }
 import ./card_parts { PartnerCard }
@@ -66,7 +67,38 @@ view Unconfirmed(run: RunnerRun) {
       </p>
     </div>
   }
+  <Request run={run}/>
   <RunTick label="I'm going" run_id={run.id} details={run.details} is_coming={run.is_coming}/>
+}
+
+view Request(run: RunnerRun) {
+  fn ask() {
+    await Server.requests.ask(run.id)
+    announce("You've asked for a guide on {run.details.when()}.")
+  }
+
+  match run.asking {
+    :possible => {
+      <div class="row">
+        <button
+          class="primary"
+          aria-label="Ask for a guide on {run.details.when()}"
+          on.click={await ask()}
+        >
+          "Ask for a guide"
+        </button>
+      </div>
+      <p class="muted">"Captains will be told your name, but other guides won't."</p>
+    }
+    :standing => {
+      <p><strong>"You've asked for a guide."</strong></p>
+      if run.offers.is_empty() {
+        <p class="muted">"We'll email you if one of your guides becomes free."</p>
+      }
+    }
+    :too_early => <p class="muted">"You can ask for a guide in the week before the run."</p>
+    :not_needed | :too_late => {}
+  }
 }
 
 view OtherOffers(run: RunnerRun) {

@@ -64,5 +64,6 @@ view RunnerRow(runner: GoingRunner, free_guides: List<FreeGuide>) {
       :no_guide => <span class="badge danger">"No guide"</span>
     }
     if runner.is_warned { <span class="badge danger">"Warned"</span> }
+    if runner.has_asked { <span class="badge warning">"Asked for a guide"</span> }
   </li>
 }

@@ -1,0 +1,195 @@
+import tasks
+import test_tabs { css }
+import server/scenarios { TestClient, checkpoint, move_clock, wait }
+import ./account { signed_in }
+import ./guide_lists { list_guides }
+import ./main { play }
+import ./notice_mail { mailed }
+import ./notices { told }
+import ./pairings { confirm_guide }
+import ./people { invited }
+import ./profiles { Member, new_guide, new_runner }
+import ./runner_runs { RunnerRun }
+import ./schedule { add_run, cancel_run, move_run }
+import ./ticks { tick }
+
+// Rae and Ron list only Gus, and have ticked the run on Saturday 6 March. Ron has confirmed him.
+// Hal has ticked it too, Ida has ticked and unticked it, and Jo can't go far enough. Cal is a
+// captain.
+pub data ShortClub {
+  cal: TestClient,
+  rae: Member,
+  ron: Member,
+  gus: Member,
+  fay: Member,
+  hal: Member,
+  ida: Member,
+  jo: Member,
+  run: Text,
+}
+
+pub fn club_short_of_guides() -> ShortClub {
+  (cal, rae, ron) = (invited("Cal", :captain).0, new_runner("Rae"), new_runner("Ron"))
+  (gus, fay, hal) = (new_guide("Gus"), new_guide("Fay"), new_guide("Hal"))
+  (ida, jo, run) = (new_guide("Ida"), new_guide("Jo", "5:00", 4), add_run(cal, "2027-03-06"))
+  for runner in [rae, ron] { list_guides(runner, [gus]) }
+  tick(run, [rae, ron, gus, hal, ida])
+  untick(run, ida)
+  confirm_guide(ron, run, gus)
+  wait(1m)
+  ShortClub { cal, rae, ron, gus, fay, hal, ida, jo, run }
+}
+
+pub fn untick(run_id: Str, member: Member) { member.client.send(Server.ticks.set(run_id, false)) }
+
+pub fn ask_for_guide(runner: Member, run_id: Str) {
+  runner.client.send(Server.requests.ask(run_id))
+  wait(1m)
+}
+
+pub fn shown_to(runner: Member, run_id: Str) -> RunnerRun {
+  runs = runner.client.send(Server.runner_runs.coming())
+  runs.first_where(it => it.id == run_id) else panic("it isn't listed")
+}
+
+const wanted =
+  "A runner needs a guide on Saturday 6 March, 9:00 am. If you can come, please tick that run."
+
+const rae_asked = "Rae has asked for a guide on Saturday 6 March, 9:00 am."
+const ron_asked = "Ron has asked for a guide on Saturday 6 March, 9:00 am."
+
+test "a runner asks, and the captains and each able guide who has never ticked are told once"
+    with scenarios, test_tabs {
+  play(() => {
+    ShortClub { cal, rae, ron, gus, fay, hal, ida, jo, run } = club_short_of_guides()
+    untick(run, fay)  // She hadn't ticked it, so this doesn't count.
+    (tab, since, guss_news) = (rae.client.open_tab("/"), checkpoint(), told(gus.client))
+    tab.click("Ask for a guide on Saturday 6 March, 9:00 am")
+    expect tab.is_visible("You've asked for a guide.") and tab.count(css(".run button")) == 0
+    expect cal.open_tab("/schedule/{run}").texts(css(".going .badge"))
+      == ["No guide", "Asked for a guide", "Confirmed with Gus"]
+
+    wait(1m)
+    ask_for_guide(rae, run)
+    expect ask_for_guide(ron, run) fails e and e.kind is :invalid
+    expect told(fay.client) == [wanted] and mailed("Fay", since) == [wanted]
+    expect told(cal) == [rae_asked] and told(gus.client) == guss_news
+    for name in ["Cal", "admin"] { expect mailed(name, since) == [rae_asked] }
+
+    tick(run, [fay])
+    wait(1m)
+    for member in [rae, ron, fay, hal, ida, jo] { expect told(member.client).is_empty() }
+    expect since.outgoing_calls("MAIL").size == 3
+  })
+}
+
+test "a runner can only ask in the 168 hours before a run" with scenarios, test_tabs {
+  play(() => {
+    ShortClub { cal, rae, .. } = club_short_of_guides()
+    monday = add_run(cal, "2027-03-08", "09:30")
+    tick(monday, [rae])
+    wait(28m)
+    expect ask_for_guide(rae, monday) fails e
+      and e.message == "You can only ask for a guide in the week before a run."
+    expect rae.client.open_tab("/")
+      .is_visible("You can ask for a guide in the week before the run.")
+    wait(2m)
+    ask_for_guide(rae, monday)
+
+    move_clock(168h - 3m)
+    expect shown_to(rae, monday).asking is :standing
+    wait(2m)
+    expect shown_to(rae, monday).asking is :too_late
+    expect cal.open_tab("/schedule/{monday}").texts(css(".going .badge")) == ["No guide"]
+    expect ask_for_guide(rae, monday) fails e and e.message == "That run has already started."
+  })
+}
+
+test "a runner can't ask if she has an offer, hasn't ticked or is paired nearby" with scenarios {
+  play(() => {
+    ShortClub { cal, rae, ron, hal, run, .. } = club_short_of_guides()
+    nearby = add_run(cal, "2027-03-06", "09:30")
+    list_guides(rae, [hal])
+    tick(nearby, [ron])
+    for (runner, run_id) in [(rae, run), (rae, nearby), (ron, nearby)] {
+      expect ask_for_guide(runner, run_id) fails e and e.message.starts_with("You can only ask if")
+    }
+
+    expect ask_for_guide(hal, run) fails e and e.kind is :forbidden
+  })
+}
+
+test "a guide who is paired nearby isn't asked, and one who was taken off her list is"
+    with scenarios {
+  play(() => {
+    ShortClub { cal, rae, gus, fay, .. } = club_short_of_guides()
+    (nearby, since) = (add_run(cal, "2027-03-06", "09:30"), checkpoint())
+    for is_listed in [true, false] {
+      rae.client.send(Server.guide_lists.set_listed(fay.id, is_listed))
+    }
+
+    tick(nearby, [rae])
+    ask_for_guide(rae, nearby)
+    expect ["Gus", "Fay", "Hal", "Ida", "Jo"].map(name => mailed(name, since).size)
+      == [0, 1, 1, 1, 0]
+  })
+}
+
+test "a request that has ended doesn't come back, and a new one only tells the captains"
+    with scenarios {
+  play(() => {
+    (ShortClub { rae, fay, run, .. }, since) = (club_short_of_guides(), checkpoint())
+    ask_for_guide(rae, run)
+    fay.client.send(Server.notices.dismiss(fay.client.send(Server.notices.mine())[0].id))
+    untick(run, rae)
+    tick(run, [rae])
+    expect shown_to(rae, run).asking is :possible
+    ask_for_guide(rae, run)
+    expect mailed("Cal", since) == [rae_asked, rae_asked] and mailed("Fay", since) == [wanted]
+  })
+}
+
+test "two runners ask at once, and a guide is still asked once" with scenarios {
+  play(() => {
+    ShortClub { cal, rae, ron, gus, fay, run, .. } = club_short_of_guides()
+    untick(run, gus)
+    since = checkpoint()
+    simulate(only: [], () => {
+      runners = [rae, ron, rae]
+      replies = tasks.map_index(3, i => runners[i].client.post_call(Server.requests.ask(run)))
+      expect replies.all(reply => reply.status() == 200)
+    })
+
+    wait(1m)
+    expect told(cal).sorted() == [rae_asked, ron_asked] and mailed("Cal", since).size == 2
+    expect told(fay.client) == [wanted] and mailed("Fay", since) == [wanted]
+  })
+}
+
+test "a captain isn't told of her own request, and one who is demoted loses the name"
+    with scenarios {
+  play(() => {
+    (ShortClub { rae, fay, run, .. }, admin) = (club_short_of_guides(), signed_in("admin"))
+    for member in [rae, fay] { admin.send(Server.people.set_role(member.id, :captain)) }
+    ask_for_guide(Member { ..rae, client: signed_in("Rae") }, run)
+    expect told(signed_in("Rae")).is_empty() and told(signed_in("Fay")) == [rae_asked, wanted]
+    admin.send(Server.people.set_role(fay.id, :member))
+    expect told(signed_in("Fay")) == [wanted]
+  })
+}
+
+test "notices of a request follow a moved run, and go with a canceled one" with scenarios {
+  play(() => {
+    ShortClub { cal, rae, fay, run, .. } = club_short_of_guides()
+    ask_for_guide(rae, run)
+    move_run(cal, run, "11:00", "the pier")
+    move_clock(24h * 5 + 90m)
+    expect told(fay.client) == [wanted.replace("9:00", "11:00")]
+    expect told(cal) == [rae_asked.replace("9:00", "11:00")]
+    expect shown_to(rae, run).asking is :standing
+
+    cancel_run(cal, run)
+    expect told(fay.client).is_empty() and told(cal).is_empty()
+    expect shown_to(rae, run).asking is :not_needed
+  })
+}
