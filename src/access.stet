@@ -186,9 +186,18 @@ fn only_guide(db: State, slot: Slot, runner_id: Str) -> Text? {
 }
 
 fn is_free_for(db: State, slot: Slot, guide_id: Str, runner_id: Str) -> Bool {
-  db.can_guide(guide_id, runner_id)
-    and db.is_coming(slot.run_id, guide_id)
+  db.is_coming(slot.run_id, guide_id)
+    and db.can_guide(guide_id, runner_id)
     and not slot.is_taken(db, guide_id)
+}
+
+// ## The server's own use
+// A claim in main.stet says which functions may call these.
+
+pub fn has_offers(db: State, run_id: Str, runner_id: Str, now: Moment) -> Bool {
+  slot = overlaps.slot_of(db, run_id, now)
+  not slot.is_paired_nearby(db, runner_id)
+    and read_list(db, runner_id).any(id => is_free_for(db, slot, id, runner_id))
 }
 
 // ## Captains

@@ -16,6 +16,7 @@ import ./access
 import ./guide_runs
 import ./people
 import ./privacy
+import ./requests
 import ./routes
 import ./runner_runs
 import ./state { database }
@@ -26,12 +27,14 @@ claim never uses private_rows.read_as except [
   access.partner_card,
   access.own_list,
   access.needed_elsewhere,
+  access.has_offers,
   access.list_for_captain,
   state.State.rules,
 ]
 
 // A member only learns of another's list or card in these places, which have claims about that.
 claim never uses access.needed_elsewhere except [runner_runs.describe]
+claim never uses access.has_offers except [requests.follow_change]
 claim never uses access.partner_card except [runner_runs.confirmed_guide, guide_runs.guided_runner]
 
 fn main() {

@@ -107,5 +107,6 @@ fn subject_of(topic: state.Topic) -> Text {
     :pairing(_) => "News about your running partner"
     :guide_wanted(_) => "A runner needs a guide"
     :request(_, _) => "A runner has asked for a guide"
+    :guide_free(_) => "One of your guides is free"
   }
 }

@@ -8,7 +8,8 @@ import ./notice_mail { mailed }
 import ./notices { told }
 import ./pairings { confirm_guide }
 import ./people { invited }
-import ./profiles { Member, new_guide, new_runner }
+import ./profiles { Member, guide_with, new_guide, new_runner, set_profile }
+import ./records { record }
 import ./runner_runs { RunnerRun }
 import ./schedule { add_run, cancel_run, move_run }
 import ./ticks { tick }
@@ -47,6 +48,11 @@ pub fn ask_for_guide(runner: Member, run_id: Str) {
   wait(1m)
 }
 
+pub fn release_guide(runner: Member, run_id: Str, guide: Member) {
+  runner.client.send(Server.pairings.release(run_id, guide.id))
+  wait(1m)
+}
+
 pub fn shown_to(runner: Member, run_id: Str) -> RunnerRun {
   runs = runner.client.send(Server.runner_runs.coming())
   runs.first_where(it => it.id == run_id) else panic("it isn't listed")
@@ -55,6 +61,7 @@ pub fn shown_to(runner: Member, run_id: Str) -> RunnerRun {
 const wanted =
   "A runner needs a guide on Saturday 6 March, 9:00 am. If you can come, please tick that run."
 
+const free = "One of your guides is free on Saturday 6 March, 9:00 am. You can confirm them now."
 const rae_asked = "Rae has asked for a guide on Saturday 6 March, 9:00 am."
 const ron_asked = "Ron has asked for a guide on Saturday 6 March, 9:00 am."
 
@@ -191,5 +198,97 @@ test "notices of a request follow a moved run, and go with a canceled one" with 
     cancel_run(cal, run)
     expect told(fay.client).is_empty() and told(cal).is_empty()
     expect shown_to(rae, run).asking is :not_needed
+  })
+}
+
+test "a runner who has asked is told each time that one of her guides becomes free" with scenarios {
+  play(() => {
+    (ShortClub { rae, ron, gus, run, .. }, since) = (club_short_of_guides(), checkpoint())
+    has_asked = each(true, false)
+    news: List<Text> = if has_asked { [free] } else { [] }
+    if has_asked { ask_for_guide(rae, run) }
+    release_guide(ron, run, gus)
+    expect told(rae.client) == news and mailed("Rae", since) == news
+    expect told(ron.client).is_empty() and mailed("Ron", since).is_empty()
+
+    confirm_guide(ron, run, gus)
+    expect told(rae.client).is_empty()
+    release_guide(ron, run, gus)
+    expect mailed("Rae", since) == news + news
+    expect (shown_to(rae, run).asking is :standing) == has_asked
+
+    confirm_guide(rae, run, gus)
+    expect told(rae.client).is_empty() and shown_to(rae, run).asking is :not_needed
+  })
+}
+
+test "a guide who pulled out isn't asked, and both runners hear when he's back" with scenarios {
+  play(() => {
+    (ShortClub { cal, rae, ron, gus, run, .. }, since) = (club_short_of_guides(), checkpoint())
+    ask_for_guide(rae, run)
+    untick(run, gus)
+    ask_for_guide(ron, run)
+    expect told(cal) == [ron_asked, rae_asked] and mailed("Cal", since) == [rae_asked, ron_asked]
+    expect mailed("Fay", since) == [wanted] and mailed("Gus", since).is_empty()
+
+    tick(run, [gus])
+    expect told(rae.client) == [free]
+    expect told(ron.client) == [
+      free,
+      "Gus can no longer guide you on Saturday 6 March, 9:00 am. Please choose another guide.",
+    ]
+  })
+}
+
+test "a runner is told of a free guide, whatever change has freed him" with scenarios {
+  play(() => {
+    (ShortClub { cal, rae, ron, gus, fay, jo, run, .. }, since) =
+      (club_short_of_guides(), checkpoint())
+    nearby = add_run(cal, "2027-03-06", "09:30")
+    list_guides(rae, [fay, jo])
+    tick(nearby, [rae, gus, fay, jo])
+    cal.send(Server.people.set_disabled(fay.id, true))
+    ask_for_guide(rae, nearby)
+    match each(0..8) {
+      0 => untick(run, ron)
+      1 => ron.client.send(Server.guide_lists.set_listed(gus.id, false))
+      2 => cal.send(Server.people.set_disabled(ron.id, true))
+      3 => cal.send(Server.people.set_disabled(fay.id, false))
+      4 => set_profile(jo.client, guide_with("5:00", 5))
+      5 => move_run(cal, run, "08:30", "the north gate")
+      6 => cancel_run(cal, run)
+      else => {
+        move_clock(24h * 5)
+        record(cal, run, [])
+      }
+    }
+
+    wait(1m)
+    expect mailed("Rae", since).filter(it => not it.starts_with("The run on"))
+      == [free.replace("9:00", "9:30")]
+  })
+}
+
+test "her own change, a second offer and asking again tell a runner nothing" with scenarios {
+  play(() => {
+    (ShortClub { rae, ron, gus, hal, run, .. }, since) = (club_short_of_guides(), checkpoint())
+    ask_for_guide(rae, run)
+    list_guides(rae, [hal])
+    release_guide(ron, run, gus)
+    ask_for_guide(rae, run)
+    expect told(rae.client).is_empty() and mailed("Rae", since).is_empty()
+  })
+}
+
+test "after the start, news of a free guide still goes, but no more comes" with scenarios {
+  play(() => {
+    ShortClub { rae, ron, gus, run, .. } = club_short_of_guides()
+    ask_for_guide(rae, run)
+    release_guide(ron, run, gus)
+    move_clock(24h * 5)
+    expect told(rae.client) == [free]
+    confirm_guide(ron, run, gus)
+    release_guide(ron, run, gus)
+    expect told(rae.client).is_empty()
   })
 }

@@ -98,11 +98,12 @@ pub type Topic =
   | pairing(Text)
   | guide_wanted(Text)
   | request(run_id: Text, runner_id: Text)
+  | guide_free(Text)
 
 pub fn Topic.is_about(self, run_id: Str) -> Bool {
   match self {
     :welcome => false
-    :run(id) | :pairing(id) | :guide_wanted(id) | :request(id, _) => id == run_id
+    :run(id) | :pairing(id) | :guide_wanted(id) | :request(id, _) | :guide_free(id) => id == run_id
   }
 }
 
@@ -216,8 +217,8 @@ pub State is saved_state.Stored {
 
   // Almost any change can affect a runner who is looking for a guide, so no mutation is left to
   // remember that. This runs just before the rules.
-  fn add_to_change(_before: State, edit after: State, edit tx: saved_state.Tx) {
-    requests.follow_change(edit after, edit tx)
+  fn add_to_change(before: State, edit after: State, edit tx: saved_state.Tx) {
+    requests.follow_change(before, edit after, edit tx)
   }
 
   // This runs after every change, whichever mutation, job or sign-up made it. If a rule is broken,
