@@ -5,7 +5,6 @@ Each has the answer that the app gives today.
 
 - **Should a guide's or a captain's notice of a request go when the request ends?** It doesn't. A guide is only asked once per run, so his notice stays for whoever asks next, and he may tick a run on which nobody needs him any more.
 - **Should a runner be able to ask afresh as often as she likes?** She can, by unticking the run and ticking it again. Captains are emailed each time, though guides aren't.
-- **Should Cover leave out guides whom a runner has turned down?** It still names them among those who could match her. Only a run's screen says whom she has turned down.
 
 ## Rules that always hold
 1. A suggested guide can match both my pace and my distance.
@@ -75,7 +74,7 @@ A captain or an admin can be a runner or a guide as well.
 - The other captains and admins are told with her name, unless they're disabled or haven't accepted their invitation. Someone who stops being a captain loses those notices.
 - While her request stands, she's told whenever someone else's change takes her from no offers to some. That notice goes once she has no offers or needs no guide, even after the start.
 - A captain can introduce a guide to any runner who needs one. He must have ticked the run, be free, match her, and be neither on her list nor turned down by her. She's told with both names, and is shown his limits after any offers, with no card.
-- Accepting puts him last on her list and confirms him, both or neither. Saying "No thanks", or taking a guide off her list, turns him down on every run until she lists him herself.
+- Accepting puts him last on her list and confirms him, both or neither. Saying "No thanks", or taking a guide off her list, turns him down on every run until she lists him herself. Neither Cover nor a run's screen then proposes him to a captain.
 - A runner has one introduction per run, and a new one replaces it. A captain who repeats their own changes nothing. A guide is introduced to one runner per run, and the refusal names her. He isn't reserved, so offers and hints are unchanged.
 - An introduction ends for good once she stops needing a guide or he stops qualifying. Its notice goes with no email, and a late answer is refused.
 - These notices follow a moved run, go with a canceled one, and never replace news of a pairing or a move. Like any other, one that's still there is emailed again if its reader is disabled and then enabled.

@@ -131,6 +131,8 @@ pub fn own_list(db: State, runner: Runner) -> List<Text> {
   read_list(db, runner.id)
 }
 
+pub fn own_turned_down(db: State, runner: Runner) -> List<Text> { read_turned_down(db, runner.id) }
+
 // Those of the guides without whom another runner who is going would be left with nobody. It's all
 // that a runner learns of anyone else's list, and it doesn't say whose.
 pub fn needed_elsewhere(
@@ -217,10 +219,19 @@ pub fn list_for_captain(db: State, _: Staff, runner_id: Str) -> List<Text> {
   read_list(db, runner_id)
 }
 
-// This reads anyone's list. A claim in main.stet says which functions may call it.
+pub fn turned_down_for_captain(db: State, _: Staff, runner_id: Str) -> List<Text> {
+  read_turned_down(db, runner_id)
+}
+
+// These two read anyone's list. A claim in main.stet says which functions may call them.
 fn read_list(db: State, runner_id: Str) -> List<Text> {
   claim result == terms.list_of(db, runner_id)
 
   stored = db.guide_lists.get(runner_id) else return []
   stored.read(private_rows.read_as(runner_id))?.guide_ids else []
+}
+
+fn read_turned_down(db: State, runner_id: Str) -> List<Text> {
+  stored = db.guide_lists.get(runner_id) else return []
+  stored.read(private_rows.read_as(runner_id))?.turned_down else []
 }

@@ -13,7 +13,7 @@ pub data RunnerCover {
   effort: Effort,
   ties: List<Tie>,  // There's one for each guide on their list.
   familiar_count: Int,
-  unlisted_able: List<Text>,  // The names of the other guides who could match them.
+  unlisted_able: List<Text>,  // The names of others who could match them, unless turned down.
 }
 
 pub RunnerCover is fields.Fields
@@ -63,7 +63,11 @@ fn describe(
 
   listed = access.list_for_captain(db, staff, id)
   own_ties = ties.of_runner(db, id, listed, now)
-  unlisted = guide_ids.filter(guide_id => not listed.has(guide_id) and db.can_guide(guide_id, id))
+  turned_down = access.turned_down_for_captain(db, staff, id)
+  unlisted = guide_ids.filter(guide_id => {
+    not listed.has(guide_id) and not turned_down.has(guide_id) and db.can_guide(guide_id, id)
+  })
+
   RunnerCover {
     id,
     name: db.name_of(id),

@@ -3,7 +3,7 @@ import calls
 import server/backend { Now, Tx, User }
 import server/private_rows { Private }
 import ../share/effort { Effort }
-import ./access
+import ./access { Runner }
 import ./bookings
 import ./endings
 import ./state { GuideList, State }
@@ -69,12 +69,20 @@ export mutation set_listed(
     fail calls.not_found("They aren't one of the group's guides now.")
   }
 
-  guide_ids = edited(access.own_list(db, runner), guide_id, is_listed)
-  db.guide_lists.put(user.id, Private(user.id, GuideList { guide_ids }))
+  if is_listed or access.own_list(db, runner).has(guide_id) {
+    list_or_turn_down(edit db, runner, guide_id, is_listed)
+  }
+
   if not is_listed {
     booked = bookings.coming(db, runner.id, tx.now).filter(it => it.guide_id == guide_id)
     endings.end_all(edit db, edit tx, runner.id, booked)
   }
+}
+
+pub fn list_or_turn_down(edit db: State, runner: Runner, guide_id: Str, is_listed: Bool) {
+  guide_ids = edited(access.own_list(db, runner), guide_id, is_listed)
+  turned_down = edited(access.own_turned_down(db, runner), guide_id, not is_listed)
+  db.guide_lists.put(runner.id, Private(runner.id, GuideList { guide_ids, turned_down }))
 }
 
 fn edited(guide_ids: [Text], guide_id: Str, is_listed: Bool) -> List<Text> {

@@ -26,9 +26,11 @@ claim never uses private_rows.read_as except [
   access.own_card,
   access.partner_card,
   access.own_list,
+  access.own_turned_down,
   access.needed_elsewhere,
   access.has_offers,
   access.list_for_captain,
+  access.turned_down_for_captain,
   state.State.rules,
 ]
 

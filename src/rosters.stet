@@ -14,6 +14,8 @@ pub type Phase = coming | to_record | recorded | canceled
 // The text is a guide's name, apart from `when`, which is an overlapping run's day and time.
 pub type Guidance = no_guide | suggested(Text) | confirmed(Text) | paired_nearby(when: Text)
 
+pub data NamedGuide { key id: Text, name: Text }
+
 pub data GoingRunner {
   key id: Text,
   name: Text,
@@ -21,6 +23,7 @@ pub data GoingRunner {
   guidance: Guidance,
   is_warned: Bool,  // They have a guide, but one of the two can't count on the other.
   has_asked: Bool,
+  turned_down: List<NamedGuide>,
 }
 
 pub data FreeGuide { key id: Text, name: Text, limits: Effort }
@@ -104,6 +107,7 @@ fn going_runner(
   run: Run,
   now: Moment,
 ) -> GoingRunner {
+  turned_down = access.turned_down_for_captain(db, staff, id)
   GoingRunner {
     id,
     name: db.name_of(id),
@@ -111,6 +115,7 @@ fn going_runner(
     guidance: guidance(db, staff, id, slot, run, now),
     is_warned: db.guide_of(slot.run_id, id) is some(guide_id) and not db.can_guide(guide_id, id),
     has_asked: requests.is_standing(db, slot.run_id, run, id, now),
+    turned_down: turned_down.map(it => NamedGuide { id: it, name: db.name_of(it) }),
   }
 }
 

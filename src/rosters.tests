@@ -4,7 +4,7 @@ import ./account { signed_in }
 import ./endings { paired_club }
 import ./guide_lists { list_guides }
 import ./main { play }
-import ./pairings { Club }
+import ./pairings { Club, small_club }
 import ./people
 import ./profiles { new_guide, new_runner }
 import ./schedule { add_run, cancel_run }
@@ -42,5 +42,27 @@ test "the latest 20 runs are listed, and every one that's still to be recorded" 
     listed = captain.send(Server.rosters.overview())
     expect listed.to_record.map(roster => copy roster.run.id) == runs[..2].list()
     expect listed.past.map(roster => copy roster.run.id) == runs[3..].reversed()
+  })
+}
+
+test "a captain sees whom a runner has taken off her list, until she lists them again"
+    with scenarios, test_tabs {
+  play(() => {
+    (Club { captain, rae, gus, fay, run }, una) = (small_club(), new_guide("Una"))
+    tick(run, [rae, una])
+
+    // Una was never on it.
+    for guide in [gus, fay, una] {
+      rae.client.send(Server.guide_lists.set_listed(guide.id, false))
+    }
+
+    tab = captain.open_tab("/schedule/{run}")
+    expect tab.texts(css(".turned-down")) == ["Has turned down Gus and Fay"]
+    expect tab.texts(css(".idea")) == ["Not on their list, but free and able: Una"]
+    expect captain.open_tab("/cover").has_text(css("main"), "You could introduce Una, who")
+
+    list_guides(rae, [gus])
+    tab.reload()
+    expect tab.texts(css(".turned-down")) == ["Has turned down Fay"]
   })
 }

@@ -31,7 +31,8 @@ pub type Phone = Text
 // The notes may be about someone's sight or health.
 pub data Card { phone: Phone, notes: Note }
 
-pub data GuideList { guide_ids: List<Text> }
+// A guide stays turned down until the runner lists them.
+pub data GuideList { guide_ids: List<Text>, turned_down: List<Text> = [] }
 
 pub type RunStatus = planned | canceled | recorded
 

@@ -13,7 +13,7 @@ view GuidesScreen() at "/guides" in Shell {
   <hgroup>
     <h1>"Your guides"</h1>
     <p>
-      "Tick everyone you're happy to run with. Nobody else is ever suggested. Guides can't see your list, though captains can."
+      "Tick everyone you're happy to run with. Nobody else is ever suggested. If you take someone off, captains can't introduce them to you either. Guides can't see your list, though captains can."
     </p>
   </hgroup>
   <OwnCover ties={@directory.guides.filter(guide => guide.is_listed).map(guide => copy guide.tie)}/>

@@ -45,8 +45,11 @@ pub view TurnoutLists(turnout: Turnout) {
 }
 
 view RunnerRow(runner: GoingRunner, free_guides: List<FreeGuide>) {
-  live able =
-    free_guides.filter(guide => guide.limits.covers(runner.effort)).map(guide => copy guide.name)
+  live turned_down = runner.turned_down.map(guide => copy guide.name)
+  live able = free_guides
+    .filter(guide => guide.limits.covers(runner.effort))
+    .filter(guide => not runner.turned_down.any(it => it.id == guide.id))
+    .map(guide => copy guide.name)
 
   <li>
     <Avatar name={runner.name} aria-hidden="true"/>
@@ -55,6 +58,9 @@ view RunnerRow(runner: GoingRunner, free_guides: List<FreeGuide>) {
       <small>{runner.effort.in_words()}</small>
       if runner.guidance is :no_guide and not @able.is_empty() {
         <small class="idea">"Not on their list, but free and able: {locale.list(@able)}"</small>
+      }
+      if not @turned_down.is_empty() {
+        <small class="turned-down">"Has turned down {locale.list(@turned_down)}"</small>
       }
     </div>
     match runner.guidance {
