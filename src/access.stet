@@ -202,6 +202,14 @@ pub fn has_offers(db: State, run_id: Str, runner_id: Str, now: Moment) -> Bool {
     and read_list(db, runner_id).any(id => is_free_for(db, slot, id, runner_id))
 }
 
+pub fn has_listed(db: State, runner_id: Str, guide_id: Str) -> Bool {
+  read_list(db, runner_id).has(guide_id)
+}
+
+pub fn has_turned_down(db: State, runner_id: Str, guide_id: Str) -> Bool {
+  read_turned_down(db, runner_id).has(guide_id)
+}
+
 // ## Captains
 // The server only gives a `Staff` to a captain or an admin.
 

@@ -6,6 +6,7 @@ import ./account { joined, signed_in }
 import ./cards { write_card }
 import ./endings { paired_club }
 import ./guide_lists { list_guides }
+import ./introductions
 import ./main { play }
 import ./pairings { Club, confirm_guide, small_club }
 import ./people { invited }
@@ -46,6 +47,8 @@ fn send_awkward_writes(outsider: TestClient, run_id: Str, guide_id: Str) {
   _ = outsider.post_call(Server.requests.ask(run_id))
   _ = outsider.post_call(Server.guide_lists.set_listed(guide_id, true))
   _ = outsider.post_call(Server.pairings.confirm(run_id, guide_id))
+  _ = outsider.post_call(Server.introductions.candidates(run_id, guide_id))
+  _ = outsider.post_call(Server.introductions.introduce(run_id, guide_id, guide_id))
   _ = outsider.post_call(Server.schedule.add("UTC", run_on("2027-03-20"), 1))
   _ = outsider.post_call(Server.schedule.change(run_id, Edit.of(saved, moved)))
   _ = outsider.post_call(Server.schedule.cancel(Seen.of(ShownRun { id: run_id, details: moved })))
@@ -83,6 +86,9 @@ test "a guide can't tell whose list they're on" with scenarios {
       () => rae.client.post_call(Server.guide_lists.set_listed(gus.id, false)),
       () => rae.client.post_call(Server.guide_lists.set_listed(fay.id, false)),
     )
+    for outsider in [gus.client, fay.client, anonymous()] {
+      _ = outsider.post_call(Server.introductions.candidates(run, rae.id))
+    }
   })
 }
 
@@ -190,6 +196,11 @@ fn set_up_users(name: Str) -> Customer {
   runner.client.send(Server.pairings.release(run, guide.id))
   confirm_guide(runner, run, guide)
 
+  stranger = new_guide("stranger-{name}")
+  tick(dropped, [stranger])
+  _ = admin.send(Server.introductions.candidates(dropped, runner.id))
+  admin.send(Server.introductions.introduce(dropped, runner.id, stranger.id))
+
   // This comes last, since it only works once, and the test has everyone else try it first.
   admin.send(
     Server.schedule.add(
@@ -203,7 +214,7 @@ fn set_up_users(name: Str) -> Customer {
     staff: [copy admin, copy clerk],  // They may see every user's data.
     staff_only: [
       "/_calls/cover/*", "/_calls/people/*", "/_calls/records/*", "/_calls/rosters/*",
-      "/_calls/schedule/*",
+      "/_calls/schedule/*", "/_calls/introductions/candidates", "/_calls/introductions/introduce",
     ],
     refused: [
       (signed_out, "/_calls/account/me"),

@@ -3,9 +3,10 @@ import server/scenarios { Reply, anonymous, wait }
 import server/two_worlds
 import ./endings { paired_club }
 import ./guide_lists { list_guides }
+import ./introductions { introduce_guide }
 import ./main { play }
 import ./pairings { Club, confirm_guide }
-import ./profiles { Member, new_runner }
+import ./profiles { Member, new_guide, new_runner }
 import ./records { record }
 import ./requests
 import ./schedule { add_run, cancel_run }
@@ -64,10 +65,11 @@ test "nobody but a runner's partner can tell what's on their card" with scenario
       () => write_card(rae, "4567", "I have diabetes."),
     )
 
-    // two_worlds can't make up a request or a record by itself.
-    sunday = add_run(captain, "2027-03-07")
-    tick(sunday, [ron])
+    // two_worlds can't make up a request, an introduction or a record by itself.
+    (sunday, una) = (add_run(captain, "2027-03-07"), new_guide("Una"))
+    tick(sunday, [ron, una])
     ron.client.send(Server.requests.ask(sunday))
+    introduce_guide(captain, sunday, una, ron)
     past = book(club, "2027-03-01", ron, fay, at: "09:30")
     wait(35m)
     record(captain, past, [fay.id])

@@ -14,6 +14,7 @@ import server/private_rows
 import server/saved_state
 import ./access
 import ./guide_runs
+import ./introductions
 import ./people
 import ./privacy
 import ./requests
@@ -29,6 +30,8 @@ claim never uses private_rows.read_as except [
   access.own_turned_down,
   access.needed_elsewhere,
   access.has_offers,
+  access.has_listed,
+  access.has_turned_down,
   access.list_for_captain,
   access.turned_down_for_captain,
   state.State.rules,
@@ -36,8 +39,12 @@ claim never uses private_rows.read_as except [
 
 // A member only learns of another's list or card in these places, which have claims about that.
 claim never uses access.needed_elsewhere except [runner_runs.describe]
-claim never uses access.has_offers except [requests.follow_change]
 claim never uses access.partner_card except [runner_runs.confirmed_guide, guide_runs.guided_runner]
+
+// These ask about any runner's list, and only tell that runner or a captain what they find.
+claim never uses access.has_offers except [requests.follow_change]
+claim never uses access.has_listed except [introductions.obstacle]
+claim never uses access.has_turned_down except [introductions.obstacle, state.State.rules]
 
 fn main() {
   system.private_file_modes()  // so that this machine's other users can't read what it saves

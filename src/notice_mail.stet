@@ -108,5 +108,6 @@ fn subject_of(topic: state.Topic) -> Text {
     :guide_wanted(_) => "A runner needs a guide"
     :request(_, _) => "A runner has asked for a guide"
     :guide_free(_) => "One of your guides is free"
+    :introduction(_) => "A captain has introduced a guide"
   }
 }

@@ -53,7 +53,7 @@ pub fn release_guide(runner: Member, run_id: Str, guide: Member) {
   wait(1m)
 }
 
-pub fn shown_to(runner: Member, run_id: Str) -> RunnerRun {
+pub fn run_seen_by(runner: Member, run_id: Str) -> RunnerRun {
   runs = runner.client.send(Server.runner_runs.coming())
   runs.first_where(it => it.id == run_id) else panic("it isn't listed")
 }
@@ -104,9 +104,9 @@ test "a runner can only ask in the 168 hours before a run" with scenarios, test_
     ask_for_guide(rae, monday)
 
     move_clock(168h - 3m)
-    expect shown_to(rae, monday).asking is :standing
+    expect run_seen_by(rae, monday).asking is :standing
     wait(2m)
-    expect shown_to(rae, monday).asking is :too_late
+    expect run_seen_by(rae, monday).asking is :too_late
     expect cal.open_tab("/schedule/{monday}").texts(css(".going .badge")) == ["No guide"]
     expect ask_for_guide(rae, monday) fails e and e.message == "That run has already started."
   })
@@ -150,7 +150,7 @@ test "a request that has ended doesn't come back, and a new one only tells the c
     fay.client.send(Server.notices.dismiss(fay.client.send(Server.notices.mine())[0].id))
     untick(run, rae)
     tick(run, [rae])
-    expect shown_to(rae, run).asking is :possible
+    expect run_seen_by(rae, run).asking is :possible
     ask_for_guide(rae, run)
     expect mailed("Cal", since) == [rae_asked, rae_asked] and mailed("Fay", since) == [wanted]
   })
@@ -193,11 +193,11 @@ test "notices of a request follow a moved run, and go with a canceled one" with 
     move_clock(24h * 5 + 90m)
     expect told(fay.client) == [wanted.replace("9:00", "11:00")]
     expect told(cal) == [rae_asked.replace("9:00", "11:00")]
-    expect shown_to(rae, run).asking is :standing
+    expect run_seen_by(rae, run).asking is :standing
 
     cancel_run(cal, run)
     expect told(fay.client).is_empty() and told(cal).is_empty()
-    expect shown_to(rae, run).asking is :not_needed
+    expect run_seen_by(rae, run).asking is :not_needed
   })
 }
 
@@ -215,10 +215,10 @@ test "a runner who has asked is told each time that one of her guides becomes fr
     expect told(rae.client).is_empty()
     release_guide(ron, run, gus)
     expect mailed("Rae", since) == news + news
-    expect (shown_to(rae, run).asking is :standing) == has_asked
+    expect (run_seen_by(rae, run).asking is :standing) == has_asked
 
     confirm_guide(rae, run, gus)
-    expect told(rae.client).is_empty() and shown_to(rae, run).asking is :not_needed
+    expect told(rae.client).is_empty() and run_seen_by(rae, run).asking is :not_needed
   })
 }
 

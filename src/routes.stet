@@ -8,6 +8,7 @@ import ./cards
 import ./cover
 import ./guide_lists
 import ./guide_runs
+import ./introductions
 import ./notice_mail
 import ./notices
 import ./pairings
@@ -36,6 +37,7 @@ pub fn add(edit router: backend.Router) {
   cover.add_routes(edit router)
   guide_lists.add_routes(edit router)
   guide_runs.add_routes(edit router)
+  introductions.add_routes(edit router)
   notices.add_routes(edit router)
   pairings.add_routes(edit router)
   people.add_routes(edit router)

@@ -1,5 +1,6 @@
 // What a change to the saved data may do. `State.rules` tests each of these after every change.
 import server/private_rows
+import ./access
 import ./bookings
 import ./endings
 import ./names
@@ -80,6 +81,20 @@ pub fn Change.is_own_request(self) -> Bool {
     @before.requests,
     (key, _, request) => request is none or key.1 == @user_id,
   )
+}
+
+// ## Introductions
+
+pub fn Change.is_introduced_by_captain(self) -> Bool {
+  @is_by_captain()
+    or @after.introductions.all_changes(@before.introductions, (_, _, new_one) => new_one is none)
+}
+
+pub fn Change.introduces_welcome_guides(self) -> Bool {
+  @after.introductions.all_changes(@before.introductions, (key, _, new_one) => {
+    guide_id = new_one?.guide_id else return true
+    @after.can_guide(guide_id, key.1) and not access.has_turned_down(@after, key.1, guide_id)
+  })
 }
 
 // ## Pairings

@@ -5,7 +5,8 @@ import server/saved_state
 import ./profiles { effort_of }
 import ./schedule { run_on }
 import ./state {
-  Card, GuideList, Mark, Notice, Outing, Pairing, Person, Profile, Run, RunStatus, Side, Tick,
+  Card, GuideList, Introduction, Mark, Notice, Outing, Pairing, Person, Profile, Run, RunStatus,
+  Side, Tick,
 }
 
 const captain = "cat"
@@ -156,6 +157,28 @@ test "only you can ask for your guide" {
   expect broken_by("ron", db => db.requests.put(("run", "ron"), Mark {})) == ""
   expect broken_by(each("rae", captain), db => db.requests.put(("run", "ron"), Mark {}))
     == "only you can ask for your guide"
+}
+
+fn introduce(edit db: State, guide_id: Str, runner_id: Str) {
+  db.introductions.put(("run", runner_id), Introduction { guide_id, captain_id: captain })
+}
+
+test "only a captain can introduce a guide" {
+  expect broken_by(captain, db => introduce(edit db, "una", "ron")) == ""
+  expect broken_by(each("ron", "una"), db => introduce(edit db, "una", "ron"))
+    == "only a captain can introduce a guide"
+}
+
+// `add_to_change` would end such an introduction before the rules saw it, so this asks the rule
+// itself.
+test "no unable or unwanted guide is introduced" {
+  var choosy = sample_state()
+  choosy.guide_lists.put("ron", Private("ron", GuideList { guide_ids: [], turned_down: ["una"] }))
+  guide_id = each("fay", "una", "sol", "rae", "nobody")
+  var after = copy choosy
+  introduce(edit after, guide_id, "ron")
+  change = Change { before: choosy, after, user_id: captain, role: 1, now: Moment.epoch() }
+  expect change.introduces_welcome_guides() == (guide_id == "fay")
 }
 
 test "only the runner can confirm a pairing" {

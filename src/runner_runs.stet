@@ -3,6 +3,7 @@ import server/backend { Now, User }
 import ../share/run_details { RunDetails }
 import ./access { Runner }
 import ./cards { ShownCard }
+import ./introductions { IntroducedGuide }
 import ./overlaps
 import ./requests { Asking }
 import ./state { Run, State }
@@ -23,6 +24,7 @@ pub data RunnerRun {
   offers: List<Offer>,
   needed_elsewhere: List<Text>,  // The ids of the offers that are another runner's only one.
   asking: Asking,
+  introduced: IntroducedGuide?,
 }
 
 export query coming(user: User, db: State, now: Now) -> List<RunnerRun> {
@@ -96,6 +98,7 @@ fn describe(db: State, runner: Runner, id: Str, run: Run, now: Moment) -> Runner
     asking: requests.asking(db, id, run, runner.id, not offers.is_empty(), now),
     offers,
     needed_elsewhere,
+    introduced: introductions.shown_to(db, runner, id),
   }
 }
 

@@ -6,6 +6,7 @@ import server/saved_state
 import server/store
 import ../share/effort { Effort }
 import ../share/run_details { Note, RunDetails }
+import ./introductions
 import ./requests
 import ./roles { Role }
 import ./rules
@@ -89,6 +90,9 @@ pub PairingIndexes is store.Indexes<(Text, Text), Pairing> {
 // A captain has recorded that a pair ran. It has the same key as their pairing.
 pub data Outing { runner_id: Text }
 
+// A captain has proposed a guide who isn't on the runner's list.
+pub data Introduction { guide_id: Text, captain_id: Text }
+
 // A row whose key says all that there is to say.
 pub data Mark {}
 
@@ -100,11 +104,17 @@ pub type Topic =
   | guide_wanted(Text)
   | request(run_id: Text, runner_id: Text)
   | guide_free(Text)
+  | introduction(Text)
 
 pub fn Topic.is_about(self, run_id: Str) -> Bool {
   match self {
     :welcome => false
-    :run(id) | :pairing(id) | :guide_wanted(id) | :request(id, _) | :guide_free(id) => id == run_id
+    :run(id)
+      | :pairing(id)
+      | :guide_wanted(id)
+      | :request(id, _)
+      | :guide_free(id)
+      | :introduction(id) => id == run_id
   }
 }
 
@@ -129,6 +139,7 @@ pub type State {
   pub unticks: store.Table<(Text, Text), Mark> = store.Table(),
   pub asked_guides: store.Table<(Text, Text), Mark> = store.Table(),
   pub requests: store.Table<(Text, Text), Mark> = store.Table(),
+  pub introductions: store.Table<(Text, Text), Introduction> = store.Table(),  // by run and runner
 }
 
 pub State is store.Tables
@@ -220,6 +231,7 @@ pub State is saved_state.Stored {
   // remember that. This runs just before the rules.
   fn add_to_change(before: State, edit after: State, edit tx: saved_state.Tx) {
     requests.follow_change(before, edit after, edit tx)
+    introductions.follow_change(edit after, tx.now)
   }
 
   // This runs after every change, whichever mutation, job or sign-up made it. If a rule is broken,
@@ -239,6 +251,7 @@ pub State is saved_state.Stored {
       unticks: _,
       asked_guides: _,
       requests: _,
+      introductions: _,
     } = after
 
     change = rules.Change { before, after, user_id: copy tx.user_id, role: tx.role, now: tx.now }
@@ -272,6 +285,14 @@ pub State is saved_state.Stored {
 
     own_request = tx.keeps_rule("only you can ask for your guide", change.is_own_request())
     proved require own_request
+
+    introduced =
+      tx.keeps_rule("only a captain can introduce a guide", change.is_introduced_by_captain())
+    proved require introduced
+
+    welcome =
+      tx.keeps_rule("no unable or unwanted guide is introduced", change.introduces_welcome_guides())
+    proved require welcome
 
     by_runner =
       tx.keeps_rule("only the runner can confirm a pairing", change.is_confirmed_by_runner())

@@ -1,0 +1,102 @@
+// A captain introduces a guide to a runner who needs one, and the runner answers.
+import calls
+import server/backend { Now, Staff, Tx }
+import ../share/effort { Effort }
+import ./access { Runner }
+import ./notices
+import ./overlaps
+import ./rosters { FreeGuide }
+import ./state { Introduction, State }
+
+type Obstacle = needs_nobody | not_coming | cannot_match | taken | listed | turned_down
+
+// Returns none if the guide can be introduced to the runner.
+fn obstacle(db: State, run_id: Str, guide_id: Str, runner_id: Str, now: Moment) -> Obstacle? {
+  if not overlaps.needs_guide(db, run_id, runner_id, now) { return :needs_nobody }
+  if not db.is_coming(run_id, guide_id) { return :not_coming }
+  if not db.can_guide(guide_id, runner_id) { return :cannot_match }
+  if overlaps.slot_of(db, run_id, now).is_taken(db, guide_id) { return :taken }
+  if access.has_listed(db, runner_id, guide_id) { return :listed }
+  if access.has_turned_down(db, runner_id, guide_id) { :turned_down } else { none }
+}
+
+fn Obstacle.in_words(self, guide: Str, runner: Str) -> Text {
+  match self {
+    :needs_nobody => "{runner} doesn't need a guide on this run."
+    :not_coming => "{guide} isn't coming to this run."
+    :cannot_match => "{guide} isn't a guide who can match {runner}."
+    :taken => "{guide} is already paired on this run, or less than an hour from it."
+    :listed => "{guide} is already on {runner}'s list."
+    :turned_down => "{runner} has turned {guide} down."
+  }
+}
+
+// The guides who can be introduced to that runner, by name.
+export query candidates(
+  _: Staff,
+  db: State,
+  now: Now,
+  run_id: Text,
+  runner_id: Text,
+) -> List<FreeGuide> {
+  ids = db.who_is_coming(run_id).filter(id => obstacle(db, run_id, id, runner_id, now) is none)
+  guides = ids.map(id => FreeGuide { id, name: db.name_of(id), limits: limits_of(db, id) })
+  guides.sorted_by(guide => guide.name[..])
+}
+
+fn limits_of(db: State, guide_id: Str) -> Effort {
+  db.effort_as(:guide, guide_id) else panic("only a guide in the group can be introduced")
+}
+
+export mutation introduce(
+  staff: Staff,
+  edit db: State,
+  edit tx: Tx,
+  run_id: Text,
+  runner_id: Text,
+  guide_id: Text,
+) {
+  run = access.run_for_captain(db, staff, run_id)
+  guide = db.name_of(guide_id)
+  if obstacle(db, run_id, guide_id, runner_id, tx.now) is some(found) {
+    fail calls.invalid(found.in_words(guide, db.name_of(runner_id)))
+  }
+
+  for ((_, other_id), other) in db.introductions.all().under(run_id).to_list() {
+    if other.guide_id == guide_id and other_id != runner_id {
+      fail calls.invalid(
+        "{guide} is already being introduced to {db.name_of(other_id)} on this run."
+      )
+    }
+  }
+
+  introduction = Introduction { guide_id, captain_id: staff.id }
+  if db.introductions.get((run_id, runner_id)) == introduction { return }
+  db.introductions.put((run_id, runner_id), introduction)
+  text =
+    "{db.name_of(staff.id)} has introduced {guide}, who could guide you on {run.details.when()}."
+  notices.tell(edit db, edit tx, runner_id, notices.about(:introduction(run_id), run, text))
+}
+
+// There's no card, since the two aren't a pair.
+pub data IntroducedGuide { id: Text, name: Text, limits: Effort, captain: Text }
+
+pub fn shown_to(db: State, runner: Runner, run_id: Str) -> IntroducedGuide? {
+  Introduction { guide_id, captain_id } = try db.introductions.get((run_id, runner.id))
+  IntroducedGuide {
+    id: guide_id,
+    name: db.name_of(guide_id),
+    limits: limits_of(db, guide_id),
+    captain: db.name_of(captain_id),
+  }
+}
+
+// This runs after every change.
+pub fn follow_change(edit db: State, now: Moment) {
+  for ((run_id, runner_id), introduction) in db.introductions.all().to_list() {
+    if obstacle(db, run_id, introduction.guide_id, runner_id, now) is not none {
+      db.introductions.remove((run_id, runner_id))
+      notices.withdraw(edit db, runner_id, :introduction(run_id), now)
+    }
+  }
+}
