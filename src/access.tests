@@ -62,7 +62,7 @@ fn send_awkward_writes(outsider: TestClient, run_id: Str, guide_id: Str) {
 test "only a captain can tell what a member's email address is" with scenarios {
   set_time_limit(5m)
   two_worlds.run(play, worlds => {
-    (admin, (bo, _)) = (signed_in("admin"), invited("bo"))
+    (admin, (bo, bo_id)) = (signed_in("admin"), invited("bo"))
     (run, gus) = (add_run(admin, "2027-03-06"), new_guide("Gus"))
     tick(run, [copy gus])
     _ = worlds.secretly_either(
@@ -72,6 +72,15 @@ test "only a captain can tell what a member's email address is" with scenarios {
       () => admin.post_call(Server.people.invite("Ann", "amy@example.com", :member)),
     )
     for outsider in [bo, anonymous()] { send_awkward_writes(outsider, run, gus.id) }
+
+    // Nor can it make up an answer to an introduction.
+    (una, hal) = (new_guide("Una"), new_guide("Hal"))
+    bo.send(Server.pairings.release(run, gus.id))
+    tick(run, [una, hal])
+    admin.send(Server.introductions.introduce(run, bo_id, una.id))
+    bo.send(Server.introductions.decline(run, una.id))
+    admin.send(Server.introductions.introduce(run, bo_id, hal.id))
+    bo.send(Server.introductions.accept(run, hal.id))
   })
 }
 
@@ -196,10 +205,15 @@ fn set_up_users(name: Str) -> Customer {
   runner.client.send(Server.pairings.release(run, guide.id))
   confirm_guide(runner, run, guide)
 
-  stranger = new_guide("stranger-{name}")
-  tick(dropped, [stranger])
+  (unwanted, stranger) = (new_guide("unwanted-{name}"), new_guide("stranger-{name}"))
+  tick(dropped, [unwanted, stranger])
   _ = admin.send(Server.introductions.candidates(dropped, runner.id))
-  admin.send(Server.introductions.introduce(dropped, runner.id, stranger.id))
+  admin.send(Server.introductions.introduce(dropped, runner.id, unwanted.id))
+  runner.client.send(Server.introductions.decline(dropped, unwanted.id))
+  third = still_on[2].run.id
+  tick(third, [runner, stranger])
+  admin.send(Server.introductions.introduce(third, runner.id, stranger.id))
+  runner.client.send(Server.introductions.accept(third, stranger.id))
 
   // This comes last, since it only works once, and the test has everyone else try it first.
   admin.send(

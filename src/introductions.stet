@@ -1,10 +1,12 @@
 // A captain introduces a guide to a runner who needs one, and the runner answers.
 import calls
-import server/backend { Now, Staff, Tx }
+import server/backend { Now, Staff, Tx, User }
 import ../share/effort { Effort }
 import ./access { Runner }
+import ./guide_lists
 import ./notices
 import ./overlaps
+import ./pairings
 import ./rosters { FreeGuide }
 import ./state { Introduction, State }
 
@@ -88,6 +90,29 @@ pub fn shown_to(db: State, runner: Runner, run_id: Str) -> IntroducedGuide? {
     name: db.name_of(guide_id),
     limits: limits_of(db, guide_id),
     captain: db.name_of(captain_id),
+  }
+}
+
+// After either answer the guide no longer qualifies, so `follow_change` ends the introduction.
+export mutation accept(user: User, edit db: State, edit tx: Tx, run_id: Text, guide_id: Text) {
+  runner = access.runner(db, user)
+  check_stands(db, runner, run_id, guide_id, tx.now)
+  guide_lists.list_or_turn_down(edit db, runner, guide_id, true)
+  pairings.confirm(user, edit db, edit tx, run_id, guide_id)
+}
+
+export mutation decline(user: User, edit db: State, edit tx: Tx, run_id: Text, guide_id: Text) {
+  runner = access.runner(db, user)
+  check_stands(db, runner, run_id, guide_id, tx.now)
+  guide_lists.list_or_turn_down(edit db, runner, guide_id, false)
+}
+
+// An answer names the guide, so that one from an old screen can't land on his replacement.
+fn check_stands(db: State, runner: Runner, run_id: Str, guide_id: Str, now: Moment) {
+  _ = access.open_run(db, runner.member, run_id, now)
+  if db.introductions.get((run_id, runner.id))?.guide_id != guide_id
+      or obstacle(db, run_id, guide_id, runner.id, now) is not none {
+    fail calls.invalid("That introduction has ended.")
   }
 }
 

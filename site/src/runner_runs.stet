@@ -3,6 +3,7 @@ import locale
 import widgets/dialog
 import ../../share/run_details { day_in_words }
 import ../../src/guide_lists
+import ../../src/introductions { IntroducedGuide }
 import ../../src/pairings
 import ../../src/requests
 import ../../src/runner_runs { ConfirmedGuide, RunnerRun }
@@ -67,8 +68,43 @@ view Unconfirmed(run: RunnerRun) {
       </p>
     </div>
   }
+  if run.introduced is some(guide) { <Introduced key={guide.id} run={run} guide={guide}/> }
   <Request run={run}/>
   <RunTick label="I'm going" run_id={run.id} details={run.details} is_coming={run.is_coming}/>
+}
+
+view Introduced(run: RunnerRun, guide: IntroducedGuide) {
+  live when = run.details.when()
+
+  fn accept() {
+    await Server.introductions.accept(run.id, guide.id)
+    announce("{guide.name} is on your list, and confirmed for {@when}.")
+  }
+
+  fn decline() {
+    await Server.introductions.decline(run.id, guide.id)
+    announce("{guide.name} won't be introduced to you again.")
+  }
+
+  <div class="verdict introduced">
+    <h3>"Introduced by {guide.captain}"</h3>
+    <p><strong>{guide.name}</strong> " can guide up to {guide.limits.in_words()}."</p>
+    <p>
+      "If you say no, {guide.name} won't be introduced to you again. Only captains can see that."
+    </p>
+    <div class="row">
+      <button
+        class="primary"
+        aria-label="Add {guide.name} and confirm for {@when}"
+        on.click={await accept()}
+      >
+        "Add {guide.name} and confirm"
+      </button>
+      <button aria-label="No thanks to {guide.name} on {@when}" on.click={await decline()}>
+        "No thanks"
+      </button>
+    </div>
+  </div>
 }
 
 view Request(run: RunnerRun) {
