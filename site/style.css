@@ -103,6 +103,7 @@ legend { font-weight: 600 }
 
 .badges { display: flex; flex-wrap: wrap; gap: 0.4rem }
 .schedule > li > div:not(.date-tile) { flex-basis: 16rem }
+.going > li > div > button { width: fit-content; margin-top: 0.4rem }
 .schedule a { font-weight: 600 }
 
 /* Cover */

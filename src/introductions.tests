@@ -64,6 +64,29 @@ test "only a captain can introduce, and only a guide who qualifies to a runner i
   })
 }
 
+test "a captain introduces a guide on the run's screen, to one runner at a time"
+    with scenarios, test_tabs {
+  play(() => {
+    ShortClub { cal, rae, ron, gus, fay, jo, run, .. } = club_short_of_guides()
+    tick(run, [fay, jo])
+    office = cal.open_tab("/schedule/{run}")
+    expect office.count(css(".going button")) == 1
+    office.click("Introduce a guide to Rae")
+    expect office.texts(css(".candidates strong")) == ["Fay", "Hal"]
+    office.click("Introduce Hal to Rae")
+    expect office.texts(css(".introduced")) == ["Being introduced to Hal"]
+    expect introduced_to(rae, run) == "Hal"
+
+    release_guide(ron, run, gus)
+    office.click("Introduce a guide to Ron")
+    office.click("Introduce Hal to Ron")
+    expect office.is_visible("Hal is already being introduced to Rae on this run.")
+    office.click("Introduce Fay to Ron")
+    expect office.texts(css(".introduced"))
+      == ["Being introduced to Hal", "Being introduced to Fay"]
+  })
+}
+
 test "a new introduction replaces the last, and a repeated one sends nothing" with scenarios {
   play(() => {
     (ShortClub { cal, rae, fay, hal, run, .. }, since) = (club_short_of_guides(), checkpoint())

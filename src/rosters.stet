@@ -23,6 +23,7 @@ pub data GoingRunner {
   guidance: Guidance,
   is_warned: Bool,  // They have a guide, but one of the two can't count on the other.
   has_asked: Bool,
+  introduced: Text?,  // The name of the guide that they're being introduced to.
   turned_down: List<NamedGuide>,
 }
 
@@ -115,6 +116,7 @@ fn going_runner(
     guidance: guidance(db, staff, id, slot, run, now),
     is_warned: db.guide_of(slot.run_id, id) is some(guide_id) and not db.can_guide(guide_id, id),
     has_asked: requests.is_standing(db, slot.run_id, run, id, now),
+    introduced: db.introductions.get((slot.run_id, id)).map(it => db.name_of(it.guide_id)),
     turned_down: turned_down.map(it => NamedGuide { id: it, name: db.name_of(it) }),
   }
 }

@@ -22,7 +22,7 @@ view RosterScreen(id: Text) at "/schedule/{id}" in Shell {
   if @roster.phase is :to_record | :recorded {
     <RecordForm sheet={@roster.sheet}/>
   }
-  if @roster.turnout is some(turnout) { <TurnoutLists turnout={turnout}/> }
+  if @roster.turnout is some(turnout) { <TurnoutLists run_id={id} turnout={turnout}/> }
 }
 
 view RunButtons(roster: Roster) {

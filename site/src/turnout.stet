@@ -2,6 +2,7 @@
 import avatar { Avatar }
 import locale
 import ../../src/rosters { FreeGuide, GoingRunner, Turnout }
+import ./introduce_dialog { IntroduceDialog }
 
 pub view TurnoutBadges(turnout: Turnout) {
   live unguided = turnout.runners.count(runner => runner.guidance is :no_guide)
@@ -18,14 +19,14 @@ pub view TurnoutBadges(turnout: Turnout) {
   <span class="badge">"{turnout.free_guides.size.with_noun("guide", "guides")} free"</span>
 }
 
-pub view TurnoutLists(turnout: Turnout) {
+pub view TurnoutLists(run_id: Text, turnout: Turnout) {
   <div class="columns">
     <section>
       <h2>"Runners going"</h2>
       if turnout.runners.is_empty() { <p class="empty">"No runner has ticked this run yet."</p> }
       <ul class="list going">
         for runner in turnout.runners {
-          <RunnerRow runner={runner} free_guides={turnout.free_guides}/>
+          <RunnerRow run_id={run_id} runner={runner} free_guides={turnout.free_guides}/>
         }
       </ul>
     </section>
@@ -44,7 +45,8 @@ pub view TurnoutLists(turnout: Turnout) {
   </div>
 }
 
-view RunnerRow(runner: GoingRunner, free_guides: List<FreeGuide>) {
+view RunnerRow(run_id: Text, runner: GoingRunner, free_guides: List<FreeGuide>) {
+  var is_introducing = false
   live turned_down = runner.turned_down.map(guide => copy guide.name)
   live able = free_guides
     .filter(guide => guide.limits.covers(runner.effort))
@@ -59,8 +61,16 @@ view RunnerRow(runner: GoingRunner, free_guides: List<FreeGuide>) {
       if runner.guidance is :no_guide and not @able.is_empty() {
         <small class="idea">"Not on their list, but free and able: {locale.list(@able)}"</small>
       }
+      if runner.introduced is some(name) {
+        <small class="introduced">"Being introduced to {name}"</small>
+      }
       if not @turned_down.is_empty() {
         <small class="turned-down">"Has turned down {locale.list(@turned_down)}"</small>
+      }
+      if runner.guidance is :no_guide | :suggested(_) {
+        <button aria-label="Introduce a guide to {runner.name}" on.click={@is_introducing = true}>
+          "Introduce a guide"
+        </button>
       }
     </div>
     match runner.guidance {
@@ -71,5 +81,8 @@ view RunnerRow(runner: GoingRunner, free_guides: List<FreeGuide>) {
     }
     if runner.is_warned { <span class="badge danger">"Warned"</span> }
     if runner.has_asked { <span class="badge warning">"Asked for a guide"</span> }
+    if @is_introducing {
+      <IntroduceDialog run_id={run_id} runner={runner} on.close={@is_introducing = false}/>
+    }
   </li>
 }
