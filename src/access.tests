@@ -12,7 +12,7 @@ import ./pairings { Club, confirm_guide, small_club }
 import ./people { invited }
 import ./profiles { guide_with, new_guide, new_runner, runner_with, set_profile }
 import ./records { Sheet }
-import ./requests
+import ./requests { ShortClub, club_short_of_guides, untick }
 import ./rosters
 import ./runner_runs
 import ./schedule { ShownRun, add_run, run_on }
@@ -151,6 +151,33 @@ test "a confirmed guide can't tell being taken off a list from being released" w
       () => rae.client.post_call(Server.guide_lists.set_listed(gus.id, false)),
       () => rae.client.post_call(Server.pairings.release(run, gus.id)),
     )
+  })
+}
+
+test "a guide can't tell who has asked" with scenarios {
+  set_time_limit(5m)
+  two_worlds.run(play, worlds => {
+    ShortClub { cal, rae, ron, gus, fay, run, .. } = club_short_of_guides()
+    untick(run, gus)
+    _ = worlds.secretly_either(
+      owner: cal,
+      outsiders: [fay.client],
+      () => rae.client.post_call(Server.requests.ask(run)),
+      () => ron.client.post_call(Server.requests.ask(run)),
+    )
+  })
+}
+
+test "a guide can't tell that he has been introduced, or turned down" with scenarios {
+  set_time_limit(5m)
+  two_worlds.run(play, worlds => {
+    ShortClub { cal, rae, ron, gus, hal, run, .. } = club_short_of_guides()
+    untick(run, gus)
+    _ = worlds.secretly(owner: cal, outsiders: [hal.client], () => {
+      cal.send(Server.introductions.introduce(run, rae.id, hal.id))
+      rae.client.send(Server.introductions.decline(run, hal.id))
+      cal.post_call(Server.introductions.introduce(run, ron.id, hal.id))
+    })
   })
 }
 

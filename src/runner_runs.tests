@@ -10,18 +10,21 @@ import ./cover
 import ./endings { force_profile }
 import ./guide_lists
 import ./guide_runs
+import ./introductions
 import ./main { play }
 import ./notices
 import ./pairings
 import ./people
 import ./profiles { Member, guide_with, new_guide, runner_with }
 import ./records { record }
+import ./requests
 import ./rosters
 import ./schedule { add_run, cancel_run, move_run }
 import ./ticks
 
 // People and runs are numbered. Time is in minutes from the midnight that began 1 March 2027.
 const people_count = 6
+const the_captain = people_count
 const day = 24 * 60
 
 // The later runs fall on either side of the 90th day after the first few. Some days have two.
@@ -41,6 +44,10 @@ type Step =
   | set_disabled(person: Int, is_disabled: Bool)
   | confirm(Pair)
   | release(Pair)
+  | ask(run: Int, runner: Int)
+  | introduce(Pair)
+  | accept(Pair)
+  | decline(Pair)
   | move(run: Int, Meeting)
   | cancel(run: Int)
   | record(run: Int, absent_runner: Int)
@@ -57,11 +64,17 @@ type Event =
   | runner_disabled(runner: Int)
   | moved
   | canceled
+  | guide_wanted
+  | asked(by: Int)
+  | guide_free
+  | introduced(guide: Int)
 
 // This has no time or place of its own, since a notice has to say how the run stands now.
 data News { person: Int, run: Int, event: Event }
 
-fn News.is_of_pairing(self) -> Bool { @event is not :moved | :canceled }
+fn News.is_of_pairing(self) -> Bool {
+  @event is not :moved | :canceled | :guide_wanted | :asked(_) | :guide_free | :introduced(_)
+}
 
 const strong_guide = Someone { is_guide: true, minutes: 5, is_long: true }
 const easy_runner = Someone { is_guide: false, minutes: 6, is_long: false }
@@ -78,6 +91,11 @@ type Model {
   pairs: List<Pair> = [],
   outings: List<Pair> = [],
   news: List<News> = [],
+  turned_down: List<(Int, Int)> = [],   // runner and guide
+  ever_ticked: List<(Int, Int)> = [],   // run and person
+  asked_guides: List<(Int, Int)> = [],  // run and guide
+  requests: List<(Int, Int)> = [],      // run and runner
+  introductions: List<Pair> = [],
 }
 
 fn Model.is_guide(self, person: Int) -> Bool {
@@ -182,6 +200,28 @@ fn Model.hints(self, run: Int, runner: Int) -> List<Int> {
   offers.filter(guide => @unguided(run).any(other => @offers(run, other) == [guide]))
 }
 
+fn Model.needs_guide(self, run: Int, runner: Int) -> Bool {
+  @is_open(run) and @unguided(run).has(runner)
+}
+
+fn Model.may_ask(self, run: Int, runner: Int) -> Bool {
+  0 < @start_of(run) - @now <= 168 * 60
+    and @needs_guide(run, runner)
+    and @offers(run, runner).is_empty()
+}
+
+fn Model.qualifies(self, pair: Pair) -> Bool {
+  Pair { run, runner, guide } = pair
+  @needs_guide(run, runner)
+    and @is_free(run, guide)
+    and @can_match(guide, runner)
+    and not (@listed + @turned_down).has((runner, guide))
+}
+
+fn Model.introduced_to(self, run: Int, runner: Int) -> Int? {
+  @introductions.first_where(it => it.run == run and it.runner == runner)?.guide
+}
+
 fn Model.days_since(self, run: Int) -> Int { @now / day - run_days[run] }
 
 fn Model.familiar_count(self, runner: Int) -> Int {
@@ -208,6 +248,10 @@ fn Model.accepts(self, step: Step) -> Bool {
       @is_runner(pair.runner) and @is_open(pair.run) and (is_possible or @pairs.has(pair))
     }
     :release(pair) => @is_runner(pair.runner) and @is_open(pair.run)
+    :ask(run, runner) => @requests.has((run, runner)) or @may_ask(run, runner)
+    :introduce(pair) => @qualifies(pair)
+      and not @introductions.any(it => it != pair and (it.run, it.guide) == (pair.run, pair.guide))
+    :accept(pair) | :decline(pair) => @introductions.has(pair)
     :move(run, meeting) => @is_planned(run)
       and @now < min(@start_of(run), run_days[run] * day + meeting.minute)
       and @may_move(run, meeting)
@@ -235,10 +279,50 @@ fn Model.warnings(self) -> List<News> {
 }
 
 fn Model.apply(edit self, step: Step) {
-  were_due = @warnings()
+  before = copy self
   @change(step)
-  if step is :wait_until(_) { return }
+  if step is not :wait_until(_) { @warn(before.warnings()) }
+  @end_searches()
+  for (run, runner) in @requests.sorted() {
+    has_new_offers = before.offers(run, runner).is_empty() and not @offers(run, runner).is_empty()
+    if has_new_offers and step.taken_by() != runner {
+      @news.push(News { person: runner, run, event: :guide_free })
+    }
+  }
+}
 
+fn Step.taken_by(self) -> Int {
+  match self {
+    :list(person, _, _) | :tick(_, person, _) | :set_profile(person, _) | :ask(_, person) => person
+    :confirm(pair) | :release(pair) | :accept(pair) | :decline(pair) => pair.runner
+    else => the_captain
+  }
+}
+
+fn Model.end_searches(edit self) {
+  @requests =
+    @requests.filter(((run, runner)) => @needs_guide(run, runner) and @now < @start_of(run))
+  @introductions = @introductions.filter(it => @qualifies(it))
+  @news = @news.filter(it => match it.event {
+    :guide_wanted => not @ticked.has((it.run, it.person))
+    :guide_free => @needs_guide(it.run, it.person) and not @offers(it.run, it.person).is_empty()
+    :introduced(guide) => @introduced_to(it.run, it.person) == guide
+    else => true
+  })
+}
+
+fn Model.ask(edit self, run: Int, runner: Int) {
+  @requests.push((run, runner))
+  set_entry(edit @news, News { person: the_captain, run, event: :asked(runner) }, true)
+  for guide in everyone.filter(it => @can_match(it, runner) and not @is_elsewhere(run, it)) {
+    if not (@ever_ticked + @asked_guides).has((run, guide)) {
+      @asked_guides.push((run, guide))
+      @news.push(News { person: guide, run, event: :guide_wanted })
+    }
+  }
+}
+
+fn Model.warn(edit self, were_due: [News]) {
   due = @warnings()
   @news.retain(it => due.has(it) or not were_due.has(it))
   for warning in due.filter(it => not were_due.has(it) and @is_open(it.run)) {
@@ -252,11 +336,16 @@ fn Model.apply(edit self, step: Step) {
 fn Model.change(edit self, step: Step) {
   match step {
     :list(runner, guide, is_listed) => {
+      if is_listed or @listed.has((runner, guide)) {
+        set_entry(edit @turned_down, (runner, guide), not is_listed)
+      }
+
       set_entry(edit @listed, (runner, guide), is_listed)
       @end_unsuitable(runner)
     }
     :tick(run, person, is_coming) => {
       set_entry(edit @ticked, (run, person), is_coming)
+      if is_coming { set_entry(edit @ever_ticked, (run, person), true) }
       if not is_coming and @pair_of(run, person) is some(pair) { @end(pair, person) }
     }
     :set_profile(person, someone) => {
@@ -269,13 +358,24 @@ fn Model.change(edit self, step: Step) {
     }
     :confirm(pair) => if not @pairs.has(pair) {
       @pairs.push(pair)
-      set_entry(edit @ticked, (pair.run, pair.runner), true)
+      @change(:tick(pair.run, pair.runner, true))
       @tell(pair, pair.runner, :confirmed(pair.runner))
     }
     :release(pair) => if @pairs.has(pair) { @end(pair, pair.runner) }
+    :ask(run, runner) => if not @requests.has((run, runner)) { @ask(run, runner) }
+    :introduce(pair) => if not @introductions.has(pair) {
+      @introductions.retain(it => (it.run, it.runner) != (pair.run, pair.runner))
+      @introductions.push(pair)
+      @news.push(News { person: pair.runner, run: pair.run, event: :introduced(pair.guide) })
+    }
+    :accept(pair) => {
+      @change(:list(pair.runner, pair.guide, true))
+      @change(:confirm(pair))
+    }
+    :decline(pair) => @turned_down.push((pair.runner, pair.guide))
     :move(run, meeting) => if meeting != @meetings[run] {
       @meetings[run] = meeting
-      @news.retain(it => it.run != run or it.is_of_pairing())
+      @news.retain(it => it.run != run or it.event is not :moved)
       @tell_of_run(run, :moved)
     }
     :cancel(run) => if not @canceled.has(run) {
@@ -340,6 +440,10 @@ fn Model.words_of(self, news: News) -> Text {
       "p{runner} can't run with you at present, so don't count on them {on}, {at}."
     :moved => "The run {on} now meets at {at} at {meeting.place}."
     :canceled => "The run {on}, {at} has been canceled."
+    :guide_wanted => "A runner needs a guide {on}, {at}. If you can come, please tick that run."
+    :asked(by) => "p{by} has asked for a guide {on}, {at}."
+    :guide_free => "One of your guides is free {on}, {at}. You can confirm them now."
+    :introduced(guide) => "Admin has introduced p{guide}, who could guide you {on}, {at}."
   }
 }
 
@@ -395,6 +499,14 @@ fn Group.apply(edit self, step: Step, model: Model) {
     :release(pair) => @people[pair.runner].client.send(
       Server.pairings.release(@runs[pair.run], @people[pair.guide].id)
     )
+    :ask(run, runner) => @people[runner].client.send(Server.requests.ask(@runs[run]))
+    :introduce(Pair { run, runner, guide }) => @captain.send(
+      Server.introductions.introduce(@runs[run], @people[runner].id, @people[guide].id)
+    )
+    :accept(Pair { run, runner, guide }) =>
+      @people[runner].client.send(Server.introductions.accept(@runs[run], @people[guide].id))
+    :decline(Pair { run, runner, guide }) =>
+      @people[runner].client.send(Server.introductions.decline(@runs[run], @people[guide].id))
     :move(run, Meeting { minute, place }) => move_run(@captain, @runs[run], clock_at(minute), place)
     :cancel(run) => cancel_run(@captain, @runs[run])
     :record(run, absent_runner) => {
@@ -432,12 +544,10 @@ fn name_of(person: Int) -> Text { "p{person}" }
 fn Group.check_against(self, model: Model, run: Int) {
   for person in everyone.filter(it => not model.disabled.has(it)) {
     if model.is_runner(person) { @check_runner(model, person) } else { @check_guide(model, person) }
-    heard = @people[person].client.send(Server.notices.mine())
-    current =
-      model.news.filter(it => it.person == person and model.now < model.start_of(it.run) + 60)
-    expect heard.map(notice => copy notice.text) == current.reversed().map(it => model.words_of(it))
+    check_notices(@people[person].client, model, person)
   }
 
+  check_notices(@captain, model, the_captain)
   covers = @captain.send(Server.cover.runners())
   expect covers.map(it => (copy it.name, it.familiar_count)).sorted()
     == everyone.filter(it => model.is_runner(it)).map(it => (name_of(it), model.familiar_count(it)))
@@ -446,11 +556,27 @@ fn Group.check_against(self, model: Model, run: Int) {
   if roster.turnout is some(turnout) {
     expect turnout.free_guides.map(it => copy it.name)
       == everyone.filter(it => model.is_free(run, it)).map(name_of)
+    for runner in model.unguided(run) { check_going(turnout, model, run, runner) }
   }
 
   pairs = model.pairs.filter(pair => pair.run == run).sorted_by(pair => pair.runner)
   expect roster.sheet.pairs.map(it => (copy it.runner, copy it.guide, it.did_run))
     == pairs.map(it => (name_of(it.runner), name_of(it.guide), model.outings.has(it)))
+}
+
+fn check_notices(client: TestClient, model: Model, person: Int) {
+  heard = client.send(Server.notices.mine())
+  current = model.news.filter(it => it.person == person and model.now < model.start_of(it.run) + 60)
+  expect heard.map(notice => copy notice.text) == current.reversed().map(it => model.words_of(it))
+}
+
+fn check_going(turnout: rosters.Turnout, model: Model, run: Int, runner: Int) {
+  shown =
+    turnout.runners.first_where(it => it.name == name_of(runner)) else panic("they aren't listed")
+  expect shown.has_asked == model.requests.has((run, runner))
+  expect shown.introduced == model.introduced_to(run, runner).map(name_of)
+  expect shown.turned_down.map(it => copy it.name)
+    == model.turned_down.filter(it => it.0 == runner).map(it => name_of(it.1))
 }
 
 fn Group.check_runner(self, model: Model, runner: Int) {
@@ -466,6 +592,9 @@ fn Group.check_runner(self, model: Model, runner: Int) {
     expect (shown[i].paired_nearby is not none) == model.is_elsewhere(run, runner)
     expect shown[i].offers.map(offer => copy offer.name) == offers.map(name_of)
     expect shown[i].needed_elsewhere == model.hints(run, runner).map(it => copy @people[it].id)
+    expect (shown[i].asking is :standing) == model.requests.has((run, runner))
+    expect (shown[i].asking is :standing | :possible) == model.accepts(:ask(run, runner))
+    expect shown[i].introduced?.name == model.introduced_to(run, runner).map(name_of)
     for j, guide in offers {
       expect shown[i].offers[j].last_outing == match model.last_outing(run, runner, guide) {
         none => :none_yet
@@ -487,7 +616,7 @@ fn Group.check_guide(self, model: Model, guide: Int) {
   }
 }
 
-// ## The test
+// ## The tests
 
 // Everyone starts out having listed everyone else and ticked every run, and half of them run.
 fn opening_steps() -> List<Step> {
@@ -581,5 +710,42 @@ test "what's accepted, and what each person is shown, agree with a plain model" 
     }
 
     expect model.outings.any(pair => model.days_since(pair.run) > 90)
+  })
+}
+
+fn draw_search_step(edit rng: random.Rng, model: Model, run: Int) -> Step {
+  soon = run + rng.below(3) / 2
+  runner = draw_from(edit rng, model.unguided(soon))
+  guide = draw_from(edit rng, everyone.filter(it => model.is_free(soon, it)))
+  pair = Pair { run: soon, runner, guide }
+  match rng.below(20) {
+    0..=4 => :tick(soon, rng.below(people_count), true)
+    5..=7 => :ask(soon, runner)
+    8..=10 => :introduce(pair)
+    11 => :accept(pair)
+    12 => :decline(pair)
+    else => draw_step(edit rng, model, run)
+  }
+}
+
+// Nobody starts out with a list or a tick. The first four runs are close together, and two overlap.
+test "requests and introductions agree with the model, in a group that's short of guides"
+    with scenarios {
+  set_time_limit(5m)
+  play(() => {
+    var rng = random.new(each(1..=24)), model = Model {}, group = Group()
+    for person in 0..people_count / 2 {
+      group.take_step(edit model, :set_profile(person, easy_runner))
+    }
+
+    for run in 0..4 {
+      for (minutes, step_count) in [(-90, 40), (20, 12)] {
+        group.take_step(edit model, :wait_until(max(model.now, model.start_of(run) + minutes)))
+        for _ in 0..step_count {
+          group.take_step(edit model, draw_search_step(edit rng, model, run))
+          group.check_against(model, run)
+        }
+      }
+    }
   })
 }
