@@ -197,6 +197,8 @@ fn is_free_for(db: State, slot: Slot, guide_id: Str, runner_id: Str) -> Bool {
 // A claim in main.stet says which functions may call these.
 
 pub fn has_offers(db: State, run_id: Str, runner_id: Str, now: Moment) -> Bool {
+  claim result == terms.has_offers(db, run_id, runner_id, now)
+
   slot = overlaps.slot_of(db, run_id, now)
   not slot.is_paired_nearby(db, runner_id)
     and read_list(db, runner_id).any(id => is_free_for(db, slot, id, runner_id))
@@ -240,6 +242,8 @@ fn read_list(db: State, runner_id: Str) -> List<Text> {
 }
 
 fn read_turned_down(db: State, runner_id: Str) -> List<Text> {
+  claim result == terms.turned_down_by(db, runner_id)
+
   stored = db.guide_lists.get(runner_id) else return []
   stored.read(private_rows.read_as(runner_id))?.turned_down else []
 }

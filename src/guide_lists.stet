@@ -64,6 +64,19 @@ export mutation set_listed(
     }
   }
 
+  // Taking a guide off turns him down, and only listing him undoes that.
+  claim if succeeds {
+    every id: Text {
+      was_turned_down = terms.turned_down_by(old db, user.id).has(id)
+      terms.turned_down_by(db, user.id).has(id)
+        == if id == guide_id {
+          not is_listed and (was_turned_down or terms.list_of(old db, user.id).has(id))
+        } else {
+          was_turned_down
+        }
+    }
+  }
+
   runner = access.runner(db, user)
   if is_listed and db.effort_as(:guide, guide_id) is none {
     fail calls.not_found("They aren't one of the group's guides now.")
@@ -80,6 +93,24 @@ export mutation set_listed(
 }
 
 pub fn list_or_turn_down(edit db: State, runner: Runner, guide_id: Str, is_listed: Bool) {
+  claim db.guide_lists.differs_only_at(old db.guide_lists, runner.id)
+  claim db.guide_lists.row(runner.id)?.owner == runner.id
+  claim if is_listed { terms.list_of(db, runner.id).last() == guide_id }
+  claim if terms.lists_have_no_repeats(old db) { terms.lists_have_no_repeats(db) }
+  claim every id: Text {
+    terms.list_of(db, runner.id).has(id)
+      == if id == guide_id { is_listed } else { terms.list_of(old db, runner.id).has(id) }
+  }
+
+  claim every id: Text {
+    terms.turned_down_by(db, runner.id).has(id)
+      == if id == guide_id {
+        not is_listed
+      } else {
+        terms.turned_down_by(old db, runner.id).has(id)
+      }
+  }
+
   guide_ids = edited(access.own_list(db, runner), guide_id, is_listed)
   turned_down = edited(access.own_turned_down(db, runner), guide_id, not is_listed)
   db.guide_lists.put(runner.id, Private(runner.id, GuideList { guide_ids, turned_down }))

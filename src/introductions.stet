@@ -9,11 +9,14 @@ import ./overlaps
 import ./pairings
 import ./rosters { FreeGuide }
 import ./state { Introduction, State }
+import ./terms
 
 type Obstacle = needs_nobody | not_coming | cannot_match | taken | listed | turned_down
 
 // Returns none if the guide can be introduced to the runner.
 fn obstacle(db: State, run_id: Str, guide_id: Str, runner_id: Str, now: Moment) -> Obstacle? {
+  claim (result is none) == terms.qualifies(db, run_id, guide_id, runner_id, now)
+
   if not overlaps.needs_guide(db, run_id, runner_id, now) { return :needs_nobody }
   if not db.is_coming(run_id, guide_id) { return :not_coming }
   if not db.can_guide(guide_id, runner_id) { return :cannot_match }
@@ -58,6 +61,17 @@ export mutation introduce(
   runner_id: Text,
   guide_id: Text,
 ) {
+  spec is_spoken_for = any key: (Text, Text) {
+    key.0 == run_id and key.1 != runner_id and (old db.introductions).row(key)?.guide_id == guide_id
+  }
+
+  claim succeeds
+    == (terms.qualifies(old db, run_id, guide_id, runner_id, tx.now) and not is_spoken_for)
+  claim if succeeds { terms.is_introduced(db, run_id, guide_id, runner_id, tx.now) }
+
+  // The rules on the saved data wouldn't say this of a captain who is the runner herself.
+  claim identical(db.guide_lists, old db.guide_lists) and identical(db.pairings, old db.pairings)
+
   run = access.run_for_captain(db, staff, run_id)
   guide = db.name_of(guide_id)
   if obstacle(db, run_id, guide_id, runner_id, tx.now) is some(found) {
@@ -95,13 +109,26 @@ pub fn shown_to(db: State, runner: Runner, run_id: Str) -> IntroducedGuide? {
 
 // After either answer the guide no longer qualifies, so `follow_change` ends the introduction.
 export mutation accept(user: User, edit db: State, edit tx: Tx, run_id: Text, guide_id: Text) {
+  claim succeeds == terms.is_introduced(old db, run_id, guide_id, user.id, tx.now)
+  claim if succeeds {
+    terms.list_of(db, user.id).last() == guide_id
+      and db.pairings.row((run_id, guide_id))?.runner_id == user.id
+  }
+
   runner = access.runner(db, user)
   check_stands(db, runner, run_id, guide_id, tx.now)
   guide_lists.list_or_turn_down(edit db, runner, guide_id, true)
+  proof keeps_taken(old db, db, tx.now)
   pairings.confirm(user, edit db, edit tx, run_id, guide_id)
 }
 
 export mutation decline(user: User, edit db: State, edit tx: Tx, run_id: Text, guide_id: Text) {
+  claim succeeds == terms.is_introduced(old db, run_id, guide_id, user.id, tx.now)
+  claim if succeeds { terms.turned_down_by(db, user.id).has(guide_id) }
+  claim identical(db.pairings, old db.pairings) and every id: Text {
+    terms.list_of(db, user.id).has(id) == terms.list_of(old db, user.id).has(id)
+  }
+
   runner = access.runner(db, user)
   check_stands(db, runner, run_id, guide_id, tx.now)
   guide_lists.list_or_turn_down(edit db, runner, guide_id, false)
@@ -118,10 +145,48 @@ fn check_stands(db: State, runner: Runner, run_id: Str, guide_id: Str, now: Mome
 
 // This runs after every change.
 pub fn follow_change(edit db: State, now: Moment) {
-  for ((run_id, runner_id), introduction) in db.introductions.all().to_list() {
-    if obstacle(db, run_id, introduction.guide_id, runner_id, now) is not none {
-      db.introductions.remove((run_id, runner_id))
-      notices.withdraw(edit db, runner_id, :introduction(run_id), now)
+  claim terms.introductions_hold(db, now) and terms.keeps_news(old db, db, now)
+  claim every key: (Text, Text) {
+    db.introductions.row(key) is none
+      or identical(db.introductions.row(key), (old db.introductions).row(key))
+  }
+
+  ended = db.introductions.all().keys().filter(key => has_ended(db, key, now))
+  prove every key: (Text, Text) {
+    if db.introductions.row(key) is some(it) and not ended.has(key) {
+      terms.qualifies(db, key.0, it.guide_id, key.1, now)
     }
+  }
+
+  for done, key in ended {
+    invariant terms.keeps_news(old db, db, now)
+    invariant every other: (Text, Text) {
+      if ended[..done].has(other) {
+        db.introductions.row(other) is none
+      } else {
+        identical(db.introductions.row(other), (old db.introductions).row(other))
+      }
+    }
+
+    (run_id, runner_id) = key
+    db.introductions.remove(key)
+    notices.withdraw(edit db, runner_id, :introduction(run_id), now)
+  }
+
+  proof keeps_taken(old db, db, now)
+}
+
+fn has_ended(db: State, key: (Text, Text), now: Moment) -> Bool {
+  claim result
+    == (db.introductions.row(key) is some(saved)
+      and not terms.qualifies(db, key.0, saved.guide_id, key.1, now))
+
+  db.introductions.get(key) is some(it) and obstacle(db, key.0, it.guide_id, key.1, now) is not none
+}
+
+proof fn keeps_taken(before: State, after: State, now: Moment) {
+  require identical(before.runs, after.runs) and identical(before.pairings, after.pairings)
+  claim every run_id: Text, id: Text {
+    terms.is_taken(after, run_id, id, now) == terms.is_taken(before, run_id, id, now)
   }
 }

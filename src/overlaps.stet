@@ -58,6 +58,8 @@ pub fn Slot.other_run_of(self, db: State, person_id: Str) -> Run? {
 }
 
 pub fn needs_guide(db: State, run_id: Str, runner_id: Str, now: Moment) -> Bool {
+  claim result == terms.needs_guide(db, run_id, runner_id, now)
+
   db.runs.get(run_id) is some(run)
     and run.is_open(now)
     and db.is_coming(run_id, runner_id)

@@ -20,6 +20,16 @@ export mutation confirm(user: User, edit db: State, edit tx: Tx, run_id: Text, g
 
   claim if succeeds { db.pairings.row((run_id, guide_id))?.runner_id == user.id }
 
+  // Accepting an introduction calls this, and its proof needs to know that nobody is paired twice.
+  claim db.pairings.differs_only_at(old db.pairings, (run_id, guide_id))
+  claim if succeeds and (old db.pairings).row((run_id, guide_id)) is none {
+    db.pairings.count_by(it => it.run_and_runner, (run_id, user.id)) == 1
+      and db.pairings.count_by(it => it.run_and_runner, (run_id, guide_id)) == 0
+      and db.pairings.row((run_id, user.id)) is none
+  }
+
+  claim if succeeds { terms.pairs_nobody_twice(old db, db, tx.now) }
+
   runner = access.runner(db, user)
   run = access.open_run(db, runner.member, run_id, tx.now)
   if db.guide_of(run_id, runner.id) is some(confirmed_id) {

@@ -9,7 +9,7 @@ import ./guide_runs { GuideRun }
 import ./notices { ShownNotice }
 import ./profiles { OwnProfile }
 import ./runner_runs { RunnerRun }
-import ./state { Card, GuideList, State }
+import ./state { Card, GuideList, Introduction, Mark, State }
 import ./terms
 
 type Outcome<T, E> = replied(T) | refused(E)
@@ -79,6 +79,29 @@ pub fn card_changes_no_reply(
   if user.id == owner_id or query is :guide_runs | :runner_runs { return proof_only(true) }
   before = outcome(() => reply_to(db, user, now, query))
   db.cards.put(owner_id, Private(owner_id, card))
+  after = outcome(() => reply_to(db, user, now, query))
+  proof_only(identical(before, after))
+}
+
+// Nor does a runner's request or introduction, even to the guide who is introduced.
+pub fn search_changes_no_reply(
+  edit db: State,
+  user: User,
+  now: Now,
+  query: Query,
+  run_id: Str,
+  runner_id: Str,
+  introduction: Introduction,
+) -> ProofOnly<Bool> fails nothing {
+  claim result
+
+  if user.id == runner_id or (query is :runner_runs and db.profiles.get(user.id)?.side == :runner) {
+    return proof_only(true)
+  }
+
+  before = outcome(() => reply_to(db, user, now, query))
+  db.requests.put((run_id, runner_id), Mark {})
+  db.introductions.put((run_id, runner_id), introduction)
   after = outcome(() => reply_to(db, user, now, query))
   proof_only(identical(before, after))
 }

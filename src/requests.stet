@@ -7,6 +7,7 @@ import ./overlaps
 import ./roles { Role }
 import ./state { Mark, Run, State }
 import ./suggestions
+import ./terms
 
 pub type Asking = standing | not_needed | too_early | too_late | possible
 
@@ -32,6 +33,12 @@ pub fn is_standing(db: State, run_id: Str, run: Run, runner_id: Str, now: Moment
 }
 
 export mutation ask(user: User, edit db: State, edit tx: Tx, run_id: Text) {
+  claim if (old db.requests).row((run_id, user.id)) is none {
+    succeeds == terms.may_ask(old db, run_id, user.id, tx.now)
+  }
+
+  claim if succeeds { db.requests.row((run_id, user.id)) is not none }
+
   runner = access.runner(db, user)
   run = access.open_run(db, runner.member, run_id, tx.now)
   offers = suggestions.offers(db, runner.id, access.own_list(db, runner), run_id, run, tx.now)
@@ -87,12 +94,16 @@ pub fn withdraw_names(edit db: State, person_id: Str) {
 
 // This runs after every change.
 pub fn follow_change(before: State, edit db: State, edit tx: Tx) {
+  claim terms.keeps_news(old db, db, tx.now) and adds_no_request(old db, db)
+
   for (run_id, runner_id) in db.requests.all().keys() {
     follow_request(before, edit db, edit tx, run_id, runner_id)
   }
 }
 
 fn follow_request(before: State, edit db: State, edit tx: Tx, run_id: Str, runner_id: Str) {
+  claim terms.keeps_news(old db, db, tx.now) and adds_no_request(old db, db)
+
   is_in_need = overlaps.needs_guide(db, run_id, runner_id, tx.now)
   if not is_in_need { db.requests.remove((run_id, runner_id)) }
   if not is_in_need or not access.has_offers(db, run_id, runner_id, tx.now) {
@@ -104,5 +115,11 @@ fn follow_request(before: State, edit db: State, edit tx: Tx, run_id: Str, runne
   if is_news and is_standing(db, run_id, run, runner_id, tx.now) {
     text = "One of your guides is free on {run.details.when()}. You can confirm them now."
     notices.tell(edit db, edit tx, runner_id, notices.about(:guide_free(run_id), run, text))
+  }
+}
+
+spec fn adds_no_request(before: State, after: State) -> Bool {
+  every key: (Text, Text) {
+    after.requests.row(key) is none or identical(after.requests.row(key), before.requests.row(key))
   }
 }

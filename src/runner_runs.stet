@@ -67,7 +67,12 @@ spec fn is_right(db: State, shown: RunnerRun, runner_id: Str, now: Moment) -> Bo
         and terms.is_needed_elsewhere(db, shown.id, id, runner_id, now))
   }
 
+  saved = db.introductions.row((shown.id, runner_id))
+  shows_introduction = shown.introduced?.id == saved?.guide_id
+    and if shown.introduced is some(guide) { terms.name_of(db, guide.id) == guide.name }
+
   shows_guide
+    and shows_introduction
     and hints_rightly
     and shown.details == run.details
     and shown.is_canceled == (run.status is :canceled)

@@ -338,6 +338,9 @@ pub State is saved_state.Stored {
       // Until a run closes, a pair who can't run together are either parted or warned.
       proved require terms.warns_partners(before, after, tx.now)
 
+      // No runner is left with an introduction to a guide who doesn't qualify.
+      proved require terms.introductions_hold(after, tx.now)
+
       // These are about all of the rows, so each says that what was true before a change still is.
       proved require if terms.lists_have_no_repeats(before) { terms.lists_have_no_repeats(after) }
       proved require if terms.outings_have_pairings(before) { terms.outings_have_pairings(after) }

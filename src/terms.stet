@@ -30,6 +30,12 @@ pub spec fn list_of(db: State, runner_id: Str) -> [Text] {
   list.guide_ids
 }
 
+pub spec fn turned_down_by(db: State, runner_id: Str) -> [Text] {
+  stored = db.guide_lists.row(runner_id) else return []
+  list = stored.read(private_rows.read_as(runner_id)) else return []
+  list.turned_down
+}
+
 pub spec fn card_of(db: State, id: Str) -> Card? {
   (try db.cards.row(id)).read(private_rows.read_as(id))
 }
@@ -152,6 +158,63 @@ pub spec fn has_waited_as_long(
         outing_before(db, next, later_id, second_id, runner_id) is some(later)
           and earlier.starts <= later.starts
       }
+    }
+  }
+}
+
+// ## Finding a guide
+
+pub spec fn needs_guide(db: State, run_id: Str, runner_id: Str, now: Moment) -> Bool {
+  is_open(db, run_id, now)
+    and has_ticked(db, run_id, runner_id)
+    and is_in_group_as(db, :runner, runner_id)
+    and not is_taken(db, run_id, runner_id, now)
+}
+
+pub spec fn has_offers(db: State, run_id: Str, runner_id: Str, now: Moment) -> Bool {
+  any id in list_of(db, runner_id) { is_on_offer(db, run_id, id, runner_id, now) }
+}
+
+pub spec fn may_ask(db: State, run_id: Str, runner_id: Str, now: Moment) -> Bool {
+  needs_guide(db, run_id, runner_id, now)
+    and not has_offers(db, run_id, runner_id, now)
+    and db.runs.row(run_id) is some(run)
+    and run.starts - 168h <= now < run.starts
+}
+
+pub spec fn qualifies(db: State, run_id: Str, guide_id: Str, runner_id: Str, now: Moment) -> Bool {
+  needs_guide(db, run_id, runner_id, now)
+    and has_ticked(db, run_id, guide_id)
+    and not is_taken(db, run_id, guide_id, now)
+    and can_match(db, guide_id, runner_id)
+    and not list_of(db, runner_id).has(guide_id)
+    and not turned_down_by(db, runner_id).has(guide_id)
+}
+
+pub spec fn is_introduced(
+  db: State,
+  run_id: Str,
+  guide_id: Str,
+  runner_id: Str,
+  now: Moment,
+) -> Bool {
+  db.introductions.row((run_id, runner_id))?.guide_id == guide_id
+    and qualifies(db, run_id, guide_id, runner_id, now)
+}
+
+pub spec fn introductions_hold(db: State, now: Moment) -> Bool {
+  every key: (Text, Text) {
+    if db.introductions.row(key) is some(it) { qualifies(db, key.0, it.guide_id, key.1, now) }
+  }
+}
+
+// Nobody has lost any current news of a pairing or a move.
+pub spec fn keeps_news(before: State, after: State, now: Moment) -> Bool {
+  every key: (Text, Text) {
+    if before.notices.row(key) is some(notice)
+        and now < notice.expires
+        and notice.topic is :pairing(_) | :run(_) {
+      after.notices.row(key) == notice
     }
   }
 }

@@ -17,6 +17,10 @@ export mutation set(user: User, edit db: State, edit tx: Tx, run_id: Text, is_co
       and db.pairings.row((run_id, user.id)) is none
   }
 
+  claim if succeeds and terms.coming_pairings_hold(old db, tx.now) {
+    terms.coming_pairings_hold(db, tx.now)
+  }
+
   member = access.member(db, user)
   _ = access.open_run(db, member, run_id, tx.now)
   if not is_coming {

@@ -29,8 +29,13 @@ pub view IntroduceDialog(run_id: Text, runner: GoingRunner, on.close) {
         <ul class="list candidates">
           for guide in guides {
             <li>
-              <div><strong>{guide.name}</strong><small>"Up to {guide.limits.in_words()}"</small></div>
-              <button aria-label="Introduce {guide.name} to {runner.name}" on.click={await introduce(guide)}>
+              <div>
+                <strong>{guide.name}</strong><small>"Up to {guide.limits.in_words()}"</small>
+              </div>
+              <button
+                aria-label="Introduce {guide.name} to {runner.name}"
+                on.click={await introduce(guide)}
+              >
                 "Introduce {guide.name}"
               </button>
             </li>
