@@ -103,6 +103,7 @@ fn end(edit db: State, edit tx: Tx, person_id: Str, run_id: Str, guide_id: Str) 
   }
 
   notices.tell(edit db, edit tx, partner_id, notices.of_pairing(run_id, run, news))
+  prove has_heard(db, partner_id, person_id, run_id, tx.now)
   mail_if_disabled(db, edit tx, partner_id, [run_id])
 }
 
