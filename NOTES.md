@@ -3,8 +3,7 @@
 ## Open questions
 Each has the answer that the app gives today.
 
-- **Should a guide's or a captain's notice of a request go when the request ends?** It doesn't. A guide is only asked once per run, so his notice stays for whoever asks next, and he may tick a run on which nobody needs him any more.
-- **Should a runner be able to ask afresh as often as she likes?** She can, by unticking the run and ticking it again. Captains are emailed each time, though guides aren't.
+- **What should a guide read when his pairing ends because the runner took him off her list?** The ticket asks for words for every cause, but rule 11 says that he isn't told of this one. So he reads "Rae has chosen to change guide.", just as if she had released him. So does a guide who is a captain.
 
 ## Rules that always hold
 1. A suggested guide can match both my pace and my distance.
@@ -27,6 +26,8 @@ Each has the answer that the app gives today.
 18. I'm never introduced to a guide whom I've turned down, or who can't match me.
 19. An introduction changes neither my list nor my guide until I accept it myself.
 20. Unless he's a captain, a guide is never told who asked, or that he was introduced or turned down.
+21. When my pairing ends through my partner's change, my notice says why, as far as rule 11 allows.
+22. Each ending brings me one notice and one email.
 
 | Who | May see | May do |
 |-|-|-|
@@ -63,15 +64,17 @@ A captain or an admin can be a runner or a guide as well.
 - Anyone may tick two runs that start less than an hour apart. A guide who is paired on one isn't offered, counted or shown as free on the other. A runner who is paired on one isn't counted on the other for guides, captains or the hint, and her page and the captain's give the first run's time. A confirmation that would break rule 16 is refused with the other run's time, and a move with the people's names. Pairs that already overlap stay, and only block a move that adds an overlap.
 - A run's time, place and words can change until it starts, but not its day. Ticks and pairings stay.
 - People are told, on their first screen and by email, when they're let in, when their partner makes or ends their pairing or is disabled, and when a run they've ticked moves or is canceled.
+- The second sentence of the news of an ending gives the reason, even after the start: the partner "has pulled out of this run", "has chosen to change guide", "has changed their limits" (a guide) or "their pace or distance" (a runner), or "isn't guiding" or "isn't running at present". That last is for both switching sides and being disabled, and a switch outranks a new pace or distance in the same change.
+- A reason stays as written, even if the change is undone or the run moves. A disabled person's emails and news of one's own disabling give none, and nor do notices from before the release that added reasons.
 - A newer notice about the same thing replaces the older. A run's notices follow it if it moves, and go an hour after its start. One that has gone or been dismissed is no longer emailed.
 - Disabling an account ends its coming pairings. If it had any, the person gets one email with those runs' days and times, and no partner or place. They get the same kind of email if, while they're disabled, their partner ends a pair that stood after the start, or news of an earlier ending is still to be mailed.
 - Enabling an account brings back its ticks and its place on lists, but not those pairings. The person is then told of each pairing that ended, and of any change to a run they've ticked.
 
 ### Finding a guide
 - A runner *needs a guide* on an open run if she has ticked it, isn't disabled, and isn't paired on it or on an open run less than an hour away.
-- From exactly 168 hours before a run until its start, a runner who needs a guide and is offered nobody can ask for one. Her request stands, on her page and the captain's, until she stops needing a guide or the run starts, even if the run moves to over 168 hours away. Asking again meanwhile does nothing.
-- As she asks, each guide who can match her, has never ticked that run and isn't paired less than an hour away is told, without her name. Her list and whom she has turned down play no part. He's asked once per run, and his notice goes when he ticks. A guide who only qualifies later isn't asked until there's a new request.
-- The other captains and admins are told with her name, unless they're disabled or haven't accepted their invitation. Someone who stops being a captain loses those notices.
+- From exactly 168 hours before a run until its start, a runner who needs a guide and is offered nobody can ask for one. Her request stands, on her page and the captain's, until she stops needing a guide or the run starts, even if the run moves to over 168 hours away. Asking again meanwhile does nothing. Once it has ended, she may ask afresh as often as she likes, and captains are emailed each time.
+- As she asks, each guide who can match her, has never ticked that run and isn't paired less than an hour away is told, without her name. Her list and whom she has turned down play no part. He's asked once per run, and his notice goes when he ticks, but not when the request ends. A guide who only qualifies later isn't asked until there's a new request.
+- The other captains and admins are told with her name, unless they're disabled or haven't accepted their invitation. That notice goes, with no further email, once she no longer needs a guide on that run, even after the start, and even if an earlier release sent it. Someone who stops being a captain loses those notices.
 - While her request stands, she's told whenever someone else's change takes her from no offers to some. That notice goes once she has no offers or needs no guide, even after the start.
 - A captain can introduce a guide to any runner who needs one. He must have ticked the run, be free, match her, and be neither on her list nor turned down by her. She's told with both names, and is shown his limits after any offers, with no card.
 - Accepting puts him last on her list and confirms him, both or neither. Saying "No thanks", or taking a guide off her list, turns him down on every run until she lists him herself. Neither Cover nor a run's screen then proposes him to a captain.
