@@ -171,6 +171,10 @@ test "a runner is asked before taking a confirmed guide off their list" with sce
   play(() => {
     tab = paired_club().rae.client.open_tab("/guides")
     tab.click("On my list: Gus")
+    expect tab.has_text(
+      css("dialog"),
+      "They'll be told that you've chosen to change guide, but not that they're off your list.",
+    )
     tab.click("Keep Gus")
     expect tab.is_checked("On my list: Gus") and pairing_count() == 1
     tab.click("On my list: Gus")

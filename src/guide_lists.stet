@@ -88,7 +88,7 @@ export mutation set_listed(
 
   if not is_listed {
     booked = bookings.coming(db, runner.id, tx.now).filter(it => it.guide_id == guide_id)
-    endings.end_all(edit db, edit tx, runner.id, booked)
+    endings.end_all(edit db, edit tx, runner.id, booked, :changed_guide)
   }
 }
 

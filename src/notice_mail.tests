@@ -22,8 +22,9 @@ test "a runner is emailed when their guide pulls out" with scenarios {
     since = checkpoint()
     gus.client.send(Server.ticks.set(run, false))
     wait(1m)
-    expect mailed("Rae", since)
-      == ["Gus can no longer guide you on Saturday 6 March, 9:00 am. Please choose another guide."]
+    expect mailed("Rae", since) == [
+      "Gus can no longer guide you on Saturday 6 March, 9:00 am. Gus has pulled out of this run. Please choose another guide.",
+    ]
     expect mailed("Gus", since).is_empty() and mailed("Fay", since).is_empty()
   })
 }
@@ -40,8 +41,9 @@ test "after a mail outage and a restart, only the news that's still true is sent
     since = checkpoint()
     start([])
     wait(15m)
-    expect mailed("Gus", since)
-      == ["Rae no longer needs you as their guide on Saturday 6 March, 9:00 am."]
+    expect mailed("Gus", since) == [
+      "Rae no longer needs you as their guide on Saturday 6 March, 9:00 am. Rae has chosen to change guide.",
+    ]
   })
 }
 

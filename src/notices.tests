@@ -37,14 +37,19 @@ test "a guide's open page says that they've been confirmed, until they dismiss i
 test "a runner is told however they lose their guide, until they confirm another" with scenarios {
   play(() => {
     Club { captain, rae, gus, fay, run } = paired_club()
-    match each(0..3) {
+    (change, reason) = each(
+      (0, "Gus has pulled out of this run."),
+      (1, "Gus has changed their limits."),
+      (2, "Gus isn't guiding at present."),
+    )
+    match change {
       0 => gus.client.send(Server.ticks.set(run, false))
       1 => force_profile(gus, guide_with("7:00", 10))
       else => captain.send(Server.people.set_disabled(gus.id, true))
     }
 
     expect told(rae.client)
-      == ["Gus can no longer guide you on {saturday}. Please choose another guide."]
+      == ["Gus can no longer guide you on {saturday}. {reason} Please choose another guide."]
     confirm_guide(rae, run, fay)
     expect told(rae.client).is_empty()
   })
@@ -55,8 +60,9 @@ test "a captain who disables her own guide is told which run needs another" with
     Club { captain, rae, gus, .. } = paired_club()
     captain.send(Server.people.set_role(rae.id, :captain))
     rae.client.send(Server.people.set_disabled(gus.id, true))
-    expect told(rae.client)
-      == ["Gus can no longer guide you on {saturday}. Please choose another guide."]
+    expect told(rae.client) == [
+      "Gus can no longer guide you on {saturday}. Gus isn't guiding at present. Please choose another guide.",
+    ]
   })
 }
 
@@ -69,10 +75,17 @@ test "a captain who has ticked a run isn't told of her own change to it" with sc
   })
 }
 
-test "a guide is told the same, whatever the runner's reason" with scenarios {
+test "a guide is told the runner's reason, but not that he's off her list" with scenarios {
   play(() => {
     Club { captain, rae, gus, run, .. } = paired_club()
-    match each(0..5) {
+    (change, reason) = each(
+      (0, "Rae has chosen to change guide."),
+      (1, "Rae has pulled out of this run."),
+      (2, "Rae has chosen to change guide."),
+      (3, "Rae has changed their pace or distance."),
+      (4, "Rae isn't running at present."),
+    )
+    match change {
       0 => rae.client.send(Server.pairings.release(run, gus.id))
       1 => rae.client.send(Server.ticks.set(run, false))
       2 => rae.client.send(Server.guide_lists.set_listed(gus.id, false))
@@ -80,7 +93,7 @@ test "a guide is told the same, whatever the runner's reason" with scenarios {
       else => captain.send(Server.people.set_disabled(rae.id, true))
     }
 
-    expect told(gus.client) == ["Rae no longer needs you as their guide on {saturday}."]
+    expect told(gus.client) == ["Rae no longer needs you as their guide on {saturday}. {reason}"]
   })
 }
 
@@ -134,7 +147,7 @@ test "news of a lost guide lasts until the run is over, even if it's moved later
     move_run(club.captain, run, "18:00", "the pier")
     wait(3h)
     expect told(club.rae.client).last()
-      == "Gus can no longer guide you on Monday 1 March, 6:00 pm. Please choose another guide."
+      == "Gus can no longer guide you on Monday 1 March, 6:00 pm. Gus has pulled out of this run. Please choose another guide."
   })
 }
 

@@ -92,6 +92,6 @@ export mutation release(user: User, edit db: State, edit tx: Tx, run_id: Text, g
   runner = access.runner(db, user)
   _ = access.open_run(db, runner.member, run_id, tx.now)
   if db.guide_of(run_id, runner.id) == guide_id {
-    endings.end_on_run(edit db, edit tx, runner.id, run_id)
+    endings.end_on_run(edit db, edit tx, runner.id, run_id, :changed_guide)
   }
 }

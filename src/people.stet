@@ -171,7 +171,7 @@ export mutation set_disabled(
   before = copy db
   _ = db.people.update(id, person => { person.has_left = is_disabled })
   if is_disabled {
-    endings.end_all(edit db, edit tx, id, bookings.coming(db, id, tx.now))
+    endings.end_all(edit db, edit tx, id, bookings.coming(db, id, tx.now), :stepped_back)
   }
 
   warnings.follow_change(before, edit db, edit tx, id)

@@ -48,7 +48,9 @@ export mutation save(
     if agreed_to != warning { fail calls.invalid(warning).with_code("ends_pairings") }
   }
 
-  endings.end_all(edit db, edit tx, user.id, mismatched)
+  has_switched = before.profiles.get(user.id)?.side != typed.side
+  reason: endings.Reason = if has_switched { :stepped_back } else { :changed_effort }
+  endings.end_all(edit db, edit tx, user.id, mismatched, reason)
   warnings.follow_change(before, edit db, edit tx, user.id)
   typed
 }

@@ -235,7 +235,7 @@ test "a guide who pulled out isn't asked, and both runners hear when he's back" 
     expect told(rae.client) == [free]
     expect told(ron.client) == [
       free,
-      "Gus can no longer guide you on Saturday 6 March, 9:00 am. Please choose another guide.",
+      "Gus can no longer guide you on Saturday 6 March, 9:00 am. Gus has pulled out of this run. Please choose another guide.",
     ]
   })
 }

@@ -222,11 +222,12 @@ test "only one of a pair can end it" {
     == "only one of a pair can end it"
 }
 
-const raes_news =
-  pairing_notice("Rae no longer needs you as their guide on Friday 2 January, 12:00 am.")
+const raes_news = pairing_notice(
+  "Rae no longer needs you as their guide on Friday 2 January, 12:00 am. Rae has chosen to change guide."
+)
 
 const guss_news = pairing_notice(
-  "Gus can no longer guide you on Friday 2 January, 12:00 am. Please choose another guide."
+  "Gus can no longer guide you on Friday 2 January, 12:00 am. Gus has pulled out of this run. Please choose another guide."
 )
 
 fn pairing_notice(text: Str) -> Notice { Notice { topic: :pairing("run"), text, expires: started } }
@@ -246,6 +247,7 @@ test "the partner is told when a pairing ends" {
     ("rae", Notice { ..guss_news, topic: :pairing("another") }),
     ("rae", Notice { ..guss_news, expires: Moment.epoch() }),
     ("rae", pairing_notice("Gus is looking forward to it.")),
+    ("rae", pairing_notice(guss_news.text.replace(" Gus has pulled out of this run.", ""))),
   ] {
     expect broken_by("gus", db => end_with_notice(edit db, hearer_id, notice)) == rule
   }

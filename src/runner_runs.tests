@@ -57,8 +57,8 @@ type Step =
 
 type Event =
   | confirmed(by: Int)
-  | released(by: Int)
-  | pulled_out(by: Int)
+  | released(by: Int, why: Text)
+  | pulled_out(by: Int, why: Text)
   | dropped
   | guide_unable(guide: Int)
   | runner_disabled(runner: Int)
@@ -341,27 +341,37 @@ fn Model.change(edit self, step: Step) {
       }
 
       set_entry(edit @listed, (runner, guide), is_listed)
-      @end_unsuitable(runner)
+      @end_unsuitable(runner, "has chosen to change guide")
     }
     :tick(run, person, is_coming) => {
       set_entry(edit @ticked, (run, person), is_coming)
       if is_coming { set_entry(edit @ever_ticked, (run, person), true) }
-      if not is_coming and @pair_of(run, person) is some(pair) { @end(pair, person) }
+      if not is_coming and @pair_of(run, person) is some(pair) {
+        @end(pair, person, "has pulled out of this run")
+      }
     }
     :set_profile(person, someone) => {
+      why = match (@people[person].is_guide, someone.is_guide) {
+        (true, true) => "has changed their limits"
+        (false, false) => "has changed their pace or distance"
+        (true, false) => "isn't guiding at present"
+        (false, true) => "isn't running at present"
+      }
+
       @people[person] = someone
-      @end_unsuitable(person)
+      @end_unsuitable(person, why)
     }
     :set_disabled(person, is_disabled) => {
       set_entry(edit @disabled, person, is_disabled)
-      @end_unsuitable(person)
+      doing = if @people[person].is_guide { "guiding" } else { "running" }
+      @end_unsuitable(person, "isn't {doing} at present")
     }
     :confirm(pair) => if not @pairs.has(pair) {
       @pairs.push(pair)
       @change(:tick(pair.run, pair.runner, true))
       @tell(pair, pair.runner, :confirmed(pair.runner))
     }
-    :release(pair) => if @pairs.has(pair) { @end(pair, pair.runner) }
+    :release(pair) => if @pairs.has(pair) { @end(pair, pair.runner, "has chosen to change guide") }
     :ask(run, runner) => if not @requests.has((run, runner)) { @ask(run, runner) }
     :introduce(pair) => if not @introductions.has(pair) {
       @introductions.retain(it => (it.run, it.runner) != (pair.run, pair.runner))
@@ -392,15 +402,19 @@ fn Model.change(edit self, step: Step) {
   }
 }
 
-fn Model.end_unsuitable(edit self, person: Int) {
+fn Model.end_unsuitable(edit self, person: Int, why: Str) {
   for pair in @pairs.filter(it => @is_planned(it.run) and @now < @start_of(it.run)) {
-    if not @is_acceptable(pair.runner, pair.guide) { @end(pair, person) }
+    if not @is_acceptable(pair.runner, pair.guide) { @end(pair, person, why) }
   }
 }
 
-fn Model.end(edit self, pair: Pair, person: Int) {
+fn Model.end(edit self, pair: Pair, person: Int, why: Str) {
   @pairs.retain(other => other != pair)
-  @tell(pair, person, if person == pair.guide { :pulled_out(person) } else { :released(person) })
+  @tell(
+    pair,
+    person,
+    if person == pair.guide { :pulled_out(person, why) } else { :released(person, why) },
+  )
   if @disabled.has(person) { @news.push(News { person, run: pair.run, event: :dropped }) }
 }
 
@@ -432,8 +446,9 @@ fn Model.words_of(self, news: News) -> Text {
   at = "{meeting.minute / 60}:{(meeting.minute % 60).zero_pad(2)} am"
   match news.event {
     :confirmed(by) => "p{by} has confirmed you as their guide {on}, {at}."
-    :released(by) => "p{by} no longer needs you as their guide {on}, {at}."
-    :pulled_out(by) => "p{by} can no longer guide you {on}, {at}. Please choose another guide."
+    :released(by, why) => "p{by} no longer needs you as their guide {on}, {at}. p{by} {why}."
+    :pulled_out(by, why) =>
+      "p{by} can no longer guide you {on}, {at}. p{by} {why}. Please choose another guide."
     :dropped => "Your pairing {on}, {at} ended when your account was disabled."
     :guide_unable(guide) => "p{guide} can't guide you at present, so don't count on them {on}, {at}. You can change guide."
     :runner_disabled(runner) =>

@@ -26,7 +26,7 @@ export mutation set(user: User, edit db: State, edit tx: Tx, run_id: Text, is_co
   if not is_coming {
     if db.is_coming(run_id, user.id) { db.unticks.put((run_id, user.id), Mark {}) }
     db.ticks.remove((run_id, user.id))
-    return endings.end_on_run(edit db, edit tx, user.id, run_id)
+    return endings.end_on_run(edit db, edit tx, user.id, run_id, :pulled_out)
   }
 
   if access.own_profile(db, user) is none {

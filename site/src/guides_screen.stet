@@ -109,7 +109,7 @@ view AbsentTile(guide: AbsentGuide) {
 fn is_sure_of_ending(name: Str) -> Bool {
   await dialog.confirm(
     "Take {name} off your list?",
-    detail: "You've confirmed {name} for a coming run, so that pairing will end. They won't be told why.",
+    detail: "You've confirmed {name} for a coming run, so that pairing will end. They'll be told that you've chosen to change guide, but not that they're off your list.",
     accept: "Take off my list",
     decline: "Keep {name}",
     is_destructive: true,
