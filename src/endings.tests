@@ -1,16 +1,22 @@
 import calls { Edit }
+import tasks
 import test_tabs { css }
-import server/scenarios { TestClient, wait }
+import server/scenarios { Checkpoint, TestClient, checkpoint, move_clock, wait }
+import ./account { signed_in }
 import ./main { play }
+import ./notice_mail { mailed }
+import ./notices { told }
 import ./pairings { Club, confirm_guide, pairing_count, small_club }
-import ./profiles { Member, OwnProfile, guide_with, new_runner, runner_with, set_profile }
+import ./profiles {
+  Member, OwnProfile, guide_with, new_guide, new_runner, runner_with, set_profile,
+}
 import ./suggestions { book, verdicts }
 import ./ticks
 import ./guide_lists { list_guides }
-import ./people
+import ./people { invited }
 import ./rosters
 import ./runner_runs
-import ./schedule { run_on }
+import ./schedule { move_run, run_on }
 
 pub fn paired_club() -> Club {
   club = small_club()
@@ -190,5 +196,175 @@ test "a runner who can't go frees their guide" with scenarios, test_tabs {
     tab.click("Pull out")
     expect verdicts(tab) == ["Suggested guide: Gus"]
     expect not tab.is_checked("I'm going on Saturday 6 March, 9:00 am")
+  })
+}
+
+// ## Reasons
+
+// Rae has confirmed Gus, and all of the mail about that has been sent. The captain is Cal.
+pub fn settled_club() -> Club {
+  club = Club { ..paired_club(), captain: invited("Cal", :captain).0 }
+  wait(1m)
+  club
+}
+
+const saturday = "Saturday 6 March, 9:00 am"
+
+fn lost_gus(reason: Str, when: Str = saturday) -> Text {
+  "Gus can no longer guide you on {when}. {reason} Please choose another guide."
+}
+
+fn lost_rae(reason: Str) -> Text {
+  "Rae no longer needs you as their guide on {saturday}. {reason}"
+}
+
+// After a minute, this is their only notice, and their only email since then.
+fn expect_only_news(member: Member, name: Str, since: Checkpoint, news: Str) {
+  wait(1m)
+  expect told(member.client) == [news] and mailed(name, since) == [news]
+}
+
+test "a runner reads that her guide has pulled out, and nobody else is told"
+    with scenarios, test_tabs {
+  play(() => {
+    (Club { captain, rae, gus, fay, run }, hal) = (settled_club(), new_guide("Hal"))
+    (since, news) = (checkpoint(), lost_gus("Gus has pulled out of this run."))
+    gus.client.send(Server.ticks.set(run, false))
+    expect_only_news(rae, "Rae", since, news)
+    expect since.outgoing_calls("MAIL").size == 1
+    expect [captain, gus.client, fay.client, hal.client].all(other => told(other).is_empty())
+
+    tab = rae.client.open_tab("/")
+    expect tab.texts(css(".notice p")) == [news] and verdicts(tab) == ["Suggested guide: Fay"]
+  })
+}
+
+test "a guide reads that he was released, and then only that his runner has pulled out"
+    with scenarios {
+  play(() => {
+    (Club { rae, gus, run, .. }, since) = (settled_club(), checkpoint())
+    rae.client.send(Server.pairings.release(run, gus.id))
+    expect_only_news(gus, "Gus", since, lost_rae("Rae has chosen to change guide."))
+
+    confirm_guide(rae, run, gus)
+    wait(1m)
+    since_confirmed = checkpoint()
+    rae.client.send(Server.ticks.set(run, false))
+    expect_only_news(gus, "Gus", since_confirmed, lost_rae("Rae has pulled out of this run."))
+  })
+}
+
+test "a guide who is taken off a list is emailed what a released one is" with scenarios {
+  play(() => {
+    (Club { rae, gus, .. }, since) = (settled_club(), checkpoint())
+    rae.client.send(Server.guide_lists.set_listed(gus.id, false))
+    expect_only_news(gus, "Gus", since, lost_rae("Rae has chosen to change guide."))
+  })
+}
+
+test "each pairing that new limits end gives the reason, which outlasts an undoing and a move"
+    with scenarios {
+  play(() => {
+    club = settled_club()
+    Club { captain, rae, gus, run, .. } = club
+    _ = book(club, "2027-03-13", rae, gus)
+    (since, reason) = (checkpoint(), "Gus has changed their limits.")
+    (first, second) = (lost_gus(reason), lost_gus(reason, when: "Saturday 13 March, 9:00 am"))
+    for limits in [guide_with("5:00", 4), guide_with("5:00", 10)] {
+      force_profile(gus, limits)
+      wait(1m)
+      expect told(rae.client) == [second, first] and mailed("Rae", since) == [first, second]
+    }
+
+    move_run(captain, run, "10:00", "the north gate")
+    expect told(rae.client) == [
+      "The run on Saturday 6 March now meets at 10:00 am at the north gate.",
+      second,
+      lost_gus(reason, when: "Saturday 6 March, 10:00 am"),
+    ]
+  })
+}
+
+test "a runner's new distance is the reason, unless she switches sides too" with scenarios {
+  play(() => {
+    (Club { rae, gus, .. }, since) = (settled_club(), checkpoint())
+    (profile, reason) = each(
+      (runner_with("6:00", 12), "Rae has changed their pace or distance."),
+      (guide_with("6:00", 12), "Rae isn't running at present."),
+      (guide_with("6:00", 5), "Rae isn't running at present."),
+    )
+    force_profile(rae, profile)
+    expect_only_news(gus, "Gus", since, lost_rae(reason))
+  })
+}
+
+const disabled_mail = "Your account is disabled, and you're no longer paired on {saturday}."
+
+fn whole_mails_to_gus(since: Checkpoint) -> List<Text> {
+  since.outgoing_calls("MAIL gus@example.com").map(mail => Text(mail.body.trim()))
+}
+
+test "a runner reads the same whether her guide is disabled or becomes a runner" with scenarios {
+  play(() => {
+    (Club { captain, rae, gus, .. }, since) = (settled_club(), checkpoint())
+    is_disabled = each(true, false)
+    if is_disabled {
+      captain.send(Server.people.set_disabled(gus.id, true))
+    } else {
+      force_profile(gus, runner_with("5:00", each(10, 4)))
+    }
+
+    expect_only_news(rae, "Rae", since, lost_gus("Gus isn't guiding at present."))
+    expect whole_mails_to_gus(since) == if is_disabled { [disabled_mail] } else { [] }
+  })
+}
+
+test "a guide reads that a disabled runner isn't running, even once she's enabled" with scenarios {
+  play(() => {
+    (Club { captain, rae, gus, .. }, since) = (settled_club(), checkpoint())
+    for is_disabled in [true, false] {
+      captain.send(Server.people.set_disabled(rae.id, is_disabled))
+      expect_only_news(gus, "Gus", since, lost_rae("Rae isn't running at present."))
+    }
+  })
+}
+
+test "a disabled guide who is released after the start only reads why once he's enabled"
+    with scenarios {
+  play(() => {
+    (Club { captain, rae, gus, run, .. }, since) = (settled_club(), checkpoint())
+    move_clock(24h * 5 + 4m)
+    captain.send(Server.people.set_disabled(gus.id, true))
+    warning =
+      "Gus can't guide you at present, so don't count on them on {saturday}. You can change guide."
+    expect_only_news(rae, "Rae", since, warning)
+
+    rae.client.send(Server.pairings.release(run, gus.id))
+    wait(1m)
+    expect whole_mails_to_gus(since) == [disabled_mail]
+    captain.send(Server.people.set_disabled(gus.id, false))
+    expect told(signed_in("Gus")) == [lost_rae("Rae has chosen to change guide.")]
+  })
+}
+
+test "a guide pulls out just as he's released, and only the first of those is told" with scenarios {
+  play(() => {
+    (Club { rae, gus, run, .. }, since) = (settled_club(), checkpoint())
+    simulate(only: [], () => {
+      (releasing, leaving) = tasks.all(
+        () => rae.client.post_call(Server.pairings.release(run, gus.id)),
+        () => gus.client.post_call(Server.ticks.set(run, false)),
+      )
+      expect releasing.status() == 200 and leaving.status() == 200
+    })
+
+    if told(rae.client).is_empty() {
+      expect_only_news(gus, "Gus", since, lost_rae("Rae has chosen to change guide."))
+    } else {
+      expect_only_news(rae, "Rae", since, lost_gus("Gus has pulled out of this run."))
+      expect told(gus.client).is_empty()
+    }
+
+    expect since.outgoing_calls("MAIL").size == 1
   })
 }
