@@ -5,7 +5,7 @@ import ./access { Runner }
 import ./notices
 import ./overlaps
 import ./roles { Role }
-import ./state { Mark, Run, State }
+import ./state { Mark, Notice, Run, State }
 import ./suggestions
 import ./terms
 
@@ -96,9 +96,21 @@ pub fn withdraw_names(edit db: State, person_id: Str) {
 pub fn follow_change(before: State, edit db: State, edit tx: Tx) {
   claim terms.keeps_news(old db, db, tx.now) and adds_no_request(old db, db)
 
-  for (run_id, runner_id) in db.requests.all().keys() {
-    follow_request(before, edit db, edit tx, run_id, runner_id)
+  asked = db.requests.all().keys()
+  for (run_id, runner_id) in asked { follow_request(before, edit db, edit tx, run_id, runner_id) }
+  if asked.any(key => not db.requests.has(key)) { withdraw_ended(edit db) }
+}
+
+// Removes each captain's notice of a request that has ended. A mail that's still to be sent goes
+// with it. This looks at everyone's notices, since a captain who is disabled keeps theirs.
+fn withdraw_ended(edit db: State) {
+  for (key, notice) in db.notices.all().to_list() {
+    if has_outlived_request(db, notice) { db.notices.remove(key) }
   }
+}
+
+fn has_outlived_request(db: State, notice: Notice) -> Bool {
+  notice.topic is :request(run_id, runner_id) and not db.requests.has((run_id, runner_id))
 }
 
 fn follow_request(before: State, edit db: State, edit tx: Tx, run_id: Str, runner_id: Str) {

@@ -1,13 +1,15 @@
 import tasks
 import test_tabs { css }
-import server/scenarios { TestClient, checkpoint, move_clock, wait }
+import server/scenarios { TestClient, checkpoint, move_clock, set_peer, wait }
 import ./account { signed_in }
+import ./endings { settled_club }
 import ./guide_lists { list_guides }
 import ./main { play }
 import ./notice_mail { mailed }
 import ./notices { told }
-import ./pairings { confirm_guide }
-import ./people { invited }
+import ./pairings { Club, confirm_guide }
+import ./introductions
+import ./people { id_of, invited }
 import ./profiles { Member, guide_with, new_guide, new_runner, set_profile }
 import ./records { record }
 import ./runner_runs { RunnerRun }
@@ -153,6 +155,81 @@ test "a request that has ended doesn't come back, and a new one only tells the c
     expect run_seen_by(rae, run).asking is :possible
     ask_for_guide(rae, run)
     expect mailed("Cal", since) == [rae_asked, rae_asked] and mailed("Fay", since) == [wanted]
+  })
+}
+
+test "a captain's notice goes when the runner confirms a guide, and a guide's stays"
+    with scenarios, test_tabs {
+  play(() => {
+    (Club { captain, rae, gus, fay, run }, hal) = (settled_club(), new_guide("Hal"))
+    for guide in [fay, gus] { untick(run, guide) }
+    since = checkpoint()
+    ask_for_guide(rae, run)
+    tick(run, [gus])
+    wait(1m)
+    tab = captain.open_tab("/")
+    expect tab.texts(css(".notice p")) == [rae_asked] and told(hal.client) == [wanted]
+
+    confirm_guide(rae, run, gus)
+    wait(1m)
+    expect tab.count(css(".notice")) == 0 and told(hal.client) == [wanted]
+    expect mailed("Cal", since) == [rae_asked] and mailed("Hal", since) == [wanted]
+  })
+}
+
+test "however a runner stops needing a guide, captains lose just that notice" with scenarios {
+  play(() => {
+    ShortClub { cal, rae, ron, gus, hal, run, .. } = club_short_of_guides()
+    (nearby, sunday) = (add_run(cal, "2027-03-06", "09:30"), add_run(cal, "2027-03-07"))
+    untick(run, gus)
+    tick(nearby, [gus])
+    tick(sunday, [ron])
+    for (runner, run_id) in [(rae, run), (ron, run), (ron, sunday)] {
+      ask_for_guide(runner, run_id)
+    }
+
+    since = checkpoint()
+    if each(false, true) { move_clock(24h * 5) }
+    expect told(cal).has(rae_asked)
+    match each(0..5) {
+      0 => untick(run, rae)
+      1 => set_profile(rae.client, guide_with("6:00", 5))
+      2 => cal.send(Server.people.set_disabled(rae.id, true))
+      3 => confirm_guide(rae, nearby, gus)
+      else => {
+        cal.send(Server.introductions.introduce(run, rae.id, hal.id))
+        rae.client.send(Server.introductions.accept(run, hal.id))
+      }
+    }
+
+    wait(1m)
+    on_sunday = "Ron has asked for a guide on Sunday 7 March, 9:00 am."
+    for captain in [cal, signed_in("admin")] { expect told(captain) == [on_sunday, ron_asked] }
+    expect mailed("Cal", since).is_empty()
+
+    // Nobody needs a guide on a run that has been recorded.
+    if run_seen_by(ron, run).asking is :too_late {
+      record(cal, run, [])
+      expect told(cal) == [on_sunday]
+    }
+  })
+}
+
+test "a captain isn't emailed a request that ended while mail was down, or they were disabled"
+    with scenarios {
+  play(() => {
+    (ShortClub { rae, run, .. }, admin) = (club_short_of_guides(), signed_in("admin"))
+    (cal_id, is_disabled) = (id_of(admin, "Cal"), each(true, false))
+    set_peer("smtp", :down)
+    ask_for_guide(rae, run)
+    admin.send(Server.people.set_disabled(cal_id, is_disabled))
+    untick(run, rae)
+    admin.send(Server.people.set_disabled(cal_id, false))
+    set_peer("smtp", :ok)
+    since = checkpoint()
+    wait(15m)
+    expect told(signed_in("Cal")).is_empty() and mailed("Cal", since).is_empty()
+    expect mailed("Fay", since) == [wanted]
   })
 }
 

@@ -305,6 +305,7 @@ fn Model.end_searches(edit self) {
   @introductions = @introductions.filter(it => @qualifies(it))
   @news = @news.filter(it => match it.event {
     :guide_wanted => not @ticked.has((it.run, it.person))
+    :asked(runner) => @needs_guide(it.run, runner)
     :guide_free => @needs_guide(it.run, it.person) and not @offers(it.run, it.person).is_empty()
     :introduced(guide) => @introduced_to(it.run, it.person) == guide
     else => true
