@@ -1,11 +1,12 @@
 // A runner who is offered nobody asks for a guide.
 import calls
 import server/backend { Tx, User }
+import server/rules
 import ./access { Runner }
 import ./notices
 import ./overlaps
 import ./roles { Role }
-import ./state { Mark, Notice, Run, State }
+import ./state { database, Mark, Notice, Run, State }
 import ./suggestions
 import ./terms
 
@@ -106,6 +107,14 @@ pub fn follow_change(before: State, edit db: State, edit tx: Tx) {
 fn withdraw_ended(edit db: State) {
   for (key, notice) in db.notices.all().to_list() {
     if has_outlived_request(db, notice) { db.notices.remove(key) }
+  }
+}
+
+// An earlier release left those notices behind, so this runs as the server starts.
+pub fn withdraw_leftovers() {
+  saved = database.state()
+  if saved.notices.all().values().any(notice => has_outlived_request(saved, notice)) {
+    database.change(rules.no_caller(), (db, _) => withdraw_ended(edit db))
   }
 }
 
