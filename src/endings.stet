@@ -4,6 +4,7 @@ import ./bookings { Booking }
 import ./notice_mail
 import ./notices
 import ./state { Notice, Pairing, Run, State }
+import ./terms
 
 // Why someone has left a pair, as their partner is told. Taking a guide off a list is
 // `changed_guide`, as releasing him is, so that he can't tell the two apart. `stepped_back` is
@@ -144,10 +145,15 @@ fn words_for_leaver(run: Run) -> Text {
   "Your pairing on {run.details.when()} ended when your account was disabled."
 }
 
-// Whether the hearer has a current notice that this person has left their pair on that run,
-// with a reason.
+// Whether the hearer has a current notice that this person has left their pair on that run, with a
+// reason.
 pub fn was_told(db: State, hearer_id: Str, person_id: Str, run_id: Str, now: Moment) -> Bool {
-  claim result == any reason: Reason { has_heard(db, hearer_id, person_id, run_id, reason, now) }
+  // The rules' proofs are much quicker with these spelled out than with `any reason`.
+  claim result
+    == (has_heard(db, hearer_id, person_id, run_id, :pulled_out, now)
+      or has_heard(db, hearer_id, person_id, run_id, :changed_guide, now)
+      or has_heard(db, hearer_id, person_id, run_id, :changed_effort, now)
+      or has_heard(db, hearer_id, person_id, run_id, :stepped_back, now))
 
   (name, run) = (db.name_of(person_id), db.runs.get(run_id) else return false)
   for (key, notice) in db.notices.all().under(hearer_id).to_list() {
@@ -168,6 +174,22 @@ pub fn was_told_of_disabling(db: State, person_id: Str, run_id: Str, now: Moment
   }
 
   false
+}
+
+// Each pairing that has gone was left by the user, or by someone who is no longer in the group, and
+// the other of the pair has been told a true reason.
+pub spec fn says_why(before: State, after: State, user_id: Str, now: Moment) -> Bool {
+  every key: (Text, Text) {
+    if before.pairings.row(key) is some(pairing) and after.pairings.row(key) is none {
+      any reason: Reason {
+        any leaver_id in [key.1, pairing.runner_id] {
+          (leaver_id == user_id or not after.is_in_group(leaver_id))
+            and terms.is_true_reason(before, after, key.0, leaver_id, reason)
+            and has_told_partner(after, leaver_id, key, pairing, reason, now)
+        }
+      }
+    }
+  }
 }
 
 fn is_news_of_disabling(notice: Notice, run_id: Str, run: Run, now: Moment) -> Bool {

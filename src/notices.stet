@@ -17,6 +17,15 @@ export mutation dismiss(user: User, edit db: State, id: Text) { db.notices.remov
 // This takes the place of any earlier notice on the topic, so nobody has to work out which of two
 // is still true.
 pub fn tell(edit db: State, edit tx: Tx, person_id: Str, take notice: Notice) {
+  claim any key: (Text, Text) { key.0 == person_id and db.notices.row(key) == notice }
+  claim every key: (Text, Text) {
+    if (old db.notices).row(key) is some(earlier)
+        and tx.now < earlier.expires
+        and (key.0 != person_id or earlier.topic != notice.topic) {
+      db.notices.row(key) == earlier
+    }
+  }
+
   withdraw(edit db, person_id, notice.topic, tx.now)
   id = tx.new_id()
   db.notices.insert((person_id, id), notice)

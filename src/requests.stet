@@ -105,6 +105,12 @@ pub fn follow_change(before: State, edit db: State, edit tx: Tx) {
 // Removes each captain's notice of a request that has ended. A mail that's still to be sent goes
 // with it. This looks at everyone's notices, since a captain who is disabled keeps theirs.
 fn withdraw_ended(edit db: State) {
+  claim every key: (Text, Text) {
+    if (old db.notices).row(key) is some(notice) {
+      db.notices.row(key) == if has_outlived_request(old db, notice) { none } else { some(notice) }
+    }
+  }
+
   for (key, notice) in db.notices.all().to_list() {
     if has_outlived_request(db, notice) { db.notices.remove(key) }
   }

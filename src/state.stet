@@ -6,6 +6,7 @@ import server/saved_state
 import server/store
 import ../share/effort { Effort }
 import ../share/run_details { Note, RunDetails }
+import ./endings
 import ./introductions
 import ./requests
 import ./roles { Role }
@@ -333,6 +334,12 @@ pub State is saved_state.Stored {
       // Nobody becomes paired on two open runs that start less than an hour apart.
       proved require if terms.pairings_have_runs(before) {
         terms.pairings_have_runs(after) and terms.pairs_nobody_twice(before, after, tx.now)
+      }
+
+      // Whoever loses their partner is told why.
+      proved require if terms.coming_pairings_hold(before, tx.now)
+          and terms.open_pairs_keep_sides(before, tx.now) {
+        endings.says_why(before, after, tx.user_id, tx.now)
       }
 
       // Until a run closes, a pair who can't run together are either parted or warned.

@@ -2,6 +2,7 @@
 // terms. They call none of the code that they judge, so that one slip can't change both. The one
 // exception is `Run.days_ago`, which has a claim of its own.
 import server/private_rows
+import ./endings { Reason }
 import ./state { Card, Run, Side, State }
 
 pub spec fn is_in_group_as(db: State, side: Side, id: Str) -> Bool {
@@ -310,6 +311,26 @@ pub spec fn open_pairs_keep_sides(db: State, now: Moment) -> Bool {
             and db.profiles.row(pairing.runner_id)?.side == :runner
         }
     }
+  }
+}
+
+// Whether the reason is true of what a change did to this person, who was paired on that run.
+pub spec fn is_true_reason(
+  before: State,
+  after: State,
+  run_id: Str,
+  id: Str,
+  reason: Reason,
+) -> Bool {
+  was = before.profiles.row(id) else return false
+  profile = after.profiles.row(id) else return false
+  if not is_in_group_as(after, was.side, id) { return reason is :stepped_back }
+  if profile.effort != was.effort { return reason is :changed_effort }
+  match reason {
+    :pulled_out => not has_ticked(after, run_id, id)
+    :changed_guide =>
+      was.side is :runner and has_ticked(after, run_id, id) == has_ticked(before, run_id, id)
+    else => false
   }
 }
 
