@@ -3,7 +3,7 @@
 ## Open questions
 Each has the answer that the app gives today.
 
-- **What should a guide read when his pairing ends because the runner took him off her list?** The ticket asks for words for every cause, but rule 11 says that he isn't told of this one. So he reads "Rae has chosen to change guide.", just as if she had released him. So does a guide who is a captain.
+- **What should a guide read when his pairing ends because the runner took him off her list?** The ticket asks for words for every cause, but rule 11 says that he isn't told of this one. So he reads "Rae has chosen to change guide.", just as if she had released him. So does a guide who is a captain. If that ends several pairings, he may guess from their notices all coming at once.
 
 ## Rules that always hold
 1. A suggested guide can match both my pace and my distance.
@@ -27,7 +27,7 @@ Each has the answer that the app gives today.
 19. An introduction changes neither my list nor my guide until I accept it myself.
 20. Unless he's a captain, a guide is never told who asked, or that he was introduced or turned down.
 21. When my pairing ends through my partner's change, my notice says why, as far as rule 11 allows.
-22. Each ending brings me one notice and one email.
+22. Each such ending brings me one notice and one email, apart from what's said below of disabled accounts.
 
 | Who | May see | May do |
 |-|-|-|
