@@ -42,3 +42,42 @@ Each was seen, and could hurt someone, though it may be meant.
 - **A guide can guess that he's off a list.** If Rae had confirmed him on two runs, both notices come at once. This is the open question in NOTES.md.
 
 Three gaps that the owner has already settled were seen to be as stated. A guide isn't warned if his runner outgrows his limits after the start. Asking afresh emails the captains each time. And after the clock is set back past a start, a runner whose guide was disabled gets a server error on changing her list.
+
+## 9 January 2027, a second review, of 8586592
+The code is the same as above, so that review's findings still stand. Four more bugs were found. None breaks SPEC.md's three rules.
+
+**What was tried**
+- Scenes with the real page: ticks and lists changed on a slow or stale page, two captains on one account, invitations that are repeated, expired or disabled, ADMIN_EMAIL set to a member's address, the tables' searches, the time zone field, decimal commas, and two people sharing a browser.
+- The built server in Chromium: the keyboard alone, where the focus goes, dialogs over lists that change, dark mode, forced colors, 400% zoom and large fonts.
+- The built server, with a relay that stalls, with SMTP=log and with no mail settings. Data saved by c17d7f1 and by 5097769 was upgraded, and kept its pairs, cards, notices and sessions.
+- Not tried: a screen reader, a real phone, and `stet deploy docker` with its backup, whose tools weren't installed.
+
+In the cases below, Rae lists Gus and Fay, who have both ticked Saturday 6 March at 9:00.
+
+### Bugs, worst first
+1. **A guide can end a pairing without knowing, and is left with an email that says he's confirmed.**
+   - Input: Gus's connection is slow, as with `:late_request(5s)`, or drops for a while. He clears "I can guide" by mistake, and ticks it again at once. Rae confirms him before those reach the server.
+   - Right answer: he's asked first, as "I can't make it" asks him, or he's told that the pairing has ended. Rule 14 is "My pairing never ends without my knowing".
+   - What happened: the pairing ended, and Rae was emailed that he had pulled out. Gus got no question and has no notice. His only email is "Rae has confirmed you as their guide on Saturday 6 March, 9:00 am.", and his page shows the run ticked, with no runner.
+   - Likewise, if Rae confirms Gus on one device, and clears "On my list" on another that's offline and hasn't caught up, the pairing ends without the usual question, or any word of it to her.
+2. **A captain who sets out to disable an account can enable it, and isn't told which she did.**
+   - Input: two captains go to disable Gus. One opens "Manage Gus", and moves the focus to "Disable account". The other disables him. Three seconds later, the first presses Enter.
+   - Right answer: Gus stays disabled, as both of them meant, or at the least she's told that he has been enabled.
+   - What happened: her button kept the focus, and became "Enable account". Gus is active again, and can sign in and see the runs. She's told "Gus's account has been changed.", just as for disabling. Someone who isn't watching the button's label has nothing else to go by.
+3. **Searching Cover for a guide finds nobody, though runners depend on him.**
+   - Input: Rae's run with Gus is recorded. A captain hears that Gus will be away, and types "Gus" in the search of Cover's table.
+   - Right answer: Rae's row, which shows Gus under "On their list".
+   - What happened: "No results", though her tile above says "Depends on Gus". People's search also finds nothing for "Runs", "Guides" or "No profile", which its rows show.
+4. **With large text, a captain's last links are off the screen.**
+   - Input: a captain who also runs sets the browser's font size to 24, in a window that's 320 pixels wide, as one of 1,280 is at 400% zoom. Or the font size is 32, and the window is 360 wide.
+   - Right answer: every link can be seen and pressed. README.md says that the page is written for low vision.
+   - What happened: Profile is wholly past the right edge of the bottom bar, and in the second case People all but is. Neither scrolling nor focusing brings them into view. For a runner too, Sign out is past the edge, and the page scrolls sideways: it's 490 pixels wide in the first case, and 335 in a 320 window with the usual font.
+
+### For the owner to decide
+Each was seen, and could hurt someone, though it may be meant.
+- **Old news can be the last email to arrive.** The relay stalls for ten seconds on one mail, while a captain moves a run to 10:00 and then corrects that to 11:00. Gus gets "11:00 am" and then "10:00 am". In the same way, "Rae has confirmed you" came after "Rae no longer needs you". Their Date headers are in the right order.
+- **Nobody is told that a canceled run is back.** If a captain cancels one by mistake, or to correct its time zone, and adds it again, Rae's last email and her notice say that the run at that day and time is canceled. Her page has two runs under that heading, and she has no tick or guide on the new one.
+- **A second invitation to one address replaces the first, with no warning.** Inviting Gus at the address of Cal, who hasn't accepted yet, renames Cal's account, as for a couple who share a mailbox. An admin who sends Cal's invitation again makes that captain a member, unless she chooses the role again.
+- **Disabling an invited person and enabling them ends their link.** People still says "Invited", no new link is sent, and "Forgot your password?" mails nothing.
+- **A card follows its owner to the other side.** If Rae becomes a guide, what she wrote under "How you like to be guided", which may be about her health, is shown to any runner who confirms her.
+- **A name can put its own lines in the group's emails.** By calling the server directly, Rae can rename herself "The run is canceled.", a blank line, a link and "Rae". The email to a guide she confirms then starts with those lines.
