@@ -11,8 +11,8 @@ import ./profiles {
   Member, OwnProfile, guide_with, new_guide, new_runner, runner_with, set_profile,
 }
 import ./suggestions { book, verdicts }
-import ./ticks
-import ./guide_lists { list_guides }
+import ./ticks { tick }
+import ./guide_lists { list_guides, listed_names }
 import ./people { invited }
 import ./rosters
 import ./runner_runs
@@ -366,5 +366,76 @@ test "a guide pulls out just as he's released, and only the first of those is to
     }
 
     expect since.outgoing_calls("MAIL").size == 1
+  })
+}
+
+// ## A page that hasn't caught up
+
+fn still_going(partner: Str) -> Text {
+  "You're still going on {saturday}, because you're paired with {partner}. To end that pairing, press “I can't make it”."
+}
+
+test "a guide who clears his tick by mistake keeps the runner who has just confirmed him"
+    with scenarios, test_tabs {
+  play(() => {
+    Club { rae, gus, run, .. } = small_club()
+    (tab, since) = (gus.client.open_tab("/"), checkpoint())
+    tab.set_network(:late_request(5s))
+    for _ in 0..2 { tab.click("I can guide on {saturday}") }
+    confirm_guide(rae, run, gus)
+    wait(1m)
+    expect pairing_count() == 1 and verdicts(tab) == ["You're guiding Rae"]
+    expect tab.has_text(css("body"), still_going("Rae"))
+    expect mailed("Gus", since) == ["Rae has confirmed you as their guide on {saturday}."]
+    expect mailed("Rae", since).is_empty()
+
+    tab.click("I can't make it on {saturday}")
+    tab.click("Pull out")
+    expect_only_news(rae, "Rae", since, lost_gus("Gus has pulled out of this run."))
+    expect pairing_count() == 0
+  })
+}
+
+test "a runner who clears her tick on a device that's behind keeps her guide"
+    with scenarios, test_tabs {
+  play(() => {
+    Club { rae, gus, run, .. } = small_club()
+    tick(run, [rae])
+    tab = rae.client.open_tab("/")
+    tab.set_network(:offline)
+    confirm_guide(rae, run, gus)
+    tab.click("I'm going on {saturday}")
+    tab.set_network(:ok)
+    wait(1m)
+    expect pairing_count() == 1 and rae.client.send(Server.runner_runs.coming())[0].is_coming
+    expect verdicts(tab) == ["Gus is guiding you"] and tab.has_text(css("body"), still_going("Gus"))
+  })
+}
+
+test "a runner who clears her guide from her list on a device that's behind keeps him"
+    with scenarios, test_tabs {
+  play(() => {
+    Club { rae, gus, run, .. } = small_club()
+    tab = rae.client.open_tab("/guides")
+    tab.set_network(:offline)
+    confirm_guide(rae, run, gus)
+    wait(1s)
+    since = checkpoint()
+    tab.click("On my list: Gus")
+    tab.set_network(:ok)
+    wait(1m)
+    expect pairing_count() == 1 and tab.is_checked("On my list: Gus")
+    expect mailed("Gus", since).is_empty()
+    expect tab.texts(css(".booked")) == ["Confirmed for {saturday}"]
+    expect tab.has_text(
+      css("body"),
+      "Gus is still on your list, because you've confirmed them for {saturday}. To end that pairing, take them off again.",
+    )
+
+    tab.click("On my list: Gus")
+    tab.click("Take off my list")
+    expect_only_news(gus, "Gus", since, lost_rae("Rae has chosen to change guide."))
+    tab.click("On my list: Fay")
+    expect tab.count(css("dialog")) == 0 and listed_names(rae).is_empty()
   })
 }

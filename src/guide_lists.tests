@@ -14,7 +14,7 @@ pub fn list_guides(runner: Member, guides: [Member]) {
   }
 }
 
-fn listed_names(runner: Member) -> List<Text> {
+pub fn listed_names(runner: Member) -> List<Text> {
   guides = runner.client.send(Server.guide_lists.directory()).guides
   guides.filter(guide => guide.is_listed).map(guide => copy guide.tie.name).sorted()
 }
