@@ -396,6 +396,37 @@ test "a guide who clears his tick by mistake keeps the runner who has just confi
   })
 }
 
+// She's paired with Gus as she's asked. Before she answers, things change on her other device.
+test "whatever changes behind a question, agreeing ends no pairing that it didn't name"
+    with scenarios, test_tabs {
+  play(() => {
+    club = paired_club()
+    Club { rae, gus, fay, run, .. } = club
+    (address, control, answer) = each(
+      ("/", "I can't make it on {saturday}", "Pull out"),
+      ("/", "Change guide on {saturday}", "Release"),
+      ("/guides", "On my list: Gus", "Take off my list"),
+    )
+    tab = rae.client.open_tab(address)
+    tab.click(control)
+    tab.set_network(each(:ok, :offline), optional: true)
+    if each(true, false) { rae.client.send(Server.pairings.release(run, gus.id)) }
+    (new_run, new_guide) = if pairing_count() == 0 and each(true, false) {
+      confirm_guide(rae, run, fay)
+      (run, fay)
+    } else {
+      (book(club, "2027-03-13", rae, gus), gus)
+    }
+
+    wait(15s)
+    tab.click(answer)
+    tab.set_network(:ok)
+    wait(1m)
+    runs = rae.client.send(Server.runner_runs.coming())
+    expect runs.any(it => it.id == new_run and it.guide?.id == new_guide.id)
+  })
+}
+
 test "a runner who clears her tick on a device that's behind keeps her guide"
     with scenarios, test_tabs {
   play(() => {

@@ -10,8 +10,10 @@ import ./state { GuideList, State }
 import ./terms
 import ./ties { Tie }
 
-// `is_booked` says that the runner has confirmed them for a run that's to come.
-pub data ListedGuide { tie: Tie, limits: Effort, is_listed: Bool, is_booked: Bool }
+pub data BookedRun { id: Text, when: Text }
+
+// `booked` has the runs to come that the runner has confirmed them for, with the earliest first.
+pub data ListedGuide { tie: Tie, limits: Effort, is_listed: Bool, booked: List<BookedRun> }
 
 // Someone on the list who is disabled, or has become a runner. This doesn't say which.
 pub data AbsentGuide { key id: Text, name: Text }
@@ -41,7 +43,9 @@ export query directory(user: User, db: State, now: Now) -> Directory {
     tie,
     limits: limits.get(tie.guide_id) else panic("each tie is for one of these"),
     is_listed: listed.has(tie.guide_id),
-    is_booked: booked.any(booking => booking.guide_id == tie.guide_id),
+    booked: booked
+      .filter(booking => booking.guide_id == tie.guide_id)
+      .map(booking => BookedRun { id: booking.run_id, when: booking.run.details.when() }),
   })
 
   absent =
@@ -50,13 +54,22 @@ export query directory(user: User, db: State, now: Now) -> Directory {
 }
 
 // This changes one guide, so that a screen that's out of date can't undo any other change.
+// `agreed_run_ids` are the runs on which the runner has agreed to end her pairing with him.
 export mutation set_listed(
   user: User,
   edit db: State,
   edit tx: Tx,
   guide_id: Text,
   is_listed: Bool,
+  agreed_run_ids: List<Text> = [],
 ) {
+  // No pairing ends but those that she agreed to end.
+  claim every key: (Text, Text) {
+    if succeeds and (old db.pairings).row(key) is not none and db.pairings.row(key) is none {
+      key.1 == guide_id and agreed_run_ids.has(key.0)
+    }
+  }
+
   claim if succeeds {
     every id: Text {
       terms.list_of(db, user.id).has(id)

@@ -12,6 +12,7 @@ import ./terms
 
 // A runner who is disabled once the run has started stays in their pair.
 pub data GuidedRunner {
+  id: Text,
   name: Text,
   is_in_group: Bool,
   effort: Effort,
@@ -58,7 +59,8 @@ spec fn is_right(db: State, shown: GuideRun, guide_id: Str, now: Moment) -> Bool
 spec fn shows_own_runner(db: State, shown: GuideRun, guide_id: Str, now: Moment) -> Bool {
   pairing = db.pairings.row((shown.id, guide_id)) else return shown.runner is none
   runner = shown.runner else return db.profiles.row(pairing.runner_id) is none
-  runner.name == db.name_of(pairing.runner_id)
+  runner.id == pairing.runner_id
+    and runner.name == db.name_of(pairing.runner_id)
     and runner.is_in_group == terms.is_in_group_as(db, :runner, pairing.runner_id)
     and runner.effort == db.profiles.row(pairing.runner_id)?.effort
     and cards.is_shown_rightly(db, runner.card, pairing.runner_id, guide_id, shown.id, now)
@@ -85,6 +87,7 @@ fn guided_runner(db: State, guide: Guide, run_id: Str, now: Moment) -> GuidedRun
   runner_id = try access.runner_confirmed_with(db, guide, run_id)
   history = bookings.of_runner(db, runner_id)
   GuidedRunner {
+    id: runner_id,
     name: db.name_of(runner_id),
     is_in_group: db.effort_as(:runner, runner_id) is not none,
     effort: (try db.profiles.get(runner_id)).effort,

@@ -13,14 +13,19 @@ import server/http
 import server/private_rows
 import server/saved_state
 import ./access
+import ./endings
+import ./guide_lists
 import ./guide_runs
 import ./introductions
+import ./pairings
 import ./people
 import ./privacy
+import ./profiles
 import ./requests
 import ./routes
 import ./runner_runs
 import ./state { database }
+import ./ticks
 
 // Only these can look inside a private row.
 claim never uses private_rows.read_as except [
@@ -45,6 +50,11 @@ claim never uses access.partner_card except [runner_runs.confirmed_guide, guide_
 claim never uses access.has_offers except [requests.follow_change]
 claim never uses access.has_listed except [introductions.obstacle]
 claim never uses access.has_turned_down except [introductions.obstacle, state.State.rules]
+
+// Only these can end a pairing. A tick, a list or a profile does that as a side effect, so each of
+// those has to be sent the person's agreement.
+claim never uses endings.end_on_run except [ticks.set, pairings.release]
+claim never uses endings.end_all except [guide_lists.set_listed, profiles.save, people.set_disabled]
 
 fn main() {
   system.private_file_modes()  // so that this machine's other users can't read what it saves

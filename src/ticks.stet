@@ -7,14 +7,36 @@ import ./notices
 import ./state { Mark, State, Tick }
 import ./terms
 
-export mutation set(user: User, edit db: State, edit tx: Tx, run_id: Text, is_coming: Bool) {
-  // Someone who can't come is always able to say so, and then isn't anyone's guide on that run.
+// `agreed_partner_id` is the partner whom this person was asked about, and has agreed to leave.
+export mutation set(
+  user: User,
+  edit db: State,
+  edit tx: Tx,
+  run_id: Text,
+  is_coming: Bool,
+  agreed_partner_id: Text? = none,
+) {
+  spec has_agreed = every id: Text {
+    if terms.are_partners(old db, run_id, user.id, id, (old tx).now) { agreed_partner_id == id }
+  }
+
+  // Someone who can't come is able to say so, once they've agreed to leave any partner, and then
+  // isn't anyone's guide on that run.
   claim if not is_coming
+      and has_agreed
       and (old db).is_in_group(user.id)
       and terms.is_open(old db, run_id, tx.now) {
     succeeds
       and not terms.has_ticked(db, run_id, user.id)
       and db.pairings.row((run_id, user.id)) is none
+  }
+
+  // No pairing ends but the one that they agreed to end.
+  claim every key: (Text, Text) {
+    if succeeds and (old db.pairings).row(key) is some(pairing) and db.pairings.row(key) is none {
+      partner_id = if key.1 == user.id { pairing.runner_id } else { key.1 }
+      key.0 == run_id and agreed_partner_id == partner_id
+    }
   }
 
   claim if succeeds and terms.coming_pairings_hold(old db, tx.now) {

@@ -59,7 +59,12 @@ view GuideTile(guide: ListedGuide) {
   action set_listed(is_wanted: Bool) {
     overlap if running
 
-    if guide.is_booked and not is_wanted and not await is_sure_of_ending(guide.tie.name) { return }
+    if not guide.booked.is_empty()
+        and not is_wanted
+        and not await is_sure_of_ending(guide.tie.name) {
+      return
+    }
+
     await Server.guide_lists.set_listed(guide.tie.guide_id, is_wanted)
   }
 
