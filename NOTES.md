@@ -28,6 +28,7 @@ Each has the answer that the app gives today.
 20. Unless he's a captain, a guide is never told who asked, or that he was introduced or turned down.
 21. When my pairing ends through my partner's change, my notice says why, as far as rule 11 allows.
 22. Each such ending brings me one notice and one email, apart from what's said below of disabled accounts.
+23. My ticks and list never end a pairing without my agreeing.
 
 | Who | May see | May do |
 |-|-|-|
@@ -54,6 +55,7 @@ A captain or an admin can be a runner or a guide as well.
 - A captain who guides can see whose lists they're on, and the page tells runners that captains can read theirs.
 - A guide has no say in who confirms them, except by pulling out. Any member can become a runner, confirm a guide to read their card, and release them. The guide is emailed each time, with no limit.
 - Confirming a guide also ticks the run for the runner. To change guide, a runner releases one and then confirms another.
+- Clearing a tick or taking a guide off a list is refused, with the run's day and time, if it would end a pairing that the page didn't show as it asked. So agreeing to leave one partner doesn't end a pairing with another, or one made since. The Guides screen shows each guide's next pairing with the runner, and counts the later ones.
 - A change of profile that would end a pairing is refused until the person agrees to that. They're asked again if the runs at stake have changed since they were warned.
 - Before a run's start, a pairing ends if its guide leaves or can no longer match the runner. Once it has started, a change of pace, distance, list or account leaves its pairs alone, so that they can be recorded. Releasing a guide or pulling out still ends one.
 - On a run that's under way, a runner is warned while their guide is disabled or can't match them, whichever of the two changed. A guide is warned while their runner is disabled, but not if she outgrows his limits. The captain's screen marks the pair "Warned", and lists it even if the runner is disabled. The warning replaces "is guiding you" or "You're guiding", comes with one notice and one email, and gives no reason. It and the notice go when it stops being true.

@@ -12,11 +12,11 @@ import ./pairings { Club, confirm_guide, small_club }
 import ./people { invited }
 import ./profiles { guide_with, new_guide, new_runner, runner_with, set_profile }
 import ./records { Sheet }
-import ./requests { ShortClub, club_short_of_guides, untick }
+import ./requests { ShortClub, club_short_of_guides }
 import ./rosters
 import ./runner_runs
 import ./schedule { ShownRun, add_run, run_on }
-import ./ticks { tick }
+import ./ticks { pull_out, tick }
 
 // This fails if a user can see or change what's another's, or use what's only for captains. It
 // finds each export by itself. What the app is meant to share is listed here.
@@ -148,7 +148,9 @@ test "a confirmed guide can't tell being taken off a list from being released" w
     _ = worlds.secretly_either(
       owner: rae.client,
       outsiders: [copy gus.client],
-      () => rae.client.post_call(Server.guide_lists.set_listed(gus.id, false)),
+      () => rae.client.post_call(Server.guide_lists.set_listed(gus.id, false, agreed_run_ids: [
+        run,
+      ])),
       () => rae.client.post_call(Server.pairings.release(run, gus.id)),
     )
   })
@@ -158,7 +160,7 @@ test "a guide can't tell who has asked" with scenarios {
   set_time_limit(5m)
   two_worlds.run(play, worlds => {
     ShortClub { cal, rae, ron, gus, fay, run, .. } = club_short_of_guides()
-    untick(run, gus)
+    pull_out(run, gus, ron)
     _ = worlds.secretly_either(
       owner: cal,
       outsiders: [fay.client],
@@ -172,7 +174,7 @@ test "a guide can't tell that he has been introduced, or turned down" with scena
   set_time_limit(5m)
   two_worlds.run(play, worlds => {
     ShortClub { cal, rae, ron, gus, hal, run, .. } = club_short_of_guides()
-    untick(run, gus)
+    pull_out(run, gus, ron)
     _ = worlds.secretly(owner: cal, outsiders: [hal.client], () => {
       cal.send(Server.introductions.introduce(run, rae.id, hal.id))
       rae.client.send(Server.introductions.decline(run, hal.id))
@@ -227,7 +229,7 @@ fn set_up_users(name: Str) -> Customer {
     confirm_guide(runner, id, guide)
   }
 
-  guide.client.send(Server.ticks.set(dropped, false))
+  pull_out(dropped, guide, runner)
   runner.client.send(Server.requests.ask(dropped))
   runner.client.send(Server.pairings.release(run, guide.id))
   confirm_guide(runner, run, guide)

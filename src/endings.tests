@@ -11,8 +11,8 @@ import ./profiles {
   Member, OwnProfile, guide_with, new_guide, new_runner, runner_with, set_profile,
 }
 import ./suggestions { book, verdicts }
-import ./ticks { tick }
-import ./guide_lists { list_guides, listed_names }
+import ./ticks { pull_out, tick }
+import ./guide_lists { list_guides, listed_names, take_off_list }
 import ./people { invited }
 import ./rosters
 import ./runner_runs
@@ -38,9 +38,9 @@ test "a pairing ends whenever it stops holding, and no other does" with scenario
     Club { captain, rae, gus, fay, run } = club
     _ = book(club, "2027-03-13", rae, fay)
     match each(0..7) {
-      0 => gus.client.send(Server.ticks.set(run, false))
-      1 => rae.client.send(Server.ticks.set(run, false))
-      2 => rae.client.send(Server.guide_lists.set_listed(gus.id, false))
+      0 => pull_out(run, gus, rae)
+      1 => pull_out(run, rae, gus)
+      2 => take_off_list(rae, gus, run)
       3 => force_profile(gus, guide_with("6:01", 10))
       4 => force_profile(gus, guide_with("5:00", 4.9))
       5 => force_profile(gus, runner_with("5:00", 10))
@@ -189,6 +189,20 @@ test "a runner is asked before taking a confirmed guide off their list" with sce
   })
 }
 
+test "a runner is shown her pairings with a guide, and one answer ends them all"
+    with scenarios, test_tabs {
+  play(() => {
+    club = paired_club()
+    for day in ["13", "04"] { _ = book(club, "2027-03-{day}", club.rae, club.gus) }
+    tab = club.rae.client.open_tab("/guides")
+    expect tab.texts(css(".booked"))
+      == ["Confirmed for Thursday 4 March, 9:00 am, and 2 later runs"]
+    tab.click("On my list: Gus")
+    tab.click("Take off my list")
+    expect pairing_count() == 0 and tab.count(css(".booked")) == 0
+  })
+}
+
 test "a runner who can't go frees their guide" with scenarios, test_tabs {
   play(() => {
     tab = paired_club().rae.client.open_tab("/")
@@ -229,7 +243,7 @@ test "a runner reads that her guide has pulled out, and nobody else is told"
   play(() => {
     (Club { captain, rae, gus, fay, run }, hal) = (settled_club(), new_guide("Hal"))
     (since, news) = (checkpoint(), lost_gus("Gus has pulled out of this run."))
-    gus.client.send(Server.ticks.set(run, false))
+    pull_out(run, gus, rae)
     expect_only_news(rae, "Rae", since, news)
     expect since.outgoing_calls("MAIL").size == 1
     expect [captain, gus.client, fay.client, hal.client].all(other => told(other).is_empty())
@@ -249,15 +263,15 @@ test "a guide reads that he was released, and then only that his runner has pull
     confirm_guide(rae, run, gus)
     wait(1m)
     since_confirmed = checkpoint()
-    rae.client.send(Server.ticks.set(run, false))
+    pull_out(run, rae, gus)
     expect_only_news(gus, "Gus", since_confirmed, lost_rae("Rae has pulled out of this run."))
   })
 }
 
 test "a guide who is taken off a list is emailed what a released one is" with scenarios {
   play(() => {
-    (Club { rae, gus, .. }, since) = (settled_club(), checkpoint())
-    rae.client.send(Server.guide_lists.set_listed(gus.id, false))
+    (Club { rae, gus, run, .. }, since) = (settled_club(), checkpoint())
+    take_off_list(rae, gus, run)
     expect_only_news(gus, "Gus", since, lost_rae("Rae has chosen to change guide."))
   })
 }
@@ -353,7 +367,7 @@ test "a guide pulls out just as he's released, and only the first of those is to
     simulate(only: [], () => {
       (releasing, leaving) = tasks.all(
         () => rae.client.post_call(Server.pairings.release(run, gus.id)),
-        () => gus.client.post_call(Server.ticks.set(run, false)),
+        () => gus.client.post_call(Server.ticks.set(run, false, agreed_partner_id: rae.id)),
       )
       expect releasing.status() == 200 and leaving.status() == 200
     })
@@ -419,7 +433,12 @@ test "whatever changes behind a question, agreeing ends no pairing that it didn'
     }
 
     wait(15s)
-    tab.click(answer)
+
+    // A question goes with the button that asked it.
+    if not tab.has_text(css("body"), "This page changed before you could answer") {
+      tab.click(answer)
+    }
+
     tab.set_network(:ok)
     wait(1m)
     runs = rae.client.send(Server.runner_runs.coming())

@@ -4,7 +4,7 @@ import server/backend { Now, Tx, User }
 import server/private_rows { Private }
 import ../share/effort { Effort }
 import ./access { Runner }
-import ./bookings
+import ./bookings { Booking }
 import ./endings
 import ./state { GuideList, State }
 import ./terms
@@ -101,8 +101,17 @@ export mutation set_listed(
 
   if not is_listed {
     booked = bookings.coming(db, runner.id, tx.now).filter(it => it.guide_id == guide_id)
+    check_agreed(db.name_of(guide_id), booked, agreed_run_ids)
     endings.end_all(edit db, edit tx, runner.id, booked, :changed_guide)
   }
+}
+
+// Her screen may be old, so she may not know of all of these pairings.
+fn check_agreed(name: Str, booked: [Booking], agreed_run_ids: [Text]) {
+  unagreed = booked.first_where(booking => not agreed_run_ids.has(booking.run_id)) else return
+  fail calls.invalid(
+    "{name} is still on your list, because you've confirmed them for {unagreed.run.details.when()}. To end that pairing, take them off again."
+  )
 }
 
 pub fn list_or_turn_down(edit db: State, runner: Runner, guide_id: Str, is_listed: Bool) {

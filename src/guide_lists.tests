@@ -14,6 +14,11 @@ pub fn list_guides(runner: Member, guides: [Member]) {
   }
 }
 
+// She has been asked about ending their pairing on that run, and has agreed.
+pub fn take_off_list(runner: Member, guide: Member, run_id: Str) {
+  runner.client.send(Server.guide_lists.set_listed(guide.id, false, agreed_run_ids: [run_id]))
+}
+
 pub fn listed_names(runner: Member) -> List<Text> {
   guides = runner.client.send(Server.guide_lists.directory()).guides
   guides.filter(guide => guide.is_listed).map(guide => copy guide.tie.name).sorted()

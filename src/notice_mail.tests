@@ -8,7 +8,7 @@ import ./profiles { new_runner }
 import ./runner_runs
 import ./schedule { move_run, run_on }
 import ./suggestions { book }
-import ./ticks
+import ./ticks { pull_out }
 
 // The first line of each mail.
 pub fn mailed(name: Str, since: Checkpoint) -> List<Text> {
@@ -17,10 +17,10 @@ pub fn mailed(name: Str, since: Checkpoint) -> List<Text> {
 
 test "a runner is emailed when their guide pulls out" with scenarios {
   play(() => {
-    Club { gus, run, .. } = paired_club()
+    Club { rae, gus, run, .. } = paired_club()
     wait(1m)
     since = checkpoint()
-    gus.client.send(Server.ticks.set(run, false))
+    pull_out(run, gus, rae)
     wait(1m)
     expect mailed("Rae", since) == [
       "Gus can no longer guide you on Saturday 6 March, 9:00 am. Gus has pulled out of this run. Please choose another guide.",
@@ -105,7 +105,7 @@ test "however a pairing ends, one of the pair who is disabled is emailed once, w
     if partner.id == rae.id and each(true, false) {
       partner.client.send(Server.pairings.release(run, gus.id))
     } else {
-      partner.client.send(Server.ticks.set(run, false))
+      pull_out(run, partner, leaver)
     }
 
     captain.send(Server.people.set_disabled(leaver.id, true))

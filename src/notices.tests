@@ -10,8 +10,8 @@ import ./people { id_of }
 import ./profiles { guide_with, new_guide, runner_with, set_profile }
 import ./schedule { cancel_run, move_run, run_on }
 import ./suggestions { book }
-import ./ticks
-import ./guide_lists
+import ./ticks { pull_out }
+import ./guide_lists { take_off_list }
 
 const saturday = "Saturday 6 March, 9:00 am"
 
@@ -43,7 +43,7 @@ test "a runner is told however they lose their guide, until they confirm another
       (2, "Gus isn't guiding at present."),
     )
     match change {
-      0 => gus.client.send(Server.ticks.set(run, false))
+      0 => pull_out(run, gus, rae)
       1 => force_profile(gus, guide_with("7:00", 10))
       else => captain.send(Server.people.set_disabled(gus.id, true))
     }
@@ -87,8 +87,8 @@ test "a guide is told the runner's reason, but not that he's off her list" with 
     )
     match change {
       0 => rae.client.send(Server.pairings.release(run, gus.id))
-      1 => rae.client.send(Server.ticks.set(run, false))
-      2 => rae.client.send(Server.guide_lists.set_listed(gus.id, false))
+      1 => pull_out(run, rae, gus)
+      2 => take_off_list(rae, gus, run)
       3 => force_profile(rae, runner_with("4:00", 5))
       else => captain.send(Server.people.set_disabled(rae.id, true))
     }
@@ -143,7 +143,7 @@ test "news of a lost guide lasts until the run is over, even if it's moved later
   play(() => {
     club = small_club()
     run = book(club, "2027-03-01", club.rae, club.gus, at: "09:30")
-    club.gus.client.send(Server.ticks.set(run, false))
+    pull_out(run, club.gus, club.rae)
     move_run(club.captain, run, "18:00", "the pier")
     wait(3h)
     expect told(club.rae.client).last()

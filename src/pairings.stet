@@ -40,7 +40,7 @@ export mutation confirm(user: User, edit db: State, edit tx: Tx, run_id: Text, g
   // A guide can become a runner once the run is over, and then the server's clock can be set back.
   if db.pairings.get((run_id, runner.id)) is some(guiding) {
     fail calls.invalid(
-      "You're guiding {db.name_of(guiding.runner_id)} on this run. To end that, untick the run first."
+      "You're guiding {db.name_of(guiding.runner_id)} on this run. To end that, switch back to guiding and pull out."
     )
   }
 

@@ -11,7 +11,7 @@ import ./profiles {
 import ./rosters
 import ./runner_runs
 import ./schedule { add_run }
-import ./ticks { tick }
+import ./ticks { pull_out, tick }
 
 // Rae has Gus and Fay on her list, and both have ticked the run on Saturday 6 March.
 pub data Club { captain: TestClient, rae: Member, gus: Member, fay: Member, run: Text }
@@ -163,9 +163,12 @@ test "a guide who becomes a runner after the start has to leave their pair to jo
     switch_in_pair(gus, runner_with("6:00", 5))
     list_guides(gus, [copy fay])
     expect confirm_guide(gus, run, fay) fails e
-      and e.message == "You're guiding Rae on this run. To end that, untick the run first."
+      and e.message
+        == "You're guiding Rae on this run. To end that, switch back to guiding and pull out."
 
-    gus.client.send(Server.ticks.set(run, false))
+    set_profile(gus.client, guide_with("5:00", 10))
+    pull_out(run, gus, rae)
+    set_profile(gus.client, runner_with("6:00", 5))
     confirm_guide(gus, run, fay)
     expect pairing_count() == 1 and rae.client.send(Server.notices.mine()).size == 1
   })
@@ -187,7 +190,8 @@ test "a runner who becomes a guide after the start isn't free while they have a 
   })
 }
 
-test "a guide pulls out just as a runner confirms them, and no pairing is left" with scenarios {
+test "a guide unticks just as a runner confirms them, and the later of the two is refused"
+    with scenarios {
   play(() => {
     Club { rae, gus, run, .. } = small_club()
     simulate(only: [], () => {
@@ -195,11 +199,11 @@ test "a guide pulls out just as a runner confirms them, and no pairing is left" 
         () => rae.client.post_call(Server.pairings.confirm(run, gus.id)),
         () => gus.client.post_call(Server.ticks.set(run, false)),
       )
-      expect leaving.status() == 200 and pairing_count() == 0
-
-      // Rae is either refused, or told afterward.
-      was_told = not rae.client.send(Server.notices.mine()).is_empty()
-      expect was_told == (confirming.status() == 200)
+      is_paired = confirming.status() == 200
+      expect pairing_count() == if is_paired { 1 } else { 0 }
+      expect (leaving.status() == 200) == not is_paired
+      expect leaving.contains("because you're paired with Rae") == is_paired
+      expect rae.client.send(Server.notices.mine()).is_empty()
     })
   })
 }

@@ -6,7 +6,7 @@ import server/scenarios {
 }
 import ./account { signed_in }
 import ./endings { settled_club }
-import ./guide_lists { list_guides }
+import ./guide_lists { list_guides, take_off_list }
 import ./main { play }
 import ./notice_mail { mailed }
 import ./notices { told }
@@ -17,7 +17,7 @@ import ./profiles { Member, guide_with, new_guide, new_runner, set_profile }
 import ./records { record }
 import ./runner_runs { RunnerRun }
 import ./schedule { add_run, cancel_run, move_run }
-import ./ticks { tick }
+import ./ticks { pull_out, tick }
 
 // Rae and Ron list only Gus, and have ticked the run on Saturday 6 March. Ron has confirmed him.
 // Hal has ticked it too, Ida has ticked and unticked it, and Jo can't go far enough. Cal is a
@@ -165,7 +165,8 @@ test "a captain's notice goes when the runner confirms a guide, and a guide's st
     with scenarios, test_tabs {
   play(() => {
     (Club { captain, rae, gus, fay, run }, hal) = (settled_club(), new_guide("Hal"))
-    for guide in [fay, gus] { untick(run, guide) }
+    untick(run, fay)
+    pull_out(run, gus, rae)
     since = checkpoint()
     ask_for_guide(rae, run)
     tick(run, [gus])
@@ -184,7 +185,7 @@ test "however a runner stops needing a guide, captains lose just that notice" wi
   play(() => {
     ShortClub { cal, rae, ron, gus, hal, run, .. } = club_short_of_guides()
     (nearby, sunday) = (add_run(cal, "2027-03-06", "09:30"), add_run(cal, "2027-03-07"))
-    untick(run, gus)
+    pull_out(run, gus, ron)
     tick(nearby, [gus])
     tick(sunday, [ron])
     for (runner, run_id) in [(rae, run), (ron, run), (ron, sunday)] {
@@ -239,7 +240,7 @@ test "a captain isn't emailed a request that ended while mail was down, or they 
 test "a start withdraws the notices of ended requests that an earlier release left" with scenarios {
   play(() => {
     ShortClub { cal, rae, ron, gus, fay, run, .. } = club_short_of_guides()
-    untick(run, gus)
+    pull_out(run, gus, ron)
     for runner in [rae, ron] { ask_for_guide(runner, run) }
     kill()
 
@@ -262,7 +263,7 @@ test "a start withdraws the notices of ended requests that an earlier release le
 test "two runners ask at once, and a guide is still asked once" with scenarios {
   play(() => {
     ShortClub { cal, rae, ron, gus, fay, run, .. } = club_short_of_guides()
-    untick(run, gus)
+    pull_out(run, gus, ron)
     since = checkpoint()
     simulate(only: [], () => {
       runners = [rae, ron, rae]
@@ -329,7 +330,7 @@ test "a guide who pulled out isn't asked, and both runners hear when he's back" 
   play(() => {
     (ShortClub { cal, rae, ron, gus, run, .. }, since) = (club_short_of_guides(), checkpoint())
     ask_for_guide(rae, run)
-    untick(run, gus)
+    pull_out(run, gus, ron)
     ask_for_guide(ron, run)
     expect told(cal) == [ron_asked, rae_asked] and mailed("Cal", since) == [rae_asked, ron_asked]
     expect mailed("Fay", since) == [wanted] and mailed("Gus", since).is_empty()
@@ -353,8 +354,8 @@ test "a runner is told of a free guide, whatever change has freed him" with scen
     cal.send(Server.people.set_disabled(fay.id, true))
     ask_for_guide(rae, nearby)
     match each(0..8) {
-      0 => untick(run, ron)
-      1 => ron.client.send(Server.guide_lists.set_listed(gus.id, false))
+      0 => pull_out(run, ron, gus)
+      1 => take_off_list(ron, gus, run)
       2 => cal.send(Server.people.set_disabled(ron.id, true))
       3 => cal.send(Server.people.set_disabled(fay.id, false))
       4 => set_profile(jo.client, guide_with("5:00", 5))

@@ -37,9 +37,12 @@ data Meeting { minute: Int, place: Text = "the north gate" }
 data Someone { is_guide: Bool, minutes: Int, is_long: Bool }
 data Pair { run: Int, runner: Int, guide: Int }
 
+// Whoever takes a `list` or a `tick` step agrees to end any pairing that it would.
 type Step =
   | list(runner: Int, guide: Int, is_listed: Bool)
   | tick(run: Int, person: Int, is_coming: Bool)
+  | unlist_unasked(runner: Int, guide: Int)
+  | untick_unasked(run: Int, person: Int)
   | set_profile(person: Int, Someone)
   | set_disabled(person: Int, is_disabled: Bool)
   | confirm(Pair)
@@ -239,6 +242,8 @@ fn Model.accepts(self, step: Step) -> Bool {
   match step {
     :list(runner, guide, is_listed) => @is_runner(runner) and (@is_guide(guide) or not is_listed)
     :tick(run, person, _) => not @disabled.has(person) and @is_open(run)
+    :unlist_unasked(runner, guide) => @accepts_unasked(:list(runner, guide, false))
+    :untick_unasked(run, person) => @accepts_unasked(:tick(run, person, false))
     :set_profile(person, someone) =>
       not @disabled.has(person) and (someone.is_guide == @is_guide(person) or not @is_out(person))
     :confirm(pair) => {
@@ -259,6 +264,12 @@ fn Model.accepts(self, step: Step) -> Bool {
     :record(run, _) => not @canceled.has(run) and @start_of(run) <= @now
     :set_disabled(_, _) | :wait_until(_) => true
   }
+}
+
+fn Model.accepts_unasked(self, step: Step) -> Bool {
+  var after = copy self
+  after.change(step)
+  @accepts(step) and after.pairs == @pairs
 }
 
 // What each of a pair should have been warned of, in the hour after their run's start.
@@ -294,6 +305,7 @@ fn Model.apply(edit self, step: Step) {
 fn Step.taken_by(self) -> Int {
   match self {
     :list(person, _, _) | :tick(_, person, _) | :set_profile(person, _) | :ask(_, person) => person
+    :unlist_unasked(person, _) | :untick_unasked(_, person) => person
     :confirm(pair) | :release(pair) | :accept(pair) | :decline(pair) => pair.runner
     else => the_captain
   }
@@ -351,6 +363,8 @@ fn Model.change(edit self, step: Step) {
         @end(pair, person, "has pulled out of this run")
       }
     }
+    :unlist_unasked(runner, guide) => @change(:list(runner, guide, false))
+    :untick_unasked(run, person) => @change(:tick(run, person, false))
     :set_profile(person, someone) => {
       why = match (@people[person].is_guide, someone.is_guide) {
         (true, true) => "has changed their limits"
@@ -404,7 +418,8 @@ fn Model.change(edit self, step: Step) {
 }
 
 fn Model.end_unsuitable(edit self, person: Int, why: Str) {
-  for pair in @pairs.filter(it => @is_planned(it.run) and @now < @start_of(it.run)) {
+  coming = @pairs.filter(it => @is_planned(it.run) and @now < @start_of(it.run))
+  for pair in coming.sorted_by(it => @start_of(it.run)) {
     if not @is_acceptable(pair.runner, pair.guide) { @end(pair, person, why) }
   }
 }
@@ -492,10 +507,24 @@ fn clock_at(minute: Int) -> Text { "{(minute / 60).zero_pad(2)}:{(minute % 60).z
 // `model` is as it was before the step.
 fn Group.apply(edit self, step: Step, model: Model) {
   match step {
-    :list(runner, guide, is_listed) =>
-      @people[runner].client.send(Server.guide_lists.set_listed(@people[guide].id, is_listed))
-    :tick(run, person, is_coming) =>
-      @people[person].client.send(Server.ticks.set(@runs[run], is_coming))
+    :list(runner, guide, is_listed) => @people[runner].client.send(
+      Server.guide_lists.set_listed(@people[guide].id, is_listed, agreed_run_ids: @runs)
+    )
+    :tick(run, person, is_coming) => {
+      partner = if model.guide_of(run, person) is some(guide) {
+        some(guide)
+      } else {
+        model.runner_of(run, person)
+      }
+
+      agreed = partner.map(it => copy @people[it].id)
+      @people[person].client.send(
+        Server.ticks.set(@runs[run], is_coming, agreed_partner_id: agreed)
+      )
+    }
+    :unlist_unasked(runner, guide) =>
+      @people[runner].client.send(Server.guide_lists.set_listed(@people[guide].id, false))
+    :untick_unasked(run, person) => @people[person].client.send(Server.ticks.set(@runs[run], false))
     :set_profile(person, Someone { is_guide, minutes, is_long }) => {
       (pace, distance) = ("{minutes}:00", if is_long { Kilometers(10) } else { Kilometers(5) })
       force_profile(
@@ -658,7 +687,7 @@ fn draw_step(edit rng: random.Rng, model: Model, run: Int) -> Step {
   is_starting = model.is_open(run) and model.start_of(run) <= model.now
   if is_starting and rng.below(4) == 0 { return switch_sides(model, person) }
   if is_starting and rng.below(4) == 0 { return draw_lapse(edit rng, model, person) }
-  match rng.below(44) {
+  match rng.below(47) {
     0..=4 => :list(runner, guide, rng.below(3) > 0)
     5..=10 => :tick(soon, person, rng.below(3) > 0)
     11..=13 => {
@@ -679,6 +708,8 @@ fn draw_step(edit rng: random.Rng, model: Model, run: Int) -> Step {
       minute: [8 * 60, 8 * 60 + 45, 9 * 60, 9 * 60 + 45, 11 * 60][rng.below(5)],
       place: "gate {rng.below(2)}",
     })
+    33 => :unlist_unasked(runner, guide)
+    34..=35 => :untick_unasked(soon, person)
     else => :confirm(Pair { run: soon, runner, guide })
   }
 }

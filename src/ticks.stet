@@ -4,7 +4,7 @@ import server/backend { Tx, User }
 import ./access
 import ./endings
 import ./notices
-import ./state { Mark, State, Tick }
+import ./state { Mark, Run, State, Tick }
 import ./terms
 
 // `agreed_partner_id` is the partner whom this person was asked about, and has agreed to leave.
@@ -44,8 +44,10 @@ export mutation set(
   }
 
   member = access.member(db, user)
-  _ = access.open_run(db, member, run_id, tx.now)
+  run = access.open_run(db, member, run_id, tx.now)
   if not is_coming {
+    check_agreed(db, run, db.guide_of(run_id, user.id), agreed_partner_id)
+    check_agreed(db, run, db.pairings.get((run_id, user.id))?.runner_id, agreed_partner_id)
     if db.is_coming(run_id, user.id) { db.unticks.put((run_id, user.id), Mark {}) }
     db.ticks.remove((run_id, user.id))
     return endings.end_on_run(edit db, edit tx, user.id, run_id, :pulled_out)
@@ -56,6 +58,15 @@ export mutation set(
   }
 
   add(edit db, run_id, user.id, tx.now)
+}
+
+// Their screen may be old, or their call slow, so they may not know that they have this partner.
+fn check_agreed(db: State, run: Run, partner_id: Text?, agreed_partner_id: Text?) {
+  if partner_id is some(id) and agreed_partner_id != id {
+    fail calls.invalid(
+      "You're still going on {run.details.when()}, because you're paired with {db.name_of(id)}. To end that pairing, press “I can't make it”."
+    )
+  }
 }
 
 pub fn add(edit db: State, run_id: Str, person_id: Str, now: Moment) {

@@ -11,6 +11,11 @@ pub fn tick(run_id: Str, members: [Member]) {
   for member in members { member.client.send(Server.ticks.set(run_id, true)) }
 }
 
+// They've been asked about leaving this partner, and have agreed.
+pub fn pull_out(run_id: Str, member: Member, partner: Member) {
+  member.client.send(Server.ticks.set(run_id, false, agreed_partner_id: partner.id))
+}
+
 test "a guide sees the coming runs in order, and ticks those they can make"
     with scenarios, test_tabs {
   play(() => {

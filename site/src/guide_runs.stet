@@ -38,7 +38,12 @@ view Guiding(run: GuideRun, runner: GuidedRunner) {
     <PartnerCard name={runner.name} card={runner.card}/>
   </div>
   <div class="row">
-    <PullOutButton run_id={run.id} details={run.details} partner={runner.name}/>
+    <PullOutButton
+      run_id={run.id}
+      details={run.details}
+      partner_id={runner.id}
+      partner={runner.name}
+    />
   </div>
 }
 

@@ -59,13 +59,12 @@ view GuideTile(guide: ListedGuide) {
   action set_listed(is_wanted: Bool) {
     overlap if running
 
-    if not guide.booked.is_empty()
-        and not is_wanted
-        and not await is_sure_of_ending(guide.tie.name) {
+    run_ids = guide.booked.map(run => copy run.id)
+    if not run_ids.is_empty() and not is_wanted and not await is_sure_of_ending(guide.tie.name) {
       return
     }
 
-    await Server.guide_lists.set_listed(guide.tie.guide_id, is_wanted)
+    await Server.guide_lists.set_listed(guide.tie.guide_id, is_wanted, agreed_run_ids: run_ids)
   }
 
   <li class="card stack tight" class.chosen={@is_listed}>
@@ -76,6 +75,14 @@ view GuideTile(guide: ListedGuide) {
     </div>
     <p class="muted">"Up to {guide.limits.in_words()}"</p>
     <p class="muted history">{history_of(guide.tie)}</p>
+    if guide.booked.first() is some(next) {
+      <p class="booked">
+        "Confirmed for {next.when}"
+        if guide.booked.size > 1 {
+          ", and {(guide.booked.size - 1).with_noun("later run", "later runs")}"
+        }
+      </p>
+    }
     <label class="tick">
       <input
         type="checkbox"

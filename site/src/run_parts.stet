@@ -42,7 +42,7 @@ pub view RunTick(label: Str, run_id: Text, details: RunDetails, is_coming: Bool)
 }
 
 // This takes the tick's place once there's a pairing, since someone else is then counting on it.
-pub view PullOutButton(run_id: Text, details: RunDetails, partner: Str) {
+pub view PullOutButton(run_id: Text, details: RunDetails, partner_id: Text, partner: Str) {
   fn pull_out() {
     is_sure = await dialog.confirm(
       "Pull out of the run on {details.when()}?",
@@ -52,7 +52,7 @@ pub view PullOutButton(run_id: Text, details: RunDetails, partner: Str) {
       is_destructive: true,
     )
     if not is_sure { return }
-    await Server.ticks.set(run_id, false)
+    await Server.ticks.set(run_id, false, agreed_partner_id: partner_id)
     announce("You've pulled out.")
   }
 

@@ -215,6 +215,11 @@ view Confirmed(run: RunnerRun, guide: ConfirmedGuide) {
   </div>
   <div class="row">
     <button aria-label="Change guide on {@when}" on.click={await release()}>"Change guide"</button>
-    <PullOutButton run_id={run.id} details={run.details} partner={guide.name}/>
+    <PullOutButton
+      run_id={run.id}
+      details={run.details}
+      partner_id={guide.id}
+      partner={guide.name}
+    />
   </div>
 }
