@@ -1,16 +1,17 @@
 import calls { Edit }
 import test_tabs { css }
-import server/scenarios { TestClient, becomes_true, wait }
+import server/scenarios { TestClient, becomes_true, checkpoint, wait }
 import ../share/run_details { RunDetails }
 import ./account { joined, signed_in }
 import ./endings { force_profile, paired_club }
 import ./main { play }
+import ./notice_mail { mailed }
 import ./pairings { Club, confirm_guide, small_club }
 import ./people { id_of }
 import ./profiles { guide_with, new_guide, runner_with, set_profile }
-import ./schedule { cancel_run, move_run, run_on }
+import ./schedule { add_run, cancel_run, move_run, run_on }
 import ./suggestions { book }
-import ./ticks { pull_out }
+import ./ticks { pull_out, tick }
 import ./guide_lists { take_off_list }
 
 const saturday = "Saturday 6 March, 9:00 am"
@@ -190,5 +191,43 @@ test "the first screen shows the notices of every kind of person" with scenarios
     admin.send(Server.people.set_role(id_of(admin, "Wes"), each(:member, :captain, :admin)))
     expect told(wes).size == 1
     expect wes.open_tab("/").texts(css("[aria-live] .notice p")) == told(wes)
+  })
+}
+
+test "the news of a move says which of a day's runs has moved" with scenarios {
+  play(() => {
+    Club { captain, rae, gus, run, .. } = paired_club()
+    later = add_run(captain, "2027-03-06", "11:00")
+    tick(later, [rae])
+    wait(1m)
+    since = checkpoint()
+    (moved, at, place, news) = each(
+      (
+        later,
+        "10:00",
+        "the north gate",
+        "The 11:00 am run on Saturday 6 March now meets at 10:00 am at the north gate.",
+      ),
+      (
+        run,
+        "10:00",
+        "the north gate",
+        "The 9:00 am run on Saturday 6 March now meets at 10:00 am at the north gate.",
+      ),
+      (
+        run,
+        "09:00",
+        "the pier",
+        "The 9:00 am run on Saturday 6 March now meets at 9:00 am at the pier.",
+      ),
+    )
+    move_run(captain, moved, at, place)
+    wait(1m)
+    expect told(rae.client) == [news] and mailed("Rae", since) == [news]
+    if moved == run {
+      expect told(gus.client)[0] == news and mailed("Gus", since) == [news]
+    } else {
+      expect told(gus.client).size == 1 and mailed("Gus", since).is_empty()
+    }
   })
 }
