@@ -65,18 +65,18 @@ type Event =
   | dropped
   | guide_unable(guide: Int)
   | runner_disabled(runner: Int)
-  | moved
+  | moved(from_minute: Int)
   | canceled
   | guide_wanted
   | asked(by: Int)
   | guide_free
   | introduced(guide: Int)
 
-// This has no time or place of its own, since a notice has to say how the run stands now.
+// A notice has to say how the run stands now, so the only time in this is the one that a move left.
 data News { person: Int, run: Int, event: Event }
 
 fn News.is_of_pairing(self) -> Bool {
-  @event is not :moved | :canceled | :guide_wanted | :asked(_) | :guide_free | :introduced(_)
+  @event is not :moved(_) | :canceled | :guide_wanted | :asked(_) | :guide_free | :introduced(_)
 }
 
 const strong_guide = Someone { is_guide: true, minutes: 5, is_long: true }
@@ -399,9 +399,9 @@ fn Model.change(edit self, step: Step) {
     }
     :decline(pair) => @turned_down.push((pair.runner, pair.guide))
     :move(run, meeting) => if meeting != @meetings[run] {
+      @news.retain(it => it.run != run or it.event is not :moved(_))
+      @tell_of_run(run, :moved(@meetings[run].minute))
       @meetings[run] = meeting
-      @news.retain(it => it.run != run or it.event is not :moved)
-      @tell_of_run(run, :moved)
     }
     :cancel(run) => if not @canceled.has(run) {
       @canceled.push(run)
@@ -456,10 +456,12 @@ const day_names: [Str; 7] = [
 ]
 
 // Every run is in the morning.
+fn time_of(minute: Int) -> Text { "{minute / 60}:{(minute % 60).zero_pad(2)} am" }
+
 fn Model.words_of(self, news: News) -> Text {
   (meeting, date) = (@meetings[news.run], date_after(run_days[news.run]))
   on = "on {day_names[run_days[news.run] % 7]} {date.day} {time.month_names[date.month - 1]}"
-  at = "{meeting.minute / 60}:{(meeting.minute % 60).zero_pad(2)} am"
+  at = time_of(meeting.minute)
   match news.event {
     :confirmed(by) => "p{by} has confirmed you as their guide {on}, {at}."
     :released(by, why) => "p{by} no longer needs you as their guide {on}, {at}. p{by} {why}."
@@ -469,7 +471,8 @@ fn Model.words_of(self, news: News) -> Text {
     :guide_unable(guide) => "p{guide} can't guide you at present, so don't count on them {on}, {at}. You can change guide."
     :runner_disabled(runner) =>
       "p{runner} can't run with you at present, so don't count on them {on}, {at}."
-    :moved => "The run {on} now meets at {at} at {meeting.place}."
+    :moved(from_minute) =>
+      "The {time_of(from_minute)} run {on} now meets at {at} at {meeting.place}."
     :canceled => "The run {on}, {at} has been canceled."
     :guide_wanted => "A runner needs a guide {on}, {at}. If you can come, please tick that run."
     :asked(by) => "p{by} has asked for a guide {on}, {at}."
