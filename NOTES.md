@@ -29,6 +29,7 @@ Each has the answer that the app gives today.
 21. When my pairing ends through my partner's change, my notice says why, as far as rule 11 allows.
 22. Each such ending brings me one notice and one email, apart from what's said below of disabled accounts.
 23. My ticks and list never end a pairing without my agreeing.
+24. My last email about a move says which run moved, and where and when it now meets.
 
 | Who | May see | May do |
 |-|-|-|
@@ -65,6 +66,7 @@ A captain or an admin can be a runner or a guide as well.
 - Two runs can't start at the same moment, or show the same day and time.
 - Anyone may tick two runs that start less than an hour apart. A guide who is paired on one isn't offered, counted or shown as free on the other. A runner who is paired on one isn't counted on the other for guides, captains or the hint, and her page and the captain's give the first run's time. A confirmation that would break rule 16 is refused with the other run's time, and a move with the people's names. Pairs that already overlap stay, and only block a move that adds an overlap.
 - A run's time, place and words can change until it starts, but not its day. Ticks and pairings stay.
+- The news of a move names the run by the time that it had just before that change, even if only its place changed. Notices that an earlier release saved keep their words.
 - People are told, on their first screen and by email, when they're let in, when their partner makes or ends their pairing or is disabled, and when a run they've ticked moves or is canceled.
 - The second sentence of the news of an ending gives the reason, even after the start: the partner "has pulled out of this run", "has chosen to change guide", "has changed their limits" (a guide) or "their pace or distance" (a runner), or "isn't guiding" or "isn't running at present". That last is for both switching sides and being disabled, and a switch outranks a new pace or distance in the same change.
 - A reason stays as written, even if the change is undone or the run moves. A disabled person's emails and news of one's own disabling give none, and nor do notices from before the release that added reasons.

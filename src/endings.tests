@@ -292,7 +292,7 @@ test "each pairing that new limits end gives the reason, which outlasts an undoi
 
     move_run(captain, run, "10:00", "the north gate")
     expect told(rae.client) == [
-      "The run on Saturday 6 March now meets at 10:00 am at the north gate.",
+      "The 9:00 am run on Saturday 6 March now meets at 10:00 am at the north gate.",
       second,
       lost_gus(reason, when: "Saturday 6 March, 10:00 am"),
     ]

@@ -236,7 +236,7 @@ test "an introduction follows a moved run, and can be accepted until it closes" 
     move_run(cal, run, "10:00", "the north gate")
     move_clock(24h * 5 + 62m)
     expect told(rae.client) == [
-      "The run on Saturday 6 March now meets at 10:00 am at the north gate.",
+      "The 9:00 am run on Saturday 6 March now meets at 10:00 am at the north gate.",
       meet_hal.replace("9:00", "10:00"),
     ]
     expect ask_for_guide(rae, run) fails e and e.message == "That run has already started."

@@ -62,7 +62,7 @@ test "someone who is disabled by mistake is emailed what they missed, once they'
     for _ in 0..2 { captain.send(Server.people.set_disabled(rae.id, false)) }
     wait(1m)
     expect mailed("Rae", since).sorted() == [
-      "The run on Saturday 6 March now meets at 7:00 am at the pier.",
+      "The 9:00 am run on Saturday 6 March now meets at 7:00 am at the pier.",
       "Your pairing on Saturday 6 March, 7:00 am ended when your account was disabled.",
     ]
   })

@@ -111,7 +111,7 @@ test "everyone who is coming is told if a run moves, and if it's canceled" with 
       (RunDetails { ..saved, place: "the pier" }, "9:00 am at the pier"),
     )
     _ = captain.send(Server.schedule.change(run, Edit.of(renamed, moved.0)))
-    expect told(rae.client) == ["The run on Saturday 6 March now meets at {moved.1}."]
+    expect told(rae.client) == ["The 9:00 am run on Saturday 6 March now meets at {moved.1}."]
 
     cancel_run(captain, run)
     for member in [rae, gus, fay] {
@@ -133,7 +133,7 @@ test "no notice still gives a run's old time or place once it has moved" with sc
     fay.client.send(Server.ticks.set(run, true))
 
     expect told(gus.client) == [
-      "The run on Saturday 6 March now meets at 8:00 am at the lock.",
+      "The 9:00 am run on Saturday 6 March now meets at 8:00 am at the lock.",
       "Rae has confirmed you as their guide on Saturday 6 March, 8:00 am.",
     ]
     expect told(fay.client).is_empty()

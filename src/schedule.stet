@@ -73,8 +73,9 @@ export mutation change(
   overlapping = overlaps.slot_of(db, id, tx.now).other_ids
   check_shares_nobody(db, id, overlapping.filter(other_id => not overlapped.has(other_id)))
   if details.time != run.details.time or details.place != run.details.place {
-    meeting = "{time_in_words(details.time)} at {details.place}"
-    news = "The run on {day_in_words(details.day)} now meets at {meeting}."
+    // A day can have several runs, and people know this one by the time that it had.
+    known_as = "{time_in_words(run.details.time)} run on {day_in_words(details.day)}"
+    news = "The {known_as} now meets at {time_in_words(details.time)} at {details.place}."
     notices.tell_of_run(edit db, edit tx, id, run, changed, news)
   }
 
