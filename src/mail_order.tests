@@ -1,0 +1,106 @@
+// The order in which a relay accepts mail. The usual fake relay takes each mail as it arrives, and
+// only delays its reply, so these scenes have one of their own.
+import net
+import streams
+import tasks
+import server/scenarios { start, wait }
+import ./account { address_of }
+import ./main { play_beside }
+import ./notices { told }
+import ./pairings { Club, confirm_guide, small_club }
+import ./schedule { move_run }
+
+with scenarios, Relay = Mailroom {}
+
+shared port Relay = Mailroom { stall_next, take_stall, accept, accepted_for }
+
+// Both lists are by address, and `accepted` has the first line of each mail.
+type Mailroom { stalls: List<(Text, Duration)> = [], accepted: List<(Text, Text)> = [] }
+
+fn Mailroom.stall_next(edit self, name: Str, time: Duration) {
+  @stalls.push((address_of(name), time))
+}
+
+fn Mailroom.take_stall(edit self, to: Str) -> Duration {
+  at = @stalls.find_where(stall => stall.0 == to) else return 0s
+  @stalls.remove(at).1
+}
+
+fn Mailroom.accept(edit self, to: Str, news: Str) { @accepted.push((Text(to), Text(news))) }
+
+fn Mailroom.accepted_for(self, name: Str) -> List<Text> {
+  @accepted.filter(mail => mail.0 == address_of(name)).map(mail => copy mail.1)
+}
+
+fn serve_relay() {
+  listener = net.listen("127.0.0.1", 2525) catch _ { panic("the port is free") }
+  tasks.workers(
+    max_tasks: 100,
+    () => listener.next_client(),
+    client => {
+      take_mail(client) catch _ { return }
+    },
+  )
+}
+
+fn take_mail(client: net.Conn) {
+  var lines = streams.LineReader.new(1000), to = "", message: Text? = none
+  client.add("220 relay\r\n")
+  while client.next_line(edit lines) {
+    line = lines.line().utf8_lossy()
+    if message is some(text) {
+      if line != "." {
+        message = "{text}{line}\n"
+        continue
+      }
+
+      _ = tasks.sleep(Relay.take_stall(to))
+      body = text.cut_text("\n\n").1 else panic("it has no body")
+      Relay.accept(to, body.replace("=\n", "").lines()[0])
+      message = none
+    } else if line.strip_prefix("RCPT TO:<") is some(rest) {
+      to = rest.cut('>').0
+    } else if line == "DATA" {
+      message = ""
+      client.add("354 go on\r\n")
+      continue
+    }
+
+    client.add("250 ok\r\n")
+  }
+}
+
+// The club's invitations go through the usual relay.
+fn play_with_relay(scene: fn(Club)) {
+  play_beside(serve_relay, () => {
+    club = small_club()
+    start(["SMTP=127.0.0.1:2525"])
+    scene(club)
+  })
+}
+
+test "a stalled mail of a move isn't the last, and holds up nobody else's" {
+  play_with_relay(club => {
+    Relay.stall_next("Gus", 10s)
+    move_run(club.captain, club.run, "10:00", "the north gate")
+    wait(3s)
+    move_run(club.captain, club.run, "11:00", "the north gate")
+    wait(1s)
+    news = "The 10:00 am run on Saturday 6 March now meets at 11:00 am at the north gate."
+    expect Relay.accepted_for("Fay").size == 2 and Relay.accepted_for("Fay").last() == news
+    wait(1m)
+    expect Relay.accepted_for("Gus").last() == news and told(club.gus.client) == [news]
+  })
+}
+
+test "a stalled mail of a confirmation doesn't come after the release" {
+  play_with_relay(club => {
+    Relay.stall_next("Gus", 10s)
+    confirm_guide(club.rae, club.run, club.gus)
+    wait(3s)
+    club.rae.client.send(Server.pairings.release(club.run, club.gus.id))
+    wait(1m)
+    expect Relay.accepted_for("Gus").last()
+      == "Rae no longer needs you as their guide on Saturday 6 March, 9:00 am. Rae has chosen to change guide."
+  })
+}
