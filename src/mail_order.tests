@@ -1,14 +1,16 @@
 // The order in which a relay accepts mail. The usual fake relay takes each mail as it arrives, and
 // only delays its reply, so these scenes have one of their own.
 import net
+import random
 import streams
 import tasks
 import server/scenarios { start, wait }
-import ./account { address_of }
+import ./account { address_of, signed_in }
 import ./main { play_beside }
 import ./notices { told }
 import ./pairings { Club, confirm_guide, small_club }
-import ./schedule { move_run }
+import ./people
+import ./schedule { cancel_run, move_run }
 
 with scenarios, Relay = Mailroom {}
 
@@ -102,5 +104,83 @@ test "a stalled mail of a confirmation doesn't come after the release" {
     wait(1m)
     expect Relay.accepted_for("Gus").last()
       == "Rae no longer needs you as their guide on Saturday 6 March, 9:00 am. Rae has chosen to change guide."
+  })
+}
+
+// What Gus's last mails should say.
+type Facts {
+  minute: Int = 0,
+  run_news: Text? = none,
+  is_canceled: Bool = false,
+  is_paired: Bool = false,
+  is_disabled: Bool = false,
+  has_dismissed: Bool = false,
+}
+
+fn Facts.time(self) -> Text { "9:{@minute.zero_pad(2)}" }
+
+fn take_step(edit club: Club, edit facts: Facts, choice: Int) {
+  match choice {
+    0..=2 if not facts.is_canceled => {
+      was = facts.time()
+      facts.minute += 5
+      move_run(club.captain, club.run, "0{facts.time()}", "the pier")
+      facts.run_news =
+        "The {was} am run on Saturday 6 March now meets at {facts.time()} am at the pier."
+    }
+    3 if not facts.is_canceled => {
+      cancel_run(club.captain, club.run)
+      facts.is_canceled = true
+      facts.run_news = "The run on Saturday 6 March, {facts.time()} am has been canceled."
+    }
+    4..=7 if not facts.is_canceled and not facts.is_disabled => {
+      if facts.is_paired {
+        club.rae.client.send(Server.pairings.release(club.run, club.gus.id))
+      } else {
+        confirm_guide(club.rae, club.run, club.gus)
+      }
+
+      facts.is_paired = not facts.is_paired
+    }
+    8..=9 if not facts.is_disabled => {
+      for notice in club.gus.client.send(Server.notices.mine()) {
+        club.gus.client.send(Server.notices.dismiss(notice.id))
+        facts.has_dismissed = true
+      }
+    }
+    10..=11 => {
+      facts.is_disabled = not facts.is_disabled
+      facts.is_paired = facts.is_paired and facts.is_canceled
+      club.captain.send(Server.people.set_disabled(club.gus.id, facts.is_disabled))
+      if not facts.is_disabled { club.gus.client = signed_in("Gus") }
+    }
+    else => {}
+  }
+}
+
+test "whatever happens while mail is stalled, the last on each subject is the latest news" {
+  set_time_limit(5m)
+  play_with_relay(fresh_club => {
+    var rng = random.new(each(1..=120)), club = fresh_club, facts = Facts {}
+    for _ in 0..2 + rng.below(5) {
+      Relay.stall_next("Gus", 10s * rng.below(3))
+      take_step(edit club, edit facts, rng.below(12))
+      wait(1s * rng.below(4))
+    }
+
+    wait(5m)
+    mails = Relay.accepted_for("Gus")
+    of_run = mails.filter(mail => mail.starts_with("The "))
+    of_pairing = mails.filter(mail => not of_run.has(mail))
+
+    // Someone who is disabled isn't told of a run, and news that has been read can be left out.
+    if not facts.is_disabled and not (facts.has_dismissed and mails.is_empty()) {
+      expect of_run.last() == facts.run_news
+      if facts.is_canceled { expect mails.last() == facts.run_news }
+    }
+
+    if of_pairing.last() is some(last) and not facts.is_canceled {
+      expect last.starts_with("Rae has confirmed you") == facts.is_paired
+    }
   })
 }
