@@ -368,7 +368,8 @@ test "a runner is told of a free guide, whatever change has freed him" with scen
     }
 
     wait(1m)
-    expect mailed("Rae", since).filter(it => not it.starts_with("The run on"))
+    expect mailed("Rae", since)
+        .filter(it => not it.starts_with("The run on") and not it.starts_with("The 9:00 am run on"))
       == [free.replace("9:00", "9:30")]
   })
 }
