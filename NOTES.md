@@ -30,6 +30,7 @@ Each has the answer that the app gives today.
 22. Each such ending brings me one notice and one email, apart from what's said below of disabled accounts.
 23. My ticks and list never end a pairing without my agreeing.
 24. My last email about a move says which run moved, and where and when it now meets.
+25. Of my emails about a run's move or cancellation, or my pairing on it, the last that the relay accepts is the latest news that I was told. Nobody's stalled mail holds up mine.
 
 | Who | May see | May do |
 |-|-|-|
@@ -70,7 +71,8 @@ A captain or an admin can be a runner or a guide as well.
 - People are told, on their first screen and by email, when they're let in, when their partner makes or ends their pairing or is disabled, and when a run they've ticked moves or is canceled.
 - The second sentence of the news of an ending gives the reason, even after the start: the partner "has pulled out of this run", "has chosen to change guide", "has changed their limits" (a guide) or "their pace or distance" (a runner), or "isn't guiding" or "isn't running at present". That last is for both switching sides and being disabled, and a switch outranks a new pace or distance in the same change.
 - A reason stays as written, even if the change is undone or the run moves. A disabled person's emails and news of one's own disabling give none, and nor do notices from before the release that added reasons.
-- A newer notice about the same thing replaces the older. A run's notices follow it if it moves, and go an hour after its start. One that has gone or been dismissed is no longer emailed.
+- A newer notice about the same thing replaces the older. A run's notices follow it if it moves, and go an hour after its start. One that has gone is no longer emailed, and nor is one that has been dismissed. But news of a move, a cancellation or a pairing that followed other such news of that run is emailed even so, since it may correct an earlier email.
+- Someone who unticks a run, or is disabled, isn't emailed its later moves, and a captain isn't emailed her own. So their last email may give an old time.
 - Disabling an account ends its coming pairings. If it had any, the person gets one email with those runs' days and times, and no partner or place. They get the same kind of email if, while they're disabled, their partner ends a pair that stood after the start, or news of an earlier ending is still to be mailed.
 - Enabling an account brings back its ticks and its place on lists, but not those pairings. The person is then told of each pairing that ended, and of any change to a run they've ticked.
 

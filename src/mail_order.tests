@@ -184,3 +184,18 @@ test "whatever happens while mail is stalled, the last on each subject is the la
     }
   })
 }
+
+// The stall is longer than the server waits, so each of his mails fails, and is tried again.
+test "however much of one person's mail is stalled, and for however long, others get theirs" {
+  set_time_limit(2m)
+  play_with_relay(club => {
+    for _ in 0..100 { Relay.stall_next("Gus", 15m) }
+    pause = each(0s, 2m, 47m)
+    for minute in 10..22 {
+      move_run(club.captain, club.run, "09:{minute}", "the pier")
+      wait(1s)
+      expect Relay.accepted_for("Fay").size == minute - 9
+      wait(pause)
+    }
+  })
+}

@@ -14,18 +14,29 @@ data NoticeKey { person_id: Text, id: Text }
 
 NoticeKey is Json { is_saved = true }
 
-data Outbox {}
-
-Outbox is jobs.Queue {
-  name = "notices"
-  Value = NoticeKey
-}
-
 // Someone who is disabled can't read their notices, but might still turn up for these runs.
 data Loss { person_id: Text, run_ids: List<Text> }
 
 Loss is Json { is_saved = true }
 
+type Letter = notice(NoticeKey) | loss(Loss)
+
+Letter is Json { is_saved = true }
+
+// All of a person's mail is in this one queue, with them as its owner, so that it can take turns.
+data Outbox {}
+
+Outbox is jobs.Queue {
+  name = "notices"
+  Value = Letter
+
+  // An earlier release saved just the notice's key.
+  fn read(saved: jobs.SavedJson) -> Letter {
+    saved.read<Letter>() catch _ { :notice(saved.read<NoticeKey>()) }
+  }
+}
+
+// Only an earlier release adds to this. What it left is moved to the outbox.
 data Losses {}
 
 Losses is jobs.Queue {
@@ -35,39 +46,51 @@ Losses is jobs.Queue {
 
 // The job is saved in the same change as the notice, so a crash can't lose one without the other.
 pub fn queue(edit tx: Tx, person_id: Str, id: Str) {
-  Outbox {}.add(edit tx, person_id, NoticeKey { person_id, id })
+  Outbox {}.add(edit tx, person_id, :notice(NoticeKey { person_id, id }))
 }
 
 // Sends one mail about all of the runs.
 pub fn queue_loss(edit tx: Tx, person_id: Str, run_ids: List<Text>) {
-  Losses {}.add(edit tx, person_id, Loss { person_id, run_ids })
+  Outbox {}.add(edit tx, person_id, :loss(Loss { person_id, run_ids }))
 }
 
 // Sends mail until the server stops. account_mail.stet logs what's wrong with the settings.
 pub fn send_all() {
   (mailer, site_url) = (mail_settings.mailer(), mail_settings.site_url()) catch _ { return }
+
+  // A person's next mail waits for the relay's answer to their last, so it can't overtake that.
+  options = jobs.Options { max_concurrent_per_owner: 1 }
   _ = tasks.all(
-    () => Outbox {}.run_calls(database, :one_peer, job => send_notice(mailer, site_url, job)),
-    () => Losses {}.run_calls(
+    () => Outbox {}.run_calls(
       database,
       :one_peer,
-      job => send_loss(mailer, job.idempotency_key, job.value),
+      job => match job.value {
+        :notice(notice) => send_notice(mailer, site_url, job.idempotency_key, notice)
+        :loss(loss) => send_loss(mailer, job.idempotency_key, loss)
+      },
+      options: options,
+    ),
+    () => Losses {}.run(
+      database,
+      :exact,
+      _ => (),
+      (_, tx, loss, _) => { queue_loss(edit tx, loss.person_id, loss.run_ids) },
     ),
   )
 }
 
 // The notice is read afresh at each try, so a mail that was held up never brings old news.
-fn send_notice(mailer: Mailer, site_url: Href, job: jobs.Job<NoticeKey>) {
-  NoticeKey { person_id, id } = job.value
+fn send_notice(mailer: Mailer, site_url: Href, key: Str, notice_key: NoticeKey) {
+  NoticeKey { person_id, id } = notice_key
   notice = database.state().notices.get((person_id, id)) else return
   member = database.members().get(person_id) else return
-  if notice.expires <= Clock.now() { return }
+  if notice.expires <= Clock.now() or (notice.is_dismissed and not notice.is_correction) { return }
   if not member.disabled {
     text = "{notice.text}\n\nYour runs: {site_url}\n"
-    send(mailer, job.idempotency_key, member.name, subject_of(notice.topic), text)
+    send(mailer, key, member.name, subject_of(notice.topic), text)
   } else if notice.topic is :pairing(run_id) {
     // They've been disabled since this was queued, and it may be news of an ending.
-    send_loss(mailer, job.idempotency_key, Loss { person_id, run_ids: [run_id] })
+    send_loss(mailer, key, Loss { person_id, run_ids: [run_id] })
   }
 }
 

@@ -1,7 +1,12 @@
-import server/scenarios { Checkpoint, checkpoint, kill, move_clock, set_peer, start, wait }
+import server/rules
+import server/saved_state
+import server/scenarios {
+  Checkpoint, checkpoint, kill, main_host, move_clock, set_peer, start, wait,
+}
 import ./account { address_of }
 import ./endings { paired_club }
 import ./main { play }
+import ./notices
 import ./pairings { Club, confirm_guide, pairing_count, small_club }
 import ./people
 import ./profiles { new_runner }
@@ -173,5 +178,60 @@ test "half a year of lost pairings fit in the one email" with scenarios {
     wait(5m)
     mails = mailed("Rae", since)
     expect mails.size == 1 and runs.all(run => mails[0].contains(run.details.when()))
+  })
+}
+
+test "a notice that's dismissed while mail is down is only mailed if it follows other news"
+    with scenarios {
+  play(() => {
+    Club { captain, gus, fay, run, .. } = paired_club()
+    wait(1m)
+    set_peer("smtp", :down)
+    move_run(captain, run, "10:00", "the pier")
+    for member in [gus, fay] {
+      for notice in member.client.send(Server.notices.mine()) {
+        member.client.send(Server.notices.dismiss(notice.id))
+      }
+    }
+
+    set_peer("smtp", :ok)
+    since = checkpoint()
+    wait(15m)
+    news = "The 9:00 am run on Saturday 6 March now meets at 10:00 am at the pier."
+    expect mailed("Gus", since) == [news] and mailed("Rae", since) == [news]
+    expect mailed("Fay", since).is_empty()
+  })
+}
+
+data EarlierOutbox {}
+
+EarlierOutbox is jobs.Queue {
+  name = "notices"
+  Value = NoticeKey
+}
+
+test "mail that an earlier release left waiting is still sent" with scenarios {
+  play(() => {
+    Club { captain, gus, fay, run, .. } = paired_club()
+    captain.send(Server.people.set_disabled(fay.id, true))
+    id = gus.client.send(Server.notices.mine())[0].id
+    wait(1m)
+    kill()
+    main_host().run_function(() => {
+      with saved_state.Store = database.open(state.store_options) {
+        database.change(rules.no_caller(), (_, tx) => {
+          EarlierOutbox {}.add(edit tx, gus.id, NoticeKey { person_id: gus.id, id })
+          Losses {}.add(edit tx, fay.id, Loss { person_id: fay.id, run_ids: [run] })
+        })
+      }
+    })
+
+    since = checkpoint()
+    start([])
+    wait(1m)
+    expect mailed("Gus", since)
+      == ["Rae has confirmed you as their guide on Saturday 6 March, 9:00 am."]
+    expect mailed("Fay", since)
+      == ["Your account is disabled, and you're no longer paired on Saturday 6 March, 9:00 am."]
   })
 }

@@ -246,6 +246,7 @@ test "the partner is told when a pairing ends" {
     ("ron", guss_news),
     ("rae", Notice { ..guss_news, topic: :pairing("another") }),
     ("rae", Notice { ..guss_news, expires: Moment.epoch() }),
+    ("rae", Notice { ..guss_news, is_dismissed: true }),
     ("rae", pairing_notice("Gus is looking forward to it.")),
     ("rae", pairing_notice(guss_news.text.replace(" Gus has pulled out of this run.", ""))),
   ] {

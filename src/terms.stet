@@ -366,6 +366,7 @@ pub spec fn has_warning(db: State, id: Str, run_id: Str, now: Moment) -> Bool {
       and db.notices.row(key) is some(notice)
       and notice.topic == :pairing(run_id)
       and now < notice.expires
+      and not notice.is_dismissed
       and notice.text.contains("don't count on them")
   }
 }
