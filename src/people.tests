@@ -1,5 +1,5 @@
 import test_tabs { css, open_tab }
-import server/scenarios { TestClient, anonymous, becomes_true, checkpoint }
+import server/scenarios { TestClient, anonymous, becomes_true, checkpoint, wait }
 import ./account { address_of, joined, mailed_code, signed_in }
 import ./main { play }
 import ./people
@@ -92,5 +92,25 @@ test "disabling a newcomer and enabling them again doesn't let them in" with sce
     expect admin.send(Server.account.me()).waiting_count == 1
     expect not signed_in("wes").send(Server.account.me()).is_let_in
     expect wes.send(Server.account.me()) fails e and e.kind is :signed_out
+  })
+}
+
+test "two captains set out to disable an account, and then to enable it" with scenarios, test_tabs {
+  play(() => {
+    (admin, (_, gus_id)) = (signed_in("admin"), invited("Gus"))
+    tab = invited("Cal", :captain).0.open_tab("/people")
+    signing_in = Server.account.sign_in(address_of("Gus"), "a-password")
+    for (button, is_disabled, news) in [
+      ("Disable account", true, "Gus's account is disabled."),
+      ("Enable account", false, "Gus's account is enabled."),
+    ] {
+      tab.click("Manage Gus")
+      tab.focus(button)
+      admin.send(Server.people.set_disabled(gus_id, is_disabled))
+      wait(3s)
+      tab.press("enter")
+      expect (anonymous().post_call(signing_in).status() == 200) == not is_disabled
+      expect tab.is_visible(news)
+    }
   })
 }
