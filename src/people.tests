@@ -114,3 +114,55 @@ test "two captains set out to disable an account, and then to enable it" with sc
     }
   })
 }
+
+type Change = disabled(Bool) | role(Role)
+
+fn Change.button(self) -> Text {
+  match self {
+    :disabled(is_disabled) => if is_disabled { "Disable account" } else { "Enable account" }
+    :role(role) => "Make {role.name}"
+  }
+}
+
+fn Change.make(self, staff: TestClient, id: Str) {
+  match self {
+    :disabled(is_disabled) => staff.send(Server.people.set_disabled(id, is_disabled))
+    :role(role) => staff.send(Server.people.set_role(id, role))
+  }
+}
+
+test "whatever others do to an account meanwhile, a button does just what it said when it was chosen"
+    with scenarios, test_tabs {
+  set_time_limit(2m)
+  play(() => {
+    (admin, (_, gus_id)) = (signed_in("admin"), invited("Gus"))
+    (disable, enable, promote) =
+      (Change.disabled(true), Change.disabled(false), Change.role(:captain))
+    chosen = each(disable, enable, promote)
+    if chosen == enable { disable.make(admin, gus_id) }
+    tab = invited("Ann", :admin).0.open_tab("/people")
+    tab.click("Manage Gus")
+    tab.focus(chosen.button())
+    for _ in 0..2 {
+      each(disable, enable, promote).make(admin, gus_id)
+      wait(3s)
+    }
+
+    before = person_of(admin, gus_id)
+    tab.press("enter")
+    after = person_of(admin, gus_id)
+    match chosen {
+      :disabled(is_disabled) => {
+        expect (after.standing is :disabled) == is_disabled and after.role == before.role
+        expect tab.is_visible(
+          "Gus's account is {if is_disabled { "disabled" } else { "enabled" }}."
+        )
+      }
+      :role(role) => expect after.role == role and after.standing == before.standing
+    }
+  })
+}
+
+fn person_of(staff: TestClient, id: Str) -> Person {
+  staff.send(Server.people.list()).first_where(it => it.id == id) else panic("not listed")
+}
