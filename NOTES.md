@@ -31,6 +31,7 @@ Each has the answer that the app gives today.
 23. My ticks and list never end a pairing without my agreeing.
 24. My last email about a move says which run moved, and where and when it now meets.
 25. Of my emails about a run's move or cancellation, or my pairing on it, the last that the relay accepts is the latest news that I was told. Nobody's stalled mail holds up mine.
+26. A button that I knew as "Disable account" never enables anyone.
 
 | Who | May see | May do |
 |-|-|-|
@@ -73,6 +74,7 @@ A captain or an admin can be a runner or a guide as well.
 - A reason stays as written, even if the change is undone or the run moves. A disabled person's emails and news of one's own disabling give none, and nor do notices from before the release that added reasons.
 - A newer notice about the same thing replaces the older. A run's notices follow it if it moves, and go an hour after its start. One that has gone is no longer emailed, and nor is one that has been dismissed. But news of a move, a cancellation or a pairing that followed other such news of that run is emailed even so, since it may correct an earlier email.
 - Someone who unticks a run, or is disabled, isn't emailed its later moves, and a captain isn't emailed her own. So their last email may give an old time.
+- An account's dialog keeps the "Disable account" or "Enable account" that it opened with. If someone else has done that meanwhile, pressing it changes nothing, and the message still says that the account is disabled, or enabled.
 - Disabling an account ends its coming pairings. If it had any, the person gets one email with those runs' days and times, and no partner or place. They get the same kind of email if, while they're disabled, their partner ends a pair that stood after the start, or news of an earlier ending is still to be mailed.
 - Enabling an account brings back its ticks and its place on lists, but not those pairings. The person is then told of each pairing that ended, and of any change to a run they've ticked.
 

@@ -41,7 +41,8 @@ view InviteForm(is_admin: Bool, on.close) {
 }
 
 pub view ManageDialog(person: Person, is_admin: Bool, on.close) {
-  live is_disabled = person.standing is :disabled
+  // This doesn't follow the account, so the button can't become its opposite under someone's finger.
+  var is_disabling = person.standing is not :disabled
 
   fn finish(news: Str) {
     announce(news)
@@ -64,13 +65,13 @@ pub view ManageDialog(person: Person, is_admin: Bool, on.close) {
           </button>
         }
         <button
-          class.danger={not @is_disabled}
+          class.danger={@is_disabling}
           on.click={
-            await Server.people.set_disabled(person.id, not @is_disabled)
-            finish("{person.name}'s account has been changed.")
+            await Server.people.set_disabled(person.id, @is_disabling)
+            finish("{person.name}'s account is {if @is_disabling { "disabled" } else { "enabled" }}.")
           }
         >
-          if @is_disabled { "Enable account" } else { "Disable account" }
+          if @is_disabling { "Disable account" } else { "Enable account" }
         </button>
         if person.standing is :invited {
           <button on.click={await Server.people.withdraw(person.id)}>"Withdraw invitation"</button>

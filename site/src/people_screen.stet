@@ -81,7 +81,7 @@ view PeopleTable(everyone: List<Person>, is_admin: Bool) {
     }
   </DataTable>
   if everyone.first_where(person => person.id == @managed_id) is some(person) {
-    <ManageDialog person={person} is_admin={is_admin} on.close={@managed_id = ""}/>
+    <ManageDialog key={person.id} person={person} is_admin={is_admin} on.close={@managed_id = ""}/>
   }
 }
 
