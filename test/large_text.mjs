@@ -7,8 +7,14 @@ import { once } from "node:events";
 import { writeFileSync } from "node:fs";
 import { setTimeout as sleep } from "node:timers/promises";
 
-// Each is a width, a height and a font size.
-const windows = [[320, 568, 16], [320, 568, 24], [360, 640, 32]];
+// Each is a width, a height and a font size. The short ones are what zooming in leaves.
+const windows = [16, 20, 24, 32].flatMap(fontSize =>
+  [[320, 256], [320, 568], [360, 640], [390, 800], [480, 640], [640, 360], [780, 800], [1280, 800], [1920, 1080]]
+    .filter(([width]) => width >= 360 || fontSize <= 24)
+    .map(size => [...size, fontSize]));
+
+// Nothing makes people put spaces in what they type.
+const longWord = "Llanfairpwllgwyngyllgogerychwyrndrobwll";
 
 const { PROGRAM, URL: site, SKIP_FILE, CHROME = "chromium" } = process.env;
 const password = "a-password";
@@ -50,15 +56,18 @@ async function invite(admin, name, role, side) {
   return { name, cookie, id };
 }
 
-// Returns each person, with their main links and the addresses of their screens.
+// Returns each person, with their main links and their screens. A screen is an address, and then
+// any button to press there.
 async function makeGroup() {
   const admin = await signIn("admin@example.com");
   const cal = await invite(admin, "Cal", "captain", "runner");
   const rae = await invite(admin, "Rae", "member", "runner");
   const gus = await invite(admin, "Gus", "member", "guide");
-  const fay = await invite(admin, "Fay", "member", "guide");
+  const fay = await invite(admin, `Fay ${longWord}`, "member", "guide");
+  const hal = await invite(admin, `Hal ${longWord}`, "member", "guide");
+  const ron = await invite(admin, `Ron ${longWord}`, "member", "runner");
   const day = new Date(Date.now() + 3 * 86_400_000).toISOString().slice(0, 10);
-  const details = { title: "Park loop", day, time: "09:00", place: "the north gate", note: "" };
+  const details = { title: longWord, day, time: "09:00", place: longWord, note: longWord };
   await call(admin, "schedule/add", { zone_name: "UTC", details, weeks: 2 });
   const runs = (await call(rae.cookie, "runner_runs/coming")).map(run => run.id);
   for (const guide of [gus, fay]) {
@@ -68,15 +77,25 @@ async function makeGroup() {
     }
   }
   await call(rae.cookie, "pairings/confirm", { run_id: runs[0], guide_id: gus.id });
+  await call(cal.cookie, "pairings/confirm", { run_id: runs[0], guide_id: fay.id });
+  for (const person of [hal, ron]) await call(person.cookie, "ticks/set", { run_id: runs[0], is_coming: true });
+  await call(ron.cookie, "requests/ask", { run_id: runs[0] });
+  await call(cal.cookie, "introductions/introduce", { run_id: runs[0], runner_id: ron.id, guide_id: hal.id });
 
+  const roster = `/schedule/${runs[0]}`, runnerLinks = ["Runs", "Guides", "Profile", "Sign out"];
   return [
     {
       ...cal,
       links: ["Runs", "Guides", "Schedule", "Cover", "People", "Profile", "Sign out"],
-      screens: ["/", "/guides", "/schedule", "/cover", "/people", "/profile"],
+      screens: [
+        "/", "/guides", "/guides On my list: Fay", "/schedule", roster, `${roster} Introduce a guide`, `${roster}/edit`,
+        "/new-run", "/cover", "/people", "/people Manage Fay", "/people Invite someone", "/profile", "/account",
+      ],
     },
-    { ...rae, links: ["Runs", "Guides", "Profile", "Sign out"], screens: ["/", "/guides", "/profile"] },
+    { ...rae, links: runnerLinks, screens: ["/", "/ I can't make it", "/guides", "/profile"] },
+    { ...ron, links: runnerLinks, screens: ["/"] },
     { ...gus, links: ["Runs", "Profile", "Sign out"], screens: ["/", "/profile"] },
+    { name: "A visitor", cookie: admin.replace(/=.*/, "=none"), links: [], screens: ["/", "/ Create an account", "/reset"] },
   ];
 }
 
@@ -124,22 +143,46 @@ async function faultsOfScreen(links, fontSize) {
     return [...range.getClientRects()];
   };
 
+  // A dialog has the rest of the page behind it.
+  const dialog = document.querySelector("dialog[open]");
+  if (dialog && dialog.scrollWidth > dialog.clientWidth) faults.push("its dialog scrolls sideways");
+  const texts = document.createTreeWalker(dialog ?? document.body, NodeFilter.SHOW_TEXT);
+  while (texts.nextNode()) {
+    const text = texts.currentNode, parent = text.parentElement;
+    if (!parent.checkVisibility() || parent.closest("table, select, .sr-only, .skip")) continue;
+    const edges = (parent.closest("button, .button, nav a, .card, dialog") ?? page).getBoundingClientRect();
+    const [left, right] = [Math.max(edges.left, 0), Math.min(edges.right, page.clientWidth)];
+    if (wordsOf(text).some(it => it.left < left - 1 || it.right > right + 1)) faults.push(`"${text.data}" is cut off`);
+  }
+
+  if (dialog || links.length === 0) return faults;
+
   scrollTo(0, 0);
   for (const name of links) {
     const link = [...document.querySelectorAll(".shell > header :is(a, button)")].find(it => it.textContent === name);
-    const box = link.getBoundingClientRect();
-    const isInView = box.left >= 0 && box.right <= page.clientWidth + 0.5 && box.top >= 0 && box.bottom <= innerHeight + 0.5;
-    const isWhole = wordsOf(link).every(it => it.left >= box.left - 0.5 && it.right <= box.right + 0.5);
-    if (!isInView || !isWhole || !isOnTop(link, box.x + box.width / 2, box.y + box.height / 2)) {
-      faults.push(`${name} isn't wholly in view`);
-    }
+    if (innerHeight < 500) link.scrollIntoView({ block: "nearest" });
+    const { left, right, top, bottom } = link.getBoundingClientRect();
+    const isInView = left >= 0 && right <= page.clientWidth + 1 && top >= -1 && bottom <= innerHeight + 1;
+    if (!isInView || !isOnTop(link, (left + right) / 2, (top + bottom) / 2)) faults.push(`${name} isn't wholly in view`);
   }
 
+  // Links that stay in the window have to leave most of it for the content, and to clear its end.
   scrollTo(0, page.scrollHeight);
-  const bar = document.querySelector("nav[aria-label=Main]").getBoundingClientRect();
+  const bars = [...document.querySelectorAll(".shell > header, .shell > header nav")]
+    .filter(bar => ["fixed", "sticky"].includes(getComputedStyle(bar).position))
+    .map(bar => bar.getBoundingClientRect());
   const end = document.querySelector("main").lastElementChild.getBoundingClientRect().bottom;
-  if (bar.top < end - 0.5 && end < bar.bottom) faults.push("the links cover its last line");
+  if (bars.reduce((sum, bar) => sum + bar.height, 0) > innerHeight / 3) faults.push("the links fill the window");
+  if (bars.some(bar => bar.bottom >= innerHeight - 1 && bar.top < end - 1)) faults.push("the links cover its end");
   return faults;
+}
+
+// This runs in the page too.
+function press(label) {
+  const control = [...document.querySelectorAll("a, button, input")]
+    .find(it => (it.ariaLabel ?? it.textContent).startsWith(label));
+  control?.click();
+  return control !== undefined;
 }
 
 async function check(tab, people) {
@@ -147,15 +190,17 @@ async function check(tab, people) {
   for (const person of people) {
     const [, name, value] = person.cookie.match(/(.*?)=(.*)/);
     await tab("Network.setCookie", { name, value, url: site });
-    for (const address of person.screens) {
+    for (const screen of person.screens) {
+      const [, address, button] = screen.match(/(\S+) ?(.*)/);
       await tab("Page.navigate", { url: site + address });
       await until(address, () => inPage(tab, () => document.querySelector("h1") !== null));
+      if (button) await until(button, () => inPage(tab, press, button));
       await sleep(300);
       for (const [width, height, fontSize] of windows) {
         await tab("Emulation.setDeviceMetricsOverride", { width, height, deviceScaleFactor: 1, mobile: false });
         await tab("Page.setFontSizes", { fontSizes: { standard: fontSize } });
         for (const fault of await inPage(tab, faultsOfScreen, person.links, fontSize)) {
-          faults.push(`${person.name} at ${address}, ${width} by ${height}, font size ${fontSize}: ${fault}`);
+          faults.push(`${person.name} at ${screen}, ${width} by ${height}, font size ${fontSize}: ${fault}`);
         }
       }
     }
