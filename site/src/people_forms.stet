@@ -41,7 +41,8 @@ view InviteForm(is_admin: Bool, on.close) {
 }
 
 pub view ManageDialog(person: Person, is_admin: Bool, on.close) {
-  // This doesn't follow the account, so the button can't become its opposite under someone's finger.
+  // This doesn't follow the account, so the button can't become its opposite under someone's
+  // finger.
   var is_disabling = person.standing is not :disabled
 
   fn finish(news: Str) {
@@ -68,7 +69,9 @@ pub view ManageDialog(person: Person, is_admin: Bool, on.close) {
           class.danger={@is_disabling}
           on.click={
             await Server.people.set_disabled(person.id, @is_disabling)
-            finish("{person.name}'s account is {if @is_disabling { "disabled" } else { "enabled" }}.")
+            finish(
+              "{person.name}'s account is {if @is_disabling { "disabled" } else { "enabled" }}."
+            )
           }
         >
           if @is_disabling { "Disable account" } else { "Enable account" }
