@@ -35,10 +35,25 @@ main:focus-visible { outline: none }
 }
 
 @media (max-width: 48rem) {
-  .brand { font-size: 1rem }
+  .brand { font-size: 1rem; white-space: normal }
+  .shell > main { padding-inline: 16px }
   .shell > header nav { background: var(--navy) }
   .shell > header nav a { font-size: 0.85rem }
 }
+
+/* A rem follows the browser's font size, so this is for large text as well as for a small window.
+   Bars that stay in view would hide too much here, so the links wrap, and scroll with the page. */
+@media (width < 22rem), (width <= 48rem) and (height < 22rem) {
+  .shell > header { position: static; flex-wrap: wrap; gap: 0.25rem; height: auto; padding: 8px }
+  .shell > header nav { position: static; display: flex; flex: 1 0 100%; flex-wrap: wrap; gap: 0.25rem; height: auto; padding: 0; border: 0 }
+  .shell > header nav a { flex: 1 0 auto; height: auto; padding: 0.35rem 0.5rem }
+  .shell > header svg { display: none }
+}
+
+/* Whatever is too long for its line is wrapped, so that nothing has to be scrolled to sideways.
+   #notices is where Stet says why a call was refused. */
+main, dialog, #notices { overflow-wrap: anywhere }
+:is(dialog, .list, .tiles, .verdict) :is(button, .button) { max-width: 100%; height: auto; min-height: 2.75rem; white-space: normal }
 
 /* A pale button is hard to find without an edge, and nothing is cut short with "…". */
 main :is(button, .button):not(.primary, .danger, .ghost, .icon, th *) { box-shadow: inset 0 0 0 1px var(--input) }
@@ -46,7 +61,7 @@ main :is(button, .button):not(.primary, .danger, .ghost, .icon, th *) { box-shad
 .list small, .list strong { white-space: normal }
 .list > li { flex-wrap: wrap; align-items: center }
 .list > li > div { flex: 1 1 13rem }
-.list .badge { height: auto; white-space: normal }
+.list .badge { max-width: 100%; height: auto; white-space: normal }
 
 .reading-width { max-width: 40rem }
 .forms { display: grid; grid-template-columns: repeat(auto-fit, minmax(min(100%, 26rem), 1fr)); align-items: start; gap: 1.5rem }
@@ -98,7 +113,7 @@ legend { font-weight: 600 }
 .verdict.good { border-color: var(--success-mark); background: var(--success-soft) }
 .verdict.wary { border-color: var(--warning-mark); background: var(--warning-soft) }
 .verdict.bad { border-color: var(--destructive); background: var(--destructive-soft) }
-.verdict :is(button, .button) { justify-self: start; height: auto; min-height: 2.75rem; white-space: normal }
+.verdict :is(button, .button) { justify-self: start }
 .verdict h3 { margin: 0; font-size: 1.15em }
 
 .badges { display: flex; flex-wrap: wrap; gap: 0.4rem }
@@ -125,3 +140,15 @@ td:has(.ties) { grid-column: 1 / -1 }
 .sign-in-again > .row { order: -1 }
 .sign-in-again::backdrop { background: var(--background) }
 fieldset[name=code] { display: contents }
+
+/* With so few letters to a line, things go one below another, and give up their margins. */
+@media (width < 22rem) {
+  dialog, #notices { inset-inline: 8px; width: auto; min-width: 0; max-width: none; margin-inline: 0 }
+  .pitch, .card, .tiles > li, .verdict, .notice, dialog, #notices { padding-inline: 12px }
+  main > header, form > footer, #notices p, .person, .table-order, .table-page-size, .pagination { flex-wrap: wrap }
+  :is(main, dialog) :is(button, .button):not(.icon) { flex-basis: auto; max-width: 100%; height: auto; min-height: 2.75rem; white-space: normal }
+  .figures { grid-template-columns: repeat(auto-fit, minmax(5rem, 9rem)) }
+  .table-order select { flex-basis: 100% }
+  .data-table td { padding-inline: 0 }
+  .data-table td::before { position: static; display: block; float: none; width: auto; margin: 0 }
+}

@@ -7,11 +7,15 @@ import { once } from "node:events";
 import { writeFileSync } from "node:fs";
 import { setTimeout as sleep } from "node:timers/promises";
 
-// Each is a width, a height and a font size. The short ones are what zooming in leaves.
-const windows = [16, 20, 24, 32].flatMap(fontSize =>
-  [[320, 256], [320, 568], [360, 640], [390, 800], [480, 640], [640, 360], [780, 800], [1280, 800], [1920, 1080]]
-    .filter(([width]) => width >= 360 || fontSize <= 24)
-    .map(size => [...size, fontSize]));
+// Each is a width, a height and a font size. The short ones are what zooming in leaves, and the
+// wider ones fall on either side of where the links change their layout.
+const windows = [
+  [360, 640, 12],
+  [320, 256, 16], [320, 568, 16], [352, 640, 16], [640, 360, 16], [780, 800, 16], [1216, 800, 16],
+  [320, 568, 20], [390, 800, 20], [640, 360, 20],
+  [320, 256, 24], [320, 568, 24], [528, 640, 24], [1280, 800, 24],
+  [360, 640, 32], [480, 640, 32], [640, 360, 32], [780, 800, 32], [1280, 800, 32], [1920, 1080, 32],
+];
 
 // Nothing makes people put spaces in what they type.
 const longWord = "Llanfairpwllgwyngyllgogerychwyrndrobwll";
@@ -137,9 +141,10 @@ async function faultsOfScreen(links, fontSize) {
   if (page.scrollWidth > page.clientWidth) faults.push(`it scrolls sideways, to ${page.scrollWidth}`);
 
   const isOnTop = (element, x, y) => element.contains(document.elementFromPoint(x, y));
-  const wordsOf = node => {
+  const linesOf = (text, from = 0, to = text.length) => {
     const range = document.createRange();
-    range.selectNodeContents(node);
+    range.setStart(text, from);
+    range.setEnd(text, to);
     return [...range.getClientRects()];
   };
 
@@ -149,10 +154,16 @@ async function faultsOfScreen(links, fontSize) {
   const texts = document.createTreeWalker(dialog ?? document.body, NodeFilter.SHOW_TEXT);
   while (texts.nextNode()) {
     const text = texts.currentNode, parent = text.parentElement;
-    if (!parent.checkVisibility() || parent.closest("table, select, .sr-only, .skip")) continue;
+    if (!parent.checkVisibility() || parent.closest("thead, select, .sr-only, .skip")) continue;
+
+    // Until its rows become cards, a table may scroll within itself.
+    if (parent.closest("table") && getComputedStyle(parent.closest("table")).display === "table") continue;
     const edges = (parent.closest("button, .button, nav a, .card, dialog") ?? page).getBoundingClientRect();
     const [left, right] = [Math.max(edges.left, 0), Math.min(edges.right, page.clientWidth)];
-    if (wordsOf(text).some(it => it.left < left - 1 || it.right > right + 1)) faults.push(`"${text.data}" is cut off`);
+    if (linesOf(text).some(it => it.left < left - 1 || it.right > right + 1)) faults.push(`"${text.data}" is cut off`);
+    for (const { 0: word, index } of text.data.matchAll(/(?<!\S)\w{2,8}(?!\S)/g)) {
+      if (linesOf(text, index, index + word.length).length > 1) faults.push(`"${word}" is squeezed onto two lines`);
+    }
   }
 
   if (dialog || links.length === 0) return faults;
@@ -193,9 +204,14 @@ async function check(tab, people) {
     for (const screen of person.screens) {
       const [, address, button] = screen.match(/(\S+) ?(.*)/);
       await tab("Page.navigate", { url: site + address });
-      await until(address, () => inPage(tab, () => document.querySelector("h1") !== null));
-      if (button) await until(button, () => inPage(tab, press, button));
+      await until(address, () => inPage(tab, () => document.readyState === "complete" && !!document.querySelector("h1")));
       await sleep(300);
+      if (button) {
+        await until(button, () => inPage(tab, press, button));
+        await until(screen, () => inPage(tab, () => !!document.querySelector("dialog[open], input[name=name]")));
+        await sleep(300);
+      }
+
       for (const [width, height, fontSize] of windows) {
         await tab("Emulation.setDeviceMetricsOverride", { width, height, deviceScaleFactor: 1, mobile: false });
         await tab("Page.setFontSizes", { fontSizes: { standard: fontSize } });
@@ -203,6 +219,10 @@ async function check(tab, people) {
           faults.push(`${person.name} at ${screen}, ${width} by ${height}, font size ${fontSize}: ${fault}`);
         }
       }
+
+      // Leaving with a question open would bring a notice on the next screen.
+      await tab("Input.dispatchKeyEvent", { type: "rawKeyDown", key: "Escape", windowsVirtualKeyCode: 27 });
+      await until("the dialog to close", () => inPage(tab, () => !document.querySelector("dialog[open]")));
     }
   }
   return faults;
