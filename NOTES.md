@@ -3,7 +3,8 @@
 ## Open questions
 Each has the answer that the app gives today.
 
-- **What should a guide read when his pairing ends because the runner took him off her list?** The ticket asks for words for every cause, but rule 11 says that he isn't told of this one. So he reads "Rae has chosen to change guide.", just as if she had released him. So does a guide who is a captain. If that ends several pairings, he may guess from their notices all coming at once.
+- **Does agreeing to end a pairing cover one that was made while the question was open, or that the page hadn't heard of?** No. The change is refused, the page shows that pairing, and the person can press again.
+- **Should someone who has unticked a run, or is disabled, be emailed its later moves?** They aren't, and nor is a captain emailed her own. So their last email about it may give an old time, which is an exception to rule 24.
 
 ## Rules that always hold
 1. A suggested guide can match both my pace and my distance.
@@ -32,6 +33,7 @@ Each has the answer that the app gives today.
 24. My last email about a move says which run moved, and where and when it now meets.
 25. Of my emails about a run's move or cancellation, or my pairing on it, the last that the relay accepts is the latest news that I was told. Nobody's stalled mail holds up mine.
 26. A button that I knew as "Disable account" never enables anyone.
+27. From 320 pixels wide with a font size up to 24, and from 360 with one up to 32, I can see and press every main link and Sign out, they keep nothing from being read, and no screen scrolls sideways.
 
 | Who | May see | May do |
 |-|-|-|
@@ -71,12 +73,13 @@ A captain or an admin can be a runner or a guide as well.
 - The news of a move names the run by the time that it had just before that change, even if only its place changed. Notices that an earlier release saved keep their words.
 - People are told, on their first screen and by email, when they're let in, when their partner makes or ends their pairing or is disabled, and when a run they've ticked moves or is canceled.
 - The second sentence of the news of an ending gives the reason, even after the start: the partner "has pulled out of this run", "has chosen to change guide", "has changed their limits" (a guide) or "their pace or distance" (a runner), or "isn't guiding" or "isn't running at present". That last is for both switching sides and being disabled, and a switch outranks a new pace or distance in the same change.
+- A guide who is taken off a list reads a release's words, even if he's a captain. If that ends several pairings, he may guess from their notices all coming at once.
 - A reason stays as written, even if the change is undone or the run moves. A disabled person's emails and news of one's own disabling give none, and nor do notices from before the release that added reasons.
 - A newer notice about the same thing replaces the older. A run's notices follow it if it moves, and go an hour after its start. One that has gone is no longer emailed, and nor is one that has been dismissed. But news of a move, a cancellation or a pairing that followed other such news of that run is emailed even so, since it may correct an earlier email.
-- Someone who unticks a run, or is disabled, isn't emailed its later moves, and a captain isn't emailed her own. So their last email may give an old time.
 - An account's dialog keeps the "Disable account" or "Enable account" that it opened with. If someone else has done that meanwhile, pressing it changes nothing, and the message still says that the account is disabled, or enabled.
 - Disabling an account ends its coming pairings. If it had any, the person gets one email with those runs' days and times, and no partner or place. They get the same kind of email if, while they're disabled, their partner ends a pair that stood after the start, or news of an earlier ending is still to be mailed.
 - Enabling an account brings back its ticks and its place on lists, but not those pairings. The person is then told of each pairing that ended, and of any change to a run they've ticked.
+- In a window under 22 times the browser's font size across, or a phone's that is under that in height, the main links are at the top and scroll away with the page. Other phone windows keep them in a bar at the bottom.
 
 ### Finding a guide
 - A runner *needs a guide* on an open run if she has ticked it, isn't disabled, and isn't paired on it or on an open run less than an hour away.
