@@ -31,7 +31,7 @@ Each has the answer that the app gives today.
 22. Each such ending brings me one notice and one email, apart from what's said below of disabled accounts.
 23. My ticks and list never end a pairing without my agreeing.
 24. My last email about a move says which run moved, and where and when it now meets.
-25. Of my emails about a run's move or cancellation, or my pairing on it, the last that the relay accepts is the latest news that I was told. Nobody's stalled mail holds up mine.
+25. Of my emails about a run's move or cancellation, or my pairing on it, the last that the relay accepts is the latest news that I was told. One person's stalled mail doesn't hold up mine.
 26. A button that I knew as "Disable account" never enables anyone.
 27. From 320 pixels wide with a font size up to 24, and from 360 with one up to 32, I can see and press every main link and Sign out, they keep nothing from being read, and no screen scrolls sideways.
 
