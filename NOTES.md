@@ -1,39 +1,23 @@
 # Notes
 
-## Open questions
-Each has the answer that the app gives today.
-
-- **Does agreeing to end a pairing cover one that was made while the question was open, or that the page hadn't heard of?** No. The change is refused, the page shows that pairing, and the person can press again.
-- **Should someone who has unticked a run, or is disabled, be emailed its later moves?** They aren't, and nor is a captain emailed her own. So their last email about it may give an old time, which is an exception to rule 24.
-
 ## Rules that always hold
 1. A suggested guide can match both my pace and my distance.
-2. I'm only offered a guide who is on my list, has ticked that run, and isn't already in a pair on it, or on an open run that starts less than an hour from it. I'm offered nobody while I'm paired on such a run myself.
+2. I'm only offered a guide who is on my list and has ticked that run.
 3. Of those, I'm offered first the one I ran with longest ago.
-4. Only I can confirm my guide. Not even a captain can do it for me.
-5. Only I can change my list of guides.
-6. No guide is confirmed for two people on the same run, and nobody can take a guide that I've confirmed.
-7. I'm in one pair on a run at most, even if I switch sides.
-8. Until my run closes, I'm told if my guide pulls out, leaves or stops being able to match me.
-9. Only I can change my pace, my distance, my ticks and my card.
-10. Only a captain can let someone in, schedule a run or record one.
-11. A guide isn't told whose list they're on, or that they've been taken off one, unless they're a captain.
-12. My card, with my phone number and notes, is only shown to my partner on a coming run.
-13. A canceled or recorded run stays closed, and its pairs stay as they were.
-14. My pairing never ends without my knowing, even if I'm disabled.
-15. While a run is open, my partner and I are a runner and a guide, and each is shown the other.
-16. Nobody becomes paired on two open runs that start less than an hour apart.
-17. No member is renamed, and nobody is invited or let in, under the name of someone else who has been let in or invited, even if they're disabled.
-18. I'm never introduced to a guide whom I've turned down, or who can't match me.
-19. An introduction changes neither my list nor my guide until I accept it myself.
-20. Unless he's a captain, a guide is never told who asked, or that he was introduced or turned down.
-21. When my pairing ends through my partner's change, my notice says why, as far as rule 11 allows.
-22. Each such ending brings me one notice and one email, apart from what's said below of disabled accounts.
-23. My ticks and list never end a pairing without my agreeing.
-24. My last email about a move says which run moved, and where and when it now meets.
-25. Of my emails about a run's move or cancellation, or my pairing on it, the last that the relay accepts is the latest news that I was told. One person's stalled mail doesn't hold up mine.
-26. A button that I knew as "Disable account" never enables anyone.
-27. From 320 pixels wide with a font size up to 24, and from 360 with one up to 32, I can see and press every main link and Sign out, they keep nothing from being read, and no screen scrolls sideways.
+4. Nobody is in two pairs on one run, even by switching sides, or becomes paired on two open runs that start less than an hour apart. So nobody can take a guide that I've confirmed, I'm not offered one who is paired on either run, and I'm offered nobody while I'm paired on the other.
+5. Only I can confirm my guide, or change my list, pace, distance, ticks and card. Not even a captain can, and an introduction changes neither my list nor my guide until I accept it.
+6. I'm never introduced to a guide whom I've turned down, or who can't match me.
+7. Only a captain can let someone in, schedule a run or record one.
+8. Unless he's a captain, a guide is never told whose list he's on, that he's been taken off one, who asked for a guide, or that he was introduced or turned down.
+9. My card is only shown to my partner on a coming run.
+10. A canceled or recorded run stays closed, and its pairs stay as they were.
+11. While a run is open, my partner and I are a runner and a guide, and each is shown the other. Until it closes, I'm told if my guide pulls out, leaves or stops being able to match me.
+12. My pairing never ends without my knowing, even if I'm disabled. If my partner's change ends it, I get one notice and one email, which say why as far as rule 8 allows. The email differs for a disabled account, as said below.
+13. My ticks and list never end a pairing without my agreeing, and agreeing covers only a pairing that the page showed.
+14. Of my emails about a run's move or cancellation, or my pairing on it, the last that the relay accepts is the latest news that I was told, and one person's stalled mail doesn't hold up mine. News of a move says which run moved, and where and when it now meets. A move isn't emailed to someone who has unticked the run, is disabled or made the move, so their last email may give an old time.
+15. No member is renamed, and nobody is invited or let in, under the name of someone else who has been let in or invited, even if they're disabled.
+16. A button that I knew as "Disable account" never enables anyone.
+17. From 320 pixels wide with a font size up to 24, and from 360 with one up to 32, I can see and press every main link and Sign out, they keep nothing from being read, and no screen scrolls sideways.
 
 | Who | May see | May do |
 |-|-|-|
@@ -68,7 +52,7 @@ A captain or an admin can be a runner or a guide as well.
 - A run is in the time zone that its form showed, which the captain can change before adding it. That starts as the zone of the latest-starting run that isn't canceled, or else the device's.
 - A run's first day is within a year, and it can repeat weekly for up to 26 weeks.
 - Two runs can't start at the same moment, or show the same day and time.
-- Anyone may tick two runs that start less than an hour apart. A guide who is paired on one isn't offered, counted or shown as free on the other. A runner who is paired on one isn't counted on the other for guides, captains or the hint, and her page and the captain's give the first run's time. A confirmation that would break rule 16 is refused with the other run's time, and a move with the people's names. Pairs that already overlap stay, and only block a move that adds an overlap.
+- Anyone may tick two runs that start less than an hour apart. A guide who is paired on one isn't offered, counted or shown as free on the other. A runner who is paired on one isn't counted on the other for guides, captains or the hint, and her page and the captain's give the first run's time. A confirmation that would break rule 4 is refused with the other run's time, and a move with the people's names. Pairs that already overlap stay, and only block a move that adds an overlap.
 - A run's time, place and words can change until it starts, but not its day. Ticks and pairings stay.
 - The news of a move names the run by the time that it had just before that change, even if only its place changed. Notices that an earlier release saved keep their words.
 - People are told, on their first screen and by email, when they're let in, when their partner makes or ends their pairing or is disabled, and when a run they've ticked moves or is canceled.

@@ -106,7 +106,7 @@ fn describe(latest: Booking?, now: Moment) -> LastOuting {
 
 // ## What's claimed
 
-// Rules 1 to 3 of NOTES.md, going by the saved rows.
+// What rules 1 to 4 of NOTES.md say of offers, going by the saved rows.
 pub spec fn are_right(
   db: State,
   offers: [Offer],
