@@ -2,21 +2,23 @@ import calls { Edit, Seen }
 import server/access_test { Customer }
 import server/scenarios { TestClient, anonymous }
 import server/two_worlds
-import ./account { joined, signed_in }
-import ./cards { write_card }
-import ./endings { paired_club }
-import ./guide_lists { list_guides }
+import ./clubs { Club, ShortClub, club_short_of_guides, paired_club, small_club }
+import ./guide_lists
+import ./helpers {
+  add_run, confirm_guide, guide_with, invited, joined, list_guides, new_guide, new_runner, pull_out,
+  run_on, runner_with, set_profile, signed_in, tick, write_card,
+}
 import ./introductions
 import ./main { play }
-import ./pairings { Club, confirm_guide, small_club }
-import ./people { invited }
-import ./profiles { guide_with, new_guide, new_runner, runner_with, set_profile }
+import ./pairings
+import ./people
+import ./profiles
 import ./records { Sheet }
-import ./requests { ShortClub, club_short_of_guides }
+import ./requests
 import ./rosters
 import ./runner_runs
-import ./schedule { ShownRun, add_run, run_on }
-import ./ticks { pull_out, tick }
+import ./schedule { ShownRun }
+import ./ticks
 
 // This fails if a user can see or change what's another's, or use what's only for captains. It
 // finds each export by itself. What the app is meant to share is listed here.

@@ -1,24 +1,16 @@
 import test_tabs { css }
-import server/scenarios { Reply, anonymous, wait }
+import server/scenarios { anonymous, wait }
 import server/two_worlds
-import ./endings { paired_club }
-import ./guide_lists { list_guides }
-import ./introductions { introduce_guide }
-import ./main { play }
-import ./pairings { Club, confirm_guide }
-import ./profiles { Member, new_guide, new_runner }
-import ./records { record }
-import ./requests
-import ./schedule { add_run, cancel_run }
-import ./suggestions { book }
-import ./ticks { tick }
+import ./clubs { Club, book, paired_club }
 import ./guide_runs
-import ./runner_runs
-
-pub fn write_card(member: Member, phone: Phone, notes: Note) -> Reply {
-  change = Edit.of(member.client.send(Server.cards.mine()), ShownCard { phone, notes })
-  member.client.post_call(Server.cards.save(change))
+import ./helpers {
+  add_run, cancel_run, confirm_guide, introduce_guide, list_guides, new_guide, new_runner, record,
+  tick, write_card,
 }
+import ./main { play }
+import ./pairings
+import ./requests
+import ./runner_runs
 
 test "a pair read each other's cards, until the pairing or the run is off"
     with scenarios, test_tabs {

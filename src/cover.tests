@@ -1,12 +1,9 @@
 import test_tabs { css }
 import server/scenarios
-import ./account { signed_in }
-import ./guide_lists { list_guides }
+import ./clubs { Club, run_together, small_club }
+import ./helpers { confirm_guide, list_guides, new_runner, signed_in }
 import ./main { play }
-import ./pairings { Club, confirm_guide, small_club }
 import ./people
-import ./profiles { new_runner }
-import ./ties { run_together }
 
 test "a captain sees who depends on one guide, and what would help" with scenarios, test_tabs {
   play(() => {

@@ -1,36 +1,20 @@
-import calls { Edit }
 import tasks
 import test_tabs { css }
 import server/scenarios { Checkpoint, TestClient, checkpoint, move_clock, wait }
-import ./account { signed_in }
-import ./main { play }
-import ./notice_mail { mailed }
-import ./notices { told }
-import ./pairings { Club, confirm_guide, pairing_count, small_club }
-import ./profiles {
-  Member, OwnProfile, guide_with, new_guide, new_runner, runner_with, set_profile,
+import ./clubs { Club, book, paired_club, settled_club, small_club }
+import ./guide_lists
+import ./helpers {
+  Member, confirm_guide, force_profile, guide_with, list_guides, listed_names, mailed, move_run,
+  new_guide, new_runner, pairing_count, pull_out, run_on, runner_with, set_profile, signed_in,
+  take_off_list, tick, told, verdicts,
 }
-import ./suggestions { book, verdicts }
-import ./ticks { pull_out, tick }
-import ./guide_lists { list_guides, listed_names, take_off_list }
-import ./people { invited }
+import ./main { play }
+import ./pairings
+import ./people
 import ./rosters
 import ./runner_runs
-import ./schedule { move_run, run_on }
-
-pub fn paired_club() -> Club {
-  club = small_club()
-  confirm_guide(club.rae, club.run, club.gus)
-  club
-}
-
-pub fn force_profile(member: Member, profile: OwnProfile) {
-  change = Edit.of(member.client.send(Server.profiles.mine()), profile)
-  _ = member.client.send(Server.profiles.save(change)) catch refusal {
-    if refusal.code != "ends_pairings" { fail refusal }
-    member.client.send(Server.profiles.save(change, agreed_to: refusal.message))
-  }
-}
+import ./schedule
+import ./ticks
 
 test "a pairing ends whenever it stops holding, and no other does" with scenarios {
   play(() => {
@@ -214,13 +198,6 @@ test "a runner who can't go frees their guide" with scenarios, test_tabs {
 }
 
 // ## Reasons
-
-// Rae has confirmed Gus, and all of the mail about that has been sent. The captain is Cal.
-pub fn settled_club() -> Club {
-  club = Club { ..paired_club(), captain: invited("Cal", :captain).0 }
-  wait(1m)
-  club
-}
 
 const saturday = "Saturday 6 March, 9:00 am"
 

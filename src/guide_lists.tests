@@ -1,28 +1,12 @@
 import test_tabs { css }
 import server/scenarios
-import ./account { joined, signed_in }
-import ./endings { force_profile, paired_club }
+import ./clubs { Club, paired_club }
+import ./helpers {
+  force_profile, guide_with, joined, list_guides, listed_names, new_guide, new_runner, offered,
+  runner_with, set_profile, signed_in,
+}
 import ./main { play }
-import ./pairings { Club }
-import ./profiles { Member, guide_with, new_guide, new_runner, runner_with, set_profile }
 import ./people
-import ./suggestions { offered }
-
-pub fn list_guides(runner: Member, guides: [Member]) {
-  for guide in guides {
-    runner.client.send(Server.guide_lists.set_listed(guide.id, true))
-  }
-}
-
-// She has been asked about ending their pairing on that run, and has agreed.
-pub fn take_off_list(runner: Member, guide: Member, run_id: Str) {
-  runner.client.send(Server.guide_lists.set_listed(guide.id, false, agreed_run_ids: [run_id]))
-}
-
-pub fn listed_names(runner: Member) -> List<Text> {
-  guides = runner.client.send(Server.guide_lists.directory()).guides
-  guides.filter(guide => guide.is_listed).map(guide => copy guide.tie.name).sorted()
-}
 
 test "a runner sees which guides can match them, and ticks some" with scenarios, test_tabs {
   play(() => {

@@ -1,12 +1,8 @@
 import test_tabs { css }
 import server/scenarios { becomes_true, wait }
-import ./endings { paired_club }
+import ./clubs { Club, book, paired_club }
+import ./helpers { new_runner, record, tick, verdicts }
 import ./main { play }
-import ./pairings { Club }
-import ./profiles { new_runner }
-import ./records { record }
-import ./suggestions { book, verdicts }
-import ./ticks { tick }
 
 test "a guide sees who has confirmed them, and how often they've run together"
     with scenarios, test_tabs {

@@ -1,30 +1,17 @@
 import tasks
 import test_tabs { css }
 import server/scenarios { TestClient, checkpoint, move_clock, stored_rows, wait }
-import ./account { signed_in }
-import ./cards { write_card }
+import ./clubs { ShortClub, club_short_of_guides }
 import ./cover
-import ./endings { force_profile }
-import ./guide_lists { list_guides }
 import ./guide_runs
+import ./helpers {
+  Member, add_run, ask_for_guide, cancel_run, confirm_guide, force_profile, guide_with,
+  introduce_guide, list_guides, mailed, move_run, new_runner, offered, pairing_count, release_guide,
+  run_seen_by, runner_with, set_profile, signed_in, tick, told, untick, verdicts, write_card,
+}
 import ./main { play }
-import ./notice_mail { mailed }
-import ./notices { told }
-import ./pairings { confirm_guide, pairing_count }
 import ./people
-import ./profiles { Member, guide_with, new_runner, runner_with, set_profile }
-import ./requests {
-  ShortClub, ask_for_guide, club_short_of_guides, release_guide, run_seen_by, untick,
-}
 import ./runner_runs
-import ./schedule { add_run, cancel_run, move_run }
-import ./suggestions { offered, verdicts }
-import ./ticks { tick }
-
-pub fn introduce_guide(captain: TestClient, run_id: Str, guide: Member, runner: Member) {
-  captain.send(Server.introductions.introduce(run_id, runner.id, guide.id))
-  wait(1m)
-}
 
 fn introduced_to(runner: Member, run_id: Str) -> Text? {
   run_seen_by(runner, run_id).introduced?.name

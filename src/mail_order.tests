@@ -5,12 +5,12 @@ import random
 import streams
 import tasks
 import server/scenarios { start, wait }
-import ./account { address_of, signed_in }
+import ./clubs { Club, small_club }
+import ./helpers { address_of, cancel_run, confirm_guide, move_run, signed_in, told }
 import ./main { play_beside }
-import ./notices { told }
-import ./pairings { Club, confirm_guide, small_club }
+import ./notices
+import ./pairings
 import ./people
-import ./schedule { cancel_run, move_run }
 
 with scenarios, Relay = Mailroom {}
 

@@ -1,4 +1,4 @@
-import ./profiles { effort_of }
+import ./helpers { effort_of }
 
 fn candidate(id: Str, outing_day: Int?) -> Candidate {
   Candidate {

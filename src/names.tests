@@ -3,11 +3,12 @@ import tasks
 import test_tabs { css }
 import server/scenarios { TestClient, anonymous, checkpoint, start, wait }
 import server/two_worlds
-import ./account { joined, joined_as, signed_in }
+import ./account
+import ./clubs { Club, small_club }
+import ./helpers { id_of, invited, joined, joined_as, runner_with, signed_in }
 import ./main { play }
-import ./pairings { Club, small_club }
-import ./people { id_of, invited }
-import ./profiles { runner_with }
+import ./people
+import ./profiles
 
 fn rename(person: TestClient, name: Str) {
   _ = person.send(Server.account.rename(Edit.of(person.send(Server.account.me()).name, name)))

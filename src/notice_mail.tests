@@ -1,24 +1,15 @@
 import server/rules
 import server/saved_state
-import server/scenarios {
-  Checkpoint, checkpoint, kill, main_host, move_clock, set_peer, start, wait,
-}
-import ./account { address_of }
-import ./endings { paired_club }
+import server/scenarios { checkpoint, kill, main_host, move_clock, set_peer, start, wait }
+import ./clubs { Club, book, paired_club, small_club }
+import ./helpers { confirm_guide, mailed, move_run, new_runner, pairing_count, pull_out, run_on }
 import ./main { play }
 import ./notices
-import ./pairings { Club, confirm_guide, pairing_count, small_club }
+import ./pairings
 import ./people
-import ./profiles { new_runner }
 import ./runner_runs
-import ./schedule { move_run, run_on }
-import ./suggestions { book }
-import ./ticks { pull_out }
-
-// The first line of each mail.
-pub fn mailed(name: Str, since: Checkpoint) -> List<Text> {
-  since.outgoing_calls("MAIL {address_of(name)}").map(mail => copy mail.body.lines()[0])
-}
+import ./schedule
+import ./ticks
 
 test "a runner is emailed when their guide pulls out" with scenarios {
   play(() => {

@@ -1,24 +1,19 @@
 import calls { Edit }
 import test_tabs { css }
-import server/scenarios { TestClient, becomes_true, checkpoint, wait }
+import server/scenarios { becomes_true, checkpoint, wait }
 import ../share/run_details { RunDetails }
-import ./account { joined, signed_in }
-import ./endings { force_profile, paired_club }
+import ./clubs { Club, book, paired_club, small_club }
+import ./helpers {
+  add_run, cancel_run, confirm_guide, force_profile, guide_with, id_of, joined, mailed, move_run,
+  new_guide, pull_out, run_on, runner_with, set_profile, signed_in, take_off_list, tick, told,
+}
 import ./main { play }
-import ./notice_mail { mailed }
-import ./pairings { Club, confirm_guide, small_club }
-import ./people { id_of }
-import ./profiles { guide_with, new_guide, runner_with, set_profile }
-import ./schedule { add_run, cancel_run, move_run, run_on }
-import ./suggestions { book }
-import ./ticks { pull_out, tick }
-import ./guide_lists { take_off_list }
+import ./pairings
+import ./people
+import ./schedule
+import ./ticks
 
 const saturday = "Saturday 6 March, 9:00 am"
-
-pub fn told(person: TestClient) -> List<Text> {
-  person.send(Server.notices.mine()).map(notice => copy notice.text)
-}
 
 test "a guide's open page says that they've been confirmed, until they dismiss it"
     with scenarios, test_tabs {

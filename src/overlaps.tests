@@ -2,14 +2,14 @@ import calls { Edit }
 import tasks
 import test_tabs { css }
 import server/scenarios { checkpoint, move_clock, wait }
-import ./guide_lists { list_guides }
-import ./endings { paired_club }
+import ./clubs { Club, book, paired_club, small_club }
+import ./helpers {
+  Member, add_run, cancel_run, confirm_guide, list_guides, move_run, new_guide, new_runner, offered,
+  pairing_count, run_on, tick, verdicts,
+}
 import ./main { play }
-import ./pairings { Club, confirm_guide, pairing_count, small_club }
-import ./profiles { Member, new_guide, new_runner }
-import ./schedule { add_run, cancel_run, move_run, run_on }
-import ./suggestions { book, offered, verdicts }
-import ./ticks { tick }
+import ./pairings
+import ./schedule
 
 // Rae has confirmed Gus at 9:00. Both guides have ticked another run that day, and Ron lists both.
 fn with_second_run(at: Str) -> (Club, Member, Text) {

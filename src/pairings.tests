@@ -1,35 +1,15 @@
 import tasks
 import test_tabs
-import server/scenarios { TestClient, checkpoint, kill, move_clock, start, stored_rows, wait }
-import ./account { signed_in }
-import ./endings { force_profile }
-import ./guide_lists { list_guides }
-import ./main { play }
-import ./profiles {
-  Member, OwnProfile, guide_with, new_guide, new_runner, runner_with, set_profile,
+import server/scenarios { checkpoint, kill, move_clock, start, stored_rows, wait }
+import ./clubs { Club, small_club }
+import ./helpers {
+  Member, add_run, confirm_guide, force_profile, guide_with, list_guides, new_guide, new_runner,
+  pairing_count, pull_out, runner_with, set_profile, tick,
 }
+import ./main { play }
+import ./profiles { OwnProfile }
 import ./rosters
 import ./runner_runs
-import ./schedule { add_run }
-import ./ticks { pull_out, tick }
-
-// Rae has Gus and Fay on her list, and both have ticked the run on Saturday 6 March.
-pub data Club { captain: TestClient, rae: Member, gus: Member, fay: Member, run: Text }
-
-pub fn small_club() -> Club {
-  (captain, rae) = (signed_in("admin"), new_runner("Rae"))
-  guides = [new_guide("Gus"), new_guide("Fay")]
-  run = add_run(captain, "2027-03-06")
-  list_guides(rae, guides)
-  tick(run, guides)
-  Club { captain, rae, gus: guides[0], fay: guides[1], run }
-}
-
-pub fn confirm_guide(runner: Member, run_id: Str, guide: Member) {
-  runner.client.send(Server.pairings.confirm(run_id, guide.id))
-}
-
-pub fn pairing_count() -> Int { stored_rows("pairings").size }
 
 test "a runner has one guide on a run, and can release them for another" with scenarios {
   play(() => {

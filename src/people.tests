@@ -1,24 +1,12 @@
-import test_tabs { css, open_tab }
+import test_tabs { css }
 import server/scenarios { TestClient, anonymous, becomes_true, checkpoint, wait }
-import ./account { address_of, joined, mailed_code, signed_in }
+import ./helpers {
+  address_of, guide_with, id_of, invited, joined, mailed_code, set_profile, signed_in,
+}
 import ./main { play }
 import ./people
-import ./profiles { guide_with, set_profile }
 import ./reset
 import ./roles { Role }
-
-// Returns someone whom the admin has invited, and their account's id.
-pub fn invited(name: Str, role: Role = :member) -> (TestClient, Text) {
-  (admin, since) = (signed_in("admin"), checkpoint())
-  admin.send(Server.people.invite(name, address_of(name), role))
-  anonymous().send(Server.reset.set_password(mailed_code(name, since), "a-password"))
-  (signed_in(name), id_of(admin, name))
-}
-
-pub fn id_of(staff: TestClient, name: Str) -> Text {
-  everyone = staff.send(Server.people.list())
-  copy (everyone.first_where(it => it.email == address_of(name)) else panic("not listed")).id
-}
 
 test "an admin invites someone as a captain, demotes them, and disables them"
     with scenarios, test_tabs {

@@ -1,46 +1,7 @@
 import test_tabs { BrowserTab, css }
-import server/scenarios { TestClient }
-import ../share/effort { Effort, Kilometers, Pace }
-import ./account { joined }
+import server/scenarios
+import ./helpers { joined, runner_with, set_profile }
 import ./main { play }
-import ./people { invited }
-
-// `pace` is written as in "6:30".
-pub fn effort_of(pace: Str, distance: Kilometers) -> Effort {
-  [minutes, seconds] =
-    pace.split(':').list().filter_map(part => part.to_int()) else panic("that isn't a pace")
-  Effort { pace: Pace { minutes, seconds }, distance }
-}
-
-pub fn runner_with(pace: Str, distance: Kilometers) -> OwnProfile {
-  OwnProfile { side: :runner, effort: effort_of(pace, distance) }
-}
-
-pub fn guide_with(pace: Str, distance: Kilometers) -> OwnProfile {
-  OwnProfile { side: :guide, effort: effort_of(pace, distance) }
-}
-
-pub fn set_profile(person: TestClient, profile: OwnProfile) {
-  _ = person.send(Server.profiles.save(Edit.of(person.send(Server.profiles.mine()), profile)))
-}
-
-// Someone who has been let in.
-pub data Member { client: TestClient, id: Text }
-
-// Unless a test says otherwise, every guide can match every runner.
-pub fn new_runner(name: Str, pace: Str = "6:00", distance: Kilometers = 5) -> Member {
-  new_member(name, runner_with(pace, distance))
-}
-
-pub fn new_guide(name: Str, pace: Str = "5:00", distance: Kilometers = 10) -> Member {
-  new_member(name, guide_with(pace, distance))
-}
-
-fn new_member(name: Str, profile: OwnProfile) -> Member {
-  (client, id) = invited(name)
-  set_profile(client, profile)
-  Member { client, id }
-}
 
 fn fill_in(tab: BrowserTab, minutes: Str, seconds: Str, distance: Str) {
   tab.type("Minutes", minutes)

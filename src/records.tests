@@ -1,30 +1,11 @@
 import calls { Edit }
 import test_tabs { css }
-import server/scenarios { TestClient, move_clock, wait }
-import ./guide_lists { list_guides }
+import server/scenarios { move_clock, wait }
+import ./clubs { Club, about_to_run }
+import ./helpers { cancel_run, confirm_guide, list_guides, new_runner, record, run_on, sheet_of }
 import ./main { play }
-import ./pairings { Club, confirm_guide, small_club }
-import ./profiles { new_runner }
-import ./schedule { add_run, cancel_run, run_on }
-import ./ticks { tick }
-import ./rosters
-
-fn sheet_of(captain: TestClient, run_id: Str) -> Sheet {
-  captain.send(Server.rosters.one(run_id)).sheet
-}
-
-pub fn record(captain: TestClient, run_id: Str, guides_who_ran: List<Text>) {
-  captain.send(Server.records.save(Seen.of(sheet_of(captain, run_id)), guides_who_ran))
-}
-
-// The club's run is half an hour from now, and Rae has confirmed Gus.
-fn about_to_run() -> Club {
-  var club = small_club()
-  club.run = add_run(club.captain, "2027-03-01", "09:30")
-  tick(club.run, [copy club.gus, copy club.fay])
-  confirm_guide(club.rae, club.run, club.gus)
-  club
-}
+import ./pairings
+import ./schedule
 
 test "a captain records who ran, and corrects it" with scenarios, test_tabs {
   play(() => {

@@ -1,67 +1,17 @@
 import tasks
 import test_tabs { css }
 import server/saved_state
-import server/scenarios {
-  TestClient, checkpoint, kill, main_host, move_clock, set_peer, start, wait,
+import server/scenarios { checkpoint, kill, main_host, move_clock, set_peer, start, wait }
+import ./clubs { Club, ShortClub, club_short_of_guides, settled_club }
+import ./guide_lists
+import ./helpers {
+  Member, add_run, ask_for_guide, cancel_run, confirm_guide, guide_with, id_of, list_guides, mailed,
+  move_run, new_guide, pull_out, record, release_guide, run_seen_by, set_profile, signed_in,
+  take_off_list, tick, told, untick,
 }
-import ./account { signed_in }
-import ./endings { settled_club }
-import ./guide_lists { list_guides, take_off_list }
-import ./main { play }
-import ./notice_mail { mailed }
-import ./notices { told }
-import ./pairings { Club, confirm_guide }
 import ./introductions
-import ./people { id_of, invited }
-import ./profiles { Member, guide_with, new_guide, new_runner, set_profile }
-import ./records { record }
-import ./runner_runs { RunnerRun }
-import ./schedule { add_run, cancel_run, move_run }
-import ./ticks { pull_out, tick }
-
-// Rae and Ron list only Gus, and have ticked the run on Saturday 6 March. Ron has confirmed him.
-// Hal has ticked it too, Ida has ticked and unticked it, and Jo can't go far enough. Cal is a
-// captain.
-pub data ShortClub {
-  cal: TestClient,
-  rae: Member,
-  ron: Member,
-  gus: Member,
-  fay: Member,
-  hal: Member,
-  ida: Member,
-  jo: Member,
-  run: Text,
-}
-
-pub fn club_short_of_guides() -> ShortClub {
-  (cal, rae, ron) = (invited("Cal", :captain).0, new_runner("Rae"), new_runner("Ron"))
-  (gus, fay, hal) = (new_guide("Gus"), new_guide("Fay"), new_guide("Hal"))
-  (ida, jo, run) = (new_guide("Ida"), new_guide("Jo", "5:00", 4), add_run(cal, "2027-03-06"))
-  for runner in [rae, ron] { list_guides(runner, [gus]) }
-  tick(run, [rae, ron, gus, hal, ida])
-  untick(run, ida)
-  confirm_guide(ron, run, gus)
-  wait(1m)
-  ShortClub { cal, rae, ron, gus, fay, hal, ida, jo, run }
-}
-
-pub fn untick(run_id: Str, member: Member) { member.client.send(Server.ticks.set(run_id, false)) }
-
-pub fn ask_for_guide(runner: Member, run_id: Str) {
-  runner.client.send(Server.requests.ask(run_id))
-  wait(1m)
-}
-
-pub fn release_guide(runner: Member, run_id: Str, guide: Member) {
-  runner.client.send(Server.pairings.release(run_id, guide.id))
-  wait(1m)
-}
-
-pub fn run_seen_by(runner: Member, run_id: Str) -> RunnerRun {
-  runs = runner.client.send(Server.runner_runs.coming())
-  runs.first_where(it => it.id == run_id) else panic("it isn't listed")
-}
+import ./main { play }
+import ./people
 
 const wanted =
   "A runner needs a guide on Saturday 6 March, 9:00 am. If you can come, please tick that run."

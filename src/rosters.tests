@@ -1,14 +1,10 @@
 import test_tabs { css }
 import server/scenarios { move_clock }
-import ./account { signed_in }
-import ./endings { paired_club }
-import ./guide_lists { list_guides }
+import ./clubs { Club, paired_club, small_club }
+import ./guide_lists
+import ./helpers { add_run, cancel_run, list_guides, new_guide, new_runner, signed_in, tick }
 import ./main { play }
-import ./pairings { Club, small_club }
 import ./people
-import ./profiles { new_guide, new_runner }
-import ./schedule { add_run, cancel_run }
-import ./ticks { tick }
 
 test "a captain sees who has a guide for a run, with those who don't first"
     with scenarios, test_tabs {

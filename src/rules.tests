@@ -2,8 +2,7 @@
 // one were weakened or removed.
 import server/private_rows { Private }
 import server/saved_state
-import ./profiles { effort_of }
-import ./schedule { run_on }
+import ./helpers { effort_of, run_on }
 import ./state {
   Card, GuideList, Introduction, Mark, Notice, Outing, Pairing, Person, Profile, Run, RunStatus,
   Side, Tick,

@@ -5,21 +5,18 @@ import random
 import time
 import server/scenarios { TestClient, move_clock }
 import ../share/effort { Kilometers }
-import ./account { signed_in }
 import ./cover
-import ./endings { force_profile }
 import ./guide_lists
 import ./guide_runs
-import ./introductions
+import ./helpers {
+  Member, add_run, cancel_run, force_profile, guide_with, move_run, new_guide, record, runner_with,
+  set_profile, signed_in, tick,
+}
 import ./main { play }
 import ./notices
 import ./pairings
 import ./people
-import ./profiles { Member, guide_with, new_guide, runner_with }
-import ./records { record }
-import ./requests
 import ./rosters
-import ./schedule { add_run, cancel_run, move_run }
 import ./ticks
 
 // People and runs are numbered. Time is in minutes from the midnight that began 1 March 2027.

@@ -1,41 +1,9 @@
-// A scene starts on Monday 1 March 2027, just after 09:00 UTC.
 import test_tabs { BrowserTab, css, open_blank_tab }
-import time
-import server/scenarios { TestClient, move_clock, stored_rows, wait }
-import ../share/run_details { Place }
-import ./account { joined, sign_in_by_form, signed_in }
+import server/scenarios { move_clock, stored_rows, wait }
+import ./helpers { add_run, cancel_run, joined, new_guide, run_on, sign_in_by_form, signed_in }
 import ./main { play }
-import ./profiles { new_guide }
 import ./rosters
 import ./ticks
-
-pub fn run_on(day: Str, at: Str = "09:00") -> RunDetails {
-  RunDetails {
-    title: "Park loop",
-    day: time.Date.parse(day) else panic("that isn't a day"),
-    time: time.TimeOfDay.parse(at) else panic("that isn't a time"),
-    place: "the north gate",
-    note: "",
-  }
-}
-
-// Returns the new run's id.
-pub fn add_run(captain: TestClient, day: Str, at: Str = "09:00") -> Text {
-  details = run_on(day, at)
-  captain.send(Server.schedule.add("UTC", details, 1))
-  coming = captain.send(Server.rosters.overview()).coming
-  copy (coming.last_where(it => it.run.details == details) else panic("it isn't listed")).run.id
-}
-
-pub fn cancel_run(captain: TestClient, id: Str) {
-  captain.send(Server.schedule.cancel(Seen.of(captain.send(Server.rosters.one(id)).run)))
-}
-
-pub fn move_run(captain: TestClient, id: Str, at: Str, place: Place) {
-  saved = captain.send(Server.rosters.one(id)).run.details
-  moved = RunDetails { ..saved, time: run_on("{saved.day}", at).time, place }
-  _ = captain.send(Server.schedule.change(id, Edit.of(saved, moved)))
-}
 
 fn fill_in(tab: BrowserTab, day: Str, at: Str) {
   tab.type("Day", day)

@@ -1,34 +1,19 @@
 import tasks
-import test_tabs { BrowserTab, css }
+import test_tabs { css }
 import server/backend
 import server/private_rows { Private }
 import server/scenarios { becomes_true, wait }
-import ./guide_lists { list_guides }
+import ./clubs { Club, book, small_club }
+import ./guide_lists
 import ./guide_runs
+import ./helpers {
+  add_run, cancel_run, confirm_guide, effort_of, list_guides, new_guide, new_runner, offered,
+  pairing_count, record, run_on, tick, verdicts,
+}
 import ./main { play }
-import ./pairings { Club, confirm_guide, pairing_count, small_club }
-import ./profiles { Member, effort_of, new_guide, new_runner }
-import ./records { record }
 import ./runner_runs
-import ./schedule { add_run, cancel_run, run_on }
 import ./state { GuideList, Person, Profile, Side, Tick }
-import ./ticks { tick }
-
-// Has the runner confirm the guide for a new run on that day, and returns the run's id.
-pub fn book(club: Club, day: Str, runner: Member, guide: Member, at: Str = "09:00") -> Text {
-  run = add_run(club.captain, day, at)
-  tick(run, [copy guide])
-  confirm_guide(runner, run, guide)
-  run
-}
-
-pub fn verdicts(tab: BrowserTab) -> List<Text> { tab.texts(css(".run .verdict h3")) }
-
-pub fn offered(runner: Member, run_id: Str) -> List<Text> {
-  runs = runner.client.send(Server.runner_runs.coming())
-  run = runs.first_where(it => it.id == run_id) else panic("it isn't listed")
-  run.offers.map(offer => copy offer.name)
-}
+import ./ticks
 
 test "a runner is offered the guide they ran with longest ago, and confirms them"
     with scenarios, test_tabs {

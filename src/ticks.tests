@@ -1,20 +1,11 @@
 import test_tabs { css }
 import server/scenarios { wait }
-import ./account { joined, signed_in }
 import ./guide_runs
+import ./helpers {
+  add_run, cancel_run, guide_with, joined, new_guide, new_runner, set_profile, signed_in, tick,
+}
 import ./main { play }
-import ./profiles { Member, guide_with, new_guide, new_runner, set_profile }
 import ./runner_runs
-import ./schedule { add_run, cancel_run }
-
-pub fn tick(run_id: Str, members: [Member]) {
-  for member in members { member.client.send(Server.ticks.set(run_id, true)) }
-}
-
-// They've been asked about leaving this partner, and have agreed.
-pub fn pull_out(run_id: Str, member: Member, partner: Member) {
-  member.client.send(Server.ticks.set(run_id, false, agreed_partner_id: partner.id))
-}
 
 test "a guide sees the coming runs in order, and ticks those they can make"
     with scenarios, test_tabs {

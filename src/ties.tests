@@ -1,22 +1,8 @@
 import test_tabs { css }
 import server/scenarios { move_clock }
-import ./account { signed_in }
+import ./clubs { Club, book, run_together, small_club }
+import ./helpers { guide_with, record, set_profile, signed_in }
 import ./main { play }
-import ./pairings { Club, small_club }
-import ./profiles { Member, guide_with, set_profile }
-import ./records { record }
-import ./suggestions { book }
-
-// Records an outing for each runner and guide, today.
-pub fn run_together(club: Club, pairs: [(Member, Member)]) {
-  var runs = List<Text>()
-  for i, (runner, guide) in pairs {
-    runs.push(book(club, "2027-03-01", runner, guide, at: "{10 + i}:00"))
-  }
-
-  move_clock(6h)
-  for i, run in runs { record(club.captain, run, [copy pairs[i].1.id]) }
-}
 
 test "a runner sees who is familiar, and that follows their list and a guide's limits"
     with scenarios, test_tabs {

@@ -1,24 +1,12 @@
 import test_tabs { css }
-import server/scenarios { becomes_true, checkpoint, move_clock, wait }
-import ./account { signed_in }
-import ./endings { paired_club }
-import ./main { play }
-import ./notice_mail { mailed }
-import ./notices { told }
-import ./pairings { Club, confirm_guide, pairing_count }
-import ./people
-import ./profiles { guide_with, runner_with, set_profile }
-import ./records { record }
-import ./rosters
-import ./suggestions { verdicts }
-
-// It's 9:05 on the Saturday, and Rae has confirmed Gus for 9:00.
-pub fn club_under_way() -> Club {
-  club = paired_club()
-  wait(1m)
-  move_clock(24h * 5 + 4m)
-  club
+import server/scenarios { checkpoint, wait }
+import ./clubs { Club, club_under_way }
+import ./helpers {
+  guide_with, mailed, pairing_count, record, runner_with, set_profile, signed_in, told, verdicts,
 }
+import ./main { play }
+import ./people
+import ./rosters
 
 const about_gus = "Gus can't guide you at present, so don't count on them on Saturday 6 March, 9:00 am. You can change guide."
 
