@@ -17,7 +17,10 @@ import ./notices
 import ./pairings
 import ./people
 import ./rosters
+import ./runner_runs
 import ./ticks
+import ./requests
+import ./introductions
 
 // People and runs are numbered. Time is in minutes from the midnight that began 1 March 2027.
 const people_count = 6
