@@ -68,7 +68,7 @@ pub fn run_together(club: Club, pairs: [(Member, Member)]) {
 
 // Rae and Ron list only Gus, and have ticked the run on Saturday 6 March. Ron has confirmed him.
 // Hal has ticked it too, Ida has ticked and unticked it, and Jo can't go far enough. Cal is a
-// captain.
+// captain, and all of the mail so far has been sent.
 pub data ShortClub {
   cal: TestClient,
   rae: Member,

@@ -1,6 +1,9 @@
 // What people do in a scene, and what they're shown. clubs.tests has groups to start from, and
 // main.tests has `play`, which starts the server.
 //
+// None of these lets time pass, apart from waiting for a new account's mailed code. So a test that
+// looks at mail first has to `wait(1m)`, most of all if it expects none.
+//
 // `Server.FILE.NAME(…)` makes the call that the page would. A client's `send` sends it and returns
 // the result, or fails as it would on the page. `post_call` returns the whole reply.
 import calls { Edit, Seen }
@@ -8,7 +11,7 @@ import test_tabs { BrowserTab, css }
 import time
 import server/scenarios {
   Checkpoint, Reply, TestClient, anonymous, as_user, becomes_true, checkpoint, last_as_reply,
-  stored_rows, wait,
+  stored_rows,
 }
 import ../share/effort { Effort, Kilometers, Pace }
 import ../share/joining { anyone_may_join }
@@ -220,17 +223,14 @@ pub fn confirm_guide(runner: Member, run_id: Str, guide: Member) {
 
 pub fn release_guide(runner: Member, run_id: Str, guide: Member) {
   runner.client.send(Server.pairings.release(run_id, guide.id))
-  wait(1m)
 }
 
 pub fn ask_for_guide(runner: Member, run_id: Str) {
   runner.client.send(Server.requests.ask(run_id))
-  wait(1m)
 }
 
 pub fn introduce_guide(captain: TestClient, run_id: Str, guide: Member, runner: Member) {
   captain.send(Server.introductions.introduce(run_id, runner.id, guide.id))
-  wait(1m)
 }
 
 // ## What people are shown
@@ -241,9 +241,7 @@ pub fn run_seen_by(runner: Member, run_id: Str) -> RunnerRun {
 }
 
 pub fn offered(runner: Member, run_id: Str) -> List<Text> {
-  runs = runner.client.send(Server.runner_runs.coming())
-  run = runs.first_where(it => it.id == run_id) else panic("it isn't listed")
-  run.offers.map(offer => copy offer.name)
+  run_seen_by(runner, run_id).offers.map(offer => copy offer.name)
 }
 
 pub fn verdicts(tab: BrowserTab) -> List<Text> { tab.texts(css(".run .verdict h3")) }

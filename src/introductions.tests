@@ -78,7 +78,11 @@ test "a new introduction replaces the last, and a repeated one sends nothing" wi
   play(() => {
     (ShortClub { cal, rae, fay, hal, run, .. }, since) = (club_short_of_guides(), checkpoint())
     tick(run, [fay])
-    for guide in [fay, hal, hal] { introduce_guide(cal, run, guide, rae) }
+    for guide in [fay, hal, hal] {
+      introduce_guide(cal, run, guide, rae)
+      wait(1m)
+    }
+
     expect introduced_to(rae, run) == "Hal" and told(rae.client) == [meet_hal]
     expect mailed("Rae", since) == [meet_hal.replace("Hal", "Fay"), meet_hal]
     expect since.outgoing_calls("MAIL").size == 2
@@ -106,7 +110,9 @@ test "an introduction and its notice go, with no email, whatever stops it holdin
     ShortClub { cal, rae, ron, gus, hal, run, .. } = club_short_of_guides()
     (ann, later) = (new_runner("Ann"), add_run(cal, "2027-03-06", "10:00"))
     introduce_guide(cal, run, hal, rae)
+    wait(1m)
     release_guide(ron, run, gus)
+    wait(1m)
     list_guides(ann, [hal])
     tick(later, [hal])
     confirm_guide(ann, later, hal)
@@ -143,6 +149,7 @@ test "a runner accepts an introduction, and the guide only hears that he's confi
     _ = write_card(hal, "07700 900123", "I wear a green cap.")
     hals_screen = hal.client.open_tab("/").screen()
     introduce_guide(cal, run, hal, rae)
+    wait(1m)
     expect told(rae.client) == [meet_hal] and mailed("Rae", since) == [meet_hal]
     tab = rae.client.open_tab("/")
     expect verdicts(tab) == ["No guide yet", "Introduced by Cal"]
@@ -165,7 +172,11 @@ test "a guide who is turned down stays so on every run, until she lists him"
     (ShortClub { cal, rae, ron, gus, hal, run, .. }, since) = (club_short_of_guides(), checkpoint())
     runs = [run, add_run(cal, "2027-03-13")]
     tick(runs[1], [rae, hal])
-    for id in runs { introduce_guide(cal, id, hal, rae) }
+    for id in runs {
+      introduce_guide(cal, id, hal, rae)
+      wait(1m)
+    }
+
     tab = rae.client.open_tab("/")
     tab.click("No thanks to Hal on Saturday 13 March, 9:00 am")
     expect verdicts(tab) == ["No guide yet", "No guide yet"] and told(rae.client).is_empty()
@@ -179,7 +190,9 @@ test "a guide who is turned down stays so on every run, until she lists him"
     rae.client.send(Server.guide_lists.set_listed(hal.id, false))
     expect introduce_guide(cal, run, hal, rae) fails e and e.message == "Rae has turned Hal down."
     release_guide(ron, run, gus)
+    wait(1m)
     introduce_guide(cal, run, hal, ron)
+    wait(1m)
     expect told(hal.client).is_empty() and mailed("Hal", since).is_empty()
   })
 }
@@ -189,7 +202,9 @@ test "an introduced guide isn't reserved, and a late answer changes nothing"
   play(() => {
     (ShortClub { cal, rae, ron, gus, hal, run, .. }, since) = (club_short_of_guides(), checkpoint())
     introduce_guide(cal, run, hal, rae)
+    wait(1m)
     release_guide(ron, run, gus)
+    wait(1m)
     tab = rae.client.open_tab("/")
     expect verdicts(tab) == ["Suggested guide: Gus", "Introduced by Cal"]
     expect not tab.has_text(css("main"), "Another runner")
@@ -205,6 +220,7 @@ test "an introduced guide isn't reserved, and a late answer changes nothing"
     expect list_of(cal, rae) == ["Gus"]
 
     release_guide(ron, run, hal)
+    wait(1m)
     expect introduced_to(rae, run) is none and mailed("Rae", since) == [meet_hal]
     expect rae.client.send(Server.introductions.accept(run, hal.id)) fails e and e.kind is :invalid
     introduce_guide(cal, run, hal, rae)
@@ -215,11 +231,13 @@ test "an introduction follows a moved run, and can be accepted until it closes" 
   play(() => {
     ShortClub { cal, rae, hal, run, .. } = club_short_of_guides()
     introduce_guide(cal, run, hal, rae)
+    wait(1m)
     set_profile(hal.client, guide_with("5:00", 4))
     set_profile(hal.client, guide_with("5:00", 10))
     expect introduced_to(rae, run) is none and told(rae.client).is_empty()
 
     introduce_guide(cal, run, hal, rae)
+    wait(1m)
     move_run(cal, run, "10:00", "the north gate")
     move_clock(24h * 5 + 62m)
     expect told(rae.client) == [

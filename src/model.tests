@@ -12,15 +12,15 @@ import ./helpers {
   Member, add_run, cancel_run, force_profile, guide_with, move_run, new_guide, record, runner_with,
   set_profile, signed_in, tick,
 }
+import ./introductions
 import ./main { play }
 import ./notices
 import ./pairings
 import ./people
+import ./requests
 import ./rosters
 import ./runner_runs
 import ./ticks
-import ./requests
-import ./introductions
 
 // People and runs are numbered. Time is in minutes from the midnight that began 1 March 2027.
 const people_count = 6

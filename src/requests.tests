@@ -33,6 +33,7 @@ test "a runner asks, and the captains and each able guide who has never ticked a
 
     wait(1m)
     ask_for_guide(rae, run)
+    wait(1m)
     expect ask_for_guide(ron, run) fails e and e.kind is :invalid
     expect told(fay.client) == [wanted] and mailed("Fay", since) == [wanted]
     expect told(cal) == [rae_asked] and told(gus.client) == guss_news
@@ -57,6 +58,7 @@ test "a runner can only ask in the 168 hours before a run" with scenarios, test_
       .is_visible("You can ask for a guide in the week before the run.")
     wait(2m)
     ask_for_guide(rae, monday)
+    wait(1m)
 
     move_clock(168h - 3m)
     expect run_seen_by(rae, monday).asking is :standing
@@ -92,6 +94,7 @@ test "a guide who is paired nearby isn't asked, and one who was taken off her li
 
     tick(nearby, [rae])
     ask_for_guide(rae, nearby)
+    wait(1m)
     expect ["Gus", "Fay", "Hal", "Ida", "Jo"].map(name => mailed(name, since).size)
       == [0, 1, 1, 1, 0]
   })
@@ -102,11 +105,13 @@ test "a request that has ended doesn't come back, and a new one only tells the c
   play(() => {
     (ShortClub { rae, fay, run, .. }, since) = (club_short_of_guides(), checkpoint())
     ask_for_guide(rae, run)
+    wait(1m)
     fay.client.send(Server.notices.dismiss(fay.client.send(Server.notices.mine())[0].id))
     untick(run, rae)
     tick(run, [rae])
     expect run_seen_by(rae, run).asking is :possible
     ask_for_guide(rae, run)
+    wait(1m)
     expect mailed("Cal", since) == [rae_asked, rae_asked] and mailed("Fay", since) == [wanted]
   })
 }
@@ -119,6 +124,7 @@ test "a captain's notice goes when the runner confirms a guide, and a guide's st
     pull_out(run, gus, rae)
     since = checkpoint()
     ask_for_guide(rae, run)
+    wait(1m)
     tick(run, [gus])
     wait(1m)
     tab = captain.open_tab("/")
@@ -140,6 +146,7 @@ test "however a runner stops needing a guide, captains lose just that notice" wi
     tick(sunday, [ron])
     for (runner, run_id) in [(rae, run), (ron, run), (ron, sunday)] {
       ask_for_guide(runner, run_id)
+      wait(1m)
     }
 
     since = checkpoint()
@@ -176,6 +183,7 @@ test "a captain isn't emailed a request that ended while mail was down, or they 
     (cal_id, is_disabled) = (id_of(admin, "Cal"), each(true, false))
     set_peer("smtp", :down)
     ask_for_guide(rae, run)
+    wait(1m)
     admin.send(Server.people.set_disabled(cal_id, is_disabled))
     untick(run, rae)
     admin.send(Server.people.set_disabled(cal_id, false))
@@ -191,7 +199,11 @@ test "a start withdraws the notices of ended requests that an earlier release le
   play(() => {
     ShortClub { cal, rae, ron, gus, fay, run, .. } = club_short_of_guides()
     pull_out(run, gus, ron)
-    for runner in [rae, ron] { ask_for_guide(runner, run) }
+    for runner in [rae, ron] {
+      ask_for_guide(runner, run)
+      wait(1m)
+    }
+
     kill()
 
     // That release removed only the request's row.
@@ -243,6 +255,7 @@ test "notices of a request follow a moved run, and go with a canceled one" with 
   play(() => {
     ShortClub { cal, rae, fay, run, .. } = club_short_of_guides()
     ask_for_guide(rae, run)
+    wait(1m)
     move_run(cal, run, "11:00", "the pier")
     move_clock(24h * 5 + 90m)
     expect told(fay.client) == [wanted.replace("9:00", "11:00")]
@@ -260,14 +273,20 @@ test "a runner who has asked is told each time that one of her guides becomes fr
     (ShortClub { rae, ron, gus, run, .. }, since) = (club_short_of_guides(), checkpoint())
     has_asked = each(true, false)
     news: List<Text> = if has_asked { [free] } else { [] }
-    if has_asked { ask_for_guide(rae, run) }
+    if has_asked {
+      ask_for_guide(rae, run)
+      wait(1m)
+    }
+
     release_guide(ron, run, gus)
+    wait(1m)
     expect told(rae.client) == news and mailed("Rae", since) == news
     expect told(ron.client).is_empty() and mailed("Ron", since).is_empty()
 
     confirm_guide(ron, run, gus)
     expect told(rae.client).is_empty()
     release_guide(ron, run, gus)
+    wait(1m)
     expect mailed("Rae", since) == news + news
     expect (run_seen_by(rae, run).asking is :standing) == has_asked
 
@@ -280,8 +299,10 @@ test "a guide who pulled out isn't asked, and both runners hear when he's back" 
   play(() => {
     (ShortClub { cal, rae, ron, gus, run, .. }, since) = (club_short_of_guides(), checkpoint())
     ask_for_guide(rae, run)
+    wait(1m)
     pull_out(run, gus, ron)
     ask_for_guide(ron, run)
+    wait(1m)
     expect told(cal) == [ron_asked, rae_asked] and mailed("Cal", since) == [rae_asked, ron_asked]
     expect mailed("Fay", since) == [wanted] and mailed("Gus", since).is_empty()
 
@@ -303,6 +324,7 @@ test "a runner is told of a free guide, whatever change has freed him" with scen
     tick(nearby, [rae, gus, fay, jo])
     cal.send(Server.people.set_disabled(fay.id, true))
     ask_for_guide(rae, nearby)
+    wait(1m)
     match each(0..8) {
       0 => pull_out(run, ron, gus)
       1 => take_off_list(ron, gus, run)
@@ -328,9 +350,12 @@ test "her own change, a second offer and asking again tell a runner nothing" wit
   play(() => {
     (ShortClub { rae, ron, gus, hal, run, .. }, since) = (club_short_of_guides(), checkpoint())
     ask_for_guide(rae, run)
+    wait(1m)
     list_guides(rae, [hal])
     release_guide(ron, run, gus)
+    wait(1m)
     ask_for_guide(rae, run)
+    wait(1m)
     expect told(rae.client).is_empty() and mailed("Rae", since).is_empty()
   })
 }
@@ -339,11 +364,14 @@ test "after the start, news of a free guide still goes, but no more comes" with 
   play(() => {
     ShortClub { rae, ron, gus, run, .. } = club_short_of_guides()
     ask_for_guide(rae, run)
+    wait(1m)
     release_guide(ron, run, gus)
+    wait(1m)
     move_clock(24h * 5)
     expect told(rae.client) == [free]
     confirm_guide(ron, run, gus)
     release_guide(ron, run, gus)
+    wait(1m)
     expect told(rae.client).is_empty()
   })
 }
