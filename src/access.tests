@@ -5,8 +5,9 @@ import server/two_worlds
 import ./clubs { Club, ShortClub, club_short_of_guides, paired_club, small_club }
 import ./guide_lists
 import ./helpers {
-  add_run, confirm_guide, guide_with, invited, joined, list_guides, new_guide, new_runner, pull_out,
-  run_on, runner_with, set_profile, signed_in, tick, write_card,
+  add_run, ask_for_guide, confirm_guide, guide_with, introduce_guide, invited, joined, list_guides,
+  new_guide, new_runner, pull_out, release_guide, run_on, runner_with, set_profile, signed_in, tick,
+  write_card,
 }
 import ./introductions
 import ./main { play }
@@ -178,7 +179,7 @@ test "a guide can't tell that he has been introduced, or turned down" with scena
     ShortClub { cal, rae, ron, gus, hal, run, .. } = club_short_of_guides()
     pull_out(run, gus, ron)
     _ = worlds.secretly(owner: cal, outsiders: [hal.client], () => {
-      cal.send(Server.introductions.introduce(run, rae.id, hal.id))
+      introduce_guide(cal, run, hal, rae)
       rae.client.send(Server.introductions.decline(run, hal.id))
       cal.post_call(Server.introductions.introduce(run, ron.id, hal.id))
     })
@@ -232,18 +233,18 @@ fn set_up_users(name: Str) -> Customer {
   }
 
   pull_out(dropped, guide, runner)
-  runner.client.send(Server.requests.ask(dropped))
-  runner.client.send(Server.pairings.release(run, guide.id))
+  ask_for_guide(runner, dropped)
+  release_guide(runner, run, guide)
   confirm_guide(runner, run, guide)
 
   (unwanted, stranger) = (new_guide("unwanted-{name}"), new_guide("stranger-{name}"))
   tick(dropped, [unwanted, stranger])
   _ = admin.send(Server.introductions.candidates(dropped, runner.id))
-  admin.send(Server.introductions.introduce(dropped, runner.id, unwanted.id))
+  introduce_guide(admin, dropped, unwanted, runner)
   runner.client.send(Server.introductions.decline(dropped, unwanted.id))
   third = still_on[2].run.id
   tick(third, [runner, stranger])
-  admin.send(Server.introductions.introduce(third, runner.id, stranger.id))
+  introduce_guide(admin, third, stranger, runner)
   runner.client.send(Server.introductions.accept(third, stranger.id))
 
   // This comes last, since it only works once, and the test has everyone else try it first.

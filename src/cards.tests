@@ -4,12 +4,10 @@ import server/two_worlds
 import ./clubs { Club, book, paired_club }
 import ./guide_runs
 import ./helpers {
-  add_run, cancel_run, confirm_guide, introduce_guide, list_guides, new_guide, new_runner, record,
-  tick, write_card,
+  add_run, ask_for_guide, cancel_run, confirm_guide, introduce_guide, list_guides, new_guide,
+  new_runner, record, release_guide, tick, write_card,
 }
 import ./main { play }
-import ./pairings
-import ./requests
 import ./runner_runs
 
 test "a pair read each other's cards, until the pairing or the run is off"
@@ -31,11 +29,7 @@ test "a pair read each other's cards, until the pairing or the run is off"
     expect gus.client.open_tab("/").texts(css(".partner"))
       == ["Rae says: Short tether, on my left."]
 
-    if each(true, false) {
-      cancel_run(captain, run)
-    } else {
-      rae.client.send(Server.pairings.release(run, gus.id))
-    }
+    if each(true, false) { cancel_run(captain, run) } else { release_guide(rae, run, gus) }
 
     expect not gus.client.post_call(Server.guide_runs.coming()).contains("tether")
     expect not rae.client.post_call(Server.runner_runs.coming()).contains("7700")
@@ -60,7 +54,7 @@ test "nobody but a runner's partner can tell what's on their card" with scenario
     // two_worlds can't make up a request, an introduction or a record by itself.
     (sunday, una) = (add_run(captain, "2027-03-07"), new_guide("Una"))
     tick(sunday, [ron, una])
-    ron.client.send(Server.requests.ask(sunday))
+    ask_for_guide(ron, sunday)
     introduce_guide(captain, sunday, una, ron)
     past = book(club, "2027-03-01", ron, fay, at: "09:30")
     wait(35m)

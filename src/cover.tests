@@ -1,9 +1,8 @@
 import test_tabs { css }
 import server/scenarios
 import ./clubs { Club, run_together, small_club }
-import ./helpers { confirm_guide, list_guides, new_runner, signed_in }
+import ./helpers { confirm_guide, disable, list_guides, new_runner, signed_in }
 import ./main { play }
-import ./people
 
 test "a captain sees who depends on one guide, and what would help" with scenarios, test_tabs {
   play(() => {
@@ -30,7 +29,7 @@ test "a captain sees who depends on one guide, and what would help" with scenari
     expect tab.texts(css("tbody strong")) == ["Swift", "Ann", "Bo", "Rae"]
     expect tab.texts(css("tbody .badge")) == ["Familiar", "New", "Familiar", "Familiar", "Familiar"]
 
-    captain.send(Server.people.set_disabled(gus.id, true))
+    disable(captain, gus.id)
     tab.reload()
     expect tab.texts(css(".stats dd")) == ["1", "3", "0"]
     expect tab.texts(css(".tiles .verdict strong")) == ["Depends on Fay"]

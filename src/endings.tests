@@ -4,9 +4,9 @@ import server/scenarios { Checkpoint, TestClient, checkpoint, move_clock, wait }
 import ./clubs { Club, book, paired_club, settled_club, small_club }
 import ./guide_lists
 import ./helpers {
-  Member, confirm_guide, force_profile, guide_with, list_guides, listed_names, mailed, move_run,
-  new_guide, new_runner, pairing_count, pull_out, run_on, runner_with, set_profile, signed_in,
-  take_off_list, tick, told, verdicts,
+  Member, confirm_guide, disable, enable, force_profile, guide_with, list_guides, listed_names,
+  mailed, move_run, new_guide, new_runner, pairing_count, pull_out, release_guide, run_on,
+  runner_with, set_profile, signed_in, take_off_list, tick, told, untick, verdicts,
 }
 import ./main { play }
 import ./pairings
@@ -28,7 +28,7 @@ test "a pairing ends whenever it stops holding, and no other does" with scenario
       3 => force_profile(gus, guide_with("6:01", 10))
       4 => force_profile(gus, guide_with("5:00", 4.9))
       5 => force_profile(gus, runner_with("5:00", 10))
-      else => captain.send(Server.people.set_disabled(gus.id, true))
+      else => disable(captain, gus.id)
     }
 
     expect rae.client.send(Server.runner_runs.coming()).map(it => it.guide?.name else "nobody")
@@ -41,7 +41,7 @@ test "a change that leaves the guide able keeps the pairing" with scenarios {
     Club { rae, gus, fay, run, .. } = paired_club()
     set_profile(gus.client, guide_with("6:00", 5))
     set_profile(rae.client, runner_with("6:30", 4))
-    fay.client.send(Server.ticks.set(run, false))
+    untick(run, fay)
     rae.client.send(Server.guide_lists.set_listed(fay.id, false))
     expect pairing_count() == 1
   })
@@ -54,7 +54,7 @@ test "a run that has started keeps its pair, for the captain to record" with sce
     wait(1h)
     club.rae.client.send(Server.guide_lists.set_listed(club.gus.id, false))
     set_profile(club.gus.client, guide_with("9:00", 1))
-    club.captain.send(Server.people.set_disabled(club.gus.id, true))
+    disable(club.captain, club.gus.id)
     expect pairing_count() == 1
   })
 }
@@ -117,7 +117,7 @@ test "a change of profile ends only pairings that its warning named" with scenar
       4 => set_profile(ron.client, runner_with("6:00", 4))
       5 => { _ = book(club, "2027-03-20", rae, gus) }
       else => {
-        rae.client.send(Server.pairings.release(run, gus.id))
+        release_guide(rae, run, gus)
         _ = book(club, "2027-03-20", rae, gus)
       }
     }
@@ -234,7 +234,7 @@ test "a guide reads that he was released, and then only that his runner has pull
     with scenarios {
   play(() => {
     (Club { rae, gus, run, .. }, since) = (settled_club(), checkpoint())
-    rae.client.send(Server.pairings.release(run, gus.id))
+    release_guide(rae, run, gus)
     expect_only_news(gus, "Gus", since, lost_rae("Rae has chosen to change guide."))
 
     confirm_guide(rae, run, gus)
@@ -300,7 +300,7 @@ test "a runner reads the same whether her guide is disabled or becomes a runner"
     (Club { captain, rae, gus, .. }, since) = (settled_club(), checkpoint())
     is_disabled = each(true, false)
     if is_disabled {
-      captain.send(Server.people.set_disabled(gus.id, true))
+      disable(captain, gus.id)
     } else {
       force_profile(gus, runner_with("5:00", each(10, 4)))
     }
@@ -325,15 +325,15 @@ test "a disabled guide who is released after the start only reads why once he's 
   play(() => {
     (Club { captain, rae, gus, run, .. }, since) = (settled_club(), checkpoint())
     move_clock(24h * 5 + 4m)
-    captain.send(Server.people.set_disabled(gus.id, true))
+    disable(captain, gus.id)
     warning =
       "Gus can't guide you at present, so don't count on them on {saturday}. You can change guide."
     expect_only_news(rae, "Rae", since, warning)
 
-    rae.client.send(Server.pairings.release(run, gus.id))
+    release_guide(rae, run, gus)
     wait(1m)
     expect whole_mails_to_gus(since) == [disabled_mail]
-    captain.send(Server.people.set_disabled(gus.id, false))
+    enable(captain, gus.id)
     expect told(signed_in("Gus")) == [lost_rae("Rae has chosen to change guide.")]
   })
 }
@@ -401,7 +401,7 @@ test "whatever changes behind a question, agreeing ends no pairing that it didn'
     tab = rae.client.open_tab(address)
     tab.click(control)
     tab.set_network(each(:ok, :offline), optional: true)
-    if each(true, false) { rae.client.send(Server.pairings.release(run, gus.id)) }
+    if each(true, false) { release_guide(rae, run, gus) }
     (new_run, new_guide) = if pairing_count() == 0 and each(true, false) {
       confirm_guide(rae, run, fay)
       (run, fay)

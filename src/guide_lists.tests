@@ -2,11 +2,10 @@ import test_tabs { css }
 import server/scenarios
 import ./clubs { Club, paired_club }
 import ./helpers {
-  force_profile, guide_with, joined, list_guides, listed_names, new_guide, new_runner, offered,
-  runner_with, set_profile, signed_in,
+  disable, enable, force_profile, guide_with, joined, list_guides, listed_names, new_guide,
+  new_runner, offered, runner_with, set_profile, signed_in,
 }
 import ./main { play }
-import ./people
 
 test "a runner sees which guides can match them, and ticks some" with scenarios, test_tabs {
   play(() => {
@@ -33,7 +32,7 @@ test "a runner sees which guides can match them, and ticks some" with scenarios,
 test "only a guide who is in the group can be listed" with scenarios {
   play(() => {
     (rae, ron, gus) = (new_runner("Rae"), new_runner("Ron"), new_guide("Gus"))
-    signed_in("admin").send(Server.people.set_disabled(gus.id, true))
+    disable(signed_in("admin"), gus.id)
     for id in [copy ron.id, copy rae.id, copy gus.id, "nobody"] {
       expect rae.client.send(Server.guide_lists.set_listed(id, true)) fails e
         and e.message == "They aren't one of the group's guides now."
@@ -70,11 +69,7 @@ test "a runner can take off a guide who isn't guiding at present" with scenarios
     (Club { captain, rae, gus, fay, run }, ron) = (paired_club(), new_runner("Ron"))
     list_guides(ron, [gus, fay])
     is_disabled = each(true, false)
-    if is_disabled {
-      captain.send(Server.people.set_disabled(gus.id, true))
-    } else {
-      force_profile(gus, runner_with("6:00", 5))
-    }
+    if is_disabled { disable(captain, gus.id) } else { force_profile(gus, runner_with("6:00", 5)) }
 
     tab = rae.client.open_tab("/guides")
     expect tab.texts(css("main h2, main h3"))
@@ -86,7 +81,7 @@ test "a runner can take off a guide who isn't guiding at present" with scenarios
     expect list_guides(rae, [gus]) fails e and e.kind is :not_found
 
     if is_disabled {
-      captain.send(Server.people.set_disabled(gus.id, false))
+      enable(captain, gus.id)
     } else {
       set_profile(gus.client, guide_with("5:00", 10))
     }
@@ -101,7 +96,7 @@ test "a runner whose only guide is away isn't told that her list is empty"
   play(() => {
     (rae, gus) = (new_runner("Rae"), new_guide("Gus"))
     list_guides(rae, [gus])
-    signed_in("admin").send(Server.people.set_disabled(gus.id, true))
+    disable(signed_in("admin"), gus.id)
     tab = rae.client.open_tab("/")
     expect not tab.is_visible("Choose guides")
     tab.click("Guides")

@@ -103,6 +103,11 @@ pub fn id_of(staff: TestClient, name: Str) -> Text {
   copy (everyone.first_where(it => it.email == address_of(name)) else panic("not listed")).id
 }
 
+pub fn disable(staff: TestClient, id: Str) { staff.send(Server.people.set_disabled(id, true)) }
+
+// Being disabled signed them out, so they need a new client from `signed_in`.
+pub fn enable(staff: TestClient, id: Str) { staff.send(Server.people.set_disabled(id, false)) }
+
 // ## Runners and guides
 
 // Someone who has been let in.
@@ -253,6 +258,12 @@ pub fn listed_names(runner: Member) -> List<Text> {
 
 pub fn told(person: TestClient) -> List<Text> {
   person.send(Server.notices.mine()).map(notice => copy notice.text)
+}
+
+pub fn dismiss_notices(person: TestClient) {
+  for notice in person.send(Server.notices.mine()) {
+    person.send(Server.notices.dismiss(notice.id))
+  }
 }
 
 // The first line of each mail.

@@ -5,12 +5,12 @@ import ./clubs { ShortClub, club_short_of_guides }
 import ./cover
 import ./guide_runs
 import ./helpers {
-  Member, add_run, ask_for_guide, cancel_run, confirm_guide, force_profile, guide_with,
-  introduce_guide, list_guides, mailed, move_run, new_runner, offered, pairing_count, release_guide,
-  run_seen_by, runner_with, set_profile, signed_in, tick, told, untick, verdicts, write_card,
+  Member, add_run, ask_for_guide, cancel_run, confirm_guide, disable, enable, force_profile,
+  guide_with, introduce_guide, list_guides, mailed, move_run, new_runner, offered, pairing_count,
+  release_guide, run_seen_by, runner_with, set_profile, signed_in, tick, told, untick, verdicts,
+  write_card,
 }
 import ./main { play }
-import ./people
 import ./runner_runs
 
 fn introduced_to(runner: Member, run_id: Str) -> Text? {
@@ -127,13 +127,13 @@ test "an introduction and its notice go, with no email, whatever stops it holdin
       4 => set_profile(rae.client, runner_with("4:59", 5))
       5 => set_profile(rae.client, guide_with("6:00", 5))
       6 => force_profile(hal, runner_with("5:00", 10))
-      7 => cal.send(Server.people.set_disabled(rae.id, true))
-      8 => cal.send(Server.people.set_disabled(hal.id, true))
+      7 => disable(cal, rae.id)
+      8 => disable(cal, hal.id)
       9 => move_run(cal, later, "09:59", "the north gate")
       else => cancel_run(cal, run)
     }
 
-    cal.send(Server.people.set_disabled(rae.id, false))
+    enable(cal, rae.id)
     wait(1m)
     expect stored_rows("introductions").is_empty()
     expect (told(signed_in("Rae")) + mailed("Rae", since)).all(

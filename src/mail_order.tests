@@ -6,10 +6,10 @@ import streams
 import tasks
 import server/scenarios { start, wait }
 import ./clubs { Club, small_club }
-import ./helpers { address_of, cancel_run, confirm_guide, move_run, signed_in, told }
+import ./helpers {
+  address_of, cancel_run, confirm_guide, dismiss_notices, move_run, release_guide, signed_in, told,
+}
 import ./main { play_beside }
-import ./notices
-import ./pairings
 import ./people
 
 with scenarios, Relay = Mailroom {}
@@ -100,7 +100,7 @@ test "a stalled mail of a confirmation doesn't come after the release" {
     Relay.stall_next("Gus", 10s)
     confirm_guide(club.rae, club.run, club.gus)
     wait(3s)
-    club.rae.client.send(Server.pairings.release(club.run, club.gus.id))
+    release_guide(club.rae, club.run, club.gus)
     wait(1m)
     expect Relay.accepted_for("Gus").last()
       == "Rae no longer needs you as their guide on Saturday 6 March, 9:00 am. Rae has chosen to change guide."
@@ -135,7 +135,7 @@ fn take_step(edit club: Club, edit facts: Facts, choice: Int) {
     }
     4..=7 if not facts.is_canceled and not facts.is_disabled => {
       if facts.is_paired {
-        club.rae.client.send(Server.pairings.release(club.run, club.gus.id))
+        release_guide(club.rae, club.run, club.gus)
       } else {
         confirm_guide(club.rae, club.run, club.gus)
       }
@@ -143,10 +143,8 @@ fn take_step(edit club: Club, edit facts: Facts, choice: Int) {
       facts.is_paired = not facts.is_paired
     }
     8..=9 if not facts.is_disabled => {
-      for notice in club.gus.client.send(Server.notices.mine()) {
-        club.gus.client.send(Server.notices.dismiss(notice.id))
-        facts.has_dismissed = true
-      }
+      if not told(club.gus.client).is_empty() { facts.has_dismissed = true }
+      dismiss_notices(club.gus.client)
     }
     10..=11 => {
       facts.is_disabled = not facts.is_disabled

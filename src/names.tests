@@ -5,7 +5,7 @@ import server/scenarios { TestClient, anonymous, checkpoint, start, wait }
 import server/two_worlds
 import ./account
 import ./clubs { Club, small_club }
-import ./helpers { id_of, invited, joined, joined_as, runner_with, signed_in }
+import ./helpers { disable, id_of, invited, joined, joined_as, runner_with, signed_in }
 import ./main { play }
 import ./people
 import ./profiles
@@ -56,7 +56,7 @@ test "an invitation holds its name until it's withdrawn, and so does a disabled 
     with scenarios, test_tabs {
   play(() => {
     Club { captain, gus, fay, .. } = small_club()
-    captain.send(Server.people.set_disabled(gus.id, true))
+    disable(captain, gus.id)
     _ = joined("Wes")
 
     // Inviting her again sends a new link.

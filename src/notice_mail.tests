@@ -2,10 +2,12 @@ import server/rules
 import server/saved_state
 import server/scenarios { checkpoint, kill, main_host, move_clock, set_peer, start, wait }
 import ./clubs { Club, book, paired_club, small_club }
-import ./helpers { confirm_guide, mailed, move_run, new_runner, pairing_count, pull_out, run_on }
+import ./helpers {
+  confirm_guide, disable, dismiss_notices, enable, mailed, move_run, new_runner, pairing_count,
+  pull_out, release_guide, run_on,
+}
 import ./main { play }
 import ./notices
-import ./pairings
 import ./people
 import ./runner_runs
 import ./schedule
@@ -30,7 +32,7 @@ test "after a mail outage and a restart, only the news that's still true is sent
     Club { rae, gus, run, .. } = small_club()
     set_peer("smtp", :down)
     confirm_guide(rae, run, gus)
-    rae.client.send(Server.pairings.release(run, gus.id))
+    release_guide(rae, run, gus)
     wait(1m)
     kill()
     set_peer("smtp", :ok)
@@ -48,14 +50,14 @@ test "someone who is disabled by mistake is emailed what they missed, once they'
   play(() => {
     Club { captain, rae, run, .. } = paired_club()
     wait(1m)
-    captain.send(Server.people.set_disabled(rae.id, true))
+    disable(captain, rae.id)
     wait(1m)
     since = checkpoint()
     move_run(captain, run, "07:00", "the pier")
     wait(each(0s, 1m))
     expect mailed("Rae", since).is_empty()
 
-    for _ in 0..2 { captain.send(Server.people.set_disabled(rae.id, false)) }
+    for _ in 0..2 { enable(captain, rae.id) }
     wait(1m)
     expect mailed("Rae", since).sorted() == [
       "The 9:00 am run on Saturday 6 March now meets at 7:00 am at the pier.",
@@ -72,7 +74,7 @@ test "a runner who is disabled gets one email about all of the pairings she has 
     wait(1m)
     since = checkpoint()
     for id in [club.rae.id, club.rae.id, ron.id] {
-      club.captain.send(Server.people.set_disabled(id, true))
+      disable(club.captain, id)
       wait(1m)
     }
 
@@ -97,14 +99,14 @@ test "however a pairing ends, one of the pair who is disabled is emailed once, w
     // The partner's own ending comes after the disabling, or before it while mail is held up.
     is_disabled_first = not is_mail_down or each(true, false)
     var since = checkpoint()
-    if is_disabled_first { captain.send(Server.people.set_disabled(leaver.id, true)) }
+    if is_disabled_first { disable(captain, leaver.id) }
     if partner.id == rae.id and each(true, false) {
-      partner.client.send(Server.pairings.release(run, gus.id))
+      release_guide(partner, run, gus)
     } else {
       pull_out(run, partner, leaver)
     }
 
-    captain.send(Server.people.set_disabled(leaver.id, true))
+    disable(captain, leaver.id)
     if is_mail_down {
       wait(1m)
       kill()
@@ -126,7 +128,7 @@ test "someone who is disabled isn't emailed while their pair stands" with scenar
     move_clock(24h * 5 + 5m)
     set_peer("smtp", :down)
     confirm_guide(rae, run, gus)
-    captain.send(Server.people.set_disabled(gus.id, true))
+    disable(captain, gus.id)
     wait(1m)
     set_peer("smtp", :ok)
     since = checkpoint()
@@ -165,7 +167,7 @@ test "half a year of lost pairings fit in the one email" with scenarios {
     }
 
     since = checkpoint()
-    captain.send(Server.people.set_disabled(rae.id, true))
+    disable(captain, rae.id)
     wait(5m)
     mails = mailed("Rae", since)
     expect mails.size == 1 and runs.all(run => mails[0].contains(run.details.when()))
@@ -179,11 +181,7 @@ test "a notice that's dismissed while mail is down is only mailed if it follows 
     wait(1m)
     set_peer("smtp", :down)
     move_run(captain, run, "10:00", "the pier")
-    for member in [gus, fay] {
-      for notice in member.client.send(Server.notices.mine()) {
-        member.client.send(Server.notices.dismiss(notice.id))
-      }
-    }
+    for member in [gus, fay] { dismiss_notices(member.client) }
 
     set_peer("smtp", :ok)
     since = checkpoint()
@@ -204,7 +202,7 @@ EarlierOutbox is jobs.Queue {
 test "mail that an earlier release left waiting is still sent" with scenarios {
   play(() => {
     Club { captain, gus, fay, run, .. } = paired_club()
-    captain.send(Server.people.set_disabled(fay.id, true))
+    disable(captain, fay.id)
     id = gus.client.send(Server.notices.mine())[0].id
     wait(1m)
     kill()

@@ -4,11 +4,11 @@ import server/scenarios { becomes_true, checkpoint, wait }
 import ../share/run_details { RunDetails }
 import ./clubs { Club, book, paired_club, small_club }
 import ./helpers {
-  add_run, cancel_run, confirm_guide, force_profile, guide_with, id_of, joined, mailed, move_run,
-  new_guide, pull_out, run_on, runner_with, set_profile, signed_in, take_off_list, tick, told,
+  add_run, cancel_run, confirm_guide, disable, force_profile, guide_with, id_of, joined, mailed,
+  move_run, new_guide, pull_out, release_guide, run_on, runner_with, set_profile, signed_in,
+  take_off_list, tick, told, untick,
 }
 import ./main { play }
-import ./pairings
 import ./people
 import ./schedule
 import ./ticks
@@ -41,7 +41,7 @@ test "a runner is told however they lose their guide, until they confirm another
     match change {
       0 => pull_out(run, gus, rae)
       1 => force_profile(gus, guide_with("7:00", 10))
-      else => captain.send(Server.people.set_disabled(gus.id, true))
+      else => disable(captain, gus.id)
     }
 
     expect told(rae.client)
@@ -55,7 +55,7 @@ test "a captain who disables her own guide is told which run needs another" with
   play(() => {
     Club { captain, rae, gus, .. } = paired_club()
     captain.send(Server.people.set_role(rae.id, :captain))
-    rae.client.send(Server.people.set_disabled(gus.id, true))
+    disable(rae.client, gus.id)
     expect told(rae.client) == [
       "Gus can no longer guide you on {saturday}. Gus isn't guiding at present. Please choose another guide.",
     ]
@@ -82,11 +82,11 @@ test "a guide is told the runner's reason, but not that he's off her list" with 
       (4, "Rae isn't running at present."),
     )
     match change {
-      0 => rae.client.send(Server.pairings.release(run, gus.id))
+      0 => release_guide(rae, run, gus)
       1 => pull_out(run, rae, gus)
       2 => take_off_list(rae, gus, run)
       3 => force_profile(rae, runner_with("4:00", 5))
-      else => captain.send(Server.people.set_disabled(rae.id, true))
+      else => disable(captain, rae.id)
     }
 
     expect told(gus.client) == ["Rae no longer needs you as their guide on {saturday}. {reason}"]
@@ -123,7 +123,7 @@ test "no notice still gives a run's old time or place once it has moved" with sc
     move_run(captain, run, "09:00", "the pier")
 
     // Fay isn't coming when it moves again, but changes her mind.
-    fay.client.send(Server.ticks.set(run, false))
+    untick(run, fay)
     move_run(captain, run, "08:00", "the lock")
     fay.client.send(Server.ticks.set(run, true))
 

@@ -5,7 +5,7 @@ import server/scenarios { checkpoint, move_clock, wait }
 import ./clubs { Club, book, paired_club, small_club }
 import ./helpers {
   Member, add_run, cancel_run, confirm_guide, list_guides, move_run, new_guide, new_runner, offered,
-  pairing_count, run_on, tick, verdicts,
+  pairing_count, release_guide, run_on, tick, verdicts,
 }
 import ./main { play }
 import ./pairings
@@ -36,7 +36,7 @@ test "a pair at 9:00 aren't free at 9:59, until it ends" with scenarios, test_ta
       and e.message
         == "You're already paired on Saturday 6 March, 9:00 am, less than an hour from this run."
 
-    rae.client.send(Server.pairings.release(run, gus.id))
+    release_guide(rae, run, gus)
     confirm_guide(ron, second, gus)
     expect pairing_count() == 1
   })
@@ -62,7 +62,7 @@ test "a runner who is paired at 9:00 is offered nobody at 9:59, and isn't counte
     office.click("Saturday 6 March, 9:59 am")
     expect office.texts(css(".going .badge")) == ["Paired on Saturday 6 March, 9:00 am"]
 
-    rae.client.send(Server.pairings.release(run, gus.id))
+    release_guide(rae, run, gus)
     expect offered(rae, second) == ["Gus", "Fay"]
   })
 }

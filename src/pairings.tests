@@ -1,10 +1,10 @@
 import tasks
 import test_tabs
 import server/scenarios { checkpoint, kill, move_clock, start, stored_rows, wait }
-import ./clubs { Club, small_club }
+import ./clubs { Club, about_to_run, small_club }
 import ./helpers {
   Member, add_run, confirm_guide, force_profile, guide_with, list_guides, new_guide, new_runner,
-  pairing_count, pull_out, runner_with, set_profile, tick,
+  pairing_count, pull_out, release_guide, runner_with, set_profile, tick,
 }
 import ./main { play }
 import ./profiles { OwnProfile }
@@ -18,11 +18,11 @@ test "a runner has one guide on a run, and can release them for another" with sc
     confirm_guide(rae, run, gus)
     expect confirm_guide(rae, run, fay) fails e
       and e.message == "You've already confirmed Gus for this run."
-    rae.client.send(Server.pairings.release(run, gus.id))
+    release_guide(rae, run, gus)
     confirm_guide(rae, run, fay)
 
     // This is a late copy of the first release.
-    rae.client.send(Server.pairings.release(run, gus.id))
+    release_guide(rae, run, gus)
     expect pairing_count() == 1
   })
 }
@@ -56,7 +56,7 @@ test "no guide, captain or other runner can confirm or release for a runner" wit
       expect other.send(Server.pairings.release(run, gus.id)) fails e and e.kind is :forbidden
     }
 
-    new_runner("Ron").client.send(Server.pairings.release(run, gus.id))
+    release_guide(new_runner("Ron"), run, gus)
     expect pairing_count() == 1
   })
 }
@@ -99,25 +99,15 @@ test "nothing is confirmed or released once the run is over" with scenarios {
     tick(today, [copy gus, copy fay])
     confirm_guide(rae, today, gus)
     wait(90m)
-    expect rae.client.send(Server.pairings.release(today, gus.id)) fails e
-      and e.message == "That run is over."
+    expect release_guide(rae, today, gus) fails e and e.message == "That run is over."
     expect confirm_guide(rae, today, fay) fails e and e.message == "That run is over."
   })
 }
 
-// The club's run started five minutes ago, so it's still open, and Rae has confirmed Gus.
-fn just_started() -> Club {
-  var club = small_club()
-  club.run = add_run(club.captain, "2027-03-01", "09:30")
-  tick(club.run, [copy club.gus, copy club.fay])
-  confirm_guide(club.rae, club.run, club.gus)
-  wait(35m)
-  club
-}
-
 test "neither of a pair can switch sides while their run is under way" with scenarios {
   play(() => {
-    Club { rae, gus, .. } = just_started()
+    Club { rae, gus, .. } = about_to_run()
+    wait(35m)
     (member, profile) = each((rae, guide_with("4:00", 21)), (gus, runner_with("6:00", 5)))
     expect force_profile(member, profile) fails e
       and e.message
@@ -139,7 +129,8 @@ fn switch_in_pair(member: Member, profile: OwnProfile) {
 test "a guide who becomes a runner after the start has to leave their pair to join another"
     with scenarios {
   play(() => {
-    Club { rae, gus, fay, run, .. } = just_started()
+    Club { rae, gus, fay, run, .. } = about_to_run()
+    wait(35m)
     switch_in_pair(gus, runner_with("6:00", 5))
     list_guides(gus, [copy fay])
     expect confirm_guide(gus, run, fay) fails e
@@ -157,7 +148,8 @@ test "a guide who becomes a runner after the start has to leave their pair to jo
 test "a runner who becomes a guide after the start isn't free while they have a guide"
     with scenarios {
   play(() => {
-    Club { captain, rae, run, .. } = just_started()
+    Club { captain, rae, run, .. } = about_to_run()
+    wait(35m)
     switch_in_pair(rae, guide_with("5:00", 10))
     ron = new_runner("Ron")
     list_guides(ron, [copy rae])

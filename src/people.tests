@@ -1,7 +1,7 @@
 import test_tabs { css }
 import server/scenarios { TestClient, anonymous, becomes_true, checkpoint, wait }
 import ./helpers {
-  address_of, guide_with, id_of, invited, joined, mailed_code, set_profile, signed_in,
+  address_of, disable, guide_with, id_of, invited, joined, mailed_code, set_profile, signed_in,
 }
 import ./main { play }
 import ./people
@@ -37,7 +37,7 @@ test "a captain can't give a role, or change their equals or an admin" with scen
     inviting = Server.people.invite("cy", "cy@example.com", :captain)
     expect ann.send(inviting) fails e and e.kind is :forbidden
     for person in ann.send(Server.people.list()) {
-      expect ann.send(Server.people.set_disabled(person.id, true)) fails e and e.kind is :forbidden
+      expect disable(ann, person.id) fails e and e.kind is :forbidden
     }
   })
 }
@@ -45,9 +45,9 @@ test "a captain can't give a role, or change their equals or an admin" with scen
 test "an admin can disable another, even the first, but not themselves" with scenarios {
   play(() => {
     ((ann, ann_id), first) = (invited("ann", :admin), signed_in("admin"))
-    ann.send(Server.people.set_disabled(id_of(ann, "admin"), true))
+    disable(ann, id_of(ann, "admin"))
     expect first.send(Server.people.list()) fails e and e.kind is :signed_out
-    expect ann.send(Server.people.set_disabled(ann_id, true)) fails e and e.kind is :forbidden
+    expect disable(ann, ann_id) fails e and e.kind is :forbidden
   })
 }
 

@@ -2,9 +2,10 @@ import calls { Edit }
 import test_tabs { css }
 import server/scenarios { move_clock, wait }
 import ./clubs { Club, about_to_run }
-import ./helpers { cancel_run, confirm_guide, list_guides, new_runner, record, run_on, sheet_of }
+import ./helpers {
+  cancel_run, confirm_guide, list_guides, new_runner, record, release_guide, run_on, sheet_of,
+}
 import ./main { play }
-import ./pairings
 import ./schedule
 
 test "a captain records who ran, and corrects it" with scenarios, test_tabs {
@@ -59,15 +60,14 @@ test "a swap at the meeting point stops a record that was begun before it" with 
     Club { captain, rae, gus, fay, run } = about_to_run()
     wait(35m)
     before_swap = Seen.of(sheet_of(captain, run))
-    rae.client.send(Server.pairings.release(run, gus.id))
+    release_guide(rae, run, gus)
     confirm_guide(rae, run, fay)
     expect captain.send(Server.records.save(before_swap, [])) fails e
       and e.code == "changed_elsewhere"
 
     // A record closes the run at once.
     record(captain, run, [copy fay.id])
-    expect rae.client.send(Server.pairings.release(run, fay.id)) fails e
-      and e.message == "That run is over."
+    expect release_guide(rae, run, fay) fails e and e.message == "That run is over."
     expect cancel_run(captain, run) fails e and e.message.contains("has been recorded")
   })
 }

@@ -5,9 +5,9 @@ import server/scenarios { checkpoint, kill, main_host, move_clock, set_peer, sta
 import ./clubs { Club, ShortClub, club_short_of_guides, settled_club }
 import ./guide_lists
 import ./helpers {
-  Member, add_run, ask_for_guide, cancel_run, confirm_guide, guide_with, id_of, list_guides, mailed,
-  move_run, new_guide, pull_out, record, release_guide, run_seen_by, set_profile, signed_in,
-  take_off_list, tick, told, untick,
+  Member, add_run, ask_for_guide, cancel_run, confirm_guide, disable, dismiss_notices, enable,
+  guide_with, id_of, introduce_guide, list_guides, mailed, move_run, new_guide, pull_out, record,
+  release_guide, run_seen_by, set_profile, signed_in, take_off_list, tick, told, untick,
 }
 import ./introductions
 import ./main { play }
@@ -106,7 +106,7 @@ test "a request that has ended doesn't come back, and a new one only tells the c
     (ShortClub { rae, fay, run, .. }, since) = (club_short_of_guides(), checkpoint())
     ask_for_guide(rae, run)
     wait(1m)
-    fay.client.send(Server.notices.dismiss(fay.client.send(Server.notices.mine())[0].id))
+    dismiss_notices(fay.client)
     untick(run, rae)
     tick(run, [rae])
     expect run_seen_by(rae, run).asking is :possible
@@ -155,10 +155,10 @@ test "however a runner stops needing a guide, captains lose just that notice" wi
     match each(0..5) {
       0 => untick(run, rae)
       1 => set_profile(rae.client, guide_with("6:00", 5))
-      2 => cal.send(Server.people.set_disabled(rae.id, true))
+      2 => disable(cal, rae.id)
       3 => confirm_guide(rae, nearby, gus)
       else => {
-        cal.send(Server.introductions.introduce(run, rae.id, hal.id))
+        introduce_guide(cal, run, hal, rae)
         rae.client.send(Server.introductions.accept(run, hal.id))
       }
     }
@@ -186,7 +186,7 @@ test "a captain isn't emailed a request that ended while mail was down, or they 
     wait(1m)
     admin.send(Server.people.set_disabled(cal_id, is_disabled))
     untick(run, rae)
-    admin.send(Server.people.set_disabled(cal_id, false))
+    enable(admin, cal_id)
     set_peer("smtp", :ok)
     since = checkpoint()
     wait(15m)
@@ -322,14 +322,14 @@ test "a runner is told of a free guide, whatever change has freed him" with scen
     nearby = add_run(cal, "2027-03-06", "09:30")
     list_guides(rae, [fay, jo])
     tick(nearby, [rae, gus, fay, jo])
-    cal.send(Server.people.set_disabled(fay.id, true))
+    disable(cal, fay.id)
     ask_for_guide(rae, nearby)
     wait(1m)
     match each(0..8) {
       0 => pull_out(run, ron, gus)
       1 => take_off_list(ron, gus, run)
-      2 => cal.send(Server.people.set_disabled(ron.id, true))
-      3 => cal.send(Server.people.set_disabled(fay.id, false))
+      2 => disable(cal, ron.id)
+      3 => enable(cal, fay.id)
       4 => set_profile(jo.client, guide_with("5:00", 5))
       5 => move_run(cal, run, "08:30", "the north gate")
       6 => cancel_run(cal, run)

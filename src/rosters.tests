@@ -2,9 +2,10 @@ import test_tabs { css }
 import server/scenarios { move_clock }
 import ./clubs { Club, paired_club, small_club }
 import ./guide_lists
-import ./helpers { add_run, cancel_run, list_guides, new_guide, new_runner, signed_in, tick }
+import ./helpers {
+  add_run, cancel_run, disable, list_guides, new_guide, new_runner, signed_in, tick,
+}
 import ./main { play }
-import ./people
 
 test "a captain sees who has a guide for a run, with those who don't first"
     with scenarios, test_tabs {
@@ -15,7 +16,7 @@ test "a captain sees who has a guide for a run, with those who don't first"
     list_guides(zed, [gus, leaver])
     tick(run, [ann, zed, new_runner("Swift", "4:00"), new_guide("Sol", "8:00"), leaver])
     _ = (new_runner("Homebody"), new_guide("Abe"))
-    captain.send(Server.people.set_disabled(leaver.id, true))
+    disable(captain, leaver.id)
 
     tab = captain.open_tab("/schedule")
     expect tab.texts(css(".schedule .badge"))

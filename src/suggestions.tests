@@ -8,12 +8,11 @@ import ./guide_lists
 import ./guide_runs
 import ./helpers {
   add_run, cancel_run, confirm_guide, effort_of, list_guides, new_guide, new_runner, offered,
-  pairing_count, record, run_on, tick, verdicts,
+  pairing_count, record, run_on, tick, untick, verdicts,
 }
 import ./main { play }
 import ./runner_runs
 import ./state { GuideList, Person, Profile, Side, Tick }
-import ./ticks
 
 test "a runner is offered the guide they ran with longest ago, and confirms them"
     with scenarios, test_tabs {
@@ -102,7 +101,7 @@ test "only guides who are listed, able, coming and free are offered" with scenar
     expect offered(rae, run) == ["Fay"]
 
     tab = rae.client.open_tab("/")
-    fay.client.send(Server.ticks.set(run, false))
+    untick(run, fay)
     expect becomes_true(15s, () => verdicts(tab) == ["No guide yet"])
   })
 }

@@ -3,6 +3,7 @@ import server/scenarios { wait }
 import ./guide_runs
 import ./helpers {
   add_run, cancel_run, guide_with, joined, new_guide, new_runner, set_profile, signed_in, tick,
+  untick,
 }
 import ./main { play }
 import ./runner_runs
@@ -51,8 +52,7 @@ test "a run can be ticked until an hour after its start, unless it's canceled" w
     wait(119m)
     tick(today, [copy rae])
     wait(1m)
-    expect rae.client.send(Server.ticks.set(today, false)) fails e
-      and e.message == "That run is over."
+    expect untick(today, rae) fails e and e.message == "That run is over."
     expect rae.client.send(Server.runner_runs.coming()).map(run => copy run.id) == [canceled]
   })
 }

@@ -2,10 +2,10 @@ import test_tabs { css }
 import server/scenarios { checkpoint, wait }
 import ./clubs { Club, club_under_way }
 import ./helpers {
-  guide_with, mailed, pairing_count, record, runner_with, set_profile, signed_in, told, verdicts,
+  disable, enable, guide_with, mailed, pairing_count, record, runner_with, set_profile, signed_in,
+  told, verdicts,
 }
 import ./main { play }
-import ./people
 import ./rosters
 
 const about_gus = "Gus can't guide you at present, so don't count on them on Saturday 6 March, 9:00 am. You can change guide."
@@ -13,7 +13,7 @@ const about_gus = "Gus can't guide you at present, so don't count on them on Sat
 test "a runner is warned when her guide is disabled after the start" with scenarios, test_tabs {
   play(() => {
     (Club { captain, rae, gus, run, .. }, since) = (club_under_way(), checkpoint())
-    for _ in 0..2 { captain.send(Server.people.set_disabled(gus.id, true)) }
+    for _ in 0..2 { disable(captain, gus.id) }
     wait(1m)
     expect told(rae.client) == [about_gus] and mailed("Rae", since) == [about_gus]
     tab = rae.client.open_tab("/")
@@ -56,12 +56,12 @@ test "a guide is warned for as long as his runner is disabled" with scenarios, t
     about_rae =
       "Rae can't run with you at present, so don't count on them on Saturday 6 March, 9:00 am."
     tab = gus.client.open_tab("/")
-    captain.send(Server.people.set_disabled(rae.id, true))
+    disable(captain, rae.id)
     wait(1m)
     expect verdicts(tab) == ["Rae can't run with you at present"]
     expect tab.texts(css(".notice p")) == [about_rae] and mailed("Gus", since) == [about_rae]
 
-    captain.send(Server.people.set_disabled(rae.id, false))
+    enable(captain, rae.id)
     wait(1m)
     expect verdicts(tab) == ["You're guiding Rae"] and tab.count(css(".notice")) == 0
     expect told(signed_in("Rae")).is_empty() and mailed("Rae", since).is_empty()
@@ -75,8 +75,8 @@ test "a captain sees that a pair is warned, whichever of the two has changed"
     office = captain.open_tab("/schedule/{run}")
     expect office.texts(css(".going .badge")) == ["Confirmed with Gus"]
     match each(0..4) {
-      0 => captain.send(Server.people.set_disabled(gus.id, true))
-      1 => captain.send(Server.people.set_disabled(rae.id, true))
+      0 => disable(captain, gus.id)
+      1 => disable(captain, rae.id)
       2 => set_profile(gus.client, guide_with("5:00", 4))
       else => {
         heard = told(gus.client)
