@@ -197,6 +197,22 @@ test "a runner who can't go frees their guide" with scenarios, test_tabs {
   })
 }
 
+test "answering no to pulling out, changing guide or canceling leaves the pair, and emails nobody"
+    with scenarios, test_tabs {
+  play(() => {
+    (Club { captain, rae, run, .. }, since) = (settled_club(), checkpoint())
+    (tab, office) = (rae.client.open_tab("/"), captain.open_tab("/schedule/{run}"))
+    tab.click("I can't make it on {saturday}")
+    tab.click("Stay in")
+    tab.click("Change guide on {saturday}")
+    tab.click("Keep Gus")
+    office.click("Cancel this run")
+    office.click("Keep it")
+    wait(1m)
+    expect verdicts(tab) == ["Gus is guiding you"] and since.outgoing_calls("MAIL").is_empty()
+  })
+}
+
 // ## Reasons
 
 const saturday = "Saturday 6 March, 9:00 am"

@@ -1,14 +1,14 @@
 import tasks
 import test_tabs { css }
 import server/scenarios { TestClient, checkpoint, move_clock, stored_rows, wait }
-import ./clubs { ShortClub, club_short_of_guides }
+import ./clubs { Club, ShortClub, club_short_of_guides, small_club }
 import ./cover
 import ./guide_runs
 import ./helpers {
   Member, add_run, ask_for_guide, cancel_run, confirm_guide, disable, enable, force_profile,
-  guide_with, introduce_guide, list_guides, mailed, move_run, new_runner, offered, pairing_count,
-  release_guide, run_seen_by, runner_with, set_profile, signed_in, tick, told, untick, verdicts,
-  write_card,
+  guide_with, introduce_guide, invited, list_guides, mailed, move_run, new_guide, new_runner,
+  offered, pairing_count, release_guide, run_seen_by, runner_with, set_profile, signed_in, tick,
+  told, untick, verdicts, write_card,
 }
 import ./main { play }
 import ./runner_runs
@@ -71,6 +71,27 @@ test "a captain introduces a guide on the run's screen, to one runner at a time"
     office.click("Introduce Fay to Ron")
     expect office.texts(css(".introduced"))
       == ["Being introduced to Hal", "Being introduced to Fay"]
+  })
+}
+
+test "the dialog says if nobody can be introduced, and whom an introduction would replace"
+    with scenarios, test_tabs {
+  play(() => {
+    (Club { rae, run, .. }, (cal, _)) = (small_club(), invited("Cal", :captain))
+    tick(run, [rae])
+    office = cal.open_tab("/schedule/{run}")
+    office.click("Introduce a guide to Rae")
+    expect office.is_visible(
+      "No free guide can match Rae, apart from any they've listed or turned down."
+    )
+
+    tick(run, [new_guide("Hal"), new_guide("Ida")])
+    wait(15s)
+    expect not office.has_text(css("dialog"), "This replaces")
+    office.click("Introduce Hal to Rae")
+    office.click("Introduce a guide to Rae")
+    expect office.has_text(css("dialog"), "This replaces the introduction to Hal.")
+    expect office.texts(css(".candidates strong")) == ["Hal", "Ida"]
   })
 }
 

@@ -2,11 +2,11 @@ import calls { Edit }
 import test_tabs { css }
 import server/scenarios { becomes_true, checkpoint, wait }
 import ../share/run_details { RunDetails }
-import ./clubs { Club, book, paired_club, small_club }
+import ./clubs { Club, book, paired_club, settled_club, small_club }
 import ./helpers {
-  add_run, cancel_run, confirm_guide, disable, force_profile, guide_with, id_of, joined, mailed,
-  move_run, new_guide, pull_out, release_guide, run_on, runner_with, set_profile, signed_in,
-  take_off_list, tick, told, untick,
+  add_run, cancel_run, confirm_guide, disable, dismiss_notices, force_profile, guide_with, id_of,
+  joined, mailed, move_run, new_guide, pull_out, release_guide, run_on, runner_with, set_profile,
+  signed_in, take_off_list, tick, told, untick,
 }
 import ./main { play }
 import ./people
@@ -224,5 +224,17 @@ test "the news of a move says which of a day's runs has moved" with scenarios {
     } else {
       expect told(gus.client).size == 1 and mailed("Gus", since).is_empty()
     }
+  })
+}
+
+test "a dismissed notice doesn't come back when its run moves" with scenarios {
+  play(() => {
+    Club { captain, gus, run, .. } = settled_club()
+    dismiss_notices(gus.client)
+    since = checkpoint()
+    move_run(captain, run, "10:00", "the north gate")
+    wait(1m)
+    news = "The 9:00 am run on Saturday 6 March now meets at 10:00 am at the north gate."
+    expect told(gus.client) == [news] and mailed("Gus", since) == [news]
   })
 }

@@ -31,6 +31,25 @@ test "an admin invites someone as a captain, demotes them, and disables them"
   })
 }
 
+test "a captain withdraws an invitation, which ends its link" with scenarios, test_tabs {
+  play(() => {
+    ((cal, _), _) = (invited("Cal", :captain), invited("Gus"))
+    since = checkpoint()
+    cal.send(Server.people.invite("Ida", address_of("Ida"), :member))
+    (code, office) = (mailed_code("Ida", since), cal.open_tab("/people"))
+    office.click("Manage Gus")
+    expect office.is_visible("Disable account") and not office.is_visible("Withdraw invitation")
+    office.click("Close")
+
+    office.click("Manage Ida")
+    office.click("Withdraw invitation")
+    expect office.count(css("dialog")) == 0
+    expect office.texts(css("tbody strong")) == ["Admin", "Cal", "Gus"]
+    expect anonymous().send(Server.reset.set_password(code, "a-password")) fails e
+      and e.kind is :invalid
+  })
+}
+
 test "a captain can't give a role, or change their equals or an admin" with scenarios {
   play(() => {
     ((ann, _), _) = (invited("ann", :captain), invited("bo", :captain))

@@ -1,9 +1,10 @@
 import calls { Edit }
 import test_tabs { css }
 import server/scenarios { move_clock, wait }
-import ./clubs { Club, about_to_run }
+import ./clubs { Club, about_to_run, small_club }
 import ./helpers {
-  cancel_run, confirm_guide, list_guides, new_runner, record, release_guide, run_on, sheet_of,
+  cancel_run, confirm_guide, invited, list_guides, new_runner, record, release_guide, run_on,
+  sheet_of,
 }
 import ./main { play }
 import ./schedule
@@ -31,6 +32,19 @@ test "a captain records who ran, and corrects it" with scenarios, test_tabs {
     tab.click("Rae with Gus")
     tab.click("Correct the record")
     expect sheet_of(captain, run).pairs.map(pair => pair.did_run) == [false, true]
+  })
+}
+
+test "a run with no pairs can be recorded" with scenarios, test_tabs {
+  play(() => {
+    (run, (cal, _)) = (small_club().run, invited("Cal", :captain))
+    expect cal.open_tab("/schedule/{run}").is_visible("No runner has ticked this run yet.")
+    move_clock(24h * 5 + 2h)
+    office = cal.open_tab("/schedule/{run}")
+    expect office.is_visible("No pairs were confirmed for this run.")
+    office.click("Record the run")
+    office.click("Schedule")
+    expect office.texts(css(".schedule .badge")) == ["0 pairs ran"]
   })
 }
 

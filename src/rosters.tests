@@ -3,7 +3,7 @@ import server/scenarios { move_clock }
 import ./clubs { Club, paired_club, small_club }
 import ./guide_lists
 import ./helpers {
-  add_run, cancel_run, disable, list_guides, new_guide, new_runner, signed_in, tick,
+  add_run, cancel_run, disable, invited, list_guides, new_guide, new_runner, signed_in, tick,
 }
 import ./main { play }
 
@@ -61,5 +61,15 @@ test "a captain sees whom a runner has taken off her list, until she lists them 
     list_guides(rae, [gus])
     tab.reload()
     expect tab.texts(css(".turned-down")) == ["Has turned down Fay"]
+  })
+}
+
+test "the address of a run that doesn't exist leads back to the first page"
+    with scenarios, test_tabs {
+  play(() => {
+    tab = invited("Cal", :captain).0.open_tab("/schedule/nothing")
+    expect tab.texts(css("h1")) == ["There's no such run."]
+    tab.click("Go to the first page")
+    expect tab.texts(css("h1")) == ["Welcome, Cal"]
   })
 }

@@ -1,7 +1,7 @@
 import test_tabs { css }
 import server/scenarios { move_clock }
-import ./clubs { Club, book, run_together, small_club }
-import ./helpers { guide_with, record, set_profile, signed_in }
+import ./clubs { Club, book, run_together, settled_club, small_club }
+import ./helpers { guide_with, list_guides, new_guide, record, set_profile, signed_in, tick }
 import ./main { play }
 
 test "a runner sees who is familiar, and that follows their list and a guide's limits"
@@ -58,5 +58,27 @@ test "a guide is judged by their latest outing, and one who has faded isn't coun
     expect office.texts(css(".stats dd")) == ["1", "0", "0"]
     expect office.texts(css(".next-step"))
       == ["One run with Fay, already on their list, would add a familiar guide."]
+  })
+}
+
+test "both of a pair read that they've run twice, and the runner who could stand in"
+    with scenarios, test_tabs {
+  play(() => {
+    (club, hal) = (settled_club(), new_guide("Hal"))
+    Club { captain, rae, gus, run, .. } = club
+    earlier = ["02", "03"].map(day => book(club, "2027-03-{day}", rae, gus))
+    list_guides(rae, [hal])
+    tick(run, [hal])
+    move_clock(24h * 3)
+    for id in earlier { record(captain, id, [gus.id]) }
+
+    expect gus.client.open_tab("/").texts(css(".verdict p"))
+      == ["5 km at 6 min per km. You've run together 2 times."]
+    tab = rae.client.open_tab("/")
+    expect tab.is_visible("If they can't make it, Fay or Hal could stand in.")
+    tab.click("Guides")
+    expect tab.texts(css(".tiles h3")) == ["Fay", "Gus", "Hal"]
+    expect tab.texts(css(".tiles .history"))
+      == ["No outings yet", "2 outings, the latest yesterday", "No outings yet"]
   })
 }
