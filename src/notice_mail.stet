@@ -7,19 +7,20 @@ import tasks
 import server/backend { Tx }
 import server/jobs
 import server/mail
+import ./earlier_releases
 import ./mail_settings { Mailer }
 import ./state { database }
 
-data NoticeKey { person_id: Text, id: Text }
+pub data NoticeKey { person_id: Text, id: Text }
 
 NoticeKey is Json { is_saved = true }
 
 // Someone who is disabled can't read their notices, but might still turn up for these runs.
-data Loss { person_id: Text, run_ids: List<Text> }
+pub data Loss { person_id: Text, run_ids: List<Text> }
 
 Loss is Json { is_saved = true }
 
-type Letter = notice(NoticeKey) | loss(Loss)
+pub type Letter = notice(NoticeKey) | loss(Loss)
 
 Letter is Json { is_saved = true }
 
@@ -30,18 +31,9 @@ Outbox is jobs.Queue {
   name = "notices"
   Value = Letter
 
-  // An earlier release saved just the notice's key.
   fn read(saved: jobs.SavedJson) -> Letter {
-    saved.read<Letter>() catch _ { :notice(saved.read<NoticeKey>()) }
+    saved.read<Letter>() catch _ { earlier_releases.read_letter(saved) }
   }
-}
-
-// Only an earlier release adds to this. What it left is moved to the outbox.
-data Losses {}
-
-Losses is jobs.Queue {
-  name = "losses"
-  Value = Loss
 }
 
 // The job is saved in the same change as the notice, so a crash can't lose one without the other.
@@ -70,12 +62,7 @@ pub fn send_all() {
       },
       options: options,
     ),
-    () => Losses {}.run(
-      database,
-      :exact,
-      _ => (),
-      (_, tx, loss, _) => { queue_loss(edit tx, loss.person_id, loss.run_ids) },
-    ),
+    () => earlier_releases.forward_losses(),
   )
 }
 

@@ -1,13 +1,10 @@
-import server/rules
-import server/saved_state
-import server/scenarios { checkpoint, kill, main_host, move_clock, set_peer, start, wait }
+import server/scenarios { checkpoint, kill, move_clock, set_peer, start, wait }
 import ./clubs { Club, book, paired_club, small_club }
 import ./helpers {
   confirm_guide, disable, dismiss_notices, enable, mailed, move_run, new_runner, pairing_count,
   pull_out, release_guide, run_on,
 }
 import ./main { play }
-import ./notices
 import ./people
 import ./runner_runs
 import ./schedule
@@ -189,38 +186,5 @@ test "a notice that's dismissed while mail is down is only mailed if it follows 
     news = "The 9:00 am run on Saturday 6 March now meets at 10:00 am at the pier."
     expect mailed("Gus", since) == [news] and mailed("Rae", since) == [news]
     expect mailed("Fay", since).is_empty()
-  })
-}
-
-data EarlierOutbox {}
-
-EarlierOutbox is jobs.Queue {
-  name = "notices"
-  Value = NoticeKey
-}
-
-test "mail that an earlier release left waiting is still sent" with scenarios {
-  play(() => {
-    Club { captain, gus, fay, run, .. } = paired_club()
-    disable(captain, fay.id)
-    id = gus.client.send(Server.notices.mine())[0].id
-    wait(1m)
-    kill()
-    main_host().run_function(() => {
-      with saved_state.Store = database.open(state.store_options) {
-        database.change(rules.no_caller(), (_, tx) => {
-          EarlierOutbox {}.add(edit tx, gus.id, NoticeKey { person_id: gus.id, id })
-          Losses {}.add(edit tx, fay.id, Loss { person_id: fay.id, run_ids: [run] })
-        })
-      }
-    })
-
-    since = checkpoint()
-    start([])
-    wait(1m)
-    expect mailed("Gus", since)
-      == ["Rae has confirmed you as their guide on Saturday 6 March, 9:00 am."]
-    expect mailed("Fay", since)
-      == ["Your account is disabled, and you're no longer paired on Saturday 6 March, 9:00 am."]
   })
 }

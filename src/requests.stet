@@ -1,12 +1,11 @@
 // A runner who is offered nobody asks for a guide.
 import calls
 import server/backend { Tx, User }
-import server/rules
 import ./access { Runner }
 import ./notices
 import ./overlaps
 import ./roles { Role }
-import ./state { database, Mark, Notice, Run, State }
+import ./state { Mark, Notice, Run, State }
 import ./suggestions
 import ./terms
 
@@ -104,7 +103,7 @@ pub fn follow_change(before: State, edit db: State, edit tx: Tx) {
 
 // Removes each captain's notice of a request that has ended. A mail that's still to be sent goes
 // with it. This looks at everyone's notices, since a captain who is disabled keeps theirs.
-fn withdraw_ended(edit db: State) {
+pub fn withdraw_ended(edit db: State) {
   claim every key: (Text, Text) {
     if (old db.notices).row(key) is some(notice) {
       db.notices.row(key) == if has_outlived_request(old db, notice) { none } else { some(notice) }
@@ -116,15 +115,7 @@ fn withdraw_ended(edit db: State) {
   }
 }
 
-// An earlier release left those notices behind, so this runs as the server starts.
-pub fn withdraw_leftovers() {
-  saved = database.state()
-  if saved.notices.all().values().any(notice => has_outlived_request(saved, notice)) {
-    database.change(rules.no_caller(), (db, _) => withdraw_ended(edit db))
-  }
-}
-
-fn has_outlived_request(db: State, notice: Notice) -> Bool {
+pub fn has_outlived_request(db: State, notice: Notice) -> Bool {
   notice.topic is :request(run_id, runner_id) and not db.requests.has((run_id, runner_id))
 }
 

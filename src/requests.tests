@@ -1,7 +1,6 @@
 import tasks
 import test_tabs { css }
-import server/saved_state
-import server/scenarios { checkpoint, kill, main_host, move_clock, set_peer, start, wait }
+import server/scenarios { checkpoint, move_clock, set_peer, wait }
 import ./clubs { Club, ShortClub, club_short_of_guides, settled_club }
 import ./guide_lists
 import ./helpers {
@@ -192,33 +191,6 @@ test "a captain isn't emailed a request that ended while mail was down, or they 
     wait(15m)
     expect told(signed_in("Cal")).is_empty() and mailed("Cal", since).is_empty()
     expect mailed("Fay", since) == [wanted]
-  })
-}
-
-test "a start withdraws the notices of ended requests that an earlier release left" with scenarios {
-  play(() => {
-    ShortClub { cal, rae, ron, gus, fay, run, .. } = club_short_of_guides()
-    pull_out(run, gus, ron)
-    for runner in [rae, ron] {
-      ask_for_guide(runner, run)
-      wait(1m)
-    }
-
-    kill()
-
-    // That release removed only the request's row.
-    main_host().run_function(() => {
-      with saved_state.Store = database.open(state.store_options) {
-        database.change(rules.no_caller(), (db, _) => db.requests.remove((run, rae.id)))
-        expect database.state().notices.all().values().any(notice => notice.text == rae_asked)
-      }
-    })
-
-    since = checkpoint()
-    start([])
-    expect told(cal) == [ron_asked] and told(fay.client) == [wanted]
-    wait(1m)
-    expect since.outgoing_calls("MAIL").is_empty()
   })
 }
 
