@@ -87,9 +87,7 @@ fn send_loss(mailer: Mailer, key: Str, loss: Loss) {
   (db, now) = (database.state(), Clock.now())
   member = database.members().get(loss.person_id) else return
   unpaired = loss.run_ids.filter(id => not db.is_in_pair(id, loss.person_id))
-  runs = unpaired
-    .filter_map(id => db.runs.get(id))
-    .filter(run => now < run.starts + state.open_after_start)
+  runs = unpaired.filter_map(id => db.runs.get(id)).filter(run => now < run.closing_time())
   if not member.disabled or runs.is_empty() { return }
 
   times = runs.map(run => run.details.when()).join(" or on ")

@@ -71,7 +71,7 @@ pub fn withdraw(edit db: State, person_id: Str, topic: Topic, now: Moment) {
 }
 
 pub fn about(take topic: Topic, run: Run, text: Str) -> Notice {
-  Notice { topic, text, expires: run.starts + state.open_after_start }
+  Notice { topic, text, expires: run.closing_time() }
 }
 
 pub fn of_pairing(run_id: Str, run: Run, text: Str) -> Notice { about(:pairing(run_id), run, text) }
@@ -95,7 +95,7 @@ fn bring_up_to_date(edit db: State, key: (Text, Text), run_id: Str, was: Run, ru
   if not notice.topic.is_about(run_id) { return }
   if run.status is :planned and notice.topic is not :run(_) {
     text = notice.text.replace(was.details.when(), run.details.when())
-    db.notices.put(key, Notice { ..notice, text, expires: run.starts + state.open_after_start })
+    db.notices.put(key, Notice { ..notice, text, expires: run.closing_time() })
   } else {
     db.notices.remove(key)
   }

@@ -45,10 +45,11 @@ pub data Run { details: RunDetails, zone_name: Text, starts: Moment, status: Run
 // still confirm another at the meeting point.
 pub const open_after_start = 1h
 
+// When it closes, unless it's recorded or canceled first. Its news lasts until then either way.
+pub fn Run.closing_time(self) -> Moment { @starts + open_after_start }
+
 // Whether people can still tick the run, and confirm or release a guide.
-pub fn Run.is_open(self, now: Moment) -> Bool {
-  @status is :planned and now < @starts + open_after_start
-}
+pub fn Run.is_open(self, now: Moment) -> Bool { @status is :planned and now < @closing_time() }
 
 // Counts days on the calendar where the run was, so last night's run was "yesterday".
 pub fn Run.days_ago(self, now: Moment) -> Size {

@@ -19,9 +19,8 @@ pub fn follow_change(before: State, edit db: State, edit tx: Tx, person_id: Str)
     }
   }
 
-  started = bookings.of_person(db, person_id).filter(it => {
-    it.run.starts <= tx.now and tx.now < it.run.starts + state.open_after_start
-  })
+  started =
+    bookings.of_person(db, person_id).filter(it => it.run.starts <= tx.now < it.run.closing_time())
 
   for Booking { run_id, runner_id, guide_id, .. } in started {
     if is_able(db, guide_id, runner_id) and not is_able(before, guide_id, runner_id) {
