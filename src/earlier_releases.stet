@@ -3,7 +3,7 @@
 import server/jobs
 import server/rules
 import ./notice_mail { Letter, Loss, NoticeKey }
-import ./requests
+import ./notices
 import ./state { database }
 
 // A job in the outbox was once just a notice's key.
@@ -32,7 +32,7 @@ pub fn forward_losses() {
 // Captains' notices of a request once stayed after it had ended. This runs as the server starts.
 pub fn withdraw_leftovers() {
   saved = database.state()
-  if saved.notices.all().values().any(notice => requests.has_outlived_request(saved, notice)) {
-    database.change(rules.no_caller(), (db, _) => requests.withdraw_ended(edit db))
+  if saved.notices.all().values().any(notice => notices.has_outlived_request(saved, notice)) {
+    database.change(rules.no_caller(), (db, _) => notices.withdraw_ended_requests(edit db))
   }
 }

@@ -193,7 +193,9 @@ pub spec fn says_why(before: State, after: State, user_id: Str, now: Moment) -> 
 }
 
 fn is_news_of_disabling(notice: Notice, run_id: Str, run: Run, now: Moment) -> Bool {
-  notice.topic == :pairing(run_id) and notice.is_shown(now) and notice.text == words_for_leaver(run)
+  notice.topic == :pairing(run_id)
+    and notices.is_shown(notice, now)
+    and notice.text == words_for_leaver(run)
 }
 
 fn is_news_of(
@@ -205,7 +207,7 @@ fn is_news_of(
   now: Moment,
 ) -> Bool {
   notice.topic == :pairing(run_id)
-    and notice.is_shown(now)
+    and notices.is_shown(notice, now)
     and (notice.text == words_for(name, true, run, reason)
       or notice.text == words_for(name, false, run, reason))
 }

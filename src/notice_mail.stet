@@ -9,6 +9,7 @@ import server/jobs
 import server/mail
 import ./earlier_releases
 import ./mail_settings { Mailer }
+import ./notices
 import ./state { database }
 
 pub data NoticeKey { person_id: Text, id: Text }
@@ -71,7 +72,7 @@ fn send_notice(mailer: Mailer, site_url: Href, key: Str, notice_key: NoticeKey) 
   NoticeKey { person_id, id } = notice_key
   notice = database.state().notices.get((person_id, id)) else return
   member = database.members().get(person_id) else return
-  if notice.expires <= Clock.now() or (notice.is_dismissed and not notice.is_correction) { return }
+  if not notices.is_worth_mailing(notice, Clock.now()) { return }
   if not member.disabled {
     text = "{notice.text}\n\nYour runs: {site_url}\n"
     send(mailer, key, member.name, subject_of(notice.topic), text)

@@ -16,7 +16,6 @@ import ./bookings
 import ./endings
 import ./names
 import ./notices
-import ./requests
 import ./roles
 import ./roles { Role }
 import ./state { database, Side, State }
@@ -151,7 +150,7 @@ export mutation set_role(staff: Staff, edit db: State, edit tx: Tx, id: Text, ro
   roles.check_at_least(staff.role, :admin)
   admit(edit db, edit tx, id)
   members.set_role(edit tx, id, role.rank(), members.as_staff(staff), database)
-  if role.rank() < Role.captain.rank() { requests.withdraw_names(edit db, id) }
+  if role.rank() < Role.captain.rank() { notices.withdraw_requests(edit db, id) }
 }
 
 // For someone who has left. They're signed out and can't sign in, and their rows stay.

@@ -5,7 +5,7 @@ import ./access { Runner }
 import ./notices
 import ./overlaps
 import ./roles { Role }
-import ./state { Mark, Notice, Run, State }
+import ./state { Mark, Run, State }
 import ./suggestions
 import ./terms
 
@@ -85,38 +85,13 @@ fn tell_captains(edit db: State, edit tx: Tx, runner_id: Str, run_id: Str, run: 
   }
 }
 
-// For someone who is no longer a captain, and so mustn't be told who has asked.
-pub fn withdraw_names(edit db: State, person_id: Str) {
-  for (key, notice) in db.notices.all().under(person_id).to_list() {
-    if notice.topic is :request(_, _) { db.notices.remove(key) }
-  }
-}
-
 // This runs after every change.
 pub fn follow_change(before: State, edit db: State, edit tx: Tx) {
   claim terms.keeps_news(old db, db, tx.now) and adds_no_request(old db, db)
 
   asked = db.requests.all().keys()
   for (run_id, runner_id) in asked { follow_request(before, edit db, edit tx, run_id, runner_id) }
-  if asked.any(key => not db.requests.has(key)) { withdraw_ended(edit db) }
-}
-
-// Removes each captain's notice of a request that has ended. A mail that's still to be sent goes
-// with it. This looks at everyone's notices, since a captain who is disabled keeps theirs.
-pub fn withdraw_ended(edit db: State) {
-  claim every key: (Text, Text) {
-    if (old db.notices).row(key) is some(notice) {
-      db.notices.row(key) == if has_outlived_request(old db, notice) { none } else { some(notice) }
-    }
-  }
-
-  for (key, notice) in db.notices.all().to_list() {
-    if has_outlived_request(db, notice) { db.notices.remove(key) }
-  }
-}
-
-pub fn has_outlived_request(db: State, notice: Notice) -> Bool {
-  notice.topic is :request(run_id, runner_id) and not db.requests.has((run_id, runner_id))
+  if asked.any(key => not db.requests.has(key)) { notices.withdraw_ended_requests(edit db) }
 }
 
 fn follow_request(before: State, edit db: State, edit tx: Tx, run_id: Str, runner_id: Str) {

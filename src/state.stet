@@ -120,8 +120,7 @@ pub fn Topic.is_about(self, run_id: Str) -> Bool {
   }
 }
 
-// A correction follows other news of that run or its pairing, which may have been mailed. So it's
-// mailed even if it's dismissed first, and a dismissed notice is kept for that.
+// notices.stet has a notice's life, and what these fields mean for it.
 pub data Notice {
   topic: Topic,
   text: Text,
@@ -129,8 +128,6 @@ pub data Notice {
   is_correction: Bool = false,
   is_dismissed: Bool = false,
 }
-
-pub fn Notice.is_shown(self, now: Moment) -> Bool { now < @expires and not @is_dismissed }
 
 pub type Pairings = store.Table<(Text, Text), Pairing, store.InMemory, PairingIndexes>
 pub type Outings = store.Table<(Text, Text), Outing>
