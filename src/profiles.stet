@@ -4,6 +4,8 @@ import server/backend { Tx, User }
 import ../share/effort { Effort }
 import ./access
 import ./bookings { Booking }
+import ./ending_news { Reason }
+import ./ending_specs
 import ./endings
 import ./state { Profile, Side, State }
 import ./terms
@@ -49,9 +51,12 @@ export mutation save(
   }
 
   has_switched = before.profiles.get(user.id)?.side != typed.side
-  reason: endings.Reason = if has_switched { :stepped_back } else { :changed_effort }
+  reason: Reason = if has_switched { :stepped_back } else { :changed_effort }
   endings.end_all(edit db, edit tx, user.id, mismatched, reason)
   warnings.follow_change(before, edit db, edit tx, user.id)
+
+  // A warning leaves the news of those endings as it was.
+  prove ending_specs.has_ended(before, db, user.id, mismatched, reason, user.id, tx.now)
   typed
 }
 

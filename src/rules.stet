@@ -2,7 +2,8 @@
 import server/private_rows
 import ./access
 import ./bookings
-import ./endings
+import ./ending_news { News, Reason }
+import ./ending_specs
 import ./names
 import ./roles { Role }
 import ./state { State }
@@ -155,7 +156,7 @@ pub fn Change.tells_partners(self) -> Bool {
 }
 
 fn Change.tells(self, partner_id: Str, person_id: Str, run_id: Str) -> Bool {
-  @speaks_for(person_id) and endings.was_told(@after, partner_id, person_id, run_id, @now)
+  @speaks_for(person_id) and @finds_any_reason(partner_id, run_id, person_id)
 }
 
 // `tells_partners` takes it that the other of the pair knows, which they don't if it was done for
@@ -171,8 +172,35 @@ pub fn Change.tells_leavers(self) -> Bool {
 
 fn Change.knows_of_ending(self, person_id: Str, partner_id: Str, run_id: Str) -> Bool {
   @user_id == person_id
-    or endings.was_told(@after, person_id, partner_id, run_id, @now)
-    or endings.was_told_of_disabling(@after, person_id, run_id, @now)
+    or @finds_any_reason(person_id, run_id, partner_id)
+    or @finds_notice(person_id, run_id, [:own_account_disabled])
+}
+
+// Looks for the hearer's notice that their partner has left, whichever reason it gives.
+fn Change.finds_any_reason(self, hearer_id: Str, run_id: Str, id: Str) -> Bool {
+  // The rules' proofs are much quicker with these spelled out than with `any reason`.
+  claim result
+    == (ending_specs.has_heard(@after, hearer_id, run_id, :partner_left(id, :pulled_out), @now)
+      or ending_specs.has_heard(@after, hearer_id, run_id, :partner_left(id, :changed_guide), @now)
+      or ending_specs.has_heard(@after, hearer_id, run_id, :partner_left(id, :changed_effort), @now)
+      or ending_specs.has_heard(@after, hearer_id, run_id, :partner_left(id, :stepped_back), @now))
+
+  @finds_notice(hearer_id, run_id, Reason.all.map(reason => :partner_left(id, reason)))
+}
+
+// Looks through the hearer's notices for one that gives any of this news of their pairing.
+fn Change.finds_notice(self, hearer_id: Str, run_id: Str, wanted: [News]) -> Bool {
+  claim result == wanted.any(news => ending_specs.has_heard(@after, hearer_id, run_id, news, @now))
+
+  run = @after.runs.get(run_id) else return false
+  for (key, notice) in @after.notices.all().under(hearer_id).to_list() {
+    prove key.0 == hearer_id and @after.notices.row(key) == notice
+    if wanted.any(news => ending_news.gives(@after, notice, news, run_id, run, @now)) {
+      return true
+    }
+  }
+
+  false
 }
 
 // Someone who has left can't end their own pairings, so that's done as their account is disabled.

@@ -6,7 +6,7 @@ import server/saved_state
 import server/store
 import ../share/effort { Effort }
 import ../share/run_details { Note, RunDetails }
-import ./endings
+import ./ending_specs
 import ./introductions
 import ./requests
 import ./roles { Role }
@@ -347,7 +347,7 @@ pub State is saved_state.Stored {
       // Whoever loses their partner is told why.
       proved require if terms.coming_pairings_hold(before, tx.now)
           and terms.open_pairs_keep_sides(before, tx.now) {
-        endings.says_why(before, after, tx.user_id, tx.now)
+        ending_specs.says_why(before, after, tx.user_id, tx.now)
       }
 
       // Until a run closes, a pair who can't run together are either parted or warned.

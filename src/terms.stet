@@ -2,7 +2,7 @@
 // terms. They call none of the code that they judge, so that one slip can't change both. The one
 // exception is `Run.days_ago`, which has a claim of its own.
 import server/private_rows
-import ./endings { Reason }
+import ./ending_news { Reason }
 import ./state { Card, Run, Side, State }
 
 pub spec fn is_in_group_as(db: State, side: Side, id: Str) -> Bool {
