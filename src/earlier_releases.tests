@@ -3,7 +3,6 @@ import server/scenarios { checkpoint, kill, main_host, start, wait }
 import ./clubs { Club, ShortClub, club_short_of_guides, paired_club }
 import ./helpers { ask_for_guide, disable, mailed, pull_out, told }
 import ./main { play }
-import ./notices
 
 const saturday = "Saturday 6 March, 9:00 am"
 
