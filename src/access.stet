@@ -4,6 +4,7 @@ import calls
 import server/backend { Now, Staff, User }
 import server/private_rows { Private }
 import ../share/effort { Effort }
+import ./availability
 import ./overlaps { Slot }
 import ./roles { Role }
 import ./state { Card, Notice, Person, Profile, Run, Side, State }
@@ -181,16 +182,11 @@ fn only_guide(db: State, slot: Slot, runner_id: Str) -> Text? {
   }
 
   if slot.is_paired_nearby(db, runner_id) { return none }
+  effort = try db.effort_as(:runner, runner_id)
   listed = read_list(db, runner_id)
-  first = try listed.first_where(id => is_free_for(db, slot, id, runner_id))
-  has_another = listed.any(id => id != first and is_free_for(db, slot, id, runner_id))
+  first = try listed.first_where(id => availability.is_free_for(db, slot, id, effort))
+  has_another = listed.any(id => id != first and availability.is_free_for(db, slot, id, effort))
   if has_another { none } else { first }
-}
-
-fn is_free_for(db: State, slot: Slot, guide_id: Str, runner_id: Str) -> Bool {
-  db.is_coming(slot.run_id, guide_id)
-    and db.can_guide(guide_id, runner_id)
-    and not slot.is_taken(db, guide_id)
 }
 
 // ## The server's own use
@@ -199,9 +195,10 @@ fn is_free_for(db: State, slot: Slot, guide_id: Str, runner_id: Str) -> Bool {
 pub fn has_offers(db: State, run_id: Str, runner_id: Str, now: Moment) -> Bool {
   claim result == terms.has_offers(db, run_id, runner_id, now)
 
+  effort = db.effort_as(:runner, runner_id) else return false
   slot = overlaps.slot_of(db, run_id, now)
   not slot.is_paired_nearby(db, runner_id)
-    and read_list(db, runner_id).any(id => is_free_for(db, slot, id, runner_id))
+    and read_list(db, runner_id).any(id => availability.is_free_for(db, slot, id, effort))
 }
 
 pub fn has_listed(db: State, runner_id: Str, guide_id: Str) -> Bool {

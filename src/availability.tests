@@ -1,10 +1,33 @@
 import server/scenarios
-import ./clubs { Club, book, paired_club }
+import ./clubs { Club, book, paired_club, run_together, small_club }
 import ./helpers {
-  confirm_guide, introduce_guide, list_guides, new_guide, new_runner, runner_with, set_profile,
-  tick,
+  confirm_guide, introduce_guide, list_guides, new_guide, new_runner, offered, runner_with,
+  set_profile, tick,
 }
 import ./main { play }
+
+test "a guide exactly at the runner's pace and distance is able" with scenarios {
+  play(() => {
+    (Club { rae, run, .. }, eve) = (small_club(), new_guide("Eve", "6:00", 5))
+    list_guides(rae, [eve])
+    tick(run, [eve])
+    expect offered(rae, run) == ["Gus", "Fay", "Eve"]
+  })
+}
+
+test "a longer wait never makes up for being slow, short, absent or taken" with scenarios {
+  play(() => {
+    (club, ron) = (small_club(), new_runner("Ron"))
+    Club { rae, gus, fay, run, .. } = club
+    (slow, short) = (new_guide("Sol", "6:01", 50), new_guide("Shay", "3:00", 4.9))
+    (absent, taken) = (new_guide("Abe"), new_guide("Tam"))
+    for runner in [rae, ron] { list_guides(runner, [slow, short, absent, taken]) }
+    tick(run, [slow, short, taken])
+    confirm_guide(ron, run, taken)
+    run_together(club, [(rae, gus), (rae, fay)])
+    expect offered(rae, run) == ["Gus", "Fay"]
+  })
+}
 
 test "if several things stand in a guide's way, a confirmation and an introduction each name one"
     with scenarios {

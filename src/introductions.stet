@@ -3,24 +3,24 @@ import calls
 import server/backend { Now, Staff, Tx, User }
 import ../share/effort { Effort }
 import ./access { Runner }
+import ./availability { FreeGuide }
 import ./guide_lists
 import ./notices
 import ./overlaps
 import ./pairings
-import ./rosters { FreeGuide }
 import ./state { Introduction, State }
 import ./terms
 
-type Obstacle = needs_nobody | not_coming | cannot_match | taken | listed | turned_down
+type Obstacle = needs_nobody | not_free(availability.Obstacle) | listed | turned_down
 
 // Returns none if the guide can be introduced to the runner.
 fn obstacle(db: State, run_id: Str, guide_id: Str, runner_id: Str, now: Moment) -> Obstacle? {
   claim (result is none) == terms.qualifies(db, run_id, guide_id, runner_id, now)
 
-  if not overlaps.needs_guide(db, run_id, runner_id, now) { return :needs_nobody }
-  if not db.is_coming(run_id, guide_id) { return :not_coming }
-  if not db.can_guide(guide_id, runner_id) { return :cannot_match }
-  if overlaps.slot_of(db, run_id, now).is_taken(db, guide_id) { return :taken }
+  effort = db.effort_as(:runner, runner_id) else return :needs_nobody
+  if not availability.needs_guide(db, run_id, runner_id, now) { return :needs_nobody }
+  slot = overlaps.slot_of(db, run_id, now)
+  if availability.of_guide(db, slot, guide_id, effort) is :not_free(why) { return :not_free(why) }
   if access.has_listed(db, runner_id, guide_id) { return :listed }
   if access.has_turned_down(db, runner_id, guide_id) { :turned_down } else { none }
 }
@@ -28,9 +28,9 @@ fn obstacle(db: State, run_id: Str, guide_id: Str, runner_id: Str, now: Moment) 
 fn Obstacle.in_words(self, guide: Str, runner: Str) -> Text {
   match self {
     :needs_nobody => "{runner} doesn't need a guide on this run."
-    :not_coming => "{guide} isn't coming to this run."
-    :cannot_match => "{guide} isn't a guide who can match {runner}."
-    :taken => "{guide} is already paired on this run, or less than an hour from it."
+    :not_free(:not_coming) => "{guide} isn't coming to this run."
+    :not_free(:cannot_match) => "{guide} isn't a guide who can match {runner}."
+    :not_free(:taken) => "{guide} is already paired on this run, or less than an hour from it."
     :listed => "{guide} is already on {runner}'s list."
     :turned_down => "{runner} has turned {guide} down."
   }

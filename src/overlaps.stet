@@ -56,13 +56,3 @@ pub fn Slot.other_run_of(self, db: State, person_id: Str) -> Run? {
   id = try @other_ids.first_where(id => db.is_in_pair(id, person_id))
   db.runs.get(id) else panic("a run is never removed")
 }
-
-pub fn needs_guide(db: State, run_id: Str, runner_id: Str, now: Moment) -> Bool {
-  claim result == terms.needs_guide(db, run_id, runner_id, now)
-
-  db.runs.get(run_id) is some(run)
-    and run.is_open(now)
-    and db.is_coming(run_id, runner_id)
-    and db.effort_as(:runner, runner_id) is not none
-    and not slot_of(db, run_id, now).is_taken(db, runner_id)
-}

@@ -2,9 +2,10 @@
 import calls
 import server/backend { Tx, User }
 import ./access { Runner }
+import ./availability { Obstacle }
 import ./endings
 import ./notices
-import ./overlaps
+import ./overlaps { Slot }
 import ./state { Pairing, Run, State }
 import ./terms
 import ./ticks
@@ -44,13 +45,7 @@ export mutation confirm(user: User, edit db: State, edit tx: Tx, run_id: Text, g
     )
   }
 
-  check_is_free(db, runner, run_id, guide_id)
-  slot = overlaps.slot_of(db, run_id, tx.now)
-  if slot.other_run_of(db, runner.id) is some(other) { fail overlap_refusal("You're", other) }
-  if slot.other_run_of(db, guide_id) is some(other) {
-    fail overlap_refusal("{db.name_of(guide_id)} is", other)
-  }
-
+  check_is_on_offer(db, runner, overlaps.slot_of(db, run_id, tx.now), guide_id)
   ticks.add(edit db, run_id, runner.id, tx.now)
   db.pairings.insert((run_id, guide_id), Pairing { runner_id: runner.id })
 
@@ -59,32 +54,42 @@ export mutation confirm(user: User, edit db: State, edit tx: Tx, run_id: Text, g
   notices.tell(edit db, edit tx, guide_id, notices.of_pairing(run_id, run, news))
 }
 
-fn check_is_free(db: State, runner: Runner, run_id: Str, guide_id: Str) {
+fn check_is_on_offer(db: State, runner: Runner, slot: Slot, guide_id: Str) {
   if not access.own_list(db, runner).has(guide_id) {
     fail calls.invalid("That guide isn't on your list.")
   }
 
-  name = db.name_of(guide_id)
-  limits =
-    db.effort_as(:guide, guide_id) else fail calls.invalid("{name} is no longer a guide here.")
-  if not limits.covers(runner.effort) {
-    fail calls.invalid("{name} can't match your pace and distance.")
+  if availability.of_guide(db, slot, guide_id, runner.effort) is :not_free(obstacle) {
+    fail calls.invalid(refusal(db, slot, guide_id, runner.id, obstacle))
   }
 
-  if not db.is_coming(run_id, guide_id) { fail calls.invalid("{name} isn't coming to this run.") }
-  if db.pairings.has((run_id, guide_id)) {
-    fail calls.invalid("Another runner has just confirmed {name} for this run.")
-  }
-
-  if db.is_in_pair(run_id, guide_id) {
-    fail calls.invalid("{name} is already in a pair on this run.")
+  if slot.other_run_of(db, runner.id) is some(other) {
+    fail calls.invalid(already_paired("You're", other))
   }
 }
 
-fn overlap_refusal(who_is: Str, other: Run) -> calls.CallError {
-  calls.invalid(
-    "{who_is} already paired on {other.details.when()}, less than an hour from this run."
-  )
+// This only chooses the words. That he can't guide her comes ahead of his not coming, and her own
+// pairing on an overlapping run ahead of his.
+fn refusal(db: State, slot: Slot, guide_id: Str, runner_id: Str, obstacle: Obstacle) -> Text {
+  name = db.name_of(guide_id)
+  match obstacle {
+    :not_coming if db.can_guide(guide_id, runner_id) => "{name} isn't coming to this run."
+    :not_coming | :cannot_match if db.effort_as(:guide, guide_id) is none =>
+      "{name} is no longer a guide here."
+    :not_coming | :cannot_match => "{name} can't match your pace and distance."
+    :taken if db.pairings.has((slot.run_id, guide_id)) =>
+      "Another runner has just confirmed {name} for this run."
+    :taken if db.is_in_pair(slot.run_id, guide_id) => "{name} is already in a pair on this run."
+    :taken if slot.other_run_of(db, runner_id) is some(other) => already_paired("You're", other)
+    :taken => {
+      other = slot.other_run_of(db, guide_id) else panic("he's taken, and not on this run")
+      already_paired("{name} is", other)
+    }
+  }
+}
+
+fn already_paired(who_is: Str, other: Run) -> Text {
+  "{who_is} already paired on {other.details.when()}, less than an hour from this run."
 }
 
 // This names the guide, so that a call that arrives late can't release one who was confirmed since.

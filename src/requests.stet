@@ -2,6 +2,7 @@
 import calls
 import server/backend { Tx, User }
 import ./access { Runner }
+import ./availability
 import ./notices
 import ./overlaps
 import ./roles { Role }
@@ -23,7 +24,7 @@ pub fn asking(
   now: Moment,
 ) -> Asking {
   if is_standing(db, run_id, run, runner_id, now) { return :standing }
-  if has_offers or not overlaps.needs_guide(db, run_id, runner_id, now) { return :not_needed }
+  if has_offers or not availability.needs_guide(db, run_id, runner_id, now) { return :not_needed }
   if now < run.starts - earliest_before_start { return :too_early }
   if now < run.starts { :possible } else { :too_late }
 }
@@ -97,7 +98,7 @@ pub fn follow_change(before: State, edit db: State, edit tx: Tx) {
 fn follow_request(before: State, edit db: State, edit tx: Tx, run_id: Str, runner_id: Str) {
   claim terms.keeps_news(old db, db, tx.now) and adds_no_request(old db, db)
 
-  is_in_need = overlaps.needs_guide(db, run_id, runner_id, tx.now)
+  is_in_need = availability.needs_guide(db, run_id, runner_id, tx.now)
   if not is_in_need { db.requests.remove((run_id, runner_id)) }
   if not is_in_need or not access.has_offers(db, run_id, runner_id, tx.now) {
     return notices.withdraw(edit db, runner_id, :guide_free(run_id), tx.now)

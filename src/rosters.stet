@@ -2,6 +2,7 @@
 import server/backend { Now, Staff }
 import ../share/effort { Effort }
 import ./access
+import ./availability { FreeGuide }
 import ./overlaps { Slot }
 import ./records { Sheet }
 import ./requests
@@ -26,8 +27,6 @@ pub data GoingRunner {
   introduced: Text?,  // The name of the guide that they're being introduced to.
   turned_down: List<NamedGuide>,
 }
-
-pub data FreeGuide { key id: Text, name: Text, limits: Effort }
 
 // Those who have ticked a run. Runners who need help come first.
 pub data Turnout { runners: List<GoingRunner>, free_guides: List<FreeGuide> }

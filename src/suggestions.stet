@@ -1,6 +1,7 @@
 // Gathers what matching.stet needs from the store, and words its answer for the page.
 import time
 import ../share/effort { Effort }
+import ./availability
 import ./bookings { Booking }
 import ./matching { Candidate }
 import ./overlaps { Slot }
@@ -30,8 +31,8 @@ pub fn offers(
   slot = overlaps.slot_of(db, run_id, now)
   if slot.is_paired_nearby(db, runner_id) { return [] }
   history = history_before(db, runner_id, run)
-  candidates = listed.filter_map(guide_id => candidate(db, guide_id, slot, history))
-  ranked = matching.rank(effort, candidates)
+  candidates = listed.filter_map(guide_id => candidate(db, slot, guide_id, effort, history))
+  ranked = matching.rank(candidates)
   prove every id in listed {
     if terms.is_on_offer(db, run_id, id, runner_id, now) {
       any guide in ranked { guide.id == id }
@@ -69,14 +70,9 @@ fn history_before(db: State, runner_id: Str, next: Run) -> List<Booking> {
   })
 }
 
-fn candidate(db: State, guide_id: Str, slot: Slot, history: [Booking]) -> Candidate? {
-  Candidate {
-    id: guide_id,
-    limits: try db.effort_as(:guide, guide_id),
-    is_coming: db.is_coming(slot.run_id, guide_id),
-    is_taken: slot.is_taken(db, guide_id),
-    last_outing: latest_with(guide_id, history)?.run.starts,
-  }
+fn candidate(db: State, slot: Slot, id: Str, runner: Effort, history: [Booking]) -> Candidate? {
+  :free(limits) = availability.of_guide(db, slot, id, runner) else return none
+  Candidate { id, limits, last_outing: latest_with(id, history)?.run.starts }
 }
 
 fn as_offer(db: State, guide: Candidate, history: [Booking], now: Moment) -> Offer {

@@ -1,7 +1,8 @@
 // A captain chooses a guide to introduce to a runner.
 import widgets/dialog
+import ../../src/availability { FreeGuide }
 import ../../src/introductions
-import ../../src/rosters { FreeGuide, GoingRunner }
+import ../../src/rosters { GoingRunner }
 import ./layout { announce }
 
 pub view IntroduceDialog(run_id: Text, runner: GoingRunner, on.close) {

@@ -1,7 +1,8 @@
 // Who is coming to a run, for a captain.
 import avatar { Avatar }
 import locale
-import ../../src/rosters { FreeGuide, GoingRunner, Turnout }
+import ../../src/availability { FreeGuide }
+import ../../src/rosters { GoingRunner, Turnout }
 import ./introduce_dialog { IntroduceDialog }
 
 pub view TurnoutBadges(turnout: Turnout) {
