@@ -4,8 +4,6 @@ import calls
 import server/backend { Now, Staff, User }
 import server/private_rows { Private }
 import ../share/effort { Effort }
-import ./availability
-import ./overlaps { Slot }
 import ./roles { Role }
 import ./state { Card, Notice, Person, Profile, Run, Side, State }
 import ./terms
@@ -129,84 +127,36 @@ pub fn guides(db: State, _: Runner) -> Map<Text, Effort> {
 pub fn own_list(db: State, runner: Runner) -> List<Text> {
   claim result == terms.list_of(db, runner.id)
 
-  read_list(db, runner.id)
+  anyones_list(db, runner.id)
 }
 
-pub fn own_turned_down(db: State, runner: Runner) -> List<Text> { read_turned_down(db, runner.id) }
-
-// Those of the guides without whom another runner who is going would be left with nobody. It's all
-// that a runner learns of anyone else's list, and it doesn't say whose.
-pub fn needed_elsewhere(
-  db: State,
-  runner: Runner,
-  run_id: Str,
-  guide_ids: [Text],
-  now: Moment,
-) -> List<Text> {
-  claim every id: Text {
-    result.has(id)
-      == (guide_ids.has(id) and terms.is_needed_elsewhere(db, run_id, id, runner.id, now))
-  }
-
-  others = db.who_is_coming(run_id).filter(id => id != runner.id)
-  slot = overlaps.slot_of(db, run_id, now)
-  needed = others.filter_map(id => only_guide(db, slot, id))
-  prove every id: Text {
-    needed.has(id) == any other_id in others { terms.depends_on(db, run_id, id, other_id, now) }
-  }
-
-  prove every id: Text, other_id: Text {
-    if other_id != runner.id and terms.depends_on(db, run_id, id, other_id, now) {
-      others.has(other_id) and needed.has(id)
-    }
-  }
-
-  prove every id: Text {
-    needed.has(id) == terms.is_needed_elsewhere(db, run_id, id, runner.id, now)
-  } by {
-    unfold terms.is_needed_elsewhere(db, run_id, id, runner.id, now)
-  }
-
-  guide_ids.filter(id => needed.has(id))
-}
-
-fn only_guide(db: State, slot: Slot, runner_id: Str) -> Text? {
-  claim every id: Text, now: Moment {
-    if slot.is_right(db, now) {
-      (result == id) == terms.depends_on(db, slot.run_id, id, runner_id, now)
-    }
-  }
-
-  if not db.is_coming(slot.run_id, runner_id) or db.guide_of(slot.run_id, runner_id) is not none {
-    return none
-  }
-
-  if slot.is_paired_nearby(db, runner_id) { return none }
-  effort = try db.effort_as(:runner, runner_id)
-  listed = read_list(db, runner_id)
-  first = try listed.first_where(id => availability.is_free_for(db, slot, id, effort))
-  has_another = listed.any(id => id != first and availability.is_free_for(db, slot, id, effort))
-  if has_another { none } else { first }
+pub fn own_turned_down(db: State, runner: Runner) -> List<Text> {
+  anyones_turned_down(db, runner.id)
 }
 
 // ## The server's own use
-// A claim in main.stet says which functions may call these.
+// These read anyone's list, so claims in main.stet say which functions may call them.
 
-pub fn has_offers(db: State, run_id: Str, runner_id: Str, now: Moment) -> Bool {
-  claim result == terms.has_offers(db, run_id, runner_id, now)
+pub fn anyones_list(db: State, runner_id: Str) -> List<Text> {
+  claim result == terms.list_of(db, runner_id)
 
-  effort = db.effort_as(:runner, runner_id) else return false
-  slot = overlaps.slot_of(db, run_id, now)
-  not slot.is_paired_nearby(db, runner_id)
-    and read_list(db, runner_id).any(id => availability.is_free_for(db, slot, id, effort))
+  stored = db.guide_lists.get(runner_id) else return []
+  stored.read(private_rows.read_as(runner_id))?.guide_ids else []
+}
+
+fn anyones_turned_down(db: State, runner_id: Str) -> List<Text> {
+  claim result == terms.turned_down_by(db, runner_id)
+
+  stored = db.guide_lists.get(runner_id) else return []
+  stored.read(private_rows.read_as(runner_id))?.turned_down else []
 }
 
 pub fn has_listed(db: State, runner_id: Str, guide_id: Str) -> Bool {
-  read_list(db, runner_id).has(guide_id)
+  anyones_list(db, runner_id).has(guide_id)
 }
 
 pub fn has_turned_down(db: State, runner_id: Str, guide_id: Str) -> Bool {
-  read_turned_down(db, runner_id).has(guide_id)
+  anyones_turned_down(db, runner_id).has(guide_id)
 }
 
 // ## Captains
@@ -223,24 +173,9 @@ pub fn run_for_captain(db: State, _: Staff, id: Str) -> Run {
 
 // A captain may read any runner's list, but `State.rules` doesn't let them change it.
 pub fn list_for_captain(db: State, _: Staff, runner_id: Str) -> List<Text> {
-  read_list(db, runner_id)
+  anyones_list(db, runner_id)
 }
 
 pub fn turned_down_for_captain(db: State, _: Staff, runner_id: Str) -> List<Text> {
-  read_turned_down(db, runner_id)
-}
-
-// These two read anyone's list. A claim in main.stet says which functions may call them.
-fn read_list(db: State, runner_id: Str) -> List<Text> {
-  claim result == terms.list_of(db, runner_id)
-
-  stored = db.guide_lists.get(runner_id) else return []
-  stored.read(private_rows.read_as(runner_id))?.guide_ids else []
-}
-
-fn read_turned_down(db: State, runner_id: Str) -> List<Text> {
-  claim result == terms.turned_down_by(db, runner_id)
-
-  stored = db.guide_lists.get(runner_id) else return []
-  stored.read(private_rows.read_as(runner_id))?.turned_down else []
+  anyones_turned_down(db, runner_id)
 }

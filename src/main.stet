@@ -17,6 +17,7 @@ import ./earlier_releases
 import ./endings
 import ./guide_lists
 import ./guide_runs
+import ./hints
 import ./introductions
 import ./pairings
 import ./people
@@ -26,6 +27,7 @@ import ./requests
 import ./routes
 import ./runner_runs
 import ./state { database }
+import ./suggestions
 import ./ticks
 
 // Only these can look inside a private row.
@@ -34,21 +36,21 @@ claim never uses private_rows.read_as except [
   access.partner_card,
   access.own_list,
   access.own_turned_down,
-  access.needed_elsewhere,
-  access.has_offers,
   access.has_listed,
   access.has_turned_down,
   access.list_for_captain,
   access.turned_down_for_captain,
+  hints.needed_elsewhere,
+  suggestions.has_offers,
   state.State.rules,
 ]
 
 // A member only learns of another's list or card in these places, which have claims about that.
-claim never uses access.needed_elsewhere except [runner_runs.describe]
+claim never uses hints.needed_elsewhere except [runner_runs.describe]
 claim never uses access.partner_card except [runner_runs.confirmed_guide, guide_runs.guided_runner]
 
 // These ask about any runner's list, and only tell that runner or a captain what they find.
-claim never uses access.has_offers except [requests.follow_change]
+claim never uses suggestions.has_offers except [requests.follow_change]
 claim never uses access.has_listed except [introductions.obstacle]
 claim never uses access.has_turned_down except [introductions.obstacle, state.State.rules]
 

@@ -100,12 +100,13 @@ fn follow_request(before: State, edit db: State, edit tx: Tx, run_id: Str, runne
 
   is_in_need = availability.needs_guide(db, run_id, runner_id, tx.now)
   if not is_in_need { db.requests.remove((run_id, runner_id)) }
-  if not is_in_need or not access.has_offers(db, run_id, runner_id, tx.now) {
+  if not is_in_need or not suggestions.has_offers(db, run_id, runner_id, tx.now) {
     return notices.withdraw(edit db, runner_id, :guide_free(run_id), tx.now)
   }
 
   run = db.runs.get(run_id) else panic("a run is never removed")
-  is_news = runner_id != tx.user_id and not access.has_offers(before, run_id, runner_id, tx.now)
+  is_news =
+    runner_id != tx.user_id and not suggestions.has_offers(before, run_id, runner_id, tx.now)
   if is_news and is_standing(db, run_id, run, runner_id, tx.now) {
     text = "One of your guides is free on {run.details.when()}. You can confirm them now."
     notices.tell(edit db, edit tx, runner_id, notices.about(:guide_free(run_id), run, text))

@@ -3,6 +3,7 @@ import server/backend { Now, User }
 import ../share/run_details { RunDetails }
 import ./access { Runner }
 import ./cards { ShownCard }
+import ./hints
 import ./introductions { IntroducedGuide }
 import ./overlaps
 import ./requests { Asking }
@@ -88,7 +89,7 @@ fn describe(db: State, runner: Runner, id: Str, run: Run, now: Moment) -> Runner
 
   // Someone who has no choice to make needn't hear of another's need.
   needed_elsewhere: List<Text> = if run.status is :planned and guide is none and offers.size > 1 {
-    access.needed_elsewhere(db, runner, id, offers.map(it => copy it.id), now)
+    hints.needed_elsewhere(db, runner, id, offers.map(it => copy it.id), now)
   } else {
     []
   }

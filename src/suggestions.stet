@@ -1,6 +1,7 @@
 // Gathers what matching.stet needs from the store, and words its answer for the page.
 import time
 import ../share/effort { Effort }
+import ./access
 import ./availability
 import ./bookings { Booking }
 import ./matching { Candidate }
@@ -58,6 +59,17 @@ pub fn offers(
   }
 
   shown
+}
+
+// Whether `offers` would have any. It's asked after every change, and of any runner, so it stops at
+// the first, and a claim in main.stet says who may call it.
+pub fn has_offers(db: State, run_id: Str, runner_id: Str, now: Moment) -> Bool {
+  claim result == terms.has_offers(db, run_id, runner_id, now)
+
+  effort = db.effort_as(:runner, runner_id) else return false
+  slot = overlaps.slot_of(db, run_id, now)
+  not slot.is_paired_nearby(db, runner_id)
+    and access.anyones_list(db, runner_id).any(id => availability.is_free_for(db, slot, id, effort))
 }
 
 // A pairing on an earlier run is expected to go ahead. If it didn't count, a runner who confirmed
