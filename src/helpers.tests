@@ -14,7 +14,6 @@ import server/scenarios {
   stored_rows,
 }
 import ../share/effort { Effort, Kilometers, Pace }
-import ../share/joining { anyone_may_join }
 import ../share/run_details { Note, Place, RunDetails }
 import ./account
 import ./cards { ShownCard }
@@ -38,9 +37,7 @@ import ./ticks
 
 pub fn address_of(name: Str) -> Text { "{name.lower_ascii()}@example.com" }
 
-pub fn joined(name: Str) -> TestClient {
-  if anyone_may_join { joined_as(name, name) } else { invited(name).0 }
-}
+pub fn joined(name: Str) -> TestClient { joined_as(name, name) }
 
 // The other helpers know them by `name`, which is in their address.
 pub fn joined_as(name: Str, shown_name: Str) -> TestClient {
@@ -69,11 +66,6 @@ pub fn signed_in(name: Str) -> TestClient {
 }
 
 pub fn join_by_form(tab: BrowserTab, name: Str) {
-  if not anyone_may_join {
-    _ = invited(name)
-    return sign_in_by_form(tab, name, "a-password")
-  }
-
   tab.click("Create an account")
   tab.type("Email", address_of(name))
   tab.type("Name", name)

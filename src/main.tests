@@ -3,7 +3,7 @@ import test_tabs { open_tab }
 import server/scenarios
 import ./helpers { joined }  // so that stet eval has it
 
-// Starts the server and runs a scene. Put any settings that the server needs here, as in "LIMIT=5".
+// Starts the server, with an admin and a mail relay, and runs a scene.
 pub fn play(scene: fn()) { play_beside(scenarios.no_service, scene) }
 
 pub fn play_beside(service: concurrent fn(), scene: fn()) {

@@ -1,10 +1,10 @@
 // Each account has one role, which is saved as its rank (`user.role`). An export that takes `Staff`
-// in place of `User` refuses anyone whose rank is below the staff's.
+// in place of `User` refuses anyone whose rank is below a captain's.
 import calls
 
 pub type Role = member | captain | admin
 
-// The gap is for roles that you add later, since a saved rank can't change its meaning.
+// These numbers are saved with the accounts, so they can't change.
 pub table Role.rank(self) -> Int {
   :member  => 0
   :captain => 1
