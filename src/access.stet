@@ -31,7 +31,7 @@ pub fn own_notices(db: State, user: User) -> List<(Text, Notice)> {
 // captain.
 pub fn waiting_count(db: State, user: User) -> Int {
   if user.role < Role.captain.rank() { return 0 }
-  db.people.all().values().count(person => not person.is_let_in and not person.has_left)
+  db.people.all().values().count(person => not person.is_let_in and not person.is_disabled)
 }
 
 // ## Members of the group

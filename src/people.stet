@@ -51,7 +51,7 @@ fn free_admin_name(db: State, id: Str) -> UserName {
 
 pub type Standing = waiting | invited | active | disabled
 
-pub data Person {
+pub data ShownPerson {
   key id: Text,
   name: Text,
   email: Text,
@@ -62,15 +62,15 @@ pub data Person {
   may_change: Bool,
 }
 
-pub Person is fields.Fields
+pub ShownPerson is fields.Fields
 
-export query list(staff: Staff) -> List<Person> {
+export query list(staff: Staff) -> List<ShownPerson> {
   database.members().list().items.map(member => describe(database.state(), staff, member))
 }
 
-fn describe(db: State, staff: Staff, member: members.Member) -> Person {
+fn describe(db: State, staff: Staff, member: members.Member) -> ShownPerson {
   profile = db.profiles.get(member.id)
-  Person {
+  ShownPerson {
     id: member.id,
     name: db.name_of(member.id),
     email: member.name,
@@ -168,13 +168,13 @@ export mutation set_disabled(
   }
 
   before = copy db
-  _ = db.people.update(id, person => { person.has_left = is_disabled })
+  _ = db.people.update(id, person => { person.is_disabled = is_disabled })
   if is_disabled {
     endings.end_all(edit db, edit tx, id, bookings.coming(db, id, tx.now), :stepped_back)
   }
 
   warnings.follow_change(before, edit db, edit tx, id)
-  if not is_disabled and before.people.get(id)?.has_left == true {
+  if not is_disabled and before.people.get(id)?.is_disabled == true {
     notices.mail_all(db, edit tx, id)
   }
 }

@@ -170,6 +170,6 @@ test "whatever others do to an account meanwhile, a button does just what it sai
   })
 }
 
-fn person_of(staff: TestClient, id: Str) -> Person {
+fn person_of(staff: TestClient, id: Str) -> ShownPerson {
   staff.send(Server.people.list()).first_where(it => it.id == id) else panic("not listed")
 }

@@ -19,7 +19,7 @@ pub fn Change.keeps_membership(self) -> Bool {
     person = new_person else return false
     id == @user_id
       and person.is_let_in == (old_person?.is_let_in else false)
-      and person.has_left == (old_person?.has_left else false)
+      and person.is_disabled == (old_person?.is_disabled else false)
   })
 }
 
@@ -203,7 +203,7 @@ fn Change.finds_notice(self, hearer_id: Str, run_id: Str, wanted: [News]) -> Boo
   false
 }
 
-// Someone who has left can't end their own pairings, so that's done as their account is disabled.
+// Someone who is disabled can't end their own pairings, so that's done as they're disabled.
 fn Change.speaks_for(self, person_id: Str) -> Bool {
   @user_id == person_id or (@is_by_captain() and not @after.is_in_group(person_id))
 }

@@ -5,7 +5,7 @@ import server/saved_state
 import ./helpers { effort_of, run_on }
 import ./state {
   Card, GuideList, Introduction, Mark, Notice, Outing, Pairing, Person, Profile, Run, RunStatus,
-  Side, Tick,
+  Side,
 }
 
 const captain = "cat"
@@ -30,7 +30,7 @@ fn sample_state() -> State {
 fn add_person(edit db: State, id: Str, side: Side, pace: Str) {
   db.people.put(id, Person { name: id[..1].upper_ascii() + id[1..], is_let_in: true })
   db.profiles.put(id, Profile { side, effort: effort_of(pace, 10) })
-  db.ticks.put(("run", id), Tick {})
+  db.ticks.put(("run", id), Mark {})
 }
 
 fn pair(edit db: State, runner_id: Str, guide_id: Str) {
@@ -83,7 +83,7 @@ test "nobody in the group takes another's name" {
 
   var twins = sample_state()
   twins.people.put("wes", let_in)
-  gone = Person { ..let_in, has_left: true }
+  gone = Person { ..let_in, is_disabled: true }
   expect broken_from(twins, Moment.epoch(), captain, db => db.people.put("wes", gone)) == ""
 }
 
@@ -254,7 +254,7 @@ test "the partner is told when a pairing ends" {
 }
 
 test "nobody's pairing ends without their knowing" {
-  gone = Person { name: "Gus", is_let_in: true, has_left: true }
+  gone = Person { name: "Gus", is_let_in: true, is_disabled: true }
   (text, broken) = each(
     ("Your pairing on Friday 2 January, 12:00 am ended when your account was disabled.", ""),
     (
@@ -300,7 +300,7 @@ test "a pairing that no longer holds is ended" {
   rule = "a pairing that no longer holds is ended"
   slower = Profile { side: :guide, effort: effort_of("6:01", 10) }
   without_gus = Private("rae", GuideList { guide_ids: ["fay"] })
-  gone = Person { name: "Gus", is_let_in: true, has_left: true }
+  gone = Person { name: "Gus", is_let_in: true, is_disabled: true }
   expect broken_by("gus", db => db.profiles.put("gus", slower)) == rule
   expect broken_by("gus", db => db.ticks.remove(("run", "gus"))) == rule
   expect broken_by("rae", db => db.ticks.remove(("run", "rae"))) == rule

@@ -18,8 +18,11 @@ pub type UserName = Text
   where not it.is_blank() and it.char_count() <= 100, "Enter a name of up to 100 characters."
 
 // Anyone can join, but the runs show where blind runners will be, so a captain lets each person in.
-// `has_left` follows whether their account is disabled.
-pub data Person { name: UserName, is_let_in: Bool = false, has_left: Bool = false }
+// `is_disabled` follows their account.
+pub data Person { name: UserName, is_let_in: Bool = false, is_disabled: Bool = false }
+
+// Saved rows have the field under its first name, so that stays here.
+pub Person is store.Row { is_disabled as "has_left" }
 
 pub type Side = runner | guide
 
@@ -69,9 +72,6 @@ pub data RunIndexes { starts: store.Index<Moment> }
 pub RunIndexes is store.Indexes<Text, Run> {
   fn add_keys(edit self, _id: Text, run: Run) { @starts.add(run.starts) }
 }
-
-// Says that someone is coming to a run.
-pub data Tick {}
 
 // A runner has confirmed a guide. The table's key is the run and the guide, so there's no way to
 // save one guide for two people on a run.
@@ -138,7 +138,7 @@ pub type State {
   pub cards: store.Table<Text, Private<Card>> = store.Table(),             // by account id
   pub guide_lists: store.Table<Text, Private<GuideList>> = store.Table(),  // by runner
   pub runs: store.Table<Text, Run, store.InMemory, RunIndexes> = store.Table(),
-  pub ticks: store.Table<(Text, Text), Tick> = store.Table(),  // by run and person
+  pub ticks: store.Table<(Text, Text), Mark> = store.Table(),  // who is coming, by run and person
   pub pairings: Pairings = store.Table(),
   pub outings: Outings = store.Table(),
   pub notices: store.Table<(Text, Text), Notice> = store.Table(),  // by person and id
@@ -156,7 +156,7 @@ pub State is store.Tables
 pub fn State.name_of(self, id: Str) -> Text { @people.get(id)?.name else "" }
 
 pub fn State.is_in_group(self, id: Str) -> Bool {
-  @people.get(id) is some(person) and person.is_let_in and not person.has_left
+  @people.get(id) is some(person) and person.is_let_in and not person.is_disabled
 }
 
 // Returns none unless they're in the group, and on that side.

@@ -12,7 +12,7 @@ import ./helpers {
 }
 import ./main { play }
 import ./runner_runs
-import ./state { GuideList, Person, Profile, Side, Tick }
+import ./state { GuideList, Mark, Person, Profile, Side }
 
 test "a runner is offered the guide they ran with longest ago, and confirms them"
     with scenarios, test_tabs {
@@ -172,7 +172,7 @@ fn large_group(runner_count: Int, guide_count: Int, run_count: Int) -> State {
     db.people.put(id, Person { name: id, is_let_in: true })
     db.profiles.put(id, Profile { side, effort: effort_of("6:00", 5) })
     if side is :runner { db.guide_lists.put(id, Private(id, GuideList { guide_ids })) }
-    for run in 0..run_count { db.ticks.put(("{run}", id), Tick {}) }
+    for run in 0..run_count { db.ticks.put(("{run}", id), Mark {}) }
   }
 
   for run in 0..run_count {

@@ -8,7 +8,7 @@ import ./state { Card, Run, Side, State }
 pub spec fn is_in_group_as(db: State, side: Side, id: Str) -> Bool {
   db.people.row(id) is some(person)
     and person.is_let_in
-    and not person.has_left
+    and not person.is_disabled
     and db.profiles.row(id)?.side == side
 }
 
@@ -280,7 +280,7 @@ pub spec fn are_partners(db: State, run_id: Str, one_id: Str, other_id: Str, now
       or db.pairings.row((run_id, other_id))?.runner_id == one_id)
 }
 
-// Nobody is counting on a guide who has pulled out, has left, is unlisted or can't match them.
+// Nobody is counting on a guide who has pulled out, is disabled, is unlisted or can't match them.
 pub spec fn coming_pairings_hold(db: State, now: Moment) -> Bool {
   every key: (Text, Text) {
     if db.pairings.row(key) is some(pairing) {

@@ -4,7 +4,7 @@ import server/backend { Tx, User }
 import ./access
 import ./endings
 import ./notices
-import ./state { Mark, Run, State, Tick }
+import ./state { Mark, Run, State }
 import ./terms
 
 // `agreed_partner_id` is the partner whom this person was asked about, and has agreed to leave.
@@ -70,6 +70,6 @@ fn check_agreed(db: State, run: Run, partner_id: Text?, agreed_partner_id: Text?
 }
 
 pub fn add(edit db: State, run_id: Str, person_id: Str, now: Moment) {
-  db.ticks.put((run_id, person_id), Tick {})
+  db.ticks.put((run_id, person_id), Mark {})
   notices.withdraw(edit db, person_id, :guide_wanted(run_id), now)
 }

@@ -1,6 +1,6 @@
 // Inviting someone, and changing their account.
 import widgets/dialog
-import ../../src/people { Person }
+import ../../src/people { ShownPerson }
 import ../../src/roles { Role }
 import ./layout { Field, announce }
 
@@ -40,7 +40,7 @@ view InviteForm(is_admin: Bool, on.close) {
   </form>
 }
 
-pub view ManageDialog(person: Person, is_admin: Bool, on.close) {
+pub view ManageDialog(person: ShownPerson, is_admin: Bool, on.close) {
   // This doesn't follow the account, so the button can't become its opposite under someone's
   // finger.
   var is_disabling = person.standing is not :disabled

@@ -2,7 +2,7 @@
 import avatar { Avatar }
 import extra/data_table { DataTable }
 import ../../src/account
-import ../../src/people { Person, Standing }
+import ../../src/people { ShownPerson, Standing }
 import ./layout { Shell, announce }
 import ./people_forms { InviteDialog, ManageDialog }
 
@@ -30,7 +30,7 @@ view PeopleScreen() at "/people" in Shell {
   }
 }
 
-view Newcomer(person: Person) {
+view Newcomer(person: ShownPerson) {
   <li>
     <Avatar name={person.name} aria-hidden="true"/>
     <div>
@@ -50,7 +50,7 @@ view Newcomer(person: Person) {
   </li>
 }
 
-view PeopleTable(everyone: List<Person>, is_admin: Bool) {
+view PeopleTable(everyone: List<ShownPerson>, is_admin: Bool) {
   var managed_id = ""
   live columns = [
     data_table.column("name", "Name", also_shows: ["email"]),
@@ -85,7 +85,7 @@ view PeopleTable(everyone: List<Person>, is_admin: Bool) {
   }
 }
 
-fn running_of(person: Person) -> Text {
+fn running_of(person: ShownPerson) -> Text {
   effort = person.effort else return "No profile yet"
   if person.side == :guide {
     "Guides up to {effort.in_words()}"
