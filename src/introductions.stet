@@ -6,7 +6,7 @@ import ./access { Runner }
 import ./availability { FreeGuide }
 import ./guide_lists
 import ./notices
-import ./overlaps
+import ./overlaps { Slot }
 import ./pairings
 import ./state { Introduction, State }
 import ./terms
@@ -14,12 +14,12 @@ import ./terms
 type Obstacle = needs_nobody | not_free(availability.Obstacle) | listed | turned_down
 
 // Returns none if the guide can be introduced to the runner.
-fn obstacle(db: State, run_id: Str, guide_id: Str, runner_id: Str, now: Moment) -> Obstacle? {
-  claim (result is none) == terms.qualifies(db, run_id, guide_id, runner_id, now)
+fn obstacle(db: State, slot: Slot, guide_id: Str, runner_id: Str, now: Moment) -> Obstacle? {
+  proved require slot.is_right(db, now)
+  claim (result is none) == terms.qualifies(db, slot.run_id, guide_id, runner_id, now)
 
   effort = db.effort_as(:runner, runner_id) else return :needs_nobody
-  if not availability.needs_guide(db, run_id, runner_id, now) { return :needs_nobody }
-  slot = overlaps.slot_of(db, run_id, now)
+  if not availability.needs_guide(db, slot.run_id, runner_id, now) { return :needs_nobody }
   if availability.of_guide(db, slot, guide_id, effort) is :not_free(why) { return :not_free(why) }
   if access.has_listed(db, runner_id, guide_id) { return :listed }
   if access.has_turned_down(db, runner_id, guide_id) { :turned_down } else { none }
@@ -44,7 +44,8 @@ export query candidates(
   run_id: Text,
   runner_id: Text,
 ) -> List<FreeGuide> {
-  ids = db.who_is_coming(run_id).filter(id => obstacle(db, run_id, id, runner_id, now) is none)
+  slot = overlaps.slot_of(db, run_id, now)
+  ids = db.who_is_coming(run_id).filter(id => obstacle(db, slot, id, runner_id, now) is none)
   guides = ids.map(id => FreeGuide { id, name: db.name_of(id), limits: limits_of(db, id) })
   guides.sorted_by(guide => guide.name[..])
 }
@@ -74,7 +75,8 @@ export mutation introduce(
 
   run = access.run_for_captain(db, staff, run_id)
   guide = db.name_of(guide_id)
-  if obstacle(db, run_id, guide_id, runner_id, tx.now) is some(found) {
+  slot = overlaps.slot_of(db, run_id, tx.now)
+  if obstacle(db, slot, guide_id, runner_id, tx.now) is some(found) {
     fail calls.invalid(found.in_words(guide, db.name_of(runner_id)))
   }
 
@@ -138,7 +140,7 @@ export mutation decline(user: User, edit db: State, edit tx: Tx, run_id: Text, g
 fn check_stands(db: State, runner: Runner, run_id: Str, guide_id: Str, now: Moment) {
   _ = access.open_run(db, runner.member, run_id, now)
   if db.introductions.get((run_id, runner.id))?.guide_id != guide_id
-      or obstacle(db, run_id, guide_id, runner.id, now) is not none {
+      or obstacle(db, overlaps.slot_of(db, run_id, now), guide_id, runner.id, now) is not none {
     fail calls.invalid("That introduction has ended.")
   }
 }
@@ -181,7 +183,8 @@ fn has_ended(db: State, key: (Text, Text), now: Moment) -> Bool {
     == (db.introductions.row(key) is some(saved)
       and not terms.qualifies(db, key.0, saved.guide_id, key.1, now))
 
-  db.introductions.get(key) is some(it) and obstacle(db, key.0, it.guide_id, key.1, now) is not none
+  db.introductions.get(key) is some(it)
+    and obstacle(db, overlaps.slot_of(db, key.0, now), it.guide_id, key.1, now) is not none
 }
 
 proof fn keeps_taken(before: State, after: State, now: Moment) {
