@@ -105,13 +105,14 @@ pub fn tell_of_run(edit db: State, edit tx: Tx, run_id: Str, was: Run, run: Run,
   }
 
   // These are everyone's, since someone who has unticked the run may still have a notice of it.
-  for key in before.notices.all().keys() { bring_up_to_date(edit db, key, run_id, was, run) }
+  for row in before.notices.all() {
+    if row.value().topic.is_about(run_id) { bring_up_to_date(edit db, row.key(), was, run) }
+  }
 }
 
 // Earlier news of a move is no longer true, and nor is anything about a run that's canceled.
-fn bring_up_to_date(edit db: State, key: (Text, Text), run_id: Str, was: Run, run: Run) {
-  notice = db.notices.get(key) else return
-  if not notice.topic.is_about(run_id) { return }
+fn bring_up_to_date(edit db: State, key: (Text, Text), was: Run, run: Run) {
+  notice = db.notices.get(key) else return  // New news may have taken its place.
   if run.status is :planned and notice.topic is not :run(_) {
     // Only a notice's words are saved, and its names and its reason have to stay as they were
     // written, so it can't be worded afresh. Each of these gives its run's time by `when`, and none
