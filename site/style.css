@@ -27,33 +27,15 @@ main:focus-visible { outline: none }
 .brand { white-space: nowrap }
 .brand > svg { background: var(--vest); color: var(--navy) }
 
-/* The bar wraps, since a captain's links don't fit on one line once the page is zoomed. */
-@media (48rem < width < 76rem) {
-  .shell > header { position: static; flex-wrap: wrap; row-gap: 0.25rem; height: auto; padding-block: 0.5rem }
-  .shell > header nav { order: 1; flex: 1 0 100%; flex-wrap: wrap }
-  .shell > header > .row { margin-inline-start: auto }
-}
-
-@media (max-width: 48rem) {
-  .brand { font-size: 1rem; white-space: normal }
-  .shell > main { padding-inline: 16px }
-  .shell > header nav { background: var(--navy) }
-  .shell > header nav a { font-size: 0.85rem }
-}
-
-/* A rem follows the browser's font size, so this is for large text as well as for a small window.
-   Bars that stay in view would hide too much here, so the links wrap, and scroll with the page. */
-@media (width < 22rem), (width <= 48rem) and (height < 22rem) {
-  .shell > header { position: static; flex-wrap: wrap; gap: 0.25rem; height: auto; padding: 8px }
-  .shell > header nav { position: static; display: flex; flex: 1 0 100%; flex-wrap: wrap; gap: 0.25rem; height: auto; padding: 0; border: 0 }
-  .shell > header nav a { flex: 1 0 auto; height: auto; padding: 0.35rem 0.5rem }
-  .shell > header svg { display: none }
-}
-
 /* Whatever is too long for its line is wrapped, so that nothing has to be scrolled to sideways.
    #notices is where Stet says why a call was refused. */
 main, dialog, #notices { overflow-wrap: anywhere }
-:is(dialog, .list, .tiles, .verdict) :is(button, .button) { max-width: 100%; height: auto; min-height: 2.75rem; white-space: normal }
+
+/* A button's label only wraps where --button-wrap allows it, since beside a heading it would be
+   squeezed to a few letters a line. A table's buttons stay on one line. */
+:is(main, dialog) :is(button, .button):not(table *) { max-width: 100%; height: auto; white-space: var(--button-wrap, nowrap) }
+dialog, .list, .tiles, .verdict { --button-wrap: normal }
+:is(dialog, .list, .tiles, .verdict) :is(button, .button) { min-height: 2.75rem }
 
 /* A pale button is hard to find without an edge, and nothing is cut short with "…". */
 main :is(button, .button):not(.primary, .danger, .ghost, .icon, th *) { box-shadow: inset 0 0 0 1px var(--input) }
@@ -75,7 +57,7 @@ legend { font-weight: 600 }
 .tight { --gap: 0.6rem }
 .tight > *, .run > *, .verdict > * { margin-block: 0 }
 .typed { white-space: pre-line }
-.with-icon { display: flex; gap: 0.5em; overflow-wrap: anywhere }
+.with-icon { display: flex; gap: 0.5em }
 .with-icon > svg { flex: none; margin-top: 0.2em }
 
 .refusal { max-width: 40rem; margin: 3rem auto; padding-inline: 1rem }
@@ -84,7 +66,7 @@ legend { font-weight: 600 }
 .tiles > li { margin: 0; padding: 1.1rem 1.25rem }
 .tiles .tick { margin-top: auto }
 .chosen { border-color: var(--primary); box-shadow: 0 0 0 1px var(--primary); background: var(--selected) }
-.person { display: flex; align-items: center; gap: 0.75rem; overflow-wrap: anywhere }
+.person { display: flex; align-items: center; gap: 0.75rem }
 .person > .badge { margin-inline-start: auto }
 .person :is(h3, h4) { margin: 0; font-size: 1.15em }
 .tick { align-items: center; align-content: center; min-height: 2.75rem; font-weight: 600; cursor: pointer }
@@ -93,7 +75,7 @@ legend { font-weight: 600 }
 .notices { display: grid; gap: 0.5rem }
 .notices:not(:has(.notice)) { position: absolute }
 .notice { display: flex; flex-wrap: wrap; align-items: center; gap: 0.75rem; padding: 0.75rem 1rem; border-radius: var(--radius); background: var(--vest); color: #111; font-weight: 600 }
-.notice p { flex: 1 1 14rem; max-width: none; margin: 0; overflow-wrap: anywhere }
+.notice p { flex: 1 1 14rem; max-width: none; margin: 0 }
 .notice a { color: inherit; text-decoration-color: currentColor }
 .waiting { max-width: none; margin-bottom: 1.5rem }
 .waiting + * { margin-top: 0 }
@@ -109,7 +91,7 @@ legend { font-weight: 600 }
 .run.canceled h2 { text-decoration: line-through }
 
 /* Where a run or a runner stands. The words always say it too, so nothing rests on the color. */
-.verdict { display: grid; gap: 0.5rem; padding: 0.9rem 1.1rem; border-inline-start: 6px solid var(--primary); border-radius: var(--radius); background: var(--selected); overflow-wrap: anywhere }
+.verdict { display: grid; gap: 0.5rem; padding: 0.9rem 1.1rem; border-inline-start: 6px solid var(--primary); border-radius: var(--radius); background: var(--selected) }
 .verdict.good { border-color: var(--success-mark); background: var(--success-soft) }
 .verdict.wary { border-color: var(--warning-mark); background: var(--warning-soft) }
 .verdict.bad { border-color: var(--destructive); background: var(--destructive-soft) }
@@ -141,12 +123,38 @@ td:has(.ties) { grid-column: 1 / -1 }
 .sign-in-again::backdrop { background: var(--background) }
 fieldset[name=code] { display: contents }
 
+/* Smaller windows, from the widest to the narrowest */
+
+/* The bar wraps, since a captain's links don't fit on one line once the page is zoomed. */
+@media (48rem < width < 76rem) {
+  .shell > header { position: static; flex-wrap: wrap; row-gap: 0.25rem; height: auto; padding-block: 0.5rem }
+  .shell > header nav { order: 1; flex: 1 0 100%; flex-wrap: wrap }
+  .shell > header > .row { margin-inline-start: auto }
+}
+
+@media (max-width: 48rem) {
+  .brand { font-size: 1rem; white-space: normal }
+  .shell > main { padding-inline: 16px }
+  .shell > header nav { background: var(--navy) }
+  .shell > header nav a { font-size: 0.85rem }
+}
+
+/* A rem follows the browser's font size, so this is for large text as well as for a small window.
+   Bars that stay in view would hide too much here, so the links wrap, and scroll with the page. */
+@media (width < 22rem), (width <= 48rem) and (height < 22rem) {
+  .shell > header { position: static; flex-wrap: wrap; gap: 0.25rem; height: auto; padding: 8px }
+  .shell > header nav { position: static; display: flex; flex: 1 0 100%; flex-wrap: wrap; gap: 0.25rem; height: auto; padding: 0; border: 0 }
+  .shell > header nav a { flex: 1 0 auto; height: auto; padding: 0.35rem 0.5rem }
+  .shell > header svg { display: none }
+}
+
 /* With so few letters to a line, things go one below another, and give up their margins. */
 @media (width < 22rem) {
   dialog, #notices { inset-inline: 8px; width: auto; min-width: 0; max-width: none; margin-inline: 0 }
   .pitch, .card, .tiles > li, .verdict, .notice, dialog, #notices { padding-inline: 12px }
   main > header, form > footer, #notices p, .person, .table-order, .table-page-size, .pagination { flex-wrap: wrap }
-  :is(main, dialog) :is(button, .button):not(.icon) { flex-basis: auto; max-width: 100%; height: auto; min-height: 2.75rem; white-space: normal }
+  main { --button-wrap: normal }
+  :is(main, dialog) :is(button, .button):not(.icon) { flex-basis: auto; min-height: 2.75rem }
   .figures { grid-template-columns: repeat(auto-fit, minmax(5rem, 9rem)) }
   .table-order select { flex-basis: 100% }
   .data-table td { padding-inline: 0 }
