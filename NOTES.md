@@ -1,10 +1,12 @@
 # Notes
 
+README.md defines the words that these rules use, such as *open*, *overlap* and *needs a guide*, and its known limits are their exceptions.
+
 ## Rules that always hold
 1. A suggested guide can match both my pace and my distance.
 2. I'm only offered a guide who is on my list and has ticked that run.
 3. Of those, I'm offered first the one I ran with longest ago.
-4. Nobody is in two pairs on one run, even by switching sides, or becomes paired on two open runs that start less than an hour apart. So nobody can take a guide that I've confirmed, I'm not offered one who is paired on either run, and I'm offered nobody while I'm paired on the other.
+4. Nobody is in two pairs on one run, even by switching sides, or becomes paired on two runs that overlap. So nobody can take a guide that I've confirmed, I'm not offered one who is paired on either run, and I'm offered nobody while I'm paired on the other.
 5. Only I can confirm my guide, or change my list, pace, distance, ticks and card. Not even a captain can, and an introduction changes neither my list nor my guide until I accept it.
 6. I'm never introduced to a guide whom I've turned down, or who can't match me.
 7. Only a captain can let someone in, schedule a run or record one.
@@ -25,55 +27,57 @@
 | Someone waiting to be let in | Their own profile | Fill it in |
 | A runner | The runs, each guide's name and limits, their own list, with the name of anyone on it who isn't guiding, their outings, requests and introductions, and the card of a guide they've confirmed | Tick runs, change their list, confirm or release a guide, ask for one, and answer an introduction |
 | A guide | The runs, how many runners within their limits still need a guide, and the pace, distance, card and shared outings of a runner who has confirmed them | Tick runs, and pull out of one |
-| A captain | Also every profile, list, pairing, request, introduction and email address, and whom each runner has turned down, but no card beyond a partner's | Also let people in, invite and disable them, introduce guides, and schedule, cancel and record runs |
+| A captain | Also every profile, pairing, request, introduction and email address, the current guides on each list, and whom each runner has turned down, but no card beyond a partner's | Also let people in, invite and disable them, introduce guides, and schedule, cancel and record runs |
 | An admin | What a captain sees | Also give roles |
 
 A captain or an admin can be a runner or a guide as well.
 
 ## Other rules
-- A guide's limits are their fastest pace and their longest distance. They can match anyone at or within both.
+### People
 - A pace is from 2:00 to 20:59 per km, and a distance from 0.5 to 100 km. A group run has no distance of its own.
-- Names are compared without their capitals and spaces, and a refusal suggests adding a surname. A visitor or someone who is waiting may use any name, and never learns which are taken. People who already share a name keep it. An admin that ADMIN_EMAIL adds is "Admin", or if that's taken, "Admin 2" and so on.
+- A name that's taken is refused with the advice to add a surname. People who already share a name can keep it. An admin that ADMIN_EMAIL adds is "Admin", or if that's taken, "Admin 2" and so on.
 - A person is a runner or a guide, and can switch. Their ticks stay if they do. Someone in a pair on a run that's under way has to wait, or pull out first.
 - A listed guide who is disabled or has become a runner is shown to the runner as "Not guiding at present", with no reason or pace. They can be taken off, but not put back until they guide again.
-- A guide is familiar if they're on the runner's list, can match the runner today, and have a recorded outing with them in the last 90 days.
-- For a later run's suggestion, a pairing that's still to come counts as an outing. It doesn't make a guide familiar.
-- A guide who has never run with the runner is offered first. Guides who tie are offered in the order that the runner listed them.
-- If two runners are offered the same guide, the first to confirm gets them. A runner who has a choice gets a hint when that guide is another runner's only one, but still decides.
-- The hint doesn't say whose only guide it is, or how many people's, and never shows whose lists its reader is on. Any member can see it by becoming a runner, and may guess whose it is.
-- A captain who guides can see whose lists they're on, and the page tells runners that captains can read theirs.
-- A guide has no say in who confirms them, except by pulling out. Any member can become a runner, confirm a guide to read their card, and release them. The guide is emailed each time, with no limit.
-- Confirming a guide also ticks the run for the runner. To change guide, a runner releases one and then confirms another.
-- Clearing a tick or taking a guide off a list is refused, with the run's day and time, if it would end a pairing that the page didn't show as it asked. So agreeing to leave one partner doesn't end a pairing with another, or one made since. The Guides screen shows each guide's next pairing with the runner, and counts the later ones.
-- A change of profile that would end a pairing is refused until the person agrees to that. They're asked again if the runs at stake have changed since they were warned.
-- Before a run's start, a pairing ends if its guide leaves or can no longer match the runner. Once it has started, a change of pace, distance, list or account leaves its pairs alone, so that they can be recorded. Releasing a guide or pulling out still ends one.
-- On a run that's under way, a runner is warned while their guide is disabled or can't match them, whichever of the two changed. A guide is warned while their runner is disabled, but not if she outgrows his limits. The captain's screen marks the pair "Warned", and lists it even if the runner is disabled. The warning replaces "is guiding you" or "You're guiding", comes with one notice and one email, and gives no reason. It and the notice go when it stops being true.
-- A run closes an hour after its start, or when it's recorded or canceled. Until then a runner can confirm, so that a swap at the meeting point can be recorded. Only a confirmed pair can be. A record can be corrected, but a cancellation can't be undone.
-- A run is in the time zone that its form showed, which the captain can change before adding it. That starts as the zone of the latest-starting run that isn't canceled, or else the device's.
-- A run's first day is within a year, and it can repeat weekly for up to 26 weeks.
-- Two runs can't start at the same moment, or show the same day and time.
-- Anyone may tick two runs that start less than an hour apart. A guide who is paired on one isn't offered, counted or shown as free on the other. A runner who is paired on one isn't counted on the other for guides, captains or the hint, and her page and the captain's give the first run's time. A confirmation that would break rule 4 is refused with the other run's time, and a move with the people's names. Pairs that already overlap stay, and only block a move that adds an overlap.
-- A run's time, place and words can change until it starts, but not its day. Ticks and pairings stay.
-- The news of a move names the run by the time that it had just before that change, even if only its place changed. Notices that an earlier release saved keep their words.
-- People are told, on their first screen and by email, when they're let in, when their partner makes or ends their pairing or is disabled, and when a run they've ticked moves or is canceled.
-- The second sentence of the news of an ending gives the reason, even after the start: the partner "has pulled out of this run", "has chosen to change guide", "has changed their limits" (a guide) or "their pace or distance" (a runner), or "isn't guiding" or "isn't running at present". That last is for both switching sides and being disabled, and a switch outranks a new pace or distance in the same change.
-- A guide who is taken off a list reads a release's words, even if he's a captain. If that ends several pairings, he may guess from their notices all coming at once.
-- A reason stays as written, even if the change is undone or the run moves. A disabled person's emails and news of one's own disabling give none, and nor do notices from before the release that added reasons.
-- A newer notice about the same thing replaces the older. A run's notices follow it if it moves, and go an hour after its start. One that has gone is no longer emailed, and nor is one that has been dismissed. But news of a move, a cancellation or a pairing that followed other such news of that run is emailed even so, since it may correct an earlier email.
+- Disabling an account ends its coming pairings. Enabling it brings back its ticks and its place on lists, but not those pairings.
 - An account's dialog keeps the "Disable account" or "Enable account" that it opened with. If someone else has done that meanwhile, pressing it changes nothing, and the message still says that the account is disabled, or enabled.
-- Disabling an account ends its coming pairings. If it had any, the person gets one email with those runs' days and times, and no partner or place. They get the same kind of email if, while they're disabled, their partner ends a pair that stood after the start, or news of an earlier ending is still to be mailed.
-- Enabling an account brings back its ticks and its place on lists, but not those pairings. The person is then told of each pairing that ended, and of any change to a run they've ticked.
-- In a window under 22 times the browser's font size across, or a phone's that is under that in height, the main links are at the top and scroll away with the page. Other phone windows keep them in a bar at the bottom.
+
+### Runs
+- A run is in the time zone that its form showed, which the captain can change before adding it. That starts as the zone of the latest-starting run that isn't canceled, or else the device's.
+- A run's first day is within a year, and it can repeat weekly for up to 26 weeks. Two runs can't start at the same moment, or show the same day and time.
+- A run's time, place and words can change until it starts, and its ticks and pairings stay. A record can be corrected.
+- Anyone may tick two runs that overlap. Someone who is paired on one isn't counted or shown as free on the other, where a runner's page and the captain's give the first run's time.
+- A confirmation that would break rule 4 by an overlap is refused with the other run's time, and a move with the people's names. Pairs that already overlap only block a move that adds an overlap.
+
+### Pairings
+- A guide who has never run with the runner is offered first.
+- If two runners are offered the same guide, the first to confirm gets them. The hint leaves the choice to the runner, and doesn't say whose only guide it is, or how many people's.
+- The page tells runners that captains can read their lists.
+- A guide has no say in who confirms them, except by pulling out. They're emailed each time that they're confirmed or released, with no limit.
+- Confirming a guide also ticks the run for the runner. To change guide, she releases one and then confirms another.
+- If a cleared tick or a change of list would end a pairing that the page didn't show, it's refused with the run's day and time. The page then shows that pairing, and the person can press again. The Guides screen shows each guide's next pairing with the runner, and counts the later ones.
+- Someone who agrees to a change of profile that ends pairings is asked again if the runs at stake have changed since.
+- Once a run has started, a change of pace, distance, list or account leaves its pairs alone, so that they can be recorded. Releasing a guide or pulling out still ends one.
+- On a run that's under way, a runner is warned while her guide is disabled or can't match her, whichever of the two changed, and he's warned while she's disabled. The warning replaces "is guiding you" or "You're guiding", comes with one notice and one email, and gives no reason. It and the notice go when it stops being true. The captain's screen marks the pair "Warned", and lists it even if the runner is disabled.
+
+### Notices and email
+- People are told when they're let in, when their partner makes or ends their pairing or is disabled, and when a run they've ticked moves or is canceled.
+- The news of a move names the run by the time that it had just before that change, even if only its place changed.
+- The second sentence of the news of an ending gives the first of these reasons that's true: the partner "isn't guiding" or "isn't running at present" (for switching sides and for being disabled), "has changed their limits" (a guide) or "their pace or distance" (a runner), "has pulled out of this run", or "has chosen to change guide". A guide who is taken off a list reads that last, even if he's a captain.
+- A reason stays as written, even if the change is undone or the run moves. A disabled person's emails and the news of one's own disabling give none.
+- A newer notice about the same thing replaces the older. A run's notices follow it if it moves, give way to the news if it's canceled, and go an hour after its start. Notices of requests and introductions never replace news of a pairing or a move.
+- A notice that has gone or been dismissed is no longer emailed. But dismissed news of a move, a cancellation or a pairing is, if it followed other such news of that run, since it may correct an earlier email.
+- Someone whose coming pairings end as they're disabled gets one email with those runs' days and times, and no partner or place. They get the same kind of email if, while they're disabled, their partner ends a pair that stood after the start, or news of an earlier ending is still to be mailed.
+- Once they're enabled, they're told of each pairing that ended and of any change to a run they've ticked, and every notice that they still have is emailed.
 
 ### Finding a guide
-- A runner *needs a guide* on an open run if she has ticked it, isn't disabled, and isn't paired on it or on an open run less than an hour away.
-- From exactly 168 hours before a run until its start, a runner who needs a guide and is offered nobody can ask for one. Her request stands, on her page and the captain's, until she stops needing a guide or the run starts, even if the run moves to over 168 hours away. Asking again meanwhile does nothing. Once it has ended, she may ask afresh as often as she likes, and captains are emailed each time.
-- As she asks, each guide who can match her, has never ticked that run and isn't paired less than an hour away is told, without her name. Her list and whom she has turned down play no part. He's asked once per run, and his notice goes when he ticks, but not when the request ends. A guide who only qualifies later isn't asked until there's a new request.
-- The other captains and admins are told with her name, unless they're disabled or haven't accepted their invitation. That notice goes, with no further email, once she no longer needs a guide on that run, even after the start, and even if an earlier release sent it. Someone who stops being a captain loses those notices.
+- A request stands, on the runner's page and the captain's, until she stops needing a guide or the run starts, even if the run moves to over 168 hours away. Asking again meanwhile does nothing. Once it has ended, she may ask afresh as often as she likes.
+- As she asks, each guide who can match her, has never ticked that run and isn't paired on one that overlaps it is told, without her name. Her list and whom she has turned down play no part. He's asked once per run, and his notice goes when he ticks, but not when the request ends. A guide who only qualifies later isn't asked until there's a new request.
+- The other captains and admins are told with her name, unless they're disabled or haven't accepted their invitation. That notice goes, with no further email, once she no longer needs a guide on that run, even after the start. Someone who stops being a captain loses those notices.
 - While her request stands, she's told whenever someone else's change takes her from no offers to some. That notice goes once she has no offers or needs no guide, even after the start.
-- A captain can introduce a guide to any runner who needs one. He must have ticked the run, be free, match her, and be neither on her list nor turned down by her. She's told with both names, and is shown his limits after any offers, with no card.
-- Accepting puts him last on her list and confirms him, both or neither. Saying "No thanks", or taking a guide off her list, turns him down on every run until she lists him herself. Neither Cover nor a run's screen then proposes him to a captain.
-- A runner has one introduction per run, and a new one replaces it. A captain who repeats their own changes nothing. A guide is introduced to one runner per run, and the refusal names her. He isn't reserved, so offers and hints are unchanged.
-- An introduction ends for good once she stops needing a guide or he stops qualifying. Its notice goes with no email, and a late answer is refused.
-- These notices follow a moved run, go with a canceled one, and never replace news of a pairing or a move. Like any other, one that's still there is emailed again if its reader is disabled and then enabled.
-- Unticking or unlisting isn't remembered from before the release that added requests.
+- A runner is told of an introduction with the captain's name and the guide's, and is shown his limits after any offers, with no card. He isn't reserved for her.
+- She has one introduction per run, and a new one replaces it. A captain who repeats their own changes nothing. If the guide is being introduced to another runner, the refusal names her.
+- An introduction that has ended doesn't come back. Its notice goes with no email, and a late answer is refused.
+- A guide who is turned down stays so on every run, and neither Cover nor a run's screen proposes him to a captain.
+
+### The page
+- In a window under 22 times the browser's font size across, or a phone's that is under that in height, the main links are at the top and scroll away with the page. Other phone windows keep them in a bar at the bottom.
