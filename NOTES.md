@@ -1,6 +1,6 @@
 # Notes
 
-README.md defines the words that these rules use, such as *open*, *overlap* and *needs a guide*, and its known limits are their exceptions.
+README.md defines the words that these rules use, such as *open*, *overlap* and *needs a guide*.
 
 ## Rules that always hold
 1. A suggested guide can match both my pace and my distance.
